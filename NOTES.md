@@ -1,0 +1,18 @@
+# Notes
+
+## Open questions
+- **Where does a chain start?** A caller that only does `return err` leaves no mark on the line. So a
+  chain starts at the outermost function that adds text, and callers above that aren't listed.
+  Those in the middle of a chain are.
+- **What is "a call that the source allows"?** It's taken to mean that the callee's error can reach
+  that place in the caller, through its variables and branches. Apart from comparisons with nil,
+  conditions aren't evaluated, so a chain may take a branch that no real input takes.
+
+## Rules that must always hold
+1. Joining the fragments and values of any explanation gives back exactly the line that I pasted.
+2. Every step in a chain is a call that the source allows. I'm never sent to a function whose error
+   couldn't have got there.
+3. If several chains fit, I'm told so, even when they aren't all shown.
+4. A chain that matches more fixed text is never ranked below, or left out for, one that matches less.
+5. If the service really returned the line, the chain that it took is among those that fit.
+6. The service's code is only read. It's never run or changed.
