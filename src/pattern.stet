@@ -1,0 +1,109 @@
+// A pattern is the fixed text and the blanks of one whole message, in order. This module cuts a
+// line into one piece for each of them.
+
+// What one part of a message can print.
+pub type Shape =
+  | exactly(Text)  // text that's fixed in the source
+  | anything
+  | integer
+  | boolean
+  | quoted  // a string as %q prints it
+
+// `name` is the Go expression that's printed here. A format's own text has none.
+pub data Slot { name: Text?, shape: Shape }
+
+pub fn Slot.fixed(take text: Text) -> Slot { Slot { name: none, shape: :exactly(text) } }
+
+pub fn Slot.blank(take name: Text, take shape: Shape = :anything) -> Slot { Slot { name, shape } }
+
+pub fn Shape.accepts(self, text: Str) -> Bool {
+  claim if self is :exactly(fixed) { result == (text == fixed) }
+
+  match self {
+    :exactly(fixed) => text == fixed
+    :anything => true
+    :integer => is_integer(text)
+    :boolean => text == "true" or text == "false"
+    :quoted => is_quoted(text)
+  }
+}
+
+fn is_integer(text: Str) -> Bool {
+  digits = text.trim_prefix("-")
+  not digits.is_empty() and digits.bytes.all(byte => byte.is_digit())
+}
+
+fn is_quoted(text: Str) -> Bool {
+  if not text.starts_with("\"") { return false }
+  var at = 1
+  while at < text.size and text[at] != '"' {
+    at += if text[at] == '\\' { 2 } else { 1 }
+  }
+
+  at == text.size - 1
+}
+
+// How many of a piece's bytes count as fixed text.
+pub fn Shape.fixed_size(self) -> Size {
+  if self is :exactly(text) { text.size } else { 0 }
+}
+
+// Which blanks get the text that either of two could hold.
+pub type Preference = later_blanks | earlier_blanks
+
+pub spec fn joined(pieces: [Text]) -> [u8] { pieces.flat_map(piece => piece.bytes) }
+
+// Cuts the line into a piece for each slot. Returns none if the pattern doesn't fit it.
+pub fn cut(pattern: [Slot], line: Str, preference: Preference) -> List<Text>? {
+  claim if result is some(pieces) { joined(pieces) == line.bytes }
+  claim if result is some(pieces) {
+    pieces.size == pattern.size
+      and every i in 0..pieces.size { pattern[i].shape.accepts(pieces[i]) }
+  }
+
+  ends = possible_ends(pattern, line)
+  var pieces = List<Text>(), at = 0
+  for index, slot in pattern {
+    invariant 0 <= at <= line.size and joined(pieces) == line.bytes[..at]
+    invariant pieces.size == index and every i in 0..index { pattern[i].shape.accepts(pieces[i]) }
+
+    end = try match preference {
+      :later_blanks => ends[index].first_where(end => fits(slot.shape, line, at, end))
+      :earlier_blanks => ends[index].last_where(end => fits(slot.shape, line, at, end))
+    }
+
+    pieces.push(line[at..end])
+    at = end
+  }
+
+  if at == line.size { pieces } else { none }
+}
+
+pub fn fits(shape: Shape, line: Str, from: Int, to: Int) -> Bool {
+  line.slice(from, to) is some(text) and shape.accepts(text)
+}
+
+// For each slot, the offsets at which it can end with the later slots fitting the rest of the line.
+fn possible_ends(pattern: [Slot], line: Str) -> List<List<Int>> {
+  var all_ends = List<List<Int>>()
+  var ends: List<Int> = [line.size]
+  for slot in reverse pattern {
+    var starts = List<Int>()
+    if slot.shape is :exactly(text) {
+      for end in ends {
+        if fits(slot.shape, line, end - text.size, end) { starts.push(end - text.size) }
+      }
+    } else {
+      for start in 0..=line.size {
+        if ends.last_where(end => fits(slot.shape, line, start, end)) is not none {
+          starts.push(start)
+        }
+      }
+    }
+
+    all_ends.push(replace(edit ends, starts))
+  }
+
+  all_ends.reverse()
+  all_ends
+}
