@@ -1,0 +1,43 @@
+// The messages that a service can return, as a context-free grammar. A rule stands for a value,
+// such as `err` at one place in a function, and each of its productions is one thing that it can
+// hold.
+import ./pattern { Slot }
+
+pub type RuleId = index of Grammar.rules
+pub type ProductionId = index of Grammar.productions
+
+pub data Grammar {
+  rules: List<List<ProductionId>>,
+  productions: List<Production>,
+  start: RuleId,  // the messages that a whole line can be
+}
+
+// A production that only builds a string has no step.
+pub data Production { step: Step?, symbols: List<Symbol> }
+
+pub type Symbol = slot(Slot) | rule(RuleId)
+
+// One thing that a function does with an error, at one place in the source.
+pub data Step { site: Site, action: Action }
+
+pub data Site { function: Text, file: Text, line: Int }
+
+pub type Action =
+  | writes          // makes an error, which may wrap others
+  | calls(Text)     // gets an error from this function of the service
+  | receives(Text)  // gets an error from this code, which can't be followed
+
+// The productions that derive one message, each followed by those of its rules, from left to right.
+pub type Chain = List<ProductionId>
+
+pub fn Grammar.new() -> Grammar { Grammar { rules: [[]], productions: [], start: RuleId(0) } }
+
+pub fn Grammar.add_rule(edit self) -> RuleId {
+  @rules.push([])
+  RuleId.at(@rules, @rules.size - 1)
+}
+
+pub fn Grammar.add_production(edit self, take production: Production) -> ProductionId {
+  @productions.push(production)
+  ProductionId.at(@productions, @productions.size - 1)
+}

@@ -1,0 +1,28 @@
+// Small grammars for tests, written as text.
+import ./grammar { Chain, Grammar, Production, ProductionId, RuleId, Site, Step, Symbol }
+import ./pattern { Slot }
+
+// Each production is a rule's digit, "=" and its symbols, as in "0=load _: 1". There a digit is a
+// rule, "_" is a blank, and anything else is fixed text. Rule 0 is the start.
+pub fn grammar_of(productions: [Str]) -> Grammar {
+  var grammar = Grammar.new()
+  for _ in 1..10 { _ = grammar.add_rule() }
+  for index, text in productions {
+    step = Step {
+      site: Site { function: "f{text[..1]}", file: "f.go", line: index },
+      action: :writes,
+    }
+
+    id = grammar.add_production(Production { step, symbols: text[2..].char_list().map(symbol_of) })
+    grammar.rules[RuleId(text[0] - '0')].push(id)
+  }
+
+  grammar
+}
+
+fn symbol_of(char: Char) -> Symbol {
+  if char.to_digit(10) is some(digit) { return :rule(RuleId(digit)) }
+  :slot(if char == '_' { Slot.blank("x") } else { Slot.fixed("{char}") })
+}
+
+pub fn chain_of(productions: [Size]) -> Chain { productions.map(index => ProductionId(index)) }
