@@ -1,0 +1,126 @@
+// Picks the best chains out of a parse forest, without listing the rest.
+//
+// This is Knuth's generalization of Dijkstra's algorithm. Partial chains are settled from the
+// cheapest up, and each goal keeps only its first few, since the best chains can't need any others.
+import ./forest { Forest, GoalId, Way }
+import ./grammar { Chain, Grammar, ProductionId }
+
+// For each offset, returns up to `limit` different chains that print the line from there on. Those
+// with more fixed text come first, and then those with fewer steps.
+pub fn best_chains(grammar: Grammar, line: Str, offsets: [Size], limit: Size) -> List<List<Chain>> {
+  parsed = forest.parse(grammar, line, offsets)
+  var search = Search.new(parsed, limit)
+  search.run(grammar)
+  parsed.roots.map(root => search.settled[root].map(found => search.chain_of(found.tree)))
+}
+
+// A partial chain, without the values of its blanks. Equal trees have the same id, so a chain that
+// can cut the line in several ways is only counted once.
+type Tree = empty | chosen(ProductionId, TreeId) | pair(TreeId, TreeId)
+type TreeId = index of Search.trees
+
+type Cost { blank_bytes: Int, steps: Int }
+
+// A tree that meets a goal.
+type Found { tree: TreeId, cost: Cost }
+type Candidate { goal: GoalId, found: Found }
+
+fn is_cheaper(a: Candidate, b: Candidate) -> Bool {
+  (a.found.cost.blank_bytes, a.found.cost.steps, a.found.tree)
+    < (b.found.cost.blank_bytes, b.found.cost.steps, b.found.tree)
+}
+
+type Search {
+  limit: Size,
+  users: SideTable<GoalId, List<Way>>,  // the ways that need each goal
+  settled: SideTable<GoalId, List<Found>>,
+  queue: Heap<Candidate> = Heap(),
+  trees: List<Tree> = [],
+  tree_ids: Map<Tree, TreeId> = Map(),
+}
+
+fn Search.new(parsed: Forest, limit: Size) -> Search {
+  var users = SideTable<GoalId, List<Way>>.filled(parsed.goals, [])
+  for way in parsed.ways {
+    users[way.rest].push(way)
+    if way.first is :meet(first) and first != way.rest { users[first].push(way) }
+  }
+
+  Search { limit, users, settled: SideTable.filled(parsed.goals, List<Found>()) }
+}
+
+fn Search.run(edit self, grammar: Grammar) {
+  @offer(forest.done, :empty, Cost { blank_bytes: 0, steps: 0 })
+  while @queue.pop(is_cheaper) is some(Candidate { goal, found }) {
+    if not @has_room(goal, found) { continue }
+    @settled[goal].push(found)
+    for index in 0..@users[goal].size { @extend(grammar, @users[goal][index], goal, found) }
+  }
+}
+
+fn Search.has_room(self, goal: GoalId, found: Found) -> Bool {
+  @settled[goal].size < @limit and @settled[goal].all(other => other.tree != found.tree)
+}
+
+// Offers whatever a way can make of `found`, which has just met one of the goals that it needs.
+fn Search.extend(edit self, grammar: Grammar, way: Way, met: GoalId, found: Found) {
+  if @settled[way.goal].size == @limit { return }
+  cost = found.cost
+  match way.first {
+    :choose(production) => {
+      steps = cost.steps + if grammar.productions[production].step is none { 0 } else { 1 }
+      @offer(way.goal, :chosen(production, found.tree), Cost { ..cost, steps })
+    }
+    :fill_blank(size) => {
+      @offer(way.goal, @trees[found.tree], Cost { ..cost, blank_bytes: cost.blank_bytes + size })
+    }
+    :meet(first) => {
+      if met == first {
+        for rest in copy @settled[way.rest] { @offer_pair(way.goal, found, rest) }
+      }
+
+      if met == way.rest {
+        for left in copy @settled[first] { @offer_pair(way.goal, left, found) }
+      }
+    }
+  }
+}
+
+fn Search.offer_pair(edit self, goal: GoalId, left: Found, right: Found) {
+  cost = Cost {
+    blank_bytes: left.cost.blank_bytes + right.cost.blank_bytes,
+    steps: left.cost.steps + right.cost.steps,
+  }
+
+  @offer(goal, :pair(left.tree, right.tree), cost)
+}
+
+fn Search.offer(edit self, goal: GoalId, tree: Tree, cost: Cost) {
+  found = Found { tree: @id_of(tree), cost }
+  if @has_room(goal, found) { @queue.push(Candidate { goal, found }, is_cheaper) }
+}
+
+fn Search.id_of(edit self, tree: Tree) -> TreeId {
+  if @tree_ids.get(tree) is some(id) { return id }
+  id = TreeId(@trees.size)
+  @trees.push(tree)
+  @tree_ids[tree] = id
+  id
+}
+
+fn Search.chain_of(self, root: TreeId) -> Chain {
+  var chain = Chain()
+  var pending: List<TreeId> = [root]
+  while pending.pop() is some(id) {
+    match @trees[id] {
+      :empty => {}
+      :chosen(production, rest) => {
+        chain.push(production)
+        pending.push(rest)
+      }
+      :pair(left, right) => pending.extend([right, left])
+    }
+  }
+
+  chain
+}

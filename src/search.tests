@@ -1,0 +1,105 @@
+import ./grammar { RuleId }
+import ./pattern { Slot }
+import ./sketch { chain_of, grammar_of }
+
+fn best(productions: [Str], line: Str, limit: Size = 9) -> List<Chain> {
+  best_chains(grammar_of(productions), line, [0], limit)[0]
+}
+
+test "more fixed text comes first, and then fewer steps" {
+  expect best(["0=a:1", "1=_", "1=2", "2=b", "1=b", "1=c"], "a:b")
+    == [chain_of([0, 4]), chain_of([0, 2, 3]), chain_of([0, 1])]
+}
+
+test "a chain that can cut the line in many ways is found once" {
+  expect best(["0=_:_:_:_:1", "1=_"], ":".repeat(100)) == [chain_of([0, 1])]
+}
+
+test "the best of a vast number of chains is found" {
+  chains = best(["0=_:0", "0=a:0", "0=_", "0=b"], "a:".repeat(60) + "b", limit: 1)
+  expect chains == [chain_of(List.filled(60, Size(1)) + [3])]
+}
+
+test "a rule may begin with itself" { expect best(["0=0!", "0=a"], "a!!") == [chain_of([0, 0, 1])] }
+
+test "each offset has its own chains" {
+  expect best_chains(grammar_of(["0=ab", "0=b"]), "xab", [0, 1, 2], 9)
+    == [[], [chain_of([0])], [chain_of([1])]]
+}
+
+// Random grammars have three rules, each of which only uses the next, so a model can list
+// every chain.
+type Letter = a | b
+type Part = letter(Letter) | blank | next_rule
+type Parts = List<Part> where it.size <= 3 and it.count(part => part is :next_rule) <= 2
+type Productions = List<Parts> where 1 <= it.size <= 3
+type Letters = List<Letter> where it.size <= 4
+type Limit = Int where 1 <= it <= 6
+
+fn Part.sketch(self, rule: Int) -> Text {
+  match self {
+    :letter(letter) => letter.name
+    :next_rule if rule < 2 => "{rule + 1}"
+    else => "_"
+  }
+}
+
+type Expansion { chain: Chain, slots: List<Slot> }
+
+fn Expansion.cost(self) -> (Int, Int) {
+  (-@slots.sum(slot => slot.shape.fixed_size()), @chain.size)
+}
+
+// Lists every chain of a rule that has at most `room` bytes of fixed text.
+fn expansions(grammar: Grammar, rule: RuleId, room: Int) -> List<Expansion> {
+  var all = List<Expansion>()
+  for production in grammar.rules[rule] {
+    var partial: List<Expansion> = [Expansion { chain: [production], slots: [] }]
+    for symbol in grammar.productions[production].symbols {
+      endings: List<Expansion> = match symbol {
+        :slot(slot) => [Expansion { chain: [], slots: [slot] }]
+        :rule(inner) => expansions(grammar, inner, room)
+      }
+
+      partial = partial.flat_map(start => {
+        endings.map(end => Expansion {
+          chain: start.chain + end.chain,
+          slots: start.slots + end.slots,
+        })
+      })
+
+      partial.retain(each => -each.cost().0 <= room)
+    }
+
+    all.append(partial)
+  }
+
+  all
+}
+
+test "the chains are the best of all those that fit" (
+  first: Productions,
+  second: Productions,
+  third: Productions,
+  letters: Letters,
+  limit: Limit,
+) {
+  var sketches = List<Text>()
+  for rule, productions in [first, second, third] {
+    for parts in productions {
+      sketches.push("{rule}={parts.map(part => part.sketch(rule)).join("")}")
+    }
+  }
+
+  grammar = grammar_of(sketches.map(sketch => sketch[..]))
+  line = letters.map(letter => letter.name).join("")
+  fitting = expansions(grammar, grammar.start, line.size)
+    .filter(each => pattern.cut(each.slots, line, :later_blanks) is not none)
+    .sorted_by(each => each.cost())
+
+  chains = best_chains(grammar, line, [0], limit)[0]
+  expect chains.size == min(limit, fitting.size) and Set.of(chains).size == chains.size
+  for rank, chain in chains {
+    expect fitting.first_where(each => each.chain == chain)?.cost() == fitting[rank].cost()
+  }
+}
