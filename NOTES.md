@@ -16,3 +16,8 @@
 4. A chain that matches more fixed text is never ranked below, or left out for, one that matches less.
 5. If the service really returned the line, the chain that it took is among those that fit.
 6. The service's code is only read. It's never run or changed.
+
+## Other rules
+- Chains with the same amount of fixed text are ranked by their number of steps, fewest first.
+- Recursive functions that pass an error on unchanged could have gone round any number of times. That
+  counts as one chain, which is shown by its shortest route.

@@ -1,6 +1,7 @@
 // The messages that a service can return, as a context-free grammar. A rule stands for a value,
 // such as `err` at one place in a function, and each of its productions is one thing that it can
 // hold.
+import graph { Graph }
 import ./pattern { Slot }
 
 pub type RuleId = index of Grammar.rules
@@ -40,4 +41,19 @@ pub fn Grammar.add_rule(edit self) -> RuleId {
 pub fn Grammar.add_production(edit self, take production: Production) -> ProductionId {
   @productions.push(production)
   ProductionId.at(@productions, @productions.size - 1)
+}
+
+// The rule whose message a production passes on unchanged, as `return load()` does.
+pub fn Production.passed_rule(self) -> RuleId? {
+  if @symbols is [:rule(rule)] { rule } else { none }
+}
+
+// Recursive functions can pass an error round a loop of rules any number of times, and leave no
+// mark on it. Gives each such rule a number that it shares with the others in its loop.
+pub fn Grammar.loops(self) -> SideTable<RuleId, Int?> {
+  passes = Graph.of_lists(@rules.map(productions => {
+    productions.filter_map(id => @productions[id].passed_rule().map(rule => Int(rule)))
+  }))
+
+  SideTable { items: passes.cycles() }
 }

@@ -6,10 +6,11 @@ import ./forest { Forest, GoalId, Way }
 import ./grammar { Chain, Grammar, ProductionId }
 
 // For each offset, returns up to `limit` different chains that print the line from there on. Those
-// with more fixed text come first, and then those with fewer steps.
+// with more fixed text come first, and then those with fewer steps. Of the chains that differ only
+// in their route through a loop of `Grammar.loops`, just the shortest is returned.
 pub fn best_chains(grammar: Grammar, line: Str, offsets: [Size], limit: Size) -> List<List<Chain>> {
   parsed = forest.parse(grammar, line, offsets)
-  var search = Search.new(parsed, limit)
+  var search = Search.new(grammar, parsed, limit)
   search.run(grammar)
   parsed.roots.map(root => search.settled[root].map(found => search.chain_of(found.tree)))
 }
@@ -21,8 +22,9 @@ type TreeId = index of Search.trees
 
 type Cost { blank_bytes: Int, steps: Int }
 
-// A tree that meets a goal.
-type Found { tree: TreeId, cost: Cost }
+// A tree that meets a goal. If the goal is in a loop, `exit` is the part of the tree that comes
+// after that loop, and otherwise it's the whole tree. A goal keeps one tree for each exit.
+type Found { tree: TreeId, exit: TreeId, cost: Cost }
 type Candidate { goal: GoalId, found: Found }
 
 fn is_cheaper(a: Candidate, b: Candidate) -> Bool {
@@ -33,20 +35,26 @@ fn is_cheaper(a: Candidate, b: Candidate) -> Bool {
 type Search {
   limit: Size,
   users: SideTable<GoalId, List<Way>>,  // the ways that need each goal
+  loops: SideTable<GoalId, Int?>,
   settled: SideTable<GoalId, List<Found>>,
   queue: Heap<Candidate> = Heap(),
   trees: List<Tree> = [],
   tree_ids: Map<Tree, TreeId> = Map(),
 }
 
-fn Search.new(parsed: Forest, limit: Size) -> Search {
+fn Search.new(grammar: Grammar, parsed: Forest, limit: Size) -> Search {
   var users = SideTable<GoalId, List<Way>>.filled(parsed.goals, [])
   for way in parsed.ways {
     users[way.rest].push(way)
     if way.first is :meet(first) and first != way.rest { users[first].push(way) }
   }
 
-  Search { limit, users, settled: SideTable.filled(parsed.goals, List<Found>()) }
+  rule_loops = grammar.loops()
+  loops = SideTable<GoalId, Int?>.filled_by(parsed.goals, goal => {
+    if goal.part is :rule(rule) { rule_loops[rule] } else { none }
+  })
+
+  Search { limit, users, loops, settled: SideTable.filled(parsed.goals, List<Found>()) }
 }
 
 fn Search.run(edit self, grammar: Grammar) {
@@ -59,7 +67,7 @@ fn Search.run(edit self, grammar: Grammar) {
 }
 
 fn Search.has_room(self, goal: GoalId, found: Found) -> Bool {
-  @settled[goal].size < @limit and @settled[goal].all(other => other.tree != found.tree)
+  @settled[goal].size < @limit and @settled[goal].all(other => other.exit != found.exit)
 }
 
 // Offers whatever a way can make of `found`, which has just met one of the goals that it needs.
@@ -69,7 +77,12 @@ fn Search.extend(edit self, grammar: Grammar, way: Way, met: GoalId, found: Foun
   match way.first {
     :choose(production) => {
       steps = cost.steps + if grammar.productions[production].step is none { 0 } else { 1 }
-      @offer(way.goal, :chosen(production, found.tree), Cost { ..cost, steps })
+      stays_in_loop = grammar.productions[production].passed_rule() is not none
+        and @loops[met] is not none
+        and @loops[met] == @loops[way.goal]
+
+      exit: TreeId? = if stays_in_loop { found.exit } else { none }
+      @offer(way.goal, :chosen(production, found.tree), Cost { ..cost, steps }, exit)
     }
     :fill_blank(size) => {
       @offer(way.goal, @trees[found.tree], Cost { ..cost, blank_bytes: cost.blank_bytes + size })
@@ -95,8 +108,9 @@ fn Search.offer_pair(edit self, goal: GoalId, left: Found, right: Found) {
   @offer(goal, :pair(left.tree, right.tree), cost)
 }
 
-fn Search.offer(edit self, goal: GoalId, tree: Tree, cost: Cost) {
-  found = Found { tree: @id_of(tree), cost }
+fn Search.offer(edit self, goal: GoalId, tree: Tree, cost: Cost, exit: TreeId? = none) {
+  id = @id_of(tree)
+  found = Found { tree: id, exit: exit else id, cost }
   if @has_room(goal, found) { @queue.push(Candidate { goal, found }, is_cheaper) }
 }
 

@@ -22,6 +22,25 @@ test "the best of a vast number of chains is found" {
 
 test "a rule may begin with itself" { expect best(["0=0!", "0=a"], "a!!") == [chain_of([0, 0, 1])] }
 
+test "going round a loop doesn't make another chain" {
+  expect best(["0=a1", "1=1", "1=2", "2=1", "2=b", "1=_"], "ab")
+    == [chain_of([0, 2, 4]), chain_of([0, 5])]
+}
+
+test "the routes through a loop don't crowd out a worse chain" {
+  routes: List<Str> = ["0=a1", "1=2", "1=3", "1=4", "2=5", "3=5", "4=5", "5=1", "5=b", "5=_"]
+  expect best(routes, "ab", limit: 2).map(chain => chain.last())
+    == [ProductionId(8), ProductionId(9)]
+}
+
+test "two routes that aren't in a loop are two chains" {
+  expect best(["0=a1", "1=2", "1=3", "2=4", "3=4", "4=b"], "ab").size == 2
+}
+
+test "a recursive function that adds text is a step each time" {
+  expect best(["0=a0", "0=0", "0=b"], "aab") == [chain_of([0, 0, 2])]
+}
+
 test "each offset has its own chains" {
   expect best_chains(grammar_of(["0=ab", "0=b"]), "xab", [0, 1, 2], 9)
     == [[], [chain_of([0])], [chain_of([1])]]
