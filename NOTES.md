@@ -21,3 +21,4 @@
 - Chains with the same amount of fixed text are ranked by their number of steps, fewest first.
 - Recursive functions that pass an error on unchanged could have gone round any number of times. That
   counts as one chain, which is shown by its shortest route.
+- A chain with no fixed text would fit any line, so it isn't listed.

@@ -22,6 +22,10 @@ pub type Explanation {
   claim @pieces.size == @slots.size
   claim every i in 0..@pieces.size { @slots[i].shape.accepts(@pieces[i]) }
 
+pub spec fn Explanation.is_allowed_by(self, grammar: Grammar) -> Bool {
+  every link in @links { is_allowed(grammar, @links, link) }
+}
+
 // A link is allowed if it's one of the productions that the grammar lists for its place.
 spec fn is_allowed(grammar: Grammar, links: [Link], link: Link) -> Bool {
   rule_at(grammar, links, link.parent) is some(rule)
@@ -39,9 +43,7 @@ spec fn rule_at(grammar: Grammar, links: [Link], parent: Spot?) -> RuleId? {
 // Returns none unless the grammar allows the chain, and the chain can print the line.
 pub fn explain(grammar: Grammar, chain: Chain, line: Str) -> Explanation? {
   claim if result is some(found) { found.line == line }
-  claim if result is some(found) {
-    every link in found.links { is_allowed(grammar, found.links, link) }
-  }
+  claim if result is some(found) { found.is_allowed_by(grammar) }
 
   (links, slots) = try unfold(grammar, chain)
   pieces = try pattern.cut(slots, line, :later_blanks)

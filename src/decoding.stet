@@ -1,0 +1,59 @@
+// Everything that the report says about one line.
+import ./explanation { Explanation }
+import ./grammar { Grammar }
+import ./search
+
+// One more chain than this is looked for, and the search counts them in a Size.
+pub type Top = Int where 1 <= it < 1 << 56
+
+pub data Decoding {
+  explanations: List<Explanation>,
+  has_more: Bool,            // whether other chains fit, which were left out
+  better_end: Explanation?,  // an end of the line that has more fixed text than any of them
+}
+
+// Explains the line in up to `top` ways. A chain that's all blanks would fit any line, so those are
+// left out.
+pub fn decode(grammar: Grammar, line: Str, top: Top) -> Decoding {
+  claim every found in result.explanations { found.line == line and found.fixed_size() > 0 }
+  claim every found in result.explanations { found.is_allowed_by(grammar) }
+  claim every i in 1..result.explanations.size {
+    result.explanations[i - 1].fixed_size() >= result.explanations[i].fixed_size()
+  }
+
+  var explanations = List<Explanation>()
+  for chain in search.best_chains(grammar, line, [0], top + 1)[0] {
+    found = explanation.explain(grammar, chain, line) else panic("the search's chains fit the line")
+    if found.fixed_size() > 0 { explanations.push(found) }
+  }
+
+  // They're already in this order. Sorting proves it, with no proof about the search.
+  explanations.sort_by(found => -found.fixed_size())
+  has_more = explanations.size > top
+  explanations.truncate(top)
+  to_beat = explanations.first()?.fixed_size() else 0
+  Decoding { explanations, has_more, better_end: best_end(grammar, line, to_beat) }
+}
+
+// A line that's pasted from a log often begins with a time or a label that no error has. Looks for
+// the error at the start of each later word.
+fn best_end(grammar: Grammar, line: Str, to_beat: Int) -> Explanation? {
+  var offsets = List<Size>()
+  for at in 1..line.size {
+    if line[at - 1] is ' ' | '\t' | '=' | '"' | ']' { offsets.push(at) }
+  }
+
+  var best: Explanation? = none, most = to_beat
+  for index, chains in search.best_chains(grammar, line, offsets, 1) {
+    chain = chains.first() else continue
+    found = explanation.explain(grammar, chain, line[offsets[index]..])
+      else panic("the search's chains fit the line")
+
+    if found.fixed_size() > most {
+      most = found.fixed_size()
+      best = found
+    }
+  }
+
+  best
+}
