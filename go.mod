@@ -1,0 +1,3 @@
+module errdecode
+
+go 1.23
