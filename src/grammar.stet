@@ -3,6 +3,7 @@
 // hold.
 import graph { Graph }
 import ./pattern { Slot }
+import ./source { Site }
 
 pub type RuleId = index of Grammar.rules
 pub type ProductionId = index of Grammar.productions
@@ -20,8 +21,6 @@ pub type Symbol = slot(Slot) | rule(RuleId)
 
 // One thing that a function does with an error, at one place in the source.
 pub data Step { site: Site, action: Action }
-
-pub data Site { function: Text, file: Text, line: Int }
 
 pub type Action =
   | writes          // makes an error, which may wrap others

@@ -1,6 +1,7 @@
 // Small grammars for tests, written as text.
-import ./grammar { Chain, Grammar, Production, ProductionId, RuleId, Site, Step, Symbol }
+import ./grammar { Chain, Grammar, Production, ProductionId, RuleId, Step, Symbol }
 import ./pattern { Slot }
+import ./source { Site }
 
 // Each production is a rule's digit, "=" and its symbols, as in "0=load _: 1". There a digit is a
 // rule, "_" is a blank, and anything else is fixed text. Rule 0 is the start.

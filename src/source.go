@@ -8,8 +8,32 @@ func Read(files []File, tags []string) Source {
 	graph := flow.Read(convert(files, func(file File) flow.File { return flow.File(file) }), tags)
 	return Source{
 		Functions: convert(graph.Functions, func(f flow.Function) Function { return Function(f) }),
+		Sites:     convert(graph.Sites, func(site flow.Site) Site { return Site(site) }),
+		Values:    convert(graph.Values, convertValue),
 		Warnings:  graph.Warnings,
 	}
+}
+
+func convertValue(value flow.Value) Value {
+	switch value := value.(type) {
+	case flow.OneOf:
+		return ValueOneOf{value}
+	case flow.Unknown:
+		return ValueUnknown{Unknown(value)}
+	case flow.Text:
+		return ValueText{string(value)}
+	case flow.Joined:
+		return ValueJoined{value}
+	case flow.Named:
+		return ValueNamed{Named(value)}
+	case flow.Made:
+		return ValueMade{Made(value)}
+	case flow.Call:
+		return ValueCall{Call(value)}
+	case flow.FunctionValue:
+		return ValueFunction{int(value)}
+	}
+	panic("a kind of value isn't converted")
 }
 
 func convert[From, To any](items []From, one func(From) To) []To {

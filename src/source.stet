@@ -1,15 +1,52 @@
-// What Go's go/parser and go/types find in a service. source.go answers the port, with the Go
-// package in flow/. It runs in a sandbox, and sees only the files that it's passed.
+// What Go's go/parser and go/types find in a service, which is a graph of where its errors can come
+// from. source.go answers the port, with the Go package in flow/. It runs in a sandbox, and sees
+// only the files that it's passed.
 
 // A .go file or a go.mod, with its path below the service's folder.
 pub data File { path: Text, contents: List<u8> }
 
+// Index types can't cross to Go, so these are plain positions in a Source's lists.
+pub type FunctionId = Size
+pub type SiteId = Size
+pub type ValueId = Size
+
 pub data Source {
   functions: List<Function>,
+  sites: List<Site>,
+  values: List<Value>,
   warnings: List<Text>,  // about code that couldn't be read
 }
 
-pub data Function { name: Text }
+pub data Function {
+  name: Text,
+  results: List<ValueId>,
+  errors: List<ValueId>,  // the results that are errors
+}
+
+pub data Site { function: Text, file: Text, line: Int }
+
+// What a Go expression can hold. An error stands for its text. Values may form cycles.
+pub type Value =
+  | one_of(List<ValueId>)  // With none, it's nil.
+  | unknown(Unknown)
+  | text(Text)
+  | joined(List<ValueId>)
+  | named(Named)
+  | made(Made)
+  | call(Call)
+  | function(FunctionId)
+
+// Something that can't be followed, such as what a library returns.
+pub data Unknown { site: SiteId, name: Text }
+
+// A string that's printed in a message. If it can't be followed, it's a blank with this name.
+pub data Named { name: Text, value: ValueId }
+
+// A new error.
+pub data Made { site: SiteId, text: ValueId }
+
+// One result of calling whichever function `target` holds.
+pub data Call { site: SiteId, target: ValueId, result: Size }
 
 pub port GoReader {
   // Reads the files that a build for Linux with these build tags would compile.

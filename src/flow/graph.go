@@ -11,9 +11,54 @@ type File struct {
 
 type Graph struct {
 	Functions []Function
+	Sites     []Site
+	Values    []Value
 	Warnings  []string
 }
 
 type Function struct {
+	Name    string
+	Results []ID
+	Errors  []ID
+}
+
+type Site struct {
+	Function string
+	File     string
+	Line     int
+}
+
+// An ID is a position in Graph.Values.
+type ID = int
+
+// A Value is one of the types below.
+type Value any
+
+type OneOf []ID
+
+type Unknown struct {
+	Site int
 	Name string
 }
+
+type Text string
+
+type Joined []ID
+
+type Named struct {
+	Name  string
+	Value ID
+}
+
+type Made struct {
+	Site int
+	Text ID
+}
+
+type Call struct {
+	Site   int
+	Target ID
+	Result int
+}
+
+type FunctionValue int

@@ -8,19 +8,56 @@ import (
 // A reader builds the Graph of one program.
 type reader struct {
 	*program
-	graph Graph
+	graph     Graph
+	functions map[*types.Func]*function
+}
+
+// A function is one that the service declares.
+type function struct {
+	id        int
+	name      string
+	signature *types.Signature
+	results   []ID // a cell for each
 }
 
 // Read returns the graph of the service that has these files.
 func Read(files []File, tags []string) Graph {
-	r := &reader{program: load(files, tags)}
+	r := &reader{program: load(files, tags), functions: map[*types.Func]*function{}}
 	r.graph.Warnings = r.warnings
-	r.eachDeclaration(func(pkg *goPackage, decl ast.Decl) {
-		if decl, ok := decl.(*ast.FuncDecl); ok {
-			r.graph.Functions = append(r.graph.Functions, Function{Name: functionName(pkg, decl)})
-		}
+	r.graph.Values = []Value{none: OneOf{}}
+
+	// Every function is declared first, so that a body can call those that come after it.
+	r.eachFunction(func(pkg *goPackage, decl *ast.FuncDecl, object *types.Func) {
+		r.functions[object] = r.declare(functionName(pkg, decl), object.Signature())
+	})
+	r.eachFunction(func(_ *goPackage, decl *ast.FuncDecl, object *types.Func) {
+		r.readBody(r.functions[object], decl.Body)
 	})
 	return r.graph
+}
+
+func (r *reader) declare(name string, signature *types.Signature) *function {
+	f := &function{id: len(r.graph.Functions), name: name, signature: signature}
+	var errors []ID
+	for i := range signature.Results().Len() {
+		f.results = append(f.results, r.newCell())
+		if isError(signature.Results().At(i).Type()) {
+			errors = append(errors, f.results[i])
+		}
+	}
+	r.graph.Functions = append(r.graph.Functions, Function{Name: name, Results: f.results, Errors: errors})
+	return f
+}
+
+// eachFunction leaves out those with no body, which are treated like a library's.
+func (r *reader) eachFunction(visit func(*goPackage, *ast.FuncDecl, *types.Func)) {
+	r.eachDeclaration(func(pkg *goPackage, decl ast.Decl) {
+		if decl, ok := decl.(*ast.FuncDecl); ok && decl.Body != nil {
+			if object, ok := r.info.Defs[decl.Name].(*types.Func); ok {
+				visit(pkg, decl, object)
+			}
+		}
+	})
 }
 
 func (r *reader) eachDeclaration(visit func(*goPackage, ast.Decl)) {

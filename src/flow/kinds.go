@@ -1,0 +1,44 @@
+package flow
+
+import (
+	"go/ast"
+	"go/types"
+)
+
+func (p *program) typeOf(expr ast.Expr) types.Type {
+	if t := p.info.TypeOf(expr); t != nil {
+		return t
+	}
+	return types.Typ[types.Invalid]
+}
+
+// isUnknown reports whether a type comes from a library.
+func isUnknown(t types.Type) bool {
+	if pointer, ok := t.Underlying().(*types.Pointer); ok {
+		t = pointer.Elem()
+	}
+	return t.Underlying() == types.Typ[types.Invalid]
+}
+
+func hasInfo(t types.Type, info types.BasicInfo) bool {
+	basic, ok := t.Underlying().(*types.Basic)
+	return ok && basic.Info()&info != 0
+}
+
+func isString(t types.Type) bool { return hasInfo(t, types.IsString) }
+
+// findMethod returns the method of t or *t that has this name, and the embedded fields that lead to
+// it. It's used in place of types.Implements, which says yes for a struct that embeds a library's type.
+func findMethod(t types.Type, pkg *types.Package, name string) (method *types.Func, embedded []int) {
+	object, index, _ := types.LookupFieldOrMethod(t, true, pkg, name)
+	if method, ok := object.(*types.Func); ok {
+		return method, index[:len(index)-1]
+	}
+	return nil, nil
+}
+
+func isError(t types.Type) bool {
+	method, _ := findMethod(t, nil, "Error")
+	return method != nil && method.Signature().Params().Len() == 0 &&
+		method.Signature().Results().Len() == 1 && isString(method.Signature().Results().At(0).Type())
+}

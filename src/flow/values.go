@@ -1,0 +1,47 @@
+package flow
+
+import (
+	"go/ast"
+	"go/token"
+	"go/types"
+)
+
+// none is the value of nil, and of anything that can't be part of a message.
+const none ID = 0
+
+func (r *reader) add(value Value) ID {
+	r.graph.Values = append(r.graph.Values, value)
+	return len(r.graph.Values) - 1
+}
+
+// newCell returns a value that's empty at first, to which include adds whatever it may hold.
+func (r *reader) newCell() ID { return r.add(OneOf{}) }
+
+func (r *reader) include(cell, value ID) {
+	if value != none && value != cell {
+		r.graph.Values[cell] = append(r.graph.Values[cell].(OneOf), value)
+	}
+}
+
+func (r *reader) text(s string) ID { return r.add(Text(validText(s))) }
+
+func (b *body) site(pos token.Pos) int {
+	position := b.fset.PositionFor(pos, false)
+	b.graph.Sites = append(b.graph.Sites, Site{b.name, position.Filename, position.Line})
+	return len(b.graph.Sites) - 1
+}
+
+// unknown returns the value of an expression that can't be followed.
+func (b *body) unknown(expr ast.Expr) ID {
+	return b.add(Unknown{b.site(expr.Pos()), code(expr)})
+}
+
+// code returns an expression as a report shows it, with the arguments of a call left out.
+func code(expr ast.Expr) string {
+	if call, ok := ast.Unparen(expr).(*ast.CallExpr); ok && len(call.Args) > 0 {
+		if _, isIdent := call.Args[0].(*ast.Ident); len(call.Args) > 1 || !isIdent {
+			return code(call.Fun) + "(…)"
+		}
+	}
+	return validText(types.ExprString(expr))
+}

@@ -1,0 +1,128 @@
+// Builds the grammar of the messages that a service's functions can return, from the graph of its
+// values.
+import ./grammar { Action, Grammar, Production, ProductionId, RuleId, Step, Symbol }
+import ./pattern { Slot }
+import ./source { Call, Named, SiteId, Source, ValueId }
+
+pub fn grammar_of(source: Source) -> Grammar {
+  var builder = Builder { source }
+  for function in source.functions {
+    for result in function.errors { builder.add_starts(result) }
+  }
+
+  builder.fill_rules()
+  builder.grammar.rules[builder.grammar.start] = builder.starts.keys()
+  take builder.grammar
+}
+
+type Builder {
+  source: read Source,
+  grammar: Grammar = Grammar.new(),
+  starts: Set<ProductionId> = Set(),
+  rules: Map<ValueId, RuleId> = Map(),
+  productions: Map<ValueId, List<ProductionId>> = Map(),
+  unfilled: List<(RuleId, ValueId)> = [],  // Call chains are too long and cyclic to recurse along.
+}
+
+// The values that one can turn out to be, none of which is itself a choice.
+fn Builder.leaves(self, value: ValueId) -> List<ValueId> {
+  var leaves = List<ValueId>(), seen = Set<ValueId>()
+  var pending: List<ValueId> = [value]
+  while pending.pop() is some(id) {
+    if not seen.add(id) { continue }
+    match @source.values[id] {
+      :one_of(options) => pending.append(options.reversed())
+      :named(named) => pending.push(named.value)
+      else => leaves.push(id)
+    }
+  }
+
+  leaves
+}
+
+// A chain starts where a returned error was made. One that's only passed on starts further in.
+fn Builder.add_starts(edit self, result: ValueId) {
+  for leaf in @leaves(result) {
+    if @source.values[leaf] is :made(_) { @starts.extend(@productions_of(leaf)) }
+  }
+}
+
+fn Builder.rule_for(edit self, value: ValueId) -> RuleId {
+  if @rules.get(value) is some(rule) { return rule }
+  rule = @grammar.add_rule()
+  @rules[value] = rule
+  @unfilled.push((rule, value))
+  rule
+}
+
+fn Builder.fill_rules(edit self) {
+  while @unfilled.pop() is some((rule, value)) {
+    for leaf in @leaves(value) {
+      productions = @productions_of(leaf)
+      @grammar.rules[rule].append(productions)
+    }
+  }
+}
+
+fn Builder.productions_of(edit self, leaf: ValueId) -> List<ProductionId> {
+  if @productions.get(leaf) is some(known) { return known }
+  productions: List<Production> = match @source.values[leaf] {
+    :unknown(unknown) => [@received(unknown.site, unknown.name)]
+    :made(made) => [Production { step: @step(made.site, :writes), symbols: @symbols_of(made.text) }]
+    :call(call) => @calls(call)
+    :text(_) | :joined(_) => [Production { step: none, symbols: @symbols_of(leaf) }]
+    :one_of(_) | :named(_) | :function(_) => []
+  }
+
+  ids = productions.map(production => @grammar.add_production(production))
+  @productions[leaf] = ids
+  ids
+}
+
+fn Builder.step(self, site: SiteId, take action: Action) -> Step {
+  Step { site: @source.sites[site], action }
+}
+
+fn Builder.received(self, site: SiteId, name: Str) -> Production {
+  Production { step: @step(site, :receives(name)), symbols: [:slot(Slot.blank("error"))] }
+}
+
+// A production for each function that the call can run.
+fn Builder.calls(edit self, call: Call) -> List<Production> {
+  var productions = List<Production>()
+  for target in @leaves(call.target) {
+    :function(id) = @source.values[target] else continue
+    callee = @source.functions[id]
+    productions.push(Production {
+      step: @step(call.site, :calls(callee.name)),
+      symbols: [:rule(@rule_for(callee.results[call.result]))],
+    })
+  }
+
+  productions
+}
+
+// The symbols that print a value inside a message.
+fn Builder.symbols_of(edit self, value: ValueId) -> List<Symbol> {
+  match @source.values[value] {
+    :text(text) => [:slot(Slot.fixed(text))]
+    :joined(parts) => parts.flat_map(part => @symbols_of(part))
+    :named(named) => [@string_symbol(named)]
+    else => [:rule(@rule_for(value))]
+  }
+}
+
+// A string is only spelled out if all that it can hold is known. Otherwise its blank would fit
+// whatever the known parts do, and one chain would be listed twice.
+fn Builder.string_symbol(edit self, named: Named) -> Symbol {
+  leaves = @leaves(named.value)
+  if leaves.is_empty() or not leaves.all(leaf => @source.values[leaf] is :text(_) | :joined(_)) {
+    return :slot(Slot.blank(named.name))
+  }
+
+  if leaves is [only] and @source.values[only] is :text(text) {
+    return :slot(Slot { name: named.name, shape: :exactly(text) })
+  }
+
+  :rule(@rule_for(named.value))
+}

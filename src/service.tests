@@ -1,0 +1,46 @@
+// Small Go services for tests, and a short form of what they decode to.
+import ./decoding
+import ./explanation { Explanation }
+import ./grammar { Grammar }
+import ./messages
+import ./source { File, GoReader }
+
+pub fn grammar_of_files(files: [(Str, Str)]) -> Grammar {
+  source = GoReader.read(files.map(((path, text)) => File { path, contents: text.bytes }), [])
+  expect source.warnings == []
+  messages.grammar_of(source)
+}
+
+// The grammar of one package, which has these declarations.
+pub fn package(declarations: Str) -> Grammar {
+  header = `package p; import ("errors"; "fmt"; "io"; "os"; "sync")`
+  grammar_of_files([("p.go", "{header}\n{declarations}")])
+}
+
+// Each chain that fits a line, in order. One is written as its steps, and then its values, as in
+// "Load! Load>open open<os.Open(path) | path=a error=denied". There Load makes an error, and calls
+// open, which gets an error that can't be followed.
+pub fn chains(grammar: Grammar, line: Str) -> List<Text> {
+  decoding.decode(grammar, line, 20).explanations.map(found => outline(grammar, found))
+}
+
+fn outline(grammar: Grammar, found: Explanation) -> Text {
+  var words = List<Text>()
+  for link in found.links {
+    step = grammar.productions[link.production].step else continue
+    action = match step.action {
+      :writes => "!"
+      :calls(callee) => ">{callee.trim_prefix("p.")}"
+      :receives(name) => "<{name}"
+    }
+
+    words.push("{step.site.function.trim_prefix("p.")}{action}")
+  }
+
+  if found.slots.any(slot => slot.name is not none) { words.push("|") }
+  for index, slot in found.slots {
+    if slot.name is some(name) { words.push("{name}={found.pieces[index]}") }
+  }
+
+  words.join(" ")
+}
