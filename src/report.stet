@@ -1,0 +1,118 @@
+// Words a Decoding for the person who pasted the line.
+import ./decoding { Decoding }
+import ./explanation { Explanation }
+import ./grammar { Grammar }
+import ./source { Site }
+import ./trace { Entry, Trace }
+
+pub fn report(grammar: Grammar, line: Str, decoding: Decoding) -> Text {
+  var lines: List<Text> = [summary(decoding)]
+  if decoding.better_end is some(end) {
+    lines.push(
+      "The line may begin with a logger's text. Try again with just this end of it, of "
+        + "which {end.fixed_size().with_noun("byte is", "bytes are")} fixed text:"
+    )
+    lines.push("  {escaped(end.line, "")}")
+  }
+
+  for index, found in decoding.explanations {
+    trace = Trace.of(grammar, found)
+    lines.push("")
+    lines.push("Chain {index + 1}: {trace.functions().join(" → ")}")
+    lines.push("Fixed text: {found.fixed_size()} of {line.size} bytes")
+    lines.append(step_lines(trace, found))
+    lines.push("Likely origin: {origin(trace)}")
+  }
+
+  lines.join("\n") + "\n"
+}
+
+fn summary(decoding: Decoding) -> Text {
+  all = decoding.explanations
+  best = all.first() else return "No chain fits this line."
+  if all.size == 1 and not decoding.has_more { return "One chain fits this line." }
+
+  count = if decoding.has_more {
+    "More than {all.size.with_noun("chain fits", "chains fit")} this line, and --top shows more."
+  } else {
+    "{all.size} chains fit this line."
+  }
+
+  tied = all.count(found => found.fixed_size() == best.fixed_size())
+  tie = if tied > 1 { " The first {tied} match equally much." } else { "" }
+  "{count}\nThose that match more fixed text come first.{tie}"
+}
+
+fn step_lines(trace: Trace, found: Explanation) -> List<Text> {
+  other_pieces = found.other_pieces()
+  number_width = "#{trace.entries.size}".size
+  place_width = trace.entries.map(entry => place(entry.step.site).char_count()).max() else 0
+  indent = " ".repeat(number_width + place_width + 8)
+
+  var lines = List<Text>()
+  for index, entry in trace.entries {
+    number = "#{index + 1}".pad_end(number_width)
+    site = entry.step.site
+    lines.push(
+      "  {number}  {place(site).pad_end(place_width)}  {site.function} {action(entry, found)}"
+    )
+    for part in entry.parts {
+      :piece(at) = part else continue
+      name = found.slots[at].name else continue
+      lines.push("{indent}{escaped(name, "")} = {quoted(found.pieces[at])}")
+      if other_pieces is some(other) and other[at] != found.pieces[at] {
+        lines.push("{indent}  or perhaps {quoted(other[at])}")
+      }
+    }
+  }
+
+  lines
+}
+
+fn action(entry: Entry, found: Explanation) -> Text {
+  match entry.step.action {
+    :writes => "writes {template(entry, found)}"
+    :calls(callee) => "calls {callee}"
+    :receives(name) => "gets an error from {escaped(name, "")}"
+  }
+}
+
+// A step's text, with a blank's name or a wrapped step's number in braces.
+fn template(entry: Entry, found: Explanation) -> Text {
+  parts = entry.parts.map(part => match part {
+    :entry(index) => "\{#{index + 1}}"
+    :piece(at) if found.slots[at].name is some(name) => "\{{escaped(name, "\\}")}}"
+    :piece(at) => escaped(found.pieces[at], "\\\"\{")
+  })
+
+  "\"{parts.join("")}\""
+}
+
+fn origin(trace: Trace) -> Text {
+  path = trace.path_to_origin()
+  step = trace.entries[path[path.size - 1]].step
+  here = "{step.site.function} at {place(step.site)}"
+  if step.action is :receives(name) { "{escaped(name, "")}, in {here}" } else { here }
+}
+
+fn place(site: Site) -> Text { "{escaped(site.file, "")}:{site.line}" }
+
+fn quoted(text: Str) -> Text { "\"{escaped(text, "\\\"")}\"" }
+
+// A pasted line may hold anything, so what a terminal would act on is escaped as in Go. Each of the
+// `special` characters gets a backslash too.
+fn escaped(text: Str, special: Str) -> Text {
+  var out = ""
+  for char in text.chars {
+    match char {
+      '\n' => out.add("\\n")
+      '\t' => out.add("\\t")
+      _ if char.is_unsafe_to_print() and Int(char) <= 0xffff => out.add("\\u{Int(char).hex(4)}")
+      _ if char.is_unsafe_to_print() => out.add("\\U{Int(char).hex(8)}")
+      _ if special.char_list().has(char) => out.add("\\{char}")
+      else => out.push_char(char)
+    }
+  }
+
+  out
+}
