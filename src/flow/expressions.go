@@ -4,15 +4,20 @@ import (
 	"go/ast"
 	"go/constant"
 	"go/token"
+	"go/types"
 )
 
 // value returns what an expression can hold.
 func (b *body) value(expr ast.Expr) ID {
 	expr = ast.Unparen(expr)
-	if known := b.info.Types[expr]; known.IsNil() {
+	if b.isNil(expr) {
 		return none
-	} else if known.Value != nil && known.Value.Kind() == constant.String {
-		return b.text(constant.StringVal(known.Value))
+	}
+	if known := b.info.Types[expr].Value; known != nil && known.Kind() == constant.String {
+		return b.text(constant.StringVal(known))
+	}
+	if v := b.local(expr); v != nil {
+		return b.get(v)
 	}
 	switch expr := expr.(type) {
 	case *ast.CallExpr:
@@ -21,8 +26,50 @@ func (b *body) value(expr ast.Expr) ID {
 		if b.isConcatenation(expr) {
 			return b.add(Joined{b.printed(expr.X), b.printed(expr.Y)})
 		}
+	case *ast.TypeAssertExpr:
+		if expr.Type != nil {
+			return b.asType(expr.X, b.value(expr.X), b.typeOf(expr.Type))
+		}
+	case *ast.UnaryExpr:
+		if v := b.local(expr.X); v != nil && expr.Op == token.AND {
+			// Whoever has the address may store anything there.
+			b.set(v, b.oneOf(b.get(v), b.unknown(expr.X)))
+			return b.get(v)
+		}
 	}
+	b.visitParts(expr)
 	return b.unknown(expr)
+}
+
+// visit reads an expression whose value isn't needed, for what it does to variables.
+func (b *body) visit(expr ast.Expr) {
+	switch expr := ast.Unparen(expr).(type) {
+	case *ast.CallExpr, *ast.UnaryExpr:
+		b.value(expr)
+	default:
+		b.visitParts(expr)
+	}
+}
+
+func (b *body) visitParts(expr ast.Expr) {
+	if _, isLiteral := expr.(*ast.FuncLit); isLiteral {
+		return
+	}
+	ast.Inspect(expr, func(node ast.Node) bool {
+		part, isExpr := node.(ast.Expr)
+		if isExpr && part != expr {
+			b.visit(part)
+		}
+		return part == expr
+	})
+}
+
+// asType returns the value of an expression once it has been converted or asserted to type t.
+func (b *body) asType(expr ast.Expr, value ID, t types.Type) ID {
+	if from := b.typeOf(expr); !isFollowed(from) || isString(from) != isString(t) {
+		return b.unknownOf(expr, t)
+	}
+	return value
 }
 
 // values returns the n values of a return or an assignment, which may all come from one call.
@@ -40,7 +87,12 @@ func (b *body) values(exprs []ast.Expr, n int) []ID {
 // isConcatenation looks at the operands, since a sum has no type if one of them is from a library.
 func (b *body) isConcatenation(expr ast.Expr) bool {
 	sum, ok := ast.Unparen(expr).(*ast.BinaryExpr)
-	return ok && sum.Op == token.ADD && (isString(b.typeOf(sum.Y)) || isString(b.typeOf(sum.X)) || b.isConcatenation(sum.X))
+	return ok && sum.Op == token.ADD && (b.isText(sum.Y) || b.isText(sum.X))
+}
+
+func (b *body) isText(expr ast.Expr) bool {
+	call, isCall := ast.Unparen(expr).(*ast.CallExpr)
+	return isString(b.typeOf(expr)) || b.isConcatenation(expr) || isCall && b.isErrorText(call)
 }
 
 // printed returns the value of a string that becomes part of a message.

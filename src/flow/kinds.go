@@ -42,3 +42,6 @@ func isError(t types.Type) bool {
 	return method != nil && method.Signature().Params().Len() == 0 &&
 		method.Signature().Results().Len() == 1 && isString(method.Signature().Results().At(0).Type())
 }
+
+// isFollowed reports whether a value of this type could end up in a message as more than a blank.
+func isFollowed(t types.Type) bool { return isString(t) || isUnknown(t) || isError(t) }

@@ -1,22 +1,159 @@
 package flow
 
-import "go/ast"
+import (
+	"go/ast"
+	"go/token"
+	"go/types"
+)
 
-// A body is a function whose statements are being read.
+// A body is a function whose statements are being read, in order.
 type body struct {
 	*reader
 	*function
+	state  *state
+	jumps  jumps
+	locals []*types.Var // those that have been set so far
+}
+
+func (r *reader) newBody(f *function) *body {
+	return &body{
+		reader: r, function: f, state: newState(),
+		jumps: jumps{forward: map[string]*state{}, backward: map[string]*state{}},
+	}
 }
 
 func (r *reader) readBody(f *function, block *ast.BlockStmt) {
-	b := &body{reader: r, function: f}
-	ast.Inspect(block, func(node ast.Node) bool {
-		if ret, ok := node.(*ast.ReturnStmt); ok && len(ret.Results) > 0 && len(f.results) > 0 {
-			for i, value := range b.values(ret.Results, len(f.results)) {
-				b.include(f.results[i], value)
+	b := r.newBody(f)
+	inputs := variablesOf(f.signature.Params())
+	if receiver := f.signature.Recv(); receiver != nil {
+		inputs = append(inputs, receiver)
+	}
+	for _, v := range inputs {
+		b.set(v, b.unknownVariable(v))
+	}
+	for _, v := range variablesOf(f.signature.Results()) {
+		b.set(v, b.zero(v))
+	}
+	b.statement(block)
+}
+
+func variablesOf(tuple *types.Tuple) []*types.Var {
+	vars := make([]*types.Var, tuple.Len())
+	for i := range vars {
+		vars[i] = tuple.At(i)
+	}
+	return vars
+}
+
+func (b *body) statements(list []ast.Stmt) {
+	for _, stmt := range list {
+		b.statement(stmt)
+		if call, ok := stmt.(*ast.ExprStmt); ok && b.neverReturns(call.X) {
+			b.state = nil
+		}
+	}
+}
+
+func (b *body) statement(stmt ast.Stmt) {
+	if labeled, ok := stmt.(*ast.LabeledStmt); ok {
+		b.labeled(labeled)
+		return
+	}
+	if b.state == nil || b.control(stmt, "") {
+		return
+	}
+	switch stmt := stmt.(type) {
+	case *ast.BlockStmt:
+		b.statements(stmt.List)
+	case *ast.AssignStmt:
+		b.assignment(stmt)
+	case *ast.DeclStmt:
+		b.declaration(stmt.Decl)
+	case *ast.ReturnStmt:
+		b.returnStatement(stmt)
+	case *ast.ExprStmt:
+		b.visit(stmt.X)
+	case *ast.GoStmt:
+		b.visit(stmt.Call)
+	case *ast.DeferStmt:
+		b.visit(stmt.Call)
+	case *ast.SendStmt:
+		b.visit(stmt.Value)
+	}
+}
+
+func (b *body) assignment(stmt *ast.AssignStmt) {
+	switch sum := (&ast.BinaryExpr{X: stmt.Lhs[0], Op: token.ADD, Y: stmt.Rhs[0]}); {
+	case stmt.Tok == token.ASSIGN || stmt.Tok == token.DEFINE:
+		for i, value := range b.values(stmt.Rhs, len(stmt.Lhs)) {
+			b.assign(stmt.Lhs[i], value)
+		}
+	case stmt.Tok == token.ADD_ASSIGN && b.isConcatenation(sum):
+		b.assign(sum.X, b.value(sum))
+	default:
+		b.visit(sum.Y)
+		b.assign(sum.X, b.unknown(sum.X))
+	}
+}
+
+func (b *body) assign(target ast.Expr, value ID) {
+	if v := b.local(target); v != nil {
+		b.set(v, value)
+	}
+}
+
+func (b *body) declaration(decl ast.Decl) {
+	general, ok := decl.(*ast.GenDecl)
+	if !ok || general.Tok != token.VAR {
+		return
+	}
+	for _, spec := range general.Specs {
+		spec := spec.(*ast.ValueSpec)
+		if len(spec.Values) > 0 {
+			for i, value := range b.values(spec.Values, len(spec.Names)) {
+				b.assign(spec.Names[i], value)
+			}
+			continue
+		}
+		for _, name := range spec.Names {
+			if v := b.local(name); v != nil {
+				b.set(v, b.zero(v))
 			}
 		}
-		_, isLiteral := node.(*ast.FuncLit)
-		return !isLiteral
-	})
+	}
+}
+
+func (b *body) zero(v *types.Var) ID {
+	switch {
+	case isString(v.Type()):
+		return b.text("")
+	case isUnknown(v.Type()):
+		return b.unknownVariable(v)
+	}
+	return none
+}
+
+func (b *body) returnStatement(stmt *ast.ReturnStmt) {
+	results := variablesOf(b.signature.Results())
+	if len(stmt.Results) > 0 && len(results) > 0 {
+		for i, value := range b.values(stmt.Results, len(results)) {
+			b.set(results[i], value)
+		}
+	}
+	for i, v := range results {
+		b.include(b.results[i], b.get(v))
+	}
+	b.state = nil
+}
+
+func (b *body) neverReturns(expr ast.Expr) bool {
+	call, ok := ast.Unparen(expr).(*ast.CallExpr)
+	if !ok {
+		return false
+	}
+	switch b.libraryName(call.Fun) {
+	case "os.Exit", "log.Fatal", "log.Fatalf", "log.Fatalln":
+		return true
+	}
+	return b.objectOf(call.Fun) == types.Universe.Lookup("panic")
 }

@@ -23,6 +23,16 @@ func (r *reader) include(cell, value ID) {
 	}
 }
 
+func (r *reader) oneOf(a, b ID) ID {
+	if a == none || a == b {
+		return b
+	}
+	if b == none {
+		return a
+	}
+	return r.add(OneOf{a, b})
+}
+
 func (r *reader) text(s string) ID { return r.add(Text(validText(s))) }
 
 func (b *body) site(pos token.Pos) int {
@@ -32,8 +42,18 @@ func (b *body) site(pos token.Pos) int {
 }
 
 // unknown returns the value of an expression that can't be followed.
-func (b *body) unknown(expr ast.Expr) ID {
+func (b *body) unknown(expr ast.Expr) ID { return b.unknownOf(expr, b.typeOf(expr)) }
+
+// unknownOf returns a value of type t that comes out of an expression, such as one of its results.
+func (b *body) unknownOf(expr ast.Expr, t types.Type) ID {
+	if !isFollowed(t) {
+		return none
+	}
 	return b.add(Unknown{b.site(expr.Pos()), code(expr)})
+}
+
+func (b *body) unknownVariable(v *types.Var) ID {
+	return b.unknownOf(&ast.Ident{NamePos: v.Pos(), Name: v.Name()}, v.Type())
 }
 
 // code returns an expression as a report shows it, with the arguments of a call left out.
