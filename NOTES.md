@@ -22,3 +22,5 @@
 - Recursive functions that pass an error on unchanged could have gone round any number of times. That
   counts as one chain, which is shown by its shortest route.
 - A chain with no fixed text would fit any line, so it isn't listed.
+- Libraries aren't read, so their types aren't known. A library's value that's printed with `%v` or
+  `%s` counts as a wrapped error if its name looks like one, as `err` and `ctx.Err()` do.

@@ -1,8 +1,11 @@
 // Builds the grammar of the messages that a service's functions can return, from the graph of its
 // values.
+import ./formats { Progress, Verb }
 import ./grammar { Action, Grammar, Production, ProductionId, RuleId, Step, Symbol }
 import ./pattern { Slot }
-import ./source { Call, Named, SiteId, Source, ValueId }
+import ./source { Argument, Call, Format, Named, SiteId, Source, ValueId }
+
+part printing
 
 pub fn grammar_of(source: Source) -> Grammar {
   var builder = Builder { source }
@@ -70,8 +73,8 @@ fn Builder.productions_of(edit self, leaf: ValueId) -> List<ProductionId> {
     :unknown(unknown) => [@received(unknown.site, unknown.name)]
     :made(made) => [Production { step: @step(made.site, :writes), symbols: @symbols_of(made.text) }]
     :call(call) => @calls(call)
-    :text(_) | :joined(_) => [Production { step: none, symbols: @symbols_of(leaf) }]
-    :one_of(_) | :named(_) | :function(_) => []
+    :text(_) | :joined(_) | :format(_) => [Production { step: none, symbols: @symbols_of(leaf) }]
+    :one_of(_) | :named(_) | :arguments(_) | :function(_) => []
   }
 
   ids = productions.map(production => @grammar.add_production(production))
@@ -100,29 +103,4 @@ fn Builder.calls(edit self, call: Call) -> List<Production> {
   }
 
   productions
-}
-
-// The symbols that print a value inside a message.
-fn Builder.symbols_of(edit self, value: ValueId) -> List<Symbol> {
-  match @source.values[value] {
-    :text(text) => [:slot(Slot.fixed(text))]
-    :joined(parts) => parts.flat_map(part => @symbols_of(part))
-    :named(named) => [@string_symbol(named)]
-    else => [:rule(@rule_for(value))]
-  }
-}
-
-// A string is only spelled out if all that it can hold is known. Otherwise its blank would fit
-// whatever the known parts do, and one chain would be listed twice.
-fn Builder.string_symbol(edit self, named: Named) -> Symbol {
-  leaves = @leaves(named.value)
-  if leaves.is_empty() or not leaves.all(leaf => @source.values[leaf] is :text(_) | :joined(_)) {
-    return :slot(Slot.blank(named.name))
-  }
-
-  if leaves is [only] and @source.values[only] is :text(text) {
-    return :slot(Slot { name: named.name, shape: :exactly(text) })
-  }
-
-  :rule(@rule_for(named.value))
 }

@@ -26,6 +26,12 @@ func convertValue(value flow.Value) Value {
 		return ValueJoined{value}
 	case flow.Named:
 		return ValueNamed{Named(value)}
+	case flow.Format:
+		return ValueFormat{Format(value)}
+	case flow.Arguments:
+		return ValueArguments{convert(value, func(a flow.Argument) Argument {
+			return Argument{Name: a.Name, Kind: Kind(a.Kind), Value: a.Value, MayBeNil: a.MayBeNil}
+		})}
 	case flow.Made:
 		return ValueMade{Made(value)}
 	case flow.Call:

@@ -32,6 +32,8 @@ pub type Value =
   | text(Text)
   | joined(List<ValueId>)
   | named(Named)
+  | format(Format)
+  | arguments(List<Argument>)
   | made(Made)
   | call(Call)
   | function(FunctionId)
@@ -41,6 +43,14 @@ pub data Unknown { site: SiteId, name: Text }
 
 // A string that's printed in a message. If it can't be followed, it's a blank with this name.
 pub data Named { name: Text, value: ValueId }
+
+// What fmt.Sprintf makes of a string and a list of arguments.
+pub data Format { format: ValueId, arguments: ValueId }
+
+pub data Argument { name: Text, kind: Kind, value: ValueId, may_be_nil: Bool }
+
+// An argument's type. One from a library is unknown, and one that prints itself is `other`.
+pub type Kind = error | text | integer | boolean | unknown | other
 
 // A new error.
 pub data Made { site: SiteId, text: ValueId }

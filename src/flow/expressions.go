@@ -92,7 +92,8 @@ func (b *body) isConcatenation(expr ast.Expr) bool {
 
 func (b *body) isText(expr ast.Expr) bool {
 	call, isCall := ast.Unparen(expr).(*ast.CallExpr)
-	return isString(b.typeOf(expr)) || b.isConcatenation(expr) || isCall && b.isErrorText(call)
+	return isString(b.typeOf(expr)) || b.isConcatenation(expr) ||
+		isCall && (b.isErrorText(call) || b.libraryName(call.Fun) == "fmt.Sprintf")
 }
 
 // printed returns the value of a string that becomes part of a message.

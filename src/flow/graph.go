@@ -50,6 +50,31 @@ type Named struct {
 	Value ID
 }
 
+type Format struct {
+	Format    ID
+	Arguments ID
+}
+
+type Arguments []Argument
+
+type Argument struct {
+	Name     string
+	Kind     Kind
+	Value    ID
+	MayBeNil bool
+}
+
+type Kind string
+
+const (
+	KindError   Kind = "error"
+	KindText    Kind = "text"
+	KindInteger Kind = "integer"
+	KindBoolean Kind = "boolean"
+	KindUnknown Kind = "unknown"
+	KindOther   Kind = "other"
+)
+
 type Made struct {
 	Site int
 	Text ID

@@ -18,8 +18,16 @@ func (p *program) libraryName(expr ast.Expr) string {
 
 // libraryCall returns the result of a call to a library function whose text is known.
 func (b *body) libraryCall(call *ast.CallExpr) (ID, bool) {
-	if b.libraryName(call.Fun) == "errors.New" && len(call.Args) == 1 {
+	if len(call.Args) == 0 {
+		return none, false
+	}
+	switch b.libraryName(call.Fun) {
+	case "errors.New":
 		return b.made(call, b.printed(call.Args[0])), true
+	case "fmt.Errorf":
+		return b.made(call, b.formatted(call, 0)), true
+	case "fmt.Sprintf":
+		return b.formatted(call, 0), true
 	}
 	return none, false
 }

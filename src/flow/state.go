@@ -13,16 +13,17 @@ import (
 // one call after another, and this is what ties each use of it to the right calls. A nil state is
 // a point that can't be reached.
 type state struct {
-	vars map[*types.Var]ID
+	vars   map[*types.Var]ID
+	notNil map[*types.Var]bool
 }
 
-func newState() *state { return &state{vars: map[*types.Var]ID{}} }
+func newState() *state { return &state{map[*types.Var]ID{}, map[*types.Var]bool{}} }
 
 func (s *state) clone() *state {
 	if s == nil {
 		return nil
 	}
-	return &state{vars: maps.Clone(s.vars)}
+	return &state{maps.Clone(s.vars), maps.Clone(s.notNil)}
 }
 
 // variables are sorted, so that the same source always gives the same graph.
@@ -39,6 +40,7 @@ func (r *reader) merge(a, b *state) *state {
 	for _, v := range a.variables() {
 		if other, ok := b.vars[v]; ok {
 			merged.vars[v] = r.oneOf(a.vars[v], other)
+			merged.notNil[v] = a.notNil[v] && b.notNil[v]
 		}
 	}
 	return merged
@@ -52,6 +54,7 @@ func (b *body) loopHead() *state {
 		b.include(cell, b.state.vars[v])
 		b.state.vars[v] = cell
 	}
+	clear(b.state.notNil)
 	return b.state.clone()
 }
 
@@ -85,6 +88,7 @@ func (b *body) set(v *types.Var, value ID) {
 		b.locals = append(b.locals, v)
 	}
 	b.state.vars[v] = value
+	delete(b.state.notNil, v)
 }
 
 func (b *body) get(v *types.Var) ID { return b.state.vars[v] }
@@ -128,6 +132,7 @@ func (b *body) compare(x, y ast.Expr) (equal, unequal *state) {
 	}
 	if v := b.local(x); v != nil && b.isNil(y) {
 		equal.vars[v] = none
+		unequal.notNil[v] = true
 	}
 	return equal, unequal
 }

@@ -1,0 +1,60 @@
+package flow
+
+import (
+	"go/ast"
+	"go/types"
+	"regexp"
+)
+
+// formatted returns the text that fmt makes of a call's format, which is argument `at`, and the rest.
+func (b *body) formatted(call *ast.CallExpr, at int) ID {
+	format := b.printed(call.Args[at])
+	rest := call.Args[at+1:]
+	if call.Ellipsis.IsValid() && len(rest) == 1 {
+		return b.add(Format{format, b.value(rest[0])})
+	}
+	return b.add(Format{format, b.arguments(rest)})
+}
+
+func (b *body) arguments(exprs []ast.Expr) ID {
+	arguments := make(Arguments, len(exprs))
+	for i, expr := range exprs {
+		value := b.value(expr)
+		arguments[i] = Argument{code(expr), b.kindOf(expr), value, b.mayBeNil(expr, value)}
+	}
+	return b.add(arguments)
+}
+
+// A library's types aren't known, so its errors are told from its other values by their names.
+var errorName = regexp.MustCompile(`(^|\.)(e|cause|[eE]rr([A-Z0-9]\w*|\(\))?|\w+Err|EOF)$`)
+
+func (b *body) kindOf(expr ast.Expr) Kind {
+	t := b.typeOf(expr)
+	switch {
+	case hasMethod(t, "Format") && !isError(t):
+		return KindOther
+	case isError(t) || b.isNil(expr) || isUnknown(t) && errorName.MatchString(code(expr)):
+		return KindError
+	case hasMethod(t, "String"):
+		return KindOther
+	case b.isText(expr):
+		return KindText
+	case isUnknown(t):
+		return KindUnknown
+	case hasInfo(t, types.IsInteger):
+		return KindInteger
+	case hasInfo(t, types.IsBoolean):
+		return KindBoolean
+	}
+	return KindOther
+}
+
+func hasMethod(t types.Type, name string) bool {
+	method, _ := findMethod(t, nil, name)
+	return method != nil
+}
+
+func (b *body) mayBeNil(expr ast.Expr, value ID) bool {
+	_, isNew := b.graph.Values[value].(Made)
+	return !isNew && !b.state.notNil[b.local(expr)]
+}
