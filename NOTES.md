@@ -24,3 +24,6 @@
 - A chain with no fixed text would fit any line, so it isn't listed.
 - Libraries aren't read, so their types aren't known. A library's value that's printed with `%v` or
   `%s` counts as a wrapped error if its name looks like one, as `err` and `ctx.Err()` do.
+- A call through an interface may run the method of any of the service's types that implements it. It
+  may also run a library's, if none does, or if a value from outside gets into an interface with a
+  method of that name.

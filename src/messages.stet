@@ -92,15 +92,23 @@ fn Builder.received(self, site: SiteId, name: Str) -> Production {
 
 // A production for each function that the call can run.
 fn Builder.calls(edit self, call: Call) -> List<Production> {
-  var productions = List<Production>()
+  var productions = List<Production>(), has_unknown_target = false
   for target in @leaves(call.target) {
-    :function(id) = @source.values[target] else continue
+    :function(id) = @source.values[target] else {
+      has_unknown_target = true
+      continue
+    }
+
+    // Code that doesn't compile may call a function for a result that it doesn't have.
     callee = @source.functions[id]
+    result = callee.results.get(call.result) else continue
     productions.push(Production {
       step: @step(call.site, :calls(callee.name)),
-      symbols: [:rule(@rule_for(callee.results[call.result]))],
+      symbols: [:rule(@rule_for(result))],
     })
   }
+
+  if has_unknown_target { productions.push(@received(call.site, call.name)) }
 
   productions
 }

@@ -56,7 +56,7 @@ pub type Kind = error | text | integer | boolean | unknown | other
 pub data Made { site: SiteId, text: ValueId }
 
 // One result of calling whichever function `target` holds.
-pub data Call { site: SiteId, target: ValueId, result: Size }
+pub data Call { site: SiteId, name: Text, target: ValueId, result: Size }
 
 pub port GoReader {
   // Reads the files that a build for Linux with these build tags would compile.

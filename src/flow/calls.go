@@ -20,13 +20,14 @@ func (b *body) call(call *ast.CallExpr, n int) []ID {
 		results[0] = b.add(Joined{b.value(selector.X)})
 		return results
 	}
-	target, isInService := b.target(call.Fun)
-	for _, argument := range call.Args {
+	target, isInService := b.target(call)
+	for i, argument := range call.Args {
 		b.visit(argument)
+		b.noteStore(b.typeOf(argument), b.parameterType(call, i))
 	}
 	for i := range results {
 		if t := b.resultType(call, i); isInService && isFollowed(t) && !isString(t) {
-			results[i] = b.add(Call{b.site(call.Lparen), target, i})
+			results[i] = b.add(Call{b.site(call.Lparen), code(call), target, i})
 		} else {
 			results[i] = b.unknownOf(call, t)
 		}
@@ -51,21 +52,64 @@ func (b *body) resultType(call *ast.CallExpr, i int) types.Type {
 	return b.typeOf(call)
 }
 
-// target returns the functions that a call of fun can run, if any of them may be in the service.
-func (b *body) target(fun ast.Expr) (ID, bool) {
-	b.visit(fun)
-	if callee := b.declared(fun); callee != nil {
-		return b.add(FunctionValue(callee.id)), true
+// target returns the functions that a call can run, if any of them are in the service.
+func (b *body) target(call *ast.CallExpr) (ID, bool) {
+	b.visit(call.Fun)
+	callees, isDynamic := b.callees(call.Fun)
+	if len(callees) == 0 {
+		return none, false
 	}
-	return none, false
+	target := b.newCell()
+	for _, callee := range callees {
+		b.include(target, b.add(FunctionValue(callee.id)))
+	}
+	if isDynamic {
+		b.lastly = append(b.lastly, func() {
+			if b.openMethods[ast.Unparen(call.Fun).(*ast.SelectorExpr).Sel.Name] {
+				b.include(target, b.add(Unknown{b.site(call.Pos()), code(call)}))
+			}
+		})
+	}
+	return target, true
 }
 
-// declared returns the service's function or method that an expression names, or else nil.
-func (b *body) declared(expr ast.Expr) *function {
-	if object, ok := b.objectOf(withoutTypeArguments(ast.Unparen(expr))).(*types.Func); ok {
-		return b.functions[object.Origin()]
+// callees returns the service's function that an expression names, or all those that it may be if
+// it's an interface's method.
+func (b *body) callees(expr ast.Expr) (callees []*function, isDynamic bool) {
+	expr = withoutTypeArguments(ast.Unparen(expr))
+	object, isFunc := b.objectOf(expr).(*types.Func)
+	if isFunc && b.functions[object.Origin()] != nil {
+		return []*function{b.functions[object.Origin()]}, false
 	}
-	return nil
+	selector, ok := expr.(*ast.SelectorExpr)
+	if !ok {
+		return nil, false
+	}
+	// A method that an interface embeds from a library, such as io.Closer's, has no object.
+	receiver := b.typeOf(selector.X)
+	if isFunc && !types.IsInterface(receiver) && object.Signature().Recv() != nil {
+		receiver = object.Signature().Recv().Type()
+	}
+	if !types.IsInterface(receiver) {
+		return nil, false
+	}
+	return b.implementations(receiver, selector.Sel.Name), true
+}
+
+// parameterType returns the type that a call's argument is passed as.
+func (b *body) parameterType(call *ast.CallExpr, i int) types.Type {
+	signature, ok := b.typeOf(call.Fun).Underlying().(*types.Signature)
+	if !ok {
+		return types.Typ[types.Invalid]
+	}
+	params := signature.Params()
+	if signature.Variadic() && i >= params.Len()-1 && !call.Ellipsis.IsValid() {
+		return elementType(params.At(params.Len() - 1).Type())
+	}
+	if i >= params.Len() {
+		return types.Typ[types.Invalid]
+	}
+	return params.At(i).Type()
 }
 
 // objectOf returns what x or x.y refers to, or else nil.

@@ -26,6 +26,8 @@ func (b *body) value(expr ast.Expr) ID {
 		if b.isConcatenation(expr) {
 			return b.add(Joined{b.printed(expr.X), b.printed(expr.Y)})
 		}
+	case *ast.CompositeLit:
+		return b.compositeLiteral(expr)
 	case *ast.TypeAssertExpr:
 		if expr.Type != nil {
 			return b.asType(expr.X, b.value(expr.X), b.typeOf(expr.Type))
@@ -41,10 +43,38 @@ func (b *body) value(expr ast.Expr) ID {
 	return b.unknown(expr)
 }
 
+func (b *body) compositeLiteral(literal *ast.CompositeLit) ID {
+	t := pointee(b.typeOf(literal))
+	for i, element := range literal.Elts {
+		to := elementType(t)
+		if field := b.fieldOf(t, element, i); field != nil {
+			to = field.Type()
+		}
+		if pair, ok := element.(*ast.KeyValueExpr); ok {
+			element = pair.Value
+		}
+		b.values([]ast.Expr{element}, []types.Type{to})
+	}
+	return b.unknown(literal)
+}
+
+// fieldOf returns the field that element i of a literal sets, or nil if t isn't a struct.
+func (b *body) fieldOf(t types.Type, element ast.Expr, i int) *types.Var {
+	fields, ok := t.Underlying().(*types.Struct)
+	if !ok || i >= fields.NumFields() {
+		return nil
+	}
+	if pair, ok := element.(*ast.KeyValueExpr); ok {
+		field, _ := b.objectOf(pair.Key).(*types.Var)
+		return field
+	}
+	return fields.Field(i)
+}
+
 // visit reads an expression whose value isn't needed, for what it does to variables.
 func (b *body) visit(expr ast.Expr) {
 	switch expr := ast.Unparen(expr).(type) {
-	case *ast.CallExpr, *ast.UnaryExpr:
+	case *ast.CallExpr, *ast.CompositeLit, *ast.UnaryExpr:
 		b.value(expr)
 	default:
 		b.visitParts(expr)
@@ -66,19 +96,25 @@ func (b *body) visitParts(expr ast.Expr) {
 
 // asType returns the value of an expression once it has been converted or asserted to type t.
 func (b *body) asType(expr ast.Expr, value ID, t types.Type) ID {
+	b.noteStore(b.typeOf(expr), t)
 	if from := b.typeOf(expr); !isFollowed(from) || isString(from) != isString(t) {
 		return b.unknownOf(expr, t)
 	}
 	return value
 }
 
-// values returns the n values of a return or an assignment, which may all come from one call.
-func (b *body) values(exprs []ast.Expr, n int) []ID {
+// values returns the values of a return or an assignment, which may all come from one call. They're
+// to be stored as these types.
+func (b *body) values(exprs []ast.Expr, to []types.Type) []ID {
 	if call, ok := ast.Unparen(exprs[0]).(*ast.CallExpr); ok && len(exprs) == 1 {
-		return b.call(call, n)
+		for i := range to {
+			b.noteStore(b.resultType(call, i), to[i])
+		}
+		return b.call(call, len(to))
 	}
-	ids := make([]ID, n)
-	for i, expr := range exprs[:min(n, len(exprs))] {
+	ids := make([]ID, len(to))
+	for i, expr := range exprs[:min(len(to), len(exprs))] {
+		b.noteStore(b.typeOf(expr), to[i])
 		ids[i] = b.value(expr)
 	}
 	return ids

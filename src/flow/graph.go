@@ -82,6 +82,7 @@ type Made struct {
 
 type Call struct {
 	Site   int
+	Name   string
 	Target ID
 	Result int
 }

@@ -13,11 +13,14 @@ func (p *program) typeOf(expr ast.Expr) types.Type {
 }
 
 // isUnknown reports whether a type comes from a library.
-func isUnknown(t types.Type) bool {
+func isUnknown(t types.Type) bool { return pointee(t).Underlying() == types.Typ[types.Invalid] }
+
+// pointee returns what a pointer points to, and any other type as it is.
+func pointee(t types.Type) types.Type {
 	if pointer, ok := t.Underlying().(*types.Pointer); ok {
-		t = pointer.Elem()
+		return pointer.Elem()
 	}
-	return t.Underlying() == types.Typ[types.Invalid]
+	return t
 }
 
 func hasInfo(t types.Type, info types.BasicInfo) bool {
@@ -45,3 +48,12 @@ func isError(t types.Type) bool {
 
 // isFollowed reports whether a value of this type could end up in a message as more than a blank.
 func isFollowed(t types.Type) bool { return isString(t) || isUnknown(t) || isError(t) }
+
+// elementType returns what a slice, an array, a map or a channel holds, or else an invalid type.
+func elementType(t types.Type) types.Type {
+	switch t := t.Underlying().(type) {
+	case *types.Slice, *types.Array, *types.Map, *types.Chan:
+		return t.(interface{ Elem() types.Type }).Elem()
+	}
+	return types.Typ[types.Invalid]
+}

@@ -8,8 +8,10 @@ import (
 // A reader builds the Graph of one program.
 type reader struct {
 	*program
+	dispatch
 	graph     Graph
 	functions map[*types.Func]*function
+	lastly    []func() // work that has to wait until every body has been read
 }
 
 // A function is one that the service declares.
@@ -23,6 +25,7 @@ type function struct {
 // Read returns the graph of the service that has these files.
 func Read(files []File, tags []string) Graph {
 	r := &reader{program: load(files, tags), functions: map[*types.Func]*function{}}
+	r.dispatch = r.newDispatch()
 	r.graph.Warnings = r.warnings
 	r.graph.Values = []Value{none: OneOf{}}
 
@@ -33,6 +36,9 @@ func Read(files []File, tags []string) Graph {
 	r.eachFunction(func(_ *goPackage, decl *ast.FuncDecl, object *types.Func) {
 		r.readBody(r.functions[object], decl.Body)
 	})
+	for _, finish := range r.lastly {
+		finish()
+	}
 	return r.graph
 }
 

@@ -45,6 +45,14 @@ func variablesOf(tuple *types.Tuple) []*types.Var {
 	return vars
 }
 
+func mapped[From, To any](items []From, f func(From) To) []To {
+	results := make([]To, len(items))
+	for i, item := range items {
+		results[i] = f(item)
+	}
+	return results
+}
+
 func (b *body) statements(list []ast.Stmt) {
 	for _, stmt := range list {
 		b.statement(stmt)
@@ -85,14 +93,18 @@ func (b *body) statement(stmt ast.Stmt) {
 func (b *body) assignment(stmt *ast.AssignStmt) {
 	switch sum := (&ast.BinaryExpr{X: stmt.Lhs[0], Op: token.ADD, Y: stmt.Rhs[0]}); {
 	case stmt.Tok == token.ASSIGN || stmt.Tok == token.DEFINE:
-		for i, value := range b.values(stmt.Rhs, len(stmt.Lhs)) {
-			b.assign(stmt.Lhs[i], value)
-		}
+		b.assignAll(stmt.Lhs, stmt.Rhs)
 	case stmt.Tok == token.ADD_ASSIGN && b.isConcatenation(sum):
 		b.assign(sum.X, b.value(sum))
 	default:
 		b.visit(sum.Y)
 		b.assign(sum.X, b.unknown(sum.X))
+	}
+}
+
+func (b *body) assignAll(targets, exprs []ast.Expr) {
+	for i, value := range b.values(exprs, mapped(targets, b.typeOf)) {
+		b.assign(targets[i], value)
 	}
 }
 
@@ -110,9 +122,7 @@ func (b *body) declaration(decl ast.Decl) {
 	for _, spec := range general.Specs {
 		spec := spec.(*ast.ValueSpec)
 		if len(spec.Values) > 0 {
-			for i, value := range b.values(spec.Values, len(spec.Names)) {
-				b.assign(spec.Names[i], value)
-			}
+			b.assignAll(mapped(spec.Names, func(name *ast.Ident) ast.Expr { return name }), spec.Values)
 			continue
 		}
 		for _, name := range spec.Names {
@@ -136,7 +146,7 @@ func (b *body) zero(v *types.Var) ID {
 func (b *body) returnStatement(stmt *ast.ReturnStmt) {
 	results := variablesOf(b.signature.Results())
 	if len(stmt.Results) > 0 && len(results) > 0 {
-		for i, value := range b.values(stmt.Results, len(results)) {
+		for i, value := range b.values(stmt.Results, mapped(results, (*types.Var).Type)) {
 			b.set(results[i], value)
 		}
 	}

@@ -1,0 +1,88 @@
+// Which methods a call through an interface can run.
+import ./service { chains, grammar_of_files, package }
+
+const stores = `
+  type Store interface { Get(key string) error; Put() }
+  type Disk struct{}
+  func (*Disk) Get(string) error { return errors.New("x") }
+  func (*Disk) Put() {}
+  type Cache struct{ sync.Mutex }
+  func (*Cache) Get(string) error { return errors.New("x") }
+  type Other struct{}
+  func (Other) Get(int) error { return errors.New("x") }
+  func (Other) Put() {}
+  type Service struct{ Store }
+  func (s Service) F() error { return fmt.Errorf("F: %w", s.Get("k")) }
+
+  `
+
+test "a call runs the method of each type that implements the interface, and no others" {
+  expect chains(package(stores), "F: x") == ["Service.F! Service.F>Disk.Get Disk.Get!"]
+  expect chains(package(stores), "F: y") == []
+}
+
+test "two implementations that fit are two chains" {
+  expect chains(package(stores + `func (*Cache) Put() {}`), "F: x")
+    == ["Service.F! Service.F>Disk.Get Disk.Get!", "Service.F! Service.F>Cache.Get Cache.Get!"]
+}
+
+test "it may run a library's method, if a library's value is ever stored in the interface" {
+  use = each(
+    `func G() { _ = Service{Store: os.Stdin} }`,
+    `func G(s *Service) { s.Store = os.Stdin }`,
+    `func G(x any) { _ = x.(Store) }`,
+    `func G() Store { return os.Stdin }`,
+    `func G(...Store) { G(nil, os.Stdin) }`,
+    `type File struct{ *os.File }; func G() { var _ Store = File{} }`,
+  )
+
+  expect chains(package(stores + use), "F: y") == ["Service.F! Service.F<s.Get(…) | error=y"]
+}
+
+test "an interface that nothing implements is a library's" {
+  grammar = package(`
+    type DB interface { Ping() error }
+    func F(db DB) error { return fmt.Errorf("F: %w", db.Ping()) }
+    `)
+
+  expect chains(grammar, "F: y") == ["F! F<db.Ping() | error=y"]
+}
+
+test "a method that the interface embeds from a library is followed" {
+  grammar = package(`
+    type Log interface { io.Closer; Add() }
+    type File struct{}
+    func (File) Add() {}
+    func (File) Close() error { return errors.New("x") }
+    func F(log Log) error { return fmt.Errorf("F: %w", log.Close()) }
+    `)
+
+  expect chains(grammar, "F: x").first() == "F! F>File.Close File.Close!"
+}
+
+test "generic functions and types are followed, across packages" {
+  grammar = grammar_of_files([
+    ("go.mod", "module m"),
+    (
+      "box/box.go",
+      `
+        package box
+        import "errors"
+        type Box[T any] struct{}
+        func (Box[T]) Take() (t T, err error) { return t, errors.New("x") }
+        `,
+    ),
+    (
+      "p.go",
+      `
+        package p
+        import ("fmt"; "m/box")
+        type Taker[T any] interface { Take() (T, error) }
+        func take[T any, B Taker[T]](b B) (T, error) { return b.Take() }
+        func F() error { _, err := take[int](box.Box[int]{}); return fmt.Errorf("F: %w", err) }
+        `,
+    ),
+  ])
+
+  expect chains(grammar, "F: x") == ["F! F>take take>box.Box.Take box.Box.Take!"]
+}
