@@ -27,3 +27,7 @@
 - A call through an interface may run the method of any of the service's types that implements it. It
   may also run a library's, if none does, or if a value from outside gets into an interface with a
   method of that name.
+- An error that's read from a field, a package variable or a channel may be any that's ever stored
+  there, in any instance of the struct.
+- The likely origin is the innermost step. For a sentinel such as `ErrNotFound`, it's the function that
+  chose it. Where an error wraps several, it's in the one with the most steps.

@@ -25,6 +25,8 @@ pub data Step { site: Site, action: Action }
 pub type Action =
   | writes          // makes an error, which may wrap others
   | calls(Text)     // gets an error from this function of the service
+  | uses(Text)      // takes this sentinel error
+  | reads(Text)     // takes an error that was left in this variable, field or channel
   | receives(Text)  // gets an error from this code, which can't be followed
 
 // The productions that derive one message, each followed by those of its rules, from left to right.

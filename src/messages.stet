@@ -22,6 +22,7 @@ type Builder {
   source: read Source,
   grammar: Grammar = Grammar.new(),
   starts: Set<ProductionId> = Set(),
+  started: Set<ValueId> = Set(),
   rules: Map<ValueId, RuleId> = Map(),
   productions: Map<ValueId, List<ProductionId>> = Map(),
   unfilled: List<(RuleId, ValueId)> = [],  // Call chains are too long and cyclic to recurse along.
@@ -43,10 +44,16 @@ fn Builder.leaves(self, value: ValueId) -> List<ValueId> {
   leaves
 }
 
-// A chain starts where a returned error was made. One that's only passed on starts further in.
+// A chain starts where a returned error was made, or a sentinel was chosen. One that's only passed
+// on starts further in.
 fn Builder.add_starts(edit self, result: ValueId) {
   for leaf in @leaves(result) {
-    if @source.values[leaf] is :made(_) { @starts.extend(@productions_of(leaf)) }
+    if not @started.add(leaf) { continue }
+    match @source.values[leaf] {
+      :stored(stored) if not stored.is_sentinel => @add_starts(stored.value)
+      :made(_) | :stored(_) => @starts.extend(@productions_of(leaf))
+      else => {}
+    }
   }
 }
 
@@ -72,6 +79,10 @@ fn Builder.productions_of(edit self, leaf: ValueId) -> List<ProductionId> {
   productions: List<Production> = match @source.values[leaf] {
     :unknown(unknown) => [@received(unknown.site, unknown.name)]
     :made(made) => [Production { step: @step(made.site, :writes), symbols: @symbols_of(made.text) }]
+    :stored(stored) => {
+      action: Action = if stored.is_sentinel { :uses(stored.name) } else { :reads(stored.name) }
+      [Production { step: @step(stored.site, action), symbols: @symbols_of(stored.value) }]
+    }
     :call(call) => @calls(call)
     :text(_) | :joined(_) | :format(_) => [Production { step: none, symbols: @symbols_of(leaf) }]
     :one_of(_) | :named(_) | :arguments(_) | :function(_) => []

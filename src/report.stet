@@ -73,6 +73,9 @@ fn action(entry: Entry, found: Explanation) -> Text {
   match entry.step.action {
     :writes => "writes {template(entry, found)}"
     :calls(callee) => "calls {callee}"
+    :uses(name) if entry.parts is [:piece(_)] => "uses {name}, which is {template(entry, found)}"
+    :uses(name) => "uses {name}"
+    :reads(name) => "reads {escaped(name, "")}"
     :receives(name) => "gets an error from {escaped(name, "")}"
   }
 }
@@ -92,7 +95,10 @@ fn origin(trace: Trace) -> Text {
   path = trace.path_to_origin()
   step = trace.entries[path[path.size - 1]].step
   here = "{step.site.function} at {place(step.site)}"
-  if step.action is :receives(name) { "{escaped(name, "")}, in {here}" } else { here }
+  match step.action {
+    :receives(name) | :uses(name) => "{escaped(name, "")}, in {here}"
+    :writes | :calls(_) | :reads(_) => here
+  }
 }
 
 fn place(site: Site) -> Text { "{escaped(site.file, "")}:{site.line}" }

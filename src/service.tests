@@ -3,6 +3,7 @@ import ./decoding
 import ./explanation { Explanation }
 import ./grammar { Grammar }
 import ./messages
+import ./report
 import ./source { File, GoReader }
 
 pub fn grammar_of_files(files: [(Str, Str)]) -> Grammar {
@@ -19,9 +20,15 @@ pub fn package(declarations: Str) -> Grammar {
 
 // Each chain that fits a line, in order. One is written as its steps, and then its values, as in
 // "Load! Load>open open<os.Open(path) | path=a error=denied". There Load makes an error, and calls
-// open, which gets an error that can't be followed.
+// open, which gets an error that can't be followed. "=" uses a sentinel, and "~" reads a field.
 pub fn chains(grammar: Grammar, line: Str) -> List<Text> {
   decoding.decode(grammar, line, 20).explanations.map(found => outline(grammar, found))
+}
+
+// The report's line that begins with `label`, for the best chain.
+pub fn reported(grammar: Grammar, line: Str, label: Str) -> Text {
+  text = report.report(grammar, line, decoding.decode(grammar, line, 1))
+  text.lines().first_where(each => each.starts_with(label))?.trim_prefix(label) else text
 }
 
 fn outline(grammar: Grammar, found: Explanation) -> Text {
@@ -31,6 +38,8 @@ fn outline(grammar: Grammar, found: Explanation) -> Text {
     action = match step.action {
       :writes => "!"
       :calls(callee) => ">{callee.trim_prefix("p.")}"
+      :uses(name) => "={name.trim_prefix("p.")}"
+      :reads(name) => "~{name}"
       :receives(name) => "<{name}"
     }
 

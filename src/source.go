@@ -34,6 +34,8 @@ func convertValue(value flow.Value) Value {
 		})}
 	case flow.Made:
 		return ValueMade{Made(value)}
+	case flow.Stored:
+		return ValueStored{Stored(value)}
 	case flow.Call:
 		return ValueCall{Call(value)}
 	case flow.FunctionValue:

@@ -35,6 +35,7 @@ pub type Value =
   | format(Format)
   | arguments(List<Argument>)
   | made(Made)
+  | stored(Stored)
   | call(Call)
   | function(FunctionId)
 
@@ -54,6 +55,10 @@ pub type Kind = error | text | integer | boolean | unknown | other
 
 // A new error.
 pub data Made { site: SiteId, text: ValueId }
+
+// A read of a package variable, a field or a channel. A sentinel is a variable such as ErrNotFound,
+// which keeps the value that it's declared with.
+pub data Stored { site: SiteId, name: Text, is_sentinel: Bool, value: ValueId }
 
 // One result of calling whichever function `target` holds.
 pub data Call { site: SiteId, name: Text, target: ValueId, result: Size }

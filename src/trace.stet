@@ -45,11 +45,19 @@ fn Walk.add_link(edit self, grammar: Grammar, found: Explanation, outer: Size?) 
 
 // The entries that lead to the likely origin, which is the last of them. Where an error wraps
 // several, that's the one that's most steps away, or the first of those.
+//
+// A sentinel comes from the function that chose it, and not from its declaration. Beside another
+// error, as in "%w: %v", it's only a label for that one.
 pub fn Trace.path_to_origin(self) -> List<Size> {
-  var depths = List<Int>(), origin: Size = 0
+  var depths = List<Int?>(), origin: Size = 0, best = (0, false)
   for index, entry in @entries {
-    depths.push(if entry.parent is some(parent) { depths[parent] + 1 } else { 0 })
-    if depths[index] > depths[origin] { origin = index }
+    is_sentinel = entry.step.action is :uses(_)
+    depth = if entry.parent is some(parent) { depths[parent].map(above => above + 1) } else { 0 }
+    depths.push(if is_sentinel { none } else { depth })
+    if depth is some(steps) and (steps, not is_sentinel) > best {
+      origin = index
+      best = (steps, not is_sentinel)
+    }
   }
 
   var path: List<Size> = [origin]

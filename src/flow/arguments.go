@@ -55,6 +55,12 @@ func hasMethod(t types.Type, name string) bool {
 }
 
 func (b *body) mayBeNil(expr ast.Expr, value ID) bool {
-	_, isNew := b.graph.Values[value].(Made)
-	return !isNew && !b.state.notNil[b.local(expr)]
+	switch b.graph.Values[value].(type) {
+	case Made:
+		return false
+	case Stored:
+		v := b.storageOf(expr)
+		return v != nil && !isGlobal(v)
+	}
+	return !b.state.notNil[b.local(expr)]
 }

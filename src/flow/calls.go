@@ -20,10 +20,20 @@ func (b *body) call(call *ast.CallExpr, n int) []ID {
 		results[0] = b.add(Joined{b.value(selector.X)})
 		return results
 	}
+	if builtin, ok := b.objectOf(call.Fun).(*types.Builtin); ok {
+		results[0] = b.builtinCall(builtin.Name(), call)
+		return results
+	}
 	target, isInService := b.target(call)
+	callees, _ := b.callees(call.Fun)
 	for i, argument := range call.Args {
 		b.visit(argument)
 		b.noteStore(b.typeOf(argument), b.parameterType(call, i))
+		for _, callee := range callees {
+			if params := callee.signature.Params(); i < params.Len() {
+				b.shareChannel(argument, params.At(i))
+			}
+		}
 	}
 	for i := range results {
 		if t := b.resultType(call, i); isInService && isFollowed(t) && !isString(t) {
@@ -33,6 +43,25 @@ func (b *body) call(call *ast.CallExpr, n int) []ID {
 		}
 	}
 	return results
+}
+
+func (b *body) builtinCall(name string, call *ast.CallExpr) ID {
+	t := b.typeOf(call)
+	if (name == "append" || name == "make") && len(call.Args) > 0 {
+		t = b.typeOf(call.Args[0]) // The call has no type if an argument is from a library.
+	}
+	elements := none
+	for _, argument := range call.Args {
+		if name == "append" {
+			elements = b.oneOf(elements, b.valueAs(argument, elementType(t)))
+		} else {
+			b.visit(argument)
+		}
+	}
+	if isCollection(t) {
+		return elements
+	}
+	return b.unknownOf(call, t)
 }
 
 // isErrorText reports whether a call is err.Error().

@@ -82,12 +82,21 @@ func (b *body) loop(label string, block *ast.BlockStmt, post ast.Stmt, begin fun
 }
 
 func (b *body) rangeLoop(stmt *ast.RangeStmt, label string) {
-	b.visit(stmt.X)
+	elementName := stmt.Value
+	if isChannel(b.typeOf(stmt.X)) {
+		elementName = stmt.Key
+	}
+	element := b.element(stmt.X, elementType(b.typeOf(stmt.X)))
 	b.loop(label, stmt.Body, nil, func() *state {
 		done := b.state.clone()
 		for _, target := range []ast.Expr{stmt.Key, stmt.Value} {
-			if target != nil {
-				b.assign(target, b.unknownOf(stmt.X, b.typeOf(target)))
+			if target == nil {
+				continue
+			}
+			if target == elementName && isCollection(b.typeOf(stmt.X)) {
+				b.assign(target, element)
+			} else {
+				b.assign(target, b.unknown(target))
 			}
 		}
 		return done

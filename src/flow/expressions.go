@@ -19,7 +19,23 @@ func (b *body) value(expr ast.Expr) ID {
 	if v := b.local(expr); v != nil {
 		return b.get(v)
 	}
+	if v := b.storageOf(expr); v != nil {
+		b.visitParts(expr)
+		return b.load(expr, v)
+	}
+	if text, ok := librarySentinels[b.libraryName(expr)]; ok {
+		return b.add(Stored{b.site(expr.Pos()), code(expr), true, b.text(text)})
+	}
 	switch expr := expr.(type) {
+	case *ast.IndexExpr:
+		if isCollection(b.typeOf(expr.X)) {
+			b.visit(expr.Index)
+			return b.value(expr.X)
+		}
+	case *ast.SliceExpr:
+		if isCollection(b.typeOf(expr.X)) {
+			return b.value(expr.X)
+		}
 	case *ast.CallExpr:
 		return b.call(expr, 1)[0]
 	case *ast.BinaryExpr:
@@ -33,10 +49,15 @@ func (b *body) value(expr ast.Expr) ID {
 			return b.asType(expr.X, b.value(expr.X), b.typeOf(expr.Type))
 		}
 	case *ast.UnaryExpr:
-		if v := b.local(expr.X); v != nil && expr.Op == token.AND {
+		switch expr.Op {
+		case token.ARROW:
+			return b.element(expr.X, elementType(b.typeOf(expr.X)))
+		case token.AND:
 			// Whoever has the address may store anything there.
-			b.set(v, b.oneOf(b.get(v), b.unknown(expr.X)))
-			return b.get(v)
+			if b.local(expr.X) != nil || b.storageOf(expr.X) != nil {
+				b.insert(expr.X, b.unknown(expr.X))
+			}
+			return b.value(expr.X)
 		}
 	}
 	b.visitParts(expr)
@@ -45,15 +66,20 @@ func (b *body) value(expr ast.Expr) ID {
 
 func (b *body) compositeLiteral(literal *ast.CompositeLit) ID {
 	t := pointee(b.typeOf(literal))
+	elements := none
 	for i, element := range literal.Elts {
-		to := elementType(t)
-		if field := b.fieldOf(t, element, i); field != nil {
-			to = field.Type()
-		}
+		field := b.fieldOf(t, element, i)
 		if pair, ok := element.(*ast.KeyValueExpr); ok {
 			element = pair.Value
 		}
-		b.values([]ast.Expr{element}, []types.Type{to})
+		if field != nil {
+			b.store(field, b.valueAs(element, field.Type()))
+		} else if value := b.valueAs(element, elementType(t)); isCollection(t) {
+			elements = b.oneOf(elements, value)
+		}
+	}
+	if isCollection(t) {
+		return elements
 	}
 	return b.unknown(literal)
 }
@@ -114,10 +140,14 @@ func (b *body) values(exprs []ast.Expr, to []types.Type) []ID {
 	}
 	ids := make([]ID, len(to))
 	for i, expr := range exprs[:min(len(to), len(exprs))] {
-		b.noteStore(b.typeOf(expr), to[i])
-		ids[i] = b.value(expr)
+		ids[i] = b.valueAs(expr, to[i])
 	}
 	return ids
+}
+
+func (b *body) valueAs(expr ast.Expr, to types.Type) ID {
+	b.noteStore(b.typeOf(expr), to)
+	return b.value(expr)
 }
 
 // isConcatenation looks at the operands, since a sum has no type if one of them is from a library.

@@ -80,6 +80,13 @@ type Made struct {
 	Text ID
 }
 
+type Stored struct {
+	Site       int
+	Name       string
+	IsSentinel bool
+	Value      ID
+}
+
 type Call struct {
 	Site   int
 	Name   string

@@ -47,7 +47,17 @@ func isError(t types.Type) bool {
 }
 
 // isFollowed reports whether a value of this type could end up in a message as more than a blank.
-func isFollowed(t types.Type) bool { return isString(t) || isUnknown(t) || isError(t) }
+func isFollowed(t types.Type) bool {
+	return isString(t) || isUnknown(t) || isError(t) || isCollection(t)
+}
+
+// isCollection reports whether t is a slice, an array, a map or a channel of errors.
+func isCollection(t types.Type) bool { return isError(elementType(t)) }
+
+func isChannel(t types.Type) bool {
+	_, ok := t.Underlying().(*types.Chan)
+	return ok
+}
 
 // elementType returns what a slice, an array, a map or a channel holds, or else an invalid type.
 func elementType(t types.Type) types.Type {

@@ -33,3 +33,23 @@ func (b *body) libraryCall(call *ast.CallExpr) (ID, bool) {
 }
 
 func (b *body) made(expr ast.Expr, text ID) ID { return b.add(Made{b.site(expr.Pos()), text}) }
+
+// librarySentinels has the texts of the standard library's best-known errors.
+var librarySentinels = map[string]string{
+	"context.Canceled":         "context canceled",
+	"context.DeadlineExceeded": "context deadline exceeded",
+	"database/sql.ErrNoRows":   "sql: no rows in result set",
+	"database/sql.ErrTxDone":   "sql: transaction has already been committed or rolled back",
+	"errors.ErrUnsupported":    "unsupported operation",
+	"io.EOF":                   "EOF",
+	"io.ErrClosedPipe":         "io: read/write on closed pipe",
+	"io.ErrShortWrite":         "short write",
+	"io.ErrUnexpectedEOF":      "unexpected EOF",
+	"io/fs.ErrExist":           "file already exists",
+	"io/fs.ErrNotExist":        "file does not exist",
+	"io/fs.ErrPermission":      "permission denied",
+	"net.ErrClosed":            "use of closed network connection",
+	"os.ErrExist":              "file already exists",
+	"os.ErrNotExist":           "file does not exist",
+	"os.ErrPermission":         "permission denied",
+}

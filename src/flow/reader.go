@@ -9,6 +9,7 @@ import (
 type reader struct {
 	*program
 	dispatch
+	storage
 	graph     Graph
 	functions map[*types.Func]*function
 	lastly    []func() // work that has to wait until every body has been read
@@ -26,6 +27,7 @@ type function struct {
 func Read(files []File, tags []string) Graph {
 	r := &reader{program: load(files, tags), functions: map[*types.Func]*function{}}
 	r.dispatch = r.newDispatch()
+	r.storage = storage{map[*types.Var]ID{}, map[*types.Var]bool{}}
 	r.graph.Warnings = r.warnings
 	r.graph.Values = []Value{none: OneOf{}}
 
@@ -36,6 +38,7 @@ func Read(files []File, tags []string) Graph {
 	r.eachFunction(func(_ *goPackage, decl *ast.FuncDecl, object *types.Func) {
 		r.readBody(r.functions[object], decl.Body)
 	})
+	r.eachDeclaration(r.readGlobals)
 	for _, finish := range r.lastly {
 		finish()
 	}

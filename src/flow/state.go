@@ -74,7 +74,7 @@ func (b *body) local(expr ast.Expr) *types.Var {
 		return nil
 	}
 	v, _ := b.info.ObjectOf(ident).(*types.Var)
-	if v == nil || v.IsField() || v.Parent() == v.Pkg().Scope() || !isFollowed(v.Type()) {
+	if v == nil || isStorage(v) || !isFollowed(v.Type()) {
 		return nil
 	}
 	return v
@@ -83,6 +83,9 @@ func (b *body) local(expr ast.Expr) *types.Var {
 func (b *body) set(v *types.Var, value ID) {
 	if !isFollowed(v.Type()) {
 		return
+	}
+	if isChannel(v.Type()) {
+		b.store(v, value)
 	}
 	if _, ok := b.state.vars[v]; !ok {
 		b.locals = append(b.locals, v)

@@ -29,7 +29,9 @@ func (r *reader) readBody(f *function, block *ast.BlockStmt) {
 		inputs = append(inputs, receiver)
 	}
 	for _, v := range inputs {
-		b.set(v, b.unknownVariable(v))
+		if !isChannel(v.Type()) {
+			b.set(v, b.unknownVariable(v))
+		}
 	}
 	for _, v := range variablesOf(f.signature.Results()) {
 		b.set(v, b.zero(v))
@@ -86,7 +88,7 @@ func (b *body) statement(stmt ast.Stmt) {
 	case *ast.DeferStmt:
 		b.visit(stmt.Call)
 	case *ast.SendStmt:
-		b.visit(stmt.Value)
+		b.insert(stmt.Chan, b.value(stmt.Value))
 	}
 }
 
@@ -111,16 +113,23 @@ func (b *body) assignAll(targets, exprs []ast.Expr) {
 func (b *body) assign(target ast.Expr, value ID) {
 	if v := b.local(target); v != nil {
 		b.set(v, value)
+	} else if v := b.storageOf(target); v != nil {
+		b.reassign(v, value)
+	} else if index, ok := ast.Unparen(target).(*ast.IndexExpr); ok && isCollection(b.typeOf(index.X)) {
+		b.insert(index.X, value)
 	}
 }
 
-func (b *body) declaration(decl ast.Decl) {
+func varSpecs(decl ast.Decl) []*ast.ValueSpec {
 	general, ok := decl.(*ast.GenDecl)
 	if !ok || general.Tok != token.VAR {
-		return
+		return nil
 	}
-	for _, spec := range general.Specs {
-		spec := spec.(*ast.ValueSpec)
+	return mapped(general.Specs, func(spec ast.Spec) *ast.ValueSpec { return spec.(*ast.ValueSpec) })
+}
+
+func (b *body) declaration(decl ast.Decl) {
+	for _, spec := range varSpecs(decl) {
 		if len(spec.Values) > 0 {
 			b.assignAll(mapped(spec.Names, func(name *ast.Ident) ast.Expr { return name }), spec.Values)
 			continue

@@ -1,0 +1,121 @@
+package flow
+
+import (
+	"go/ast"
+	"go/types"
+)
+
+// storage follows errors through package variables, fields and channels. Any function may use one
+// at any time, so a read can give whatever is ever stored there, in any instance of a struct.
+type storage struct {
+	stores       map[*types.Var]ID
+	isReassigned map[*types.Var]bool // by a statement, and not just by its declaration or a literal
+}
+
+func isGlobal(v *types.Var) bool { return v.Pkg() != nil && v.Parent() == v.Pkg().Scope() }
+
+func isStorage(v *types.Var) bool { return v.IsField() || isGlobal(v) || isChannel(v.Type()) }
+
+// storageOf returns the package variable, field or channel that an expression names, or else nil.
+func (p *program) storageOf(expr ast.Expr) *types.Var {
+	if v, ok := p.objectOf(expr).(*types.Var); ok && isStorage(v) {
+		return v.Origin()
+	}
+	return nil
+}
+
+// cellOf returns all that's ever stored in a variable.
+func (r *reader) cellOf(v *types.Var) ID {
+	if _, ok := r.stores[v]; !ok {
+		r.stores[v] = r.newCell()
+	}
+	return r.stores[v]
+}
+
+func (r *reader) store(v *types.Var, value ID) {
+	if value != none {
+		r.include(r.cellOf(v.Origin()), value)
+	}
+}
+
+func (r *reader) reassign(v *types.Var, value ID) {
+	r.isReassigned[v] = true
+	r.store(v, value)
+}
+
+// contents is cellOf for an expression that reads v. If the service stores nothing there, then
+// something else must, such as a decoder.
+func (b *body) contents(expr ast.Expr, v *types.Var) ID {
+	cell := b.add(OneOf{b.cellOf(v)})
+	b.lastly = append(b.lastly, func() {
+		if len(b.graph.Values[b.cellOf(v)].(OneOf)) == 0 {
+			b.include(cell, b.unknown(expr))
+		}
+	})
+	return cell
+}
+
+func (b *body) load(expr ast.Expr, v *types.Var) ID {
+	if isString(v.Type()) || !isFollowed(b.typeOf(expr)) {
+		return b.unknown(expr)
+	}
+	stored := Stored{Site: b.site(expr.Pos()), Name: code(expr), Value: b.contents(expr, v)}
+	if isGlobal(v) {
+		stored.Name = v.Pkg().Name() + "." + v.Name()
+	}
+	id := b.add(stored)
+	b.lastly = append(b.lastly, func() {
+		stored.IsSentinel = isGlobal(v) && !b.isReassigned[v]
+		b.graph.Values[id] = stored
+	})
+	return id
+}
+
+// insert adds a value to a slice, a map or a channel, which stands for all of its elements.
+func (b *body) insert(collection ast.Expr, value ID) {
+	if v := b.local(collection); v != nil {
+		b.set(v, b.oneOf(b.get(v), value))
+	} else if v := b.storageOf(collection); v != nil {
+		b.reassign(v, value)
+	} else if outer, ok := ast.Unparen(collection).(*ast.IndexExpr); ok {
+		b.insert(outer.X, value)
+	}
+}
+
+// element returns what can come out of a collection, as type t.
+func (b *body) element(collection ast.Expr, t types.Type) ID {
+	from := b.typeOf(collection)
+	if !isCollection(from) {
+		b.visit(collection)
+		return b.unknownOf(collection, t)
+	}
+	if isChannel(from) {
+		// A sender may know the channel by a name that can't be tied to this one.
+		return b.oneOf(b.value(collection), b.unknownOf(collection, t))
+	}
+	return b.value(collection)
+}
+
+// shareChannel ties a channel that's passed to a function to that function's parameter.
+func (b *body) shareChannel(argument ast.Expr, parameter *types.Var) {
+	if v := b.storageOf(argument); v != nil && isChannel(v.Type()) && isFollowed(v.Type()) {
+		b.store(v, b.cellOf(parameter))
+		b.store(parameter, b.cellOf(v))
+	}
+}
+
+// readGlobals reads a package's var declarations. Each is a function of its own, named like the variable.
+func (r *reader) readGlobals(pkg *goPackage, decl ast.Decl) {
+	for _, spec := range varSpecs(decl) {
+		if len(spec.Values) == 0 {
+			continue
+		}
+		b := r.newBody(&function{name: pkg.name + "." + spec.Names[0].Name})
+		to := mapped(spec.Names, func(name *ast.Ident) types.Type { return b.typeOf(name) })
+		for i, value := range b.values(spec.Values, to) {
+			if v := b.storageOf(spec.Names[i]); v != nil {
+				b.store(v, value)
+			}
+		}
+	}
+}

@@ -1,0 +1,85 @@
+// Errors that are kept in package variables, fields, channels and slices.
+import ./service { chains, package, reported }
+
+const sentinels = `
+  var ErrMissing = errors.New("not found")
+  func User() error { return ErrMissing }
+  func Order() error { return ErrMissing }
+  func Cart() error { return fmt.Errorf("cart: %w", ErrMissing) }
+  func Read() error { return fmt.Errorf("read: %w", io.EOF) }
+  func Open() error { _, err := os.Open("x"); return fmt.Errorf("%w: %v", ErrMissing, err) }
+  func Check(err error) error { if errors.Is(err, ErrMissing) { return nil }; return nil }
+  `
+
+test "each function that returns a sentinel is a chain, and one that only wraps or tests it isn't" {
+  grammar = package(sentinels)
+  expect chains(grammar, "not found")
+    == ["User=ErrMissing ErrMissing!", "Order=ErrMissing ErrMissing!"]
+  expect chains(grammar, "cart: not found") == ["Cart! Cart=ErrMissing ErrMissing!"]
+  expect chains(grammar, "cart: %!w(<nil>)") == []
+}
+
+test "the standard library's sentinels have their texts" {
+  grammar = package(sentinels)
+  expect chains(grammar, "read: EOF") == ["Read! Read=io.EOF"] and chains(grammar, "read: x") == []
+  expect reported(grammar, "read: EOF", "  #2  p.go:6  ") == `p.Read uses io.EOF, which is "EOF"`
+}
+
+test "the origin is where a sentinel was chosen, or else the error that it labels" {
+  grammar = package(sentinels)
+  expect reported(grammar, "cart: not found", "Likely origin: ")
+    == "p.ErrMissing, in p.Cart at p.go:5"
+  expect reported(grammar, "not found: denied", "Likely origin: ")
+    == "os.Open(…), in p.Open at p.go:7"
+}
+
+test "an error is followed through a field, or a variable that's assigned to" {
+  grammar = package(`
+    type Job struct{ err, other error }
+    var last error
+    func (j *Job) run() { j.err = errors.New("a"); j.other = errors.New("b"); last = j.other }
+    func newJob() *Job { return &Job{err: errors.New("c")} }
+    func (j *Job) Err() error { return j.err }
+    func (j *Job) Wait() error { return fmt.Errorf("job: %w", j.err) }
+    func Last() error { return fmt.Errorf("last: %w", last) }
+    `)
+
+  expect chains(grammar, "job: a") == ["Job.Wait! Job.Wait~j.err Job.run!"]
+  expect chains(grammar, "job: c") == ["Job.Wait! Job.Wait~j.err newJob!"]
+  expect chains(grammar, "job: b") == []
+  expect chains(grammar, "a") == ["Job.run!"]
+  expect chains(grammar, "last: b") == ["Last! Last~p.last Job.run~j.other Job.run!"]
+}
+
+test "a field that the service never sets is a blank" {
+  grammar = package(`
+    type Reply struct{ Err error }
+    func F(r Reply) error { return fmt.Errorf("F: %w", r.Err) }
+    `)
+
+  expect chains(grammar, "F: x") == ["F! F~r.Err F<r.Err | error=x"]
+}
+
+test "an error is followed through a channel" {
+  grammar = package(`
+    func work(out chan<- error) { out <- errors.New("x") }
+    func F() error { done := make(chan error); go work(done); return fmt.Errorf("F: %w", <-done) }
+    `)
+
+  expect chains(grammar, "F: x").first() == "F! F~done work!"
+  expect chains(grammar, "F: y") == ["F! F<done | error=y"]
+}
+
+test "an error is followed through a slice or a map" {
+  grammar = package(`
+    func F() error {
+      errs := []error{errors.New("a")}
+      errs = append(errs, errors.New("b"))
+      byID := map[int]error{}
+      for i, err := range errs[1:] { byID[i] = err }
+      return fmt.Errorf("F: %w", byID[0])
+    }
+    `)
+
+  expect chains(grammar, each("F: a", "F: b")) == ["F! F!"] and chains(grammar, "F: c") == []
+}
