@@ -31,3 +31,6 @@
   there, in any instance of the struct.
 - The likely origin is the innermost step. For a sentinel such as `ErrNotFound`, it's the function that
   chose it. Where an error wraps several, it's in the one with the most steps.
+- A function that's passed to a library, as to `filepath.WalkDir`, may be called by it, and its error
+  returned. The chain shows that as a direct call.
+- Inside a function literal, a variable of the function around it may hold anything that it's ever set to.

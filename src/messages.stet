@@ -25,6 +25,7 @@ type Builder {
   started: Set<ValueId> = Set(),
   rules: Map<ValueId, RuleId> = Map(),
   productions: Map<ValueId, List<ProductionId>> = Map(),
+  targets: Map<ValueId, List<ValueId>> = Map(),
   unfilled: List<(RuleId, ValueId)> = [],  // Call chains are too long and cyclic to recurse along.
 }
 
@@ -104,7 +105,7 @@ fn Builder.received(self, site: SiteId, name: Str) -> Production {
 // A production for each function that the call can run.
 fn Builder.calls(edit self, call: Call) -> List<Production> {
   var productions = List<Production>(), has_unknown_target = false
-  for target in @leaves(call.target) {
+  for target in @targets_of(call.target) {
     :function(id) = @source.values[target] else {
       has_unknown_target = true
       continue
@@ -122,4 +123,30 @@ fn Builder.calls(edit self, call: Call) -> List<Production> {
   if has_unknown_target { productions.push(@received(call.site, call.name)) }
 
   productions
+}
+
+// The leaves of a function value, looking inside variables and the functions that return one.
+fn Builder.targets_of(edit self, value: ValueId) -> List<ValueId> {
+  if @targets.get(value) is some(known) { return known }
+  @targets[value] = []  // This ends the recursion, if a function is called to get itself.
+
+  var targets = List<ValueId>(), seen = Set<ValueId>(), pending = @leaves(value).reversed()
+  while pending.pop() is some(leaf) {
+    if not seen.add(leaf) { continue }
+    match @source.values[leaf] {
+      :stored(stored) => pending.append(@leaves(stored.value).reversed())
+      :call(call) => for maker in @targets_of(call.target) {
+        if @source.values[maker] is :function(id)
+            and @source.functions[id].results.get(call.result) is some(result) {
+          pending.append(@leaves(result).reversed())
+        } else {
+          targets.push(maker)
+        }
+      }
+      else => targets.push(leaf)
+    }
+  }
+
+  @targets[value] = targets
+  targets
 }

@@ -25,16 +25,7 @@ func (b *body) call(call *ast.CallExpr, n int) []ID {
 		return results
 	}
 	target, isInService := b.target(call)
-	callees, _ := b.callees(call.Fun)
-	for i, argument := range call.Args {
-		b.visit(argument)
-		b.noteStore(b.typeOf(argument), b.parameterType(call, i))
-		for _, callee := range callees {
-			if params := callee.signature.Params(); i < params.Len() {
-				b.shareChannel(argument, params.At(i))
-			}
-		}
-	}
+	arguments := b.passArguments(call)
 	for i := range results {
 		if t := b.resultType(call, i); isInService && isFollowed(t) && !isString(t) {
 			results[i] = b.add(Call{b.site(call.Lparen), code(call), target, i})
@@ -42,7 +33,30 @@ func (b *body) call(call *ast.CallExpr, n int) []ID {
 			results[i] = b.unknownOf(call, t)
 		}
 	}
+	if t := b.resultType(call, n-1); !isInService && (isError(t) || isUnknown(t)) {
+		for i, argument := range call.Args {
+			results[n-1] = b.oneOf(results[n-1], b.callbackError(call, argument, arguments[i]))
+		}
+	}
 	return results
+}
+
+func (b *body) passArguments(call *ast.CallExpr) []ID {
+	callees, _ := b.callees(call.Fun)
+	values := make([]ID, len(call.Args))
+	for i, argument := range call.Args {
+		if literal, ok := ast.Unparen(argument).(*ast.FuncLit); ok {
+			values[i] = b.literal(literal, true)
+		} else {
+			values[i] = b.valueAs(argument, b.parameterType(call, i))
+		}
+		for _, callee := range callees {
+			if params := callee.signature.Params(); i < params.Len() {
+				b.shareChannel(argument, params.At(i))
+			}
+		}
+	}
+	return values
 }
 
 func (b *body) builtinCall(name string, call *ast.CallExpr) ID {
@@ -81,31 +95,49 @@ func (b *body) resultType(call *ast.CallExpr, i int) types.Type {
 	return b.typeOf(call)
 }
 
-// target returns the functions that a call can run, if any of them are in the service.
+// target returns the functions that a call can run, if any of them may be in the service.
 func (b *body) target(call *ast.CallExpr) (ID, bool) {
+	if functions, ok := b.functionsNamed(call.Fun); ok {
+		return functions, true
+	}
+	_, isMethod := b.objectOf(call.Fun).(*types.Func)
+	_, isVariable := b.objectOf(call.Fun).(*types.Var)
+	if !isMethod && (isVariable || returnsError(b.typeOf(call.Fun))) {
+		return b.value(call.Fun), true
+	}
 	b.visit(call.Fun)
-	callees, isDynamic := b.callees(call.Fun)
+	return none, false
+}
+
+// functionsNamed returns the callees of an expression as a value, if it has any.
+func (b *body) functionsNamed(expr ast.Expr) (ID, bool) {
+	callees, isDynamic := b.callees(expr)
 	if len(callees) == 0 {
 		return none, false
 	}
-	target := b.newCell()
+	b.visit(expr)
+	functions := b.newCell()
 	for _, callee := range callees {
-		b.include(target, b.add(FunctionValue(callee.id)))
+		b.include(functions, b.add(FunctionValue(callee.id)))
 	}
 	if isDynamic {
+		method := withoutTypeArguments(ast.Unparen(expr)).(*ast.SelectorExpr).Sel.Name
 		b.lastly = append(b.lastly, func() {
-			if b.openMethods[ast.Unparen(call.Fun).(*ast.SelectorExpr).Sel.Name] {
-				b.include(target, b.add(Unknown{b.site(call.Pos()), code(call)}))
+			if b.openMethods[method] {
+				b.include(functions, b.add(Unknown{b.site(expr.Pos()), code(expr)}))
 			}
 		})
 	}
-	return target, true
+	return functions, true
 }
 
 // callees returns the service's function that an expression names, or all those that it may be if
 // it's an interface's method.
 func (b *body) callees(expr ast.Expr) (callees []*function, isDynamic bool) {
 	expr = withoutTypeArguments(ast.Unparen(expr))
+	if literal, ok := expr.(*ast.FuncLit); ok && b.literals[literal] != nil {
+		return []*function{b.literals[literal]}, false
+	}
 	object, isFunc := b.objectOf(expr).(*types.Func)
 	if isFunc && b.functions[object.Origin()] != nil {
 		return []*function{b.functions[object.Origin()]}, false

@@ -26,6 +26,12 @@ func (b *body) value(expr ast.Expr) ID {
 	if text, ok := librarySentinels[b.libraryName(expr)]; ok {
 		return b.add(Stored{b.site(expr.Pos()), code(expr), true, b.text(text)})
 	}
+	if literal, ok := expr.(*ast.FuncLit); ok {
+		return b.literal(literal, false)
+	}
+	if functions, ok := b.functionsNamed(expr); ok {
+		return functions
+	}
 	switch expr := expr.(type) {
 	case *ast.IndexExpr:
 		if isCollection(b.typeOf(expr.X)) {
@@ -100,7 +106,7 @@ func (b *body) fieldOf(t types.Type, element ast.Expr, i int) *types.Var {
 // visit reads an expression whose value isn't needed, for what it does to variables.
 func (b *body) visit(expr ast.Expr) {
 	switch expr := ast.Unparen(expr).(type) {
-	case *ast.CallExpr, *ast.CompositeLit, *ast.UnaryExpr:
+	case *ast.CallExpr, *ast.CompositeLit, *ast.FuncLit, *ast.UnaryExpr:
 		b.value(expr)
 	default:
 		b.visitParts(expr)
@@ -108,9 +114,6 @@ func (b *body) visit(expr ast.Expr) {
 }
 
 func (b *body) visitParts(expr ast.Expr) {
-	if _, isLiteral := expr.(*ast.FuncLit); isLiteral {
-		return
-	}
 	ast.Inspect(expr, func(node ast.Node) bool {
 		part, isExpr := node.(ast.Expr)
 		if isExpr && part != expr {

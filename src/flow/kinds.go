@@ -3,6 +3,7 @@ package flow
 import (
 	"go/ast"
 	"go/types"
+	"slices"
 )
 
 func (p *program) typeOf(expr ast.Expr) types.Type {
@@ -48,11 +49,22 @@ func isError(t types.Type) bool {
 
 // isFollowed reports whether a value of this type could end up in a message as more than a blank.
 func isFollowed(t types.Type) bool {
-	return isString(t) || isUnknown(t) || isError(t) || isCollection(t)
+	return isString(t) || isUnknown(t) || isError(t) || isCollection(t) || returnsError(t)
 }
 
-// isCollection reports whether t is a slice, an array, a map or a channel of errors.
-func isCollection(t types.Type) bool { return isError(elementType(t)) }
+// returnsError reports whether t is a function that returns an error, or returns one that does.
+func returnsError(t types.Type) bool {
+	return hasResult(t, func(result types.Type) bool { return isError(result) || hasResult(result, isError) })
+}
+
+func hasResult(t types.Type, test func(types.Type) bool) bool {
+	signature, ok := t.Underlying().(*types.Signature)
+	return ok && slices.ContainsFunc(mapped(variablesOf(signature.Results()), (*types.Var).Type), test)
+}
+
+// isCollection reports whether t is a slice, an array, a map or a channel of errors, or of
+// functions that return them.
+func isCollection(t types.Type) bool { return isError(elementType(t)) || returnsError(elementType(t)) }
 
 func isChannel(t types.Type) bool {
 	_, ok := t.Underlying().(*types.Chan)

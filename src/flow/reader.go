@@ -8,6 +8,7 @@ import (
 // A reader builds the Graph of one program.
 type reader struct {
 	*program
+	closures
 	dispatch
 	storage
 	graph     Graph
@@ -17,10 +18,12 @@ type reader struct {
 
 // A function is one that the service declares.
 type function struct {
-	id        int
-	name      string
-	signature *types.Signature
-	results   []ID // a cell for each
+	id           int
+	name         string
+	syntax       ast.Node
+	literalCount int
+	signature    *types.Signature
+	results      []ID // a cell for each
 }
 
 // Read returns the graph of the service that has these files.
@@ -28,12 +31,13 @@ func Read(files []File, tags []string) Graph {
 	r := &reader{program: load(files, tags), functions: map[*types.Func]*function{}}
 	r.dispatch = r.newDispatch()
 	r.storage = storage{map[*types.Var]ID{}, map[*types.Var]bool{}}
+	r.closures = closures{map[*ast.FuncLit]*function{}, map[*types.Var]ID{}, map[*types.Var]bool{}}
 	r.graph.Warnings = r.warnings
 	r.graph.Values = []Value{none: OneOf{}}
 
 	// Every function is declared first, so that a body can call those that come after it.
 	r.eachFunction(func(pkg *goPackage, decl *ast.FuncDecl, object *types.Func) {
-		r.functions[object] = r.declare(functionName(pkg, decl), object.Signature())
+		r.functions[object] = r.declare(functionName(pkg, decl), object.Signature(), decl)
 	})
 	r.eachFunction(func(_ *goPackage, decl *ast.FuncDecl, object *types.Func) {
 		r.readBody(r.functions[object], decl.Body)
@@ -45,8 +49,8 @@ func Read(files []File, tags []string) Graph {
 	return r.graph
 }
 
-func (r *reader) declare(name string, signature *types.Signature) *function {
-	f := &function{id: len(r.graph.Functions), name: name, signature: signature}
+func (r *reader) declare(name string, signature *types.Signature, syntax ast.Node) *function {
+	f := &function{id: len(r.graph.Functions), name: name, syntax: syntax, signature: signature}
 	var errors []ID
 	for i := range signature.Results().Len() {
 		f.results = append(f.results, r.newCell())

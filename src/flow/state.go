@@ -84,17 +84,27 @@ func (b *body) set(v *types.Var, value ID) {
 	if !isFollowed(v.Type()) {
 		return
 	}
-	if isChannel(v.Type()) {
-		b.store(v, value)
+	b.store(v, value)
+	if b.isCaptured(v) {
+		b.noteWrite(v, value)
 	}
-	if _, ok := b.state.vars[v]; !ok {
+	if !slices.Contains(b.locals, v) {
 		b.locals = append(b.locals, v)
 	}
 	b.state.vars[v] = value
 	delete(b.state.notNil, v)
 }
 
-func (b *body) get(v *types.Var) ID { return b.state.vars[v] }
+func (b *body) get(v *types.Var) ID {
+	value, isSet := b.state.vars[v]
+	switch {
+	case !isSet && isFollowed(v.Type()):
+		return b.cellOf(v) // It's captured.
+	case b.isShared[v]:
+		return b.oneOf(value, b.writes[v])
+	}
+	return value
+}
 
 // branch returns the states in which a condition is true and false. Only comparisons with nil
 // tell it anything.

@@ -22,7 +22,7 @@ func (r *reader) newBody(f *function) *body {
 	}
 }
 
-func (r *reader) readBody(f *function, block *ast.BlockStmt) {
+func (r *reader) readBody(f *function, block *ast.BlockStmt) *body {
 	b := r.newBody(f)
 	inputs := variablesOf(f.signature.Params())
 	if receiver := f.signature.Recv(); receiver != nil {
@@ -37,6 +37,7 @@ func (r *reader) readBody(f *function, block *ast.BlockStmt) {
 		b.set(v, b.zero(v))
 	}
 	b.statement(block)
+	return b
 }
 
 func variablesOf(tuple *types.Tuple) []*types.Var {

@@ -1,0 +1,80 @@
+// Function literals, and functions that are used as values.
+import ./service { chains, package }
+
+const failing = `
+  func a() error { return errors.New("x") }
+  func b() error { return errors.New("x") }
+
+  `
+
+fn chains_of(declarations: Str) -> List<Text> { chains(package(failing + declarations), "F: x") }
+
+test "a literal is named as in a Go stack trace" {
+  expect chains_of(`
+    func F() error {
+      _ = func() {}
+      return fmt.Errorf("F: %w", func() error { return a() }())
+    }
+    `)
+    == ["F! F>F.func2 F.func2>a a!"]
+}
+
+test "a function is followed through a variable, a field, a map and a result" {
+  expect chains_of(`func F() error { f := b; f = a; return fmt.Errorf("F: %w", f()) }`)
+    == ["F! F>a a!"]
+  expect chains_of(`
+    type T struct{ run func() error }
+    var t = T{run: a}
+    func F() error { return fmt.Errorf("F: %w", t.run()) }
+    `)
+    == ["F! F>a a!"]
+
+  expect chains_of(`
+    var commands = map[string]func() error{"a": a, "b": b}
+    func F() error { return fmt.Errorf("F: %w", commands["a"]()) }
+    `)
+    == ["F! F>a a!", "F! F>b b!"]
+
+  expect chains_of(`
+    func pick() func() error { return b }
+    func F() error { return fmt.Errorf("F: %w", pick()()) }
+    `)
+    == ["F! F>b b!"]
+}
+
+test "a library may return the error of its callback, or one of its own" {
+  expect chains_of(`func F() error { return fmt.Errorf("F: %w", os.Walk(".", a)) }`)
+    == ["F! F>a a!", "F! F<os.Walk(…) | error=x"]
+}
+
+test "a literal sees the variables around it" {
+  expect chains_of(`
+    func F() { err := a(); _ = func() error { return fmt.Errorf("F: %w", err) } }
+    `)
+    == ["F.func1! F>a a!"]
+}
+
+test "a literal that's an argument sets a variable during that call" {
+  start = `func F(once sync.Once) (err error) { once.Do(func() { err = a() }); `
+  expect chains_of(start + `return fmt.Errorf("F: %w", err) }`) == ["F! F.func1>a a!"]
+  expect chains_of(start + `err = b(); return fmt.Errorf("F: %w", err) }`) == ["F! F>b b!"]
+}
+
+test "a literal that's kept may set a variable later" {
+  expect chains_of(`
+    func F() (err error) { set := func() { err = a() }; err = nil; set(); return fmt.Errorf("F: %w", err) }
+    `)
+    == ["F! F.func1>a a!"]
+}
+
+test "a function that returns itself doesn't hang the builder" {
+  expect chains_of(`
+    type State func() (State, error)
+    func start() (State, error) { return start, a() }
+    func F() (err error) {
+      for state := State(start); err == nil; { state, err = state() }
+      return fmt.Errorf("F: %w", err)
+    }
+    `)
+    == ["F! F>start start>a a!"]
+}
