@@ -34,3 +34,8 @@
 - A function that's passed to a library, as to `filepath.WalkDir`, may be called by it, and its error
   returned. The chain shows that as a direct call.
 - Inside a function literal, a variable of the function around it may hold anything that it's ever set to.
+- A helper such as `wrap("load", err)` has its own messages for each caller, and its chain starts at that
+  caller. Constants that are passed to it count as fixed text. A function is a helper if it takes
+  `...any`, or if it returns just an error, and either takes one or has no `return nil`. Any other
+  function's strings are blanks, even if every caller passes a constant.
+- Beyond eight nested helpers, or in a recursive one, an error parameter may hold what any caller passes.

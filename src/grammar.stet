@@ -20,7 +20,11 @@ pub data Production { step: Step?, symbols: List<Symbol> }
 pub type Symbol = slot(Slot) | rule(RuleId)
 
 // One thing that a function does with an error, at one place in the source.
-pub data Step { site: Site, action: Action }
+pub data Step {
+  site: Site,
+  action: Action,
+  is_in_helper: Bool = false,  // whether it works with text or an error that its caller passed
+}
 
 pub type Action =
   | writes          // makes an error, which may wrap others

@@ -2,39 +2,35 @@
 part of messages
 
 // The symbols that print a value inside a message.
-fn Builder.symbols_of(edit self, value: ValueId) -> List<Symbol> {
+fn Builder.symbols_of(edit self, value: ValueId, frame: FrameId) -> List<Symbol> {
   match @source.values[value] {
     :text(text) => [:slot(Slot.fixed(text))]
-    :joined(parts) => parts.flat_map(part => @symbols_of(part))
-    :named(named) => [@string_symbol(named)]
-    :format(format) => @format_symbols(format)
-    else => [:rule(@rule_for(value))]
+    :joined(parts) => parts.flat_map(part => @symbols_of(part, frame))
+    :named(named) => [@string_symbol(named, frame)]
+    :format(format) => @format_symbols(format, frame)
+    else => [:rule(@rule_for(value, frame))]
   }
 }
 
 // A string is only spelled out if all that it can hold is known. Otherwise its blank would fit
 // whatever the known parts do, and one chain would be listed twice.
-fn Builder.string_symbol(edit self, named: Named) -> Symbol {
-  leaves = @leaves(named.value)
-  if leaves.is_empty() or not leaves.all(leaf => @is_string(leaf)) {
-    return :slot(Slot.blank(named.name))
-  }
-
-  if leaves is [only] and @source.values[only] is :text(text) {
+fn Builder.string_symbol(edit self, named: Named, frame: FrameId) -> Symbol {
+  leaves = @resolver.leaves(named.value, frame)
+  if not @resolver.are_strings(leaves) { return :slot(Slot.blank(named.name)) }
+  if leaves is [only] and @source.values[only.value] is :text(text) {
     return :slot(Slot { name: named.name, shape: :exactly(text) })
   }
 
-  :rule(@rule_for(named.value))
+  :rule(@rule_for(named.value, frame))
 }
 
-fn Builder.is_string(self, leaf: ValueId) -> Bool {
-  @source.values[leaf] is :text(_) | :joined(_) | :format(_)
-}
+// A format's arguments, which a helper may have been passed by its caller.
+type Arguments { list: List<Argument>, frame: FrameId }
 
-fn Builder.format_symbols(edit self, format: Format) -> List<Symbol> {
-  arguments = @arguments_of(format.arguments)
+fn Builder.format_symbols(edit self, format: Format, frame: FrameId) -> List<Symbol> {
+  arguments = @arguments_of(format.arguments, frame)
   var symbols = List<Symbol>(), progress = Progress {}
-  parts = @format_parts(format.format)
+  parts = @format_parts(format.format, frame, [])
   for part in parts {
     :exactly(text) = part.shape else {
       symbols.push(:slot(part))
@@ -51,7 +47,7 @@ fn Builder.format_symbols(edit self, format: Format) -> List<Symbol> {
 
   // A part that isn't known may have had verbs for the arguments that are left.
   is_known = parts.all(part => part.shape is :exactly(_)) and not progress.has_indexes
-  if is_known and arguments is some(all) and progress.next_argument < all.size {
+  if is_known and arguments is some(all) and progress.next_argument < all.list.size {
     extra = [Slot.fixed("%!(EXTRA "), Slot.blank("unused arguments"), Slot.fixed(")")]
     for slot in extra { symbols.push(:slot(slot)) }
   }
@@ -59,44 +55,49 @@ fn Builder.format_symbols(edit self, format: Format) -> List<Symbol> {
   symbols
 }
 
-// A format as its constant parts, with a blank for each of the others.
-fn Builder.format_parts(self, value: ValueId, name: Str = "format") -> List<Slot> {
+// A format as its constant parts, with a blank for each of the others. `outer` has the strings that
+// this one is a part of, in case a loop feeds one back into itself.
+fn Builder.format_parts(edit self, value: ValueId, frame: FrameId, outer: [Term]) -> List<Slot> {
   match @source.values[value] {
     :text(text) => [Slot.fixed(text)]
-    :joined(parts) => parts.flat_map(part => @format_parts(part, name))
-
-    // A part always comes before what's joined from it, unless a loop feeds it back.
-    :named(named) if @leaves(value) is [only] and only < value => @format_parts(only, named.name)
-    :named(named) => [Slot.blank(named.name)]
-    else => [Slot.blank(name)]
+    :joined(parts) => parts.flat_map(part => @format_parts(part, frame, outer))
+    :named(named) => {
+      leaves = @resolver.leaves(value, frame)
+      if leaves is [only]
+          and @source.values[only.value] is :text(_) | :joined(_)
+          and not outer.has(only) {
+        @format_parts(only.value, only.frame, outer + [only])
+      } else {
+        [Slot.blank(named.name)]
+      }
+    }
+    else => [Slot.blank("format")]
   }
 }
 
-fn Builder.arguments_of(self, value: ValueId) -> List<Argument>? {
-  if @leaves(value) is [only] and @source.values[only] is :arguments(all) { all } else { none }
+fn Builder.arguments_of(edit self, value: ValueId, frame: FrameId) -> Arguments? {
+  [only] = @resolver.leaves(value, frame) else return none
+  :arguments(list) = @source.values[only.value] else return none
+  Arguments { list, frame: only.frame }
 }
 
-fn Builder.verb_symbol(
-  edit self,
-  verb: Verb,
-  arguments: List<Argument>?,
-  progress: Progress,
-) -> Symbol {
+fn Builder.verb_symbol(edit self, verb: Verb, arguments: Arguments?, progress: Progress) -> Symbol {
   all = arguments else return :slot(Slot.blank("%{verb.letter}"))
-  argument =
-    all.get(verb.argument else all.size) else return :slot(Slot.fixed(verb.missing_text(progress)))
+  argument = all.list.get(verb.argument else all.list.size)
+    else return :slot(Slot.fixed(verb.missing_text(progress)))
+
   if not verb.prints_as_is(argument.kind) {
     :slot(Slot.blank(argument.name, verb.shape(argument.kind)))
   } else if argument.kind is :error or verb.letter == 'w' {
-    :rule(@wrapped_rule(verb, argument))
+    :rule(@wrapped_rule(verb, argument, all.frame))
   } else {
-    @string_symbol(Named { name: argument.name, value: argument.value })
+    @string_symbol(Named { name: argument.name, value: argument.value }, all.frame)
   }
 }
 
 // Wrapping an error that wasn't checked is a common bug, and fmt then prints that it's nil.
-fn Builder.wrapped_rule(edit self, verb: Verb, argument: Argument) -> RuleId {
-  wrapped = @rule_for(argument.value)
+fn Builder.wrapped_rule(edit self, verb: Verb, argument: Argument, frame: FrameId) -> RuleId {
+  wrapped = @rule_for(argument.value, frame)
   if not argument.may_be_nil { return wrapped }
 
   rule = @grammar.add_rule()

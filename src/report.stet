@@ -92,14 +92,19 @@ fn template(entry: Entry, found: Explanation) -> Text {
 }
 
 fn origin(trace: Trace) -> Text {
-  path = trace.path_to_origin()
-  step = trace.entries[path[path.size - 1]].step
-  here = "{step.site.function} at {place(step.site)}"
+  steps = trace.path_to_origin().map(index => trace.entries[index].step)
+  step = steps[steps.size - 1]
+  here = whereabouts(step.site)
   match step.action {
     :receives(name) | :uses(name) => "{escaped(name, "")}, in {here}"
-    :writes | :calls(_) | :reads(_) => here
+    _ if step.is_in_helper and steps.last_where(each => not each.is_in_helper) is some(caller) => {
+      "{here}, for {whereabouts(caller.site)}"
+    }
+    else => here
   }
 }
+
+fn whereabouts(site: Site) -> Text { "{site.function} at {place(site)}" }
 
 fn place(site: Site) -> Text { "{escaped(site.file, "")}:{site.line}" }
 

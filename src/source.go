@@ -38,6 +38,8 @@ func convertValue(value flow.Value) Value {
 		return ValueStored{Stored(value)}
 	case flow.Call:
 		return ValueCall{Call(value)}
+	case flow.Parameter:
+		return ValueParameter{Parameter(value)}
 	case flow.FunctionValue:
 		return ValueFunction{int(value)}
 	}

@@ -19,6 +19,7 @@ pub data Source {
 
 pub data Function {
   name: Text,
+  parameters: List<ValueId>,  // Those that calls aren't followed into are nil.
   results: List<ValueId>,
   errors: List<ValueId>,  // the results that are errors
 }
@@ -38,6 +39,7 @@ pub type Value =
   | stored(Stored)
   | call(Call)
   | function(FunctionId)
+  | parameter(Parameter)
 
 // Something that can't be followed, such as what a library returns.
 pub data Unknown { site: SiteId, name: Text }
@@ -61,7 +63,10 @@ pub data Made { site: SiteId, text: ValueId }
 pub data Stored { site: SiteId, name: Text, is_sentinel: Bool, value: ValueId }
 
 // One result of calling whichever function `target` holds.
-pub data Call { site: SiteId, name: Text, target: ValueId, result: Size }
+pub data Call { site: SiteId, name: Text, target: ValueId, arguments: List<ValueId>, result: Size }
+
+// Whatever a call passes. `fallback` is what it may hold if the call isn't known.
+pub data Parameter { fallback: ValueId, is_string: Bool }
 
 pub port GoReader {
   // Reads the files that a build for Linux with these build tags would compile.

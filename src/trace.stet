@@ -67,10 +67,17 @@ pub fn Trace.path_to_origin(self) -> List<Size> {
 
 // The functions that the error came up through from its origin, from the outermost in.
 pub fn Trace.functions(self) -> List<Text> {
-  var names = List<Text>()
+  var names = List<Text>(), was_stored = false
   for index in @path_to_origin() {
     step = @entries[index].step
-    if names.last() != step.site.function { names.push(step.site.function) }
+
+    // After a helper, the chain goes on in the function that passed it the error.
+    match names.find_last_where(name => name == step.site.function) {
+      some(caller) if not was_stored or caller + 1 == names.size => names.truncate(caller + 1)
+      else => names.push(step.site.function)
+    }
+
+    was_stored = step.action is :reads(_)
     if step.action is :calls(callee) { names.push(callee) }
   }
 

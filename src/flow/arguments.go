@@ -13,14 +13,13 @@ func (b *body) formatted(call *ast.CallExpr, at int) ID {
 	if call.Ellipsis.IsValid() && len(rest) == 1 {
 		return b.add(Format{format, b.value(rest[0])})
 	}
-	return b.add(Format{format, b.arguments(rest)})
+	return b.add(Format{format, b.arguments(rest, mapped(rest, b.value))})
 }
 
-func (b *body) arguments(exprs []ast.Expr) ID {
+func (b *body) arguments(exprs []ast.Expr, values []ID) ID {
 	arguments := make(Arguments, len(exprs))
 	for i, expr := range exprs {
-		value := b.value(expr)
-		arguments[i] = Argument{code(expr), b.kindOf(expr), value, b.mayBeNil(expr, value)}
+		arguments[i] = Argument{code(expr), b.kindOf(expr), values[i], b.mayBeNil(expr, values[i])}
 	}
 	return b.add(arguments)
 }

@@ -25,24 +25,27 @@ func (b *body) call(call *ast.CallExpr, n int) []ID {
 		return results
 	}
 	target, isInService := b.target(call)
-	arguments := b.passArguments(call)
+	values := b.argumentValues(call)
+	var arguments []ID
+	if isInService {
+		arguments = b.passArguments(call, values)
+	}
 	for i := range results {
 		if t := b.resultType(call, i); isInService && isFollowed(t) && !isString(t) {
-			results[i] = b.add(Call{b.site(call.Lparen), code(call), target, i})
+			results[i] = b.add(Call{b.site(call.Lparen), code(call), target, arguments, i})
 		} else {
 			results[i] = b.unknownOf(call, t)
 		}
 	}
 	if t := b.resultType(call, n-1); !isInService && (isError(t) || isUnknown(t)) {
 		for i, argument := range call.Args {
-			results[n-1] = b.oneOf(results[n-1], b.callbackError(call, argument, arguments[i]))
+			results[n-1] = b.oneOf(results[n-1], b.callbackError(call, argument, values[i]))
 		}
 	}
 	return results
 }
 
-func (b *body) passArguments(call *ast.CallExpr) []ID {
-	callees, _ := b.callees(call.Fun)
+func (b *body) argumentValues(call *ast.CallExpr) []ID {
 	values := make([]ID, len(call.Args))
 	for i, argument := range call.Args {
 		if literal, ok := ast.Unparen(argument).(*ast.FuncLit); ok {
@@ -50,13 +53,22 @@ func (b *body) passArguments(call *ast.CallExpr) []ID {
 		} else {
 			values[i] = b.valueAs(argument, b.parameterType(call, i))
 		}
-		for _, callee := range callees {
-			if params := callee.signature.Params(); i < params.Len() {
-				b.shareChannel(argument, params.At(i))
-			}
-		}
 	}
 	return values
+}
+
+// passArguments tells a call's callees of its arguments, and returns a value for each parameter.
+func (b *body) passArguments(call *ast.CallExpr, values []ID) []ID {
+	arguments := b.byParameter(call, values)
+	callees, _ := b.callees(call.Fun)
+	for _, callee := range callees {
+		b.notePassed(callee, arguments)
+		params := callee.signature.Params()
+		for i := range min(params.Len(), len(call.Args)) {
+			b.shareChannel(call.Args[i], params.At(i))
+		}
+	}
+	return arguments
 }
 
 func (b *body) builtinCall(name string, call *ast.CallExpr) ID {

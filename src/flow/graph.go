@@ -17,9 +17,10 @@ type Graph struct {
 }
 
 type Function struct {
-	Name    string
-	Results []ID
-	Errors  []ID
+	Name       string
+	Parameters []ID
+	Results    []ID
+	Errors     []ID
 }
 
 type Site struct {
@@ -88,10 +89,16 @@ type Stored struct {
 }
 
 type Call struct {
-	Site   int
-	Name   string
-	Target ID
-	Result int
+	Site      int
+	Name      string
+	Target    ID
+	Arguments []ID
+	Result    int
 }
 
 type FunctionValue int
+
+type Parameter struct {
+	Fallback ID
+	IsString bool
+}

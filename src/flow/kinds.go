@@ -49,7 +49,13 @@ func isError(t types.Type) bool {
 
 // isFollowed reports whether a value of this type could end up in a message as more than a blank.
 func isFollowed(t types.Type) bool {
-	return isString(t) || isUnknown(t) || isError(t) || isCollection(t) || returnsError(t)
+	return isString(t) || isUnknown(t) || isError(t) || isCollection(t) || returnsError(t) || isArgumentList(t)
+}
+
+// isArgumentList reports whether t is []any, as a format's arguments are.
+func isArgumentList(t types.Type) bool {
+	slice, ok := t.(*types.Slice)
+	return ok && types.Identical(slice.Elem(), types.NewInterfaceType(nil, nil))
 }
 
 // returnsError reports whether t is a function that returns an error, or returns one that does.

@@ -23,6 +23,7 @@ type function struct {
 	syntax       ast.Node
 	literalCount int
 	signature    *types.Signature
+	parameters   []ID
 	results      []ID // a cell for each
 }
 
@@ -51,6 +52,7 @@ func Read(files []File, tags []string) Graph {
 
 func (r *reader) declare(name string, signature *types.Signature, syntax ast.Node) *function {
 	f := &function{id: len(r.graph.Functions), name: name, syntax: syntax, signature: signature}
+	r.declareParameters(f)
 	var errors []ID
 	for i := range signature.Results().Len() {
 		f.results = append(f.results, r.newCell())
@@ -58,7 +60,7 @@ func (r *reader) declare(name string, signature *types.Signature, syntax ast.Nod
 			errors = append(errors, f.results[i])
 		}
 	}
-	r.graph.Functions = append(r.graph.Functions, Function{Name: name, Results: f.results, Errors: errors})
+	r.graph.Functions = append(r.graph.Functions, Function{name, f.parameters, f.results, errors})
 	return f
 }
 

@@ -28,8 +28,10 @@ func (r *reader) readBody(f *function, block *ast.BlockStmt) *body {
 	if receiver := f.signature.Recv(); receiver != nil {
 		inputs = append(inputs, receiver)
 	}
-	for _, v := range inputs {
-		if !isChannel(v.Type()) {
+	for i, v := range inputs {
+		if i < len(f.parameters) && f.parameters[i] != none {
+			b.set(v, f.parameters[i])
+		} else if !isChannel(v.Type()) {
 			b.set(v, b.unknownVariable(v))
 		}
 	}

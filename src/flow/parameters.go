@@ -1,0 +1,86 @@
+package flow
+
+import (
+	"go/ast"
+	"go/types"
+	"slices"
+)
+
+// declareParameters gives f a value for each parameter, which is none unless calls are followed into it.
+func (r *reader) declareParameters(f *function) {
+	followsStrings := r.isHelper(f)
+	for _, v := range variablesOf(f.signature.Params()) {
+		t, parameter := v.Type(), none
+		if isString(t) && followsStrings || isFollowed(t) && !isString(t) && !isUnknown(t) && !isChannel(t) {
+			fallback := r.newCell()
+			parameter = r.add(Parameter{fallback, isString(t)})
+			r.lastly = append(r.lastly, func() {
+				if len(r.graph.Values[fallback].(OneOf)) == 0 {
+					r.include(fallback, r.newBody(f).unknownVariable(v))
+				}
+			})
+		}
+		f.parameters = append(f.parameters, parameter)
+	}
+}
+
+// isHelper reports whether a function's job is to word an error, as with wrap(op, err). Its callers'
+// strings are then part of the message. Any other function's are values, whoever calls it.
+func (p *program) isHelper(f *function) bool {
+	takes := func(test func(types.Type) bool) bool {
+		return slices.ContainsFunc(variablesOf(f.signature.Params()), func(v *types.Var) bool { return test(v.Type()) })
+	}
+	if takes(isArgumentList) {
+		return true
+	}
+	results := f.signature.Results()
+	return results.Len() == 1 && isError(results.At(0).Type()) && (takes(isError) || !p.returnsNil(f.syntax))
+}
+
+func (p *program) returnsNil(syntax ast.Node) (found bool) {
+	ast.Inspect(syntax, func(node ast.Node) bool {
+		if ret, ok := node.(*ast.ReturnStmt); ok && len(ret.Results) == 1 && p.isNil(ret.Results[0]) {
+			found = true
+		}
+		return !found
+	})
+	return found
+}
+
+// byParameter turns the values of a call's arguments into one for each parameter.
+func (b *body) byParameter(call *ast.CallExpr, values []ID) []ID {
+	signature, ok := b.typeOf(call.Fun).Underlying().(*types.Signature)
+	if selector, ok := ast.Unparen(call.Fun).(*ast.SelectorExpr); ok && b.info.Types[selector.X].IsType() {
+		return nil // T.Method(x) has its receiver among its arguments, which aren't followed.
+	}
+	if !ok || call.Ellipsis.IsValid() {
+		return values
+	}
+	if len(values) == 1 {
+		if _, isSpread := b.typeOf(call.Args[0]).(*types.Tuple); isSpread {
+			return nil // In f(g()), the arguments aren't followed.
+		}
+	}
+	last := signature.Params().Len() - 1
+	if !signature.Variadic() || len(values) < last {
+		return values
+	}
+	rest := none
+	if isArgumentList(signature.Params().At(last).Type()) {
+		rest = b.arguments(call.Args[last:], values[last:])
+	} else {
+		for _, value := range values[last:] {
+			rest = b.oneOf(rest, value)
+		}
+	}
+	return append(values[:last:last], rest)
+}
+
+// notePassed adds a call's arguments to what its callee's parameters may hold when no call is known.
+func (r *reader) notePassed(callee *function, arguments []ID) {
+	for i, id := range callee.parameters[:min(len(arguments), len(callee.parameters))] {
+		if parameter, ok := r.graph.Values[id].(Parameter); ok && !parameter.IsString {
+			r.include(parameter.Fallback, arguments[i])
+		}
+	}
+}

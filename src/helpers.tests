@@ -1,0 +1,109 @@
+// Functions whose messages depend on what their callers pass.
+import ./service { chains, package, reported }
+
+const wrapping = `
+  func a() error { return errors.New("a") }
+  func b() error { return errors.New("b") }
+  func wrap(op string, err error) error {
+    if err == nil { return nil }
+    return fmt.Errorf("%s: %w", op, err)
+  }
+  func Load() error { return wrap("load", a()) }
+  func Save() error { return wrap("save", b()) }
+  func Run(op string) (int, error) { return 0, wrap(op, Load()) }
+  `
+
+test "a helper only wraps what each caller gives it" {
+  grammar = package(wrapping)
+  expect chains(grammar, "load: a") == ["Load>wrap wrap! Load>a a! | op=load"]
+  expect chains(grammar, "save: b") == ["Save>wrap wrap! Save>b b! | op=save"]
+  expect chains(grammar, each("load: b", "save: a", "other: a")) == []
+}
+
+test "a helper can be in one chain twice, and isn't among the functions that lead to the origin" {
+  grammar = package(wrapping)
+  expect chains(grammar, "go: load: a")
+    == ["Run>wrap wrap! Run>Load Load>wrap wrap! Load>a a! | op=go op=load"]
+  expect reported(grammar, "go: load: a", "Chain 1: ") == "p.Run → p.Load → p.a"
+}
+
+test "a helper may take a format, and pass it on to another" {
+  grammar = package(`
+    func errorf(format string, args ...any) error { return fmt.Errorf("parse: "+format, args...) }
+    func wrapf(err error, format string, args ...interface{}) error {
+      return errorf("%s: %w", fmt.Sprintf(format, args...), err)
+    }
+    func Line(n int) error { return errorf("line %d", n) }
+    func File(name string) error { return wrapf(Line(1), "in %q", name) }
+    `)
+
+  expect chains(grammar, "parse: line 3") == ["Line>errorf errorf! | n=3"]
+  expect chains(grammar, "parse: line x") == []
+  expect chains(grammar, `parse: in "f": parse: line 3`)
+    == [`File>wrapf wrapf>errorf errorf! File>Line Line>errorf errorf! | name="f" n=3`]
+  expect reported(grammar, "parse: line 3", "Likely origin: ")
+    == "p.errorf at p.go:2, for p.Line at p.go:6"
+}
+
+test "a function that runs a callback only returns that caller's errors" {
+  grammar = package(`
+    func retry(f func() error, n int) error {
+      if n > 0 { return retry(f, n-1) }
+      if err := f(); err != nil { return fmt.Errorf("gave up: %w", err) }
+      return nil
+    }
+    func A() error { return fmt.Errorf("A: %w", retry(func() error { return errors.New("a") }, 1)) }
+    func B() error { return fmt.Errorf("B: %w", retry(func() error { return errors.New("b") }, 1)) }
+    `)
+
+  expect chains(grammar, "A: gave up: a") == ["A! A>retry retry! retry>A.func1 A.func1!"]
+  expect chains(grammar, "A: gave up: b") == []
+}
+
+test "an ordinary function's strings are blanks, whatever its callers pass" {
+  grammar = package(`
+    func get(key string) error { if key == "" { return nil }; return fmt.Errorf("no %s", key) }
+    func F() error { return get("id") }
+    `)
+
+  expect chains(grammar, "no name") == ["get! | key=name"]
+}
+
+test "a helper that nothing calls may be passed any error" {
+  grammar = package(`func Wrap(err error) error { return fmt.Errorf("w: %w", err) }`)
+  expect chains(grammar, "w: x") == ["Wrap! Wrap<err | error=x"]
+}
+
+test "a helper's message is found even if its caller only logs it" {
+  grammar = package(wrapping + "\n" + `func Log(err error) { fmt.Println(wrap("log", err)) }`)
+  expect chains(grammar, "log: x") == ["Log>wrap wrap! Log<err | op=log error=x"]
+}
+
+test "a function that's kept from a parameter may be any that's passed there" {
+  grammar = package(`
+    type Job struct{ run func() error }
+    func New(run func() error) *Job { return &Job{run} }
+    func (j *Job) Do() error { return fmt.Errorf("do: %w", j.run()) }
+    func main() { New(func() error { return errors.New("x") }) }
+    `)
+
+  expect chains(grammar, "do: x") == ["Job.Do! Job.Do>main.func1 main.func1!"]
+}
+
+test "helpers that recurse, or that each call the next twice, don't blow up" {
+  var code = `
+    func again(err error) error { if os.Done() { return err }; return again(fmt.Errorf("+%w", err)) }
+    func Again() error { return fmt.Errorf("A%w", again(errors.New("x"))) }
+    func F() error { return fmt.Errorf("F%w", h0(errors.New("x"))) }
+    func h40(err error) error { return err }
+
+    `
+
+  for i in 0..40 {
+    call = "h{i + 1}(fmt.Errorf(\"-%w\", err))"
+    code += "func h{i}(err error) error \{ if os.Done() \{ return {call} }; return {call} }\n"
+  }
+
+  grammar = package(code)
+  expect chains(grammar, "A+++x").size > 0 and chains(grammar, "F{"-".repeat(40)}x").size > 0
+}
