@@ -166,7 +166,7 @@ fn Builder.calls(edit self, call: Call, frame: FrameId) -> List<Production> {
     }
 
     productions.push(Production {
-      step: @step(call.site, frame, :calls(callee.name)),
+      step: if call.is_implicit { none } else { @step(call.site, frame, :calls(callee.name)) },
       symbols: [:rule(@rule_for(result.value, result.frame))],
     })
   }

@@ -63,7 +63,14 @@ pub data Made { site: SiteId, text: ValueId }
 pub data Stored { site: SiteId, name: Text, is_sentinel: Bool, value: ValueId }
 
 // One result of calling whichever function `target` holds.
-pub data Call { site: SiteId, name: Text, target: ValueId, arguments: List<ValueId>, result: Size }
+pub data Call {
+  site: SiteId,
+  name: Text,
+  target: ValueId,
+  arguments: List<ValueId>,
+  result: Size,
+  is_implicit: Bool,  // It's an Error method, which isn't a step, and gives a new error its text.
+}
 
 // Whatever a call passes. `fallback` is what it may hold if the call isn't known.
 pub data Parameter { fallback: ValueId, is_string: Bool }

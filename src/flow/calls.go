@@ -32,7 +32,7 @@ func (b *body) call(call *ast.CallExpr, n int) []ID {
 	}
 	for i := range results {
 		if t := b.resultType(call, i); isInService && isFollowed(t) && !isString(t) {
-			results[i] = b.add(Call{b.site(call.Lparen), code(call), target, arguments, i})
+			results[i] = b.add(Call{b.site(call.Lparen), code(call), target, arguments, i, false})
 		} else {
 			results[i] = b.unknownOf(call, t)
 		}

@@ -14,7 +14,10 @@ func (b *body) value(expr ast.Expr) ID {
 		return none
 	}
 	if known := b.info.Types[expr].Value; known != nil && known.Kind() == constant.String {
-		return b.text(constant.StringVal(known))
+		return b.fromString(expr, b.text(constant.StringVal(known)), b.typeOf(expr))
+	}
+	if parameter := b.receiverPart(expr); parameter != none {
+		return parameter
 	}
 	if v := b.local(expr); v != nil {
 		return b.get(v)
@@ -60,7 +63,7 @@ func (b *body) value(expr ast.Expr) ID {
 			return b.element(expr.X, elementType(b.typeOf(expr.X)))
 		case token.AND:
 			// Whoever has the address may store anything there.
-			if b.local(expr.X) != nil || b.storageOf(expr.X) != nil {
+			if (b.local(expr.X) != nil || b.storageOf(expr.X) != nil) && !isErrorByValue(b.typeOf(expr.X)) {
 				b.insert(expr.X, b.unknown(expr.X))
 			}
 			return b.value(expr.X)
@@ -72,17 +75,21 @@ func (b *body) value(expr ast.Expr) ID {
 
 func (b *body) compositeLiteral(literal *ast.CompositeLit) ID {
 	t := pointee(b.typeOf(literal))
-	elements := none
+	elements, fields := none, map[*types.Var]ID{}
 	for i, element := range literal.Elts {
 		field := b.fieldOf(t, element, i)
 		if pair, ok := element.(*ast.KeyValueExpr); ok {
 			element = pair.Value
 		}
 		if field != nil {
-			b.store(field, b.valueAs(element, field.Type()))
+			fields[field.Origin()] = b.valueAs(element, field.Type())
+			b.store(field, fields[field.Origin()])
 		} else if value := b.valueAs(element, elementType(t)); isCollection(t) {
 			elements = b.oneOf(elements, value)
 		}
+	}
+	if value, ok := b.errorLiteral(literal, t, fields); ok {
+		return value
 	}
 	if isCollection(t) {
 		return elements
@@ -126,10 +133,22 @@ func (b *body) visitParts(expr ast.Expr) {
 // asType returns the value of an expression once it has been converted or asserted to type t.
 func (b *body) asType(expr ast.Expr, value ID, t types.Type) ID {
 	b.noteStore(b.typeOf(expr), t)
-	if from := b.typeOf(expr); !isFollowed(from) || isString(from) != isString(t) {
+	from := b.typeOf(expr)
+	if isString(from) && hasInfo(t, types.IsString) {
+		return b.fromString(expr, value, t)
+	}
+	if !isFollowed(from) || isString(from) != isString(t) {
 		return b.unknownOf(expr, t)
 	}
 	return value
+}
+
+// fromString returns a string as type t, which may be one of the service's error types.
+func (b *body) fromString(expr ast.Expr, text ID, t types.Type) ID {
+	if value, ok := b.newError(expr, t, []ID{text}); ok {
+		return value
+	}
+	return text
 }
 
 // values returns the values of a return or an assignment, which may all come from one call. They're

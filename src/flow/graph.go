@@ -89,11 +89,12 @@ type Stored struct {
 }
 
 type Call struct {
-	Site      int
-	Name      string
-	Target    ID
-	Arguments []ID
-	Result    int
+	Site       int
+	Name       string
+	Target     ID
+	Arguments  []ID
+	Result     int
+	IsImplicit bool
 }
 
 type FunctionValue int

@@ -29,7 +29,7 @@ func hasInfo(t types.Type, info types.BasicInfo) bool {
 	return ok && basic.Info()&info != 0
 }
 
-func isString(t types.Type) bool { return hasInfo(t, types.IsString) }
+func isString(t types.Type) bool { return hasInfo(t, types.IsString) && !isError(t) }
 
 // findMethod returns the method of t or *t that has this name, and the embedded fields that lead to
 // it. It's used in place of types.Implements, which says yes for a struct that embeds a library's type.
@@ -44,7 +44,7 @@ func findMethod(t types.Type, pkg *types.Package, name string) (method *types.Fu
 func isError(t types.Type) bool {
 	method, _ := findMethod(t, nil, "Error")
 	return method != nil && method.Signature().Params().Len() == 0 &&
-		method.Signature().Results().Len() == 1 && isString(method.Signature().Results().At(0).Type())
+		method.Signature().Results().Len() == 1 && hasInfo(method.Signature().Results().At(0).Type(), types.IsString)
 }
 
 // isFollowed reports whether a value of this type could end up in a message as more than a blank.

@@ -18,20 +18,21 @@ type reader struct {
 
 // A function is one that the service declares.
 type function struct {
-	id           int
-	name         string
-	syntax       ast.Node
-	literalCount int
-	signature    *types.Signature
-	parameters   []ID
-	results      []ID // a cell for each
+	id            int
+	name          string
+	syntax        ast.Node
+	isErrorMethod bool
+	literalCount  int
+	signature     *types.Signature
+	parameters    []ID
+	results       []ID // a cell for each
 }
 
 // Read returns the graph of the service that has these files.
 func Read(files []File, tags []string) Graph {
 	r := &reader{program: load(files, tags), functions: map[*types.Func]*function{}}
 	r.dispatch = r.newDispatch()
-	r.storage = storage{map[*types.Var]ID{}, map[*types.Var]bool{}}
+	r.storage = storage{map[*types.Var]ID{}, map[*types.Var]ID{}}
 	r.closures = closures{map[*ast.FuncLit]*function{}, map[*types.Var]ID{}, map[*types.Var]bool{}}
 	r.graph.Warnings = r.warnings
 	r.graph.Values = []Value{none: OneOf{}}
@@ -44,15 +45,19 @@ func Read(files []File, tags []string) Graph {
 		r.readBody(r.functions[object], decl.Body)
 	})
 	r.eachDeclaration(r.readGlobals)
-	for _, finish := range r.lastly {
-		finish()
+	for i := 0; i < len(r.lastly); i++ {
+		r.lastly[i]()
 	}
 	return r.graph
 }
 
 func (r *reader) declare(name string, signature *types.Signature, syntax ast.Node) *function {
 	f := &function{id: len(r.graph.Functions), name: name, syntax: syntax, signature: signature}
-	r.declareParameters(f)
+	if f.isErrorMethod = isErrorMethod(f); f.isErrorMethod {
+		r.declareReceiver(f)
+	} else {
+		r.declareParameters(f)
+	}
 	var errors []ID
 	for i := range signature.Results().Len() {
 		f.results = append(f.results, r.newCell())

@@ -24,12 +24,11 @@ func (r *reader) newBody(f *function) *body {
 
 func (r *reader) readBody(f *function, block *ast.BlockStmt) *body {
 	b := r.newBody(f)
-	inputs := variablesOf(f.signature.Params())
 	if receiver := f.signature.Recv(); receiver != nil {
-		inputs = append(inputs, receiver)
+		b.set(receiver, b.unknownVariable(receiver))
 	}
-	for i, v := range inputs {
-		if i < len(f.parameters) && f.parameters[i] != none {
+	for i, v := range variablesOf(f.signature.Params()) {
+		if f.parameters[i] != none {
 			b.set(v, f.parameters[i])
 		} else if !isChannel(v.Type()) {
 			b.set(v, b.unknownVariable(v))
@@ -149,7 +148,7 @@ func (b *body) zero(v *types.Var) ID {
 	switch {
 	case isString(v.Type()):
 		return b.text("")
-	case isUnknown(v.Type()):
+	case isUnknown(v.Type()) || isErrorByValue(v.Type()):
 		return b.unknownVariable(v)
 	}
 	return none
@@ -159,6 +158,9 @@ func (b *body) returnStatement(stmt *ast.ReturnStmt) {
 	results := variablesOf(b.signature.Results())
 	if len(stmt.Results) > 0 && len(results) > 0 {
 		for i, value := range b.values(stmt.Results, mapped(results, (*types.Var).Type)) {
+			if b.isErrorMethod {
+				value = b.add(Joined{b.named(stmt.Results[0], value)})
+			}
 			b.set(results[i], value)
 		}
 	}

@@ -8,8 +8,8 @@ import (
 // storage follows errors through package variables, fields and channels. Any function may use one
 // at any time, so a read can give whatever is ever stored there, in any instance of a struct.
 type storage struct {
-	stores       map[*types.Var]ID
-	isReassigned map[*types.Var]bool // by a statement, and not just by its declaration or a literal
+	stores        map[*types.Var]ID
+	reassignments map[*types.Var]ID // what statements store, as against declarations and literals
 }
 
 func isGlobal(v *types.Var) bool { return v.Pkg() != nil && v.Parent() == v.Pkg().Scope() }
@@ -39,7 +39,10 @@ func (r *reader) store(v *types.Var, value ID) {
 }
 
 func (r *reader) reassign(v *types.Var, value ID) {
-	r.isReassigned[v] = true
+	if _, ok := r.reassignments[v]; !ok {
+		r.reassignments[v] = r.newCell()
+	}
+	r.include(r.reassignments[v], value)
 	r.store(v, value)
 }
 
@@ -65,7 +68,8 @@ func (b *body) load(expr ast.Expr, v *types.Var) ID {
 	}
 	id := b.add(stored)
 	b.lastly = append(b.lastly, func() {
-		stored.IsSentinel = isGlobal(v) && !b.isReassigned[v]
+		_, isReassigned := b.reassignments[v]
+		stored.IsSentinel = isGlobal(v) && !isReassigned
 		b.graph.Values[id] = stored
 	})
 	return id

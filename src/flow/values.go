@@ -49,6 +49,9 @@ func (b *body) unknownOf(expr ast.Expr, t types.Type) ID {
 	if !isFollowed(t) {
 		return none
 	}
+	if value, ok := b.newError(expr, t, nil); ok {
+		return value
+	}
 	return b.add(Unknown{b.site(expr.Pos()), code(expr)})
 }
 

@@ -1,0 +1,84 @@
+// The service's own types that have an Error method.
+import ./service { chains, package }
+
+const query_error = `
+  type QueryError struct { Table string; Code int; Err error }
+  func (e *QueryError) Error() string {
+    if e.Err == nil { return e.Table }
+    return fmt.Sprintf("query %s (%d): ", e.Table, e.Code) + e.Err.Error()
+  }
+  func a() error { return errors.New("a") }
+  func b() error { return errors.New("b") }
+
+  `
+
+test "each literal has its own fields" {
+  grammar = package(
+    query_error + `
+      func Users() error { return &QueryError{Table: "users", Err: a()} }
+      func Any(table string) (int, error) { e := QueryError{table, 1, b()}; return 0, &e }
+      `
+  )
+
+  expect chains(grammar, "query users (7): a") == ["Users! Users>a a! | e.Table=users e.Code=7"]
+  expect chains(grammar, "query users (7): b") == ["Any! Any>b b! | e.Table=users e.Code=7"]
+  expect chains(grammar, "query carts (7): a") == []
+}
+
+test "a constructor is a helper" {
+  grammar = package(
+    query_error + `
+      func newError(table string, err error) *QueryError { return &QueryError{Table: table, Err: err} }
+      func Users() error { return newError("users", a()) }
+      func Carts() error { return newError("carts", nil) }
+      `
+  )
+
+  expect chains(grammar, "query users (0): a")
+    == ["Users>newError newError! Users>a a! | e.Table=users e.Code=0"]
+  expect chains(grammar, "carts") == ["Carts>newError newError! | e.Table=carts"]
+}
+
+test "a field may be set after the literal" {
+  grammar = package(
+    query_error + `
+      func F(t string) error { e := &QueryError{Table: "users"}; e.Table = t; e.Err = b(); return e }
+      `
+  )
+
+  expect chains(grammar, "query carts (0): b") == ["F! F~Err F>b b! | e.Table=carts e.Code=0"]
+}
+
+test "an error that's decoded has a blank for each field" {
+  grammar = package(query_error + `func F() error { var e QueryError; fmt.Scan(&e); return &e }`)
+  expect chains(grammar, "query t (1): x")
+    == ["F! QueryError.Error<Err | e.Table=t e.Code=1 error=x"]
+}
+
+test "an error type may be a string or a number" {
+  grammar = package(`
+    type Text string
+    func (t Text) Error() string { return "text: " + string(t) }
+    const ErrFull = Text("full")
+    func Full() error { return ErrFull }
+    func Named(name string) (int, error) { return 0, Text("no " + name) }
+    type Code int
+    func (c Code) Error() string { return fmt.Sprintf("code %d", int(c)) }
+    func Busy() error { return Code(7) }
+    `)
+
+  expect chains(grammar, "text: full") == ["Full! | string(t)=full"]
+  expect chains(grammar, "text: no x") == ["Named! | name=x"]
+  expect chains(grammar, "code 7") == ["Busy! | int(c)=7"]
+}
+
+test "a type that embeds an error has that error's text" {
+  grammar = package(
+    query_error + `
+      type retryable struct{ error }
+      func F() error { return fmt.Errorf("F: %w", retryable{a()}) }
+      `
+  )
+
+  expect chains(grammar, "F: a") == ["F! F>a a!"] and chains(grammar, "F: b") == []
+}

@@ -1,0 +1,103 @@
+package flow
+
+import (
+	"go/ast"
+	"go/types"
+)
+
+// The service's own error types are followed by treating a literal such as &QueryError{table, err}
+// as a call of its Error method, whose parameters are the receiver's fields. If the type is a
+// string, the receiver itself is the one parameter.
+
+func isErrorMethod(f *function) bool {
+	decl, ok := f.syntax.(*ast.FuncDecl)
+	return ok && decl.Name.Name == "Error" && f.signature.Recv() != nil && isError(f.signature.Recv().Type())
+}
+
+func fieldsOf(t types.Type) []*types.Var {
+	var fields []*types.Var
+	if record, ok := pointee(t).Underlying().(*types.Struct); ok {
+		for i := range record.NumFields() {
+			fields = append(fields, record.Field(i).Origin())
+		}
+	}
+	return fields
+}
+
+func (r *reader) declareReceiver(f *function) {
+	b, receiver := r.newBody(f), f.signature.Recv()
+	if hasInfo(receiver.Type(), types.IsString) {
+		f.parameters = []ID{r.add(Parameter{none, true})}
+	}
+	for _, field := range fieldsOf(receiver.Type()) {
+		parameter := none
+		if isString(field.Type()) {
+			parameter = r.add(Parameter{none, true})
+		} else if isError(field.Type()) {
+			name := &ast.Ident{NamePos: f.syntax.Pos(), Name: field.Name()}
+			parameter = r.add(Parameter{b.contents(name, field), false})
+		}
+		f.parameters = append(f.parameters, parameter)
+	}
+}
+
+// receiverPart returns the parameter for e.Field or string(e) in an Error method, or else none.
+func (b *body) receiverPart(expr ast.Expr) ID {
+	if !b.isErrorMethod || len(b.parameters) == 0 {
+		return none
+	}
+	receiver := b.signature.Recv()
+	switch expr := expr.(type) {
+	case *ast.SelectorExpr:
+		selection := b.info.Selections[expr]
+		if b.objectOf(expr.X) == receiver && selection != nil && selection.Kind() == types.FieldVal && len(selection.Index()) == 1 {
+			return b.parameters[selection.Index()[0]]
+		}
+	case *ast.CallExpr:
+		if b.info.Types[expr.Fun].IsType() && len(expr.Args) == 1 && b.objectOf(expr.Args[0]) == receiver &&
+			hasInfo(receiver.Type(), types.IsString) && isString(b.typeOf(expr)) {
+			return b.parameters[0]
+		}
+	}
+	return none
+}
+
+// newError returns an error of type t, which has these values for its Error method's parameters.
+// With none, they aren't known. It returns false if t isn't one of the service's error types.
+func (b *body) newError(expr ast.Expr, t types.Type, arguments []ID) (ID, bool) {
+	method, embedded := findMethod(t, nil, "Error")
+	switch {
+	case !isError(t):
+		return none, false
+	case len(embedded) > 0 && embedded[0] < len(arguments):
+		return arguments[embedded[0]], true
+	case b.functions[method.Origin()] == nil:
+		return none, false
+	}
+	target := b.add(FunctionValue(b.functions[method.Origin()].id))
+	text := Call{Site: b.site(expr.Pos()), Name: code(expr), Target: target, Arguments: arguments, IsImplicit: true}
+	return b.made(expr, b.add(text)), true
+}
+
+// errorLiteral is newError for a struct literal that sets these fields. Statements may set them again.
+func (b *body) errorLiteral(literal *ast.CompositeLit, t types.Type, set map[*types.Var]ID) (ID, bool) {
+	if !isError(t) {
+		return none, false
+	}
+	return b.newError(literal, t, mapped(fieldsOf(t), func(field *types.Var) ID {
+		cell := b.newCell()
+		b.include(cell, set[field])
+		b.lastly = append(b.lastly, func() {
+			later, isReassigned := b.reassignments[field]
+			if isReassigned && isString(field.Type()) {
+				b.include(cell, b.add(Unknown{b.site(literal.Pos()), field.Name()}))
+			} else if isReassigned {
+				b.include(cell, b.add(Stored{Site: b.site(literal.Pos()), Name: field.Name(), Value: later}))
+			}
+		})
+		return cell
+	}))
+}
+
+// isErrorByValue reports whether a variable of type t holds an error even if it's never set.
+func isErrorByValue(t types.Type) bool { return isError(t) && !types.IsInterface(t) && pointee(t) == t }
