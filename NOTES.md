@@ -36,8 +36,8 @@
 - Inside a function literal, a variable of the function around it may hold anything that it's ever set to.
 - A helper such as `wrap("load", err)` has its own messages for each caller, and its chain starts at that
   caller. Constants that are passed to it count as fixed text. A function is a helper if it takes
-  `...any`, or if it returns just an error, and either takes one or has no `return nil`. Any other
-  function's strings are blanks, even if every caller passes a constant.
+  `...any` or an `*error`, or if it returns just an error, and either takes one or has no `return nil`.
+  Any other function's strings are blanks, even if every caller passes a constant.
 - Beyond eight nested helpers, or in a recursive one, an error parameter may hold what any caller passes.
 - The text of the service's own error type is shown at the place that makes the error, and not at its
   `Error` method. One that builds its text another way, as with a `strings.Builder`, is a blank.

@@ -20,8 +20,8 @@ pub data Source {
 pub data Function {
   name: Text,
   parameters: List<ValueId>,  // Those that calls aren't followed into are nil.
-  results: List<ValueId>,
-  errors: List<ValueId>,  // the results that are errors
+  results: List<ValueId>,     // and then what it leaves in each *error parameter
+  errors: List<ValueId>,      // the results that are errors
 }
 
 pub data Site { function: Text, file: Text, line: Int }

@@ -25,10 +25,11 @@ func (b *body) call(call *ast.CallExpr, n int) []ID {
 		return results
 	}
 	target, isInService := b.target(call)
-	values := b.argumentValues(call)
+	values := b.argumentValues(call, isInService)
 	var arguments []ID
 	if isInService {
 		arguments = b.passArguments(call, values)
+		b.takeOutputs(call, target, arguments)
 	}
 	for i := range results {
 		if t := b.resultType(call, i); isInService && isFollowed(t) && !isString(t) {
@@ -45,11 +46,13 @@ func (b *body) call(call *ast.CallExpr, n int) []ID {
 	return results
 }
 
-func (b *body) argumentValues(call *ast.CallExpr) []ID {
+func (b *body) argumentValues(call *ast.CallExpr, isInService bool) []ID {
 	values := make([]ID, len(call.Args))
 	for i, argument := range call.Args {
 		if literal, ok := ast.Unparen(argument).(*ast.FuncLit); ok {
 			values[i] = b.literal(literal, true)
+		} else if v := b.pointedTo(call, i); v != nil && isInService {
+			values[i] = b.get(v)
 		} else {
 			values[i] = b.valueAs(argument, b.parameterType(call, i))
 		}

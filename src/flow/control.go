@@ -77,6 +77,9 @@ func (b *body) loop(label string, block *ast.BlockStmt, post ast.Stmt, begin fun
 		b.statement(block)
 		b.state = b.merge(b.state, loop.continued)
 		b.statement(post)
+		if b.state != nil && loop.broken != nil {
+			loop.broken.exits = joinExits(loop.broken.exits, b.state.exits) // The body may defer a call.
+		}
 		b.jumpBack(head)
 	})
 }
@@ -192,6 +195,7 @@ func (b *body) labeled(stmt *ast.LabeledStmt) {
 
 func (b *body) emptyState() *state {
 	empty := newState()
+	empty.exits = []*exit{{b.results}}
 	for _, v := range b.locals {
 		empty.vars[v] = none
 	}

@@ -49,7 +49,8 @@ func isError(t types.Type) bool {
 
 // isFollowed reports whether a value of this type could end up in a message as more than a blank.
 func isFollowed(t types.Type) bool {
-	return isString(t) || isUnknown(t) || isError(t) || isCollection(t) || returnsError(t) || isArgumentList(t)
+	return isString(t) || isUnknown(t) || isError(t) || isCollection(t) || returnsError(t) || isArgumentList(t) ||
+		isErrorPointer(t)
 }
 
 // isArgumentList reports whether t is []any, as a format's arguments are.

@@ -30,7 +30,7 @@ func (p *program) isHelper(f *function) bool {
 	takes := func(test func(types.Type) bool) bool {
 		return slices.ContainsFunc(variablesOf(f.signature.Params()), func(v *types.Var) bool { return test(v.Type()) })
 	}
-	if takes(isArgumentList) {
+	if takes(isArgumentList) || takes(isErrorPointer) {
 		return true
 	}
 	results := f.signature.Results()

@@ -25,7 +25,7 @@ type function struct {
 	literalCount  int
 	signature     *types.Signature
 	parameters    []ID
-	results       []ID // a cell for each
+	results       []ID // a cell for each of outputsOf
 }
 
 // Read returns the graph of the service that has these files.
@@ -59,9 +59,9 @@ func (r *reader) declare(name string, signature *types.Signature, syntax ast.Nod
 		r.declareParameters(f)
 	}
 	var errors []ID
-	for i := range signature.Results().Len() {
+	for i, v := range outputsOf(signature) {
 		f.results = append(f.results, r.newCell())
-		if isError(signature.Results().At(i).Type()) {
+		if isError(v.Type()) || isErrorPointer(v.Type()) {
 			errors = append(errors, f.results[i])
 		}
 	}

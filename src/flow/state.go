@@ -15,15 +15,16 @@ import (
 type state struct {
 	vars   map[*types.Var]ID
 	notNil map[*types.Var]bool
+	exits  []*exit // where a return from here can go
 }
 
-func newState() *state { return &state{map[*types.Var]ID{}, map[*types.Var]bool{}} }
+func newState() *state { return &state{vars: map[*types.Var]ID{}, notNil: map[*types.Var]bool{}} }
 
 func (s *state) clone() *state {
 	if s == nil {
 		return nil
 	}
-	return &state{maps.Clone(s.vars), maps.Clone(s.notNil)}
+	return &state{maps.Clone(s.vars), maps.Clone(s.notNil), s.exits}
 }
 
 // variables are sorted, so that the same source always gives the same graph.
@@ -37,6 +38,7 @@ func (r *reader) merge(a, b *state) *state {
 		return cmp.Or(a, b).clone()
 	}
 	merged := newState()
+	merged.exits = joinExits(a.exits, b.exits)
 	for _, v := range a.variables() {
 		if other, ok := b.vars[v]; ok {
 			merged.vars[v] = r.oneOf(a.vars[v], other)
@@ -69,6 +71,9 @@ func (b *body) jumpBack(head *state) {
 
 // local returns the local variable that an expression names, if its value is followed.
 func (b *body) local(expr ast.Expr) *types.Var {
+	if star, ok := ast.Unparen(expr).(*ast.StarExpr); ok && isErrorPointer(b.typeOf(star.X)) {
+		expr = star.X
+	}
 	ident, _ := ast.Unparen(expr).(*ast.Ident)
 	if ident == nil {
 		return nil

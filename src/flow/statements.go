@@ -13,6 +13,9 @@ type body struct {
 	state  *state
 	jumps  jumps
 	locals []*types.Var // those that have been set so far
+
+	// A deferred literal is read as part of its function, but its returns don't set the results.
+	isDeferred bool
 }
 
 func (r *reader) newBody(f *function) *body {
@@ -24,6 +27,7 @@ func (r *reader) newBody(f *function) *body {
 
 func (r *reader) readBody(f *function, block *ast.BlockStmt) *body {
 	b := r.newBody(f)
+	b.state.exits = []*exit{{f.results}}
 	if receiver := f.signature.Recv(); receiver != nil {
 		b.set(receiver, b.unknownVariable(receiver))
 	}
@@ -38,6 +42,7 @@ func (r *reader) readBody(f *function, block *ast.BlockStmt) *body {
 		b.set(v, b.zero(v))
 	}
 	b.statement(block)
+	b.leave()
 	return b
 }
 
@@ -88,7 +93,7 @@ func (b *body) statement(stmt ast.Stmt) {
 	case *ast.GoStmt:
 		b.visit(stmt.Call)
 	case *ast.DeferStmt:
-		b.visit(stmt.Call)
+		b.deferStatement(stmt.Call)
 	case *ast.SendStmt:
 		b.insert(stmt.Chan, b.value(stmt.Value))
 	}
@@ -156,7 +161,7 @@ func (b *body) zero(v *types.Var) ID {
 
 func (b *body) returnStatement(stmt *ast.ReturnStmt) {
 	results := variablesOf(b.signature.Results())
-	if len(stmt.Results) > 0 && len(results) > 0 {
+	if len(stmt.Results) > 0 && len(results) > 0 && !b.isDeferred {
 		for i, value := range b.values(stmt.Results, mapped(results, (*types.Var).Type)) {
 			if b.isErrorMethod {
 				value = b.add(Joined{b.named(stmt.Results[0], value)})
@@ -164,10 +169,7 @@ func (b *body) returnStatement(stmt *ast.ReturnStmt) {
 			b.set(results[i], value)
 		}
 	}
-	for i, v := range results {
-		b.include(b.results[i], b.get(v))
-	}
-	b.state = nil
+	b.leave()
 }
 
 func (b *body) neverReturns(expr ast.Expr) bool {
