@@ -41,3 +41,6 @@
 - Beyond eight nested helpers, or in a recursive one, an error parameter may hold what any caller passes.
 - The text of the service's own error type is shown at the place that makes the error, and not at its
   `Error` method. One that builds its text another way, as with a `strings.Builder`, is a blank.
+- The library functions whose text is known are in `errors`, `fmt`, github.com/pkg/errors,
+  github.com/cockroachdb/errors, golang.org/x/xerrors and gRPC's `status`. An errgroup's `Wait` returns
+  the error of a function that's passed to `Go` on the same variable. Any other library's error is a blank.

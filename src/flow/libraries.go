@@ -3,6 +3,8 @@ package flow
 import (
 	"go/ast"
 	"go/types"
+	"slices"
+	"strings"
 )
 
 // libraryName returns a name such as "database/sql.Open" for a member of an imported package, or
@@ -18,18 +20,112 @@ func (p *program) libraryName(expr ast.Expr) string {
 
 // libraryCall returns the result of a call to a library function whose text is known.
 func (b *body) libraryCall(call *ast.CallExpr) (ID, bool) {
-	if len(call.Args) == 0 {
-		return none, false
+	name, args := b.libraryName(call.Fun), call.Args
+	if member, ok := strings.CutPrefix(name, "github.com/cockroachdb/errors."); ok {
+		name = pkgErrors + member
 	}
-	switch b.libraryName(call.Fun) {
-	case "errors.New":
-		return b.made(call, b.printed(call.Args[0])), true
-	case "fmt.Errorf":
+	switch len(args) {
+	case 0:
+		return b.groupWait(call)
+	case 1:
+		if b.groupGo(call) {
+			return b.unknown(call), true
+		}
+	default:
+		switch name {
+		case pkgErrors + "Wrap", pkgErrors + "WithMessage":
+			return b.wrapped(call, b.printed(args[1])), true
+		case pkgErrors + "Wrapf", pkgErrors + "WithMessagef":
+			return b.wrapped(call, b.formatted(call, 1)), true
+		case grpcStatus + "Error":
+			return b.status(call, b.printed(args[1])), true
+		case grpcStatus + "Errorf":
+			return b.status(call, b.formatted(call, 1)), true
+		}
+	}
+	switch name {
+	case "errors.New", pkgErrors + "New", xerrors + "New":
+		return b.made(call, b.printed(args[0])), true
+	case "fmt.Errorf", pkgErrors + "Errorf", pkgErrors + "Newf", xerrors + "Errorf":
 		return b.made(call, b.formatted(call, 0)), true
 	case "fmt.Sprintf":
 		return b.formatted(call, 0), true
+	case "errors.Join":
+		return b.join(call), true
+	case pkgErrors + "WithStack":
+		return b.value(args[0]), true
 	}
 	return none, false
+}
+
+const (
+	pkgErrors  = "github.com/pkg/errors."
+	xerrors    = "golang.org/x/xerrors."
+	grpcStatus = "google.golang.org/grpc/status."
+)
+
+// wrapped returns an error that has this text in front of the call's first argument.
+func (b *body) wrapped(call *ast.CallExpr, text ID) ID {
+	return b.made(call, b.add(Joined{text, b.text(": "), b.value(call.Args[0])}))
+}
+
+func (b *body) status(call *ast.CallExpr, text ID) ID {
+	statusCode := b.add(Named{code(call.Args[0]), none})
+	return b.made(call, b.add(Joined{b.text("rpc error: code = "), statusCode, b.text(" desc = "), text}))
+}
+
+// join returns errors.Join's error, which has a line for each argument that isn't nil.
+func (b *body) join(call *ast.CallExpr) ID {
+	values := mapped(call.Args, b.value)
+	lines := func(first, rest ID) ID { return b.made(call, b.add(Joined{first, b.text("\n"), rest})) }
+	if call.Ellipsis.IsValid() {
+		list := b.newCell()
+		b.include(list, values[0])
+		b.include(list, lines(values[0], list))
+		return list
+	}
+	rest := values[len(values)-1]
+	for _, value := range slices.Backward(values[:len(values)-1]) {
+		rest = b.add(OneOf{value, lines(value, rest), rest})
+	}
+	return rest
+}
+
+// group returns the variable in g.Go or g.Wait, if it may be an errgroup.Group, or else nil.
+func (b *body) group(call *ast.CallExpr, method string) *types.Var {
+	selector, ok := ast.Unparen(call.Fun).(*ast.SelectorExpr)
+	if !ok || selector.Sel.Name != method || !isUnknown(b.typeOf(selector.X)) {
+		return nil
+	}
+	v, _ := b.objectOf(selector.X).(*types.Var)
+	return v
+}
+
+func (b *body) groupGo(call *ast.CallExpr) bool {
+	group := b.group(call, "Go")
+	if group != nil {
+		task := b.callbackError(call, call.Args[0], b.value(call.Args[0]))
+		b.tasks[group] = append(b.tasks[group], task)
+	}
+	return group != nil
+}
+
+// groupWait returns the error of any of the group's tasks. One that's a local variable has no others.
+func (b *body) groupWait(call *ast.CallExpr) (ID, bool) {
+	group := b.group(call, "Wait")
+	if group == nil {
+		return none, false
+	}
+	cell := b.newCell()
+	b.lastly = append(b.lastly, func() {
+		for _, task := range b.tasks[group] {
+			b.include(cell, task)
+		}
+		if len(b.tasks[group]) == 0 || isStorage(group) {
+			b.include(cell, b.unknown(call))
+		}
+	})
+	return cell, true
 }
 
 func (b *body) made(expr ast.Expr, text ID) ID { return b.add(Made{b.site(expr.Pos()), text}) }

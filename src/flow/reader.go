@@ -13,7 +13,8 @@ type reader struct {
 	storage
 	graph     Graph
 	functions map[*types.Func]*function
-	lastly    []func() // work that has to wait until every body has been read
+	tasks     map[*types.Var][]ID // the errors of the functions that each errgroup.Group runs
+	lastly    []func()            // work that has to wait until every body has been read
 }
 
 // A function is one that the service declares.
@@ -30,7 +31,7 @@ type function struct {
 
 // Read returns the graph of the service that has these files.
 func Read(files []File, tags []string) Graph {
-	r := &reader{program: load(files, tags), functions: map[*types.Func]*function{}}
+	r := &reader{program: load(files, tags), functions: map[*types.Func]*function{}, tasks: map[*types.Var][]ID{}}
 	r.dispatch = r.newDispatch()
 	r.storage = storage{map[*types.Var]ID{}, map[*types.Var]ID{}}
 	r.closures = closures{map[*ast.FuncLit]*function{}, map[*types.Var]ID{}, map[*types.Var]bool{}}

@@ -1,0 +1,73 @@
+// The libraries whose errors are known without reading them.
+import ./grammar { Grammar }
+import ./service { chains, grammar_of_files, package }
+
+const failing = `
+  func a() error { return fmt.Errorf("a") }
+  func b() error { return fmt.Errorf("b") }
+
+  `
+
+fn importing(path: Str, declarations: Str) -> Grammar {
+  grammar_of_files([("p.go", "package p; import (\"fmt\"; \"{path}\")\n{failing}{declarations}")])
+}
+
+test "pkg/errors and its relatives make and wrap errors" {
+  grammar = importing(each("github.com/pkg/errors", "github.com/cockroachdb/errors"), `
+    func New() error { return errors.New("new") }
+    func Wrap() error { return errors.Wrap(errors.WithStack(a()), "100% wrap") }
+    func Wrapf(n int) error { return errors.Wrapf(b(), "row %d", n) }
+    `)
+
+  expect chains(grammar, "new") == ["New!"]
+  expect chains(grammar, "100% wrap: a") == ["Wrap! Wrap>a a!"]
+  expect chains(grammar, "row 1: b") == ["Wrapf! Wrapf>b b! | n=1"]
+}
+
+test "a gRPC status has its code and description" {
+  grammar = importing(
+    "google.golang.org/grpc/status",
+    `
+      func F() error { return status.Errorf(codes.Internal, "F: %v", a()) }
+      `,
+  )
+
+  expect chains(grammar, "rpc error: code = Internal desc = F: a")
+    == ["F! F>a a! | codes.Internal=Internal"]
+}
+
+test "errors.Join has a line for each error, in order" {
+  grammar =
+    package(failing + `func F() error { return fmt.Errorf("F: %w", errors.Join(a(), b())) }`)
+  expect chains(grammar, "F: a\nb") == ["F! F! F>a a! F>b b!"]
+  expect chains(grammar, "F: a") == ["F! F>a a!"] and chains(grammar, "F: b") == ["F! F>b b!"]
+  expect chains(grammar, "F: b\na") == []
+}
+
+test "errors.Join of a slice has any number of lines" {
+  grammar = package(
+    failing + `
+      func F(p bool) error { var errs []error; for p { errs = append(errs, a()) }; return errors.Join(errs...) }
+      `
+  )
+
+  expect chains(grammar, "a\na\na") == ["F! F>a a! F! F>a a! F>a a!"]
+}
+
+test "an errgroup's Wait returns the errors of its own tasks" {
+  grammar = importing(
+    "golang.org/x/sync/errgroup",
+    `
+      func F() error {
+        var g, other errgroup.Group
+        g.Go(func() error { return a() })
+        other.Go(b)
+        return fmt.Errorf("F: %w", g.Wait())
+      }
+      func G(cmd *exec.Cmd) error { return fmt.Errorf("G: %w", cmd.Wait()) }
+      `,
+  )
+
+  expect chains(grammar, "F: a") == ["F! F>F.func1 F.func1>a a!"] and chains(grammar, "F: b") == []
+  expect chains(grammar, "G: x") == ["G! G<cmd.Wait() | error=x"]
+}
