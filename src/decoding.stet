@@ -36,11 +36,22 @@ pub fn decode(grammar: Grammar, line: Str, top: Top) -> Decoding {
 }
 
 // A line that's pasted from a log often begins with a time or a label that no error has. Looks for
-// the error at the start of each later word.
+// the error at each later word that some message begins with.
 fn best_end(grammar: Grammar, line: Str, to_beat: Int) -> Explanation? {
+  var openings = Set<Text>()
+  for production in grammar.productions {
+    if production.symbols.first() is some(:slot(slot))
+        and slot.shape is :exactly(text)
+        and not text.is_empty()
+        and line.contains(text) {
+      _ = openings.add(text)
+    }
+  }
+
   var offsets = List<Size>()
   for at in 1..line.size {
-    if line[at - 1] is ' ' | '\t' | '=' | '"' | ']' { offsets.push(at) }
+    is_word = line[at - 1] is ' ' | '\t' | '=' | '"' | ']'
+    if is_word and openings.any(text => line.bytes[at..].starts_with(text)) { offsets.push(at) }
   }
 
   var best: Explanation? = none, most = to_beat

@@ -1,6 +1,6 @@
 // Finds all the ways that a grammar can print a line. There can be exponentially many, so they're
 // kept as a parse forest, in which they share their parts.
-import ./grammar { Grammar, ProductionId, RuleId }
+import ./grammar { Grammar, ProductionId, RuleId, Symbol }
 import ./pattern
 
 pub type GoalId = index of Forest.goals
@@ -15,10 +15,11 @@ pub type Part =
   | rule(RuleId)
   | rest(ProductionId, position: Size)  // a production's symbols from this one on
 
-// One way to meet a goal, which is to take the first move and then meet `rest`.
-pub data Way { goal: GoalId, first: Move, rest: GoalId }
+// One way to meet a goal, which is to take the first move and then meet `rest`. `blank_bytes` are
+// those that neither `rest` nor the move's own goal covers.
+pub data Way { goal: GoalId, first: Move, rest: GoalId, blank_bytes: Int }
 
-pub type Move = choose(ProductionId) | fill_blank(size: Size) | meet(GoalId)
+pub type Move = choose(ProductionId) | fill_blank | meet(GoalId)
 
 // The goal that's left at the end of a production. It's the only one that needs no way.
 pub const done = GoalId(0)
@@ -57,6 +58,7 @@ type Parser {
   is_usable: SideTable<ProductionId, Bool>,  // whether the line has all of its fixed text somewhere
   forest: Forest,
   ids: Map<Goal, GoalId> = Map(),
+  occurrences: Map<Text, List<Size>> = Map(),
 }
 
 fn Parser.id_of(edit self, goal: Goal) -> GoalId {
@@ -73,53 +75,123 @@ fn Parser.find_ways(edit self, grammar: Grammar, goal: GoalId) {
     :nothing => {}
     :rule(rule) => for production in grammar.rules[rule] {
       if not @is_usable[production] { continue }
-      rest = @goal_for_rest(grammar, production, 0, from, to) else continue
-      @forest.ways.push(Way { goal, first: :choose(production), rest })
+      rest = @rest_of(grammar, production, 0, from, to) else continue
+      @add_way(goal, :choose(production), rest)
     }
-    :rest(production, position) => {
-      symbols = grammar.productions[production].symbols
-      first_end = if position + 1 == symbols.size { to } else { from }
-      for end in first_end..=to {
-        if not @line.is_boundary(end) { continue }
-        if symbols[position] is :slot(slot) and not pattern.fits(slot.shape, @line, from, end) {
-          continue
-        }
+    :rest(production, position) => @find_ways_past(grammar, goal, production, position)
+  }
+}
 
-        rest = @goal_for_rest(grammar, production, position + 1, end, to) else continue
-        first: Move = match symbols[position] {
-          :slot(_) => :fill_blank(end - from)
-          :rule(rule) => :meet(@id_of(Goal { part: :rule(rule), from, to: end }))
-        }
+fn Parser.add_way(edit self, goal: GoalId, first: Move, rest: Rest, blank_bytes: Int = 0) {
+  @forest.ways.push(Way {
+    goal,
+    first,
+    rest: rest.goal,
+    blank_bytes: blank_bytes + rest.blank_bytes,
+  })
+}
 
-        @forest.ways.push(Way { goal, first, rest })
-      }
+// Finds the ways for a goal that begins with a blank or a rule, by trying where that can end.
+fn Parser.find_ways_past(
+  edit self,
+  grammar: Grammar,
+  goal: GoalId,
+  production: ProductionId,
+  position: Size,
+) {
+  Goal { from, to, .. } = @forest.goals[goal]
+  symbols = grammar.productions[production].symbols
+
+  // This blank either ends here, or takes a character and goes on. Trying each end for each start
+  // would be quadratic, and "%s: %w" has as many of both as the line has colons.
+  if is_open_blank(symbols[position]) {
+    if @rest_of(grammar, production, position + 1, from, to) is some(rest) {
+      @add_way(goal, :fill_blank, rest)
+    }
+
+    size = @line[from..to].first_chars(1).size
+    if size > 0 and @rest_of(grammar, production, position, from + size, to) is some(rest) {
+      @add_way(goal, :fill_blank, rest, size)
+    }
+
+    return
+  }
+
+  var next = if position + 1 == symbols.size { to } else { from }
+  while @next_start(symbols[position + 1..], next, to) is some(end) {
+    next = end + 1
+    if symbols[position] is :slot(slot) and not pattern.fits(slot.shape, @line, from, end) {
+      continue
+    }
+
+    rest = @rest_of(grammar, production, position + 1, end, to) else continue
+    match symbols[position] {
+      :slot(_) => @add_way(goal, :fill_blank, rest, end - from)
+      :rule(rule) => @add_way(goal, :meet(@id_of(Goal { part: :rule(rule), from, to: end })), rest)
     }
   }
 }
 
-// Matches the fixed text at a production's `position`, and returns the goal that's left after it.
-fn Parser.goal_for_rest(
+fn is_open_blank(symbol: Symbol) -> Bool { symbol is :slot(slot) and slot.shape is :anything }
+
+// The goal that's left of a production, and how many bytes a blank took on the way to it.
+type Rest { goal: GoalId, blank_bytes: Int = 0 }
+
+// Goes through a production from `position` for as long as there's no choice to make.
+fn Parser.rest_of(
   edit self,
   grammar: Grammar,
   production: ProductionId,
   position: Size,
   from: Size,
   to: Size,
-) -> GoalId? {
+) -> Rest? {
   symbols = grammar.productions[production].symbols
   var at = from
   for index in position..symbols.size {
+    is_last = index + 1 == symbols.size
     match symbols[index] {
       :slot(slot) if slot.shape is :exactly(text) => {
         if not @line.bytes[at..to].starts_with(text) { return none }
         at += text.size
       }
-      :rule(rule) if index + 1 == symbols.size => {
-        return @id_of(Goal { part: :rule(rule), from: at, to })
+      :slot(slot) if slot.shape is :anything => {
+        if is_last { return Rest { goal: done, blank_bytes: to - at } }
+        end = try @next_start(symbols[index + 1..], at, to)
+        goal = @id_of(Goal { part: :rest(production, index), from: end, to })
+        return Rest { goal, blank_bytes: end - at }
       }
-      else => return @id_of(Goal { part: :rest(production, index), from: at, to })
+      :rule(rule) if is_last => return Rest {
+        goal: @id_of(Goal { part: :rule(rule), from: at, to }),
+      }
+      else => return Rest { goal: @id_of(Goal { part: :rest(production, index), from: at, to }) }
     }
   }
 
-  if at == to { done } else { none }
+  if at == to { Rest { goal: done } } else { none }
+}
+
+// The first offset in `from..=to` at which the symbols could begin, judging by the first of them.
+fn Parser.next_start(edit self, symbols: [Symbol], from: Size, to: Size) -> Size? {
+  if symbols.first() is some(:slot(slot)) and slot.shape is :exactly(text) and not text.is_empty() {
+    offsets = @occurrences.get_or_insert_by(text, () => find_all(@line, text))
+    at = try offsets.get(offsets.partition_point(offset => offset < from))
+    return if at + text.size <= to { at } else { none }
+  }
+
+  for at in from..=to {
+    if @line.is_boundary(at) { return at }
+  }
+
+  none
+}
+
+fn find_all(line: Str, text: Str) -> List<Size> {
+  var offsets = List<Size>(), from = 0
+  while line.bytes[from..].find_bytes(text) is some(distance) {
+    offsets.push(from + distance)
+    from += distance + 1
+  }
+
+  offsets
 }

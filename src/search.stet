@@ -58,7 +58,9 @@ fn Search.new(grammar: Grammar, parsed: Forest, limit: Size) -> Search {
 }
 
 fn Search.run(edit self, grammar: Grammar) {
-  @offer(forest.done, :empty, Cost { blank_bytes: 0, steps: 0 })
+  empty = @id_of(:empty)
+  nothing = Found { tree: empty, exit: empty, cost: Cost { blank_bytes: 0, steps: 0 } }
+  @queue.push(Candidate { goal: forest.done, found: nothing }, is_cheaper)
   while @queue.pop(is_cheaper) is some(Candidate { goal, found }) {
     if not @has_room(goal, found) { continue }
     @settled[goal].push(found)
@@ -73,45 +75,40 @@ fn Search.has_room(self, goal: GoalId, found: Found) -> Bool {
 // Offers whatever a way can make of `found`, which has just met one of the goals that it needs.
 fn Search.extend(edit self, grammar: Grammar, way: Way, met: GoalId, found: Found) {
   if @settled[way.goal].size == @limit { return }
-  cost = found.cost
   match way.first {
-    :choose(production) => {
-      steps = cost.steps + if grammar.productions[production].step is none { 0 } else { 1 }
-      stays_in_loop = grammar.productions[production].passed_rule() is not none
+    :choose(id) => {
+      production = grammar.productions[id]
+      steps = found.cost.steps + if production.step is none { 0 } else { 1 }
+      stays_in_loop = production.passed_rule() is not none
         and @loops[met] is not none
         and @loops[met] == @loops[way.goal]
 
-      exit: TreeId? = if stays_in_loop { found.exit } else { none }
-      @offer(way.goal, :chosen(production, found.tree), Cost { ..cost, steps }, exit)
+      tree = @id_of(:chosen(id, found.tree))
+      exit = if stays_in_loop { found.exit } else { tree }
+      @offer(way, Found { tree, exit, cost: Cost { ..found.cost, steps } })
     }
-    :fill_blank(size) => {
-      @offer(way.goal, @trees[found.tree], Cost { ..cost, blank_bytes: cost.blank_bytes + size })
-    }
+    :fill_blank => @offer(way, Found { ..found, exit: found.tree })
     :meet(first) => {
       if met == first {
-        for rest in copy @settled[way.rest] { @offer_pair(way.goal, found, rest) }
+        for rest in copy @settled[way.rest] { @offer(way, @pair(found, rest)) }
       }
 
       if met == way.rest {
-        for left in copy @settled[first] { @offer_pair(way.goal, left, found) }
+        for left in copy @settled[first] { @offer(way, @pair(left, found)) }
       }
     }
   }
 }
 
-fn Search.offer_pair(edit self, goal: GoalId, left: Found, right: Found) {
-  cost = Cost {
-    blank_bytes: left.cost.blank_bytes + right.cost.blank_bytes,
-    steps: left.cost.steps + right.cost.steps,
-  }
-
-  @offer(goal, :pair(left.tree, right.tree), cost)
+fn Search.pair(edit self, left: Found, right: Found) -> Found {
+  tree = @id_of(:pair(left.tree, right.tree))
+  blank_bytes = left.cost.blank_bytes + right.cost.blank_bytes
+  Found { tree, exit: tree, cost: Cost { blank_bytes, steps: left.cost.steps + right.cost.steps } }
 }
 
-fn Search.offer(edit self, goal: GoalId, tree: Tree, cost: Cost, exit: TreeId? = none) {
-  id = @id_of(tree)
-  found = Found { tree: id, exit: exit else id, cost }
-  if @has_room(goal, found) { @queue.push(Candidate { goal, found }, is_cheaper) }
+fn Search.offer(edit self, way: Way, take found: Found) {
+  found.cost.blank_bytes += way.blank_bytes
+  if @has_room(way.goal, found) { @queue.push(Candidate { goal: way.goal, found }, is_cheaper) }
 }
 
 fn Search.id_of(edit self, tree: Tree) -> TreeId {
