@@ -8,7 +8,7 @@ pub type Top = Int where 1 <= it < 1 << 56
 
 pub data Decoding {
   explanations: List<Explanation>,
-  has_more: Bool,            // whether other chains fit, which were left out
+  left_out: Int?,            // if other chains fit too, the fixed text of the best of them
   better_end: Explanation?,  // an end of the line that has more fixed text than any of them
 }
 
@@ -29,10 +29,10 @@ pub fn decode(grammar: Grammar, line: Str, top: Top) -> Decoding {
 
   // They're already in this order. Sorting proves it, with no proof about the search.
   explanations.sort_by(found => -found.fixed_size())
-  has_more = explanations.size > top
+  left_out = explanations.get(top)?.fixed_size()
   explanations.truncate(top)
   to_beat = explanations.first()?.fixed_size() else 0
-  Decoding { explanations, has_more, better_end: best_end(grammar, line, to_beat) }
+  Decoding { explanations, left_out, better_end: best_end(grammar, line, to_beat) }
 }
 
 // A line that's pasted from a log often begins with a time or a label that no error has. Looks for

@@ -8,17 +8,19 @@ fn sizes(decoding: Decoding) -> List<Int> { decoding.explanations.map(found => f
 
 test "every chain with some fixed text is listed, with the most first" {
   decoding = decode(sample(), "load: no row", each(3, 4))
-  expect sizes(decoding) == [12, 9, 6] and not decoding.has_more and decoding.better_end is none
+  expect sizes(decoding) == [12, 9, 6] and decoding.left_out is none and decoding.better_end is none
 }
 
 test "it's known when chains were left out" {
   decoding = decode(sample(), "load: no row", 2)
-  expect sizes(decoding) == [12, 9] and decoding.has_more
+  expect sizes(decoding) == [12, 9] and decoding.left_out == 6
 }
 
 test "a chain that's all blanks isn't an explanation" {
   decoding = decode(sample(), each("save: no row", ""), 1)
-  expect decoding.explanations.is_empty() and not decoding.has_more and decoding.better_end is none
+  expect decoding.explanations.is_empty()
+    and decoding.left_out is none
+    and decoding.better_end is none
 }
 
 test "an error is found after a logger's text" {

@@ -30,16 +30,23 @@ pub fn report(grammar: Grammar, line: Str, decoding: Decoding) -> Text {
 fn summary(decoding: Decoding) -> Text {
   all = decoding.explanations
   best = all.first() else return "No chain fits this line."
-  if all.size == 1 and not decoding.has_more { return "One chain fits this line." }
+  if all.size == 1 and decoding.left_out is none { return "One chain fits this line." }
 
-  count = if decoding.has_more {
+  count = if decoding.left_out is not none {
     "More than {all.size.with_noun("chain fits", "chains fit")} this line, and --top shows more."
   } else {
     "{all.size} chains fit this line."
   }
 
   tied = all.count(found => found.fixed_size() == best.fixed_size())
-  tie = if tied > 1 { " The first {tied} match equally much." } else { "" }
+  tie = if decoding.left_out == best.fixed_size() {
+    " Some that aren't shown match as much as the first."
+  } else if tied > 1 {
+    " The first {tied} match equally much."
+  } else {
+    ""
+  }
+
   "{count}\nThose that match more fixed text come first.{tie}"
 }
 

@@ -26,8 +26,11 @@ test "the report says when several chains fit, or tie, or were left out" {
   expect report_for(productions, "ab")
     .starts_with("3 chains fit this line.\n{order} The first 2 match equally much.\n")
   expect report_for(productions[1..], "ab").starts_with("2 chains fit this line.\n{order}\n")
+
+  more = "More than 1 chain fits this line, and --top shows more.\n{order}"
+  expect report_for(productions[1..], "ab", top: 1).starts_with("{more}\n")
   expect report_for(productions, "ab", top: 1)
-    .starts_with("More than 1 chain fits this line, and --top shows more.\n{order}\n")
+    .starts_with("{more} Some that aren't shown match as much as the first.\n")
 }
 
 test "values that could be cut another way are shown both ways" {
