@@ -79,6 +79,18 @@ test "a helper's message is found even if its caller only logs it" {
   expect chains(grammar, "log: x") == ["Log>wrap wrap! Log<err | op=log error=x"]
 }
 
+test "a helper may be passed all the results of a call" {
+  grammar = package(`
+    func check(_ int, err error) error { return fmt.Errorf("check: %w", err) }
+    func count() (int, error) { return 0, errors.New("a") }
+    func A() error { return check(count()) }
+    func B() error { return check(os.Getwd()) }
+    `)
+
+  expect chains(grammar, "check: a")
+    == ["A>check check! A>count count!", "B>check check! B<os.Getwd() | error=a"]
+}
+
 test "a function that's kept from a parameter may be any that's passed there" {
   grammar = package(`
     type Job struct{ run func() error }

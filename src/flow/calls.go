@@ -47,6 +47,11 @@ func (b *body) call(call *ast.CallExpr, n int) []ID {
 }
 
 func (b *body) argumentValues(call *ast.CallExpr, isInService bool) []ID {
+	signature, ok := b.typeOf(call.Fun).Underlying().(*types.Signature)
+	if ok && len(call.Args) == 1 && signature.Params().Len() > 1 && !signature.Variadic() {
+		// In f(g()), each of g's results is an argument.
+		return b.values(call.Args, mapped(variablesOf(signature.Params()), (*types.Var).Type))
+	}
 	values := make([]ID, len(call.Args))
 	for i, argument := range call.Args {
 		if literal, ok := ast.Unparen(argument).(*ast.FuncLit); ok {

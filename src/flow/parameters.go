@@ -58,7 +58,7 @@ func (b *body) byParameter(call *ast.CallExpr, values []ID) []ID {
 	}
 	if len(values) == 1 {
 		if _, isSpread := b.typeOf(call.Args[0]).(*types.Tuple); isSpread {
-			return nil // In f(g()), the arguments aren't followed.
+			return nil // In f(g()), the arguments aren't followed if f is variadic.
 		}
 	}
 	last := signature.Params().Len() - 1
