@@ -3,8 +3,7 @@ import ./explanation { Explanation }
 import ./grammar { Grammar }
 import ./search
 
-// One more chain than this is looked for, and the search counts them in a Size.
-pub type Top = Int where 1 <= it < 1 << 56
+pub type Top = Int where it >= 1
 
 pub data Decoding {
   explanations: List<Explanation>,
@@ -21,8 +20,9 @@ pub fn decode(grammar: Grammar, line: Str, top: Top) -> Decoding {
     result.explanations[i - 1].fixed_size() >= result.explanations[i].fixed_size()
   }
 
+  // One more than `top` is asked for, to learn whether any are left out.
   var explanations = List<Explanation>()
-  for chain in search.best_chains(grammar, line, [0], top + 1)[0] {
+  for chain in search.best_chains(grammar, line, [0], top.saturating_add(1))[0] {
     found = explanation.explain(grammar, chain, line) else panic("the search's chains fit the line")
     if found.fixed_size() > 0 { explanations.push(found) }
   }

@@ -7,7 +7,7 @@ fn sample() -> Grammar {
 fn sizes(decoding: Decoding) -> List<Int> { decoding.explanations.map(found => found.fixed_size()) }
 
 test "every chain with some fixed text is listed, with the most first" {
-  decoding = decode(sample(), "load: no row", each(3, 4))
+  decoding = decode(sample(), "load: no row", each(3, 4, Int.max_value()))
   expect sizes(decoding) == [12, 9, 6] and decoding.left_out is none and decoding.better_end is none
 }
 

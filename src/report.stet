@@ -115,7 +115,12 @@ fn whereabouts(site: Site) -> Text { "{site.function} at {place(site)}" }
 
 fn place(site: Site) -> Text { "{escaped(site.file, "")}:{site.line}" }
 
-fn quoted(text: Str) -> Text { "\"{escaped(text, "\\\"")}\"" }
+// A value as a Go string, which is a raw one if that saves escaping its quotes or backslashes.
+fn quoted(text: Str) -> Text {
+  inside = escaped(text, "\\\"")
+  is_clearer_raw = inside != text and escaped(text, "`") == text
+  if is_clearer_raw { "`{text}`" } else { "\"{inside}\"" }
+}
 
 // A pasted line may hold anything, so what a terminal would act on is escaped as in Go. Each of the
 // `special` characters gets a backslash too.

@@ -57,3 +57,8 @@ test "quotes, braces and control characters are escaped" {
   text = report_for([`0={"_`], "\{\"\u{1b}[2J\n\\é")
   expect text.contains(`writes "\{\"{x}"`) and text.contains(`x = "\u001b[2J\n\\é"`)
 }
+
+test "a value with quotes is shown raw, unless it has a backtick too" {
+  expect report_for(["0=a_"], `a"b"`).contains("x = `\"b\"`\n")
+  expect report_for(["0=a_"], "a\"`").contains("x = \"\\\"`\"\n")
+}

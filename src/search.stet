@@ -8,7 +8,7 @@ import ./grammar { Chain, Grammar, ProductionId }
 // For each offset, returns up to `limit` different chains that print the line from there on. Those
 // with more fixed text come first, and then those with fewer steps. Of the chains that differ only
 // in their route through a loop of `Grammar.loops`, just the shortest is returned.
-pub fn best_chains(grammar: Grammar, line: Str, offsets: [Size], limit: Size) -> List<List<Chain>> {
+pub fn best_chains(grammar: Grammar, line: Str, offsets: [Size], limit: Int) -> List<List<Chain>> {
   parsed = forest.parse(grammar, line, offsets)
   var search = Search.new(grammar, parsed, limit)
   search.run(grammar)
@@ -33,7 +33,7 @@ fn is_cheaper(a: Candidate, b: Candidate) -> Bool {
 }
 
 type Search {
-  limit: Size,
+  limit: Int,
   users: SideTable<GoalId, List<Way>>,  // the ways that need each goal
   loops: SideTable<GoalId, Int?>,
   settled: SideTable<GoalId, List<Found>>,
@@ -42,7 +42,7 @@ type Search {
   tree_ids: Map<Tree, TreeId> = Map(),
 }
 
-fn Search.new(grammar: Grammar, parsed: Forest, limit: Size) -> Search {
+fn Search.new(grammar: Grammar, parsed: Forest, limit: Int) -> Search {
   var users = SideTable<GoalId, List<Way>>.filled(parsed.goals, [])
   for way in parsed.ways {
     users[way.rest].push(way)

@@ -130,6 +130,10 @@ def real_errors(folder):
         yield text, (int(stack[fs[0]]['Function'][-1]), choice), tuple(route)
 
 
+def unquote(value):
+    return value[1:-1] if value.startswith('`') else json.loads(value)
+
+
 def read_chain(text):
     """Returns a printed chain's text with its fragments and values joined, its count of fixed text
     and its route."""
@@ -137,7 +141,7 @@ def read_chain(text):
 
     def joined(index):
         head, *rest = steps[index].split('\n')
-        values = [json.loads(row.split(' = ', 1)[1]) for row in rest if 'or perhaps' not in row]
+        values = [unquote(row.split(' = ', 1)[1]) for row in rest if 'or perhaps' not in row]
         if ' writes "' not in head:
             return values[0] if values else joined(index + 1)
 
