@@ -7,6 +7,9 @@
 - **What is "a call that the source allows"?** It's taken to mean that the callee's error can reach
   that place in the caller, through its variables and branches. Apart from comparisons with nil,
   conditions aren't evaluated, so a chain may take a branch that no real input takes.
+- **Should a logged message be decoded too?** The spec speaks of messages that functions return, so
+  text that's only added by `log.Printf`, or by an error that's made and never returned, isn't in the
+  grammar. The report points to the end of the line that is.
 
 ## Rules that must always hold
 1. Joining the fragments and values of any explanation gives back exactly the line that I pasted.
@@ -14,10 +17,16 @@
    couldn't have got there.
 3. If several chains fit, I'm told so, even when they aren't all shown.
 4. A chain that matches more fixed text is never ranked below, or left out for, one that matches less.
-5. If the service really returned the line, the chain that it took is among those that fit.
+5. If the service really returned the line, the chain that it took is among those that fit, as far as
+   the first library.
 6. The service's code is only read. It's never run or changed.
 
 ## Other rules
+- The files are those that `go build ./...` compiles for Linux on amd64, so tests, vendor/ and testdata/
+  are left out. One that can't be read or parsed is skipped, with a warning.
+- One line ending is dropped from the end of the message. An empty one, or one that isn't UTF-8, is refused.
+- Fixed text is counted in bytes. A constant that fills a blank counts, and so does the text that fmt
+  prints for a nil error.
 - Chains with the same amount of fixed text are ranked by their number of steps, fewest first.
 - Recursive functions that pass an error on unchanged could have gone round any number of times. That
   counts as one chain, which is shown by its shortest route.
