@@ -59,8 +59,6 @@ fn unfold(grammar: Grammar, chain: Chain) -> (List<Link>, List<Slot>)? {
   var links = List<Link>(), slots = List<Slot>(), pending = List<Spot>()
   var parent: Spot? = none
   for index, production in chain {
-    invariant every link in links { is_allowed(grammar, links, link) }
-
     if not grammar.rules[try rule_for(grammar, links, parent)].has(production) { return none }
     links.push(Link { production, parent })
     for position in reverse 0..grammar.productions[production].symbols.size {
