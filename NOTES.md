@@ -1,20 +1,12 @@
 # Notes
 
 ## Open questions
-- **Where does a chain start?** A caller that only does `return err` leaves no mark on the line. So a
-  chain starts at the outermost function that adds text, and callers above that aren't listed.
-  Those in the middle of a chain are.
-- **What is "a call that the source allows"?** It's taken to mean that the callee's error can reach
-  that place in the caller, through its variables and branches. Apart from comparisons with nil,
-  conditions aren't evaluated, so a chain may take a branch that no real input takes.
-- **Should a logged message be decoded too?** The spec speaks of messages that functions return, so
-  text that's only added by `log.Printf`, or by an error that's made and never returned, isn't in the
-  grammar. The report points to the end of the line that is.
+None.
 
 ## Rules that must always hold
 1. Joining the fragments and values of any explanation gives back exactly the line that I pasted.
 2. Every step in a chain is a call that the source allows. I'm never sent to a function whose error
-   couldn't have got there.
+   couldn't have got there, nor told that a function writes text that it doesn't.
 3. If several chains fit, I'm told so, even when they aren't all shown.
 4. A chain that matches more fixed text is never ranked below, or left out for, one that matches less.
 5. If the service really returned the line, the chain that it took is among those that fit, as far as
@@ -22,6 +14,11 @@
 6. The service's code is only read. It's never run or changed.
 
 ## Other rules
+- A chain starts at the outermost function that adds text. Callers above it, which only pass the error
+  on, aren't listed. Those in the middle of a chain are.
+- The source allows a call if the callee's error can reach that place in the caller. Conditions other
+  than comparisons with nil aren't evaluated, so a chain may take a branch that no real input takes.
+- Text that's only logged isn't part of a chain. The report points to the end of the line that is.
 - The files are those that `go build ./...` compiles for Linux on amd64, so tests, vendor/ and testdata/
   are left out. One that can't be read or parsed is skipped, with a warning.
 - One line ending is dropped from the end of the message. An empty one, or one that isn't UTF-8, is refused.
