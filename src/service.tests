@@ -31,6 +31,12 @@ pub fn reported(grammar: Grammar, line: Str, label: Str) -> Text {
   text.lines().first_where(each => each.starts_with(label))?.trim_prefix(label) else text
 }
 
+// The whole report, for a service that has just this file.
+pub fn report_of(file: Str, line: Str) -> Text {
+  grammar = grammar_of_files([("go.mod", "module m\n\ngo 1.23\n"), ("p.go", file)])
+  report.report(grammar, line, decoding.decode(grammar, line, 5))
+}
+
 fn outline(grammar: Grammar, found: Explanation) -> Text {
   var words = List<Text>()
   for link in found.links {

@@ -1,0 +1,63 @@
+// Methods whose receiver is a function, a collection or an error.
+import ./service { report_of }
+
+test "a function type's method is followed through an interface" {
+  file = `
+    package p
+    import ("errors"; "fmt")
+    type Handler interface{ Handle() error }
+    type HandlerFunc func() error
+    func (f HandlerFunc) Handle() error { return f() }
+    func save() error { return errors.New("disk full") }
+    func other() error { return errors.New("no route") }
+    func Serve() error {
+      var h Handler = HandlerFunc(save)
+      return fmt.Errorf("serve: %w", h.Handle())
+    }
+    `
+
+  expect report_of(file, "serve: disk full") == `
+    One chain fits this line.
+
+    Chain 1: p.Serve → p.HandlerFunc.Handle → p.save
+    Fixed text: 16 of 16 bytes
+      #1  p.go:10  p.Serve writes "serve: {#2}"
+      #2  p.go:10  p.Serve calls p.HandlerFunc.Handle
+      #3  p.go:5   p.HandlerFunc.Handle calls p.save
+      #4  p.go:6   p.save writes "disk full"
+    Likely origin: p.save at p.go:6
+
+    `
+
+  expect report_of(file, "serve: timeout") == "No chain fits this line.\n"
+}
+
+test "a named slice's method runs the functions in it" {
+  file = `
+    package p
+    import ("errors"; "fmt")
+    type Checks []func() error
+    func (c Checks) Run() error {
+      for _, f := range c {
+        if err := f(); err != nil { return fmt.Errorf("check: %w", err) }
+      }
+      return nil
+    }
+    func ping() error { return errors.New("db down") }
+    func Health() error { return fmt.Errorf("health: %w", Checks{ping}.Run()) }
+    `
+
+  expect report_of(file, "health: check: db down") == `
+    One chain fits this line.
+
+    Chain 1: p.Health → p.Checks.Run → p.ping
+    Fixed text: 22 of 22 bytes
+      #1  p.go:11  p.Health writes "health: {#2}"
+      #2  p.go:11  p.Health calls p.Checks.Run
+      #3  p.go:6   p.Checks.Run writes "check: {#4}"
+      #4  p.go:6   p.Checks.Run calls p.ping
+      #5  p.go:10  p.ping writes "db down"
+    Likely origin: p.ping at p.go:10
+
+    `
+}
