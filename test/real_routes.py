@@ -1,0 +1,143 @@
+#!/usr/bin/env python3
+"""Checks that the built program, $PROGRAM, follows an error by any route through a service's own code.
+
+This writes random services, whose entry points each reach one origin by a nest of the forms below,
+and runs them with Go. Each real error must have just one chain, whose calls are the Go runtime's own
+stack. The entry points share types and helpers, and no chain may fit a line that mixes two of them up.
+"""
+import itertools
+import json
+import os
+import random
+import re
+import subprocess
+from pathlib import Path
+
+SERVICES, ENTRY_POINTS, DEPTH = 4, 40, 7
+
+SHARED = '''package svc
+import ("errors"; "fmt"; "m/probe")
+type Handler interface{ Handle() error }
+type HandlerFunc func() error
+func (f HandlerFunc) Handle() error { return f() }
+type Retry func() error
+func (r Retry) Handle() error { return fmt.Errorf("retry: %w", r()) }
+type Checks []func() error
+func (c Checks) Handle() error { for _, f := range c { return fmt.Errorf("check: %w", f()) }; return nil }
+type Chain []Handler
+func (c Chain) Handle() error { return c[0].Handle() }
+type Middleware func(Handler) Handler
+func (m Middleware) Around(h Handler) Handler { return m(h) }
+func logged(next Handler) Handler {
+	return HandlerFunc(func() error { return fmt.Errorf("log: %w", next.Handle()) })
+}
+func timed(next Handler) Handler { return HandlerFunc(func() error { return next.Handle() }) }
+func traced(next HandlerFunc) HandlerFunc { return func() error { return next.Handle() } }
+func serve(h Handler) error { return h.Handle() }
+'''
+
+# The ways to write an expression of each kind. A form's first line is the expression, and the rest are
+# its declarations. <kind> is another expression, and # is a number of the form's own. Each kind's
+# first form leads to an origin.
+FORMS = {
+    'error': [
+        '<func>()',
+        'fmt.Errorf("step #: %w", <error>)',
+        '<handler>.Handle()',
+        'serve(<handler>)',
+        'Retry.Handle(<func>)',
+        'call#()\nfunc call#() error { var h Handler = <handler>; return h.Handle() }',
+    ],
+    'func': [
+        'origin#\nfunc origin#() error { probe.Mark(); return errors.New("origin #") }',
+        'func() error { return <error> }',
+        'named#\nfunc named#() error { return <error> }',
+        '<handler>.Handle',
+    ],
+    'handler': [
+        'HandlerFunc(<func>)',
+        'Retry(<func>)',
+        'Checks{<func>}',
+        '(&Checks{<func>})',
+        'Chain{<handler>}',
+        'logged(<handler>)',
+        'timed(<handler>)',
+        'traced(<func>)',
+        'Middleware(logged).Around(<handler>)',
+        'made#()\nfunc made#() Handler { return <handler> }',
+        'global#\nvar global# Handler = <handler>',
+        'Server#{<handler>}.h\ntype Server# struct{ h Handler }',
+        'HandlerFunc(Job#{<func>}.Run)\ntype Job# struct{ Run# }\ntype Run# func() error\n'
+        'func (r Run#) Run() error { return r() }',
+    ],
+}
+
+PROBE = '''package probe
+import ("encoding/json"; "os"; "runtime"; "strings")
+var lines []int
+func Mark() {
+	pcs := make([]uintptr, 200)
+	for frames, more := runtime.CallersFrames(pcs[:runtime.Callers(2, pcs)]), true; more; {
+		var frame runtime.Frame
+		if frame, more = frames.Next(); strings.HasSuffix(frame.File, "svc.go") {
+			lines = append([]int{frame.Line}, lines...)
+		}
+	}
+}
+func Run(f func() error) {
+	lines = nil
+	json.NewEncoder(os.Stdout).Encode([]any{f().Error(), lines})
+}
+'''
+
+
+def write_service(folder, rng):
+    """Returns the text of each origin."""
+    declarations, numbers = [SHARED], itertools.count()
+
+    def expression(kind, depth):
+        form = rng.choice(FORMS[kind]) if depth > 0 else FORMS[kind][0]
+        first, *rest = form.replace('#', str(next(numbers))).split('\n')
+        first, *rest = [re.sub(r'<(\w+)>', lambda match: expression(match[1], depth - 1), line)
+                        for line in [first, *rest]]
+        declarations.extend(rest)
+        return first
+
+    for i in range(ENTRY_POINTS):
+        error = expression('error', rng.randint(1, DEPTH))
+        declarations.append(f'func Top{i}() error {{ return fmt.Errorf("top {i}: %w", {error}) }}')
+    code = '\n'.join(declarations).replace('{ return', '{\nreturn')
+    runs = '; '.join(f'probe.Run(svc.Top{i})' for i in range(ENTRY_POINTS))
+    for path, text in {
+        'go.mod': 'module m\ngo 1.23\n', 'probe/probe.go': PROBE, 'svc/svc.go': code + '\n',
+        'main.go': f'package main\nimport ("m/probe"; "m/svc")\nfunc main() {{ {runs} }}\n',
+    }.items():
+        (folder / path).parent.mkdir(parents=True, exist_ok=True)
+        (folder / path).write_text(text)
+    return re.findall(r'origin \d+', code)
+
+
+def decode(folder, line):
+    return subprocess.run([os.environ['PROGRAM'], folder, line], stdout=subprocess.PIPE, encoding='utf-8').stdout
+
+
+def check_service(seed):
+    """Yields a description of each wrong report."""
+    folder, rng = Path(f'service{seed}'), random.Random(seed)
+    origins = write_service(folder, rng)
+    env = dict(os.environ, GOCACHE=str(Path('go-cache').resolve()), GOTOOLCHAIN='local')
+    output = subprocess.run(['go', 'run', '.'], cwd=folder, env=env, check=True, stdout=subprocess.PIPE)
+    for line, stack in map(json.loads, output.stdout.splitlines()):
+        report = decode(folder, line)
+        route = re.findall(r'svc\.go:(\d+) +\S+ calls ', report) + re.findall(r'origin: .*:(\d+)', report)
+        if not report.startswith('One chain fits this line.\n\n') or list(map(int, route)) != stack:
+            yield f'seed {seed}: {line}\nshould have one chain, through the lines {stack}\n{report}'
+
+        wrapping, origin = line.rsplit(': ', 1)
+        mixed = f'{wrapping}: {rng.choice([other for other in origins if other != origin])}'
+        if not (report := decode(folder, mixed)).startswith('No chain fits'):
+            yield f'seed {seed}: {mixed}\nshould have no chain\n{report}'
+
+
+wrong = [report for seed in range(SERVICES) for report in check_service(seed)]
+assert not wrong, f'{len(wrong)} of {2 * SERVICES * ENTRY_POINTS} reports are wrong, such as\n{min(wrong, key=len)}'
