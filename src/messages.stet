@@ -20,7 +20,7 @@ pub fn grammar_of(source: Source) -> Grammar {
 
   for is_last_round in [false, true] {
     for id, value in source.values {
-      if value is :call(_) and (is_last_round or builder.resolver.needs_nothing(id)) {
+      if value is :call(_) and (is_last_round or not builder.resolver.needs_wording(id)) {
         builder.add_if_new(id)
       }
     }
@@ -132,7 +132,7 @@ fn Builder.productions_of(edit self, leaf: Term) -> List<ProductionId> {
     :text(_) | :joined(_) | :format(_) => {
       [Production { step: none, symbols: @symbols_of(leaf.value, frame) }]
     }
-    :one_of(_) | :named(_) | :parameter(_) | :arguments(_) | :function(_) => []
+    :one_of(_) | :named(_) | :parameter(_) | :arguments(_) | :function(_) | :method(_) => []
   }
 
   ids = productions.map(production => @grammar.add_production(production))
@@ -140,8 +140,10 @@ fn Builder.productions_of(edit self, leaf: Term) -> List<ProductionId> {
   ids
 }
 
+fn Builder.is_helper(self, frame: FrameId) -> Bool { not @resolver.route(frame).is_empty() }
+
 fn Builder.step(self, site: SiteId, frame: FrameId, take action: Action) -> Step {
-  Step { site: @source.sites[site], action, is_in_helper: frame != unbound }
+  Step { site: @source.sites[site], action, is_in_helper: @is_helper(frame) }
 }
 
 fn Builder.received(self, site: SiteId, frame: FrameId, name: Str) -> Production {
@@ -152,7 +154,7 @@ fn Builder.received(self, site: SiteId, frame: FrameId, name: Str) -> Production
 fn Builder.calls(edit self, call: Call, frame: FrameId) -> List<Production> {
   var productions = List<Production>(), results = Set<Term>(), has_unknown_target = false
   for target in @resolver.targets_of(call, frame) {
-    :function(id) = @source.values[target.value] else {
+    id = @resolver.function_of(target.value) else {
       has_unknown_target = true
       continue
     }
@@ -162,7 +164,11 @@ fn Builder.calls(edit self, call: Call, frame: FrameId) -> List<Production> {
     callee = @source.functions[id]
     if callee.errors.has(result.value) {
       _ = @reached.add(result.value)
-      @unstarted.push(result)
+
+      // Only a helper's chain says who called it, so any other's has to allow for every caller.
+      @unstarted.push(
+        if @is_helper(result.frame) { result } else { Term { ..result, frame: unbound } }
+      )
     }
 
     productions.push(Production {

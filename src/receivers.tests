@@ -1,5 +1,5 @@
 // Methods whose receiver is a function, a collection or an error.
-import ./service { report_of }
+import ./service { chains, package, report_of }
 
 test "a function type's method is followed through an interface" {
   file = `
@@ -60,4 +60,35 @@ test "a named slice's method runs the functions in it" {
     Likely origin: p.ping at p.go:10
 
     `
+}
+
+const checks = `
+  type Checks []func() error
+  func (c Checks) Run() error { for _, f := range c { return fmt.Errorf("check: %w", f()) }; return nil }
+  func a() error { return errors.New("a") }
+  func b() error { return errors.New("b") }
+  func B() error { return fmt.Errorf("B: %w", Checks{b}.Run()) }
+
+  `
+
+test "each call of a method has its own receiver" {
+  call = each(`Checks{a}.Run()`, `Checks.Run(Checks{a})`, `(Checks{a}.Run)()`)
+  grammar = package(checks + "func A() error \{ return fmt.Errorf(\"A: %w\", {call}) }")
+  expect chains(grammar, "A: check: a") == ["A! A>Checks.Run Checks.Run! Checks.Run>a a!"]
+  expect chains(grammar, each("A: check: b", "B: check: a")) == []
+}
+
+test "a chain starts at the method, and not at a caller that only supplies the receiver" {
+  expect chains(package(checks), "check: b") == ["Checks.Run! Checks.Run>b b!"]
+}
+
+test "an error's own method passes it on, and doesn't write it" {
+  grammar = package(`
+    type Fault struct{ Code int }
+    func (f *Fault) Error() string { return fmt.Sprintf("fault %d", f.Code) }
+    func (f *Fault) Fatal() error { return fmt.Errorf("fatal: %w", f) }
+    func F() error { return (&Fault{1}).Fatal() }
+    `)
+
+  expect chains(grammar, "fatal: fault 1") == ["Fault.Fatal! F! | f.Code=1"]
 }

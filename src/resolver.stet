@@ -10,14 +10,23 @@ pub type FrameId = index of Resolver.frames
 // The frame in which no parameter is known.
 pub const unbound = FrameId(0)
 
-// `route` has the calls that first led to these bindings, from the outermost in.
-type Frame { bindings: List<Binding>, route: List<Hop> }
+type Frame {
+  bindings: List<Binding>,
+  route: List<Hop>,              // the calls that first led to its wording, from the outermost in
+  depth: Int = 0,                // how far the frames of its leaves, and of theirs, go on
+  within: Set<ValueId> = Set(),  // the parameters that any of those frames binds, or this one does
+}
+
 type Binding { parameter: ValueId, leaves: List<Term> }
 pub data Hop { site: SiteId, callee: FunctionId }
 
 // Helpers that each call the next one twice have exponentially many frames. Beyond this many
 // helpers, or in one that's recursive, a parameter may hold what any caller passes.
 const max_route = 8
+
+// That's also so of a parameter that isn't wording, if its value is built up through this many
+// calls or by recursion. A value that's only passed on can go any distance.
+const max_depth = 8
 
 pub type Resolver {
   source: read Source,
@@ -39,6 +48,7 @@ fn inputs_of(source: Source, value: Value) -> List<ValueId> {
     :made(made) => [made.text]
     :call(call) => call.arguments + [call.target]
     :function(id) => source.functions[id].results
+    :method(method) => [method.function, method.receiver]
     :unknown(_) | :text(_) | :stored(_) | :parameter(_) => []
   }
 }
@@ -51,7 +61,7 @@ fn find_needs(source: Source) -> List<List<ValueId>> {
 
   var needs = List.filled(source.values.size, List<ValueId>())
   for owner, function in source.functions {
-    for parameter in function.parameters {
+    for parameter in function.parameters + [function.receiver] {
       if source.values[parameter] is not :parameter(_) { continue }
       var pending: List<ValueId> = [parameter]
       while pending.pop() is some(id) {
@@ -68,7 +78,13 @@ fn find_needs(source: Source) -> List<List<ValueId>> {
   needs
 }
 
-pub fn Resolver.needs_nothing(self, value: ValueId) -> Bool { @needs[value].is_empty() }
+fn Resolver.is_wording(self, parameter: ValueId) -> Bool {
+  @source.values[parameter] is :parameter(declared) and declared.is_wording
+}
+
+pub fn Resolver.needs_wording(self, value: ValueId) -> Bool {
+  @needs[value].any(parameter => @is_wording(parameter))
+}
 
 pub fn Resolver.route(self, frame: FrameId) -> [Hop] { @frames[frame].route }
 
@@ -84,9 +100,25 @@ fn Resolver.needed_by(self, value: ValueId, frame: FrameId) -> List<Binding> {
 fn Resolver.frame_for(edit self, take bindings: List<Binding>, take route: List<Hop>) -> FrameId {
   if bindings.is_empty() { return unbound }
   if @frame_ids.get(bindings) is some(id) { return id }
+
+  wording = bindings.filter(binding => @is_wording(binding.parameter))
+  if wording.size < bindings.size {
+    worded = @frame_for(wording, route)
+    route = copy @frames[worded].route
+  }
+
+  var frame = Frame { bindings, route }
+  for binding in bindings {
+    _ = frame.within.add(binding.parameter)
+    for leaf in binding.leaves {
+      frame.depth = max(frame.depth, @frames[leaf.frame].depth + 1)
+      frame.within.add_all(@frames[leaf.frame].within)
+    }
+  }
+
   id = FrameId(@frames.size)
   @frame_ids[bindings] = id
-  @frames.push(Frame { bindings, route })
+  @frames.push(frame)
   id
 }
 
@@ -118,10 +150,19 @@ pub fn Resolver.are_strings(self, leaves: [Term]) -> Bool {
     and leaves.all(leaf => @source.values[leaf.value] is :text(_) | :joined(_) | :format(_))
 }
 
+// The service's function that a call's target is.
+pub fn Resolver.function_of(self, target: ValueId) -> FunctionId? {
+  match @source.values[target] {
+    :function(id) => id
+    :method(method) => @function_of(method.function)
+    else => none
+  }
+}
+
 // What a call in `frame` returns if it runs `target`. That's none if it isn't one of the service's
 // functions, or has no such result.
 pub fn Resolver.result_of(edit self, call: Call, frame: FrameId, target: Term) -> Term? {
-  :function(callee) = @source.values[target.value] else return none
+  callee = try @function_of(target.value)
   function = @source.functions[callee]
   value = try function.results.get(call.result)
 
@@ -131,15 +172,28 @@ pub fn Resolver.result_of(edit self, call: Call, frame: FrameId, target: Term) -
     :parameter(declared) = @source.values[parameter] else continue
     if not @needs[value].has(parameter) { continue }
     leaves = @leaves(argument, frame)
-    if not declared.is_string or @are_strings(leaves) {
-      bindings.push(Binding { parameter, leaves })
-    }
+    if not declared.is_string or @are_strings(leaves) { @bind(edit bindings, parameter, leaves) }
+  }
+
+  if @source.values[target.value] is :method(method) and @needs[value].has(function.receiver) {
+    @bind(edit bindings, function.receiver, @leaves(method.receiver, target.frame))
   }
 
   route = copy @frames[frame].route
   is_too_deep = route.size == max_route or route.any(hop => hop.callee == callee)
-  if is_too_deep and not @frame_ids.has(bindings) { return Term { value, frame: unbound } }
+  if is_too_deep and not @frame_ids.has(bindings.filter(each => @is_wording(each.parameter))) {
+    bindings.retain(each => not @is_wording(each.parameter))
+  }
+
   Term { value, frame: @frame_for(bindings, route + [Hop { site: call.site, callee }]) }
+}
+
+fn Resolver.bind(self, edit bindings: List<Binding>, parameter: ValueId, take leaves: List<Term>) {
+  is_too_deep = leaves.any(leaf => {
+    @frames[leaf.frame].depth >= max_depth or @frames[leaf.frame].within.has(parameter)
+  })
+
+  if @is_wording(parameter) or not is_too_deep { bindings.push(Binding { parameter, leaves }) }
 }
 
 // The leaves of a call's target, looking inside variables and the functions that return one.

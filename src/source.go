@@ -42,6 +42,8 @@ func convertValue(value flow.Value) Value {
 		return ValueParameter{Parameter(value)}
 	case flow.FunctionValue:
 		return ValueFunction{int(value)}
+	case flow.Method:
+		return ValueMethod{Method(value)}
 	}
 	panic("a kind of value isn't converted")
 }

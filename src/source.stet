@@ -19,6 +19,7 @@ pub data Source {
 
 pub data Function {
   name: Text,
+  receiver: ValueId,          // a parameter, or nil
   parameters: List<ValueId>,  // Those that calls aren't followed into are nil.
   results: List<ValueId>,     // and then what it leaves in each *error parameter
   errors: List<ValueId>,      // the results that are errors
@@ -39,6 +40,7 @@ pub type Value =
   | stored(Stored)
   | call(Call)
   | function(FunctionId)
+  | method(Method)
   | parameter(Parameter)
 
 // Something that can't be followed, such as what a library returns.
@@ -72,8 +74,15 @@ pub data Call {
   is_implicit: Bool,  // It's an Error method, which isn't a step, and gives a new error its text.
 }
 
-// Whatever a call passes. `fallback` is what it may hold if the call isn't known.
-pub data Parameter { fallback: ValueId, is_string: Bool }
+// A function value with its receiver.
+pub data Method { function: ValueId, receiver: ValueId }
+
+// Whatever a call passes.
+pub data Parameter {
+  fallback: ValueId,  // what it may hold if the call isn't known
+  is_string: Bool,
+  is_wording: Bool,  // Its caller has a share in the message, so a chain starts there.
+}
 
 pub port GoReader {
   // Reads the files that a build for Linux with these build tags would compile.

@@ -54,6 +54,9 @@ func (b *body) argumentValues(call *ast.CallExpr, isInService bool) []ID {
 	}
 	values := make([]ID, len(call.Args))
 	for i, argument := range call.Args {
+		if i == 0 && isInService && b.isMethodExpression(call.Fun) {
+			continue // It has been read as the target's receiver.
+		}
 		if literal, ok := ast.Unparen(argument).(*ast.FuncLit); ok {
 			values[i] = b.literal(literal, true)
 		} else if v := b.pointedTo(call, i); v != nil && isInService {
@@ -67,13 +70,16 @@ func (b *body) argumentValues(call *ast.CallExpr, isInService bool) []ID {
 
 // passArguments tells a call's callees of its arguments, and returns a value for each parameter.
 func (b *body) passArguments(call *ast.CallExpr, values []ID) []ID {
-	arguments := b.byParameter(call, values)
+	arguments, exprs := b.byParameter(call, values), call.Args
+	if b.isMethodExpression(call.Fun) && len(arguments) > 0 {
+		arguments, exprs = arguments[1:], exprs[1:]
+	}
 	callees, _ := b.callees(call.Fun)
 	for _, callee := range callees {
 		b.notePassed(callee, arguments)
 		params := callee.signature.Params()
-		for i := range min(params.Len(), len(call.Args)) {
-			b.shareChannel(call.Args[i], params.At(i))
+		for i := range min(params.Len(), len(exprs)) {
+			b.shareChannel(exprs[i], params.At(i))
 		}
 	}
 	return arguments
@@ -117,7 +123,7 @@ func (b *body) resultType(call *ast.CallExpr, i int) types.Type {
 
 // target returns the functions that a call can run, if any of them may be in the service.
 func (b *body) target(call *ast.CallExpr) (ID, bool) {
-	if functions, ok := b.functionsNamed(call.Fun); ok {
+	if functions, ok := b.functionsNamed(call.Fun, call.Args); ok {
 		return functions, true
 	}
 	_, isMethod := b.objectOf(call.Fun).(*types.Func)
@@ -129,16 +135,16 @@ func (b *body) target(call *ast.CallExpr) (ID, bool) {
 	return none, false
 }
 
-// functionsNamed returns the callees of an expression as a value, if it has any.
-func (b *body) functionsNamed(expr ast.Expr) (ID, bool) {
+// functionsNamed returns the callees of an expression as a value, if it has any. It's being called
+// with these arguments, if there are any.
+func (b *body) functionsNamed(expr ast.Expr, args []ast.Expr) (ID, bool) {
 	callees, isDynamic := b.callees(expr)
 	if len(callees) == 0 {
 		return none, false
 	}
-	b.visit(expr)
-	functions := b.newCell()
+	functions, operand := b.newCell(), b.operand(expr, args)
 	for _, callee := range callees {
-		b.include(functions, b.add(FunctionValue(callee.id)))
+		b.include(functions, b.withReceiver(callee, expr, operand, isDynamic))
 	}
 	if isDynamic {
 		method := withoutTypeArguments(ast.Unparen(expr)).(*ast.SelectorExpr).Sel.Name

@@ -24,18 +24,18 @@ func fieldsOf(t types.Type) []*types.Var {
 	return fields
 }
 
-func (r *reader) declareReceiver(f *function) {
+func (r *reader) declareFields(f *function) {
 	b, receiver := r.newBody(f), f.signature.Recv()
 	if hasInfo(receiver.Type(), types.IsString) {
-		f.parameters = []ID{r.add(Parameter{none, true})}
+		f.parameters = []ID{r.add(Parameter{none, true, true})}
 	}
 	for _, field := range fieldsOf(receiver.Type()) {
 		parameter := none
 		if isString(field.Type()) {
-			parameter = r.add(Parameter{none, true})
+			parameter = r.add(Parameter{none, true, true})
 		} else if isError(field.Type()) {
 			name := &ast.Ident{NamePos: f.syntax.Pos(), Name: field.Name()}
-			parameter = r.add(Parameter{b.contents(name, field), false})
+			parameter = r.add(Parameter{b.contents(name, field, field.Type()), false, true})
 		}
 		f.parameters = append(f.parameters, parameter)
 	}

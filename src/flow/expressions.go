@@ -24,7 +24,7 @@ func (b *body) value(expr ast.Expr) ID {
 	}
 	if v := b.storageOf(expr); v != nil {
 		b.visitParts(expr)
-		return b.load(expr, v)
+		return b.load(expr, v, b.typeOf(expr))
 	}
 	if text, ok := librarySentinels[b.libraryName(expr)]; ok {
 		return b.add(Stored{b.site(expr.Pos()), code(expr), true, b.text(text)})
@@ -32,7 +32,7 @@ func (b *body) value(expr ast.Expr) ID {
 	if literal, ok := expr.(*ast.FuncLit); ok {
 		return b.literal(literal, false)
 	}
-	if functions, ok := b.functionsNamed(expr); ok {
+	if functions, ok := b.functionsNamed(expr, nil); ok {
 		return functions
 	}
 	switch expr := expr.(type) {

@@ -18,6 +18,7 @@ type Graph struct {
 
 type Function struct {
 	Name       string
+	Receiver   ID
 	Parameters []ID
 	Results    []ID
 	Errors     []ID
@@ -99,7 +100,13 @@ type Call struct {
 
 type FunctionValue int
 
+type Method struct {
+	Function ID
+	Receiver ID
+}
+
 type Parameter struct {
-	Fallback ID
-	IsString bool
+	Fallback  ID
+	IsString  bool
+	IsWording bool
 }

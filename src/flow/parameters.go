@@ -8,20 +8,27 @@ import (
 
 // declareParameters gives f a value for each parameter, which is none unless calls are followed into it.
 func (r *reader) declareParameters(f *function) {
+	if v := f.signature.Recv(); v != nil && hasFollowedReceiver(v.Type()) {
+		f.receiver = r.newParameter(f, v, false)
+	}
 	followsStrings := r.isHelper(f)
 	for _, v := range variablesOf(f.signature.Params()) {
 		t, parameter := v.Type(), none
 		if isString(t) && followsStrings || isFollowed(t) && !isString(t) && !isUnknown(t) && !isChannel(t) {
-			fallback := r.newCell()
-			parameter = r.add(Parameter{fallback, isString(t)})
-			r.lastly = append(r.lastly, func() {
-				if len(r.graph.Values[fallback].(OneOf)) == 0 {
-					r.include(fallback, r.newBody(f).unknownVariable(v))
-				}
-			})
+			parameter = r.newParameter(f, v, true)
 		}
 		f.parameters = append(f.parameters, parameter)
 	}
+}
+
+func (r *reader) newParameter(f *function, v *types.Var, isWording bool) ID {
+	fallback := r.newCell()
+	r.lastly = append(r.lastly, func() {
+		if len(r.graph.Values[fallback].(OneOf)) == 0 {
+			r.include(fallback, r.newBody(f).unknownVariable(v))
+		}
+	})
+	return r.add(Parameter{fallback, isString(v.Type()), isWording})
 }
 
 // isHelper reports whether a function's job is to word an error, as with wrap(op, err). Its callers'
@@ -50,9 +57,6 @@ func (p *program) returnsNil(syntax ast.Node) (found bool) {
 // byParameter turns the values of a call's arguments into one for each parameter.
 func (b *body) byParameter(call *ast.CallExpr, values []ID) []ID {
 	signature, ok := b.typeOf(call.Fun).Underlying().(*types.Signature)
-	if selector, ok := ast.Unparen(call.Fun).(*ast.SelectorExpr); ok && b.info.Types[selector.X].IsType() {
-		return nil // T.Method(x) has its receiver among its arguments, which aren't followed.
-	}
 	if !ok || call.Ellipsis.IsValid() {
 		return values
 	}
@@ -79,8 +83,12 @@ func (b *body) byParameter(call *ast.CallExpr, values []ID) []ID {
 // notePassed adds a call's arguments to what its callee's parameters may hold when no call is known.
 func (r *reader) notePassed(callee *function, arguments []ID) {
 	for i, id := range callee.parameters[:min(len(arguments), len(callee.parameters))] {
-		if parameter, ok := r.graph.Values[id].(Parameter); ok && !parameter.IsString {
-			r.include(parameter.Fallback, arguments[i])
-		}
+		r.pass(id, arguments[i])
+	}
+}
+
+func (r *reader) pass(id, argument ID) {
+	if parameter, ok := r.graph.Values[id].(Parameter); ok && !parameter.IsString {
+		r.include(parameter.Fallback, argument)
 	}
 }

@@ -25,6 +25,7 @@ type function struct {
 	isErrorMethod bool
 	literalCount  int
 	signature     *types.Signature
+	receiver      ID
 	parameters    []ID
 	results       []ID // a cell for each of outputsOf
 }
@@ -55,7 +56,7 @@ func Read(files []File, tags []string) Graph {
 func (r *reader) declare(name string, signature *types.Signature, syntax ast.Node) *function {
 	f := &function{id: len(r.graph.Functions), name: name, syntax: syntax, signature: signature}
 	if f.isErrorMethod = isErrorMethod(f); f.isErrorMethod {
-		r.declareReceiver(f)
+		r.declareFields(f)
 	} else {
 		r.declareParameters(f)
 	}
@@ -66,7 +67,7 @@ func (r *reader) declare(name string, signature *types.Signature, syntax ast.Nod
 			errors = append(errors, f.results[i])
 		}
 	}
-	r.graph.Functions = append(r.graph.Functions, Function{name, f.parameters, f.results, errors})
+	r.graph.Functions = append(r.graph.Functions, Function{name, f.receiver, f.parameters, f.results, errors})
 	return f
 }
 

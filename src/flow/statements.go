@@ -28,7 +28,9 @@ func (r *reader) newBody(f *function) *body {
 func (r *reader) readBody(f *function, block *ast.BlockStmt) *body {
 	b := r.newBody(f)
 	b.state.exits = []*exit{{f.results}}
-	if receiver := f.signature.Recv(); receiver != nil {
+	if receiver := f.signature.Recv(); f.receiver != none {
+		b.set(receiver, f.receiver)
+	} else if receiver != nil {
 		b.set(receiver, b.unknownVariable(receiver))
 	}
 	for i, v := range variablesOf(f.signature.Params()) {

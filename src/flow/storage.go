@@ -48,21 +48,23 @@ func (r *reader) reassign(v *types.Var, value ID) {
 
 // contents is cellOf for an expression that reads v. If the service stores nothing there, then
 // something else must, such as a decoder.
-func (b *body) contents(expr ast.Expr, v *types.Var) ID {
+func (b *body) contents(expr ast.Expr, v *types.Var, t types.Type) ID {
 	cell := b.add(OneOf{b.cellOf(v)})
 	b.lastly = append(b.lastly, func() {
 		if len(b.graph.Values[b.cellOf(v)].(OneOf)) == 0 {
-			b.include(cell, b.unknown(expr))
+			b.include(cell, b.unknownOf(expr, t))
 		}
 	})
 	return cell
 }
 
-func (b *body) load(expr ast.Expr, v *types.Var) ID {
-	if isString(v.Type()) || !isFollowed(b.typeOf(expr)) {
-		return b.unknown(expr)
+// load returns the value of an expression that reads v as type t.
+func (b *body) load(expr ast.Expr, v *types.Var, t types.Type) ID {
+	v = v.Origin()
+	if isString(v.Type()) || !isFollowed(t) {
+		return b.unknownOf(expr, t)
 	}
-	stored := Stored{Site: b.site(expr.Pos()), Name: code(expr), Value: b.contents(expr, v)}
+	stored := Stored{Site: b.site(expr.Pos()), Name: code(expr), Value: b.contents(expr, v, t)}
 	if isGlobal(v) {
 		stored.Name = v.Pkg().Name() + "." + v.Name()
 	}
