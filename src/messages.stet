@@ -132,7 +132,8 @@ fn Builder.productions_of(edit self, leaf: Term) -> List<ProductionId> {
     :text(_) | :joined(_) | :format(_) => {
       [Production { step: none, symbols: @symbols_of(leaf.value, frame) }]
     }
-    :one_of(_) | :named(_) | :parameter(_) | :arguments(_) | :function(_) | :method(_) => []
+    :one_of(_) | :named(_) | :parameter(_) | :arguments(_) | :typed(_) => []
+    :function(_) | :method(_) | :unboxed(_) => []
   }
 
   ids = productions.map(production => @grammar.add_production(production))

@@ -92,3 +92,62 @@ test "an error's own method passes it on, and doesn't write it" {
 
   expect chains(grammar, "fatal: fault 1") == ["Fault.Fatal! F! | f.Code=1"]
 }
+
+const handlers = `
+  type Handler interface{ Handle() error }
+  type Func func() error
+  func (f Func) Handle() error { return f() }
+  func a() error { return errors.New("a") }
+  func b() error { return errors.New("b") }
+  func log(next Handler) Handler {
+    return Func(func() error { return fmt.Errorf("log: %w", next.Handle()) })
+  }
+  func auth(next Handler) Handler {
+    return Func(func() error { return fmt.Errorf("auth: %w", next.Handle()) })
+  }
+
+  `
+
+test "each layer of middleware is in the chain, in its order" {
+  grammar =
+    package(handlers + `func F() error { return fmt.Errorf("F: %w", log(auth(Func(a))).Handle()) }`)
+  expect chains(grammar, "F: log: auth: a") == [
+    "F! F>Func.Handle Func.Handle>log.func1 log.func1! log.func1>Func.Handle "
+      + "Func.Handle>auth.func1 auth.func1! auth.func1>Func.Handle Func.Handle>a a!",
+  ]
+
+  expect chains(grammar, each("F: auth: log: a", "F: log: a", "F: a", "F: log: auth: b")) == []
+  expect chains(grammar, "auth: a") == ["auth.func1! auth.func1>Func.Handle Func.Handle>a a!"]
+}
+
+test "a function keeps its type, by whatever way it gets into an interface" {
+  way = each(
+    `h = Func(a)`,
+    `h, _ = map[int]Handler{0: Func(a)}[0]`,
+    `for _, h = range []Func{a} {}`,
+    `h = struct{ Handler }{Func(a)}.Handler`,
+    `type Outer struct{ Func }; h = Outer{a}`,
+    `h = interface{ Handler }(Func(a))`,
+  )
+
+  grammar = package(
+    handlers
+      + "func F() error \{ var h Handler; {way}; return fmt.Errorf(\"F: %w\", h.Handle()) }"
+      + `; func G() error { return log(Func(b)).Handle() }`
+  )
+
+  expect chains(grammar, "F: a") == ["F! F>Func.Handle Func.Handle>a a!"]
+  expect chains(grammar, "F: b") == []
+}
+
+test "an interface that can't be followed may hold any function that's put in one" {
+  grammar = package(
+    handlers + `
+      func F(h Handler) error { return fmt.Errorf("F: %w", h.Handle()) }
+      func main() { os.Serve(Func(a)); _ = Func(b).Handle() }
+      `
+  )
+
+  expect chains(grammar, "F: a") == ["F! F>Func.Handle Func.Handle>a a!"]
+  expect chains(grammar, "F: b") == []
+}

@@ -33,7 +33,7 @@ pub type Resolver {
   needs: List<List<ValueId>>,  // the parameters that each value depends on
   frames: List<Frame> = [Frame { bindings: [], route: [] }],
   frame_ids: Map<List<Binding>, FrameId> = Map(),
-  targets: Map<Term, List<Term>> = Map(),
+  known_origins: Map<(Term, View), List<Term>?> = Map(),
 }
 
 pub fn Resolver.new(source: Source) -> Resolver { Resolver { source, needs: find_needs(source) } }
@@ -49,6 +49,8 @@ fn inputs_of(source: Source, value: Value) -> List<ValueId> {
     :call(call) => call.arguments + [call.target]
     :function(id) => source.functions[id].results
     :method(method) => [method.function, method.receiver]
+    :typed(typed) => [typed.value]
+    :unboxed(unboxed) => [unboxed.interface]
     :unknown(_) | :text(_) | :stored(_) | :parameter(_) => []
   }
 }
@@ -122,8 +124,16 @@ fn Resolver.frame_for(edit self, take bindings: List<Binding>, take route: List<
   id
 }
 
+// Whether a typed value is a leaf, or is looked inside.
+pub type View = with_types | without_types
+
 // The terms that a value can turn out to be, none of which is itself a choice or a parameter.
-pub fn Resolver.leaves(edit self, value: ValueId, frame: FrameId) -> List<Term> {
+pub fn Resolver.leaves(
+  edit self,
+  value: ValueId,
+  frame: FrameId,
+  view: View = :without_types,
+) -> List<Term> {
   var leaves = List<Term>(), seen = Set<Term>()
   var pending: List<Term> = [@term(value, frame)]
   while pending.pop() is some(term) {
@@ -131,6 +141,7 @@ pub fn Resolver.leaves(edit self, value: ValueId, frame: FrameId) -> List<Term> 
     match @source.values[term.value] {
       :one_of(options) => for option in reverse options { pending.push(@term(option, term.frame)) }
       :named(named) => pending.push(@term(named.value, term.frame))
+      :typed(typed) if view is :without_types => pending.push(@term(typed.value, term.frame))
 
       // A parameter needs only itself, so its frame has at most that one binding.
       :parameter(_) if @frames[term.frame].bindings is [binding] => {
@@ -166,17 +177,19 @@ pub fn Resolver.result_of(edit self, call: Call, frame: FrameId, target: Term) -
   function = @source.functions[callee]
   value = try function.results.get(call.result)
 
-  var bindings = @needed_by(value, target.frame)
+  // A literal keeps what it captures. A method captures nothing, and its frame is its receiver's.
+  is_method = @source.values[target.value] is :method(_)
+  var bindings = @needed_by(value, if is_method { unbound } else { target.frame })
   for index, parameter in function.parameters {
     argument = call.arguments.get(index) else break
     :parameter(declared) = @source.values[parameter] else continue
     if not @needs[value].has(parameter) { continue }
-    leaves = @leaves(argument, frame)
+    leaves = @leaves(argument, frame, :with_types)
     if not declared.is_string or @are_strings(leaves) { @bind(edit bindings, parameter, leaves) }
   }
 
   if @source.values[target.value] is :method(method) and @needs[value].has(function.receiver) {
-    @bind(edit bindings, function.receiver, @leaves(method.receiver, target.frame))
+    @bind(edit bindings, function.receiver, @receivers(method.receiver, target.frame))
   }
 
   route = copy @frames[frame].route
@@ -196,27 +209,52 @@ fn Resolver.bind(self, edit bindings: List<Binding>, parameter: ValueId, take le
   if @is_wording(parameter) or not is_too_deep { bindings.push(Binding { parameter, leaves }) }
 }
 
-// The leaves of a call's target, looking inside variables and the functions that return one.
-pub fn Resolver.targets_of(edit self, call: Call, frame: FrameId) -> List<Term> {
-  key = @term(call.target, frame)
-  if @targets.get(key) is some(known) { return known }
-  @targets[key] = []  // This ends the recursion, if a function is called to get itself.
+// The leaves of a method's receiver.
+fn Resolver.receivers(edit self, receiver: ValueId, frame: FrameId) -> List<Term> {
+  :unboxed(unboxed) = @source.values[receiver] else return @leaves(receiver, frame, :with_types)
+  otherwise = Term { value: unboxed.otherwise, frame: unbound }
+  origins = @origins(unboxed.interface, frame, :with_types) else return [otherwise]
 
-  var targets = List<Term>(), seen = Set<Term>(), pending = @leaves(call.target, frame).reversed()
-  while pending.pop() is some(leaf) {
-    if not seen.add(leaf) { continue }
-    match @source.values[leaf.value] {
-      :stored(stored) => pending.append(@leaves(stored.value, unbound).reversed())
-      :call(inner) => for maker in @targets_of(inner, leaf.frame) {
-        match @result_of(inner, leaf.frame, maker) {
-          some(result) => pending.append(@leaves(result.value, result.frame).reversed())
-          none => targets.push(leaf)
-        }
+  var receivers = Set<Term>()
+  for origin in origins {
+    match @source.values[origin.value] {
+      :typed(typed) => if typed.type_id == unboxed.type_id {
+        receivers.extend(@leaves(typed.value, origin.frame, :with_types))
       }
-      else => targets.push(leaf)
+      :unknown(_) | :call(_) => _ = receivers.add(otherwise)
+      else => _ = receivers.add(origin)
     }
   }
 
-  @targets[key] = targets
-  targets
+  receivers.keys()
+}
+
+pub fn Resolver.targets_of(edit self, call: Call, frame: FrameId) -> List<Term> {
+  @origins(call.target, frame, :without_types) else []
+}
+
+// The leaves of a value, looking inside variables and the functions that return it. That's none
+// while they're being worked out, as when a function is called to get itself.
+fn Resolver.origins(edit self, value: ValueId, frame: FrameId, view: View) -> List<Term>? {
+  key = (@term(value, frame), view)
+  if @known_origins.get(key) is some(known) { return known }
+  @known_origins[key] = none
+
+  var origins = List<Term>(), seen = Set<Term>(), pending = @leaves(value, frame, view).reversed()
+  while pending.pop() is some(leaf) {
+    if not seen.add(leaf) { continue }
+    match @source.values[leaf.value] {
+      :stored(stored) => pending.append(@leaves(stored.value, unbound, view).reversed())
+      :call(inner) => for maker in @targets_of(inner, leaf.frame) {
+        match @result_of(inner, leaf.frame, maker) {
+          some(result) => pending.append(@leaves(result.value, result.frame, view).reversed())
+          none => origins.push(leaf)
+        }
+      }
+      else => origins.push(leaf)
+    }
+  }
+
+  @known_origins[key] = origins
+  origins
 }

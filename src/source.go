@@ -44,6 +44,10 @@ func convertValue(value flow.Value) Value {
 		return ValueFunction{int(value)}
 	case flow.Method:
 		return ValueMethod{Method(value)}
+	case flow.Typed:
+		return ValueTyped{Typed(value)}
+	case flow.Unboxed:
+		return ValueUnboxed{Unboxed(value)}
 	}
 	panic("a kind of value isn't converted")
 }

@@ -9,6 +9,7 @@ pub data File { path: Text, contents: List<u8> }
 pub type FunctionId = Size
 pub type SiteId = Size
 pub type ValueId = Size
+pub type TypeId = Size  // Go numbers its types, and they're only compared here.
 
 pub data Source {
   functions: List<Function>,
@@ -41,6 +42,8 @@ pub type Value =
   | call(Call)
   | function(FunctionId)
   | method(Method)
+  | typed(Typed)
+  | unboxed(Unboxed)
   | parameter(Parameter)
 
 // Something that can't be followed, such as what a library returns.
@@ -76,6 +79,13 @@ pub data Call {
 
 // A function value with its receiver.
 pub data Method { function: ValueId, receiver: ValueId }
+
+// A value with the type that it has inside an interface.
+pub data Typed { type_id: TypeId, value: ValueId }
+
+// The receiver of a call through an interface, which is whatever has this type among the values
+// that `interface` holds. Where they can't be followed, it's `otherwise`.
+pub data Unboxed { interface: ValueId, type_id: TypeId, otherwise: ValueId }
 
 // Whatever a call passes.
 pub data Parameter {

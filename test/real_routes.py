@@ -118,7 +118,8 @@ def write_service(folder, rng):
 
 
 def decode(folder, line):
-    return subprocess.run([os.environ['PROGRAM'], folder, line], stdout=subprocess.PIPE, encoding='utf-8').stdout
+    return subprocess.run([os.environ['PROGRAM'], folder, line], timeout=30,
+                          stdout=subprocess.PIPE, encoding='utf-8').stdout
 
 
 def check_service(seed):

@@ -32,7 +32,7 @@ func (b *body) call(call *ast.CallExpr, n int) []ID {
 		b.takeOutputs(call, target, arguments)
 	}
 	for i := range results {
-		if t := b.resultType(call, i); isInService && isFollowed(t) && !isString(t) {
+		if t := b.resultType(call, i); isInService && b.isFollowed(t) && !isString(t) {
 			results[i] = b.add(Call{b.site(call.Lparen), code(call), target, arguments, i, false})
 		} else {
 			results[i] = b.unknownOf(call, t)
@@ -76,7 +76,7 @@ func (b *body) passArguments(call *ast.CallExpr, values []ID) []ID {
 	}
 	callees, _ := b.callees(call.Fun)
 	for _, callee := range callees {
-		b.notePassed(callee, arguments)
+		b.notePassed(callee.function, arguments)
 		params := callee.signature.Params()
 		for i := range min(params.Len(), len(exprs)) {
 			b.shareChannel(exprs[i], params.At(i))
@@ -98,7 +98,7 @@ func (b *body) builtinCall(name string, call *ast.CallExpr) ID {
 			b.visit(argument)
 		}
 	}
-	if isCollection(t) {
+	if b.isCollection(t) {
 		return elements
 	}
 	return b.unknownOf(call, t)
@@ -112,7 +112,7 @@ func (b *body) isErrorText(call *ast.CallExpr) bool {
 }
 
 func (b *body) resultType(call *ast.CallExpr, i int) types.Type {
-	if signature, ok := b.typeOf(call.Fun).Underlying().(*types.Signature); ok {
+	if signature, ok := b.typeOf(call.Fun).Underlying().(*types.Signature); ok && !b.info.Types[call.Fun].IsType() {
 		if i < signature.Results().Len() {
 			return signature.Results().At(i).Type()
 		}
@@ -128,7 +128,7 @@ func (b *body) target(call *ast.CallExpr) (ID, bool) {
 	}
 	_, isMethod := b.objectOf(call.Fun).(*types.Func)
 	_, isVariable := b.objectOf(call.Fun).(*types.Var)
-	if !isMethod && (isVariable || returnsError(b.typeOf(call.Fun))) {
+	if !isMethod && (isVariable || b.isCarrier(b.typeOf(call.Fun))) {
 		return b.value(call.Fun), true
 	}
 	b.visit(call.Fun)
@@ -144,7 +144,7 @@ func (b *body) functionsNamed(expr ast.Expr, args []ast.Expr) (ID, bool) {
 	}
 	functions, operand := b.newCell(), b.operand(expr, args)
 	for _, callee := range callees {
-		b.include(functions, b.withReceiver(callee, expr, operand, isDynamic))
+		b.include(functions, b.withReceiver(callee, expr, operand))
 	}
 	if isDynamic {
 		method := withoutTypeArguments(ast.Unparen(expr)).(*ast.SelectorExpr).Sel.Name
@@ -157,16 +157,23 @@ func (b *body) functionsNamed(expr ast.Expr, args []ast.Expr) (ID, bool) {
 	return functions, true
 }
 
+// A callee is a function that an expression may name.
+type callee struct {
+	*function
+	boxed    *types.Named // its receiver's type, if that's in an interface
+	embedded *types.Var   // the field that its receiver is in, if an interface holds a struct with one
+}
+
 // callees returns the service's function that an expression names, or all those that it may be if
 // it's an interface's method.
-func (b *body) callees(expr ast.Expr) (callees []*function, isDynamic bool) {
+func (b *body) callees(expr ast.Expr) (callees []callee, isDynamic bool) {
 	expr = withoutTypeArguments(ast.Unparen(expr))
 	if literal, ok := expr.(*ast.FuncLit); ok && b.literals[literal] != nil {
-		return []*function{b.literals[literal]}, false
+		return []callee{{function: b.literals[literal]}}, false
 	}
 	object, isFunc := b.objectOf(expr).(*types.Func)
 	if isFunc && b.functions[object.Origin()] != nil {
-		return []*function{b.functions[object.Origin()]}, false
+		return []callee{{function: b.functions[object.Origin()]}}, false
 	}
 	selector, ok := expr.(*ast.SelectorExpr)
 	if !ok {

@@ -96,7 +96,7 @@ func (b *body) rangeLoop(stmt *ast.RangeStmt, label string) {
 			if target == nil {
 				continue
 			}
-			if target == elementName && isCollection(b.typeOf(stmt.X)) {
+			if target == elementName && b.isCollection(b.typeOf(stmt.X)) {
 				b.assign(target, element)
 			} else {
 				b.assign(target, b.unknown(target))

@@ -37,12 +37,16 @@ func (b *body) value(expr ast.Expr) ID {
 	}
 	switch expr := expr.(type) {
 	case *ast.IndexExpr:
-		if isCollection(b.typeOf(expr.X)) {
+		if b.isCollection(b.typeOf(expr.X)) {
 			b.visit(expr.Index)
 			return b.value(expr.X)
 		}
 	case *ast.SliceExpr:
-		if isCollection(b.typeOf(expr.X)) {
+		if b.isCollection(b.typeOf(expr.X)) {
+			return b.value(expr.X)
+		}
+	case *ast.StarExpr:
+		if b.isCarrier(b.typeOf(expr.X)) {
 			return b.value(expr.X)
 		}
 	case *ast.CallExpr:
@@ -84,14 +88,14 @@ func (b *body) compositeLiteral(literal *ast.CompositeLit) ID {
 		if field != nil {
 			fields[field.Origin()] = b.valueAs(element, field.Type())
 			b.store(field, fields[field.Origin()])
-		} else if value := b.valueAs(element, elementType(t)); isCollection(t) {
+		} else if value := b.valueAs(element, elementType(t)); b.isCollection(t) {
 			elements = b.oneOf(elements, value)
 		}
 	}
 	if value, ok := b.errorLiteral(literal, t, fields); ok {
 		return value
 	}
-	if isCollection(t) {
+	if b.isCollection(t) {
 		return elements
 	}
 	return b.unknown(literal)
@@ -132,12 +136,14 @@ func (b *body) visitParts(expr ast.Expr) {
 
 // asType returns the value of an expression once it has been converted or asserted to type t.
 func (b *body) asType(expr ast.Expr, value ID, t types.Type) ID {
-	b.noteStore(b.typeOf(expr), t)
 	from := b.typeOf(expr)
+	if value = b.converted(value, from, t); b.isNil(expr) {
+		return none
+	}
 	if isString(from) && hasInfo(t, types.IsString) {
 		return b.fromString(expr, value, t)
 	}
-	if !isFollowed(from) || isString(from) != isString(t) {
+	if !b.isFollowed(from) || isString(from) != isString(t) {
 		return b.unknownOf(expr, t)
 	}
 	return value
@@ -155,10 +161,11 @@ func (b *body) fromString(expr ast.Expr, text ID, t types.Type) ID {
 // to be stored as these types.
 func (b *body) values(exprs []ast.Expr, to []types.Type) []ID {
 	if call, ok := ast.Unparen(exprs[0]).(*ast.CallExpr); ok && len(exprs) == 1 {
+		results := b.call(call, len(to))
 		for i := range to {
-			b.noteStore(b.resultType(call, i), to[i])
+			results[i] = b.converted(results[i], b.resultType(call, i), to[i])
 		}
-		return b.call(call, len(to))
+		return results
 	}
 	ids := make([]ID, len(to))
 	for i, expr := range exprs[:min(len(to), len(exprs))] {
@@ -168,8 +175,7 @@ func (b *body) values(exprs []ast.Expr, to []types.Type) []ID {
 }
 
 func (b *body) valueAs(expr ast.Expr, to types.Type) ID {
-	b.noteStore(b.typeOf(expr), to)
-	return b.value(expr)
+	return b.converted(b.value(expr), b.typeOf(expr), to)
 }
 
 // isConcatenation looks at the operands, since a sum has no type if one of them is from a library.

@@ -105,6 +105,17 @@ type Method struct {
 	Receiver ID
 }
 
+type Typed struct {
+	TypeID int
+	Value  ID
+}
+
+type Unboxed struct {
+	Interface ID
+	TypeID    int
+	Otherwise ID
+}
+
 type Parameter struct {
 	Fallback  ID
 	IsString  bool

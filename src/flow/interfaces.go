@@ -9,10 +9,13 @@ import (
 // dispatch works out which methods a call through an interface can run.
 type dispatch struct {
 	typesByMethod map[string][]*types.Named
-	found         map[selection][]*function
+	found         map[selection][]callee
 
 	// The methods of the interfaces that a library's value is stored in somewhere.
 	openMethods map[string]bool
+
+	// A cell for each type, of all its values that are put in an interface. It's also the type's number.
+	boxes map[*types.Named]ID
 }
 
 type selection struct {
@@ -31,7 +34,7 @@ func (p *program) newDispatch() dispatch {
 	}
 	slices.SortFunc(all, func(a, b *types.Named) int { return cmp.Compare(a.Obj().Pos(), b.Obj().Pos()) })
 
-	d := dispatch{map[string][]*types.Named{}, map[selection][]*function{}, map[string]bool{}}
+	d := dispatch{map[string][]*types.Named{}, map[selection][]callee{}, map[string]bool{}, map[*types.Named]ID{}}
 	for _, named := range all {
 		methods := types.NewMethodSet(types.NewPointer(named))
 		for i := range methods.Len() {
@@ -43,24 +46,46 @@ func (p *program) newDispatch() dispatch {
 }
 
 // implementations returns the method with this name of each type that implements an interface.
-func (r *reader) implementations(receiver types.Type, name string) []*function {
+func (r *reader) implementations(receiver types.Type, name string) []callee {
 	key := selection{receiver.Underlying().(*types.Interface), name}
 	found, isKnown := r.found[key]
 	if isKnown {
 		return found
 	}
-	for _, named := range r.typesByMethod[name] {
-		method, _ := findMethod(named, named.Obj().Pkg(), name)
-		if method == nil || !implements(named, receiver) {
-			continue
+	add := func(c callee) {
+		if c.receiver == none {
+			c = callee{function: c.function}
 		}
-		// One that's promoted from an embedded interface has no function, and adds nothing.
-		if f := r.functions[method.Origin()]; f != nil && !slices.Contains(found, f) {
-			found = append(found, f)
+		if !slices.Contains(found, c) {
+			found = append(found, c)
 		}
 	}
+	r.eachMethod(receiver, name, func(named *types.Named, f *function, field *types.Var) {
+		switch {
+		case f != nil && field == nil:
+			add(callee{f, named, nil})
+		case f != nil:
+			add(callee{f, nil, field})
+		case field != nil && types.IsInterface(field.Type()):
+			r.eachMethod(field.Type(), name, func(inner *types.Named, f *function, innerField *types.Var) {
+				if f != nil && innerField == nil {
+					add(callee{f, inner, field})
+				}
+			})
+		}
+	})
 	r.found[key] = found
 	return found
+}
+
+// eachMethod visits each type that implements an interface, with its method of this name if the service
+// has the body, and the embedded field that it's promoted from if there is one.
+func (r *reader) eachMethod(iface types.Type, name string, visit func(*types.Named, *function, *types.Var)) {
+	for _, named := range r.typesByMethod[name] {
+		if method, path := findMethod(named, named.Obj().Pkg(), name); method != nil && implements(named, iface) {
+			visit(named, r.functions[method.Origin()], embeddedField(named, path))
+		}
+	}
 }
 
 // implements only counts the parameters and results of a method that may have type parameters.
@@ -94,8 +119,32 @@ func isGeneric(t types.Type) bool {
 	return false
 }
 
-// noteStore is told of each value that's assigned, passed or returned. If one gets into an
-// interface without the service's own methods, then a call there may run a library's.
+// converted returns a value once it has been assigned, passed or returned as another type. A carrier
+// that's put in an interface keeps its type, so that it's only the receiver of its own methods.
+func (r *reader) converted(value ID, from, to types.Type) ID {
+	r.noteStore(from, to)
+	named, ok := types.Unalias(pointee(from)).(*types.Named)
+	isBoxed := ok && named.NumMethods() > 0 && !types.IsInterface(from) && (types.IsInterface(to) || isUnknown(to))
+	if !isBoxed || value == none || isError(from) || !r.isCarrier(from) {
+		return value
+	}
+	r.include(r.boxesOf(named), value)
+	for i := range named.NumMethods() {
+		if method := r.functions[named.Method(i).Origin()]; method != nil {
+			r.pass(method.receiver, value)
+		}
+	}
+	return r.add(Typed{r.boxesOf(named), value})
+}
+
+func (r *reader) boxesOf(named *types.Named) ID {
+	if _, ok := r.boxes[named.Origin()]; !ok {
+		r.boxes[named.Origin()] = r.newCell()
+	}
+	return r.boxes[named.Origin()]
+}
+
+// If a value gets into an interface without the service's own methods, a call there may run a library's.
 func (r *reader) noteStore(from, to types.Type) {
 	iface, ok := to.Underlying().(*types.Interface)
 	if !ok || iface.NumMethods() == 0 || from == types.Typ[types.UntypedNil] || isError(to) {

@@ -7,10 +7,17 @@ import (
 )
 
 func (p *program) typeOf(expr ast.Expr) types.Type {
-	if t := p.info.TypeOf(expr); t != nil {
+	switch t := p.info.TypeOf(expr).(type) {
+	case nil:
+		return types.Typ[types.Invalid]
+	case *types.Tuple:
+		if _, isCall := ast.Unparen(expr).(*ast.CallExpr); !isCall {
+			return t.At(0).Type() // as in v, ok := m[k]
+		}
+		return t
+	default:
 		return t
 	}
-	return types.Typ[types.Invalid]
 }
 
 // isUnknown reports whether a type comes from a library.
@@ -48,9 +55,8 @@ func isError(t types.Type) bool {
 }
 
 // isFollowed reports whether a value of this type could end up in a message as more than a blank.
-func isFollowed(t types.Type) bool {
-	return isString(t) || isUnknown(t) || isError(t) || isCollection(t) || returnsError(t) || isArgumentList(t) ||
-		isErrorPointer(t)
+func (r *reader) isFollowed(t types.Type) bool {
+	return isString(t) || isUnknown(t) || isError(t) || r.isCarrier(t) || isArgumentList(t) || isErrorPointer(t)
 }
 
 // isArgumentList reports whether t is []any, as a format's arguments are.
@@ -69,9 +75,41 @@ func hasResult(t types.Type, test func(types.Type) bool) bool {
 	return ok && slices.ContainsFunc(mapped(variablesOf(signature.Results()), (*types.Var).Type), test)
 }
 
-// isCollection reports whether t is a slice, an array, a map or a channel of errors, or of
-// functions that return them.
-func isCollection(t types.Type) bool { return isError(elementType(t)) || returnsError(elementType(t)) }
+// isCollection reports whether t is a slice, an array, a map or a channel of errors or of carriers.
+func (r *reader) isCollection(t types.Type) bool {
+	return isError(elementType(t)) || r.isCarrier(elementType(t))
+}
+
+// isCarrier reports whether an error can be got out of a value of type t, by any number of calls and
+// lookups. That leaves out a struct, since its fields are storage.
+func (r *reader) isCarrier(t types.Type) bool {
+	if _, ok := r.carriers[t]; !ok {
+		r.carriers[t] = r.leadsToError(t, map[types.Type]bool{})
+	}
+	return r.carriers[t]
+}
+
+func (r *reader) leadsToError(t types.Type, seen map[types.Type]bool) bool {
+	if seen[t] {
+		return false
+	}
+	seen[t] = true
+	var next []types.Type
+	switch shape := pointee(t).Underlying().(type) {
+	case *types.Signature:
+		next = mapped(variablesOf(shape.Results()), (*types.Var).Type)
+	case *types.Interface:
+		if shape.NumMethods() > 0 && pointee(t) == t && !isError(t) {
+			return slices.ContainsFunc(r.typesByMethod[shape.Method(0).Name()], func(named *types.Named) bool {
+				_, isStruct := named.Underlying().(*types.Struct)
+				return !isStruct && !isError(named) && implements(named, t) && r.leadsToError(named, seen)
+			})
+		}
+	case *types.Slice, *types.Array, *types.Map, *types.Chan:
+		next = []types.Type{elementType(t)}
+	}
+	return slices.ContainsFunc(next, func(t types.Type) bool { return isError(t) || r.leadsToError(t, seen) })
+}
 
 func isChannel(t types.Type) bool {
 	_, ok := t.Underlying().(*types.Chan)
@@ -80,7 +118,7 @@ func isChannel(t types.Type) bool {
 
 // elementType returns what a slice, an array, a map or a channel holds, or else an invalid type.
 func elementType(t types.Type) types.Type {
-	switch t := t.Underlying().(type) {
+	switch t := pointee(t).Underlying().(type) {
 	case *types.Slice, *types.Array, *types.Map, *types.Chan:
 		return t.(interface{ Elem() types.Type }).Elem()
 	}

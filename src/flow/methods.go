@@ -6,10 +6,8 @@ import (
 )
 
 // hasFollowedReceiver reports whether a type's methods take their receiver as a parameter. An error
-// that's also a collection isn't followed, since its value may stand for its elements.
-func hasFollowedReceiver(t types.Type) bool {
-	return isError(t) != (isCollection(t) || returnsError(t))
-}
+// that's also a carrier isn't followed, since its value may stand for its elements.
+func (r *reader) hasFollowedReceiver(t types.Type) bool { return isError(t) != r.isCarrier(t) }
 
 // isMethodExpression reports whether an expression is T.Method, whose first argument is its receiver.
 func (p *program) isMethodExpression(expr ast.Expr) bool {
@@ -31,12 +29,11 @@ func (b *body) operand(expr ast.Expr, args []ast.Expr) ID {
 	}
 	if selection := b.info.Selections[selector]; selection != nil && len(selection.Index()) > 1 {
 		b.visit(x)
-		field := embeddedField(selection.Recv(), selection.Index()[:len(selection.Index())-1])
-		return b.load(&ast.Ident{NamePos: selector.Pos(), Name: field.Name()}, field, field.Type())
+		return b.loadEmbedded(expr, embeddedField(selection.Recv(), selection.Index()[:len(selection.Index())-1]))
 	}
-	if t := b.typeOf(x); isUnknown(t) || !isFollowed(t) {
+	if !b.hasFollowedReceiver(b.typeOf(x)) {
 		b.visit(x)
-		return none
+		return b.lostOperand(x, b.typeOf(x))
 	}
 	return b.value(x)
 }
@@ -51,14 +48,39 @@ func embeddedField(t types.Type, path []int) (field *types.Var) {
 }
 
 // withReceiver returns a callee as a value, along with its receiver if that's followed.
-func (b *body) withReceiver(callee *function, expr ast.Expr, operand ID, isDynamic bool) ID {
+func (b *body) withReceiver(callee callee, expr ast.Expr, operand ID) ID {
 	function := b.add(FunctionValue(callee.id))
 	if callee.receiver == none {
 		return function
 	}
-	if isDynamic {
-		operand = b.unknownOf(expr, callee.signature.Recv().Type())
+	if callee.embedded != nil {
+		operand = b.loadEmbedded(expr, callee.embedded)
 	}
-	b.pass(callee.receiver, operand)
+	switch {
+	case callee.boxed == nil:
+		b.pass(callee.receiver, operand)
+	case isError(callee.boxed):
+		operand = b.unknownOf(expr, callee.boxed)
+		b.pass(callee.receiver, operand)
+	default:
+		boxes := b.boxesOf(callee.boxed)
+		anyBoxed := b.orElse(boxes, func() ID { return b.unknownOf(expr, callee.boxed) })
+		operand = b.add(Unboxed{operand, boxes, anyBoxed})
+	}
 	return b.add(Method{function, operand})
+}
+
+func (b *body) loadEmbedded(expr ast.Expr, field *types.Var) ID {
+	if !b.hasFollowedReceiver(field.Type()) {
+		return b.lostOperand(expr, field.Type())
+	}
+	return b.load(&ast.Ident{NamePos: expr.Pos(), Name: field.Name()}, field, field.Type())
+}
+
+// An interface whose methods are all from a library isn't followed, though it may hold a carrier.
+func (b *body) lostOperand(expr ast.Expr, t types.Type) ID {
+	if iface, ok := t.Underlying().(*types.Interface); ok && iface.NumMethods() == 0 {
+		return b.add(Unknown{b.site(expr.Pos()), code(expr)})
+	}
+	return none
 }

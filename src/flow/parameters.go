@@ -8,14 +8,14 @@ import (
 
 // declareParameters gives f a value for each parameter, which is none unless calls are followed into it.
 func (r *reader) declareParameters(f *function) {
-	if v := f.signature.Recv(); v != nil && hasFollowedReceiver(v.Type()) {
+	if v := f.signature.Recv(); v != nil && r.hasFollowedReceiver(v.Type()) {
 		f.receiver = r.newParameter(f, v, false)
 	}
 	followsStrings := r.isHelper(f)
 	for _, v := range variablesOf(f.signature.Params()) {
 		t, parameter := v.Type(), none
-		if isString(t) && followsStrings || isFollowed(t) && !isString(t) && !isUnknown(t) && !isChannel(t) {
-			parameter = r.newParameter(f, v, true)
+		if isString(t) && followsStrings || r.isFollowed(t) && !isString(t) && !isUnknown(t) && !isChannel(t) {
+			parameter = r.newParameter(f, v, isWording(t))
 		}
 		f.parameters = append(f.parameters, parameter)
 	}
@@ -29,6 +29,15 @@ func (r *reader) newParameter(f *function, v *types.Var, isWording bool) ID {
 		}
 	})
 	return r.add(Parameter{fallback, isString(v.Type()), isWording})
+}
+
+// isWording reports whether a caller that passes this type has a share in its callee's messages.
+func isWording(t types.Type) bool {
+	if pointee(t) != t {
+		return isError(t) || isErrorPointer(t)
+	}
+	isOrReturnsError := func(t types.Type) bool { return isError(t) || returnsError(t) }
+	return isString(t) || isArgumentList(t) || isOrReturnsError(t) || isOrReturnsError(elementType(t))
 }
 
 // isHelper reports whether a function's job is to word an error, as with wrap(op, err). Its callers'

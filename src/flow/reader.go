@@ -13,6 +13,7 @@ type reader struct {
 	storage
 	graph     Graph
 	functions map[*types.Func]*function
+	carriers  map[types.Type]bool // the answers of isCarrier
 	tasks     map[*types.Var][]ID // the errors of the functions that each errgroup.Group runs
 	lastly    []func()            // work that has to wait until every body has been read
 }
@@ -33,6 +34,7 @@ type function struct {
 // Read returns the graph of the service that has these files.
 func Read(files []File, tags []string) Graph {
 	r := &reader{program: load(files, tags), functions: map[*types.Func]*function{}, tasks: map[*types.Var][]ID{}}
+	r.carriers = map[types.Type]bool{}
 	r.dispatch = r.newDispatch()
 	r.storage = storage{map[*types.Var]ID{}, map[*types.Var]ID{}}
 	r.closures = closures{map[*ast.FuncLit]*function{}, map[*types.Var]ID{}, map[*types.Var]bool{}}

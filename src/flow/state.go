@@ -79,14 +79,14 @@ func (b *body) local(expr ast.Expr) *types.Var {
 		return nil
 	}
 	v, _ := b.info.ObjectOf(ident).(*types.Var)
-	if v == nil || isStorage(v) || !isFollowed(v.Type()) {
+	if v == nil || isStorage(v) || !b.isFollowed(v.Type()) {
 		return nil
 	}
 	return v
 }
 
 func (b *body) set(v *types.Var, value ID) {
-	if !isFollowed(v.Type()) {
+	if !b.isFollowed(v.Type()) {
 		return
 	}
 	b.store(v, value)
@@ -103,7 +103,7 @@ func (b *body) set(v *types.Var, value ID) {
 func (b *body) get(v *types.Var) ID {
 	value, isSet := b.state.vars[v]
 	switch {
-	case !isSet && isFollowed(v.Type()):
+	case !isSet && b.isFollowed(v.Type()):
 		return b.cellOf(v) // It's captured.
 	case b.isShared[v]:
 		return b.oneOf(value, b.writes[v])

@@ -97,7 +97,7 @@ func (b *body) statement(stmt ast.Stmt) {
 	case *ast.DeferStmt:
 		b.deferStatement(stmt.Call)
 	case *ast.SendStmt:
-		b.insert(stmt.Chan, b.value(stmt.Value))
+		b.insert(stmt.Chan, b.valueAs(stmt.Value, elementType(b.typeOf(stmt.Chan))))
 	}
 }
 
@@ -124,7 +124,7 @@ func (b *body) assign(target ast.Expr, value ID) {
 		b.set(v, value)
 	} else if v := b.storageOf(target); v != nil {
 		b.reassign(v, value)
-	} else if index, ok := ast.Unparen(target).(*ast.IndexExpr); ok && isCollection(b.typeOf(index.X)) {
+	} else if index, ok := ast.Unparen(target).(*ast.IndexExpr); ok && b.isCollection(b.typeOf(index.X)) {
 		b.insert(index.X, value)
 	}
 }

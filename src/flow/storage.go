@@ -49,19 +49,13 @@ func (r *reader) reassign(v *types.Var, value ID) {
 // contents is cellOf for an expression that reads v. If the service stores nothing there, then
 // something else must, such as a decoder.
 func (b *body) contents(expr ast.Expr, v *types.Var, t types.Type) ID {
-	cell := b.add(OneOf{b.cellOf(v)})
-	b.lastly = append(b.lastly, func() {
-		if len(b.graph.Values[b.cellOf(v)].(OneOf)) == 0 {
-			b.include(cell, b.unknownOf(expr, t))
-		}
-	})
-	return cell
+	return b.orElse(b.cellOf(v), func() ID { return b.unknownOf(expr, t) })
 }
 
 // load returns the value of an expression that reads v as type t.
 func (b *body) load(expr ast.Expr, v *types.Var, t types.Type) ID {
 	v = v.Origin()
-	if isString(v.Type()) || !isFollowed(t) {
+	if isString(v.Type()) || !b.isFollowed(t) {
 		return b.unknownOf(expr, t)
 	}
 	stored := Stored{Site: b.site(expr.Pos()), Name: code(expr), Value: b.contents(expr, v, t)}
@@ -91,7 +85,7 @@ func (b *body) insert(collection ast.Expr, value ID) {
 // element returns what can come out of a collection, as type t.
 func (b *body) element(collection ast.Expr, t types.Type) ID {
 	from := b.typeOf(collection)
-	if !isCollection(from) {
+	if !b.isCollection(from) {
 		b.visit(collection)
 		return b.unknownOf(collection, t)
 	}
@@ -104,7 +98,7 @@ func (b *body) element(collection ast.Expr, t types.Type) ID {
 
 // shareChannel ties a channel that's passed to a function to that function's parameter.
 func (b *body) shareChannel(argument ast.Expr, parameter *types.Var) {
-	if v := b.storageOf(argument); v != nil && isChannel(v.Type()) && isFollowed(v.Type()) {
+	if v := b.storageOf(argument); v != nil && isChannel(v.Type()) && b.isFollowed(v.Type()) {
 		b.store(v, b.cellOf(parameter))
 		b.store(parameter, b.cellOf(v))
 	}

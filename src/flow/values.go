@@ -23,6 +23,17 @@ func (r *reader) include(cell, value ID) {
 	}
 }
 
+// orElse returns what a cell holds once every body has been read, or another value if that's nothing.
+func (r *reader) orElse(cell ID, otherwise func() ID) ID {
+	either := r.add(OneOf{cell})
+	r.lastly = append(r.lastly, func() {
+		if len(r.graph.Values[cell].(OneOf)) == 0 {
+			r.include(either, otherwise())
+		}
+	})
+	return either
+}
+
 func (r *reader) oneOf(a, b ID) ID {
 	if a == none || a == b {
 		return b
@@ -46,7 +57,7 @@ func (b *body) unknown(expr ast.Expr) ID { return b.unknownOf(expr, b.typeOf(exp
 
 // unknownOf returns a value of type t that comes out of an expression, such as one of its results.
 func (b *body) unknownOf(expr ast.Expr, t types.Type) ID {
-	if !isFollowed(t) {
+	if !b.isFollowed(t) {
 		return none
 	}
 	if value, ok := b.newError(expr, t, nil); ok {
