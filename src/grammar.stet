@@ -53,6 +53,17 @@ pub fn Production.passed_rule(self) -> RuleId? {
   if @symbols is [:rule(rule)] { rule } else { none }
 }
 
+// All that a reader sees of a production. One place in the source has a production for each value
+// that gets there, and those differ only in their rules.
+pub data Look { step: Step?, slots: List<Slot?> }
+
+pub fn Production.look(self) -> Look {
+  Look {
+    step: @step,
+    slots: @symbols.map(symbol => if symbol is :slot(slot) { slot } else { none }),
+  }
+}
+
 // Recursive functions can pass an error round a loop of rules any number of times, and leave no
 // mark on it. Gives each such rule a number that it shares with the others in its loop.
 pub fn Grammar.loops(self) -> SideTable<RuleId, Int?> {

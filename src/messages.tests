@@ -31,3 +31,12 @@ test "a library is known by its import path, and not by its name" {
 
   expect chains(grammar, "a") == ["A!"] and chains(grammar, "b") == []
 }
+
+test "two calls on one line are two chains" {
+  grammar = package(`
+    func a() error { return errors.New("a") }
+    func F(p bool) error { err := a(); if p { err = a() }; return fmt.Errorf("F: %w", err) }
+    `)
+
+  expect chains(grammar, "F: a") == ["F! F>a a!", "F! F>a a!"]
+}

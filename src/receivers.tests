@@ -151,3 +151,22 @@ test "an interface that can't be followed may hold any function that's put in on
   expect chains(grammar, "F: a") == ["F! F>Func.Handle Func.Handle>a a!"]
   expect chains(grammar, "F: b") == []
 }
+
+test "middleware that's on several routes has one chain for its own error" {
+  grammar = package(
+    handlers + `
+      func wrap(op string, err error) error { return fmt.Errorf("%s: %w", op, err) }
+      func deny(next Handler) Handler {
+        return Func(func() error {
+          if next == nil { return errors.New("denied") }
+          return wrap("deny", next.Handle())
+        })
+      }
+      var routes = map[string]Handler{"a": deny(Func(a)), "b": deny(Func(b))}
+      func F(path string) error { return fmt.Errorf("F: %w", routes[path].Handle()) }
+      `
+  )
+
+  expect chains(grammar, "F: denied") == ["F! F>Func.Handle Func.Handle>deny.func1 deny.func1!"]
+  expect chains(grammar, each("F: deny: a", "deny: b")).size == 1
+}

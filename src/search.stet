@@ -3,11 +3,12 @@
 // This is Knuth's generalization of Dijkstra's algorithm. Partial chains are settled from the
 // cheapest up, and each goal keeps only its first few, since the best chains can't need any others.
 import ./forest { Forest, GoalId, Way }
-import ./grammar { Chain, Grammar, ProductionId }
+import ./grammar { Chain, Grammar, Look, Production, ProductionId }
 
 // For each offset, returns up to `limit` different chains that print the line from there on. Those
 // with more fixed text come first, and then those with fewer steps. Of the chains that differ only
-// in their route through a loop of `Grammar.loops`, just the shortest is returned.
+// in their route through a loop of `Grammar.loops`, just the shortest is returned. Chains whose
+// productions look the same are one chain.
 pub fn best_chains(grammar: Grammar, line: Str, offsets: [Size], limit: Int) -> List<List<Chain>> {
   parsed = forest.parse(grammar, line, offsets)
   var search = Search.new(grammar, parsed, limit)
@@ -22,9 +23,9 @@ type TreeId = index of Search.trees
 
 type Cost { blank_bytes: Int, steps: Int }
 
-// A tree that meets a goal. If the goal is in a loop, `exit` is the part of the tree that comes
-// after that loop, and otherwise it's the whole tree. A goal keeps one tree for each exit.
-type Found { tree: TreeId, exit: TreeId, cost: Cost }
+// A tree that meets a goal. Its `outline` leaves out the steps that stay in a loop, and has one
+// production in place of all those that look like it. A goal keeps one tree for each outline.
+type Found { tree: TreeId, outline: TreeId, cost: Cost }
 type Candidate { goal: GoalId, found: Found }
 
 fn is_cheaper(a: Candidate, b: Candidate) -> Bool {
@@ -40,6 +41,8 @@ type Search {
   queue: Heap<Candidate> = Heap(),
   trees: List<Tree> = [],
   tree_ids: Map<Tree, TreeId> = Map(),
+  first_by_look: Map<Look, ProductionId> = Map(),
+  lookalikes: Map<ProductionId, ProductionId> = Map(),
 }
 
 fn Search.new(grammar: Grammar, parsed: Forest, limit: Int) -> Search {
@@ -59,7 +62,7 @@ fn Search.new(grammar: Grammar, parsed: Forest, limit: Int) -> Search {
 
 fn Search.run(edit self, grammar: Grammar) {
   empty = @id_of(:empty)
-  nothing = Found { tree: empty, exit: empty, cost: Cost { blank_bytes: 0, steps: 0 } }
+  nothing = Found { tree: empty, outline: empty, cost: Cost { blank_bytes: 0, steps: 0 } }
   @queue.push(Candidate { goal: forest.done, found: nothing }, is_cheaper)
   while @queue.pop(is_cheaper) is some(Candidate { goal, found }) {
     if not @has_room(goal, found) { continue }
@@ -69,7 +72,7 @@ fn Search.run(edit self, grammar: Grammar) {
 }
 
 fn Search.has_room(self, goal: GoalId, found: Found) -> Bool {
-  @settled[goal].size < @limit and @settled[goal].all(other => other.exit != found.exit)
+  @settled[goal].size < @limit and @settled[goal].all(other => other.outline != found.outline)
 }
 
 // Offers whatever a way can make of `found`, which has just met one of the goals that it needs.
@@ -84,10 +87,16 @@ fn Search.extend(edit self, grammar: Grammar, way: Way, met: GoalId, found: Foun
         and @loops[met] == @loops[way.goal]
 
       tree = @id_of(:chosen(id, found.tree))
-      exit = if stays_in_loop { found.exit } else { tree }
-      @offer(way, Found { tree, exit, cost: Cost { ..found.cost, steps } })
+      lookalike = @lookalike(id, production)
+      outline = if stays_in_loop {
+        found.outline
+      } else {
+        @id_of(:chosen(lookalike, found.outline))
+      }
+
+      @offer(way, Found { tree, outline, cost: Cost { ..found.cost, steps } })
     }
-    :fill_blank => @offer(way, Found { ..found, exit: found.tree })
+    :fill_blank => @offer(way, found)
     :meet(first) => {
       if met == first {
         for rest in copy @settled[way.rest] { @offer(way, @pair(found, rest)) }
@@ -100,10 +109,20 @@ fn Search.extend(edit self, grammar: Grammar, way: Way, met: GoalId, found: Foun
   }
 }
 
+// The first production that was seen with this one's look.
+fn Search.lookalike(edit self, id: ProductionId, production: Production) -> ProductionId {
+  if @lookalikes.get(id) is some(known) { return known }
+  first = @first_by_look.get_or_insert(production.look(), id)
+  @lookalikes[id] = first
+  first
+}
+
 fn Search.pair(edit self, left: Found, right: Found) -> Found {
   tree = @id_of(:pair(left.tree, right.tree))
+  is_own_outline = left.outline == left.tree and right.outline == right.tree
+  outline = if is_own_outline { tree } else { @id_of(:pair(left.outline, right.outline)) }
   blank_bytes = left.cost.blank_bytes + right.cost.blank_bytes
-  Found { tree, exit: tree, cost: Cost { blank_bytes, steps: left.cost.steps + right.cost.steps } }
+  Found { tree, outline, cost: Cost { blank_bytes, steps: left.cost.steps + right.cost.steps } }
 }
 
 fn Search.offer(edit self, way: Way, take found: Found) {

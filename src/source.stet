@@ -26,7 +26,7 @@ pub data Function {
   errors: List<ValueId>,      // the results that are errors
 }
 
-pub data Site { function: Text, file: Text, line: Int }
+pub data Site { function: Text, file: Text, line: Int, column: Int = 0 }
 
 // What a Go expression can hold. An error stands for its text. Values may form cycles.
 pub type Value =

@@ -28,6 +28,7 @@ type Site struct {
 	Function string
 	File     string
 	Line     int
+	Column   int
 }
 
 // An ID is a position in Graph.Values.

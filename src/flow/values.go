@@ -48,7 +48,7 @@ func (r *reader) text(s string) ID { return r.add(Text(validText(s))) }
 
 func (b *body) site(pos token.Pos) int {
 	position := b.fset.PositionFor(pos, false)
-	b.graph.Sites = append(b.graph.Sites, Site{b.name, position.Filename, position.Line})
+	b.graph.Sites = append(b.graph.Sites, Site{b.name, position.Filename, position.Line, position.Column})
 	return len(b.graph.Sites) - 1
 }
 
