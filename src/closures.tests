@@ -78,3 +78,16 @@ test "a function that returns itself doesn't hang the builder" {
     `)
     == ["F! F>start start>a a!"]
 }
+
+test "a parameter holds what's passed through a function value, and anything if a library has that" {
+  start = `
+    var last error
+    func keep(err error) { last = err }
+    func F() error { f := keep; f(a()); return fmt.Errorf("F: %w", last) }
+
+    `
+
+  expect chains_of(start) == ["F! F~p.last F>a a!"]
+  expect chains_of(start + `func init() { os.OnError(keep) }`)
+    == ["F! F~p.last F>a a!", "F! F~p.last keep<err | error=x"]
+}

@@ -170,3 +170,19 @@ test "middleware that's on several routes has one chain for its own error" {
   expect chains(grammar, "F: denied") == ["F! F>Func.Handle Func.Handle>deny.func1 deny.func1!"]
   expect chains(grammar, each("F: deny: a", "deny: b")).size == 1
 }
+
+test "middleware that's applied from a list has the handler that it's given" {
+  grammar = package(
+    handlers + `
+      func F() error {
+        var h Handler = Func(a)
+        for _, middleware := range []func(Handler) Handler{auth, log} { h = middleware(h) }
+        return fmt.Errorf("F: %w", h.Handle())
+      }
+      func G() error { return Func(b).Handle() }
+      `
+  )
+
+  expect chains(grammar, each("F: log: auth: a", "log: auth: a", "auth: a")).size == 1
+  expect chains(grammar, each("F: log: auth: b", "auth: b")) == []
+}

@@ -29,7 +29,10 @@ func (b *body) call(call *ast.CallExpr, n int) []ID {
 	var arguments []ID
 	if isInService {
 		arguments = b.passArguments(call, values)
+		b.noteCall(target, arguments)
 		b.takeOutputs(call, target, arguments)
+	} else {
+		b.lend(call.Args, values)
 	}
 	for i := range results {
 		if t := b.resultType(call, i); isInService && b.isFollowed(t) && !isString(t) {
@@ -68,7 +71,7 @@ func (b *body) argumentValues(call *ast.CallExpr, isInService bool) []ID {
 	return values
 }
 
-// passArguments tells a call's callees of its arguments, and returns a value for each parameter.
+// passArguments shares a call's channels with its callees, and returns a value for each parameter.
 func (b *body) passArguments(call *ast.CallExpr, values []ID) []ID {
 	arguments, exprs := b.byParameter(call, values), call.Args
 	if b.isMethodExpression(call.Fun) && len(arguments) > 0 {
@@ -76,7 +79,6 @@ func (b *body) passArguments(call *ast.CallExpr, values []ID) []ID {
 	}
 	callees, _ := b.callees(call.Fun)
 	for _, callee := range callees {
-		b.notePassed(callee.function, arguments)
 		params := callee.signature.Params()
 		for i := range min(params.Len(), len(exprs)) {
 			b.shareChannel(exprs[i], params.At(i))

@@ -45,6 +45,15 @@ func (b *body) noteWrite(v *types.Var, value ID) {
 	b.include(b.writes[v], value)
 }
 
+// lend notes the functions among a library's arguments, since it may call them with anything.
+func (b *body) lend(args []ast.Expr, values []ID) {
+	for i, argument := range args {
+		if _, isFunction := b.typeOf(argument).Underlying().(*types.Signature); isFunction {
+			b.lent = append(b.lent, values[i])
+		}
+	}
+}
+
 // callbackError returns the error of a function that's passed to a library, which may call it and
 // return that error, as filepath.WalkDir does.
 func (b *body) callbackError(call *ast.CallExpr, callback ast.Expr, value ID) ID {

@@ -80,8 +80,8 @@ func (r *reader) isCollection(t types.Type) bool {
 	return isError(elementType(t)) || r.isCarrier(elementType(t))
 }
 
-// isCarrier reports whether an error can be got out of a value of type t, by any number of calls and
-// lookups. That leaves out a struct, since its fields are storage.
+// isCarrier reports whether an error can get into or out of a value of type t, by any number of calls
+// and lookups. That leaves out a struct, since its fields are storage.
 func (r *reader) isCarrier(t types.Type) bool {
 	if _, ok := r.carriers[t]; !ok {
 		r.carriers[t] = r.leadsToError(t, map[types.Type]bool{})
@@ -97,7 +97,7 @@ func (r *reader) leadsToError(t types.Type, seen map[types.Type]bool) bool {
 	var next []types.Type
 	switch shape := pointee(t).Underlying().(type) {
 	case *types.Signature:
-		next = mapped(variablesOf(shape.Results()), (*types.Var).Type)
+		next = mapped(append(variablesOf(shape.Results()), variablesOf(shape.Params())...), (*types.Var).Type)
 	case *types.Interface:
 		if shape.NumMethods() > 0 && pointee(t) == t && !isError(t) {
 			return slices.ContainsFunc(r.typesByMethod[shape.Method(0).Name()], func(named *types.Named) bool {

@@ -10,6 +10,7 @@ type reader struct {
 	*program
 	closures
 	dispatch
+	links
 	storage
 	graph     Graph
 	functions map[*types.Func]*function
@@ -49,6 +50,7 @@ func Read(files []File, tags []string) Graph {
 		r.readBody(r.functions[object], decl.Body)
 	})
 	r.eachDeclaration(r.readGlobals)
+	r.link()
 	for i := 0; i < len(r.lastly); i++ {
 		r.lastly[i]()
 	}
