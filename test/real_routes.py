@@ -3,7 +3,8 @@
 
 This writes random services, whose entry points each reach one origin by a nest of the forms below,
 and runs them with Go. Each real error must have just one chain, whose calls are the Go runtime's own
-stack. The entry points share types and helpers, and no chain may fit a line that mixes two of them up.
+stack. The entry points share types and helpers, and no chain may fit a line that mixes two of them up,
+or that has a decoy, which is an error that errors.As can't reach.
 """
 import itertools
 import json
@@ -34,6 +35,16 @@ func logged(next Handler) Handler {
 func timed(next Handler) Handler { return HandlerFunc(func() error { return next.Handle() }) }
 func traced(next HandlerFunc) HandlerFunc { return func() error { return next.Handle() } }
 func serve(h Handler) error { return h.Handle() }
+type Fault struct{ Err error }
+func (f *Fault) Error() string { return "fault: " + f.Err.Error() }
+func (f *Fault) Faulty() {}
+type Flaw struct{ Err error }
+func (f Flaw) Error() string { return "flaw: " + f.Err.Error() }
+type Cover struct{ Note, Err error }
+func (c Cover) Error() string { return "cover" }
+func (c Cover) Unwrap() error { return c.Err }
+type Sealed struct{ error }
+func decoy() error { return &Fault{errors.New("decoy")} }
 '''
 
 # The ways to write an expression of each kind. A form's first line is the expression, and the rest are
@@ -47,6 +58,18 @@ FORMS = {
         'serve(<handler>)',
         'Retry.Handle(<func>)',
         'call#()\nfunc call#() error { var h Handler = <handler>; return h.Handle() }',
+        'pick#()\nfunc pick#() error { var e *Fault; if errors.As(<fault>, &e) { return e }; return nil }',
+        'pick#()\nfunc pick#() error { var e interface{ error; Faulty() }; errors.As(<fault>, &e); return e }',
+        'pick#()\nfunc pick#() error { var e Flaw; ok := errors.As(flaws#(), &e); if !ok { return nil }; return e }\n'
+        'func flaws#() error { return errors.Join(&Flaw{errors.New("decoy")}, Flaw{<error>}) }',
+    ],
+    'fault': [
+        '&Fault{<error>}',
+        'hop#()\nfunc hop#() error { return <fault> }',
+        'fmt.Errorf("hidden: %w", <fault>)',
+        'fmt.Errorf("%v, %w", decoy(), <fault>)',
+        'errors.Join(Sealed{decoy()}, errors.New("other"), <fault>)',
+        'Cover{decoy(), <fault>}',
     ],
     'func': [
         'origin#\nfunc origin#() error { probe.Mark(); return errors.New("origin #") }',
@@ -136,9 +159,11 @@ def check_service(seed):
 
         wrapping, origin = line.rsplit(': ', 1)
         mixed = f'{wrapping}: {rng.choice([other for other in origins if other != origin])}'
-        if not (report := decode(folder, mixed)).startswith('No chain fits'):
-            yield f'seed {seed}: {mixed}\nshould have no chain\n{report}'
+        decoys = [line[:match.end()] + 'decoy' for match in re.finditer('(fault|flaw): ', line)]
+        for unreal in [mixed, *decoys]:
+            if not (report := decode(folder, unreal)).startswith('No chain fits'):
+                yield f'seed {seed}: {unreal}\nshould have no chain\n{report}'
 
 
 wrong = [report for seed in range(SERVICES) for report in check_service(seed)]
-assert not wrong, f'{len(wrong)} of {2 * SERVICES * ENTRY_POINTS} reports are wrong, such as\n{min(wrong, key=len)}'
+assert not wrong, f'{len(wrong)} reports are wrong, such as\n{min(wrong, key=len)}'
