@@ -3,10 +3,10 @@
 import ./formats { Progress, Verb }
 import ./grammar { Action, Grammar, Production, ProductionId, RuleId, Step, Symbol }
 import ./pattern { Slot }
-import ./resolver { FrameId, Resolver, Term, unbound }
-import ./source { Argument, Call, Format, Named, SiteId, Source, ValueId }
+import ./resolver { FrameId, Resolver, Term, View, unbound }
+import ./source { Argument, Call, Format, Named, SiteId, Source, TypeId, ValueId, plain_type }
 
-part printing
+part picking, printing
 
 pub fn grammar_of(source: Source) -> Grammar {
   var builder = Builder { source, resolver: Resolver.new(source) }
@@ -41,22 +41,22 @@ type Builder {
   source: read Source,
   resolver: Resolver,
   grammar: Grammar = Grammar.new(),
-  rules: Map<Term, RuleId> = Map(),
-  productions: Map<Term, List<ProductionId>> = Map(),
+  rules: Map<Sought, RuleId> = Map(),
+  productions: Map<Sought, List<ProductionId>> = Map(),
   starts: List<ProductionId> = [],
   reached: Set<ValueId> = Set(),  // the calls and results that are in the grammar
-  started: Set<Term> = Set(),
-  unfilled: List<(RuleId, Term)> = [],
-  unstarted: List<Term> = [],
+  started: Set<Sought> = Set(),
+  unfilled: List<(RuleId, Sought)> = [],
+  unstarted: List<Sought> = [],
 }
 
 // Adds the messages of a call or of a function's result, and all that they lead to.
 fn Builder.add_if_new(edit self, value: ValueId) {
   if @reached.has(value) { return }
-  @unstarted.push(Term { value, frame: unbound })
+  @unstarted.push(Sought { term: Term { value, frame: unbound } })
   loop {
-    if @unfilled.pop() is some((rule, term)) {
-      for leaf in @resolver.leaves(term.value, term.frame) {
+    if @unfilled.pop() is some((rule, sought)) {
+      for leaf in @find(sought) {
         productions = @productions_of(leaf)
         @grammar.rules[rule].append(productions)
       }
@@ -68,20 +68,35 @@ fn Builder.add_if_new(edit self, value: ValueId) {
 
 // A chain starts where a returned error was made, or a sentinel was chosen. One that's only passed
 // on starts further in.
-fn Builder.add_starts(edit self, returned: Term) {
-  for leaf in @resolver.leaves(returned.value, returned.frame) {
+fn Builder.add_starts(edit self, returned: Sought) {
+  for leaf in @find(returned) {
     if not @started.add(leaf) { continue }
-    match @source.values[leaf.value] {
+    Sought { term, picks } = leaf
+    match @source.values[term.value] {
       :stored(stored) if not stored.is_sentinel => {
-        @unstarted.push(Term { value: stored.value, frame: unbound })
+        @unstarted.push(Sought { term: Term { value: stored.value, frame: unbound }, picks })
       }
       :made(_) | :stored(_) => for production in @productions_of(leaf) {
-        @starts.push(@after_route(production, leaf.frame))
+        @starts.push(@after_route(production, term.frame))
       }
-      :call(_) => _ = @productions_of(leaf)
+      :call(call) => {
+        _ = @productions_of(leaf)
+
+        // What's picked out of a callee's error is returned here, though the callee wraps it.
+        if picks.is_empty() { continue }
+        for target in @resolver.targets_of(call, term.frame) {
+          @start_later(@resolver.result_of(call, term.frame, target) else continue, picks)
+        }
+      }
       else => {}
     }
   }
+}
+
+// Only a helper's chain says who called it, so any other's has to allow for every caller.
+fn Builder.start_later(edit self, result: Term, picks: [ValueId]) {
+  frame = if @is_helper(result.frame) { result.frame } else { unbound }
+  @unstarted.push(Sought { term: Term { ..result, frame }, picks })
 }
 
 // A helper's message is partly its caller's, so its chain starts with the calls that led to it.
@@ -98,20 +113,21 @@ fn Builder.after_route(edit self, inner: ProductionId, frame: FrameId) -> Produc
   production
 }
 
-fn Builder.rule_for(edit self, value: ValueId, frame: FrameId) -> RuleId {
-  term = @resolver.term(value, frame)
-  if @rules.get(term) is some(rule) { return rule }
+fn Builder.rule_for(edit self, value: ValueId, frame: FrameId, picks: [ValueId] = []) -> RuleId {
+  sought = Sought { term: @resolver.term(value, frame), picks }
+  if @rules.get(sought) is some(rule) { return rule }
   rule = @grammar.add_rule()
-  @rules[term] = rule
-  @unfilled.push((rule, term))
+  @rules[sought] = rule
+  @unfilled.push((rule, sought))
   rule
 }
 
-fn Builder.productions_of(edit self, leaf: Term) -> List<ProductionId> {
+fn Builder.productions_of(edit self, leaf: Sought) -> List<ProductionId> {
   if @productions.get(leaf) is some(known) { return known }
-  frame = leaf.frame
-  productions: List<Production> = match @source.values[leaf.value] {
+  Sought { term: Term { value, frame }, picks } = leaf
+  productions: List<Production> = match @source.values[value] {
     :unknown(unknown) => [@received(unknown.site, frame, unknown.name)]
+    :made(made) if not picks.is_empty() => [@received(made.site, frame, "%w")]
     :made(made) => {
       [
         Production {
@@ -123,17 +139,17 @@ fn Builder.productions_of(edit self, leaf: Term) -> List<ProductionId> {
     :stored(stored) => {
       action: Action = if stored.is_sentinel { :uses(stored.name) } else { :reads(stored.name) }
       step = @step(stored.site, frame, action)
-      [Production { step, symbols: @symbols_of(stored.value, unbound) }]
+      [Production { step, symbols: [:rule(@rule_for(stored.value, unbound, picks))] }]
     }
     :call(call) => {
-      _ = @reached.add(leaf.value)
-      @calls(call, frame)
+      _ = @reached.add(value)
+      @calls(call, frame, picks)
     }
     :text(_) | :joined(_) | :format(_) => {
-      [Production { step: none, symbols: @symbols_of(leaf.value, frame) }]
+      [Production { step: none, symbols: @symbols_of(value, frame) }]
     }
     :one_of(_) | :named(_) | :parameter(_) | :arguments(_) | :typed(_) => []
-    :function(_) | :method(_) | :unboxed(_) => []
+    :function(_) | :method(_) | :unboxed(_) | :picked(_) => []
   }
 
   ids = productions.map(production => @grammar.add_production(production))
@@ -152,7 +168,7 @@ fn Builder.received(self, site: SiteId, frame: FrameId, name: Str) -> Production
 }
 
 // A production for each result that the call can have.
-fn Builder.calls(edit self, call: Call, frame: FrameId) -> List<Production> {
+fn Builder.calls(edit self, call: Call, frame: FrameId, picks: [ValueId]) -> List<Production> {
   var productions = List<Production>(), results = Set<Term>(), has_unknown_target = false
   for target in @resolver.targets_of(call, frame) {
     id = @resolver.function_of(target.value) else {
@@ -165,16 +181,12 @@ fn Builder.calls(edit self, call: Call, frame: FrameId) -> List<Production> {
     callee = @source.functions[id]
     if callee.errors.has(result.value) {
       _ = @reached.add(result.value)
-
-      // Only a helper's chain says who called it, so any other's has to allow for every caller.
-      @unstarted.push(
-        if @is_helper(result.frame) { result } else { Term { ..result, frame: unbound } }
-      )
+      @start_later(result, [])
     }
 
     productions.push(Production {
       step: if call.is_implicit { none } else { @step(call.site, frame, :calls(callee.name)) },
-      symbols: [:rule(@rule_for(result.value, result.frame))],
+      symbols: [:rule(@rule_for(result.value, result.frame, picks))],
     })
   }
 

@@ -1,5 +1,5 @@
 // Errors that errors.As picks out of others.
-import ./service { report_of }
+import ./service { chains, grammar_of_files, package, report_of }
 
 test "a picked error comes from the function that made it" {
   file = `
@@ -58,4 +58,120 @@ test "a function whose wrapping is looked through is a call, without its text" {
     Likely origin: p.send at p.go:5
 
     `
+}
+
+const faults = `
+  type Fault struct{ Code int }
+  func (f Fault) Error() string { return fmt.Sprintf("fault %d", f.Code) }
+  func (f Fault) Timeout() bool { return true }
+  func value() error { return Fault{1} }
+  func pointer() error { return &Fault{2} }
+  func address() error { f := Fault{3}; return &f }
+  func plain() error { return fmt.Errorf("fault %d", 4) }
+  func all() error { return fmt.Errorf("all: %w, %w, %w, %w", value(), pointer(), address(), plain()) }
+
+  `
+
+// The functions that write the fault which F's body wraps with `WRAP`.
+fn writers(body: Str) -> Text {
+  code = "func F() error \{ {body.replace("WRAP", `fmt.Errorf("F: %w", e)`)}; return nil }"
+  found = chains(package(faults + code), "F: fault 0")
+  found.map(chain => chain.cut_last('!').0.words().last() else "").sorted().join(" ")
+}
+
+expect writers(`var e Fault; if errors.As(all(), &e) { return WRAP }`) == "value"
+expect writers(`var e *Fault; if errors.As(all(), &e) { return WRAP }`) == "address pointer"
+expect writers(`if e, ok := errors.AsType[Fault](all()); ok { return WRAP }`) == "value"
+
+expect writers(`var p *Fault; if errors.As(all(), &p) { e := *p; return WRAP }`)
+  == "address pointer"
+
+expect writers(`var s struct{ e Fault }; errors.As(all(), &s.e); e := s.e; return WRAP`) == "value"
+
+expect writers(`var e interface{ error; Timeout() bool }; errors.As(all(), &e); return WRAP`)
+  == "address pointer value"
+
+// A library's type may be an interface, unless it's a pointer.
+expect writers(`var e os.Timeouter; if errors.As(all(), &e) { return WRAP }`)
+  == "address pointer value"
+
+expect writers(`var e *os.PathError; if errors.As(all(), &e) { return WRAP }`) == ""
+
+// The target only keeps its old value where nothing was found.
+expect writers(`e := &Fault{}; if !errors.As(pointer(), &e) { return nil }; return WRAP`)
+  == "pointer"
+
+expect writers(`var e Fault; if ok := errors.As(value(), &e); ok { return WRAP }`) == "value"
+expect writers(`var e Fault; switch { case errors.As(value(), &e): return WRAP }`) == "value"
+expect writers(`var e Fault; if !errors.As(value(), &e) { return WRAP }`) == "F"
+expect writers(`var e Fault; errors.As(value(), &e); return WRAP`) == "F value"
+
+expect writers(`var e Fault; ok := errors.As(value(), &e); ok = !ok; if ok { return WRAP }`)
+  == "F value"
+
+const picker = `
+  type Op struct{ Name string; Err error }
+  func (o *Op) Error() string { return o.Name }
+  func (o *Op) Unwrap() error { return o.Err }
+  func F() error { var e *Op; if errors.As(get(), &e) { return fmt.Errorf("F: %w", e) }; return nil }
+  func a() error { return &Op{"a", nil} }
+
+  `
+
+test "only the outermost error of the type is picked" {
+  grammar = package(picker + `func get() error { return &Op{"outer", a()} }`)
+  expect chains(grammar, "F: outer") == ["F! F>get get! | o.Name=outer"]
+  expect chains(grammar, "F: a") == []
+}
+
+test "an error is picked through a helper's format" {
+  grammar = package(
+    picker + `
+      func wrap(format string, args ...any) error { return fmt.Errorf(format, args...) }
+      func get() error { return wrap("get %v: %w", &Op{"b", nil}, a()) }
+      `
+  )
+
+  expect chains(grammar, "F: a") == ["F! F>get get>wrap get>a a! | o.Name=a"]
+  expect chains(grammar, "F: b") == []
+}
+
+test "an error is picked from a sentinel" {
+  get = `func get() error { return ErrA }; var ErrA = fmt.Errorf("w: %w", a())`
+  expect chains(package(picker + get), "F: a") == ["F! F>get get=ErrA ErrA>a a! | o.Name=a"]
+}
+
+test "an error is picked from a list that unwraps to its elements" {
+  grammar = package(
+    picker + `
+      type List []error
+      func (List) Error() string { return "list" }
+      func (l List) Unwrap() []error { return l }
+      func get() error { return List{a()} }
+      `
+  )
+
+  expect chains(grammar, "F: a") == ["F! F>get get>a a! | o.Name=a"]
+}
+
+test "pkg/errors' wrapping is looked through" {
+  header = `package p; import ("fmt"; "github.com/pkg/errors")`
+  get = `func get() error { return errors.Wrap(a(), "get") }`
+  expect chains(grammar_of_files([("p.go", header + "\n" + picker + get)]), "F: a")
+    == ["F! F>get get>a a! | o.Name=a"]
+}
+
+test "a pick ends at a library, whose error may hold any other" {
+  grammar = package(picker + `func get() error { return fmt.Errorf("get: %w", os.Do()) }`)
+  expect chains(grammar, "F: x") == ["F! F>get get<os.Do() | error=x"]
+}
+
+test "a picked error that's returned as it is starts where it was made" {
+  grammar = package(`
+    type Retry struct{ error }
+    func get() error { return fmt.Errorf("get: %w", Retry{errors.New("busy")}) }
+    func F() error { var e Retry; if errors.As(get(), &e) { return e }; return nil }
+    `)
+
+  expect chains(grammar, "busy") == ["get!"]
 }

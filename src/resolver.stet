@@ -49,7 +49,8 @@ fn inputs_of(source: Source, value: Value) -> List<ValueId> {
     :call(call) => call.arguments + [call.target]
     :function(id) => source.functions[id].results
     :method(method) => [method.function, method.receiver]
-    :typed(typed) => [typed.value]
+    :typed(typed) => [typed.value, typed.wrapped]
+    :picked(picked) => [picked.value]
     :unboxed(unboxed) => [unboxed.interface]
     :unknown(_) | :text(_) | :stored(_) | :parameter(_) => []
   }

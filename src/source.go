@@ -48,6 +48,8 @@ func convertValue(value flow.Value) Value {
 		return ValueTyped{Typed(value)}
 	case flow.Unboxed:
 		return ValueUnboxed{Unboxed(value)}
+	case flow.Picked:
+		return ValuePicked{Picked(value)}
 	}
 	panic("a kind of value isn't converted")
 }

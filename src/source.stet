@@ -44,6 +44,7 @@ pub type Value =
   | method(Method)
   | typed(Typed)
   | unboxed(Unboxed)
+  | picked(Picked)
   | parameter(Parameter)
 
 // Something that can't be followed, such as what a library returns.
@@ -80,8 +81,15 @@ pub data Call {
 // A function value with its receiver.
 pub data Method { function: ValueId, receiver: ValueId }
 
-// A value with the type that it has inside an interface.
-pub data Typed { type_id: TypeId, value: ValueId }
+// A value with the type that it has inside an interface. If it's an error, Unwrap gives `wrapped`.
+pub data Typed { type_id: TypeId, value: ValueId, wrapped: ValueId }
+
+// The type of an error that isn't a `typed` value, as from errors.New or fmt.Errorf.
+pub const plain_type: TypeId = 0
+
+// What errors.As finds in a value, which is the outermost error that has one of `types`. It can't
+// be told whether one of `possible_types` is taken or looked through.
+pub data Picked { value: ValueId, types: List<TypeId>, possible_types: List<TypeId> }
 
 // The receiver of a call through an interface, which is whatever has this type among the values
 // that `interface` holds. Where they can't be followed, it's `otherwise`.

@@ -55,7 +55,7 @@ func hasMethod(t types.Type, name string) bool {
 
 func (b *body) mayBeNil(expr ast.Expr, value ID) bool {
 	switch b.graph.Values[value].(type) {
-	case Made:
+	case Made, Typed:
 		return false
 	case Stored:
 		v := b.storageOf(expr)

@@ -49,9 +49,8 @@ func (b *body) receiverPart(expr ast.Expr) ID {
 	receiver := b.signature.Recv()
 	switch expr := expr.(type) {
 	case *ast.SelectorExpr:
-		selection := b.info.Selections[expr]
-		if b.objectOf(expr.X) == receiver && selection != nil && selection.Kind() == types.FieldVal && len(selection.Index()) == 1 {
-			return b.parameters[selection.Index()[0]]
+		if i := b.receiverField(b.function, expr); i >= 0 {
+			return b.parameters[i]
 		}
 	case *ast.CallExpr:
 		if b.info.Types[expr.Fun].IsType() && len(expr.Args) == 1 && b.objectOf(expr.Args[0]) == receiver &&
@@ -62,6 +61,17 @@ func (b *body) receiverPart(expr ast.Expr) ID {
 	return none
 }
 
+// receiverField returns the position of the field if an expression is one of the receiver's, or else -1.
+func (p *program) receiverField(method *function, expr ast.Expr) int {
+	selector, _ := ast.Unparen(expr).(*ast.SelectorExpr)
+	selection := p.info.Selections[selector]
+	if selection == nil || selection.Kind() != types.FieldVal || len(selection.Index()) > 1 ||
+		p.objectOf(selector.X) != method.signature.Recv() {
+		return -1
+	}
+	return selection.Index()[0]
+}
+
 // newError returns an error of type t, which has these values for its Error method's parameters.
 // With none, they aren't known. It returns false if t isn't one of the service's error types.
 func (b *body) newError(expr ast.Expr, t types.Type, arguments []ID) (ID, bool) {
@@ -70,13 +80,27 @@ func (b *body) newError(expr ast.Expr, t types.Type, arguments []ID) (ID, bool) 
 	case !isError(t):
 		return none, false
 	case len(embedded) > 0 && embedded[0] < len(arguments):
-		return arguments[embedded[0]], true
+		return b.typed(expr, t, arguments[embedded[0]], arguments), true
 	case b.functions[method.Origin()] == nil:
 		return none, false
 	}
 	target := b.add(FunctionValue(b.functions[method.Origin()].id))
 	text := Call{Site: b.site(expr.Pos()), Name: code(expr), Target: target, Arguments: arguments, IsImplicit: true}
-	return b.made(expr, b.add(text)), true
+	return b.typed(expr, t, b.made(expr, b.add(text)), arguments), true
+}
+
+// typed returns an error with its type, for errors.As. It has these fields, if they're known.
+func (b *body) typed(expr ast.Expr, t types.Type, value ID, fields []ID) ID {
+	return b.add(Typed{b.typeID(t), value, b.unwrapped(expr, t, fields)})
+}
+
+// retyped returns the value of &x or *x, which errors.As tells from x if both are errors.
+func (b *body) retyped(expr, x ast.Expr) ID {
+	from, to := b.typeOf(x), b.typeOf(expr)
+	if !isError(from) || !isError(to) || b.typeID(from) == b.typeID(to) {
+		return b.value(x)
+	}
+	return b.typed(expr, to, b.value(x), nil)
 }
 
 // errorLiteral is newError for a struct literal that sets these fields. Statements may set them again.

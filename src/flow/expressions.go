@@ -27,7 +27,7 @@ func (b *body) value(expr ast.Expr) ID {
 		return b.load(expr, v, b.typeOf(expr))
 	}
 	if text, ok := librarySentinels[b.libraryName(expr)]; ok {
-		return b.add(Stored{b.site(expr.Pos()), code(expr), true, b.text(text)})
+		return b.librarySentinel(expr, text)
 	}
 	if literal, ok := expr.(*ast.FuncLit); ok {
 		return b.literal(literal, false)
@@ -46,8 +46,8 @@ func (b *body) value(expr ast.Expr) ID {
 			return b.value(expr.X)
 		}
 	case *ast.StarExpr:
-		if b.isCarrier(b.typeOf(expr.X)) {
-			return b.value(expr.X)
+		if b.isCarrier(b.typeOf(expr.X)) || isError(b.typeOf(expr.X)) {
+			return b.retyped(expr, expr.X)
 		}
 	case *ast.CallExpr:
 		return b.call(expr, 1)[0]
@@ -56,7 +56,7 @@ func (b *body) value(expr ast.Expr) ID {
 			return b.add(Joined{b.printed(expr.X), b.printed(expr.Y)})
 		}
 	case *ast.CompositeLit:
-		return b.compositeLiteral(expr)
+		return b.compositeLiteral(expr, b.typeOf(expr))
 	case *ast.TypeAssertExpr:
 		if expr.Type != nil {
 			return b.asType(expr.X, b.value(expr.X), b.typeOf(expr.Type))
@@ -66,19 +66,23 @@ func (b *body) value(expr ast.Expr) ID {
 		case token.ARROW:
 			return b.element(expr.X, elementType(b.typeOf(expr.X)))
 		case token.AND:
+			if literal, ok := ast.Unparen(expr.X).(*ast.CompositeLit); ok {
+				return b.compositeLiteral(literal, types.NewPointer(b.typeOf(literal)))
+			}
 			// Whoever has the address may store anything there.
 			if (b.local(expr.X) != nil || b.storageOf(expr.X) != nil) && !isErrorByValue(b.typeOf(expr.X)) {
 				b.insert(expr.X, b.unknown(expr.X))
 			}
-			return b.value(expr.X)
+			return b.retyped(expr, expr.X)
 		}
 	}
 	b.visitParts(expr)
 	return b.unknown(expr)
 }
 
-func (b *body) compositeLiteral(literal *ast.CompositeLit) ID {
-	t := pointee(b.typeOf(literal))
+// compositeLiteral returns a literal as its own type, or as a pointer to that.
+func (b *body) compositeLiteral(literal *ast.CompositeLit, as types.Type) ID {
+	t := pointee(as)
 	elements, fields := none, map[*types.Var]ID{}
 	for i, element := range literal.Elts {
 		field := b.fieldOf(t, element, i)
@@ -92,7 +96,10 @@ func (b *body) compositeLiteral(literal *ast.CompositeLit) ID {
 			elements = b.oneOf(elements, value)
 		}
 	}
-	if value, ok := b.errorLiteral(literal, t, fields); ok {
+	if value, ok := b.errorLiteral(literal, as, fields); ok {
+		if list, ok := b.graph.Values[value].(Typed); ok && elements != none && hasMethod(t, "Unwrap") {
+			b.graph.Values[value] = Typed{list.TypeID, list.Value, elements}
+		}
 		return value
 	}
 	if b.isCollection(t) {

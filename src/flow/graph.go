@@ -107,8 +107,15 @@ type Method struct {
 }
 
 type Typed struct {
-	TypeID int
-	Value  ID
+	TypeID  int
+	Value   ID
+	Wrapped ID
+}
+
+type Picked struct {
+	Value         ID
+	Types         []int
+	PossibleTypes []int
 }
 
 type Unboxed struct {

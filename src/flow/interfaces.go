@@ -14,7 +14,7 @@ type dispatch struct {
 	// The methods of the interfaces that a library's value is stored in somewhere.
 	openMethods map[string]bool
 
-	// A cell for each type, of all its values that are put in an interface. It's also the type's number.
+	// A cell for each type, of all its values that are put in an interface.
 	boxes map[*types.Named]ID
 }
 
@@ -134,7 +134,7 @@ func (r *reader) converted(value ID, from, to types.Type) ID {
 			r.pass(method.receiver, value)
 		}
 	}
-	return r.add(Typed{r.boxesOf(named), value})
+	return r.add(Typed{r.typeID(named), value, none})
 }
 
 func (r *reader) boxesOf(named *types.Named) ID {

@@ -31,8 +31,13 @@ func (b *body) libraryCall(call *ast.CallExpr) (ID, bool) {
 		if b.groupGo(call) {
 			return b.unknown(call), true
 		}
+		if generic, ok := call.Fun.(*ast.IndexExpr); ok && b.libraryName(generic.X) == "errors.AsType" {
+			return b.errorsAsType(call, generic.Index), true
+		}
 	default:
 		switch name {
+		case "errors.As", pkgErrors + "As", xerrors + "As":
+			return none, b.errorsAs(call)
 		case pkgErrors + "Wrap", pkgErrors + "WithMessage":
 			return b.wrapped(call, b.printed(args[1])), true
 		case pkgErrors + "Wrapf", pkgErrors + "WithMessagef":
@@ -44,10 +49,15 @@ func (b *body) libraryCall(call *ast.CallExpr) (ID, bool) {
 		}
 	}
 	switch name {
-	case "errors.New", pkgErrors + "New", xerrors + "New":
+	case "errors.New":
 		return b.made(call, b.printed(args[0])), true
-	case "fmt.Errorf", pkgErrors + "Errorf", pkgErrors + "Newf", xerrors + "Errorf":
+	case pkgErrors + "New", xerrors + "New":
+		return b.libraryError(b.made(call, b.printed(args[0])), none), true
+	case "fmt.Errorf":
 		return b.made(call, b.formatted(call, 0)), true
+	case pkgErrors + "Errorf", pkgErrors + "Newf", xerrors + "Errorf":
+		made := b.made(call, b.formatted(call, 0))
+		return b.libraryError(made, made), true
 	case "fmt.Sprintf":
 		return b.formatted(call, 0), true
 	case "errors.Join":
@@ -66,18 +76,24 @@ const (
 
 // wrapped returns an error that has this text in front of the call's first argument.
 func (b *body) wrapped(call *ast.CallExpr, text ID) ID {
-	return b.made(call, b.add(Joined{text, b.text(": "), b.value(call.Args[0])}))
+	inner := b.value(call.Args[0])
+	return b.libraryError(b.made(call, b.add(Joined{text, b.text(": "), inner})), inner)
 }
+
+func (r *reader) libraryError(value, wrapped ID) ID { return r.add(Typed{libraryType, value, wrapped}) }
 
 func (b *body) status(call *ast.CallExpr, text ID) ID {
 	statusCode := b.add(Named{code(call.Args[0]), none})
-	return b.made(call, b.add(Joined{b.text("rpc error: code = "), statusCode, b.text(" desc = "), text}))
+	text = b.add(Joined{b.text("rpc error: code = "), statusCode, b.text(" desc = "), text})
+	return b.libraryError(b.made(call, text), none)
 }
 
 // join returns errors.Join's error, which has a line for each argument that isn't nil.
 func (b *body) join(call *ast.CallExpr) ID {
 	values := mapped(call.Args, b.value)
-	lines := func(first, rest ID) ID { return b.made(call, b.add(Joined{first, b.text("\n"), rest})) }
+	lines := func(first, rest ID) ID {
+		return b.add(Typed{plainType, b.made(call, b.add(Joined{first, b.text("\n"), rest})), b.oneOf(first, rest)})
+	}
 	if call.Ellipsis.IsValid() {
 		list := b.newCell()
 		b.include(list, values[0])
@@ -129,6 +145,14 @@ func (b *body) groupWait(call *ast.CallExpr) (ID, bool) {
 }
 
 func (b *body) made(expr ast.Expr, text ID) ID { return b.add(Made{b.site(expr.Pos()), text}) }
+
+func (b *body) librarySentinel(expr ast.Expr, text string) ID {
+	value := b.text(text)
+	if name := b.libraryName(expr); name == "context.DeadlineExceeded" || name == "net.ErrClosed" {
+		value = b.libraryError(value, none) // It's a net.Error, and the rest are plain.
+	}
+	return b.add(Stored{b.site(expr.Pos()), code(expr), true, value})
+}
 
 // librarySentinels has the texts of the standard library's best-known errors.
 var librarySentinels = map[string]string{

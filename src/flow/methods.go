@@ -63,9 +63,8 @@ func (b *body) withReceiver(callee callee, expr ast.Expr, operand ID) ID {
 		operand = b.unknownOf(expr, callee.boxed)
 		b.pass(callee.receiver, operand)
 	default:
-		boxes := b.boxesOf(callee.boxed)
-		anyBoxed := b.orElse(boxes, func() ID { return b.unknownOf(expr, callee.boxed) })
-		operand = b.add(Unboxed{operand, boxes, anyBoxed})
+		anyBoxed := b.orElse(b.boxesOf(callee.boxed), func() ID { return b.unknownOf(expr, callee.boxed) })
+		operand = b.add(Unboxed{operand, b.typeID(callee.boxed), anyBoxed})
 	}
 	return b.add(Method{function, operand})
 }

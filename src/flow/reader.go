@@ -11,12 +11,15 @@ type reader struct {
 	closures
 	dispatch
 	links
+	numbering
+	picking
 	storage
 	graph     Graph
 	functions map[*types.Func]*function
 	carriers  map[types.Type]bool // the answers of isCarrier
 	tasks     map[*types.Var][]ID // the errors of the functions that each errgroup.Group runs
 	lastly    []func()            // work that has to wait until every body has been read
+	finally   []func()            // and work that has to wait for that
 }
 
 // A function is one that the service declares.
@@ -36,6 +39,8 @@ type function struct {
 func Read(files []File, tags []string) Graph {
 	r := &reader{program: load(files, tags), functions: map[*types.Func]*function{}, tasks: map[*types.Var][]ID{}}
 	r.carriers = map[types.Type]bool{}
+	r.numbering = newNumbering()
+	r.picking = picking{map[any]pick{}, map[*types.Var]bool{}}
 	r.dispatch = r.newDispatch()
 	r.storage = storage{map[*types.Var]ID{}, map[*types.Var]ID{}}
 	r.closures = closures{map[*ast.FuncLit]*function{}, map[*types.Var]ID{}, map[*types.Var]bool{}}
@@ -53,6 +58,9 @@ func Read(files []File, tags []string) Graph {
 	r.link()
 	for i := 0; i < len(r.lastly); i++ {
 		r.lastly[i]()
+	}
+	for _, work := range r.finally {
+		work()
 	}
 	return r.graph
 }

@@ -140,7 +140,9 @@ func (b *body) branch(condition ast.Expr) (ifTrue, ifFalse *state) {
 		}
 	}
 	b.visit(condition)
-	return b.state.clone(), b.state.clone()
+	ifTrue, ifFalse = b.state.clone(), b.state.clone()
+	b.splitPick(condition, ifTrue, ifFalse)
+	return ifTrue, ifFalse
 }
 
 func (b *body) compare(x, y ast.Expr) (equal, unequal *state) {

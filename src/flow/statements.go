@@ -117,6 +117,7 @@ func (b *body) assignAll(targets, exprs []ast.Expr) {
 	for i, value := range b.values(exprs, mapped(targets, b.typeOf)) {
 		b.assign(targets[i], value)
 	}
+	b.keepPick(targets, exprs)
 }
 
 func (b *body) assign(target ast.Expr, value ID) {
@@ -146,6 +147,9 @@ func (b *body) declaration(decl ast.Decl) {
 		for _, name := range spec.Names {
 			if v := b.local(name); v != nil {
 				b.set(v, b.zero(v))
+				if _, isPointer := spec.Type.(*ast.StarExpr); isPointer && isUnknown(v.Type()) {
+					b.isLibraryPointer[v] = true
+				}
 			}
 		}
 	}

@@ -1,0 +1,86 @@
+// Follows the errors that errors.As picks out. It looks through those that wrap them, so their text
+// isn't in the message, though the calls that they came up by are in the chain.
+part of messages
+
+// A term, and the picks that are still to be made from its errors, from the first to the last.
+type Sought { term: Term, picks: List<ValueId> = [] }
+
+// Picks that feed each other could be made in any number of orders. Beyond this many, one is left
+// out, and those after it look at all that it was given.
+const max_picks = 3
+
+// The leaves of a value, once every pick has been made that can be. The rest wait for a call or a
+// variable to be looked inside.
+fn Builder.find(edit self, sought: Sought) -> List<Sought> {
+  var found = List<Sought>(), seen = Set<Sought>(), pending = @leaves_of(sought).reversed()
+  while pending.pop() is some(leaf) {
+    if not seen.add(leaf) { continue }
+    if @look_inside(leaf) is some(inside) {
+      for each_one in reverse inside { pending.append(@leaves_of(each_one).reversed()) }
+    } else {
+      found.push(leaf)
+    }
+  }
+
+  found
+}
+
+fn Builder.leaves_of(edit self, sought: Sought) -> List<Sought> {
+  view: View = if sought.picks.is_empty() { :without_types } else { :with_types }
+  leaves = @resolver.leaves(sought.term.value, sought.term.frame, view)
+  leaves.map(term => Sought { term, picks: sought.picks })
+}
+
+// Where the search goes on from a leaf, or none if it stops there.
+fn Builder.look_inside(edit self, leaf: Sought) -> List<Sought>? {
+  Sought { term, picks } = leaf
+  value = @source.values[term.value]
+  if value is :picked(picked) {
+    is_left_out = picks.size == max_picks or picks.first() == term.value
+    inner = Term { ..term, value: picked.value }
+    return [Sought { term: inner, picks: if is_left_out { picks } else { [term.value] + picks } }]
+  }
+
+  :picked(wanted) = @source.values[try picks.first()] else panic("a pick is a picked value")
+  (type_id, wrapped): (TypeId, List<Term>) = match value {
+    :call(_) | :stored(_) | :unknown(_) => return none
+    :typed(typed) => (typed.type_id, [Term { ..term, value: typed.wrapped }])
+    :made(made) => (plain_type, try @wrapped_by(made.text, term.frame))
+    else => (plain_type, [])
+  }
+
+  taken = Sought { term, picks: picks[1..] }
+  if wanted.types.has(type_id) { return [taken] }
+  inside = wrapped.map(inner => Sought { term: inner, picks })
+  if wanted.possible_types.has(type_id) { [taken] + inside } else { inside }
+}
+
+// The errors that a text wraps with %w, or none if it has some that aren't known.
+fn Builder.wrapped_by(edit self, text: ValueId, frame: FrameId) -> List<Term>? {
+  :format(format) = @source.values[text] else return []
+  var positions = List<Size>(), progress = Progress {}, is_known = true
+  for part in @format_parts(format.format, frame, []) {
+    :exactly(fixed) = part.shape else {
+      is_known = false
+      continue
+    }
+
+    for directive in formats.parse(fixed, edit progress) {
+      if directive is :verb(verb) and verb.letter == 'w' and verb.argument is some(position) {
+        positions.push(position)
+      }
+    }
+  }
+
+  if is_known and positions.is_empty() { return [] }
+  arguments = try @arguments_of(format.arguments, frame)
+  var wrapped = List<Term>()
+  for position, argument in arguments.list {
+    // A part of the format that isn't known may have a %w for any error.
+    if positions.has(position) or (not is_known and argument.kind is :error) {
+      wrapped.push(Term { value: argument.value, frame: arguments.frame })
+    }
+  }
+
+  wrapped
+}
