@@ -82,3 +82,28 @@ test "a type that embeds an error has that error's text" {
 
   expect chains(grammar, "F: a") == ["F! F>a a!"] and chains(grammar, "F: b") == []
 }
+
+test "a function that only gets an error of such a type isn't said to write it" {
+  (parameter, error, name) = each(
+    ("e *QueryError", "e", "e"),
+    ("x any", "x.(*QueryError)", "x"),
+    ("ch chan *QueryError", "<-ch", "ch"),
+  )
+
+  grammar = package(query_error + "func F({parameter}) error \{ return {error} }")
+  expect chains(grammar, "query t (1): x").first()
+    == "F<{name} QueryError.Error<Err | e.Table=t e.Code=1 error=x"
+}
+
+test "a constant, a conversion and new make an error" {
+  grammar = package(`
+    type Code int
+    func (c Code) Error() string { return fmt.Sprintf("code %d", int(c)) }
+    const Busy Code = 7
+    func A() error { return Busy }
+    func B(n int) error { return Code(n) }
+    func C() error { return new(Code) }
+    `)
+
+  expect chains(grammar, "code 7") == ["A! | int(c)=7", "B! | int(c)=7", "C! | int(c)=7"]
+}

@@ -4,7 +4,9 @@ import ./formats { Progress, Verb }
 import ./grammar { Action, Grammar, Production, ProductionId, RuleId, Step, Symbol }
 import ./pattern { Slot }
 import ./resolver { FrameId, Resolver, Term, View, unbound }
-import ./source { Argument, Call, Format, Named, SiteId, Source, TypeId, ValueId, plain_type }
+import ./source {
+  Argument, Call, Format, Named, SiteId, Source, TypeId, ValueId, nil_value, plain_type,
+}
 
 part picking, printing
 
@@ -76,7 +78,8 @@ fn Builder.add_starts(edit self, returned: Sought) {
       :stored(stored) if not stored.is_sentinel => {
         @unstarted.push(Sought { term: Term { value: stored.value, frame: unbound }, picks })
       }
-      :made(_) | :stored(_) => for production in @productions_of(leaf) {
+      :unknown(unknown) if unknown.text == nil_value => {}
+      :made(_) | :stored(_) | :unknown(_) => for production in @productions_of(leaf) {
         @starts.push(@after_route(production, term.frame))
       }
       :call(call) => {
@@ -126,6 +129,10 @@ fn Builder.productions_of(edit self, leaf: Sought) -> List<ProductionId> {
   if @productions.get(leaf) is some(known) { return known }
   Sought { term: Term { value, frame }, picks } = leaf
   productions: List<Production> = match @source.values[value] {
+    :unknown(unknown) if unknown.text != nil_value => {
+      step = @step(unknown.site, frame, :receives(unknown.name))
+      [Production { step, symbols: @symbols_of(unknown.text, frame) }]
+    }
     :unknown(unknown) => [@received(unknown.site, frame, unknown.name)]
     :made(made) if not picks.is_empty() => [@received(made.site, frame, "%w")]
     :made(made) => {

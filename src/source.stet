@@ -11,6 +11,9 @@ pub type SiteId = Size
 pub type ValueId = Size
 pub type TypeId = Size  // Go numbers its types, and they're only compared here.
 
+// The value that holds nothing.
+pub const nil_value: ValueId = 0
+
 pub data Source {
   functions: List<Function>,
   sites: List<Site>,
@@ -47,8 +50,9 @@ pub type Value =
   | picked(Picked)
   | parameter(Parameter)
 
-// Something that can't be followed, such as what a library returns.
-pub data Unknown { site: SiteId, name: Text }
+// Something that can't be followed, such as what a library returns. If it has one of the service's
+// error types, then `text` is what that prints.
+pub data Unknown { site: SiteId, name: Text, text: ValueId }
 
 // A string that's printed in a message. If it can't be followed, it's a blank with this name.
 pub data Named { name: Text, value: ValueId }

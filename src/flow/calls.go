@@ -103,7 +103,7 @@ func (b *body) builtinCall(name string, call *ast.CallExpr) ID {
 	if b.isCollection(t) {
 		return elements
 	}
-	return b.unknownOf(call, t)
+	return b.fresh(call, t)
 }
 
 // isErrorText reports whether a call is err.Error().
@@ -152,7 +152,7 @@ func (b *body) functionsNamed(expr ast.Expr, args []ast.Expr) (ID, bool) {
 		method := withoutTypeArguments(ast.Unparen(expr)).(*ast.SelectorExpr).Sel.Name
 		b.lastly = append(b.lastly, func() {
 			if b.openMethods[method] {
-				b.include(functions, b.add(Unknown{b.site(expr.Pos()), code(expr)}))
+				b.include(functions, b.blank(expr.Pos(), code(expr)))
 			}
 		})
 	}

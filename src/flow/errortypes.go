@@ -75,18 +75,23 @@ func (p *program) receiverField(method *function, expr ast.Expr) int {
 // newError returns an error of type t, which has these values for its Error method's parameters.
 // With none, they aren't known. It returns false if t isn't one of the service's error types.
 func (b *body) newError(expr ast.Expr, t types.Type, arguments []ID) (ID, bool) {
-	method, embedded := findMethod(t, nil, "Error")
-	switch {
-	case !isError(t):
-		return none, false
-	case len(embedded) > 0 && embedded[0] < len(arguments):
+	if _, embedded := findMethod(t, nil, "Error"); isError(t) && len(embedded) > 0 && embedded[0] < len(arguments) {
 		return b.typed(expr, t, arguments[embedded[0]], arguments), true
-	case b.functions[method.Origin()] == nil:
-		return none, false
+	}
+	if text := b.errorText(expr, t, arguments); text != none {
+		return b.typed(expr, t, b.made(expr, text), arguments), true
+	}
+	return none, false
+}
+
+// errorText returns a call of t's Error method, or none if the service doesn't have one.
+func (b *body) errorText(expr ast.Expr, t types.Type, arguments []ID) ID {
+	method, _ := findMethod(t, nil, "Error")
+	if !isError(t) || b.functions[method.Origin()] == nil {
+		return none
 	}
 	target := b.add(FunctionValue(b.functions[method.Origin()].id))
-	text := Call{Site: b.site(expr.Pos()), Name: code(expr), Target: target, Arguments: arguments, IsImplicit: true}
-	return b.typed(expr, t, b.made(expr, b.add(text)), arguments), true
+	return b.add(Call{Site: b.site(expr.Pos()), Name: code(expr), Target: target, Arguments: arguments, IsImplicit: true})
 }
 
 // typed returns an error with its type, for errors.As. It has these fields, if they're known.
@@ -114,7 +119,7 @@ func (b *body) errorLiteral(literal *ast.CompositeLit, t types.Type, set map[*ty
 		b.lastly = append(b.lastly, func() {
 			later, isReassigned := b.reassignments[field]
 			if isReassigned && isString(field.Type()) {
-				b.include(cell, b.add(Unknown{b.site(literal.Pos()), field.Name()}))
+				b.include(cell, b.blank(literal.Pos(), field.Name()))
 			} else if isReassigned {
 				b.include(cell, b.add(Stored{Site: b.site(literal.Pos()), Name: field.Name(), Value: later}))
 			}

@@ -15,6 +15,8 @@ func (b *body) value(expr ast.Expr) ID {
 	}
 	if known := b.info.Types[expr].Value; known != nil && known.Kind() == constant.String {
 		return b.fromString(expr, b.text(constant.StringVal(known)), b.typeOf(expr))
+	} else if known != nil {
+		return b.fresh(expr, b.typeOf(expr))
 	}
 	if parameter := b.receiverPart(expr); parameter != none {
 		return parameter
@@ -151,7 +153,10 @@ func (b *body) asType(expr ast.Expr, value ID, t types.Type) ID {
 		return b.fromString(expr, value, t)
 	}
 	if !b.isFollowed(from) || isString(from) != isString(t) {
-		return b.unknownOf(expr, t)
+		if types.IsInterface(from) {
+			return b.unknownOf(expr, t)
+		}
+		return b.fresh(expr, t)
 	}
 	return value
 }

@@ -42,6 +42,7 @@ type OneOf []ID
 type Unknown struct {
 	Site int
 	Name string
+	Text ID
 }
 
 type Text string

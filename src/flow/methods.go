@@ -79,7 +79,7 @@ func (b *body) loadEmbedded(expr ast.Expr, field *types.Var) ID {
 // An interface whose methods are all from a library isn't followed, though it may hold a carrier.
 func (b *body) lostOperand(expr ast.Expr, t types.Type) ID {
 	if iface, ok := t.Underlying().(*types.Interface); ok && iface.NumMethods() == 0 {
-		return b.add(Unknown{b.site(expr.Pos()), code(expr)})
+		return b.blank(expr.Pos(), code(expr))
 	}
 	return none
 }

@@ -117,7 +117,7 @@ func (b *body) splitPick(condition ast.Expr, ifTrue, ifFalse *state) {
 func (b *body) unwrapped(expr ast.Expr, t types.Type, fields []ID) ID {
 	wrapped := none
 	if hasMethod(t, "As") {
-		wrapped = b.add(Unknown{Site: b.site(expr.Pos()), Name: code(expr) + ".As"})
+		wrapped = b.blank(expr.Pos(), code(expr)+".As")
 	}
 	method, embedded := findMethod(t, nil, "Unwrap")
 	if method == nil {

@@ -60,15 +60,25 @@ func (b *body) unknownOf(expr ast.Expr, t types.Type) ID {
 	if !b.isFollowed(t) {
 		return none
 	}
+	if text := b.errorText(expr, t, nil); text != none {
+		return b.typed(expr, t, b.add(Unknown{b.site(expr.Pos()), code(expr), text}), nil)
+	}
+	return b.blank(expr.Pos(), code(expr))
+}
+
+func (b *body) blank(pos token.Pos, name string) ID { return b.add(Unknown{b.site(pos), name, none}) }
+
+// fresh is unknownOf for an expression that makes its value, such as a constant or a conversion.
+func (b *body) fresh(expr ast.Expr, t types.Type) ID {
 	if value, ok := b.newError(expr, t, nil); ok {
 		return value
 	}
-	return b.add(Unknown{b.site(expr.Pos()), code(expr)})
+	return b.unknownOf(expr, t)
 }
 
-func (b *body) unknownVariable(v *types.Var) ID {
-	return b.unknownOf(&ast.Ident{NamePos: v.Pos(), Name: v.Name()}, v.Type())
-}
+func (b *body) unknownVariable(v *types.Var) ID { return b.unknownOf(identOf(v), v.Type()) }
+
+func identOf(v *types.Var) ast.Expr { return &ast.Ident{NamePos: v.Pos(), Name: v.Name()} }
 
 // code returns an expression as a report shows it, with the arguments of a call left out.
 func code(expr ast.Expr) string {
