@@ -35,6 +35,13 @@ func logged(next Handler) Handler {
 func timed(next Handler) Handler { return HandlerFunc(func() error { return next.Handle() }) }
 func traced(next HandlerFunc) HandlerFunc { return func() error { return next.Handle() } }
 func serve(h Handler) error { return h.Handle() }
+func (c *Checks) Add(f func() error) { *c = append(*c, f) }
+type Bus map[string]Checks
+func (b Bus) On(k string, f func() error) { b[k] = append(b[k], f) }
+func (b Bus) Handle() error { if c, ok := b["k"]; ok { return c.Handle() }; return nil }
+func newBus() Bus { b := Bus{}; return b }
+func subscribe(b Bus, f func() error) { b.On("k", f) }
+func extend(c *Checks, fs ...func() error) { for _, f := range fs { c.Add(f) } }
 type Fault struct{ Err error }
 func (f *Fault) Error() string { return "fault: " + f.Err.Error() }
 func (f *Fault) Faulty() {}
@@ -76,6 +83,11 @@ FORMS = {
         'func() error { return <error> }',
         'named#\nfunc named#() error { return <error> }',
         '<handler>.Handle',
+        'map[int][][]func() error{0: {{<func>}}}[0][0][0]',
+        'find#()\nvar table# = map[int]map[int]func() error{0: {}}\n'
+        'func find#() func() error { row := table#[0]; row[0] = <func>; return table#[0][0] }',
+        'copied#()\nfunc copied#() func() error { to := make(Checks, 1); copy(to, Checks{<func>}); return to[0] }',
+        'append([]func() error(nil), Checks{<func>}...)[0]',
     ],
     'handler': [
         'HandlerFunc(<func>)',
@@ -83,6 +95,13 @@ FORMS = {
         'Checks{<func>}',
         '(&Checks{<func>})',
         'Chain{<handler>}',
+        'checks#()\nfunc checks#() Handler { var c Checks; c.Add(<func>); return c }',
+        'checks#()\nfunc checks#() Handler { var c Checks; extend(&c, <func>); return &c }',
+        'checks#()\nfunc checks#() Handler { var s struct{ c Checks }; s.c.Add(<func>); return s.c }',
+        'bus#()\nfunc bus#() Handler { b := newBus(); subscribe(b, <func>); return b }',
+        'bus#()\nfunc bus#() Handler { b := Bus{}; s := struct{ b Bus }{b}; b["k"] = Checks{<func>}; return s.b }',
+        'bus#()\nvar shared# = Bus{}\nfunc get#() Bus { return shared# }\n'
+        'func bus#() Handler { get#().On("k", <func>); return shared# }',
         'logged(<handler>)',
         'timed(<handler>)',
         'traced(<func>)',
