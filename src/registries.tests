@@ -43,3 +43,47 @@ test "a handler is followed through a named map, whose method adds it" {
   expect chains(grammar, "pay: event: smtp down")
     == ["Pay! Pay>Bus.Fire Bus.Fire! Bus.Fire>mail mail!"]
 }
+
+const errors = `
+  type Errors []error
+  func (e *Errors) Add(err error) { *e = append(*e, err) }
+  func (e Errors) First() error { return e[0] }
+  func put(m map[int]error, err error) { m[0] = err }
+  func a() error { return errors.New("x") }
+  func b() error { return errors.New("x") }
+  func other() { var e Errors; e.Add(b()); put(map[int]error{}, b()) }
+
+  `
+
+// The functions whose errors F's body can wrap with `WRAP(`.
+fn callees(body: Str) -> Text {
+  code = "func F(p bool) error \{ {body.replace("WRAP(", `fmt.Errorf("F: %w", `)} }"
+  found = chains(package(errors + code), "F: x")
+  found.map(chain => chain.words().last() else "").sorted().join(" ")
+}
+
+expect callees(`var e Errors; e.Add(a()); return WRAP(e.First())`) == "a!"
+expect callees(`m := map[int]error{}; put(m, a()); return WRAP(m[0])`) == "a!"
+expect callees(`m := map[int]error{}; n := m; n[0] = a(); return WRAP(m[0])`) == "a!"
+expect callees(`var e Errors; func() { e.Add(a()) }(); return WRAP(e[0])`) == "a!"
+
+expect callees(`var e Errors; var l interface{ Add(error) } = &e; l.Add(a()); return WRAP(e[0])`)
+  == "a!"
+
+// An element, a copy and a row aren't names for the whole.
+expect callees(
+  `e := Errors{a()}; m := map[int]error{0: e.First(), 1: e[0]}; put(m, b()); return WRAP(e[0])`
+) == "a!"
+
+expect callees(
+  `e := Errors{a()}; e.First(); c := append(Errors{}, e...); c[0] = b(); return WRAP(e[0])`
+) == "a!"
+
+expect callees(`e := Errors{a()}; t := []Errors{e, nil}; t[1] = Errors{b()}; return WRAP(e[0])`)
+  == "a!"
+
+// A collection with one name only holds what has been put in it so far.
+expect callees(`e := Errors{a()}; if p { return WRAP(e[0]) }; e[0] = b(); return nil`) == "a!"
+
+// A library may put anything in it.
+expect callees(`var e Errors; fmt.Scan(&e); return WRAP(e[0])`) == "error=x"

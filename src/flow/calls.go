@@ -13,6 +13,7 @@ func (b *body) call(call *ast.CallExpr, n int) []ID {
 		return results
 	}
 	if b.info.Types[call.Fun].IsType() && len(call.Args) == 1 {
+		b.share(call.Args[0])
 		results[0] = b.asType(call.Args[0], b.value(call.Args[0]), b.typeOf(call.Fun))
 		return results
 	}
@@ -92,9 +93,17 @@ func (b *body) builtinCall(name string, call *ast.CallExpr) ID {
 	if (name == "append" || name == "make") && len(call.Args) > 0 {
 		t = b.typeOf(call.Args[0]) // The call has no type if an argument is from a library.
 	}
+	if name == "copy" && len(call.Args) == 2 && b.isCollection(b.typeOf(call.Args[0])) {
+		b.mutate(call.Args[0], b.element(call.Args[1], elementType(b.typeOf(call.Args[0]))))
+		return none
+	}
 	elements := none
-	for _, argument := range call.Args {
-		if name == "append" {
+	for i, argument := range call.Args {
+		if name == "append" && i == 0 {
+			elements = b.value(argument)
+		} else if name == "append" && call.Ellipsis.IsValid() {
+			elements = b.oneOf(elements, b.element(argument, elementType(t)))
+		} else if name == "append" {
 			elements = b.oneOf(elements, b.valueAs(argument, elementType(t)))
 		} else {
 			b.visit(argument)

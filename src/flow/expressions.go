@@ -41,7 +41,7 @@ func (b *body) value(expr ast.Expr) ID {
 	case *ast.IndexExpr:
 		if b.isCollection(b.typeOf(expr.X)) {
 			b.visit(expr.Index)
-			return b.value(expr.X)
+			return b.elementOf(b.value(expr.X), b.typeOf(expr.X))
 		}
 	case *ast.SliceExpr:
 		if b.isCollection(b.typeOf(expr.X)) {
@@ -70,6 +70,10 @@ func (b *body) value(expr ast.Expr) ID {
 		case token.AND:
 			if literal, ok := ast.Unparen(expr.X).(*ast.CompositeLit); ok {
 				return b.compositeLiteral(literal, types.NewPointer(b.typeOf(literal)))
+			}
+			if b.addressedCarrier(expr) != nil {
+				b.shareVariable(expr.X)
+				return b.value(expr.X)
 			}
 			// Whoever has the address may store anything there.
 			if (b.local(expr.X) != nil || b.storageOf(expr.X) != nil) && !isErrorByValue(b.typeOf(expr.X)) {
@@ -187,6 +191,11 @@ func (b *body) values(exprs []ast.Expr, to []types.Type) []ID {
 }
 
 func (b *body) valueAs(expr ast.Expr, to types.Type) ID {
+	if b.isCarrier(to) {
+		b.share(expr)
+	} else if x := b.addressedCarrier(expr); x != nil {
+		b.insert(x, b.unknown(x)) // The pointer isn't followed from here, so anything may be stored there.
+	}
 	return b.converted(b.value(expr), b.typeOf(expr), to)
 }
 

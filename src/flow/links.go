@@ -7,10 +7,11 @@ import "slices"
 // resolver, this doesn't tell one call of a function from another.
 type links struct {
 	calls     []*link
-	lent      []ID         // the values that are passed to libraries
-	isLent    map[int]bool // whether a library may call each function
-	calleesOf map[ID][]int // the functions that have been found so far for each target
-	isFresh   map[ID]bool  // whether this round has looked for them
+	lent      []ID             // the values that are passed to libraries
+	isLent    map[int]bool     // whether a library may call each function
+	calleesOf map[ID][]ID      // the functions that have been found so far for each target
+	isFresh   map[ID]bool      // whether this round has looked for them
+	passings  map[ID][]passing // the calls that supply each parameter
 	isChanged bool
 }
 
@@ -20,44 +21,90 @@ type link struct {
 	linked    int // how many of its callees have been told of the arguments
 }
 
+// A passing has one call's argument for each parameter, and for the receiver.
+type passing map[ID]ID
+
+// noteCall leaves out a call that passes nothing which is followed.
 func (r *reader) noteCall(target ID, arguments []ID) {
-	if slices.ContainsFunc(arguments, func(id ID) bool { return id != none }) {
+	isMethod := func(id ID) bool { _, ok := r.graph.Values[id].(Method); return ok }
+	targets, _ := r.graph.Values[target].(OneOf)
+	if slices.ContainsFunc(targets, isMethod) || slices.ContainsFunc(arguments, func(id ID) bool { return id != none }) {
 		r.calls = append(r.calls, &link{target: target, arguments: arguments})
 	}
 }
 
 // link goes round until nothing changes, since a function that's passed may be called in its turn.
 func (r *reader) link() {
-	r.calleesOf, r.isLent = map[ID][]int{}, map[int]bool{}
+	r.calleesOf, r.isLent, r.passings = map[ID][]ID{}, map[int]bool{}, map[ID][]passing{}
 	for r.isChanged = true; r.isChanged; {
 		r.isChanged, r.isFresh = false, map[ID]bool{}
 		for _, call := range r.calls {
-			for _, id := range r.functionsIn(call.target)[call.linked:] {
-				r.notePassed(r.graph.Functions[id], call.arguments)
+			for _, callee := range r.functionsIn(call.target)[call.linked:] {
+				r.linkCall(callee, call.arguments)
 				call.linked++
 			}
 		}
 		for _, value := range r.lent {
-			for _, id := range r.functionsIn(value) {
-				r.isLent[id] = true
+			for _, callee := range r.functionsIn(value) {
+				r.isLent[r.functionID(callee)] = true
 			}
 		}
+		r.traceInsertions()
 	}
 }
 
-// functionsIn returns the functions that a value can hold, as far as that's known yet.
-func (r *reader) functionsIn(target ID) []int {
+func (r *reader) linkCall(callee ID, arguments []ID) {
+	f, passed := r.graph.Functions[r.functionID(callee)], passing{}
+	for i, parameter := range f.Parameters[:min(len(arguments), len(f.Parameters))] {
+		if parameter != none {
+			r.pass(parameter, arguments[i])
+			passed[parameter] = arguments[i]
+		}
+	}
+	if method, ok := r.graph.Values[callee].(Method); ok {
+		passed[f.Receiver] = method.Receiver
+	}
+	for parameter := range passed {
+		r.passings[parameter] = append(r.passings[parameter], passed)
+	}
+}
+
+// functionsIn returns the function and method values that a value can hold, as far as that's known yet.
+func (r *reader) functionsIn(target ID) []ID {
 	if !r.isFresh[target] {
 		r.isFresh[target] = true
 		r.walk(target, func(id ID) bool {
-			if f, ok := r.graph.Values[id].(FunctionValue); ok && !slices.Contains(r.calleesOf[target], int(f)) {
-				r.calleesOf[target] = append(r.calleesOf[target], int(f))
+			if r.functionID(id) >= 0 && !slices.Contains(r.calleesOf[target], id) {
+				r.calleesOf[target] = append(r.calleesOf[target], id)
 				r.isChanged = true
 			}
 			return true
 		})
 	}
 	return r.calleesOf[target]
+}
+
+// functionID returns -1 if a value isn't a function or a method.
+func (r *reader) functionID(id ID) int {
+	switch value := r.graph.Values[id].(type) {
+	case FunctionValue:
+		return int(value)
+	case Method:
+		return r.functionID(value.Function)
+	}
+	return -1
+}
+
+// choices returns the values that a value is one of, none of which is itself a choice.
+func (r *reader) choices(value ID) (choices []ID) {
+	r.walk(value, func(id ID) bool {
+		_, isChoice := r.graph.Values[id].(OneOf)
+		if !isChoice {
+			choices = append(choices, id)
+		}
+		return isChoice
+	})
+	return choices
 }
 
 // walk visits a value, and then the values that it may come from if visit returns true.
@@ -80,13 +127,11 @@ func (r *reader) sourcesOf(id ID) (sources []ID) {
 		return []ID{value.Value}
 	case Typed:
 		return []ID{value.Value}
-	case Method:
-		return []ID{value.Function}
 	case Parameter:
 		return []ID{value.Fallback}
 	case Call:
-		for _, f := range r.functionsIn(value.Target) {
-			if results := r.graph.Functions[f].Results; value.Result < len(results) {
+		for _, callee := range r.functionsIn(value.Target) {
+			if results := r.graph.Functions[r.functionID(callee)].Results; value.Result < len(results) {
 				sources = append(sources, results[value.Result])
 			}
 		}

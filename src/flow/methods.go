@@ -35,6 +35,9 @@ func (b *body) operand(expr ast.Expr, args []ast.Expr) ID {
 		b.visit(x)
 		return b.lostOperand(x, b.typeOf(x))
 	}
+	if b.isCarrier(b.typeOf(x)) && !types.IsInterface(b.typeOf(x)) {
+		b.shareVariable(x)
+	}
 	return b.value(x)
 }
 

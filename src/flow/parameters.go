@@ -24,7 +24,7 @@ func (r *reader) declareParameters(f *function) {
 func (r *reader) newParameter(f *function, v *types.Var, isWording bool) ID {
 	fallback := r.newCell()
 	r.lastly = append(r.lastly, func() {
-		if len(r.graph.Values[fallback].(OneOf)) == 0 || r.isLent[f.id] && v != f.signature.Recv() {
+		if r.isEmpty(fallback) || r.isLent[f.id] && v != f.signature.Recv() {
 			r.include(fallback, r.newBody(f).unknownVariable(v))
 		}
 	})
@@ -89,13 +89,7 @@ func (b *body) byParameter(call *ast.CallExpr, values []ID) []ID {
 	return append(values[:last:last], rest)
 }
 
-// notePassed adds a call's arguments to what its callee's parameters may hold when no call is known.
-func (r *reader) notePassed(callee Function, arguments []ID) {
-	for i, id := range callee.Parameters[:min(len(arguments), len(callee.Parameters))] {
-		r.pass(id, arguments[i])
-	}
-}
-
+// pass adds an argument to what a parameter may hold when no call is known.
 func (r *reader) pass(id, argument ID) {
 	if parameter, ok := r.graph.Values[id].(Parameter); ok && !parameter.IsString {
 		r.include(parameter.Fallback, argument)

@@ -13,6 +13,7 @@ type reader struct {
 	links
 	numbering
 	picking
+	sharing
 	storage
 	graph     Graph
 	functions map[*types.Func]*function
@@ -40,6 +41,7 @@ func Read(files []File, tags []string) Graph {
 	r := &reader{program: load(files, tags), functions: map[*types.Func]*function{}, tasks: map[*types.Var][]ID{}}
 	r.carriers = map[types.Type]bool{}
 	r.numbering = newNumbering()
+	r.sharing = newSharing()
 	r.picking = picking{map[any]pick{}, map[*types.Var]bool{}}
 	r.dispatch = r.newDispatch()
 	r.storage = storage{map[*types.Var]ID{}, map[*types.Var]ID{}}

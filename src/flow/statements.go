@@ -126,7 +126,9 @@ func (b *body) assign(target ast.Expr, value ID) {
 	} else if v := b.storageOf(target); v != nil {
 		b.reassign(v, value)
 	} else if index, ok := ast.Unparen(target).(*ast.IndexExpr); ok && b.isCollection(b.typeOf(index.X)) {
-		b.insert(index.X, value)
+		b.mutate(index.X, value)
+	} else if star, ok := ast.Unparen(target).(*ast.StarExpr); ok && b.isCarrier(b.typeOf(star.X)) {
+		b.mutate(star.X, value)
 	}
 }
 

@@ -63,6 +63,9 @@ func (b *body) load(expr ast.Expr, v *types.Var, t types.Type) ID {
 		stored.Name = v.Pkg().Name() + "." + v.Name()
 	}
 	id := b.add(stored)
+	if b.isCarrier(v.Type()) && !isChannel(v.Type()) {
+		b.storedIn[id] = v
+	}
 	b.lastly = append(b.lastly, func() {
 		_, isReassigned := b.reassignments[v]
 		stored.IsSentinel = isGlobal(v) && !isReassigned
@@ -79,6 +82,8 @@ func (b *body) insert(collection ast.Expr, value ID) {
 		b.reassign(v, value)
 	} else if outer, ok := ast.Unparen(collection).(*ast.IndexExpr); ok {
 		b.insert(outer.X, value)
+	} else if pointer, ok := ast.Unparen(collection).(*ast.StarExpr); ok {
+		b.insert(pointer.X, value)
 	}
 }
 
@@ -93,7 +98,7 @@ func (b *body) element(collection ast.Expr, t types.Type) ID {
 		// A sender may know the channel by a name that can't be tied to this one.
 		return b.oneOf(b.value(collection), b.unknownOf(collection, t))
 	}
-	return b.value(collection)
+	return b.elementOf(b.value(collection), from)
 }
 
 // shareChannel ties a channel that's passed to a function to that function's parameter.

@@ -27,11 +27,20 @@ func (r *reader) include(cell, value ID) {
 func (r *reader) orElse(cell ID, otherwise func() ID) ID {
 	either := r.add(OneOf{cell})
 	r.lastly = append(r.lastly, func() {
-		if len(r.graph.Values[cell].(OneOf)) == 0 {
+		if r.isEmpty(cell) {
 			r.include(either, otherwise())
 		}
 	})
 	return either
+}
+
+func (r *reader) isEmpty(cell ID) bool {
+	for _, id := range r.graph.Values[cell].(OneOf) {
+		if _, isChoice := r.graph.Values[id].(OneOf); !isChoice {
+			return false
+		}
+	}
+	return len(r.choices(cell)) == 0
 }
 
 func (r *reader) oneOf(a, b ID) ID {

@@ -1,0 +1,164 @@
+package flow
+
+import (
+	"go/ast"
+	"go/token"
+	"go/types"
+)
+
+// sharing follows what's put in a collection through a second name for it, such as a method's receiver.
+// A local collection is given a container when it gets a second name. Each insertion is then traced
+// back to the containers, fields and package variables that its collection may have come from.
+type sharing struct {
+	insertions []insertion
+	containers map[ID]int        // the depth of each one's collection
+	isElement  map[ID]bool       // An element isn't a name for the collection that it's read from.
+	storedIn   map[ID]*types.Var // what each Stored value reads
+	detached   map[ID]ID
+	isAdded    map[[2]ID]bool
+}
+
+type insertion struct {
+	into, value ID
+	depth       int  // that of the collection, so that a table's row isn't taken for the table
+	boxedAs     int  // the collection's type, if `into` is an interface
+	isReturned  bool // whether `into` is a function's result, whose containers are new at each call
+}
+
+func newSharing() sharing {
+	return sharing{nil, map[ID]int{}, map[ID]bool{}, map[ID]*types.Var{}, map[ID]ID{}, map[[2]ID]bool{}}
+}
+
+// depthOf returns how many collections a carrier has, one inside another.
+func (r *reader) depthOf(t types.Type) (depth int) {
+	for ; r.isCollection(t); t = elementType(t) {
+		depth++
+	}
+	return depth
+}
+
+// share is told of an expression whose value is about to get another name.
+func (b *body) share(expr ast.Expr) {
+	if b.isCollection(b.typeOf(expr)) {
+		b.shareVariable(expr)
+	}
+}
+
+func (b *body) shareVariable(expr ast.Expr) {
+	switch expr := ast.Unparen(expr).(type) {
+	case *ast.IndexExpr:
+		b.shareVariable(expr.X)
+	case *ast.SliceExpr:
+		b.shareVariable(expr.X)
+	}
+	if v := b.local(expr); v != nil {
+		container := b.newCell()
+		b.containers[container] = b.depthOf(v.Type())
+		b.set(v, b.oneOf(b.get(v), container))
+	}
+}
+
+// addressedCarrier returns x if an expression is &x, and that's a carrier. Otherwise it returns nil.
+func (b *body) addressedCarrier(expr ast.Expr) ast.Expr {
+	if address, ok := ast.Unparen(expr).(*ast.UnaryExpr); ok && address.Op == token.AND && b.isCarrier(b.typeOf(expr)) {
+		return address.X
+	}
+	return nil
+}
+
+// elementOf returns what's read from a collection of type t.
+func (r *reader) elementOf(collection ID, t types.Type) ID {
+	if collection == none || r.isCollection(elementType(t)) {
+		return collection
+	}
+	element := r.add(OneOf{collection})
+	r.isElement[element] = true
+	return element
+}
+
+// mutate adds a value to a collection, or stores it through a pointer, under all of its names.
+func (b *body) mutate(collection ast.Expr, value ID) {
+	into := b.value(collection)
+	if into != none && value != none {
+		b.insertions = append(b.insertions, insertion{into: into, value: value, depth: b.depthOf(b.typeOf(collection))})
+	}
+	b.insert(collection, value)
+}
+
+// traceInsertions goes as far as the calls that have been linked.
+func (r *reader) traceInsertions() {
+	seen := map[insertion]bool{}
+	var trace func(insertion)
+	trace = func(in insertion) {
+		for _, leaf := range r.choices(in.value) {
+			if in.value = leaf; !seen[in] {
+				seen[in] = true
+				r.walk(in.into, func(id ID) bool { return r.traceStep(in, id, trace) })
+			}
+		}
+	}
+	for _, in := range r.insertions {
+		trace(in)
+	}
+}
+
+// traceStep makes an insertion at one value that its collection may come from. It returns true if the
+// value is a choice among others in the same function.
+func (r *reader) traceStep(in insertion, id ID, trace func(insertion)) bool {
+	next := in
+	switch value := r.graph.Values[id].(type) {
+	case OneOf:
+		depth, isContainer := r.containers[id]
+		if isContainer && !in.isReturned && in.fits(depth) && r.isNew(id, in.value) {
+			r.include(id, in.value)
+		}
+		return in.boxedAs != 0 || !isContainer && !r.isElement[id]
+	case Stored:
+		next.into, next.value, next.isReturned = value.Value, r.detach(in.value), false
+		if v := r.storedIn[id]; v != nil && in.fits(r.depthOf(v.Type())) && r.isNew(r.cellOf(v), next.value) {
+			r.reassign(v, next.value)
+		}
+		trace(next)
+	case Call:
+		for _, result := range r.sourcesOf(id) {
+			next.into, next.value, next.isReturned = result, r.detach(in.value), true
+			trace(next)
+		}
+	case Parameter:
+		// If what's added is a parameter too, then each caller only gets its own.
+		for _, passed := range r.passings[id] {
+			argument, isPassed := passed[in.value]
+			if next.into, next.value = passed[id], argument; !isPassed {
+				next.value = r.detach(in.value)
+			}
+			trace(next)
+		}
+	case Unboxed:
+		next.into, next.boxedAs = value.Interface, value.TypeID
+		trace(next)
+	case Typed:
+		if next.into, next.boxedAs = value.Value, 0; value.TypeID == in.boxedAs {
+			trace(next)
+		}
+	}
+	return false
+}
+
+func (in insertion) fits(depth int) bool { return in.boxedAs == 0 && depth >= in.depth }
+
+func (r *reader) isNew(cell, value ID) bool {
+	if r.isAdded[[2]ID{cell, value}] {
+		return false
+	}
+	r.isAdded[[2]ID{cell, value}], r.isChanged = true, true
+	return true
+}
+
+// detach returns a value for use outside its function, as a parameter that no call supplies.
+func (r *reader) detach(value ID) ID {
+	if _, ok := r.detached[value]; !ok {
+		id := r.add(Parameter{Fallback: value})
+		r.detached[value], r.detached[id] = id, id
+	}
+	return r.detached[value]
+}
