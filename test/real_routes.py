@@ -17,7 +17,7 @@ from pathlib import Path
 SERVICES, ENTRY_POINTS, DEPTH = 4, 40, 7
 
 SHARED = '''package svc
-import ("errors"; "fmt"; "m/probe")
+import ("errors"; "fmt"; "iter"; "m/probe"; "time")
 type Handler interface{ Handle() error }
 type HandlerFunc func() error
 func (f HandlerFunc) Handle() error { return f() }
@@ -52,6 +52,24 @@ func (c Cover) Error() string { return "cover" }
 func (c Cover) Unwrap() error { return c.Err }
 type Sealed struct{ error }
 func decoy() error { return &Fault{errors.New("decoy")} }
+type Rows = iter.Seq2[time.Time, error]
+var now time.Time
+func first(rows Rows) error { for _, err := range rows { return err }; return nil }
+func (c Checks) All(yield func(time.Time, error) bool) { yield(now, c[0]()) }
+func paged(rows iter.Seq2[time.Time, error]) iter.Seq2[time.Time, error] {
+	return func(yield func(time.Time, error) bool) {
+		for t, err := range rows { yield(t, fmt.Errorf("page: %w", err)) }
+	}
+}
+func relayed(rows Rows) Rows { return func(yield func(time.Time, error) bool) { rows(yield) } }
+func pushed(rows Rows) Rows {
+	return func(yield func(time.Time, error) bool) {
+		rows(func(t time.Time, err error) bool { return yield(t, fmt.Errorf("push: %w", err)) })
+	}
+}
+func limited[K, V any](seq iter.Seq2[K, V]) iter.Seq2[K, V] {
+	return func(yield func(K, V) bool) { for k, v := range seq { yield(k, v) } }
+}
 '''
 
 # The ways to write an expression of each kind. A form's first line is the expression, and the rest are
@@ -69,6 +87,20 @@ FORMS = {
         'pick#()\nfunc pick#() error { var e interface{ error; Faulty() }; errors.As(<fault>, &e); return e }',
         'pick#()\nfunc pick#() error { var e Flaw; ok := errors.As(flaws#(), &e); if !ok { return nil }; return e }\n'
         'func flaws#() error { return errors.Join(&Flaw{errors.New("decoy")}, Flaw{<error>}) }',
+        'first(<rows>)',
+        'loop#()\nfunc loop#() (err error) { for _, err = range (<rows>) {}; return err }',
+        'loop#()\nfunc loop#() error { for err := range errs#() { return err }; return nil }\n'
+        'func errs#() iter.Seq[error] { return func(yield func(error) bool) { yield(<error>) } }',
+    ],
+    'rows': [
+        'func(yield func(time.Time, error) bool) { yield(now, <error>) }',
+        'Checks{<func>}.All',
+        'paged(<rows>)',
+        'relayed(<rows>)',
+        'pushed(<rows>)',
+        'limited(Rows(<rows>))',
+        'rows#()\nfunc rows#() Rows { return func(yield func(time.Time, error) bool) { walk#(yield) } }\n'
+        'func walk#(emit func(time.Time, error) bool) bool { return emit(now, <error>) }',
     ],
     'fault': [
         '&Fault{<error>}',
