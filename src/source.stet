@@ -25,7 +25,7 @@ pub data Function {
   name: Text,
   receiver: ValueId,          // a parameter, or nil
   parameters: List<ValueId>,  // Those that calls aren't followed into are nil.
-  results: List<ValueId>,     // and then what it leaves in each *error parameter
+  results: List<ValueId>,     // and then what it leaves in each *error, and what it yields
   errors: List<ValueId>,      // the results that are errors
 }
 

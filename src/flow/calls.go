@@ -31,13 +31,14 @@ func (b *body) call(call *ast.CallExpr, n int) []ID {
 	if isInService {
 		arguments = b.passArguments(call, values)
 		b.noteCall(target, arguments)
+		b.noteYields(call, target, arguments)
 		b.takeOutputs(call, target, arguments)
 	} else {
-		b.lend(call.Args, values)
+		b.lend(call, values)
 	}
 	for i := range results {
-		if t := b.resultType(call, i); isInService && b.isFollowed(t) && !isString(t) {
-			results[i] = b.add(Call{b.site(call.Lparen), code(call), target, arguments, i, false})
+		if t := b.resultType(call, i); isInService && b.isFollowed(t) {
+			results[i] = b.result(call, t, Call{b.site(call.Lparen), code(call), target, arguments, i, false})
 		} else {
 			results[i] = b.unknownOf(call, t)
 		}
@@ -48,6 +49,14 @@ func (b *body) call(call *ast.CallExpr, n int) []ID {
 		}
 	}
 	return results
+}
+
+// result returns one result of a call, which has type t. A string isn't followed out of its function.
+func (b *body) result(expr ast.Expr, t types.Type, call Call) ID {
+	if !b.isFollowed(t) || isString(t) {
+		return b.unknownOf(expr, t)
+	}
+	return b.add(call)
 }
 
 func (b *body) argumentValues(call *ast.CallExpr, isInService bool) []ID {

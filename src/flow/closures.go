@@ -46,10 +46,13 @@ func (b *body) noteWrite(v *types.Var, value ID) {
 }
 
 // lend notes the functions among a library's arguments, since it may call them with anything.
-func (b *body) lend(args []ast.Expr, values []ID) {
-	for i, argument := range args {
-		if _, isFunction := b.typeOf(argument).Underlying().(*types.Signature); isFunction {
+func (b *body) lend(call *ast.CallExpr, values []ID) {
+	for i, argument := range call.Args {
+		t := b.typeOf(argument)
+		if _, isFunction := t.Underlying().(*types.Signature); isFunction && b.isCarrier(t) {
 			b.lent = append(b.lent, values[i])
+			blanks := mapped(yieldedBy(t), func(t types.Type) ID { return b.unknownOf(call, t) })
+			b.yielded = append(b.yielded, yielding{values[i], blanks})
 		}
 	}
 }

@@ -85,24 +85,36 @@ func (b *body) loop(label string, block *ast.BlockStmt, post ast.Stmt, begin fun
 }
 
 func (b *body) rangeLoop(stmt *ast.RangeStmt, label string) {
-	elementName := stmt.Value
-	if isChannel(b.typeOf(stmt.X)) {
-		elementName = stmt.Key
-	}
-	element := b.element(stmt.X, elementType(b.typeOf(stmt.X)))
+	values := b.rangeValues(stmt)
 	b.loop(label, stmt.Body, nil, func() *state {
 		done := b.state.clone()
-		for _, target := range []ast.Expr{stmt.Key, stmt.Value} {
-			if target == nil {
-				continue
-			}
-			if target == elementName && b.isCollection(b.typeOf(stmt.X)) {
-				b.assign(target, element)
-			} else {
-				b.assign(target, b.unknown(target))
+		for i, target := range []ast.Expr{stmt.Key, stmt.Value} {
+			if target != nil {
+				b.assign(target, values[i])
 			}
 		}
 		return done
+	})
+}
+
+// rangeValues returns what a loop gives each of its two variables.
+func (b *body) rangeValues(stmt *ast.RangeStmt) []ID {
+	t := b.typeOf(stmt.X)
+	if b.isCarrier(t) && len(iteratedBy(t)) > 0 {
+		return b.iterate(stmt)
+	}
+	element, elementName := b.element(stmt.X, elementType(t)), stmt.Value
+	if isChannel(t) {
+		elementName = stmt.Key
+	}
+	return mapped([]ast.Expr{stmt.Key, stmt.Value}, func(target ast.Expr) ID {
+		switch {
+		case target == nil:
+			return none
+		case target == elementName && b.isCollection(t):
+			return element
+		}
+		return b.unknown(target)
 	})
 }
 

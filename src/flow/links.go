@@ -50,6 +50,7 @@ func (r *reader) link() {
 			}
 		}
 		r.traceInsertions()
+		r.traceYields()
 	}
 }
 

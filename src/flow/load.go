@@ -57,6 +57,7 @@ func load(files []File, tags []string) *program {
 			p.warnings = append(p.warnings, validText(fmt.Sprintf("skipped a file: %v", err)))
 			continue
 		}
+		spellOutIterators(syntax)
 		pkg := p.packageFor(path.Dir(file.Path), syntax.Name.Name, modules)
 		pkg.files = append(pkg.files, syntax)
 	}

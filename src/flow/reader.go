@@ -10,6 +10,7 @@ type reader struct {
 	*program
 	closures
 	dispatch
+	iterators
 	links
 	numbering
 	picking
@@ -33,7 +34,7 @@ type function struct {
 	signature     *types.Signature
 	receiver      ID
 	parameters    []ID
-	results       []ID // a cell for each of outputsOf
+	results       []ID // a cell for each of outputsOf, and then for each value that it yields
 }
 
 // Read returns the graph of the service that has these files.
@@ -42,6 +43,7 @@ func Read(files []File, tags []string) Graph {
 	r.carriers = map[types.Type]bool{}
 	r.numbering = newNumbering()
 	r.sharing = newSharing()
+	r.yields = map[ID][]ID{}
 	r.picking = picking{map[any]pick{}, map[*types.Var]bool{}}
 	r.dispatch = r.newDispatch()
 	r.storage = storage{map[*types.Var]ID{}, map[*types.Var]ID{}}
@@ -80,6 +82,9 @@ func (r *reader) declare(name string, signature *types.Signature, syntax ast.Nod
 		if isError(v.Type()) || isErrorPointer(v.Type()) {
 			errors = append(errors, f.results[i])
 		}
+	}
+	if !f.isErrorMethod {
+		errors = append(errors, r.declareYields(f)...)
 	}
 	r.graph.Functions = append(r.graph.Functions, Function{name, f.receiver, f.parameters, f.results, errors})
 	return f

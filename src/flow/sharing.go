@@ -156,7 +156,7 @@ func (r *reader) isNew(cell, value ID) bool {
 
 // detach returns a value for use outside its function, as a parameter that no call supplies.
 func (r *reader) detach(value ID) ID {
-	if _, ok := r.detached[value]; !ok {
+	if _, ok := r.detached[value]; !ok && value != none {
 		id := r.add(Parameter{Fallback: value})
 		r.detached[value], r.detached[id] = id, id
 	}
