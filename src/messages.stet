@@ -179,7 +179,8 @@ fn Builder.calls(edit self, call: Call, frame: FrameId, picks: [ValueId]) -> Lis
   var productions = List<Production>(), results = Set<Term>(), has_unknown_target = false
   for target in @resolver.targets_of(call, frame) {
     id = @resolver.function_of(target.value) else {
-      has_unknown_target = true
+      // Anything else is an error, which only shares a generic type's field with the functions.
+      if @source.values[target.value] is :unknown(_) | :call(_) { has_unknown_target = true }
       continue
     }
 

@@ -87,3 +87,22 @@ expect callees(`e := Errors{a()}; if p { return WRAP(e[0]) }; e[0] = b(); return
 
 // A library may put anything in it.
 expect callees(`var e Errors; fmt.Scan(&e); return WRAP(e[0])`) == "error=x"
+
+test "a generic registry holds what's put in it, and its strings aren't taken for errors" {
+  grammar = package(`
+    type Registry[T any] struct{ items map[string]T }
+    func (r *Registry[T]) Set(name string, item T) { r.items[name] = item }
+    func (r *Registry[T]) Get(name string) T { return r.items[name] }
+    var handlers Registry[func() error]
+    var faults Registry[error]
+    var names Registry[string]
+    func mail() error { return errors.New("smtp down") }
+    func init() { handlers.Set("paid", mail); faults.Set("paid", io.EOF); names.Set("paid", os.Args[0]+"!") }
+    func F() error { return fmt.Errorf("F: %w", handlers.Get("paid")()) }
+    func G() error { return fmt.Errorf("G: %w", faults.Get("paid")) }
+    `)
+
+  expect chains(grammar, "F: smtp down") == ["F! F>mail mail!"]
+  expect chains(grammar, "G: EOF") == ["G! G>Registry.Get Registry.Get~r.items init=io.EOF"]
+  expect chains(grammar, "G: x!") == []
+}

@@ -90,6 +90,12 @@ func (b *body) passArguments(call *ast.CallExpr, values []ID) []ID {
 	callees, _ := b.callees(call.Fun)
 	for _, callee := range callees {
 		params := callee.signature.Params()
+		for i := range min(params.Len(), len(exprs), len(arguments)) {
+			// A generic type's fields are shared by all of its instances, and a string isn't an error.
+			if isTypeParameter(params.At(i).Type()) && b.isText(exprs[i]) {
+				arguments[i] = none
+			}
+		}
 		for i := range min(params.Len(), len(exprs)) {
 			b.shareChannel(exprs[i], params.At(i))
 		}

@@ -94,6 +94,9 @@ func (r *reader) leadsToError(t types.Type, seen map[types.Type]bool) bool {
 		return false
 	}
 	seen[t] = true
+	if isTypeParameter(t) {
+		return !isError(t) // It may stand for an error, or for any carrier.
+	}
 	var next []types.Type
 	switch shape := pointee(t).Underlying().(type) {
 	case *types.Signature:
@@ -109,6 +112,11 @@ func (r *reader) leadsToError(t types.Type, seen map[types.Type]bool) bool {
 		next = []types.Type{elementType(t)}
 	}
 	return slices.ContainsFunc(next, func(t types.Type) bool { return isError(t) || r.leadsToError(t, seen) })
+}
+
+func isTypeParameter(t types.Type) bool {
+	_, ok := types.Unalias(t).(*types.TypeParam)
+	return ok
 }
 
 func isChannel(t types.Type) bool {
