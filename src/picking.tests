@@ -68,6 +68,7 @@ const faults = `
   func pointer() error { return &Fault{2} }
   func address() error { f := Fault{3}; return &f }
   func plain() error { return fmt.Errorf("fault %d", 4) }
+  func as(err error, target any) bool { return errors.As(err, target) }
   func all() error { return fmt.Errorf("all: %w, %w, %w, %w", value(), pointer(), address(), plain()) }
 
   `
@@ -80,6 +81,7 @@ fn writers(body: Str) -> Text {
 }
 
 expect writers(`var e Fault; if errors.As(all(), &e) { return WRAP }`) == "value"
+expect writers(`var e Fault; if as(all(), &e) { return WRAP }`) == "value"
 expect writers(`var e *Fault; if errors.As(all(), &e) { return WRAP }`) == "address pointer"
 expect writers(`if e, ok := errors.AsType[Fault](all()); ok { return WRAP }`) == "value"
 

@@ -186,3 +186,16 @@ test "middleware that's applied from a list has the handler that it's given" {
   expect chains(grammar, each("F: log: auth: a", "log: auth: a", "auth: a")).size == 1
   expect chains(grammar, each("F: log: auth: b", "auth: b")) == []
 }
+
+test "a state function is followed through every state that comes after it" {
+  grammar = package(`
+    type State func() (State, error)
+    func first() (State, error) { return second, nil }
+    func second() (State, error) { return third, nil }
+    func third() (State, error) { return nil, errors.New("x") }
+    func (s State) Run() (err error) { for s != nil { s, err = s() }; return err }
+    func F() error { return fmt.Errorf("F: %w", State(first).Run()) }
+    `)
+
+  expect chains(grammar, "F: x") == ["F! F>State.Run State.Run>third third!"]
+}

@@ -231,7 +231,7 @@ fn Resolver.receivers(edit self, receiver: ValueId, frame: FrameId) -> List<Term
 }
 
 pub fn Resolver.targets_of(edit self, call: Call, frame: FrameId) -> List<Term> {
-  @origins(call.target, frame, :without_types) else []
+  @origins(call.target, frame, :without_types) else panic("no origins are being worked out")
 }
 
 // The leaves of a value, looking inside variables and the functions that return it. That's none
@@ -242,20 +242,40 @@ fn Resolver.origins(edit self, value: ValueId, frame: FrameId, view: View) -> Li
   @known_origins[key] = none
 
   var origins = List<Term>(), seen = Set<Term>(), pending = @leaves(value, frame, view).reversed()
+  var own_calls = List<Term>()  // those that call this very value, as in `state, err = state()`
   while pending.pop() is some(leaf) {
     if not seen.add(leaf) { continue }
+    var next = List<Term>()
     match @source.values[leaf.value] {
-      :stored(stored) => pending.append(@leaves(stored.value, unbound, view).reversed())
-      :call(inner) => for maker in @targets_of(inner, leaf.frame) {
-        match @result_of(inner, leaf.frame, maker) {
-          some(result) => pending.append(@leaves(result.value, result.frame, view).reversed())
-          none => origins.push(leaf)
+      :stored(stored) => next = @leaves(stored.value, unbound, view)
+      :call(inner) => if (@term(inner.target, leaf.frame), View.without_types) == key {
+        own_calls.push(leaf)
+        next = origins.flat_map(maker => @made_by(leaf, maker, view) else [])
+      } else {
+        // If the target is still being worked out, then the call stands for one that isn't known.
+        for maker in @origins(inner.target, leaf.frame, :without_types) else [leaf] {
+          match @made_by(leaf, maker, view) {
+            some(results) => next.append(results)
+            none => origins.push(leaf)
+          }
         }
       }
-      else => origins.push(leaf)
+      else => {
+        origins.push(leaf)
+        next = own_calls.flat_map(call => @made_by(call, leaf, view) else [])
+      }
     }
+
+    pending.append(next.reversed())
   }
 
   @known_origins[key] = origins
   origins
+}
+
+// The leaves of what a call returns if it runs `maker`.
+fn Resolver.made_by(edit self, call: Term, maker: Term, view: View) -> List<Term>? {
+  :call(inner) = @source.values[call.value] else panic("the term is a call")
+  result = try @result_of(inner, call.frame, maker)
+  @leaves(result.value, result.frame, view)
 }

@@ -43,3 +43,33 @@ for tail in ['denied', 'a response body ' * 4000, '{"key": "value", ' * 100]:
     assert report.startswith('More than 5 chains fit'), report[:2000]
     assert report.split('\n')[3] == chain, report[:2000]
     assert 'Likely origin: os.Remove(name), in p19.F5 ' in report.split('Chain 2')[0], report[:2000]
+
+# A router whose 2,000 handlers are each under the same ten layers of middleware. The interface is also
+# passed down 40 functions, which each call the next one twice with another layer.
+ROUTER = '''package p
+import ("errors"; "fmt")
+type Handler interface{ Handle() error }
+type Func func() error
+func (f Func) Handle() error { return f() }
+type Router map[string][]Handler
+func (r Router) Add(path string, h Handler) { r[path] = append(r[path], h) }
+var router = Router{}
+func Serve(path string) error { return fmt.Errorf("serve: %w", router[path][0].Handle()) }
+func Deep() error { return fmt.Errorf("deep: %w", down0(Func(h0))) }
+func down40(h Handler) error { return h.Handle() }
+'''
+code = [ROUTER]
+for i in range(10):
+    code.append(f'func m{i}(next Handler) Handler {{ return Func(func() error {{ return fmt.Errorf("m{i}: %w", next.Handle()) }}) }}')
+for i in range(40):
+    code.append(f'func down{i}(h Handler) error {{ if h == nil {{ return down{i + 1}(m0(h)) }}; return down{i + 1}(m1(h)) }}')
+for i in range(2000):
+    layers = ''.join(f'm{layer}(' for layer in range(10))
+    code.append(f'func h{i}() error {{ return errors.New("h{i}") }}')
+    code.append(f'func init() {{ router.Add("", {layers}Func(h{i}){")" * 10}) }}')
+Path('router').mkdir()
+Path('router/p.go').write_text('\n'.join(code))
+
+line = 'serve: ' + ''.join(f'm{layer}: ' for layer in range(10)) + 'h1234'
+report = subprocess.run([os.environ['PROGRAM'], 'router', line], check=True, stdout=subprocess.PIPE, encoding='utf-8').stdout
+assert report.startswith('One chain fits') and 'Likely origin: p.h1234 ' in report, report[:2000]

@@ -19,6 +19,26 @@ type pick struct {
 	before, found, after ID
 }
 
+// forwardedTo returns errors.As for a function of the service's that only passes its two arguments on
+// to that, and any other function as it is.
+func (r *reader) forwardedTo(fun ast.Expr) ast.Expr {
+	object, _ := r.objectOf(fun).(*types.Func)
+	f := r.functions[object]
+	if f == nil || f.signature.Params().Len() != 2 || len(f.syntax.(*ast.FuncDecl).Body.List) != 1 {
+		return fun
+	}
+	ret, ok := f.syntax.(*ast.FuncDecl).Body.List[0].(*ast.ReturnStmt)
+	if !ok || len(ret.Results) != 1 {
+		return fun
+	}
+	call, ok := ret.Results[0].(*ast.CallExpr)
+	isOwn := func(argument ast.Expr, v *types.Var) bool { return r.objectOf(argument) == v }
+	if ok && r.libraryName(call.Fun) == "errors.As" && slices.EqualFunc(call.Args, variablesOf(f.signature.Params()), isOwn) {
+		return call.Fun
+	}
+	return fun
+}
+
 // errorsAs reads errors.As(err, &target).
 func (b *body) errorsAs(call *ast.CallExpr) bool {
 	address, ok := ast.Unparen(call.Args[1]).(*ast.UnaryExpr)
