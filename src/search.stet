@@ -90,6 +90,8 @@ fn Search.extend(edit self, grammar: Grammar, way: Way, met: GoalId, found: Foun
       lookalike = @lookalike(id, production)
       outline = if stays_in_loop {
         found.outline
+      } else if lookalike == id and found.outline == found.tree {
+        tree
       } else {
         @id_of(:chosen(lookalike, found.outline))
       }
