@@ -27,14 +27,28 @@ None.
 - Chains with the same amount of fixed text are ranked by their number of steps, fewest first.
 - Recursive functions that pass an error on unchanged could have gone round any number of times. That
   counts as one chain, which is shown by its shortest route.
+- Chains with the same steps, at the same places in the source and with the same text, count as one.
 - A chain with no fixed text would fit any line, so it isn't listed.
 - Libraries aren't read, so their types aren't known. A library's value that's printed with `%v` or
   `%s` counts as a wrapped error if its name looks like one, as `err` and `ctx.Err()` do.
 - A call through an interface may run the method of any of the service's types that implements it. It
   may also run a library's, if none does, or if a value from outside gets into an interface with a
   method of that name.
+- If the type is a function or a collection, its method runs on the values of that type that can reach the
+  call. Where those can't be followed, it runs on any that the service puts in an interface. A caller that
+  only supplies a receiver, an interface or an iterator isn't where a chain starts.
+- A collection stands for all of its elements, at any depth, whatever their keys and their order. What's
+  added through a receiver, a parameter, a pointer or a copy of a slice is there under its other names too.
+- `errors.As` and `errors.AsType` give the outermost error of the target's type, looking through `%w`,
+  `errors.Join`, pkg/errors and `Unwrap` methods. A function whose wrapping is looked through is a call
+  without its text. A library's error may hold any type, so it's still listed, as a blank. The target
+  keeps its old value, except in a branch that's taken because the call returned true.
+- If that target has a library's type and isn't declared as a pointer, it may be an interface. Any of the
+  service's errors with a method besides `Error` and `Unwrap` may then be picked.
+- A type assertion is a condition, so it doesn't rule out the errors of other types.
+- A loop over the service's own iterator is a call to it, at the loop's line, which gets what it yields.
 - An error that's read from a field, a package variable or a channel may be any that's ever stored
-  there, in any instance of the struct.
+  there, in any instance of the struct, and with any type arguments.
 - The likely origin is the innermost step. For a sentinel such as `ErrNotFound`, it's the function that
   chose it. Where an error wraps several, it's in the one with the most steps.
 - A function that's passed to a library, as to `filepath.WalkDir`, may be called by it, and its error
@@ -45,8 +59,11 @@ None.
   `...any` or an `*error`, or if it returns just an error, and either takes one or has no `return nil`.
   Any other function's strings are blanks, even if every caller passes a constant.
 - Beyond eight nested helpers, or in a recursive one, an error parameter may hold what any caller passes.
+  So may a handler or an iterator that's wrapped again in each of more than eight nested calls.
 - The text of the service's own error type is shown at the place that makes the error, and not at its
   `Error` method. One that builds its text another way, as with a `strings.Builder`, is a blank.
+- If such an error can't be followed to the place that makes it, the step says where it was got from, and
+  its type's text still counts as fixed.
 - The library functions whose text is known are in `errors`, `fmt`, github.com/pkg/errors,
   github.com/cockroachdb/errors, golang.org/x/xerrors and gRPC's `status`. An errgroup's `Wait` returns
   the error of a function that's passed to `Go` on the same variable. Any other library's error is a blank.
