@@ -3,11 +3,16 @@
 import ./grammar { Chain, Grammar, ProductionId, RuleId, Symbol }
 import ./pattern { Slot }
 
+part proofs/explanation
+
 // One symbol of one link's production.
 pub data Spot { link: Size, position: Size }
 
 // A production in a chain, and the symbol that it stands in for. The first link has no parent.
-pub data Link { production: ProductionId, parent: Spot? }
+pub data Link { production: ProductionId, parent: Spot?, fillers: List<Filler> }
+
+// What stands in for one symbol, as a position in the explanation's pieces or in its links.
+pub type Filler = piece(Size) | link(Size)
 
 pub type Explanation {
   pub readonly line: Text,
@@ -22,8 +27,68 @@ pub type Explanation {
   claim @pieces.size == @slots.size
   claim every i in 0..@pieces.size { @slots[i].shape.accepts(@pieces[i]) }
 
+  // The links make one tree, whose root is the first.
+  claim @links.size > 0 and @links[0].parent is none
+  claim every i in 0..@links.size { is_parent_of_its_fillers(@links, i) }
+  claim every i in 1..@links.size { is_filler_of_its_parent(@links, i) }
+
+  // Reading that tree from left to right meets each piece once, in the line's order.
+  claim pieces_in(@links, 0, @links[0].fillers) == range_list(0, @pieces.size)
+
+pub spec fn is_parent_of_its_fillers(links: [Link], index: Int) -> Bool {
+  link = links.get(index) else return false
+  every position in 0..link.fillers.size {
+    if link.fillers[position] is :link(inner) {
+      index < inner < links.size
+        and links[inner].parent is some(spot)
+        and spot.link == index
+        and spot.position == position
+    }
+  }
+}
+
+pub spec fn is_filler_of_its_parent(links: [Link], index: Int) -> Bool {
+  links.get(index) is some(link)
+    and link.parent is some(spot)
+    and spot.link < index
+    and links[spot.link].fillers.get(spot.position) is some(:link(inner))
+    and inner == index
+}
+
+// The pieces that some of the fillers of the link `owner` stand for, at any depth.
+pub spec fn pieces_in(links: [Link], owner: Int, fillers: [Filler]) -> [Int] {
+  decreases (max(links.size - owner, 0), fillers.size)
+
+  last = fillers.last() else return []
+  before = pieces_in(links, owner, fillers[..fillers.size - 1])
+  match last {
+    :piece(at) => before + [at]
+    :link(inner) if owner < inner < links.size => {
+      before + pieces_in(links, inner, links[inner].fillers)
+    }
+    :link(_) => before
+  }
+}
+
 pub spec fn Explanation.is_allowed_by(self, grammar: Grammar) -> Bool {
-  every link in @links { is_allowed(grammar, @links, link) }
+  every link in @links {
+    is_allowed(grammar, @links, link) and is_filled(grammar, @slots, link)
+  }
+}
+
+// A link is filled if it has a piece with the same slot for each of its production's slots, and a
+// link for each of its rules.
+pub spec fn is_filled(grammar: Grammar, slots: [Slot], link: Link) -> Bool {
+  grammar.productions.get(Int(link.production)) is some(production)
+    and link.fillers.size == production.symbols.size
+    and every i in 0..link.fillers.size { fills(slots, link.fillers[i], production.symbols[i]) }
+}
+
+pub spec fn fills(slots: [Slot], filler: Filler, symbol: Symbol) -> Bool {
+  match symbol {
+    :slot(slot) => filler is :piece(at) and at < slots.size and slots[at] == slot
+    :rule(_) => filler is :link(_)
+  }
 }
 
 // A link is allowed if it's one of the productions that the grammar lists for its place.
@@ -44,57 +109,75 @@ spec fn rule_at(grammar: Grammar, links: [Link], parent: Spot?) -> RuleId? {
 pub fn explain(grammar: Grammar, chain: Chain, line: Str) -> Explanation? {
   claim if result is some(found) { found.line == line }
   claim if result is some(found) { found.is_allowed_by(grammar) }
+  claim if result is some(found) { found.links.map(link => link.production) == chain }
 
-  (links, slots) = try unfold(grammar, chain)
+  var links = List<Link>(), slots = List<Slot>()
+  is_whole = unfold(grammar, chain, grammar.start, none, edit links, edit slots)
+  if not is_whole or links.size != chain.size { return none }
   pieces = try pattern.cut(slots, line, :later_blanks)
   Explanation { line, links, slots, pieces }
 }
 
-// Expands the leftmost rule by each of the chain's productions in turn.
-fn unfold(grammar: Grammar, chain: Chain) -> (List<Link>, List<Slot>)? {
-  claim if result is some((links, _)) {
-    every link in links { is_allowed(grammar, links, link) }
-  }
-
-  var links = List<Link>(), slots = List<Slot>(), pending = List<Spot>()
-  var parent: Spot? = none
-  for index, production in chain {
-    if not grammar.rules[try rule_for(grammar, links, parent)].has(production) { return none }
-    links.push(Link { production, parent })
-    for position in reverse 0..grammar.productions[production].symbols.size {
-      pending.push(Spot { link: index, position })
-    }
-
-    parent = take_slots(grammar, links, edit pending, edit slots)
-    if parent is none {
-      return if index + 1 == chain.size { (links, slots) } else { none }
-    }
-  }
-
-  none
-}
-
-fn symbol_at(grammar: Grammar, links: [Link], spot: Spot) -> read Symbol {
-  grammar.productions[links[spot.link].production].symbols[spot.position]
-}
-
-fn rule_for(grammar: Grammar, links: [Link], parent: Spot?) -> RuleId? {
-  spot = parent else return grammar.start
-  if symbol_at(grammar, links, spot) is :rule(rule) { rule } else { none }
-}
-
-// Moves pending symbols to `slots` as far as the next rule, and returns where that is.
-fn take_slots(
+// Expands a rule by the chain's next production, and then the rules of that from left to right.
+// Returns false if the chain runs out, or has a production that isn't one of its rule's.
+fn unfold(
   grammar: Grammar,
-  links: [Link],
-  edit pending: List<Spot>,
+  chain: Chain,
+  rule: RuleId,
+  parent: Spot?,
+  edit links: List<Link>,
   edit slots: List<Slot>,
-) -> Spot? {
-  loop {
-    spot = try pending.pop()
-    :slot(slot) = symbol_at(grammar, links, spot) else return spot
-    slots.push(slot)
+) -> Bool {
+  proved require rule_at(grammar, links, parent) == rule
+  claim (old links).is_prefix_of(links) and (old slots).is_prefix_of(slots)
+  claim if result {
+    links.size > old links.size and links[old links.size].parent == parent
   }
+
+  claim if result { is_unfolded(grammar, chain, links, slots, old links.size) }
+  claim if result {
+    are_inner_links(grammar, chain, links, slots, old links.size)
+  }
+
+  claim if result {
+    pieces_in(links, old links.size, links[old links.size].fillers)
+      == range_list(old slots.size, slots.size)
+  }
+
+  index = links.size
+  production = chain.get(index) else return false
+  if not grammar.rules[rule].has(production) { return false }
+  links.push(Link { production, parent, fillers: [] })
+  symbols = grammar.productions[production].symbols
+  for position, symbol in symbols {
+    invariant (old links).is_prefix_of(links) and (old slots).is_prefix_of(slots)
+    invariant links.size > index and links[index].fillers.size == position
+    invariant links[index].parent == parent and links[index].production == production
+    invariant every i in 0..position { fills(slots, links[index].fillers[i], symbols[i]) }
+    invariant is_parent_of_its_fillers(links, index)
+    invariant are_inner_links(grammar, chain, links, slots, index)
+    invariant pieces_in(links, index, links[index].fillers)
+      == range_list(old slots.size, slots.size)
+
+    spec before = links
+    match symbol {
+      :slot(slot) => {
+        links[index].fillers.push(:piece(slots.size))
+        slots.push(slot)
+        proof pieces_are_kept(before, links, index, before[index].fillers)
+      }
+      :rule(inner) => {
+        links[index].fillers.push(:link(links.size))
+        spot = Spot { link: index, position }
+        spec from = slots.size
+        if not unfold(grammar, chain, inner, spot, edit links, edit slots) { return false }
+        proof pieces_are_kept(before, links, index, before[index].fillers)
+        proof range_list_join(old slots.size, from, slots.size)
+      }
+    }
+  }
+
+  true
 }
 
 // How many bytes of the line are text that's fixed in the source.

@@ -7,6 +7,11 @@ test "an explanation has each link's place, and the pieces in the line's order" 
   expect found.pieces == ["a", "xy", ":", "b", "(", "z", ")"]
   expect found.links.map(link => link.parent)
     == [none, Spot { link: 0, position: 3 }, Spot { link: 0, position: 5 }]
+  expect found.links.map(link => link.fillers) == [
+    [:piece(0), :piece(1), :piece(2), :link(1), :piece(4), :link(2), :piece(6)],
+    [:piece(3)],
+    [:piece(5)],
+  ]
   expect found.fixed_size() == 5
   expect found.other_pieces() is none
 }
