@@ -4,16 +4,14 @@ import ./pattern { Slot }
 import ./source { Site }
 
 // Each production is a rule's digit, "=" and its symbols, as in "0=load _: 1". There a digit is a
-// rule, "_" is a blank, and anything else is fixed text. Rule 0 is the start.
+// rule, "_" is a blank, and anything else is fixed text. Rule 0 is the start. With "~" in place of
+// "=", a production has no step.
 pub fn grammar_of(productions: [Str]) -> Grammar {
   var grammar = Grammar.new()
   for _ in 1..10 { _ = grammar.add_rule() }
   for index, text in productions {
-    step = Step {
-      site: Site { function: "f{text[..1]}", file: "f.go", line: index },
-      action: :writes,
-    }
-
+    site = Site { function: "f{text[..1]}", file: "f.go", line: index }
+    step: Step? = if text[1] == '~' { none } else { Step { site, action: :writes } }
     id = grammar.add_production(Production { step, symbols: text[2..].char_list().map(symbol_of) })
     grammar.rules[RuleId(text[0] - '0')].push(id)
   }

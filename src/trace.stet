@@ -1,6 +1,9 @@
 // An explanation as a reader wants it: a tree of steps, each with the text that it adds.
-import ./explanation { Explanation }
+import ./explanation { Explanation, Filler, Link }
 import ./grammar { Grammar, Step }
+import ./pattern
+
+part proofs/trace
 
 // The entries go from the outermost in, and each comes before the ones that it wraps.
 pub data Trace { entries: List<Entry> }
@@ -11,34 +14,76 @@ pub data Entry { step: Step, parent: Size?, parts: List<Part> }
 pub type Part = piece(Size) | entry(Size)
 
 pub fn Trace.of(grammar: Grammar, found: Explanation) -> Trace {
-  var walk = Walk { trace: Trace { entries: [] } }
-  walk.add_link(grammar, found, none)
-  take walk.trace
-}
+  // The entries are the links that have steps, each with its own text.
+  claim shows(result.entries, grammar, found.links, found.links.size)
 
-type Walk { trace: Trace, next_link: Size = 0, next_piece: Size = 0 }
+  // Every entry but the first is wrapped by its parent, and by no other.
+  claim result.entries.size > 0 and result.entries[0].parent is none
+  claim every i in 1..result.entries.size { is_part_of_its_parent(result.entries, i) }
+  claim every i in 0..result.entries.size { is_parent_of_its_parts(result.entries, i) }
 
-// A link with no step gives its text to `outer`, which is the nearest entry around it.
-fn Walk.add_link(edit self, grammar: Grammar, found: Explanation, outer: Size?) {
-  production = grammar.productions[found.links[@next_link].production]
-  @next_link += 1
+  // Starting from the first entry, and putting each part's text in its place, gives the line.
+  claim text_of(result.entries, found.pieces, 0, result.entries[0].parts) == found.line.bytes
 
-  var owner = outer
-  if production.step is some(step) {
-    owner = @trace.entries.size
-    if outer is some(parent) {
-      @trace.entries[parent].parts.push(:entry(@trace.entries.size))
-    }
+  owners = owners_of(grammar, found)
+  var entries = List<Entry>()
+  for index, link in found.links {
+    invariant shows(entries, grammar, found.links, index)
 
-    @trace.entries.push(Entry { step, parent: outer, parts: [] })
+    step = grammar.productions[link.production].step else continue
+    var parts = List<Part>()
+    add_parts(grammar, found, owners, index, edit parts)
+    entries.push(Entry { step, parent: link.parent.map(spot => owners[spot.link]), parts })
   }
 
-  for symbol in production.symbols {
-    if symbol is :rule(_) {
-      @add_link(grammar, found, owner)
+  proof entries_give_the_line(entries, grammar, found)
+  proof entries_are_one_tree(entries, grammar, found)
+  Trace { entries }
+}
+
+// The entry that has each link's text. A link with no step gives it to the nearest one around it.
+fn owners_of(grammar: Grammar, found: Explanation) -> List<Size> {
+  claim result.size == found.links.size and step_of(grammar, found.links[0]) is not none
+  claim every i in 0..result.size { result[i] == owner_of(grammar, found.links, i) }
+
+  var owners = List<Size>(), count: Size = 0
+  for index, link in found.links {
+    invariant owners.size == index and count == steps_before(grammar, found.links, index)
+    invariant every i in 0..index { owners[i] == owner_of(grammar, found.links, i) }
+    invariant index == 0 or step_of(grammar, found.links[0]) is not none
+
+    if grammar.productions[link.production].step is none {
+      owners.push(owners[link.parent?.link else panic("a chain starts with a step")])
     } else {
-      @trace.entries[owner else panic("a chain starts with a step")].parts.push(:piece(@next_piece))
-      @next_piece += 1
+      owners.push(count)
+      count += 1
+    }
+  }
+
+  owners
+}
+
+fn add_parts(
+  grammar: Grammar,
+  found: Explanation,
+  owners: [Size],
+  link: Size,
+  edit parts: List<Part>,
+) {
+  proved require link < found.links.size and owners.size == found.links.size
+  proved require every i in 0..owners.size { owners[i] == owner_of(grammar, found.links, i) }
+  claim parts == old parts + parts_of(grammar, found.links, link, found.links[link].fillers)
+
+  fillers = found.links[link].fillers
+  for position, filler in fillers {
+    invariant parts == old parts + parts_of(grammar, found.links, link, fillers[..position])
+
+    match filler {
+      :piece(at) => parts.push(:piece(at))
+      :link(inner) if grammar.productions[found.links[inner].production].step is none => {
+        add_parts(grammar, found, owners, inner, edit parts)
+      }
+      :link(inner) => parts.push(:entry(owners[inner]))
     }
   }
 }
@@ -82,4 +127,92 @@ pub fn Trace.functions(self) -> List<Text> {
   }
 
   names
+}
+
+// What a reader gets from some of the parts of the entry `owner`, by following each to its text.
+pub spec fn text_of(entries: [Entry], pieces: [Text], owner: Int, parts: [Part]) -> [u8] {
+  decreases (max(entries.size - owner, 0), parts.size)
+
+  last = parts.last() else return []
+  before = text_of(entries, pieces, owner, parts[..parts.size - 1])
+  match last {
+    :piece(at) if at < pieces.size => before + pieces[at].bytes
+    :entry(inner) if owner < inner < entries.size => {
+      before + text_of(entries, pieces, inner, entries[inner].parts)
+    }
+    else => before
+  }
+}
+
+pub spec fn is_part_of_its_parent(entries: [Entry], index: Size) -> Bool {
+  entries.get(index)?.parent is some(parent)
+    and parent < index
+    and entries[parent].parts.has(:entry(index))
+}
+
+pub spec fn is_parent_of_its_parts(entries: [Entry], index: Int) -> Bool {
+  entry = entries.get(index) else return false
+  every part in entry.parts {
+    if part is :entry(inner) {
+      entries.get(inner)?.parent is some(parent) and parent == index
+    }
+  }
+}
+
+// Whether there's an entry for each of the first `count` links that has a step, and no other.
+pub spec fn shows(entries: [Entry], grammar: Grammar, links: [Link], count: Int) -> Bool {
+  0 <= count <= links.size
+    and entries.size == steps_before(grammar, links, count)
+    and every i in 0..count {
+      if step_of(grammar, links[i]) is some(step) {
+        entries.get(steps_before(grammar, links, i)) is some(entry)
+          and entry.step == step
+          and entry.parts == parts_of(grammar, links, i, links[i].fillers)
+          and match links[i].parent {
+            some(spot) => entry.parent is some(at) and at == owner_of(grammar, links, spot.link)
+            none => entry.parent is none
+          }
+      }
+    }
+}
+
+spec fn step_of(grammar: Grammar, link: Link) -> Step? {
+  grammar.productions.get(Int(link.production))?.step
+}
+
+// For a link that has a step, this is the position of its entry.
+spec fn steps_before(grammar: Grammar, links: [Link], end: Int) -> Int {
+  claim 0 <= result <= max(end, 0)
+
+  if end <= 0 or end > links.size { return 0 }
+  steps_before(grammar, links, end - 1)
+    + if step_of(grammar, links[end - 1]) is none { 0 } else { 1 }
+}
+
+// The entry of the nearest link that has a step, going outward from this one.
+spec fn owner_of(grammar: Grammar, links: [Link], index: Int) -> Int {
+  decreases max(index, 0)
+
+  link = links.get(index) else return 0
+  if step_of(grammar, link) is none and link.parent is some(spot) and spot.link < index {
+    owner_of(grammar, links, spot.link)
+  } else {
+    steps_before(grammar, links, index)
+  }
+}
+
+// The parts that some of the fillers of the link `owner` are shown as.
+spec fn parts_of(grammar: Grammar, links: [Link], owner: Int, fillers: [Filler]) -> [Part] {
+  decreases (max(links.size - owner, 0), fillers.size)
+
+  last = fillers.last() else return []
+  before = parts_of(grammar, links, owner, fillers[..fillers.size - 1])
+  match last {
+    :piece(at) => before + [:piece(at)]
+    :link(inner) if not (owner < inner < links.size) => before
+    :link(inner) if step_of(grammar, links[inner]) is none => {
+      before + parts_of(grammar, links, inner, links[inner].fillers)
+    }
+    :link(inner) => before + [:entry(Size(steps_before(grammar, links, inner)))]
+  }
 }
