@@ -41,6 +41,11 @@ test "a recursive function that adds text is a step each time" {
   expect best(["0=a0", "0=0", "0=b"], "aab") == [chain_of([0, 0, 2])]
 }
 
+test "productions that look the same make one chain, on either side of another rule" {
+  expect best(["0@1,2", "0@1,3", "1=a", "2@a", "3@a"], "a,a").size == 1
+  expect best(["0@2,1", "0@3,1", "1=a", "2@a", "3@a"], "a,a").size == 1
+}
+
 test "each offset has its own chains" {
   expect best_chains(grammar_of(["0=ab", "0=b"]), "xab", [0, 1, 2], 9)
     == [[], [chain_of([0])], [chain_of([1])]]

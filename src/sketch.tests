@@ -4,14 +4,18 @@ import ./pattern { Slot }
 import ./source { Site }
 
 // Each production is a rule's digit, "=" and its symbols, as in "0=load _: 1". There a digit is a
-// rule, "_" is a blank, and anything else is fixed text. Rule 0 is the start. With "~" in place of
-// "=", a production has no step.
+// rule, "_" is a blank, and most else is fixed text. Rule 0 is the start. With "~" in place of "=",
+// a production has no step, and all those with "@" have the same one.
 pub fn grammar_of(productions: [Str]) -> Grammar {
   var grammar = Grammar.new()
   for _ in 1..10 { _ = grammar.add_rule() }
   for index, text in productions {
-    site = Site { function: "f{text[..1]}", file: "f.go", line: index }
-    step: Step? = if text[1] == '~' { none } else { Step { site, action: :writes } }
+    step: Step? = match text[1] {
+      '~' => none
+      '@' => writing("shared", 0)
+      else => writing("f{text[..1]}", index)
+    }
+
     id = grammar.add_production(Production { step, symbols: text[2..].char_list().map(symbol_of) })
     grammar.rules[RuleId(text[0] - '0')].push(id)
   }
@@ -19,9 +23,19 @@ pub fn grammar_of(productions: [Str]) -> Grammar {
   grammar
 }
 
+fn writing(function: Str, line: Int) -> Step {
+  Step { site: Site { function, file: "f.go", line }, action: :writes }
+}
+
 fn symbol_of(char: Char) -> Symbol {
   if char.to_digit(10) is some(digit) { return :rule(RuleId(digit)) }
-  :slot(if char == '_' { Slot.blank("x") } else { Slot.fixed("{char}") })
+  :slot(match char {
+    '_' => Slot.blank("x")
+    '#' => Slot.blank("n", :integer)
+    '∅' => Slot.fixed("")
+    'A' => Slot.fixed("aa")
+    else => Slot.fixed("{char}")
+  })
 }
 
 pub fn chain_of(productions: [Size]) -> Chain { productions.map(index => ProductionId(index)) }
