@@ -20,6 +20,20 @@ pub fn decode(grammar: Grammar, line: Str, top: Top) -> Decoding {
     result.explanations[i - 1].fixed_size() >= result.explanations[i].fixed_size()
   }
 
+  // A chain is only said to be left out if there's no room, and it's no better than any that's
+  // shown.
+  claim result.explanations.size <= top
+  claim if result.left_out is some(fixed_size) {
+    result.explanations.size == top
+      and fixed_size > 0
+      and every found in result.explanations { found.fixed_size() >= fixed_size }
+  }
+
+  // The end that's offered is one of this line, and is explained as strictly.
+  claim if result.better_end is some(end) {
+    line.ends_with(end.line) and end.is_allowed_by(grammar)
+  }
+
   // One more than `top` is asked for, to learn whether any are left out.
   var explanations = List<Explanation>()
   for chain in search.best_chains(grammar, line, [0], top.saturating_add(1))[0] {
@@ -38,6 +52,8 @@ pub fn decode(grammar: Grammar, line: Str, top: Top) -> Decoding {
 // A line that's pasted from a log often begins with a time or a label that no error has. Looks for
 // the error at each later word that some message begins with.
 fn best_end(grammar: Grammar, line: Str, to_beat: Int) -> Explanation? {
+  claim if result is some(end) { line.ends_with(end.line) and end.is_allowed_by(grammar) }
+
   var openings = Set<Text>()
   for production in grammar.productions {
     if production.symbols.first() is some(:slot(slot))
