@@ -28,6 +28,8 @@ None.
 - Recursive functions that pass an error on unchanged could have gone round any number of times. That
   counts as one chain, which is shown by its shortest route.
 - Chains with the same steps, at the same places in the source and with the same text, count as one.
+- A string that's built in a loop could have gone round any number of times too. That counts as one chain,
+  which is shown with the rounds that match the most fixed text. Each error that's printed in it still counts.
 - A chain with no fixed text would fit any line, so it isn't listed.
 - Libraries aren't read, so their types aren't known. A library's value that's printed with `%v` or
   `%s` counts as a wrapped error if its name looks like one, as `err` and `ctx.Err()` do.

@@ -73,3 +73,33 @@ pub fn Grammar.loops(self) -> SideTable<RuleId, Int?> {
 
   SideTable { items: passes.cycles() }
 }
+
+// The rules that a production builds a string from, if it has no step.
+fn Production.string_parts(self) -> List<RuleId> {
+  if @step is not none { return [] }
+  @symbols.filter_map(symbol => if symbol is :rule(rule) { rule } else { none })
+}
+
+// A string that's built in a loop, as by `text += separator + name`, may have gone round any number
+// of times. Marks the productions that build such a string, or any string that goes into it.
+pub fn Grammar.looped_text(self) -> SideTable<ProductionId, Bool> {
+  parts = Graph.of_lists(@rules.map(productions => {
+    productions.flat_map(id => @productions[id].string_parts().map(rule => Int(rule)))
+  }))
+
+  var pending = List<RuleId>()
+  for rule, cycle in parts.cycles() {
+    if cycle is not none { pending.push(RuleId(rule)) }
+  }
+
+  var is_marked = SideTable<ProductionId, Bool>.filled(@productions, false)
+  while pending.pop() is some(rule) {
+    for id in @rules[rule] {
+      if is_marked[id] or @productions[id].step is not none { continue }
+      is_marked[id] = true
+      pending.append(@productions[id].string_parts())
+    }
+  }
+
+  is_marked
+}

@@ -40,3 +40,16 @@ test "two calls on one line are two chains" {
 
   expect chains(grammar, "F: a") == ["F! F>a a!", "F! F>a a!"]
 }
+
+test "a string that's built in a loop is one chain, and doesn't crowd out the others" {
+  grammar = package(`
+    func List(names []string) error {
+      text, separator := "missing ", ""
+      for _, name := range names { text += separator + name; separator = ", " }
+      return errors.New(text)
+    }
+    func Other(what string) error { return fmt.Errorf("%s, b", what) }
+    `)
+
+  expect chains(grammar, "missing a, b") == ["List! | name=a name=b", "Other! | what=missing a"]
+}

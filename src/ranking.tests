@@ -31,19 +31,22 @@ fn summary_of(grammar: Grammar, chain: Chain) -> Summary {
   Summary { identity: identity_of(grammar, grammar.start, edit rest), cost: (-fixed_size, steps) }
 }
 
-// A chain's steps and text, without the steps that pass an error on round a loop.
+// A chain's steps and text, without the steps that pass an error on round a loop, and without the
+// text that's built in one.
 fn identity_of(grammar: Grammar, rule: RuleId, edit rest: Chain) -> Text {
   production = grammar.productions[rest.pop() else panic("the chain is whole")]
-  var inside = ""
+  is_looped_text = production.step is none and goes_into_looped_string(grammar, rule)
+  var parts = List<Text>()
   for symbol in production.symbols {
-    inside.add(match symbol {
-      :slot(slot) => "<{slot}>"
-      :rule(inner) => identity_of(grammar, inner, edit rest)
-    })
+    match symbol {
+      :slot(slot) => if not is_looped_text { parts.push("{slot}") }
+      :rule(inner) => parts.push(identity_of(grammar, inner, edit rest))
+    }
   }
 
-  if production.symbols is [:rule(inner)] and passes_on(grammar, inner, rule) { return inside }
-  "({production.step.map(step => "{step.site}") else ""}{inside})"
+  stays_in_loop = production.symbols is [:rule(inner)] and passes_on(grammar, inner, rule)
+  if is_looped_text or stays_in_loop { return parts.join("") }
+  "({production.step.map(step => "{step.site}") else ""}: {parts.join(", ")})"
 }
 
 // Whether `outer` can pass on a message of `inner` unchanged.
@@ -51,13 +54,38 @@ fn passes_on(grammar: Grammar, outer: RuleId, inner: RuleId) -> Bool {
   var reached: List<RuleId> = [outer], next = 0
   while next < reached.size {
     for id in grammar.rules[reached[next]] {
-      if grammar.productions[id].symbols is [:rule(rule)] { _ = reached.push_unique(rule) }
+      if grammar.productions[id].symbols is [:rule(rule)] { reached.push_unique(rule) }
     }
 
     next += 1
   }
 
   reached.has(inner)
+}
+
+fn goes_into_looped_string(grammar: Grammar, rule: RuleId) -> Bool {
+  for index in 0..grammar.rules.size {
+    parts = string_parts(grammar, RuleId(index))
+    if parts.has(RuleId(index)) and parts.has(rule) { return true }
+  }
+
+  false
+}
+
+// The rules whose text can get into that of `outer`, with no step on the way.
+fn string_parts(grammar: Grammar, outer: RuleId) -> Set<RuleId> {
+  var parts = Set<RuleId>(), pending: List<RuleId> = [outer]
+  while pending.pop() is some(rule) {
+    for id in grammar.rules[rule] {
+      if grammar.productions[id].step is not none { continue }
+      for symbol in grammar.productions[id].symbols {
+        :rule(inner) = symbol else continue
+        if parts.add(inner) { pending.push(inner) }
+      }
+    }
+  }
+
+  parts
 }
 
 // Every short way to finish a chain, which has yet to print `symbols` from one of these offsets.
@@ -163,10 +191,11 @@ fn pick(edit rng: random.Rng, choices: Str) -> Char {
 // Half of the productions only pass a message on, so most grammars have loops. As in a service's
 // grammar, those that start a chain have steps.
 fn draw_sketches(edit rng: random.Rng) -> List<Text> {
+  steps = if rng.below(3) == 0 { "=@~~~" } else { "=@@~" }
   var sketches = List<Text>()
   for rule in 0..4 {
     for _ in 0..=rng.below(4) {
-      var sketch = "{rule}{pick(edit rng, if rule == 0 { "=@" } else { "=@@~" })}"
+      var sketch = "{rule}{pick(edit rng, if rule == 0 { "=@" } else { steps })}"
       if rng.below(2) == 0 {
         sketch.push_char(pick(edit rng, "0112233"))
       } else {

@@ -8,7 +8,7 @@ import ./grammar { Chain, Grammar, Look, Production, ProductionId }
 // For each offset, returns up to `limit` different chains that print the line from there on. Those
 // with more fixed text come first, and then those with fewer steps. Of the chains that differ only
 // in their route through a loop of `Grammar.loops`, just the shortest is returned. Chains whose
-// productions look the same are one chain.
+// productions look the same are one chain, and so are those that differ only in `looped_text`.
 pub fn best_chains(grammar: Grammar, line: Str, offsets: [Size], limit: Int) -> List<List<Chain>> {
   parsed = forest.parse(grammar, line, offsets)
   var search = Search.new(grammar, parsed, limit)
@@ -23,8 +23,12 @@ type TreeId = index of Search.trees
 
 type Cost { blank_bytes: Int, steps: Int }
 
-// A tree that meets a goal. Its `outline` leaves out the steps that stay in a loop, and has one
-// production in place of all those that look like it. A goal keeps one tree for each outline.
+// A tree that meets a goal. Its `outline` leaves out the steps that stay in a loop and the text
+// that's built in one, and has one production in place of all those that look like it. A goal keeps
+// one tree for each outline.
+//
+// A way must turn different outlines into different outlines. Otherwise the few that a goal keeps
+// could count as one further up, and a chain that they crowded out would be lost.
 type Found { tree: TreeId, outline: TreeId, cost: Cost }
 type Candidate { goal: GoalId, found: Found }
 
@@ -37,6 +41,8 @@ type Search {
   limit: Int,
   users: SideTable<GoalId, List<Way>>,  // the ways that need each goal
   loops: SideTable<GoalId, Int?>,
+  looped_text: SideTable<ProductionId, Bool>,
+  is_in_looped_text: SideTable<GoalId, Bool>,
   settled: SideTable<GoalId, List<Found>>,
   queue: Heap<Candidate> = Heap(),
   trees: List<Tree> = [],
@@ -57,7 +63,13 @@ fn Search.new(grammar: Grammar, parsed: Forest, limit: Int) -> Search {
     if goal.part is :rule(rule) { rule_loops[rule] } else { none }
   })
 
-  Search { limit, users, loops, settled: SideTable.filled(parsed.goals, List<Found>()) }
+  looped_text = grammar.looped_text()
+  is_in_looped_text = SideTable<GoalId, Bool>.filled_by(parsed.goals, goal => {
+    goal.part is :rest(production, _) and looped_text[production]
+  })
+
+  settled = SideTable<GoalId, List<Found>>.filled(parsed.goals, [])
+  Search { limit, users, loops, looped_text, is_in_looped_text, settled }
 }
 
 fn Search.run(edit self, grammar: Grammar) {
@@ -88,7 +100,7 @@ fn Search.extend(edit self, grammar: Grammar, way: Way, met: GoalId, found: Foun
 
       tree = @id_of(:chosen(id, found.tree))
       lookalike = @lookalike(id, production)
-      outline = if stays_in_loop {
+      outline = if stays_in_loop or @looped_text[id] {
         found.outline
       } else if lookalike == id and found.outline == found.tree {
         tree
@@ -101,11 +113,11 @@ fn Search.extend(edit self, grammar: Grammar, way: Way, met: GoalId, found: Foun
     :fill_blank => @offer(way, found)
     :meet(first) => {
       if met == first {
-        for rest in copy @settled[way.rest] { @offer(way, @pair(found, rest)) }
+        for rest in copy @settled[way.rest] { @offer(way, @pair(way.goal, found, rest)) }
       }
 
       if met == way.rest {
-        for left in copy @settled[first] { @offer(way, @pair(left, found)) }
+        for left in copy @settled[first] { @offer(way, @pair(way.goal, left, found)) }
       }
     }
   }
@@ -119,12 +131,30 @@ fn Search.lookalike(edit self, id: ProductionId, production: Production) -> Prod
   first
 }
 
-fn Search.pair(edit self, left: Found, right: Found) -> Found {
+fn Search.pair(edit self, goal: GoalId, left: Found, right: Found) -> Found {
   tree = @id_of(:pair(left.tree, right.tree))
   is_own_outline = left.outline == left.tree and right.outline == right.tree
-  outline = if is_own_outline { tree } else { @id_of(:pair(left.outline, right.outline)) }
+  outline = if @is_in_looped_text[goal] {
+    @joined(left.outline, right.outline)
+  } else if is_own_outline {
+    tree
+  } else {
+    @id_of(:pair(left.outline, right.outline))
+  }
+
   blank_bytes = left.cost.blank_bytes + right.cost.blank_bytes
   Found { tree, outline, cost: Cost { blank_bytes, steps: left.cost.steps + right.cost.steps } }
+}
+
+// The outline of looped text is a list of the errors that are printed in it, however they're
+// grouped.
+fn Search.joined(edit self, left: TreeId, right: TreeId) -> TreeId {
+  if @trees[left] is :empty { return right }
+  match @trees[right] {
+    :empty => left
+    :chosen(_, _) => @id_of(:pair(left, right))
+    :pair(before, last) => @id_of(:pair(@joined(left, before), last))
+  }
 }
 
 fn Search.offer(edit self, way: Way, take found: Found) {

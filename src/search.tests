@@ -46,6 +46,12 @@ test "productions that look the same make one chain, on either side of another r
   expect best(["0@2,1", "0@3,1", "1=a", "2@a", "3@a"], "a,a").size == 1
 }
 
+test "a string that's built in a loop is one chain, however its errors are grouped" {
+  expect best(["0=1", "1~11", "1~2", "2=a"], "aaaa").size == 1
+  expect best(["0=1", "1~12", "1~a", "2~_", "2~b", "2=b"], "ab", limit: 2)
+    == [chain_of([0, 1, 2, 4]), chain_of([0, 1, 2, 5])]
+}
+
 test "each offset has its own chains" {
   expect best_chains(grammar_of(["0=ab", "0=b"]), "xab", [0, 1, 2], 9)
     == [[], [chain_of([0])], [chain_of([1])]]
