@@ -68,4 +68,5 @@ None.
   its type's text still counts as fixed.
 - The library functions whose text is known are in `errors`, `fmt`, github.com/pkg/errors,
   github.com/cockroachdb/errors, golang.org/x/xerrors and gRPC's `status`. An errgroup's `Wait` returns
-  the error of a function that's passed to `Go` on the same variable. Any other library's error is a blank.
+  the error of a function that's passed to `Go` or `TryGo` on the same variable, or a blank if the group may
+  have another name too. Any other library's error is a blank.

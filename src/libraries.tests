@@ -71,3 +71,19 @@ test "an errgroup's Wait returns the errors of its own tasks" {
   expect chains(grammar, "F: a") == ["F! F>F.func1 F.func1>a a!"] and chains(grammar, "F: b") == []
   expect chains(grammar, "G: x") == ["G! G<cmd.Wait() | error=x"]
 }
+
+test "an errgroup that has another name may have other tasks, whose errors are a blank" {
+  grammar = importing(
+    "golang.org/x/sync/errgroup",
+    `
+      func start(g *errgroup.Group) { g.Go(b) }
+      func Lent() error { var g errgroup.Group; g.Go(a); start(&g); return fmt.Errorf("lent: %w", g.Wait()) }
+      func Given(g *errgroup.Group) error { g.Go(a); return fmt.Errorf("given: %w", g.Wait()) }
+      func Own() error { g, _ := errgroup.WithContext(nil); g.Go(a); g.TryGo(b); return fmt.Errorf("own: %w", g.Wait()) }
+      `,
+  )
+
+  expect chains(grammar, "lent: b") == ["Lent! Lent<g.Wait() | error=b"]
+  expect chains(grammar, "given: b") == ["Given! Given<g.Wait() | error=b"]
+  expect chains(grammar, "own: b") == ["Own! Own>b b!"] and chains(grammar, "own: c") == []
+}

@@ -102,7 +102,19 @@ GROUPS = [
     ['STOP; var g errgroup.Group; start#(&g); return g.Wait()', 'func start#(g *errgroup.Group) { g.Go(NEXT) }'],
 ]
 
-FORMS = CALLS + FIELDS + CHANNELS + GROUPS
+# A group with an idle task of its own, that's given the real one in some other way.
+BUSY_GROUPS = [
+    ['READ; var g errgroup.Group; g.Go(idle)\nif !g.TryGo(NEXT) { return nil }\nreturn g.Wait()'],
+    ['STOP; var g errgroup.Group; g.Go(idle); start#(&g); return g.Wait()',
+     'func start#(g *errgroup.Group) { g.Go(NEXT) }'],
+    ['var g errgroup.Group; g.Go(NEXT); return finish#(&g)',
+     'func finish#(g *errgroup.Group) error { STOP; g.Go(idle); return g.Wait() }'],
+    ['STOP; g := start#(); g.Go(idle); return g.Wait()',
+     'func start#() *errgroup.Group { g := &errgroup.Group{}; g.Go(NEXT); return g }'],
+    ['STOP; g := &errgroup.Group{}; g.Go(idle); start := g.Go; start(NEXT); return g.Wait()'],
+]
+
+FORMS = CALLS + FIELDS + CHANNELS + GROUPS + BUSY_GROUPS
 
 # Each stack is recorded as the error leaves it, so they're in order from the innermost.
 PROBE = '''package probe

@@ -107,43 +107,6 @@ func (b *body) join(call *ast.CallExpr) ID {
 	return rest
 }
 
-// group returns the variable in g.Go or g.Wait, if it may be an errgroup.Group, or else nil.
-func (b *body) group(call *ast.CallExpr, method string) *types.Var {
-	selector, ok := ast.Unparen(call.Fun).(*ast.SelectorExpr)
-	if !ok || selector.Sel.Name != method || !isUnknown(b.typeOf(selector.X)) {
-		return nil
-	}
-	v, _ := b.objectOf(selector.X).(*types.Var)
-	return v
-}
-
-func (b *body) groupGo(call *ast.CallExpr) bool {
-	group := b.group(call, "Go")
-	if group != nil {
-		task := b.callbackError(call, call.Args[0], b.value(call.Args[0]))
-		b.tasks[group] = append(b.tasks[group], task)
-	}
-	return group != nil
-}
-
-// groupWait returns the error of any of the group's tasks. One that's a local variable has no others.
-func (b *body) groupWait(call *ast.CallExpr) (ID, bool) {
-	group := b.group(call, "Wait")
-	if group == nil {
-		return none, false
-	}
-	cell := b.newCell()
-	b.lastly = append(b.lastly, func() {
-		for _, task := range b.tasks[group] {
-			b.include(cell, task)
-		}
-		if len(b.tasks[group]) == 0 || isStorage(group) {
-			b.include(cell, b.unknown(call))
-		}
-	})
-	return cell, true
-}
-
 func (b *body) made(expr ast.Expr, text ID) ID { return b.add(Made{b.site(expr.Pos()), text}) }
 
 func (b *body) librarySentinel(expr ast.Expr, text string) ID {

@@ -20,6 +20,7 @@ type reader struct {
 	functions map[*types.Func]*function
 	carriers  map[types.Type]bool // the answers of isCarrier
 	tasks     map[*types.Var][]ID // the errors of the functions that each errgroup.Group runs
+	topLevel  ast.Decl            // the declaration that's being read
 	lastly    []func()            // work that has to wait until every body has been read
 	finally   []func()            // and work that has to wait for that
 }
@@ -105,6 +106,7 @@ func (r *reader) eachDeclaration(visit func(*goPackage, ast.Decl)) {
 	for _, pkg := range r.packages {
 		for _, file := range pkg.files {
 			for _, decl := range file.Decls {
+				r.topLevel = decl
 				visit(pkg, decl)
 			}
 		}
