@@ -50,7 +50,8 @@ None.
 - A type assertion is a condition, so it doesn't rule out the errors of other types.
 - A loop over the service's own iterator is a call to it, at the loop's line, which gets what it yields.
 - An error that's read from a field, a package variable or a channel may be any that's ever stored
-  there, in any instance of the struct, and with any type arguments.
+  there, in any instance of the struct, and with any type arguments. If one struct type is assigned or
+  converted to another, as `Job(wire)` is, the second's fields may hold whatever the first's do.
 - The likely origin is the innermost step. For a sentinel such as `ErrNotFound`, it's the function that
   chose it. Where an error wraps several, it's in the one with the most steps.
 - A function that's passed to a library, as to `filepath.WalkDir`, may be called by it, and its error

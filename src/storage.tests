@@ -51,6 +51,22 @@ test "an error is followed through a field, or a variable that's assigned to" {
   expect chains(grammar, "last: b") == ["Last! Last~p.last Job.run~j.other Job.run!"]
 }
 
+test "an error is followed through a struct that's copied to another type, and not back" {
+  grammar = package(`
+    type Wire struct{ err error }
+    type Job struct{ err error }
+    type Other struct{ err error }
+    func a() Wire { return Wire{errors.New("a")} }
+    func b() Job { return Job{errors.New("b")} }
+    func c() Other { return Other{errors.New("c")} }
+    func F() error { return fmt.Errorf("F: %w", Job(a()).err) }
+    func G() error { return fmt.Errorf("G: %w", a().err) }
+    `)
+
+  expect chains(grammar, "F: a") == ["F! F~Job(a()).err a!"]
+  expect chains(grammar, each("F: c", "G: b")) == []
+}
+
 test "a field that the service never sets is a blank" {
   grammar = package(`
     type Reply struct{ Err error }

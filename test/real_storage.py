@@ -71,6 +71,21 @@ FIELDS = [
     ['STOP; j := &Job#{err: idle()}; put(&j.err, KEPT)\nreturn j.err', JOB],
 ]
 
+# One struct under two types, each of which declares its own fields.
+TWINS = [
+    ['READ; w := Wire#{KEPT}\nj := Job#{idle()}; j = Job#(w); return j.err',
+     'type Wire# struct{ err error }', 'type Job# struct{ err error }'],
+    ['READ; j := Job#{idle()}; w := (*Wire#)(&j)\nw.err = KEPT\nreturn j.err',
+     'type Wire# struct{ err error }', 'type Job# struct{ err error }'],
+    ['READ; c := make(chan struct{ n# int; err error }, 1)\nc <- struct{ n# int; err error }{1, KEPT}\nreturn (<-c).err'],
+    ['READ; rs := []struct{ n# int; err error }{{1, idle()}}; fill#(rs); return rs[0].err',
+     'func fill#(rs []struct{ n# int; err error }) { rs[0].err = KEPT }'],
+    ['READ; r := struct{ n# int; err error }{1, idle()}; r = get#(); return r.err',
+     'func get#() (r struct{ n# int; err error }) {\nr.err = KEPT\nreturn }'],
+    ['READ; var get func() struct{ n# int; err error } = get#; return get().err',
+     'func get#() (r struct{ n# int; err error }) {\nr.err = KEPT\nreturn }'],
+]
+
 MAKE = 'c, other := make(chan error, 2), make(chan error, 2); other <- decoy()\n'
 PIPE = 'type Pipe# struct{ errs chan error }'
 CHANNELS = [
@@ -114,7 +129,7 @@ BUSY_GROUPS = [
     ['STOP; g := &errgroup.Group{}; g.Go(idle); start := g.Go; start(NEXT); return g.Wait()'],
 ]
 
-FORMS = CALLS + FIELDS + CHANNELS + GROUPS + BUSY_GROUPS
+FORMS = CALLS + FIELDS + TWINS + CHANNELS + GROUPS + BUSY_GROUPS
 
 # Each stack is recorded as the error leaves it, so they're in order from the innermost.
 PROBE = '''package probe

@@ -123,6 +123,7 @@ func isGeneric(t types.Type) bool {
 // that's put in an interface keeps its type, so that it's only the receiver of its own methods.
 func (r *reader) converted(value ID, from, to types.Type) ID {
 	r.noteStore(from, to)
+	r.tieFields(twin{from, to, false})
 	named, ok := types.Unalias(pointee(from)).(*types.Named)
 	isBoxed := ok && named.NumMethods() > 0 && !types.IsInterface(from) && (types.IsInterface(to) || isUnknown(to))
 	if !isBoxed || value == none || isError(from) || !r.isCarrier(from) {

@@ -47,7 +47,7 @@ func Read(files []File, tags []string) Graph {
 	r.yields = map[ID][]ID{}
 	r.picking = picking{map[any]pick{}, map[*types.Var]bool{}}
 	r.dispatch = r.newDispatch()
-	r.storage = storage{map[*types.Var]ID{}, map[*types.Var]ID{}}
+	r.storage = storage{map[*types.Var]ID{}, map[*types.Var]ID{}, map[twin]bool{}}
 	r.closures = closures{map[*ast.FuncLit]*function{}, map[*types.Var]ID{}, map[*types.Var]bool{}}
 	r.graph.Warnings = r.warnings
 	r.graph.Values = []Value{none: OneOf{}}

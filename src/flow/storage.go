@@ -10,6 +10,7 @@ import (
 type storage struct {
 	stores        map[*types.Var]ID
 	reassignments map[*types.Var]ID // what statements store, as against declarations and literals
+	isTied        map[twin]bool
 }
 
 func isGlobal(v *types.Var) bool { return v.Pkg() != nil && v.Parent() == v.Pkg().Scope() }
