@@ -76,7 +76,7 @@ fn Builder.add_starts(edit self, returned: Sought) {
     Sought { term, picks } = leaf
     match @source.values[term.value] {
       :stored(stored) if not stored.is_sentinel => {
-        @unstarted.push(Sought { term: Term { value: stored.value, frame: unbound }, picks })
+        @start_later(Term { ..term, value: stored.value }, picks)
       }
       :unknown(unknown) if unknown.text == nil_value => {}
       :made(_) | :stored(_) | :unknown(_) => for production in @productions_of(leaf) {
@@ -146,7 +146,7 @@ fn Builder.productions_of(edit self, leaf: Sought) -> List<ProductionId> {
     :stored(stored) => {
       action: Action = if stored.is_sentinel { :uses(stored.name) } else { :reads(stored.name) }
       step = @step(stored.site, frame, action)
-      [Production { step, symbols: [:rule(@rule_for(stored.value, unbound, picks))] }]
+      [Production { step, symbols: [:rule(@rule_for(stored.value, frame, picks))] }]
     }
     :call(call) => {
       _ = @reached.add(value)

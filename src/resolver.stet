@@ -52,7 +52,8 @@ fn inputs_of(source: Source, value: Value) -> List<ValueId> {
     :typed(typed) => [typed.value, typed.wrapped]
     :picked(picked) => [picked.value]
     :unboxed(unboxed) => [unboxed.interface]
-    :unknown(_) | :text(_) | :stored(_) | :parameter(_) => []
+    :stored(stored) => if stored.is_local { [stored.value] } else { [] }
+    :unknown(_) | :text(_) | :parameter(_) => []
   }
 }
 
@@ -247,7 +248,7 @@ fn Resolver.origins(edit self, value: ValueId, frame: FrameId, view: View) -> Li
     if not seen.add(leaf) { continue }
     var next = List<Term>()
     match @source.values[leaf.value] {
-      :stored(stored) => next = @leaves(stored.value, unbound, view)
+      :stored(stored) => next = @leaves(stored.value, leaf.frame, view)
       :call(inner) => if (@term(inner.target, leaf.frame), View.without_types) == key {
         own_calls.push(leaf)
         next = origins.flat_map(maker => @made_by(leaf, maker, view) else [])

@@ -70,7 +70,13 @@ pub data Made { site: SiteId, text: ValueId }
 
 // A read of a package variable, a field or a channel. A sentinel is a variable such as ErrNotFound,
 // which keeps the value that it's declared with.
-pub data Stored { site: SiteId, name: Text, is_sentinel: Bool, value: ValueId }
+pub data Stored {
+  site: SiteId,
+  name: Text,
+  is_sentinel: Bool,
+  is_local: Bool,  // It's a channel that may be a different one in each call of its function.
+  value: ValueId,
+}
 
 // One result of calling whichever function `target` holds.
 pub data Call {

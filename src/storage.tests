@@ -86,6 +86,40 @@ test "an error is followed through a channel" {
   expect chains(grammar, "F: y") == ["F! F<done | error=y"]
 }
 
+const helpers = `
+  func a() error { return errors.New("a") }
+  func b() error { return errors.New("b") }
+  func send(out chan<- error, err error) { out <- err }
+  func run(out chan<- error, f func() error) { out <- f() }
+  func wait(in <-chan error) error { return fmt.Errorf("wait: %w", <-in) }
+
+  `
+
+test "channels that are passed to the same function don't get each other's errors" {
+  grammar = package(
+    helpers + `
+      func F() error { c := make(chan error); go send(c, a()); return fmt.Errorf("F: %w", wait(c)) }
+      func G() error { c := make(chan error); go send(c, b()); return fmt.Errorf("G: %w", wait(c)) }
+      `
+  )
+
+  expect chains(grammar, "F: wait: a").first() == "F! F>wait wait! wait~in F>a a!"
+  expect chains(grammar, "F: wait: b") == ["F! F>wait wait! wait<in | error=b"]
+  expect chains(grammar, "wait: b").first() == "wait! wait~in G>b b!"
+}
+
+test "an error that a function gets from its arguments and sends may be from any caller's" {
+  grammar = package(
+    helpers + `
+      func F() error { c := make(chan error); go run(c, a); return fmt.Errorf("F: %w", <-c) }
+      func G() error { c := make(chan error); go run(c, b); return fmt.Errorf("G: %w", <-c) }
+      `
+  )
+
+  expect chains(grammar, "F: a").first() == "F! F~c run>a a!"
+  expect chains(grammar, "F: b").first() == "F! F~c run>b b!"
+}
+
 test "an error is followed through a slice or a map" {
   grammar = package(`
     func F() error {

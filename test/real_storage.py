@@ -26,6 +26,17 @@ var _, _, _ = context.Background, errgroup.WithContext, sync.NewCond
 func decoy() error { return errors.New("decoy") }
 func idle() error { if never { return errors.New("idle") }; return nil }
 func put(to *error, err error) { *to = err }
+func send(out chan<- error, err error) { out <- err }
+func fail(out chan<- error) { if never { out <- idle() } }
+func wait(in <-chan error) error { READ; return <-in }
+func receive[T any](in <-chan T) T { READ; return <-in }
+func openTask(f func() error) <-chan error {
+	out := make(chan error)
+	go func() { out <- f() /*kept*/ }()
+	return out
+}
+type Sink chan error
+func (s Sink) Report(err error) { s <- err }
 func all(fs ...func() error) error {
 	READ
 	var g errgroup.Group
@@ -105,6 +116,34 @@ CHANNELS = [
     ['c := make(chan func() error, 1); c <- NEXT; return (<-c)()'],
 ]
 
+# A channel that has several names, or a helper that several channels share.
+SHARED_CHANNELS = [
+    ['READ; ' + MAKE + 'go send(other, decoy()); fail(other); fail(c)\ngo send(c, KEPT)\nreturn <-c'],
+    ['READ; ' + MAKE + 'go run#(c, NEXT); return <-c',
+     'func run#(out chan<- error, f func() error) { out <- f() /*kept*/ }'],
+    [MAKE + 'c <- KEPT\nif never { wait(other) }; return wait(c)'],
+    [MAKE + 'c <- KEPT\nreturn receive(c)'],
+    ['READ; openTask(decoy); return <-openTask(NEXT)'],
+    ['READ; ' + MAKE + 'var out chan<- error = c\nout <- KEPT\nreturn <-c'],
+    ['READ; ' + MAKE + 'Sink(other).Report(decoy())\nSink(c).Report(KEPT)\nreturn <-c'],
+    ['READ; ' + MAKE + 'work := func(out chan error) { out <- KEPT }\ngo work(c); return <-c'],
+    ['READ; ' + MAKE + 'p := Pipe#{c}; go p.work(); return <-c', PIPE, 'func (p Pipe#) work() { p.errs <- KEPT }'],
+    ['READ; p := Pipe#{make(chan error, 1)}\np.open() <- KEPT\nreturn <-p.errs', PIPE,
+     'func (p Pipe#) open() chan<- error { return p.errs }'],
+    ['READ; ' + MAKE + 'var w Worker# = Pipe#{}; go w.Work#(c); return <-c', PIPE,
+     'type Worker# interface{ Work#(chan<- error) }', 'func (Pipe#) Work#(out chan<- error) { out <- KEPT }'],
+    ['READ; ' + MAKE + 'asks := make(chan Pipe#); go serve#(asks); asks <- Pipe#{c}; return <-c', PIPE,
+     'func serve#(asks chan Pipe#) { ask := <-asks\nask.errs <- KEPT }'],
+    ['READ; ' + MAKE + 'asks := make(chan chan error); go serve#(asks); asks <- c; return <-c',
+     'func serve#(asks chan chan error) { reply := <-asks\nreply <- KEPT }'],
+    ['READ; ' + MAKE + 'expect#(1, c); go answer#(1); return <-c', 'var pending# = map[int]chan error{}',
+     'func expect#(id int, c chan error) { pending#[id] = c }', 'func answer#(id int) { pending#[id] <- KEPT }'],
+    ['READ; in, out := open#()\nin <- KEPT\nreturn <-out',
+     'func open#() (chan<- error, <-chan error) {\n'
+     'in, out := make(chan error), make(chan error); go func() { out <- <-in }(); return in, out }'],
+    ['STOP; ' + MAKE + 'var box any = c\nbox.(chan error) <- KEPT\nreturn <-c'],
+]
+
 GROUPS = [
     ['READ; var g, other errgroup.Group; other.Go(decoy); g.Go(idle)\ng.Go(NEXT)\nother.Wait(); return g.Wait()'],
     ['READ; g, _ := errgroup.WithContext(context.Background()); g.SetLimit(2)\n'
@@ -129,7 +168,7 @@ BUSY_GROUPS = [
     ['STOP; g := &errgroup.Group{}; g.Go(idle); start := g.Go; start(NEXT); return g.Wait()'],
 ]
 
-FORMS = CALLS + FIELDS + TWINS + CHANNELS + GROUPS + BUSY_GROUPS
+FORMS = CALLS + FIELDS + TWINS + CHANNELS + SHARED_CHANNELS + GROUPS + BUSY_GROUPS
 
 # Each stack is recorded as the error leaves it, so they're in order from the innermost.
 PROBE = '''package probe

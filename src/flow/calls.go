@@ -81,7 +81,7 @@ func (b *body) argumentValues(call *ast.CallExpr, isInService bool) []ID {
 	return values
 }
 
-// passArguments shares a call's channels with its callees, and returns a value for each parameter.
+// passArguments returns a value for each of the parameters that a call supplies.
 func (b *body) passArguments(call *ast.CallExpr, values []ID) []ID {
 	arguments, exprs := b.byParameter(call, values), call.Args
 	if b.isMethodExpression(call.Fun) && len(arguments) > 0 {
@@ -95,9 +95,6 @@ func (b *body) passArguments(call *ast.CallExpr, values []ID) []ID {
 			if isTypeParameter(params.At(i).Type()) && b.isText(exprs[i]) {
 				arguments[i] = none
 			}
-		}
-		for i := range min(params.Len(), len(exprs)) {
-			b.shareChannel(exprs[i], params.At(i))
 		}
 	}
 	return arguments
@@ -123,6 +120,9 @@ func (b *body) builtinCall(name string, call *ast.CallExpr) ID {
 		} else {
 			b.visit(argument)
 		}
+	}
+	if b.isCollection(t) && name == "make" && isChannel(t) {
+		return b.makeChannel(t)
 	}
 	if b.isCollection(t) {
 		return elements

@@ -88,6 +88,7 @@ type Stored struct {
 	Site       int
 	Name       string
 	IsSentinel bool
+	IsLocal    bool
 	Value      ID
 }
 

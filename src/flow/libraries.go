@@ -114,7 +114,7 @@ func (b *body) librarySentinel(expr ast.Expr, text string) ID {
 	if name := b.libraryName(expr); name == "context.DeadlineExceeded" || name == "net.ErrClosed" {
 		value = b.libraryError(value, none) // It's a net.Error, and the rest are plain.
 	}
-	return b.add(Stored{b.site(expr.Pos()), code(expr), true, value})
+	return b.add(Stored{Site: b.site(expr.Pos()), Name: code(expr), IsSentinel: true, Value: value})
 }
 
 // librarySentinels has the texts of the standard library's best-known errors.

@@ -14,7 +14,7 @@ func (r *reader) declareParameters(f *function) {
 	followsStrings := r.isHelper(f)
 	for _, v := range variablesOf(f.signature.Params()) {
 		t, parameter := v.Type(), none
-		if isString(t) && followsStrings || r.isFollowed(t) && !isString(t) && !isUnknown(t) && !isChannel(t) {
+		if isString(t) && followsStrings || r.isFollowed(t) && !isString(t) && !isUnknown(t) {
 			parameter = r.newParameter(f, v, isWording(t))
 		}
 		f.parameters = append(f.parameters, parameter)
@@ -35,6 +35,9 @@ func (r *reader) newParameter(f *function, v *types.Var, isWording bool) ID {
 func isWording(t types.Type) bool {
 	if pointee(t) != t {
 		return isError(t) || isErrorPointer(t)
+	}
+	if isChannel(t) {
+		return false
 	}
 	isOrReturnsError := func(t types.Type) bool { return isError(t) || returnsError(t) }
 	return isString(t) || isArgumentList(t) || isOrReturnsError(t) || isOrReturnsError(elementType(t))

@@ -10,23 +10,25 @@ import (
 // A local collection is given a container when it gets a second name. Each insertion is then traced
 // back to the containers, fields and package variables that its collection may have come from.
 type sharing struct {
-	insertions []insertion
-	containers map[ID]int        // the depth of each one's collection
-	isElement  map[ID]bool       // An element isn't a name for the collection that it's read from.
-	storedIn   map[ID]*types.Var // what each Stored value reads
-	detached   map[ID]ID
-	isAdded    map[[2]ID]bool
+	insertions    []insertion
+	containers    map[ID]int        // the depth of each one's collection
+	isMadeChannel map[ID]bool       // whether a container is the channel itself, and not one of its names
+	isElement     map[ID]bool       // An element isn't a name for the collection that it's read from.
+	storedIn      map[ID]*types.Var // what each Stored value reads
+	detached      map[ID]ID
+	isAdded       map[[2]ID]bool
 }
 
 type insertion struct {
 	into, value ID
 	depth       int  // that of the collection, so that a table's row isn't taken for the table
 	boxedAs     int  // the collection's type, if `into` is an interface
+	isSend      bool // whether the collection is a channel
 	isReturned  bool // whether `into` is a function's result, whose containers are new at each call
 }
 
 func newSharing() sharing {
-	return sharing{nil, map[ID]int{}, map[ID]bool{}, map[ID]*types.Var{}, map[ID]ID{}, map[[2]ID]bool{}}
+	return sharing{nil, map[ID]int{}, map[ID]bool{}, map[ID]bool{}, map[ID]*types.Var{}, map[ID]ID{}, map[[2]ID]bool{}}
 }
 
 // depthOf returns how many collections a carrier has, one inside another.
@@ -80,7 +82,8 @@ func (r *reader) elementOf(collection ID, t types.Type) ID {
 func (b *body) mutate(collection ast.Expr, value ID) {
 	into := b.value(collection)
 	if into != none && value != none {
-		b.insertions = append(b.insertions, insertion{into: into, value: value, depth: b.depthOf(b.typeOf(collection))})
+		t := b.typeOf(collection)
+		b.insertions = append(b.insertions, insertion{into: into, value: value, depth: b.depthOf(t), isSend: isChannel(t)})
 	}
 	b.insert(collection, value)
 }
@@ -90,7 +93,7 @@ func (r *reader) traceInsertions() {
 	seen := map[insertion]bool{}
 	var trace func(insertion)
 	trace = func(in insertion) {
-		for _, leaf := range r.choices(in.value) {
+		for _, leaf := range r.insertedBy(in.value) {
 			if in.value = leaf; !seen[in] {
 				seen[in] = true
 				r.walk(in.into, func(id ID) bool { return r.traceStep(in, id, trace) })
@@ -102,6 +105,18 @@ func (r *reader) traceInsertions() {
 	}
 }
 
+// insertedBy returns the choices of a value. A channel is kept whole, so that sends can find it.
+func (r *reader) insertedBy(value ID) (leaves []ID) {
+	r.walk(value, func(id ID) bool {
+		_, isChoice := r.graph.Values[id].(OneOf)
+		if isChoice = isChoice && !r.isMadeChannel[id]; !isChoice {
+			leaves = append(leaves, id)
+		}
+		return isChoice
+	})
+	return leaves
+}
+
 // traceStep makes an insertion at one value that its collection may come from. It returns true if the
 // value is a choice among others in the same function.
 func (r *reader) traceStep(in insertion, id ID, trace func(insertion)) bool {
@@ -109,10 +124,12 @@ func (r *reader) traceStep(in insertion, id ID, trace func(insertion)) bool {
 	switch value := r.graph.Values[id].(type) {
 	case OneOf:
 		depth, isContainer := r.containers[id]
-		if isContainer && !in.isReturned && in.fits(depth) && r.isNew(id, in.value) {
+		// The function that made a channel may still be receiving from it.
+		if isContainer && (!in.isReturned || r.isMadeChannel[id]) && in.fits(depth) && r.isNew(id, in.value) {
 			r.include(id, in.value)
 		}
-		return in.boxedAs != 0 || !isContainer && !r.isElement[id]
+		mayHoldChannel := in.isSend && depth > in.depth
+		return in.boxedAs != 0 || mayHoldChannel || !isContainer && !r.isElement[id]
 	case Stored:
 		next.into, next.value, next.isReturned = value.Value, r.detach(in.value), false
 		if v := r.storedIn[id]; v != nil && in.fits(r.depthOf(v.Type())) && r.isNew(r.cellOf(v), next.value) {
@@ -125,6 +142,10 @@ func (r *reader) traceStep(in insertion, id ID, trace func(insertion)) bool {
 			trace(next)
 		}
 	case Parameter:
+		if in.isSend && r.detached[id] == id {
+			next.into, next.value = value.Fallback, r.detach(in.value)
+			trace(next)
+		}
 		// If what's added is a parameter too, then each caller only gets its own.
 		for _, passed := range r.passings[id] {
 			argument, isPassed := passed[in.value]

@@ -36,7 +36,7 @@ func (r *reader) readBody(f *function, block *ast.BlockStmt) *body {
 	for i, v := range variablesOf(f.signature.Params()) {
 		if f.parameters[i] != none {
 			b.set(v, f.parameters[i])
-		} else if !isChannel(v.Type()) {
+		} else {
 			b.set(v, b.unknownVariable(v))
 		}
 	}
@@ -97,7 +97,7 @@ func (b *body) statement(stmt ast.Stmt) {
 	case *ast.DeferStmt:
 		b.deferStatement(stmt.Call)
 	case *ast.SendStmt:
-		b.insert(stmt.Chan, b.valueAs(stmt.Value, elementType(b.typeOf(stmt.Chan))))
+		b.send(stmt)
 	}
 }
 

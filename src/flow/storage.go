@@ -5,7 +5,7 @@ import (
 	"go/types"
 )
 
-// storage follows errors through package variables, fields and channels. Any function may use one
+// storage follows errors through package variables and fields. Any function may use one
 // at any time, so a read can give whatever is ever stored there, in any instance of a struct.
 type storage struct {
 	stores        map[*types.Var]ID
@@ -15,9 +15,9 @@ type storage struct {
 
 func isGlobal(v *types.Var) bool { return v.Pkg() != nil && v.Parent() == v.Pkg().Scope() }
 
-func isStorage(v *types.Var) bool { return v.IsField() || isGlobal(v) || isChannel(v.Type()) }
+func isStorage(v *types.Var) bool { return v.IsField() || isGlobal(v) }
 
-// storageOf returns the package variable, field or channel that an expression names, or else nil.
+// storageOf returns the package variable or field that an expression names, or else nil.
 func (p *program) storageOf(expr ast.Expr) *types.Var {
 	if v, ok := p.objectOf(expr).(*types.Var); ok && isStorage(v) {
 		return v.Origin()
@@ -64,12 +64,12 @@ func (b *body) load(expr ast.Expr, v *types.Var, t types.Type) ID {
 		stored.Name = v.Pkg().Name() + "." + v.Name()
 	}
 	id := b.add(stored)
-	if b.isCarrier(v.Type()) && !isChannel(v.Type()) {
+	if b.isCarrier(v.Type()) {
 		b.storedIn[id] = v
 	}
 	b.lastly = append(b.lastly, func() {
 		_, isReassigned := b.reassignments[v]
-		stored.IsSentinel = isGlobal(v) && !isReassigned
+		stored.IsSentinel = isGlobal(v) && !isReassigned && !isChannel(v.Type())
 		b.graph.Values[id] = stored
 	})
 	return id
@@ -96,18 +96,9 @@ func (b *body) element(collection ast.Expr, t types.Type) ID {
 		return b.unknownOf(collection, t)
 	}
 	if isChannel(from) {
-		// A sender may know the channel by a name that can't be tied to this one.
-		return b.oneOf(b.value(collection), b.unknownOf(collection, t))
+		return b.receive(collection, t)
 	}
 	return b.elementOf(b.value(collection), from)
-}
-
-// shareChannel ties a channel that's passed to a function to that function's parameter.
-func (b *body) shareChannel(argument ast.Expr, parameter *types.Var) {
-	if v := b.storageOf(argument); v != nil && isChannel(v.Type()) && b.isFollowed(v.Type()) {
-		b.store(v, b.cellOf(parameter))
-		b.store(parameter, b.cellOf(v))
-	}
 }
 
 // readGlobals reads a package's var declarations. Each is a function of its own, named like the variable.
