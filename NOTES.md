@@ -54,8 +54,8 @@ None.
   converted to another, as `Job(wire)` is, the second's fields may hold whatever the first's do.
 - A channel stands for all those that are made at the same place, under any of their names. A receive is also
   listed as a blank, since a sender may have got the channel in a way that can't be followed.
-- If a function sends its argument on a channel that it's passed, each caller only gets its own. If it sends
-  something that it makes from an argument, as in `out <- f()`, that may be made from any caller's.
+- If a function sends on a channel that it's passed, each caller only gets what's made from its own
+  arguments, as in `out <- f()`. Beyond three nested calls, that may be made from any caller's.
 - The likely origin is the innermost step. For a sentinel such as `ErrNotFound`, it's the function that
   chose it. Where an error wraps several, it's in the one with the most steps.
 - A function that's passed to a library, as to `filepath.WalkDir`, may be called by it, and its error

@@ -22,9 +22,8 @@ pub fn grammar_of(source: Source) -> Grammar {
 
   for is_last_round in [false, true] {
     for id, value in source.values {
-      if value is :call(_) and (is_last_round or not builder.resolver.needs_wording(id)) {
-        builder.add_if_new(id)
-      }
+      if value is not :call(Call { is_implicit: false, .. }) { continue }
+      if is_last_round or not builder.resolver.needs_wording(id) { builder.add_if_new(id) }
     }
 
     for id, function in source.functions {
@@ -85,8 +84,9 @@ fn Builder.add_starts(edit self, returned: Sought) {
       :call(call) => {
         _ = @productions_of(leaf)
 
-        // What's picked out of a callee's error is returned here, though the callee wraps it.
-        if picks.is_empty() { continue }
+        // What's picked out of a callee's error is returned here, though the callee wraps it. So is
+        // what the callee only sends.
+        if picks.is_empty() and not call.is_implicit { continue }
         for target in @resolver.targets_of(call, term.frame) {
           @start_later(@resolver.result_of(call, term.frame, target) else continue, picks)
         }

@@ -44,8 +44,9 @@ fn identity_of(grammar: Grammar, rule: RuleId, edit rest: Chain) -> Text {
     }
   }
 
-  stays_in_loop = production.symbols is [:rule(inner)] and passes_on(grammar, inner, rule)
-  if is_looped_text or stays_in_loop { return parts.join("") }
+  is_unseen = production.symbols is [:rule(inner)]
+    and (production.step is none or passes_on(grammar, inner, rule))
+  if is_looped_text or is_unseen { return parts.join("") }
   "({production.step.map(step => "{step.site}") else ""}: {parts.join(", ")})"
 }
 

@@ -98,9 +98,10 @@ fn Search.extend(edit self, grammar: Grammar, way: Way, met: GoalId, found: Foun
         and @loops[met] is not none
         and @loops[met] == @loops[way.goal]
 
+      is_unseen = production.step is none and production.passed_rule() is not none
       tree = @id_of(:chosen(id, found.tree))
       lookalike = @lookalike(id, production)
-      outline = if stays_in_loop or @looped_text[id] {
+      outline = if stays_in_loop or is_unseen or @looped_text[id] {
         found.outline
       } else if lookalike == id and found.outline == found.tree {
         tree

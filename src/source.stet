@@ -25,7 +25,7 @@ pub data Function {
   name: Text,
   receiver: ValueId,          // a parameter, or nil
   parameters: List<ValueId>,  // Those that calls aren't followed into are nil.
-  results: List<ValueId>,     // and then what it leaves in each *error, and what it yields
+  results: List<ValueId>,     // and then what it leaves in each *error, yields and sends
   errors: List<ValueId>,      // the results that are errors
 }
 
@@ -85,7 +85,9 @@ pub data Call {
   target: ValueId,
   arguments: List<ValueId>,
   result: Size,
-  is_implicit: Bool,  // It's an Error method, which isn't a step, and gives a new error its text.
+
+  // It isn't a step. An Error method gives a new error its text, or a function sends on a channel.
+  is_implicit: Bool,
 }
 
 // A function value with its receiver.

@@ -108,7 +108,7 @@ test "channels that are passed to the same function don't get each other's error
   expect chains(grammar, "wait: b").first() == "wait! wait~in G>b b!"
 }
 
-test "an error that a function gets from its arguments and sends may be from any caller's" {
+test "what a function makes from its arguments and sends only goes to that caller" {
   grammar = package(
     helpers + `
       func F() error { c := make(chan error); go run(c, a); return fmt.Errorf("F: %w", <-c) }
@@ -117,7 +117,19 @@ test "an error that a function gets from its arguments and sends may be from any
   )
 
   expect chains(grammar, "F: a").first() == "F! F~c run>a a!"
-  expect chains(grammar, "F: b").first() == "F! F~c run>b b!"
+  expect chains(grammar, "F: b") == ["F! F<c | error=b"]
+}
+
+test "an error that's sent by several calls, or a recursive one, and returned as it is has one chain" {
+  grammar = package(`
+    func work(out chan<- error, in chan error) { out <- errors.New("x"); go work(out, in) }
+    func start(out chan<- error) { go work(out, nil) }
+    func F() error { c := make(chan error); go work(c, nil); start(c); return <-c }
+    func G() error { c := make(chan error); go work(c, nil); start(c); return fmt.Errorf("G: %w", <-c) }
+    `)
+
+  expect chains(grammar, "x") == ["work!"]
+  expect chains(grammar, "G: x") == ["G! G~c work!", "G! G<c | error=x"]
 }
 
 test "an error is followed through a slice or a map" {

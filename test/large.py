@@ -73,3 +73,26 @@ Path('router/p.go').write_text('\n'.join(code))
 line = 'serve: ' + ''.join(f'm{layer}: ' for layer in range(10)) + 'h1234'
 report = subprocess.run([os.environ['PROGRAM'], 'router', line], check=True, stdout=subprocess.PIPE, encoding='utf-8').stdout
 assert report.startswith('One chain fits') and 'Likely origin: p.h1234 ' in report, report[:2000]
+
+# 2,000 functions that each get their own task's error back through the same three helpers and two channels.
+POOL = '''package p
+import ("errors"; "fmt")
+func run(out chan<- error, task func() error) { out <- fmt.Errorf("task: %w", task()) }
+func start(out chan<- error, task func() error) { go run(out, task) }
+func relay(in <-chan error, out chan<- error) { for err := range in { out <- err } }
+'''
+JOB = '''
+func t{i}() error {{ return errors.New("t{i}") }}
+func J{i}() error {{
+	in, out := make(chan error), make(chan error)
+	start(in, t{i})
+	go relay(in, out)
+	return fmt.Errorf("job {i}: %w", <-out)
+}}
+'''
+Path('pool').mkdir()
+Path('pool/p.go').write_text(POOL + ''.join(JOB.format(i=i) for i in range(2000)))
+for task, is_its_own in [('t1234', True), ('t1235', False)]:
+    report = subprocess.run([os.environ['PROGRAM'], 'pool', f'job 1234: task: {task}'],
+                            check=True, stdout=subprocess.PIPE, encoding='utf-8').stdout
+    assert (f'Likely origin: p.{task} ' in report) == is_its_own, report[:2000]

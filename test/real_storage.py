@@ -27,12 +27,20 @@ func decoy() error { return errors.New("decoy") }
 func idle() error { if never { return errors.New("idle") }; return nil }
 func put(to *error, err error) { *to = err }
 func send(out chan<- error, err error) { out <- err }
+func run(out chan<- error, f func() error) { out <- f() /*kept*/ }
+func start(out chan<- error, f func() error) { go run(out, f) }
 func fail(out chan<- error) { if never { out <- idle() } }
 func wait(in <-chan error) error { READ; return <-in }
 func receive[T any](in <-chan T) T { READ; return <-in }
+func relay(in <-chan error, out chan<- error) { for err := range in { out <- err } }
 func openTask(f func() error) <-chan error {
 	out := make(chan error)
 	go func() { out <- f() /*kept*/ }()
+	return out
+}
+func openMerged(ins ...<-chan error) <-chan error {
+	out := make(chan error)
+	for _, in := range ins { go relay(in, out) }
 	return out
 }
 type Sink chan error
@@ -119,11 +127,13 @@ CHANNELS = [
 # A channel that has several names, or a helper that several channels share.
 SHARED_CHANNELS = [
     ['READ; ' + MAKE + 'go send(other, decoy()); fail(other); fail(c)\ngo send(c, KEPT)\nreturn <-c'],
-    ['READ; ' + MAKE + 'go run#(c, NEXT); return <-c',
-     'func run#(out chan<- error, f func() error) { out <- f() /*kept*/ }'],
+    ['READ; ' + MAKE + 'go run(other, decoy); go run(c, NEXT); return <-c'],
+    ['READ; ' + MAKE + 'start(other, decoy); start(c, NEXT); return <-c'],
     [MAKE + 'c <- KEPT\nif never { wait(other) }; return wait(c)'],
     [MAKE + 'c <- KEPT\nreturn receive(c)'],
+    ['READ; ' + MAKE + 'out := make(chan error); go relay(c, out)\nc <- KEPT\nreturn <-out'],
     ['READ; openTask(decoy); return <-openTask(NEXT)'],
+    ['READ; return <-openMerged(make(chan error), openTask(NEXT))'],
     ['READ; ' + MAKE + 'var out chan<- error = c\nout <- KEPT\nreturn <-c'],
     ['READ; ' + MAKE + 'Sink(other).Report(decoy())\nSink(c).Report(KEPT)\nreturn <-c'],
     ['READ; ' + MAKE + 'work := func(out chan error) { out <- KEPT }\ngo work(c); return <-c'],

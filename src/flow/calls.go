@@ -30,7 +30,7 @@ func (b *body) call(call *ast.CallExpr, n int) []ID {
 	var arguments []ID
 	if isInService {
 		arguments = b.passArguments(call, values)
-		b.noteCall(target, arguments)
+		b.noteCall(call.Lparen, target, arguments)
 		b.noteYields(call, target, arguments)
 		b.takeOutputs(call, target, arguments)
 	} else {

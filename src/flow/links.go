@@ -1,46 +1,55 @@
 package flow
 
-import "slices"
+import (
+	"go/token"
+	"slices"
+)
 
 // links finds the functions that each call can run, once every body has been read. Their parameters'
 // fallbacks then have what's passed through a function value too, as in h = middleware(h). Unlike the
 // resolver, this doesn't tell one call of a function from another.
 type links struct {
 	calls     []*link
-	lent      []ID             // the values that are passed to libraries
-	isLent    map[int]bool     // whether a library may call each function
-	calleesOf map[ID][]ID      // the functions that have been found so far for each target
-	isFresh   map[ID]bool      // whether this round has looked for them
-	passings  map[ID][]passing // the calls that supply each parameter
+	lent      []ID              // the values that are passed to libraries
+	isLent    map[int]bool      // whether a library may call each function
+	calleesOf map[ID][]ID       // the functions that have been found so far for each target
+	isFresh   map[ID]bool       // whether this round has looked for them
+	passings  map[ID][]*passing // the calls that supply each parameter
 	isChanged bool
 }
 
 type link struct {
+	site      int
 	target    ID
 	arguments []ID
 	linked    int // how many of its callees have been told of the arguments
 }
 
-// A passing has one call's argument for each parameter, and for the receiver.
-type passing map[ID]ID
+// A passing is one call of one function.
+type passing struct {
+	site      int
+	callee    ID
+	arguments []ID
+	values    map[ID]ID // the argument for each parameter, and for the receiver
+}
 
 // noteCall leaves out a call that passes nothing which is followed.
-func (r *reader) noteCall(target ID, arguments []ID) {
-	isMethod := func(id ID) bool { _, ok := r.graph.Values[id].(Method); return ok }
-	targets, _ := r.graph.Values[target].(OneOf)
+func (b *body) noteCall(pos token.Pos, target ID, arguments []ID) {
+	isMethod := func(id ID) bool { _, ok := b.graph.Values[id].(Method); return ok }
+	targets, _ := b.graph.Values[target].(OneOf)
 	if slices.ContainsFunc(targets, isMethod) || slices.ContainsFunc(arguments, func(id ID) bool { return id != none }) {
-		r.calls = append(r.calls, &link{target: target, arguments: arguments})
+		b.calls = append(b.calls, &link{site: b.site(pos), target: target, arguments: arguments})
 	}
 }
 
 // link goes round until nothing changes, since a function that's passed may be called in its turn.
 func (r *reader) link() {
-	r.calleesOf, r.isLent, r.passings = map[ID][]ID{}, map[int]bool{}, map[ID][]passing{}
+	r.calleesOf, r.isLent, r.passings = map[ID][]ID{}, map[int]bool{}, map[ID][]*passing{}
 	for r.isChanged = true; r.isChanged; {
 		r.isChanged, r.isFresh = false, map[ID]bool{}
 		for _, call := range r.calls {
 			for _, callee := range r.functionsIn(call.target)[call.linked:] {
-				r.linkCall(callee, call.arguments)
+				r.linkCall(call, callee)
 				call.linked++
 			}
 		}
@@ -54,18 +63,18 @@ func (r *reader) link() {
 	}
 }
 
-func (r *reader) linkCall(callee ID, arguments []ID) {
-	f, passed := r.graph.Functions[r.functionID(callee)], passing{}
-	for i, parameter := range f.Parameters[:min(len(arguments), len(f.Parameters))] {
+func (r *reader) linkCall(call *link, callee ID) {
+	f, passed := r.graph.Functions[r.functionID(callee)], &passing{call.site, callee, call.arguments, map[ID]ID{}}
+	for i, parameter := range f.Parameters[:min(len(call.arguments), len(f.Parameters))] {
 		if parameter != none {
-			r.pass(parameter, arguments[i])
-			passed[parameter] = arguments[i]
+			r.pass(parameter, call.arguments[i])
+			passed.values[parameter] = call.arguments[i]
 		}
 	}
 	if method, ok := r.graph.Values[callee].(Method); ok {
-		passed[f.Receiver] = method.Receiver
+		passed.values[f.Receiver] = method.Receiver
 	}
-	for parameter := range passed {
+	for parameter := range passed.values {
 		r.passings[parameter] = append(r.passings[parameter], passed)
 	}
 }

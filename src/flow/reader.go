@@ -8,6 +8,7 @@ import (
 // A reader builds the Graph of one program.
 type reader struct {
 	*program
+	channels
 	closures
 	dispatch
 	iterators
@@ -44,6 +45,7 @@ func Read(files []File, tags []string) Graph {
 	r.carriers = map[types.Type]bool{}
 	r.numbering = newNumbering()
 	r.sharing = newSharing()
+	r.channels = channels{map[ID]bool{}, map[sending]ID{}, map[ID]int{}}
 	r.yields = map[ID][]ID{}
 	r.picking = picking{map[any]pick{}, map[*types.Var]bool{}}
 	r.dispatch = r.newDispatch()

@@ -10,13 +10,12 @@ import (
 // A local collection is given a container when it gets a second name. Each insertion is then traced
 // back to the containers, fields and package variables that its collection may have come from.
 type sharing struct {
-	insertions    []insertion
-	containers    map[ID]int        // the depth of each one's collection
-	isMadeChannel map[ID]bool       // whether a container is the channel itself, and not one of its names
-	isElement     map[ID]bool       // An element isn't a name for the collection that it's read from.
-	storedIn      map[ID]*types.Var // what each Stored value reads
-	detached      map[ID]ID
-	isAdded       map[[2]ID]bool
+	insertions []insertion
+	containers map[ID]int        // the depth of each one's collection
+	isElement  map[ID]bool       // An element isn't a name for the collection that it's read from.
+	storedIn   map[ID]*types.Var // what each Stored value reads
+	detached   map[ID]ID
+	isAdded    map[[2]ID]bool
 }
 
 type insertion struct {
@@ -28,7 +27,7 @@ type insertion struct {
 }
 
 func newSharing() sharing {
-	return sharing{nil, map[ID]int{}, map[ID]bool{}, map[ID]bool{}, map[ID]*types.Var{}, map[ID]ID{}, map[[2]ID]bool{}}
+	return sharing{nil, map[ID]int{}, map[ID]bool{}, map[ID]*types.Var{}, map[ID]ID{}, map[[2]ID]bool{}}
 }
 
 // depthOf returns how many collections a carrier has, one inside another.
@@ -148,8 +147,10 @@ func (r *reader) traceStep(in insertion, id ID, trace func(insertion)) bool {
 		}
 		// If what's added is a parameter too, then each caller only gets its own.
 		for _, passed := range r.passings[id] {
-			argument, isPassed := passed[in.value]
-			if next.into, next.value = passed[id], argument; !isPassed {
+			argument, isPassed := passed.values[in.value]
+			if next.into, next.value = passed.values[id], argument; !isPassed && in.isSend {
+				next.value = r.sentBy(passed, in.value)
+			} else if !isPassed {
 				next.value = r.detach(in.value)
 			}
 			trace(next)
