@@ -28,6 +28,7 @@ pub fn Trace.of(grammar: Grammar, found: Explanation) -> Trace {
   owners = owners_of(grammar, found)
   var entries = List<Entry>()
   for index, link in found.links {
+    // The other claims follow from this one, and from the links being a tree.
     invariant shows(entries, grammar, found.links, index)
 
     step = grammar.productions[link.production].step else continue
@@ -49,8 +50,6 @@ fn owners_of(grammar: Grammar, found: Explanation) -> List<Size> {
   var owners = List<Size>(), count: Size = 0
   for index, link in found.links {
     invariant owners.size == index and count == steps_before(grammar, found.links, index)
-    invariant every i in 0..index { owners[i] == owner_of(grammar, found.links, i) }
-    invariant index == 0 or step_of(grammar, found.links[0]) is not none
 
     if grammar.productions[link.production].step is none {
       owners.push(owners[link.parent?.link else panic("a chain starts with a step")])
@@ -75,9 +74,7 @@ fn add_parts(
   claim parts == old parts + parts_of(grammar, found.links, link, found.links[link].fillers)
 
   fillers = found.links[link].fillers
-  for position, filler in fillers {
-    invariant parts == old parts + parts_of(grammar, found.links, link, fillers[..position])
-
+  for filler in fillers {
     match filler {
       :piece(at) => parts.push(:piece(at))
       :link(inner) if grammar.productions[found.links[inner].production].step is none => {

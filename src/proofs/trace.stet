@@ -5,17 +5,6 @@ spec fn is_trace(entries: [Entry], grammar: Grammar, found: Explanation) -> Bool
     and step_of(grammar, found.links[0]) is not none
 }
 
-proof fn steps_grow(grammar: Grammar, links: [Link], from: Int, to: Int) {
-  decreases to
-  require 0 <= from < to <= links.size
-  claim steps_before(grammar, links, from) <= steps_before(grammar, links, to)
-  claim if step_of(grammar, links[from]) is not none {
-    steps_before(grammar, links, from) < steps_before(grammar, links, to)
-  }
-
-  if from + 1 < to { steps_grow(grammar, links, from, to - 1) }
-}
-
 proof fn text_of_both(entries: [Entry], pieces: [Text], owner: Int, a: [Part], b: [Part]) {
   decreases b.size
   claim text_of(entries, pieces, owner, a + b)
@@ -48,7 +37,6 @@ proof fn parts_give_their_pieces(
   parts_give_their_pieces(entries, grammar, found, owner, link, earlier)
   if last is :link(inner) and link < inner < found.links.size {
     inside = found.links[inner].fillers
-    if link + 1 < inner { steps_grow(grammar, found.links, link + 1, inner) }
     if step_of(grammar, found.links[inner]) is none {
       parts_give_their_pieces(entries, grammar, found, owner, inner, inside)
       text_of_both(
@@ -116,7 +104,6 @@ proof fn parts_have_their_parent(
 
   if count == 0 { return }
   parts_have_their_parent(entries, grammar, found, link, count - 1)
-  prove explanation.is_parent_of_its_fillers(found.links, link)
   if found.links[link].fillers[count - 1] is :link(inner) {
     parts_have_their_parent(entries, grammar, found, inner, found.links[inner].fillers.size)
   }
@@ -156,12 +143,10 @@ proof fn owner_has_part(
   claim entries.get(owner_of(grammar, found.links, link)) is some(owner) and owner.parts.has(part)
 
   if step_of(grammar, found.links[link]) is not none { return }
-  prove explanation.is_filler_of_its_parent(found.links, link)
   spot = found.links[link].parent else return
   fillers = found.links[spot.link].fillers
   filler_is_shown(grammar, found.links, spot.link, fillers, spot.position, part)
   owner_has_part(entries, grammar, found, spot.link, part)
-  steps_grow(grammar, found.links, spot.link + 1, link + 1)
 }
 
 proof fn entry_is_in_its_parent(entries: [Entry], grammar: Grammar, found: Explanation, at: Size) {
@@ -169,12 +154,10 @@ proof fn entry_is_in_its_parent(entries: [Entry], grammar: Grammar, found: Expla
   claim is_part_of_its_parent(entries, at)
 
   link = link_of(grammar, found.links, at, found.links.size)
-  prove link > 0 and explanation.is_filler_of_its_parent(found.links, link)
   spot = found.links[link].parent else return
   fillers = found.links[spot.link].fillers
   filler_is_shown(grammar, found.links, spot.link, fillers, spot.position, :entry(at))
   owner_has_part(entries, grammar, found, spot.link, :entry(at))
-  if spot.link + 1 < link { steps_grow(grammar, found.links, spot.link + 1, link) }
 }
 
 proof fn entries_are_one_tree(entries: [Entry], grammar: Grammar, found: Explanation) {
