@@ -181,7 +181,13 @@ fn unfold(
 }
 
 // How many bytes of the line are text that's fixed in the source.
-pub fn Explanation.fixed_size(self) -> Int { @slots.sum(slot => slot.shape.fixed_size()) }
+pub fn Explanation.fixed_size(self) -> Int {
+  claim result == range_list(0, @pieces.size).sum(i => {
+    if @slots.get(i)?.shape is some(:exactly(_)) { @pieces.get(i)?.size else 0 } else { 0 }
+  })
+
+  @slots.sum(slot => slot.shape.fixed_size())
+}
 
 // The pieces with each blank as long as it can be, if that's another way to cut the line.
 pub fn Explanation.other_pieces(self) -> List<Text>? {
