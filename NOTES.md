@@ -27,7 +27,8 @@ None.
 - Chains with the same amount of fixed text are ranked by their number of steps, fewest first.
 - Recursive functions that pass an error on unchanged could have gone round any number of times. That
   counts as one chain, which is shown by its shortest route.
-- Chains with the same steps, at the same places in the source and with the same text, count as one.
+- Chains with the same steps, at the same places in the source and with the same text, count as one. Both may
+  be listed if only one of them is in such a recursion, or if their text is put together from different pieces.
 - A string that's built in a loop could have gone round any number of times too. That counts as one chain,
   which is shown with the rounds that match the most fixed text. Each error that's printed in it still counts.
 - A chain with no fixed text would fit any line, so it isn't listed.
