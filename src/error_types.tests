@@ -107,3 +107,15 @@ test "a constant, a conversion and new make an error" {
 
   expect chains(grammar, "code 7") == ["A! | int(c)=7", "B! | int(c)=7", "C! | int(c)=7"]
 }
+
+test "a constant error has its text, if its Error method returns just that" {
+  grammar = package(`
+    type Text string
+    func (t Text) Error() string { return string(t) }
+    const ErrClosed, ErrFull = Text("closed"), Text("full")
+    func Read() error { return ErrClosed }
+    func Write() error { return ErrFull }
+    `)
+
+  expect chains(grammar, "full") == ["Write! | string(t)=full"]
+}
