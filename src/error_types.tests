@@ -1,5 +1,5 @@
 // The service's own types that have an Error method.
-import ./service { chains, package }
+import ./service { chains, package, reported }
 
 const query_error = `
   type QueryError struct { Table string; Code int; Err error }
@@ -118,4 +118,31 @@ test "a constant error has its text, if its Error method returns just that" {
     `)
 
   expect chains(grammar, "full") == ["Write! | string(t)=full"]
+}
+
+// The ways that an Error method may hand back a string, here called TEXT.
+const returns: List<Text> = [
+  `return TEXT`,
+  `return (TEXT)`,
+  `return "" + TEXT`,
+  `return fmt.Sprintf("%s", TEXT)`,
+  `text := TEXT; return text`,
+  `var text = TEXT; return text`,
+  `text, _ := TEXT, 1; return text`,
+  `result = TEXT; return`,
+  `result += TEXT; return`,
+]
+
+test "an error has only the text that it's made with, however its method is written" {
+  (shape, text, made) =
+    each(("string", "string(e)", `E("full")`), (`struct{ text string }`, "e.text", `E{"full"}`))
+
+  grammar = package("""
+    type E {shape}
+    func (e E) Error() (result string) \{ {returns[each(0..returns.size)].replace("TEXT", text)} }
+    func F() error \{ return fmt.Errorf("F: %w", {made}) }
+    """)
+
+  expect reported(grammar, "F: full", "Fixed text: ") == "7 of 7 bytes"
+  expect chains(grammar, "F: closed") == []
 }
