@@ -12,6 +12,9 @@ func (b *body) call(call *ast.CallExpr, n int) []ID {
 		results[0] = value
 		return results
 	}
+	if results[0] = b.receiverPart(call); results[0] != none {
+		return results
+	}
 	if b.info.Types[call.Fun].IsType() && len(call.Args) == 1 {
 		b.share(call.Args[0])
 		results[0] = b.asType(call.Args[0], b.value(call.Args[0]), b.typeOf(call.Fun))
