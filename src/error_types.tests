@@ -146,3 +146,14 @@ test "an error has only the text that it's made with, however its method is writ
   expect reported(grammar, "F: full", "Fixed text: ") == "7 of 7 bytes"
   expect chains(grammar, "F: closed") == []
 }
+
+test "a field that isn't a constant is a blank, even if the method may add to it" {
+  grammar = package(`
+    type E struct { Msg string; Err error }
+    func (e *E) Error() string { msg := e.Msg; if e.Err != nil { msg += ": " + e.Err.Error() }; return msg }
+    func find(id string) (int, error) { return 0, &E{Msg: id} }
+    func Get() error { _, err := find("u7"); return fmt.Errorf("get: %w", err) }
+    `)
+
+  expect chains(grammar, "get: u7") == ["Get! Get>find find! | msg=u7"]
+}
