@@ -157,3 +157,34 @@ test "a field that isn't a constant is a blank, even if the method may add to it
 
   expect chains(grammar, "get: u7") == ["Get! Get>find find! | msg=u7"]
 }
+
+// Ways to build a text from TEXT and an error ERR, with what each prints for "id" and "cause".
+const builders: List<(Text, List<Text>)> = [
+  (`s := TEXT; if p { s += ": " + ERR.Error() }`, ["id", "id: cause"]),
+  (`s := TEXT; if p { s = fmt.Sprintf("%s (%v)", s, ERR) }`, ["id", "id (cause)"]),
+  (`s := TEXT; if p { s = ERR.Error() }`, ["id", "cause"]),
+  (`s := TEXT; if p { s = "none" }`, ["id", "none"]),
+  (`s := "none"; if p { s = TEXT }; s += "!"`, ["id!", "none!"]),
+  (`s := TEXT; for p { s += "; " + ERR.Error() }`, ["id", "id; cause", "id; cause; cause"]),
+  (`s := TEXT; if p { s += ": " + ERR.Error() }; if p { s += "!" }`, ["id!", "id: cause!"]),
+]
+
+test "all that a text may be built into has a chain, which follows the errors in it" {
+  (code, texts) = builders[each(0..builders.size)]
+  method = code.replace("TEXT", "e.text").replace("ERR", "e.err")
+  inline = code.replace("TEXT", "id").replace("ERR", "cause()")
+  make = each(`return E{"id", cause()}`, `return E{id, cause()}`, "{inline}; return errors.New(s)")
+  grammar = package("""
+    var p bool
+    type E struct \{ text string; err error }
+    func (e E) Error() string \{ {method}; return s }
+    func cause() error \{ return errors.New("cause") }
+    func get(id string) error \{ if p \{ return nil }; {make} }
+    func F() error \{ return fmt.Errorf("F: %w", get(os.Name)) }
+    """)
+
+  for text in texts {
+    best = chains(grammar, "F: {text}").first() else "none"
+    expect best.starts_with("F! F>get get!") and best.count("cause!") == text.count("cause")
+  }
+}
