@@ -43,6 +43,7 @@ type Builder {
   resolver: Resolver,
   grammar: Grammar = Grammar.new(),
   rules: Map<Sought, RuleId> = Map(),
+  open_strings: Map<(Text, List<Term>), RuleId> = Map(),
   productions: Map<Sought, List<ProductionId>> = Map(),
   starts: List<ProductionId> = [],
   reached: Set<ValueId> = Set(),  // the calls and results that are in the grammar

@@ -16,12 +16,63 @@ fn Builder.symbols_of(edit self, value: ValueId, frame: FrameId) -> List<Symbol>
 // whatever the known parts do, and one chain would be listed twice.
 fn Builder.string_symbol(edit self, named: Named, frame: FrameId) -> Symbol {
   leaves = @resolver.leaves(named.value, frame)
-  if not @resolver.are_strings(leaves) { return :slot(Slot.blank(named.name)) }
+  if not @resolver.are_strings(leaves) { return @open_string(named.name, leaves) }
   if leaves is [only] and @source.values[only.value] is :text(text) {
     return :slot(Slot { name: named.name, shape: :exactly(text) })
   }
 
   :rule(@rule_for(named.value, frame))
+}
+
+// A string that may hold anything is a blank. Where it may also have an error's text in it, as
+// after `text += ": " + err.Error()`, that's another chain.
+fn Builder.open_string(edit self, name: Text, leaves: [Term]) -> Symbol {
+  blank = Symbol.slot(Slot.blank(name))
+  wrapping = leaves.filter(leaf => @resolver.are_strings([leaf]) and @may_print_error(leaf))
+  if wrapping.is_empty() { return blank }
+  if @open_strings.get((name, wrapping)) is some(rule) { return :rule(rule) }
+
+  rule = @choice_of([[blank]])
+  @open_strings[(name, wrapping)] = rule
+  for term in wrapping { @unfilled.push((rule, Sought { term })) }
+  :rule(rule)
+}
+
+fn Builder.may_print_error(edit self, string: Term) -> Bool {
+  var pending: List<Term> = [string], seen = Set<Term>()
+  while pending.pop() is some(term) {
+    if not seen.add(term) { continue }
+    match @source.values[term.value] {
+      :text(_) => {}
+      :joined(parts) => pending.append(parts.map(value => Term { ..term, value }))
+      :named(named) => pending.append(@strings_in(named.value, term.frame))
+      :format(format) => if @arguments_of(format.arguments, term.frame) is some(arguments) {
+        for argument in arguments.list {
+          if argument.kind is :error { return true }
+          pending.append(@strings_in(argument.value, arguments.frame))
+        }
+      }
+      else => return true  // Any other part of a string is an error.
+    }
+  }
+
+  false
+}
+
+fn Builder.strings_in(edit self, value: ValueId, frame: FrameId) -> List<Term> {
+  leaves = @resolver.leaves(value, frame)
+  leaves.filter(leaf => @resolver.are_strings([leaf]))
+}
+
+// A rule that prints any one of these, with no step of its own.
+fn Builder.choice_of(edit self, options: [List<Symbol>]) -> RuleId {
+  rule = @grammar.add_rule()
+  for symbols in options {
+    production = @grammar.add_production(Production { step: none, symbols })
+    @grammar.rules[rule].push(production)
+  }
+
+  rule
 }
 
 // A format's arguments, which a helper may have been passed by its caller.
@@ -100,12 +151,6 @@ fn Builder.wrapped_rule(edit self, verb: Verb, argument: Argument, frame: FrameI
   wrapped = @rule_for(argument.value, frame)
   if not argument.may_be_nil { return wrapped }
 
-  rule = @grammar.add_rule()
   nil = Slot { name: argument.name, shape: :exactly(verb.nil_text()) }
-  for symbol in [Symbol.rule(wrapped), Symbol.slot(nil)] {
-    production = @grammar.add_production(Production { step: none, symbols: [symbol] })
-    @grammar.rules[rule].push(production)
-  }
-
-  rule
+  @choice_of([[:rule(wrapped)], [:slot(nil)]])
 }

@@ -27,12 +27,12 @@ func fieldsOf(t types.Type) []*types.Var {
 func (r *reader) declareFields(f *function) {
 	b, receiver := r.newBody(f), f.signature.Recv()
 	if hasInfo(receiver.Type(), types.IsString) {
-		f.parameters = []ID{r.add(Parameter{none, true, true})}
+		f.parameters = []ID{r.add(Parameter{b.blank(f.syntax.Pos(), receiver.Name()), true, true})}
 	}
 	for _, field := range fieldsOf(receiver.Type()) {
 		parameter := none
 		if isString(field.Type()) {
-			parameter = r.add(Parameter{none, true, true})
+			parameter = r.add(Parameter{b.blank(f.syntax.Pos(), field.Name()), true, true})
 		} else if isError(field.Type()) {
 			name := &ast.Ident{NamePos: f.syntax.Pos(), Name: field.Name()}
 			parameter = r.add(Parameter{b.contents(name, field, field.Type()), false, true})
