@@ -188,3 +188,43 @@ test "all that a text may be built into has a chain, which follows the errors in
     expect best.starts_with("F! F>get get!") and best.count("cause!") == text.count("cause")
   }
 }
+
+test "a list of errors has its own text, and not an element's" {
+  grammar = package(`
+    type List []error
+    func (l List) Error() string { return fmt.Sprintf("%d problems, first: %v", len(l), l[0]) }
+    func a() error { return errors.New("a") }
+    func check() error { var l List; l = append(l, a()); return l }
+    func F() error { return fmt.Errorf("F: %w", check()) }
+    `)
+
+  expect chains(grammar, "F: 2 problems, first: a")
+    == ["F! F>check check! List.Error~l check>a a! | len(l)=2"]
+  expect chains(grammar, "F: a") == []
+}
+
+test "an error type may hold itself" {
+  grammar = package(`
+    type Tree map[string]Tree
+    func (Tree) Error() string { return "invalid" }
+    func F() error { t := Tree{}; t["a"] = Tree{"b": nil}; return t }
+    `)
+
+  expect chains(grammar, "invalid") == ["F!"]
+}
+
+test "an error whose method is from an embedded field isn't lost" {
+  grammar = package(`
+    type base struct{}
+    func (base) Error() string { return "denied" }
+    type Own struct{ base; id int }
+    type Lent struct{ *os.PathError }
+    func own() error { return Own{id: 1} }
+    func lent() error { return Lent{} }
+    func F() error { return fmt.Errorf("F: %w", own()) }
+    func G() error { return fmt.Errorf("G: %w", lent()) }
+    `)
+
+  expect chains(grammar, "F: denied") == ["F! F>own own!"]
+  expect chains(grammar, "G: x") == ["G! G>lent lent<Lent\{} | error=x"]
+}
