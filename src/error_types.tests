@@ -1,4 +1,5 @@
 // The service's own types that have an Error method.
+import ./grammar { Grammar }
 import ./service { chains, package, reported }
 
 const query_error = `
@@ -227,4 +228,74 @@ test "an error whose method is from an embedded field isn't lost" {
 
   expect chains(grammar, "F: denied") == ["F! F>own own!"]
   expect chains(grammar, "G: x") == ["G! G>lent lent<Lent\{} | error=x"]
+}
+
+// Each shape that a type E can have, with the ways to leave one in e.
+const shapes: List<(Text, List<Text>)> = [
+  (
+    `[]error`,
+    [
+      `e := E{a()}`,
+      `var e E; e = append(e, a())`,
+      `e := make(E, 1); e[0] = a()`,
+      `e := E([]error{a()})`,
+      `var e E = []error{a()}`,
+      `var e E = list()`,
+      `e := E{a(), a()}[1:]`,
+      `e := make(E, 1); copy(e, list())`,
+      `e := append(E(nil), list()...)`,
+      `var e E; func(p *E) { *p = append(*p, a()) }(&e)`,
+    ],
+  ),
+  (
+    `map[int]error`,
+    [
+      `e := E{0: a()}`,
+      `e := E{}; e[0] = a()`,
+      `e := make(E); e[0] = a()`,
+      `e := E{}; func(m map[int]error) { m[0] = a() }(e)`,
+    ],
+  ),
+  (`[1]error`, [`e := E{a()}`, `var e E; e[0] = a()`]),
+  (`[]string`, [`e := E{"a"}`, `var e E; e = append(e, "a")`]),
+  (`map[int][]error`, [`e := E{}; e[0] = append(e[0], a())`]),
+  (`[]E`, [`e := E{E{}}`, `var e E; e = append(e, E{})`]),
+  (`chan error`, [`e := make(E, 1); e <- a()`]),
+  (`func() error`, [`e := E(a)`, `var e E = a`]),
+  (`struct{ errs []error }`, [`e := E{list()}`, `var e E`, `e := new(E)`]),
+  (`int`, [`e := E(1)`, `var e E = 1`, `var e E`]),
+]
+
+// A service in which `get` makes an e, and then runs `rest`.
+fn making(shape: Str, make: Str, rest: Str) -> Grammar {
+  package("""
+    type E {shape}
+    func (E) Error() string \{ return "own" }
+    func a() error \{ return errors.New("a") }
+    func list() []error \{ return []error\{a()} }
+    func get() error \{ {make}; {rest} }
+    func F() error \{ return fmt.Errorf("F: %w", get()) }
+    """)
+}
+
+test "an error of any shape has its type's text, and no other" {
+  (shape, makes) = shapes[each(0..shapes.size)]
+  use = each(`return e`, `return fmt.Errorf("%v", e)`, `return errors.New(e.Error())`)
+  grammar = making(shape, makes[each(0..makes.size)], use)
+  expect reported(grammar, "F: own", "Fixed text: ") == "6 of 6 bytes"
+  expect chains(grammar, "F: a") == []
+}
+
+test "what's put in an error that's a collection comes out again" {
+  (shape, makes) = shapes[each(0..3)]
+  use = each(
+    `return e[0]`,
+    `for _, err := range e { return err }; return nil`,
+    "return ({shape})(e)[0]",
+    "return func(all {shape}) error \{ return all[0] }(e)",
+  )
+
+  grammar = making(shape, makes[each(0..makes.size)], use)
+  expect reported(grammar, "F: a", "Likely origin: ") == "p.a at p.go:4"
+  expect chains(grammar, "F: own") == []
 }
