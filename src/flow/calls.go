@@ -108,13 +108,15 @@ func (b *body) builtinCall(name string, call *ast.CallExpr) ID {
 	if (name == "append" || name == "make") && len(call.Args) > 0 {
 		t = b.typeOf(call.Args[0]) // The call has no type if an argument is from a library.
 	}
-	if name == "copy" && len(call.Args) == 2 && b.isCollection(b.typeOf(call.Args[0])) {
-		b.mutate(call.Args[0], b.element(call.Args[1], elementType(b.typeOf(call.Args[0]))))
+	if name == "copy" && len(call.Args) == 2 && b.isCollection(b.typeOf(call.Args[0]).Underlying()) {
+		b.mutate(b.inside(call.Args[0]), b.element(call.Args[1], elementType(b.typeOf(call.Args[0]))))
 		return none
 	}
 	elements := none
 	for i, argument := range call.Args {
-		if name == "append" && i == 0 {
+		if name == "append" && i == 0 && isError(t) {
+			b.visit(argument) // Its elements are stored already.
+		} else if name == "append" && i == 0 {
 			elements = b.value(argument)
 		} else if name == "append" && call.Ellipsis.IsValid() {
 			elements = b.oneOf(elements, b.element(argument, elementType(t)))
@@ -129,6 +131,9 @@ func (b *body) builtinCall(name string, call *ast.CallExpr) ID {
 	}
 	if b.isCollection(t) {
 		return elements
+	}
+	if field := b.contentsField(t); field != nil {
+		b.store(field, elements)
 	}
 	return b.fresh(call, t)
 }
@@ -157,8 +162,8 @@ func (b *body) target(call *ast.CallExpr) (ID, bool) {
 	}
 	_, isMethod := b.objectOf(call.Fun).(*types.Func)
 	_, isVariable := b.objectOf(call.Fun).(*types.Var)
-	if !isMethod && (isVariable || b.isCarrier(b.typeOf(call.Fun))) {
-		return b.value(call.Fun), true
+	if !isMethod && (isVariable || b.isCarrier(b.typeOf(call.Fun).Underlying())) {
+		return b.value(b.inside(call.Fun)), true
 	}
 	b.visit(call.Fun)
 	return none, false

@@ -30,9 +30,9 @@ func (b *body) makeChannel(t types.Type) ID {
 }
 
 func (b *body) send(stmt *ast.SendStmt) {
-	t := b.typeOf(stmt.Chan)
+	t := b.typeOf(stmt.Chan).Underlying()
 	if value := b.valueAs(stmt.Value, elementType(t)); b.isCollection(t) {
-		b.mutate(stmt.Chan, value)
+		b.mutate(b.inside(stmt.Chan), value)
 	}
 }
 

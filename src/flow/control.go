@@ -99,7 +99,7 @@ func (b *body) rangeLoop(stmt *ast.RangeStmt, label string) {
 
 // rangeValues returns what a loop gives each of its two variables.
 func (b *body) rangeValues(stmt *ast.RangeStmt) []ID {
-	t := b.typeOf(stmt.X)
+	t := b.typeOf(stmt.X).Underlying()
 	if b.isCarrier(t) && len(iteratedBy(t)) > 0 {
 		return b.iterate(stmt)
 	}

@@ -115,7 +115,11 @@ func (b *body) errorLiteral(literal *ast.CompositeLit, t types.Type, set map[*ty
 	}
 	return b.newError(literal, t, mapped(fieldsOf(t), func(field *types.Var) ID {
 		cell := b.newCell()
-		b.include(cell, set[field])
+		if value, isSet := set[field]; isSet {
+			b.include(cell, value)
+		} else if isErrorByValue(field.Type()) {
+			b.include(cell, b.fresh(literal, field.Type()))
+		}
 		b.lastly = append(b.lastly, func() {
 			later, isReassigned := b.reassignments[field]
 			if isReassigned && isString(field.Type()) {

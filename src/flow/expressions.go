@@ -39,13 +39,16 @@ func (b *body) value(expr ast.Expr) ID {
 	}
 	switch expr := expr.(type) {
 	case *ast.IndexExpr:
-		if b.isCollection(b.typeOf(expr.X)) {
+		if x := b.inside(expr.X); b.isCollection(b.typeOf(x)) {
 			b.visit(expr.Index)
-			return b.elementOf(b.value(expr.X), b.typeOf(expr.X))
+			return b.elementOf(b.value(x), b.typeOf(x))
 		}
 	case *ast.SliceExpr:
-		if b.isCollection(b.typeOf(expr.X)) {
+		if isError(b.typeOf(expr)) && !hasInfo(b.typeOf(expr), types.IsString) {
 			return b.value(expr.X)
+		}
+		if x := b.inside(expr.X); b.isCollection(b.typeOf(x)) {
+			return b.value(x)
 		}
 	case *ast.StarExpr:
 		if b.isCarrier(b.typeOf(expr.X)) || isError(b.typeOf(expr.X)) {
@@ -98,14 +101,12 @@ func (b *body) compositeLiteral(literal *ast.CompositeLit, as types.Type) ID {
 		if field != nil {
 			fields[field.Origin()] = b.valueAs(element, field.Type())
 			b.store(field, fields[field.Origin()])
-		} else if value := b.valueAs(element, elementType(t)); b.isCollection(t) {
+		} else if value := b.valueAs(element, elementType(t)); b.isCollection(t.Underlying()) {
 			elements = b.oneOf(elements, value)
 		}
 	}
 	if value, ok := b.errorLiteral(literal, as, fields); ok {
-		if list, ok := b.graph.Values[value].(Typed); ok && elements != none && hasMethod(t, "Unwrap") {
-			b.graph.Values[value] = Typed{list.TypeID, list.Value, elements}
-		}
+		b.fillLiteral(value, t, elements)
 		return value
 	}
 	if b.isCollection(t) {
@@ -150,7 +151,7 @@ func (b *body) visitParts(expr ast.Expr) {
 // asType returns the value of an expression once it has been converted or asserted to type t.
 func (b *body) asType(expr ast.Expr, value ID, t types.Type) ID {
 	from := b.typeOf(expr)
-	if value = b.converted(value, from, t); b.isNil(expr) {
+	if value = b.converted(expr, value, from, t); b.isNil(expr) {
 		return none
 	}
 	if isString(from) && hasInfo(t, types.IsString) {
@@ -179,7 +180,7 @@ func (b *body) values(exprs []ast.Expr, to []types.Type) []ID {
 	if call, ok := ast.Unparen(exprs[0]).(*ast.CallExpr); ok && len(exprs) == 1 {
 		results := b.call(call, len(to))
 		for i := range to {
-			results[i] = b.converted(results[i], b.resultType(call, i), to[i])
+			results[i] = b.converted(call, results[i], b.resultType(call, i), to[i])
 		}
 		return results
 	}
@@ -196,7 +197,7 @@ func (b *body) valueAs(expr ast.Expr, to types.Type) ID {
 	} else if x := b.addressedCarrier(expr); x != nil {
 		b.insert(x, b.unknown(x)) // The pointer isn't followed from here, so anything may be stored there.
 	}
-	return b.converted(b.value(expr), b.typeOf(expr), to)
+	return b.converted(expr, b.value(expr), b.typeOf(expr), to)
 }
 
 // isConcatenation looks at the operands, since a sum has no type if one of them is from a library.

@@ -2,6 +2,7 @@ package flow
 
 import (
 	"cmp"
+	"go/ast"
 	"go/types"
 	"slices"
 )
@@ -121,21 +122,22 @@ func isGeneric(t types.Type) bool {
 
 // converted returns a value once it has been assigned, passed or returned as another type. A carrier
 // that's put in an interface keeps its type, so that it's only the receiver of its own methods.
-func (r *reader) converted(value ID, from, to types.Type) ID {
-	r.noteStore(from, to)
-	r.tieFields(twin{from, to, false})
+func (b *body) converted(expr ast.Expr, value ID, from, to types.Type) ID {
+	b.noteStore(from, to)
+	b.tieFields(twin{from, to, false})
+	value = b.reshaped(expr, value, from, to)
 	named, ok := types.Unalias(pointee(from)).(*types.Named)
 	isBoxed := ok && named.NumMethods() > 0 && !types.IsInterface(from) && (types.IsInterface(to) || isUnknown(to))
-	if !isBoxed || value == none || isError(from) || !r.isCarrier(from) {
+	if !isBoxed || value == none || !b.isCarrier(from) {
 		return value
 	}
-	r.include(r.boxesOf(named), value)
+	b.include(b.boxesOf(named), value)
 	for i := range named.NumMethods() {
-		if method := r.functions[named.Method(i).Origin()]; method != nil {
-			r.pass(method.receiver, value)
+		if method := b.functions[named.Method(i).Origin()]; method != nil {
+			b.pass(method.receiver, value)
 		}
 	}
-	return r.add(Typed{r.typeID(named), value, none})
+	return b.add(Typed{b.typeID(named), value, none})
 }
 
 func (r *reader) boxesOf(named *types.Named) ID {

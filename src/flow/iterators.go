@@ -55,7 +55,7 @@ func (r *reader) declareYields(f *function) (errors []ID) {
 
 // iterate returns what a loop over an iterator gives each of its variables.
 func (b *body) iterate(stmt *ast.RangeStmt) []ID {
-	iterator, values := b.value(stmt.X), make([]ID, 2)
+	iterator, values := b.value(b.inside(stmt.X)), make([]ID, 2)
 	yielded := iteratedBy(b.typeOf(stmt.X))
 	for i, v := range []ast.Expr{stmt.Key, stmt.Value} {
 		if v != nil && i < len(yielded) {

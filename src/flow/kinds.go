@@ -31,6 +31,28 @@ func pointee(t types.Type) types.Type {
 	return t
 }
 
+// namedOf returns the declaration of a type or of what it points to, or else nil.
+func namedOf(t types.Type) *types.Named {
+	if named, ok := types.Unalias(pointee(t)).(*types.Named); ok {
+		return named.Origin()
+	}
+	return nil
+}
+
+// embedsLibrary reports whether a struct may have methods from a library, which aren't known.
+func embedsLibrary(t types.Type) bool {
+	seen := map[*types.Var]bool{}
+	for pending := fieldsOf(t); len(pending) > 0; pending = pending[1:] {
+		if field := pending[0]; field.Embedded() && !seen[field] {
+			if seen[field] = true; isUnknown(field.Type()) {
+				return true
+			}
+			pending = append(pending, fieldsOf(field.Type())...)
+		}
+	}
+	return false
+}
+
 func hasInfo(t types.Type, info types.BasicInfo) bool {
 	basic, ok := t.Underlying().(*types.Basic)
 	return ok && basic.Info()&info != 0
@@ -77,11 +99,11 @@ func hasResult(t types.Type, test func(types.Type) bool) bool {
 
 // isCollection reports whether t is a slice, an array, a map or a channel of errors or of carriers.
 func (r *reader) isCollection(t types.Type) bool {
-	return isError(elementType(t)) || r.isCarrier(elementType(t))
+	return (isError(elementType(t)) || r.isCarrier(elementType(t))) && !isError(t)
 }
 
 // isCarrier reports whether an error can get into or out of a value of type t, by any number of calls
-// and lookups. That leaves out a struct, since its fields are storage.
+// and lookups. That leaves out a struct and an error, since what they hold is storage.
 func (r *reader) isCarrier(t types.Type) bool {
 	if _, ok := r.carriers[t]; !ok {
 		r.carriers[t] = r.leadsToError(t, map[types.Type]bool{})
@@ -90,22 +112,22 @@ func (r *reader) isCarrier(t types.Type) bool {
 }
 
 func (r *reader) leadsToError(t types.Type, seen map[types.Type]bool) bool {
-	if seen[t] {
+	if seen[t] || isError(t) {
 		return false
 	}
 	seen[t] = true
 	if isTypeParameter(t) {
-		return !isError(t) // It may stand for an error, or for any carrier.
+		return true // It may stand for an error, or for any carrier.
 	}
 	var next []types.Type
 	switch shape := pointee(t).Underlying().(type) {
 	case *types.Signature:
 		next = mapped(append(variablesOf(shape.Results()), variablesOf(shape.Params())...), (*types.Var).Type)
 	case *types.Interface:
-		if shape.NumMethods() > 0 && pointee(t) == t && !isError(t) {
+		if shape.NumMethods() > 0 && pointee(t) == t {
 			return slices.ContainsFunc(r.typesByMethod[shape.Method(0).Name()], func(named *types.Named) bool {
 				_, isStruct := named.Underlying().(*types.Struct)
-				return !isStruct && !isError(named) && implements(named, t) && r.leadsToError(named, seen)
+				return !isStruct && implements(named, t) && r.leadsToError(named, seen)
 			})
 		}
 	case *types.Slice, *types.Array, *types.Map, *types.Chan:

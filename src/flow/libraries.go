@@ -63,7 +63,7 @@ func (b *body) libraryCall(call *ast.CallExpr) (ID, bool) {
 	case "errors.Join":
 		return b.join(call), true
 	case pkgErrors + "WithStack":
-		return b.value(args[0]), true
+		return b.asError(args[0]), true
 	}
 	return none, false
 }
@@ -76,8 +76,12 @@ const (
 
 // wrapped returns an error that has this text in front of the call's first argument.
 func (b *body) wrapped(call *ast.CallExpr, text ID) ID {
-	inner := b.value(call.Args[0])
+	inner := b.asError(call.Args[0])
 	return b.libraryError(b.made(call, b.add(Joined{text, b.text(": "), inner})), inner)
+}
+
+func (b *body) asError(expr ast.Expr) ID {
+	return b.valueAs(expr, types.Universe.Lookup("error").Type())
 }
 
 func (r *reader) libraryError(value, wrapped ID) ID { return r.add(Typed{libraryType, value, wrapped}) }
@@ -90,16 +94,16 @@ func (b *body) status(call *ast.CallExpr, text ID) ID {
 
 // join returns errors.Join's error, which has a line for each argument that isn't nil.
 func (b *body) join(call *ast.CallExpr) ID {
-	values := mapped(call.Args, b.value)
 	lines := func(first, rest ID) ID {
 		return b.add(Typed{plainType, b.made(call, b.add(Joined{first, b.text("\n"), rest})), b.oneOf(first, rest)})
 	}
 	if call.Ellipsis.IsValid() {
-		list := b.newCell()
-		b.include(list, values[0])
-		b.include(list, lines(values[0], list))
+		list, element := b.newCell(), b.value(b.inside(call.Args[0]))
+		b.include(list, element)
+		b.include(list, lines(element, list))
 		return list
 	}
+	values := mapped(call.Args, b.asError)
 	rest := values[len(values)-1]
 	for _, value := range slices.Backward(values[:len(values)-1]) {
 		rest = b.add(OneOf{value, lines(value, rest), rest})

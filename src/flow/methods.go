@@ -5,9 +5,8 @@ import (
 	"go/types"
 )
 
-// hasFollowedReceiver reports whether a type's methods take their receiver as a parameter. An error
-// that's also a carrier isn't followed, since its value may stand for its elements.
-func (r *reader) hasFollowedReceiver(t types.Type) bool { return isError(t) != r.isCarrier(t) }
+// hasFollowedReceiver reports whether a type's methods take their receiver as a parameter.
+func (r *reader) hasFollowedReceiver(t types.Type) bool { return isError(t) || r.isCarrier(t) }
 
 // isMethodExpression reports whether an expression is T.Method, whose first argument is its receiver.
 func (p *program) isMethodExpression(expr ast.Expr) bool {

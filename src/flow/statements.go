@@ -125,8 +125,8 @@ func (b *body) assign(target ast.Expr, value ID) {
 		b.set(v, value)
 	} else if v := b.storageOf(target); v != nil {
 		b.reassign(v, value)
-	} else if index, ok := ast.Unparen(target).(*ast.IndexExpr); ok && b.isCollection(b.typeOf(index.X)) {
-		b.mutate(index.X, value)
+	} else if index, ok := ast.Unparen(target).(*ast.IndexExpr); ok && b.isCollection(b.typeOf(index.X).Underlying()) {
+		b.mutate(b.inside(index.X), value)
 	} else if star, ok := ast.Unparen(target).(*ast.StarExpr); ok && b.isCarrier(b.typeOf(star.X)) {
 		b.mutate(star.X, value)
 	}

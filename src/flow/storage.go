@@ -8,9 +8,10 @@ import (
 // storage follows errors through package variables and fields. Any function may use one
 // at any time, so a read can give whatever is ever stored there, in any instance of a struct.
 type storage struct {
-	stores        map[*types.Var]ID
-	reassignments map[*types.Var]ID // what statements store, as against declarations and literals
-	isTied        map[twin]bool
+	stores         map[*types.Var]ID
+	reassignments  map[*types.Var]ID // what statements store, as against declarations and literals
+	isTied         map[twin]bool
+	contentsFields map[*types.Named]*types.Var
 }
 
 func isGlobal(v *types.Var) bool { return v.Pkg() != nil && v.Parent() == v.Pkg().Scope() }
@@ -82,7 +83,7 @@ func (b *body) insert(collection ast.Expr, value ID) {
 	} else if v := b.storageOf(collection); v != nil {
 		b.reassign(v, value)
 	} else if outer, ok := ast.Unparen(collection).(*ast.IndexExpr); ok {
-		b.insert(outer.X, value)
+		b.insert(b.inside(outer.X), value)
 	} else if pointer, ok := ast.Unparen(collection).(*ast.StarExpr); ok {
 		b.insert(pointer.X, value)
 	}
@@ -90,6 +91,7 @@ func (b *body) insert(collection ast.Expr, value ID) {
 
 // element returns what can come out of a collection, as type t.
 func (b *body) element(collection ast.Expr, t types.Type) ID {
+	collection = b.inside(collection)
 	from := b.typeOf(collection)
 	if !b.isCollection(from) {
 		b.visit(collection)
