@@ -74,3 +74,17 @@ test "what fmt prints for a mistake is explained too" {
   expect chains(grammar, "few %!d(MISSING)") == ["Few!"]
   expect chains(grammar, "many%!(EXTRA int=1)") == ["Many! | unused arguments=int=1"]
 }
+
+test "a constant that's printed with %q or %d only fits its own text" {
+  grammar = package(`
+    func missing(field string) error { return fmt.Errorf("missing %q", field) }
+    func Name() error { return missing("name") }
+    func Mail() error { return missing("mail") }
+    const short, long = 10, 20
+    func Short() error { return fmt.Errorf("over %d", short) }
+    func Long() error { return fmt.Errorf("over %d", long) }
+    `)
+
+  expect chains(grammar, `missing "mail"`) == [`Mail>missing missing! | field="mail"`]
+  expect chains(grammar, "over 20") == ["Long! | long=20"]
+}
