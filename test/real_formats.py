@@ -1,0 +1,70 @@
+#!/usr/bin/env python3
+"""Checks the built program, $PROGRAM, against what Go's fmt really prints.
+
+Each case is a function whose error begins with its own label. Go runs them all, and each error must
+then get a chain from that function. Some cases also say how much of it is fixed, or where it ends.
+"""
+import json
+import os
+import re
+import subprocess
+from concurrent.futures import ThreadPoolExecutor
+from pathlib import Path
+
+SUPPORT = '''package svc
+import ("errors"; "fmt")
+type Level int
+func (Level) String() string { return "high" }
+type Name string
+const count, level, name, million = 7, Level(2), Name("n"), int(1e6)
+func errorf(format string, args ...any) error { return fmt.Errorf(format, args...) }
+var _ = errors.New
+'''
+
+cases = []
+
+
+def case(body, is_fixed=False, origin=None):
+    cases.append((body, is_fixed, origin))
+
+
+# Constants under each verb. Those in FIXED must count as fixed text, and the rest must still fit.
+FIXED = {
+    '%d %v': ['0', '-12', 'count', 'million', "'x'", '1 << 40', 'uint64(1<<64 - 1)'],
+    '%t %v': ['true', 'count < 3'],
+    '%s %v %q': ['""', '"a b"', 'name', r'"say \"hi\" \\ 100%"'],
+    '%s %v': ['"é"', r'"a\tb"'],
+}
+OTHERS = ['level', '1.5', '2.0', r'"\x7f\u00ad"']
+for verb in ['%d', '%v', '%t', '%s', '%q', '%x', '%+d', '%04d', '%#q', '%.1s', '%c']:
+    for constant in dict.fromkeys(sum(FIXED.values(), OTHERS)):
+        is_fixed = any(verb in verbs.split() and constant in values for verbs, values in FIXED.items())
+        for function in ['fmt.Errorf', 'errorf']:
+            case(f'return {function}("LABEL {verb}.", {constant})', is_fixed)
+
+
+def check(number, line):
+    body, is_fixed, origin = cases[number]
+    report = subprocess.run([os.environ['PROGRAM'], 'service', '--top', '1'], input=line.encode(),
+                            stdout=subprocess.PIPE).stdout.decode()
+    context = f'{body}\n{line}\n{report}'
+    assert re.search(rf'^  #1 .* svc\.F{number} ', report, re.M), f'the real chain is not first, for {context}'
+    fixed, size = re.search(r'Fixed text: (\d+) of (\d+)', report).groups()
+    assert fixed == size or not is_fixed, f'a constant is taken for a blank, for {context}'
+    assert not origin or f'Likely origin: {origin}' in report, f'the origin is wrong, for {context}'
+
+
+functions = ''.join(f'func F{i}() error {{ {body.replace("LABEL", f"<{i}>")} }}\n' for i, (body, *_) in enumerate(cases))
+errors = ', '.join(f'svc.F{i}().Error()' for i in range(len(cases)))
+Path('service/svc').mkdir(parents=True)
+for path, text in {
+    'go.mod': 'module m\ngo 1.23\n',
+    'svc/svc.go': SUPPORT + functions,
+    'main.go': 'package main\nimport ("encoding/json"; "m/svc"; "os")\n'
+               f'func main() {{ json.NewEncoder(os.Stdout).Encode([]string{{{errors}}}) }}\n',
+}.items():
+    Path('service', path).write_text(text, encoding='utf-8')
+env = dict(os.environ, GOCACHE=str(Path('go-cache').resolve()), GOTOOLCHAIN='local')
+output = subprocess.run(['go', 'run', '.'], cwd='service', env=env, check=True, stdout=subprocess.PIPE).stdout
+with ThreadPoolExecutor(4) as pool:
+    print(len(list(pool.map(check, range(len(cases)), json.loads(output)))), 'real errors were decoded')
