@@ -86,8 +86,19 @@ pub fn Verb.prints_as_is(self, kind: Kind) -> Bool {
   }
 }
 
-pub fn Verb.shape(self, kind: Kind) -> Shape {
-  if @modifiers == "" { plain_shape(@letter, kind) } else { :anything }
+// What the verb can print. `constant` is the argument's text, if it has only one.
+pub fn Verb.shape(self, kind: Kind, constant: Str?) -> Shape {
+  shape: Shape = if @modifiers == "" { plain_shape(@letter, kind) } else { :anything }
+  text = constant else return shape
+  match shape {
+    :integer | :boolean => :exactly(text)
+
+    // It takes Go's tables to say which other characters %q escapes.
+    :quoted if text.bytes.all(byte => byte is ' '..='~') => {
+      :exactly("\"" + text.replace(`\`, `\\`).replace(`"`, `\"`) + "\"")
+    }
+    else => shape
+  }
 }
 
 table plain_shape(letter: Char, kind: Kind) -> Shape {

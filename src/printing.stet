@@ -17,11 +17,17 @@ fn Builder.symbols_of(edit self, value: ValueId, frame: FrameId) -> List<Symbol>
 fn Builder.string_symbol(edit self, named: Named, frame: FrameId) -> Symbol {
   leaves = @resolver.leaves(named.value, frame)
   if not @resolver.are_strings(leaves) { return @open_string(named.name, leaves) }
-  if leaves is [only] and @source.values[only.value] is :text(text) {
+  if @constant_in(named.value, frame) is some(text) {
     return :slot(Slot { name: named.name, shape: :exactly(text) })
   }
 
   :rule(@rule_for(named.value, frame))
+}
+
+// The text of a value that only ever holds one constant.
+fn Builder.constant_in(edit self, value: ValueId, frame: FrameId) -> Text? {
+  [only] = @resolver.leaves(value, frame) else return none
+  if @source.values[only.value] is :text(text) { text } else { none }
 }
 
 // A string that may hold anything is a blank. Where it may also have an error's text in it, as
@@ -138,7 +144,8 @@ fn Builder.verb_symbol(edit self, verb: Verb, arguments: Arguments?, progress: P
     else return :slot(Slot.fixed(verb.missing_text(progress)))
 
   if not verb.prints_as_is(argument.kind) {
-    :slot(Slot.blank(argument.name, verb.shape(argument.kind)))
+    constant = @constant_in(argument.value, all.frame)
+    :slot(Slot { name: argument.name, shape: verb.shape(argument.kind, constant) })
   } else if argument.kind is :error or verb.letter == 'w' {
     :rule(@wrapped_rule(verb, argument, all.frame))
   } else {

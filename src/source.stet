@@ -60,6 +60,7 @@ pub data Named { name: Text, value: ValueId }
 // What fmt.Sprintf makes of a string and a list of arguments.
 pub data Format { format: ValueId, arguments: ValueId }
 
+// The value of a constant integer or boolean is its text.
 pub data Argument { name: Text, kind: Kind, value: ValueId, may_be_nil: Bool }
 
 // An argument's type. One from a library is unknown, and one that prints itself is `other`.

@@ -2,6 +2,7 @@ package flow
 
 import (
 	"go/ast"
+	"go/constant"
 	"go/types"
 	"regexp"
 )
@@ -19,7 +20,15 @@ func (b *body) formatted(call *ast.CallExpr, at int) ID {
 func (b *body) arguments(exprs []ast.Expr, values []ID) ID {
 	arguments := make(Arguments, len(exprs))
 	for i, expr := range exprs {
-		arguments[i] = Argument{code(expr), b.kindOf(expr), values[i], b.mayBeNil(expr, values[i])}
+		kind, value := b.kindOf(expr), values[i]
+		switch known := b.info.Types[expr].Value; {
+		case known == nil || known.Kind() == constant.Unknown:
+		case kind == KindInteger:
+			value = b.text(constant.ToInt(known).ExactString())
+		case kind == KindBoolean:
+			value = b.text(known.ExactString())
+		}
+		arguments[i] = Argument{code(expr), kind, value, b.mayBeNil(expr, value)}
 	}
 	return b.add(arguments)
 }
