@@ -88,3 +88,28 @@ test "a constant that's printed with %q or %d only fits its own text" {
   expect chains(grammar, `missing "mail"`) == [`Mail>missing missing! | field="mail"`]
   expect chains(grammar, "over 20") == ["Long! | long=20"]
 }
+
+test "the service's own error is followed under %v, whatever its variable is called" {
+  grammar = package(`
+    var NotFound = errors.New("not found")
+    func db() error { return errors.New("db down") }
+    func F() error { return fmt.Errorf("F: %v", NotFound) }
+    func G() error { _, cerr := os.Getwd(); cerr = db(); return fmt.Errorf("G: %v", cerr) }
+    `)
+
+  expect chains(grammar, "F: not found") == ["F! F=NotFound NotFound!"]
+  expect chains(grammar, "G: db down") == ["G! G>db db!"]
+}
+
+test "an error that's read from a field or a package variable may be nil" {
+  grammar = package(`
+    type Job struct{ err error }
+    var last error
+    func (j *Job) fail() { j.err = errors.New("x"); last = j.err }
+    func F(j *Job) error { err := j.err; return fmt.Errorf("F: %w", err) }
+    func G() error { return fmt.Errorf("G: %w", last) }
+    `)
+
+  expect chains(grammar, "F: %!w(<nil>)") == ["F! | err=%!w(<nil>)"]
+  expect chains(grammar, "G: %!w(<nil>)") == ["G! | last=%!w(<nil>)"]
+}
