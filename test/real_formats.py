@@ -12,13 +12,19 @@ from concurrent.futures import ThreadPoolExecutor
 from pathlib import Path
 
 SUPPORT = '''package svc
-import ("errors"; "fmt")
+import ("errors"; "fmt"; "io"; "os")
 type Level int
 func (Level) String() string { return "high" }
 type Name string
 const count, level, name, million = 7, Level(2), Name("n"), int(1e6)
 func errorf(format string, args ...any) error { return fmt.Errorf(format, args...) }
-var _ = errors.New
+func cause() error { return errors.New("cause") }
+func nothing() error { return nil }
+var Gone = errors.New("gone")
+var Never, Kept error = nil, nil
+type Job struct{ never, kept error }
+func (j *Job) fail() { j.never, j.kept, Never = cause(), cause(), cause() }
+func init() { Kept = cause() }
 '''
 
 cases = []
@@ -42,6 +48,22 @@ for verb in ['%d', '%v', '%t', '%s', '%q', '%x', '%+d', '%04d', '%#q', '%.1s', '
         for function in ['fmt.Errorf', 'errorf']:
             case(f'return {function}("LABEL {verb}.", {constant})', is_fixed)
 
+# Each place that an error may be printed from, under names that don't say what it is.
+for setup, error, origin in [
+    ('', 'cause()', 'svc.cause '), ('', 'Gone', 'svc.Gone,'), ('', 'Kept', 'svc.cause '), ('', 'io.EOF', 'io.EOF,'),
+    ('', 'errors.New("new")', None), ('x := errors.New("new")', 'x', None), ('x := Gone', 'x', 'svc.Gone,'),
+    ('x := io.EOF', 'x', 'io.EOF,'), ('x := fmt.Errorf("in: %w", cause())', 'x', 'svc.cause '),
+    ('x := errors.Join(cause(), nil)', 'x', 'svc.cause '), ('_, x := os.Getwd(); x = cause()', 'x', 'svc.cause '),
+    ('j := Job{kept: cause()}; x := j.kept', 'x', 'svc.cause '),
+
+    # These are nil.
+    ('', 'nothing()', None), ('', 'Never', None), ('', 'Job{}.never', None), ('x := Never', 'x', None),
+    ('x := Job{}.never', 'x', None), ('var x error', 'x', None), ('var x []error; x = append(x, nil)', 'x[0]', None),
+]:
+    for verb in ['%w', '%v', '%s', '%+v']:
+        for function in ['fmt.Errorf', 'errorf']:
+            case(f'{setup}; return {function}("LABEL {verb}.", {error})', True, origin)
+
 
 def check(number, line):
     body, is_fixed, origin = cases[number]
@@ -50,7 +72,7 @@ def check(number, line):
     context = f'{body}\n{line}\n{report}'
     assert re.search(rf'^  #1 .* svc\.F{number} ', report, re.M), f'the real chain is not first, for {context}'
     fixed, size = re.search(r'Fixed text: (\d+) of (\d+)', report).groups()
-    assert fixed == size or not is_fixed, f'a constant is taken for a blank, for {context}'
+    assert fixed == size or not is_fixed, f'known text is taken for a blank, for {context}'
     assert not origin or f'Likely origin: {origin}' in report, f'the origin is wrong, for {context}'
 
 
