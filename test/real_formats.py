@@ -11,6 +11,8 @@ import subprocess
 from concurrent.futures import ThreadPoolExecutor
 from pathlib import Path
 
+CASES_PER_PACKAGE = 30
+
 SUPPORT = '''package svc
 import ("errors"; "fmt"; "io"; "os")
 type Level int
@@ -25,6 +27,7 @@ var Never, Kept error = nil, nil
 type Job struct{ never, kept error }
 func (j *Job) fail() { j.never, j.kept, Never = cause(), cause(), cause() }
 func init() { Kept = cause() }
+var _, _ = io.EOF, os.Getwd
 '''
 
 cases = []
@@ -63,11 +66,13 @@ for setup, error, origin in [
     for verb in ['%w', '%v', '%s', '%+v']:
         for function in ['fmt.Errorf', 'errorf']:
             case(f'{setup}; return {function}("LABEL {verb}.", {error})', True, origin)
+case('x := append([]error{}, errors.New("new")); return fmt.Errorf("LABEL %v.", x)')
 
 
 def check(number, line):
     body, is_fixed, origin = cases[number]
-    report = subprocess.run([os.environ['PROGRAM'], 'service', '--top', '1'], input=line.encode(),
+    folder = f'service/p{number // CASES_PER_PACKAGE}'
+    report = subprocess.run([os.environ['PROGRAM'], folder, '--top', '1'], input=line.encode(),
                             stdout=subprocess.PIPE).stdout.decode()
     context = f'{body}\n{line}\n{report}'
     assert re.search(rf'^  #1 .* svc\.F{number} ', report, re.M), f'the real chain is not first, for {context}'
@@ -76,15 +81,20 @@ def check(number, line):
     assert not origin or f'Likely origin: {origin}' in report, f'the origin is wrong, for {context}'
 
 
-functions = ''.join(f'func F{i}() error {{ {body.replace("LABEL", f"<{i}>")} }}\n' for i, (body, *_) in enumerate(cases))
-errors = ', '.join(f'svc.F{i}().Error()' for i in range(len(cases)))
-Path('service/svc').mkdir(parents=True)
-for path, text in {
-    'go.mod': 'module m\ngo 1.23\n',
-    'svc/svc.go': SUPPORT + functions,
-    'main.go': 'package main\nimport ("encoding/json"; "m/svc"; "os")\n'
-               f'func main() {{ json.NewEncoder(os.Stdout).Encode([]string{{{errors}}}) }}\n',
-}.items():
+# The cases are split among small packages, since the program reads a whole one for each line.
+files, imports, errors = {'go.mod': 'module m\ngo 1.23\n'}, set(), []
+for number, (body, *_) in enumerate(cases):
+    package = f'p{number // CASES_PER_PACKAGE}'
+    files.setdefault(f'{package}/svc.go', SUPPORT)
+    files[f'{package}/svc.go'] += f'func F{number}() error {{ {body.replace("LABEL", f"<{number}>")} }}\n'
+    imports.add(f'{package} "m/{package}"')
+    errors.append(f'{package}.F{number}().Error()')
+files['main.go'] = f'''package main
+import ("encoding/json"; "os"; {'; '.join(sorted(imports))})
+func main() {{ json.NewEncoder(os.Stdout).Encode([]string{{{', '.join(errors)}}}) }}
+'''
+for path, text in files.items():
+    Path('service', path).parent.mkdir(parents=True, exist_ok=True)
     Path('service', path).write_text(text, encoding='utf-8')
 env = dict(os.environ, GOCACHE=str(Path('go-cache').resolve()), GOTOOLCHAIN='local')
 output = subprocess.run(['go', 'run', '.'], cwd='service', env=env, check=True, stdout=subprocess.PIPE).stdout

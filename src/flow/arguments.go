@@ -28,12 +28,18 @@ func (b *body) arguments(exprs []ast.Expr, values []ID) ID {
 		case kind == KindBoolean:
 			value = b.text(known.ExactString())
 		}
-		arguments[i] = Argument{code(expr), kind, value, b.mayBeNil(expr, value)}
+		arguments[i] = Argument{code(expr), kind, value, !b.state.notNil[b.local(expr)]}
+		b.finally = append(b.finally, func() {
+			if kind == KindUnknown && b.holdsError(value) {
+				arguments[i].Kind = KindError
+			}
+			arguments[i].MayBeNil = arguments[i].MayBeNil && b.mayBeNil(value)
+		})
 	}
 	return b.add(arguments)
 }
 
-// A library's types aren't known, so its errors are told from its other values by their names.
+// A library's types aren't known, so the errors that it makes are told from its other values by their names.
 var errorName = regexp.MustCompile(`(^|\.)(e|cause|[eE]rr([A-Z0-9]\w*|\(\))?|\w+Err|EOF)$`)
 
 func (b *body) kindOf(expr ast.Expr) Kind {
@@ -62,13 +68,28 @@ func hasMethod(t types.Type, name string) bool {
 	return method != nil
 }
 
-func (b *body) mayBeNil(expr ast.Expr, value ID) bool {
-	switch b.graph.Values[value].(type) {
+// holdsError reports whether a value with a library's type is known to be an error, by where it's from.
+func (r *reader) holdsError(value ID) (found bool) {
+	r.walk(value, func(id ID) bool {
+		isError, isKnown := r.isErrorValue[id]
+		switch r.graph.Values[id].(type) {
+		case Made, Picked:
+			isError = true
+		case Call, Parameter:
+			isKnown = true // It has the type that it was declared with.
+		}
+		found = found || isError
+		return !found && !isKnown
+	})
+	return found
+}
+
+func (r *reader) mayBeNil(value ID) bool {
+	switch value := r.graph.Values[value].(type) {
 	case Made, Typed:
 		return false
 	case Stored:
-		v := b.storageOf(expr)
-		return v != nil && !isGlobal(v)
+		return !value.IsSentinel
 	}
-	return !b.state.notNil[b.local(expr)]
+	return true
 }

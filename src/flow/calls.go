@@ -129,6 +129,10 @@ func (b *body) builtinCall(name string, call *ast.CallExpr) ID {
 	if b.isCollection(t) && name == "make" && isChannel(t) {
 		return b.makeChannel(t)
 	}
+	if b.isCollection(t) && isUnknown(b.typeOf(call)) {
+		elements = b.add(OneOf{elements})
+		b.isErrorValue[elements] = false
+	}
 	if b.isCollection(t) {
 		return elements
 	}

@@ -126,6 +126,9 @@ func (b *body) converted(expr ast.Expr, value ID, from, to types.Type) ID {
 	b.noteStore(from, to)
 	b.tieFields(twin{from, to, false})
 	value = b.reshaped(expr, value, from, to)
+	if value != none && isUnknown(to) && isError(from) {
+		b.isErrorValue[value] = true
+	}
 	named, ok := types.Unalias(pointee(from)).(*types.Named)
 	isBoxed := ok && named.NumMethods() > 0 && !types.IsInterface(from) && (types.IsInterface(to) || isUnknown(to))
 	if !isBoxed || value == none || !b.isCarrier(from) {

@@ -115,6 +115,7 @@ func (b *body) made(expr ast.Expr, text ID) ID { return b.add(Made{b.site(expr.P
 
 func (b *body) librarySentinel(expr ast.Expr, text string) ID {
 	value := b.text(text)
+	b.isErrorValue[value] = true
 	if name := b.libraryName(expr); name == "context.DeadlineExceeded" || name == "net.ErrClosed" {
 		value = b.libraryError(value, none) // It's a net.Error, and the rest are plain.
 	}

@@ -17,13 +17,14 @@ type reader struct {
 	picking
 	sharing
 	storage
-	graph     Graph
-	functions map[*types.Func]*function
-	carriers  map[types.Type]bool // the answers of isCarrier
-	tasks     map[*types.Var][]ID // the errors of the functions that each errgroup.Group runs
-	topLevel  ast.Decl            // the declaration that's being read
-	lastly    []func()            // work that has to wait until every body has been read
-	finally   []func()            // and work that has to wait for that
+	graph        Graph
+	functions    map[*types.Func]*function
+	carriers     map[types.Type]bool // the answers of isCarrier
+	isErrorValue map[ID]bool         // whether each value is an error, for those that go on to lose their type
+	tasks        map[*types.Var][]ID // the errors of the functions that each errgroup.Group runs
+	topLevel     ast.Decl            // the declaration that's being read
+	lastly       []func()            // work that has to wait until every body has been read
+	finally      []func()            // and work that has to wait for that
 }
 
 // A function is one that the service declares.
@@ -42,7 +43,7 @@ type function struct {
 // Read returns the graph of the service that has these files.
 func Read(files []File, tags []string) Graph {
 	r := &reader{program: load(files, tags), functions: map[*types.Func]*function{}, tasks: map[*types.Var][]ID{}}
-	r.carriers = map[types.Type]bool{}
+	r.carriers, r.isErrorValue = map[types.Type]bool{}, map[ID]bool{}
 	r.numbering = newNumbering()
 	r.sharing = newSharing()
 	r.channels = channels{map[ID]bool{}, map[sending]ID{}, map[ID]int{}}
