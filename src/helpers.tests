@@ -119,3 +119,24 @@ test "helpers that recurse, or that each call the next twice, don't blow up" {
   grammar = package(code)
   expect chains(grammar, "A+++x").size > 0 and chains(grammar, "F{"-".repeat(40)}x").size > 0
 }
+
+test "a helper may append to the arguments that it's passed" {
+  grammar = package(`
+    func wrapf(err error, format string, args ...any) error {
+      return fmt.Errorf(format+": %w", append(args, err)...)
+    }
+    func db() error { return errors.New("db down") }
+    func Get(id int) error { return wrapf(db(), "get %d", id) }
+    `)
+
+  expect chains(grammar, "get 3: db down") == ["Get>wrapf wrapf! Get>db db! | id=3"]
+}
+
+test "a helper may replace one of the arguments that it's passed" {
+  grammar = package(`
+    func hide(format string, args ...any) error { args[0] = "***"; return fmt.Errorf(format, args...) }
+    func F() error { return hide("key %s", "secret") }
+    `)
+
+  expect chains(grammar, "key ***") == ["F>hide hide! | %s=***"]
+}
