@@ -68,6 +68,21 @@ for setup, error, origin in [
             case(f'{setup}; return {function}("LABEL {verb}.", {error})', True, origin)
 case('x := append([]error{}, errors.New("new")); return fmt.Errorf("LABEL %v.", x)')
 
+# Each way for a helper to change its arguments. With those that aren't followed, the line must still fit.
+for change, verbs, is_followed in [
+    ('args = append(args, err)', '%d %s %w', True), ('args = append(args, 1, err)', '%d %s %d %v', True),
+    ('args = append([]any{err}, args...)', '%w %d %s', True), ('args = []any{"x", err}', '%s %w', True),
+    ('args = append(append([]interface{}{"x"}, args...), err)', '%s %d %s %w', True),
+    ('args = append(args, args...); args = append(args, err)', '%d %s %d %s %w', True),
+    ('for range 2 { args = append(args, err) }', '%d %s %w %w', False), ('args[1] = err', '%d %w', False),
+    ('if err != nil { args = append(args, err) }', '%d %s %w', False), ('args = args[1:]', '%s', False),
+    ('args = []any{1: "x", 0: err}', '%w %s', False), ('copy(args, []any{err, "x"})', '%w %s', False),
+    ('all := []any{"x", "y"}; all[0] = err; args = all', '%w %s', False),
+    ('var all []any; for _, a := range args { all = append(all, a) }; args = all', '%d %s', False),
+]:
+    helper = f'func(err error, format string, args ...any) error {{ {change}; return fmt.Errorf(format, args...) }}'
+    case(f'return {helper}(cause(), "LABEL {verbs}.", count, name)', is_followed, is_followed and 'svc.cause ')
+
 
 def check(number, line):
     body, is_fixed, origin = cases[number]
