@@ -156,7 +156,7 @@ fn Builder.productions_of(edit self, leaf: Sought) -> List<ProductionId> {
     :text(_) | :joined(_) | :format(_) => {
       [Production { step: none, symbols: @symbols_of(value, frame) }]
     }
-    :one_of(_) | :named(_) | :parameter(_) | :arguments(_) | :typed(_) => []
+    :one_of(_) | :named(_) | :parameter(_) | :arguments(_) | :appended(_) | :typed(_) => []
     :function(_) | :method(_) | :unboxed(_) | :picked(_) => []
   }
 

@@ -75,10 +75,10 @@ fn Builder.wrapped_by(edit self, text: ValueId, frame: FrameId) -> List<Term>? {
   if is_known and positions.is_empty() { return [] }
   arguments = try @arguments_of(format.arguments, frame)
   var wrapped = List<Term>()
-  for position, argument in arguments.list {
+  for position, passed in arguments {
     // A part of the format that isn't known may have a %w for any error.
-    if positions.has(position) or (not is_known and argument.kind is :error) {
-      wrapped.push(Term { value: argument.value, frame: arguments.frame })
+    if positions.has(position) or (not is_known and passed.argument.kind is :error) {
+      wrapped.push(Term { value: passed.argument.value, frame: passed.frame })
     }
   }
 

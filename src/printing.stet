@@ -52,11 +52,9 @@ fn Builder.may_print_error(edit self, string: Term) -> Bool {
       :text(_) => {}
       :joined(parts) => pending.append(parts.map(value => Term { ..term, value }))
       :named(named) => pending.append(@strings_in(named.value, term.frame))
-      :format(format) => if @arguments_of(format.arguments, term.frame) is some(arguments) {
-        for argument in arguments.list {
-          if argument.kind is :error { return true }
-          pending.append(@strings_in(argument.value, arguments.frame))
-        }
+      :format(format) => for passed in @arguments_of(format.arguments, term.frame) else [] {
+        if passed.argument.kind is :error { return true }
+        pending.append(@strings_in(passed.argument.value, passed.frame))
       }
       else => return true  // Any other part of a string is an error.
     }
@@ -81,8 +79,8 @@ fn Builder.choice_of(edit self, options: [List<Symbol>]) -> RuleId {
   rule
 }
 
-// A format's arguments, which a helper may have been passed by its caller.
-type Arguments { list: List<Argument>, frame: FrameId }
+// One of a format's arguments, which a helper may have been passed by its caller.
+type Passed { argument: Argument, frame: FrameId }
 
 fn Builder.format_symbols(edit self, format: Format, frame: FrameId) -> List<Symbol> {
   arguments = @arguments_of(format.arguments, frame)
@@ -104,7 +102,7 @@ fn Builder.format_symbols(edit self, format: Format, frame: FrameId) -> List<Sym
 
   // A part that isn't known may have had verbs for the arguments that are left.
   is_known = parts.all(part => part.shape is :exactly(_)) and not progress.has_indexes
-  if is_known and arguments is some(all) and progress.next_argument < all.list.size {
+  if is_known and arguments is some(all) and progress.next_argument < all.size {
     extra = [Slot.fixed("%!(EXTRA "), Slot.blank("unused arguments"), Slot.fixed(")")]
     for slot in extra { symbols.push(:slot(slot)) }
   }
@@ -132,24 +130,45 @@ fn Builder.format_parts(edit self, value: ValueId, frame: FrameId, outer: [Term]
   }
 }
 
-fn Builder.arguments_of(edit self, value: ValueId, frame: FrameId) -> Arguments? {
+// A list of arguments, if it's always the same one. `outer` has the lists that it's a part of.
+fn Builder.arguments_of(
+  edit self,
+  value: ValueId,
+  frame: FrameId,
+  outer: [Term] = [],
+) -> List<Passed>? {
   [only] = @resolver.leaves(value, frame) else return none
-  :arguments(list) = @source.values[only.value] else return none
-  Arguments { list, frame: only.frame }
+  match @source.values[only.value] {
+    :arguments(list) => list.map(argument => Passed { argument, frame: only.frame })
+    :appended(lists) if not outer.has(only) => {
+      var all = List<Passed>()
+      for list in lists {
+        all.append(try @arguments_of(list, only.frame, outer + [only]))
+      }
+
+      all
+    }
+    else => none
+  }
 }
 
-fn Builder.verb_symbol(edit self, verb: Verb, arguments: Arguments?, progress: Progress) -> Symbol {
+fn Builder.verb_symbol(
+  edit self,
+  verb: Verb,
+  arguments: List<Passed>?,
+  progress: Progress,
+) -> Symbol {
   all = arguments else return :slot(Slot.blank("%{verb.letter}"))
-  argument = all.list.get(verb.argument else all.list.size)
-    else return :slot(Slot.fixed(verb.missing_text(progress)))
+  Passed { argument, frame } =
+    all.get(verb.argument else all.size) else return :slot(Slot.fixed(verb.missing_text(progress)))
 
   if not verb.prints_as_is(argument.kind) {
-    constant = @constant_in(argument.value, all.frame)
+    constant = @constant_in(argument.value, frame)
     :slot(Slot { name: argument.name, shape: verb.shape(argument.kind, constant) })
   } else if argument.kind is :error or verb.letter == 'w' {
-    :rule(@wrapped_rule(verb, argument, all.frame))
+    :rule(@wrapped_rule(verb, argument, frame))
   } else {
-    @string_symbol(Named { name: argument.name, value: argument.value }, all.frame)
+    @string_symbol(Named { name: argument.name, value: argument.value }, frame)
   }
 }
 

@@ -41,7 +41,7 @@ pub fn Resolver.new(source: Source) -> Resolver { Resolver { source, needs: find
 // The values that are read in the same call as this one.
 fn inputs_of(source: Source, value: Value) -> List<ValueId> {
   match value {
-    :one_of(inputs) | :joined(inputs) => inputs
+    :one_of(inputs) | :joined(inputs) | :appended(inputs) => inputs
     :named(named) => [named.value]
     :format(format) => [format.format, format.arguments]
     :arguments(arguments) => arguments.map(argument => argument.value)

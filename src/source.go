@@ -32,6 +32,8 @@ func convertValue(value flow.Value) Value {
 		return ValueArguments{convert(value, func(a flow.Argument) Argument {
 			return Argument{Name: a.Name, Kind: Kind(a.Kind), Value: a.Value, MayBeNil: a.MayBeNil}
 		})}
+	case flow.Appended:
+		return ValueAppended{value}
 	case flow.Made:
 		return ValueMade{Made(value)}
 	case flow.Stored:

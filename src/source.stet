@@ -40,6 +40,7 @@ pub type Value =
   | named(Named)
   | format(Format)
   | arguments(List<Argument>)
+  | appended(List<ValueId>)  // lists of arguments, one after another
   | made(Made)
   | stored(Stored)
   | call(Call)

@@ -39,6 +39,24 @@ func (b *body) arguments(exprs []ast.Expr, values []ID) ID {
 	return b.add(arguments)
 }
 
+// appended returns the result of append, for a list of arguments.
+func (b *body) appended(call *ast.CallExpr) ID {
+	list, rest := b.value(call.Args[0]), call.Args[1:]
+	if call.Ellipsis.IsValid() && len(rest) == 1 {
+		return b.add(Appended{list, b.value(rest[0])})
+	}
+	return b.add(Appended{list, b.argumentList(rest)})
+}
+
+func (b *body) argumentList(exprs []ast.Expr) ID {
+	return b.arguments(exprs, mapped(exprs, func(expr ast.Expr) ID { return b.valueAs(expr, anyType) }))
+}
+
+func isKeyed(element ast.Expr) bool {
+	_, ok := element.(*ast.KeyValueExpr)
+	return ok
+}
+
 // A library's types aren't known, so the errors that it makes are told from its other values by their names.
 var errorName = regexp.MustCompile(`(^|\.)(e|cause|[eE]rr([A-Z0-9]\w*|\(\))?|\w+Err|EOF)$`)
 

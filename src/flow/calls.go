@@ -112,6 +112,12 @@ func (b *body) builtinCall(name string, call *ast.CallExpr) ID {
 		b.mutate(b.inside(call.Args[0]), b.element(call.Args[1], elementType(b.typeOf(call.Args[0]))))
 		return none
 	}
+	if name == "copy" && len(call.Args) == 2 && isArgumentList(b.typeOf(call.Args[0])) {
+		b.insert(call.Args[0], b.unknown(call.Args[0]))
+	}
+	if name == "append" && isArgumentList(t) {
+		return b.appended(call)
+	}
 	elements := none
 	for i, argument := range call.Args {
 		if name == "append" && i == 0 && isError(t) {

@@ -5,6 +5,7 @@ import (
 	"go/constant"
 	"go/token"
 	"go/types"
+	"slices"
 )
 
 // value returns what an expression can hold.
@@ -92,6 +93,9 @@ func (b *body) value(expr ast.Expr) ID {
 // compositeLiteral returns a literal as its own type, or as a pointer to that.
 func (b *body) compositeLiteral(literal *ast.CompositeLit, as types.Type) ID {
 	t := pointee(as)
+	if isArgumentList(as) && !slices.ContainsFunc(literal.Elts, isKeyed) {
+		return b.argumentList(literal.Elts)
+	}
 	elements, fields := none, map[*types.Var]ID{}
 	for i, element := range literal.Elts {
 		field := b.fieldOf(t, element, i)

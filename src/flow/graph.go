@@ -61,6 +61,8 @@ type Format struct {
 
 type Arguments []Argument
 
+type Appended []ID
+
 type Argument struct {
 	Name     string
 	Kind     Kind

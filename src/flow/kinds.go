@@ -84,8 +84,10 @@ func (r *reader) isFollowed(t types.Type) bool {
 // isArgumentList reports whether t is []any, as a format's arguments are.
 func isArgumentList(t types.Type) bool {
 	slice, ok := t.(*types.Slice)
-	return ok && types.Identical(slice.Elem(), types.NewInterfaceType(nil, nil))
+	return ok && types.Identical(slice.Elem(), anyType)
 }
+
+var anyType = types.NewInterfaceType(nil, nil).Complete()
 
 // returnsError reports whether t is a function that returns an error, or returns one that does.
 func returnsError(t types.Type) bool {
