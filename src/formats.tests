@@ -113,3 +113,18 @@ test "an error that's read from a field or a package variable may be nil" {
   expect chains(grammar, "F: %!w(<nil>)") == ["F! | err=%!w(<nil>)"]
   expect chains(grammar, "G: %!w(<nil>)") == ["G! | last=%!w(<nil>)"]
 }
+
+test "a format that isn't one constant still has its text" {
+  grammar = package(`
+    func a() error { return errors.New("a") }
+    func F(p bool) error { f := "read: %w"; if p { f = "write: %w" }; return fmt.Errorf(f, a()) }
+    func G(n int) error { return fmt.Errorf(fmt.Sprintf("row %d", n)) }
+    func H() error { return fmt.Errorf("H: " + a().Error()) }
+    func I() error { return errors.New(fmt.Sprint("I: ", a())) }
+    `)
+
+  expect chains(grammar, "write: a") == ["F! F>a a!"]
+  expect chains(grammar, "row 3") == ["G! | n=3"]
+  expect chains(grammar, "H: a") == ["H! H>a a!"]
+  expect chains(grammar, "I: a") == ["I! I>a a!"]
+}
