@@ -1,7 +1,7 @@
 #!/usr/bin/env python3
 """Checks the built program, $PROGRAM, against what Go's fmt really prints.
 
-Each case is a function whose error begins with its own label. Go runs them all, and each error must
+Each case is a function whose error has its own label. Go runs them all, and each error must
 then get a chain from that function. Some cases also say how much of it is fixed, or where it ends.
 """
 import json
@@ -83,11 +83,31 @@ for change, verbs, is_followed in [
     helper = f'func(err error, format string, args ...any) error {{ {change}; return fmt.Errorf(format, args...) }}'
     case(f'return {helper}(cause(), "LABEL {verbs}.", count, name)', is_followed, is_followed and 'svc.cause ')
 
+# Each way to put a message together, other than from one constant format.
+for body in [
+    'f := "LABEL a: %w"; if os.Args != nil { f = "LABEL b %[2]d: %[1]w" }; return fmt.Errorf(f, cause(), count)',
+    'f := "LABEL a: %w"; if os.Args == nil { f = "LABEL b: %v" }; return errorf(f, cause())',
+    'f := " %d"; if os.Args != nil { f = " %s" }; return fmt.Errorf("LABEL"+f+": %w", name, cause())',
+    'return fmt.Errorf(fmt.Sprintf("LABEL %d: %v", count, cause()))',
+    'return fmt.Errorf(fmt.Sprintf("LABEL %d", count)+": %w", cause())',
+    'return fmt.Errorf("LABEL: " + cause().Error())', 'return errorf("LABEL: " + cause().Error())',
+    'err := fmt.Errorf("LABEL: %w", cause()); return fmt.Errorf(err.Error())',
+    'return errors.New(fmt.Sprint("LABEL ", count, count, name, true, cause(), "."))',
+    'return errors.New(fmt.Sprintln("LABEL", count, cause()))',
+]:
+    case(body, True, 'svc.cause ')
+
+# A % in such text is read as a verb, which the line must still fit.
+case('return fmt.Errorf("LABEL: " + errors.New("100% full").Error())')
+case('return fmt.Errorf("LABEL " + fmt.Sprintf("%d%% of", count))')
+case('return fmt.Errorf(fmt.Sprintf("%d: %%w", count) + " LABEL", cause())')
+case('return errors.New("LABEL" + fmt.Sprint(os.Getpid(), os.Args[0], os.Getpid(), count))')
+
 
 def check(number, line):
     body, is_fixed, origin = cases[number]
     folder = f'service/p{number // CASES_PER_PACKAGE}'
-    report = subprocess.run([os.environ['PROGRAM'], folder, '--top', '1'], input=line.encode(),
+    report = subprocess.run([os.environ['PROGRAM'], folder, '--top', '1'], input=f'{line}\n'.encode(),
                             stdout=subprocess.PIPE).stdout.decode()
     context = f'{body}\n{line}\n{report}'
     assert re.search(rf'^  #1 .* svc\.F{number} ', report, re.M), f'the real chain is not first, for {context}'
