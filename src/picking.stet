@@ -58,16 +58,19 @@ fn Builder.look_inside(edit self, leaf: Sought) -> List<Sought>? {
 // The errors that a text wraps with %w, or none if it has some that aren't known.
 fn Builder.wrapped_by(edit self, text: ValueId, frame: FrameId) -> List<Term>? {
   :format(format) = @source.values[text] else return []
-  var positions = List<Size>(), progress = Progress {}, is_known = true
-  for part in @format_parts(format.format, frame, []) {
-    :exactly(fixed) = part.shape else {
-      is_known = false
-      continue
-    }
+  var positions = List<Size>(), is_known = true
+  for parts in @formats_in(format.format, frame, []) {
+    var progress = Progress {}
+    for part in parts {
+      :constant(fixed) = part else {
+        is_known = false
+        continue
+      }
 
-    for directive in formats.parse(fixed, edit progress) {
-      if directive is :verb(verb) and verb.letter == 'w' and verb.argument is some(position) {
-        positions.push(position)
+      for directive in formats.parse(fixed, edit progress) {
+        if directive is :verb(verb) and verb.letter == 'w' and verb.argument is some(position) {
+          positions.push(position)
+        }
       }
     }
   }

@@ -52,9 +52,12 @@ fn Builder.may_print_error(edit self, string: Term) -> Bool {
       :text(_) => {}
       :joined(parts) => pending.append(parts.map(value => Term { ..term, value }))
       :named(named) => pending.append(@strings_in(named.value, term.frame))
-      :format(format) => for passed in @arguments_of(format.arguments, term.frame) else [] {
-        if passed.argument.kind is :error { return true }
-        pending.append(@strings_in(passed.argument.value, passed.frame))
+      :format(format) => {
+        pending.push(Term { ..term, value: format.format })
+        for passed in @arguments_of(format.arguments, term.frame) else [] {
+          if passed.argument.kind is :error { return true }
+          pending.append(@strings_in(passed.argument.value, passed.frame))
+        }
       }
       else => return true  // Any other part of a string is an error.
     }
@@ -82,27 +85,50 @@ fn Builder.choice_of(edit self, options: [List<Symbol>]) -> RuleId {
 // One of a format's arguments, which a helper may have been passed by its caller.
 type Passed { argument: Argument, frame: FrameId }
 
+// A part of a format. Verbs are only looked for in those that are constant.
+type FormatPart = constant(Text) | other(name: Text, Term)
+
+// Each part that's one of several constants multiplies the formats. Beyond this many, it's `other`.
+const max_formats = 16
+
 fn Builder.format_symbols(edit self, format: Format, frame: FrameId) -> List<Symbol> {
   arguments = @arguments_of(format.arguments, frame)
-  var symbols = List<Symbol>(), progress = Progress {}
-  parts = @format_parts(format.format, frame, [])
-  for part in parts {
-    :exactly(text) = part.shape else {
-      symbols.push(:slot(part))
-      continue
-    }
+  options = @formats_in(format.format, frame, []).map(parts => @symbols_of_parts(parts, arguments))
+  if options is [only] { only } else { [:rule(@choice_of(options))] }
+}
 
-    for directive in formats.parse(text, edit progress) {
-      symbols.push(match directive {
-        :text(fixed) => :slot(Slot.fixed(fixed))
-        :verb(verb) => @verb_symbol(verb, arguments, progress)
-      })
+fn Builder.symbols_of_parts(
+  edit self,
+  parts: [FormatPart],
+  arguments: List<Passed>?,
+) -> List<Symbol> {
+  var at_end = Progress {}
+  for part in parts {
+    if part is :constant(text) { _ = formats.parse(text, edit at_end) }
+  }
+
+  // How many arguments the constant parts have no verb for, if that's known.
+  unused = if at_end.has_indexes {
+    none
+  } else {
+    arguments.map(all => all.size - at_end.next_argument)
+  }
+
+  var symbols = List<Symbol>(), progress = Progress {}
+  for part in parts {
+    match part {
+      :constant(text) => for directive in formats.parse(text, edit progress) {
+        symbols.push(match directive {
+          :text(fixed) => :slot(Slot.fixed(fixed))
+          :verb(verb) => @verb_symbol(verb, arguments, progress)
+        })
+      }
+      :other(name, term) if unused == 0 => symbols.push(@printed_as_format(name, term))
+      :other(name, _) => symbols.push(:slot(Slot.blank(name)))
     }
   }
 
-  // A part that isn't known may have had verbs for the arguments that are left.
-  is_known = parts.all(part => part.shape is :exactly(_)) and not progress.has_indexes
-  if is_known and arguments is some(all) and progress.next_argument < all.size {
+  if unused is some(count) and count > 0 and parts.all(part => part is :constant(_)) {
     extra = [Slot.fixed("%!(EXTRA "), Slot.blank("unused arguments"), Slot.fixed(")")]
     for slot in extra { symbols.push(:slot(slot)) }
   }
@@ -110,23 +136,51 @@ fn Builder.format_symbols(edit self, format: Format, frame: FrameId) -> List<Sym
   symbols
 }
 
-// A format as its constant parts, with a blank for each of the others. `outer` has the strings that
-// this one is a part of, in case a loop feeds one back into itself.
-fn Builder.format_parts(edit self, value: ValueId, frame: FrameId, outer: [Term]) -> List<Slot> {
+// A string in a format that has no argument for it is printed as it is, unless it has a %. fmt
+// takes that for a verb, and marks the mistake with "%!".
+fn Builder.printed_as_format(edit self, name: Text, term: Term) -> Symbol {
+  blank = Symbol.slot(Slot.blank(name))
+  symbols = @symbols_of(term.value, term.frame)
+  if symbols == [blank] { return blank }
+  :rule(@choice_of([symbols, [blank, :slot(Slot.fixed("%!")), blank]]))
+}
+
+// The formats that a string may be. `outer` has the strings that this one is a part of, in case a
+// loop feeds one back into itself.
+fn Builder.formats_in(
+  edit self,
+  value: ValueId,
+  frame: FrameId,
+  outer: [Term],
+) -> List<List<FormatPart>> {
   match @source.values[value] {
-    :text(text) => [Slot.fixed(text)]
-    :joined(parts) => parts.flat_map(part => @format_parts(part, frame, outer))
+    :text(text) => [[:constant(text)]]
+    :joined(parts) => {
+      var starts: List<List<FormatPart>> = [[]]
+      for part in parts {
+        var ends = @formats_in(part, frame, outer)
+        if starts.size * ends.size > max_formats {
+          ends = [[:other("format", Term { value: part, frame })]]
+        }
+
+        starts = starts.flat_map(start => ends.map(end => start + end))
+      }
+
+      starts
+    }
     :named(named) => {
       leaves = @resolver.leaves(value, frame)
-      if leaves is [only]
-          and @source.values[only.value] is :text(_) | :joined(_)
-          and not outer.has(only) {
-        @format_parts(only.value, only.frame, outer + [only])
+      is_known = if leaves is [only] and @source.values[only.value] is :joined(_) {
+        not outer.has(only)
       } else {
-        [Slot.blank(named.name)]
+        1 <= leaves.size <= max_formats
+          and leaves.all(leaf => @source.values[leaf.value] is :text(_))
       }
+
+      if not is_known { return [[:other(named.name, Term { value, frame })]] }
+      leaves.flat_map(leaf => @formats_in(leaf.value, leaf.frame, outer + [leaf]))
     }
-    else => [Slot.blank("format")]
+    else => [[:other("format", Term { value, frame })]]
   }
 }
 

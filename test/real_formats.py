@@ -93,7 +93,7 @@ for body in [
     'return fmt.Errorf("LABEL: " + cause().Error())', 'return errorf("LABEL: " + cause().Error())',
     'err := fmt.Errorf("LABEL: %w", cause()); return fmt.Errorf(err.Error())',
     'return errors.New(fmt.Sprint("LABEL ", count, count, name, true, cause(), "."))',
-    'return errors.New(fmt.Sprintln("LABEL", count, cause()))',
+    'return errors.New(fmt.Sprintln("LABEL 100%", count, cause()))',
 ]:
     case(body, True, 'svc.cause ')
 

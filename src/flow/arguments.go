@@ -5,6 +5,7 @@ import (
 	"go/constant"
 	"go/types"
 	"regexp"
+	"strings"
 )
 
 // formatted returns the text that fmt makes of a call's format, which is argument `at`, and the rest.
@@ -15,6 +16,32 @@ func (b *body) formatted(call *ast.CallExpr, at int) ID {
 		return b.add(Format{format, b.value(rest[0])})
 	}
 	return b.add(Format{format, b.arguments(rest, mapped(rest, b.value))})
+}
+
+// sprinted returns the text of fmt.Sprint, which has a space between two operands if neither is a string,
+// or of fmt.Sprintln, which always has one.
+func (b *body) sprinted(operands []ast.Expr, isLine bool) ID {
+	isText := func(expr ast.Expr) bool { return b.isText(expr) || hasInfo(b.typeOf(expr), types.IsString) }
+	mayBeText := func(expr ast.Expr) bool { return isUnknown(b.typeOf(expr)) || types.IsInterface(b.typeOf(expr)) }
+	format, printed := Joined{}, []ast.Expr{}
+	for i, operand := range operands {
+		switch {
+		case i == 0 || !isLine && (isText(operands[i-1]) || isText(operand)):
+		case !isLine && (mayBeText(operands[i-1]) || mayBeText(operand)):
+			format = append(format, b.add(Named{"space", b.oneOf(b.text(" "), b.text(""))}))
+		default:
+			format = append(format, b.text(" "))
+		}
+		if known := b.info.Types[operand].Value; known != nil && known.Kind() == constant.String && b.kindOf(operand) == KindText {
+			format = append(format, b.text(strings.ReplaceAll(constant.StringVal(known), "%", "%%")))
+		} else {
+			format, printed = append(format, b.text("%v")), append(printed, operand)
+		}
+	}
+	if isLine {
+		format = append(format, b.text("\n"))
+	}
+	return b.add(Format{b.add(format), b.arguments(printed, mapped(printed, b.value))})
 }
 
 func (b *body) arguments(exprs []ast.Expr, values []ID) ID {

@@ -60,6 +60,10 @@ func (b *body) libraryCall(call *ast.CallExpr) (ID, bool) {
 		return b.libraryError(made, made), true
 	case "fmt.Sprintf":
 		return b.formatted(call, 0), true
+	case "fmt.Sprint", "fmt.Sprintln":
+		if !call.Ellipsis.IsValid() {
+			return b.sprinted(args, name == "fmt.Sprintln"), true
+		}
 	case "errors.Join":
 		return b.join(call), true
 	case pkgErrors + "WithStack":
