@@ -87,3 +87,24 @@ test "an errgroup that has another name may have other tasks, whose errors are a
   expect chains(grammar, "given: b") == ["Given! Given<g.Wait() | error=b"]
   expect chains(grammar, "own: b") == ["Own! Own>b b!"] and chains(grammar, "own: c") == []
 }
+
+test "a service's own errors package may offer a library's functions as variables" {
+  grammar = grammar_of_files([
+    ("go.mod", "module m"),
+    (
+      "errors/errors.go",
+      `package errors; import ("errors"; "fmt"); var New, Errorf = errors.New, fmt.Errorf`,
+    ),
+    (
+      "p.go",
+      `
+        package p
+        import "m/errors"
+        func a() error { return errors.New("a") }
+        func F() error { return errors.Errorf("F: %w", a()) }
+        `,
+    ),
+  ])
+
+  expect chains(grammar, "F: a") == ["F! F>a a!"]
+}
