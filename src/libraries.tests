@@ -108,3 +108,26 @@ test "a service's own errors package may offer a library's functions as variable
 
   expect chains(grammar, "F: a") == ["F! F>a a!"]
 }
+
+test "a library's function means the same under another name, unless that's ever changed" {
+  (function, arguments, line) = each(
+    ("errors.New", `"new"`, "new"),
+    ("errors.Wrap", `a(), "wrap"`, "wrap: a"),
+    ("errors.Wrapf", `a(), "row %d", 1`, "row 1: a"),
+    ("errors.WithStack", `a()`, "a"),
+    ("fmt.Errorf", `"%w, %w", a(), b()`, "a, b"),
+  )
+
+  alias = each("var f = {function}", "var _, f = 1, ({function})", "var f = g; var g = {function}")
+  caller = `func F() error { return fmt.Errorf("F: %w", CALL) }`
+  direct = caller.replace("CALL", "{function}({arguments})")
+  indirect = "{alias}\n" + caller.replace("CALL", "f({arguments})")
+
+  expected = chains(importing("github.com/pkg/errors", direct), "F: {line}")
+  expect expected.size == 1
+  expect chains(importing("github.com/pkg/errors", indirect), "F: {line}") == expected
+
+  change = each("f = errors.Other", "errors.Set(&f)")
+  changed = importing("github.com/pkg/errors", "{indirect}\nfunc init() \{ {change} }")
+  expect chains(changed, "F: other").size == 1
+}
