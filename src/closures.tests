@@ -91,3 +91,19 @@ test "a parameter holds what's passed through a function value, and anything if 
   expect chains_of(start + `func init() { os.OnError(keep) }`)
     == ["F! F~p.last F>a a!", "F! F~p.last keep<err | error=x"]
 }
+
+test "a literal is read, whatever kind of library function it's passed to" {
+  call =
+    each("os.Retry", "s.retry", "s.own", "s.retries[0]", "local", "global", "s.get()", "s.mu.Do")
+  literal = `func() error { return fmt.Errorf("try: %w", a()) }`
+  grammar = package("""
+    type Own os.Retrier
+    type S struct \{ retry os.Retrier; own Own; retries []os.Retrier; mu sync.Once }
+    var global os.Retrier
+    func (S) get() os.Retrier \{ return nil }
+    func a() error \{ return errors.New("a") }
+    func F(s S, local os.Retrier) \{ {call}(func() \{ {call}({literal}) }) }
+    """)
+
+  expect chains(grammar, "try: a") == ["F.func1.func1! F.func1.func1>a a!"]
+}
