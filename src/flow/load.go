@@ -143,7 +143,37 @@ func (p *program) check(pkg *goPackage) {
 		FakeImportC: true,
 		Error:       func(error) {}, // With the libraries missing, type errors are expected.
 	}
-	pkg.types, _ = config.Check(pkg.importPath, p.fset, pkg.files, p.info)
+	// go/types skips the arguments when it calls a value of an unknown type, though not when the callee
+	// itself is unknown. So each such f(x) is checked again as f._(x).
+	var disguised []*ast.CallExpr
+	for {
+		pkg.types, _ = config.Check(pkg.importPath, p.fset, pkg.files, p.info)
+		skipped := p.skippedCalls(pkg)
+		if len(skipped) == 0 {
+			break
+		}
+		for _, call := range skipped {
+			call.Fun = &ast.SelectorExpr{X: call.Fun, Sel: ast.NewIdent("_")}
+		}
+		disguised = append(disguised, skipped...)
+	}
+	for _, call := range disguised {
+		call.Fun = call.Fun.(*ast.SelectorExpr).X
+	}
+}
+
+func (p *program) skippedCalls(pkg *goPackage) (calls []*ast.CallExpr) {
+	for _, file := range pkg.files {
+		ast.Inspect(file, func(node ast.Node) bool {
+			if call, ok := node.(*ast.CallExpr); ok && len(call.Args) > 0 {
+				if callee := p.info.Types[call.Fun]; callee.IsValue() && isUnknown(callee.Type) {
+					calls = append(calls, call)
+				}
+			}
+			return true
+		})
+	}
+	return calls
 }
 
 func (p *program) imported(from *goPackage, importPath string) (*types.Package, error) {
