@@ -20,7 +20,7 @@ func (p *program) libraryName(expr ast.Expr) string {
 
 // libraryCall returns the result of a call to a library function whose text is known.
 func (b *body) libraryCall(call *ast.CallExpr) (ID, bool) {
-	name, args := b.libraryName(b.forwardedTo(call.Fun)), call.Args
+	name, args := b.libraryName(b.forwardedTo(b.unaliased(call.Fun))), call.Args
 	if member, ok := strings.CutPrefix(name, "github.com/cockroachdb/errors."); ok {
 		name = pkgErrors + member
 	}

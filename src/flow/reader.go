@@ -19,6 +19,7 @@ type reader struct {
 	storage
 	graph        Graph
 	functions    map[*types.Func]*function
+	aliases      map[types.Object]ast.Expr
 	carriers     map[types.Type]bool // the answers of isCarrier
 	isErrorValue map[ID]bool         // whether each value is an error, for those that go on to lose their type
 	tasks        map[*types.Var][]ID // the errors of the functions that each errgroup.Group runs
@@ -44,6 +45,7 @@ type function struct {
 func Read(files []File, tags []string) Graph {
 	r := &reader{program: load(files, tags), functions: map[*types.Func]*function{}, tasks: map[*types.Var][]ID{}}
 	r.carriers, r.isErrorValue = map[types.Type]bool{}, map[ID]bool{}
+	r.aliases = r.findAliases()
 	r.numbering = newNumbering()
 	r.sharing = newSharing()
 	r.channels = channels{map[ID]bool{}, map[sending]ID{}, map[ID]int{}}
