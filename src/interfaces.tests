@@ -86,3 +86,26 @@ test "generic functions and types are followed, across packages" {
 
   expect chains(grammar, "F: x") == ["F! F>take take>box.Box.Take box.Box.Take!"]
 }
+
+test "a type may get the rest of an interface's methods from a library's type that it embeds" {
+  grammar = package(`
+    type Store interface { Get() error; Close() error }
+    type Disk struct{ *os.File }
+    func (Disk) Get() error { return errors.New("x") }
+    func open() Store { return Disk{} }
+    func F() error { return fmt.Errorf("F: %w", open().Get()) }
+    `)
+
+  expect chains(grammar, "F: x") == ["F! F>Disk.Get Disk.Get!"]
+}
+
+test "a method that's called straight on an assertion may be a library's" {
+  grammar = package(`
+    type Syncer interface { Sync() error }
+    type Own struct{}
+    func (Own) Sync() error { return errors.New("x") }
+    func F(x any) error { return fmt.Errorf("F: %w", x.(Syncer).Sync()) }
+    `)
+
+  expect chains(grammar, "F: y") == ["F! F<x.(Syncer).Sync() | error=y"]
+}
