@@ -109,3 +109,51 @@ test "a method that's called straight on an assertion may be a library's" {
 
   expect chains(grammar, "F: y") == ["F! F<x.(Syncer).Sync() | error=y"]
 }
+
+test "a call runs the method that the value has, wherever each of its methods is from" {
+  (fields, has_own_close) = each(
+    ("*os.File", false),
+    ("io.Closer", false),
+    ("base", false),
+    ("closer", true),
+    ("closer; sync.Mutex", true),
+  )
+
+  store = each(
+    `func open() Store { return &Disk{} }`,
+    `func open() (s Store) { s = Disk{}; return }`,
+    `func open() Store { return []Store{Disk{}}[0] }`,
+    `func open() Store { return Store(Disk{}) }`,
+    `func open() Store { return wide() }; func wide() interface{ Store; Put() } { return Disk{} }`,
+  )
+
+  grammar = package("""
+    type Store interface \{ Get() error; Close() error }
+    type base struct\{ *os.File }
+    type closer struct\{}
+    func (closer) Close() error \{ return errors.New("own") }
+    type Disk struct\{ {fields} }
+    func (Disk) Get() error \{ return errors.New("disk") }
+    func (Disk) Put() \{}
+    type Cache struct\{ sync.Mutex }
+    func (*Cache) Get() error \{ return errors.New("cache") }
+    func Get() error \{ return fmt.Errorf("get: %w", open().Get()) }
+    func Close() error \{ return fmt.Errorf("close: %w", open().Close()) }
+    {store}
+    """)
+
+  expect chains(grammar, "get: disk") == ["Get! Get>Disk.Get Disk.Get!"]
+  expect chains(grammar, "get: cache") == []
+  expect chains(grammar, "close: other").is_empty() == has_own_close
+}
+
+test "an interface that's asserted may hold a library's value, wherever the assertion stands" {
+  call = each(
+    "x.(Store).Get(``)",
+    "(x.(Store)).Get(``)",
+    "Service\{x.(Store)}.Get(``)",
+    "Store.Get(x.(Store), ``)",
+  )
+  grammar = package(stores + "func G(x any) error \{ return fmt.Errorf(`G: %w`, {call}) }")
+  expect chains(grammar, "G: y").size == 1
+}
