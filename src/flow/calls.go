@@ -188,12 +188,21 @@ func (b *body) functionsNamed(expr ast.Expr, args []ast.Expr) (ID, bool) {
 	}
 	functions, operand := b.newCell(), b.operand(expr, args)
 	for _, callee := range callees {
-		b.include(functions, b.withReceiver(callee, expr, operand))
+		value := b.withReceiver(callee, expr, operand)
+		if callee.assumed.named == nil {
+			b.include(functions, value)
+			continue
+		}
+		b.beforeLinking = append(b.beforeLinking, func() {
+			if b.holds(callee.assumed) {
+				b.include(functions, value)
+			}
+		})
 	}
 	if isDynamic {
 		method := withoutTypeArguments(ast.Unparen(expr)).(*ast.SelectorExpr).Sel.Name
 		b.lastly = append(b.lastly, func() {
-			if b.openMethods[method] {
+			if b.openMethods[method] || b.isEmpty(functions) {
 				b.include(functions, b.blank(expr.Pos(), code(expr)))
 			}
 		})
@@ -206,6 +215,7 @@ type callee struct {
 	*function
 	boxed    *types.Named // its receiver's type, if that's in an interface
 	embedded *types.Var   // the field that its receiver is in, if an interface holds a struct with one
+	assumed  assumption   // what must hold for it to be run, if anything
 }
 
 // callees returns the service's function that an expression names, or all those that it may be if

@@ -135,7 +135,7 @@ func (b *body) fieldOf(t types.Type, element ast.Expr, i int) *types.Var {
 // visit reads an expression whose value isn't needed, for what it does to variables.
 func (b *body) visit(expr ast.Expr) {
 	switch expr := ast.Unparen(expr).(type) {
-	case *ast.CallExpr, *ast.CompositeLit, *ast.FuncLit, *ast.UnaryExpr:
+	case *ast.CallExpr, *ast.CompositeLit, *ast.FuncLit, *ast.TypeAssertExpr, *ast.UnaryExpr:
 		b.value(expr)
 	default:
 		b.visitParts(expr)

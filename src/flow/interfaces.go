@@ -15,8 +15,23 @@ type dispatch struct {
 	// The methods of the interfaces that a library's value is stored in somewhere.
 	openMethods map[string]bool
 
+	// The methods that each type must get from a library's type that it embeds, as it's stored in an
+	// interface that has them.
+	borrowed map[borrowing]bool
+
 	// A cell for each type, of all its values that are put in an interface.
 	boxes map[*types.Named]ID
+}
+
+type borrowing struct {
+	named  *types.Named
+	method string
+}
+
+// An assumption is that a type which embeds a library's gets the rest of an interface's methods from that.
+type assumption struct {
+	named *types.Named
+	iface types.Type
 }
 
 type selection struct {
@@ -35,7 +50,7 @@ func (p *program) newDispatch() dispatch {
 	}
 	slices.SortFunc(all, func(a, b *types.Named) int { return cmp.Compare(a.Obj().Pos(), b.Obj().Pos()) })
 
-	d := dispatch{map[string][]*types.Named{}, map[selection][]callee{}, map[string]bool{}, map[*types.Named]ID{}}
+	d := dispatch{map[string][]*types.Named{}, map[selection][]callee{}, map[string]bool{}, map[borrowing]bool{}, map[*types.Named]ID{}}
 	for _, named := range all {
 		methods := types.NewMethodSet(types.NewPointer(named))
 		for i := range methods.Len() {
@@ -55,22 +70,22 @@ func (r *reader) implementations(receiver types.Type, name string) []callee {
 	}
 	add := func(c callee) {
 		if c.receiver == none {
-			c = callee{function: c.function}
+			c = callee{function: c.function, assumed: c.assumed}
 		}
 		if !slices.Contains(found, c) {
 			found = append(found, c)
 		}
 	}
-	r.eachMethod(receiver, name, func(named *types.Named, f *function, field *types.Var) {
-		switch {
-		case f != nil && field == nil:
-			add(callee{f, named, nil})
-		case f != nil:
-			add(callee{f, nil, field})
+	r.eachMethod(receiver, name, func(outer callee) {
+		switch field := outer.embedded; {
+		case outer.function != nil && field == nil:
+			add(outer)
+		case outer.function != nil:
+			add(callee{outer.function, nil, field, outer.assumed})
 		case field != nil && types.IsInterface(field.Type()):
-			r.eachMethod(field.Type(), name, func(inner *types.Named, f *function, innerField *types.Var) {
-				if f != nil && innerField == nil {
-					add(callee{f, inner, field})
+			r.eachMethod(field.Type(), name, func(inner callee) {
+				if inner.function != nil && inner.embedded == nil {
+					add(callee{inner.function, inner.boxed, field, cmp.Or(inner.assumed, outer.assumed)})
 				}
 			})
 		}
@@ -79,33 +94,55 @@ func (r *reader) implementations(receiver types.Type, name string) []callee {
 	return found
 }
 
-// eachMethod visits each type that implements an interface, with its method of this name if the service
-// has the body, and the embedded field that it's promoted from if there is one.
-func (r *reader) eachMethod(iface types.Type, name string, visit func(*types.Named, *function, *types.Var)) {
+// eachMethod visits the method of this name of each type that may implement an interface. Its function
+// is nil unless the service has the body.
+func (r *reader) eachMethod(iface types.Type, name string, visit func(callee)) {
 	for _, named := range r.typesByMethod[name] {
-		if method, path := findMethod(named, named.Obj().Pkg(), name); method != nil && implements(named, iface) {
-			visit(named, r.functions[method.Origin()], embeddedField(named, path))
+		method, path := findMethod(named, named.Obj().Pkg(), name)
+		missing, mayImplement := missingMethods(named, iface)
+		if method == nil || !mayImplement {
+			continue
 		}
+		found := callee{function: r.functions[method.Origin()], boxed: named, embedded: embeddedField(named, path)}
+		if len(missing) > 0 {
+			found.assumed = assumption{named, iface}
+		}
+		visit(found)
 	}
 }
 
-// implements only counts the parameters and results of a method that may have type parameters.
-func implements(t, ifaceType types.Type) bool {
+// holds can only tell once every body has been read.
+func (r *reader) holds(assumed assumption) bool {
+	missing, _ := missingMethods(assumed.named, assumed.iface)
+	return !slices.ContainsFunc(missing, func(name string) bool { return !r.borrowed[borrowing{assumed.named, name}] })
+}
+
+func implements(t, iface types.Type) bool {
+	missing, mayImplement := missingMethods(t, iface)
+	return mayImplement && len(missing) == 0
+}
+
+// missingMethods returns those of an interface's methods that a type could only get from a library. It
+// only counts the parameters and results of a method that may have type parameters.
+func missingMethods(t, ifaceType types.Type) (missing []string, mayImplement bool) {
 	iface := ifaceType.Underlying().(*types.Interface)
 	isExact := !isGeneric(t) && !isGeneric(ifaceType)
 	for i := range iface.NumMethods() {
 		wanted := iface.Method(i)
 		method, _ := findMethod(t, wanted.Pkg(), wanted.Name())
-		if method == nil {
-			return false
+		if method == nil && wanted.Exported() && embedsLibrary(t) {
+			missing = append(missing, wanted.Name())
+			continue
+		} else if method == nil {
+			return nil, false
 		}
 		have, want := method.Signature(), wanted.Signature()
 		if have.Params().Len() != want.Params().Len() || have.Results().Len() != want.Results().Len() ||
 			isExact && !types.Identical(have, want) {
-			return false
+			return nil, false
 		}
 	}
-	return true
+	return missing, true
 }
 
 func isGeneric(t types.Type) bool {
@@ -156,9 +193,16 @@ func (r *reader) noteStore(from, to types.Type) {
 	if !ok || iface.NumMethods() == 0 || from == types.Typ[types.UntypedNil] || isError(to) {
 		return
 	}
-	if isUnknown(from) || !types.Identical(from, to) && !implements(from, to) {
-		for i := range iface.NumMethods() {
-			r.openMethods[iface.Method(i).Name()] = true
+	if types.Identical(from, to) {
+		return
+	}
+	if missing, mayImplement := missingMethods(from, to); mayImplement && !isUnknown(from) {
+		for _, name := range missing {
+			r.openMethods[name], r.borrowed[borrowing{namedOf(from), name}] = true, true
 		}
+		return
+	}
+	for i := range iface.NumMethods() {
+		r.openMethods[iface.Method(i).Name()] = true
 	}
 }

@@ -17,15 +17,16 @@ type reader struct {
 	picking
 	sharing
 	storage
-	graph        Graph
-	functions    map[*types.Func]*function
-	aliases      map[types.Object]ast.Expr
-	carriers     map[types.Type]bool // the answers of isCarrier
-	isErrorValue map[ID]bool         // whether each value is an error, for those that go on to lose their type
-	tasks        map[*types.Var][]ID // the errors of the functions that each errgroup.Group runs
-	topLevel     ast.Decl            // the declaration that's being read
-	lastly       []func()            // work that has to wait until every body has been read
-	finally      []func()            // and work that has to wait for that
+	graph         Graph
+	functions     map[*types.Func]*function
+	aliases       map[types.Object]ast.Expr
+	carriers      map[types.Type]bool // the answers of isCarrier
+	isErrorValue  map[ID]bool         // whether each value is an error, for those that go on to lose their type
+	tasks         map[*types.Var][]ID // the errors of the functions that each errgroup.Group runs
+	topLevel      ast.Decl            // the declaration that's being read
+	beforeLinking []func()            // work that has to wait until every body has been read
+	lastly        []func()            // work that has to wait until calls have been linked too
+	finally       []func()            // and work that has to wait for that
 }
 
 // A function is one that the service declares.
@@ -65,6 +66,9 @@ func Read(files []File, tags []string) Graph {
 		r.readBody(r.functions[object], decl.Body)
 	})
 	r.eachDeclaration(r.readGlobals)
+	for _, work := range r.beforeLinking {
+		work()
+	}
 	r.link()
 	for i := 0; i < len(r.lastly); i++ {
 		r.lastly[i]()
