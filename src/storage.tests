@@ -1,5 +1,5 @@
 // Errors that are kept in package variables, fields, channels and slices.
-import ./service { chains, package, reported }
+import ./service { chains, grammar_of_files, package, reported }
 
 const sentinels = `
   var ErrMissing = errors.New("not found")
@@ -144,4 +144,31 @@ test "an error is followed through a slice or a map" {
     `)
 
   expect chains(grammar, each("F: a", "F: b")) == ["F! F!"] and chains(grammar, "F: c") == []
+}
+
+test "an error that's stored through a kept pointer, or by maps.Copy, isn't lost" {
+  grammar = grammar_of_files([
+    (
+      "p.go",
+      `
+        package p
+        import ("errors"; "fmt"; "maps")
+        type Tx struct{ err *error }
+        func (t Tx) end() { *t.err = errors.New("x") }
+        func run() (err error) { t := Tx{&err}; defer t.end(); return nil }
+        func F() error { return fmt.Errorf("F: %w", run()) }
+        func set(p *error) { *p = errors.New("x") }
+        func G() error { errs := make([]error, 1); set(&errs[0]); return fmt.Errorf("G: %w", errs[0]) }
+        func H() error {
+          m := map[int]error{}
+          maps.Copy(m, map[int]error{0: errors.New("x")})
+          return fmt.Errorf("H: %w", m[0])
+        }
+        `,
+    ),
+  ])
+
+  expect chains(grammar, "F: x") == ["F! F>run run<err | error=x"]
+  expect chains(grammar, "G: x") == ["G! G<errs[0] | error=x"]
+  expect chains(grammar, "H: x") == ["H! H!"]
 }
