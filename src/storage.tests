@@ -172,3 +172,53 @@ test "an error that's stored through a kept pointer, or by maps.Copy, isn't lost
   expect chains(grammar, "G: x") == ["G! G<errs[0] | error=x"]
   expect chains(grammar, "H: x") == ["H! H!"]
 }
+
+test "a place whose address has been taken may hold any error from then on" {
+  (declaration, place) = each(
+    ("var e error", "e"),
+    ("_, e := os.Getwd()", "e"),
+    ("var e struct\{ err error }", "e.err"),
+    ("e := make([]error, 1)", "e[0]"),
+    ("var e [1][1]error", "e[0][0]"),
+    ("e := struct\{ errs []error }\{}", "e.errs[0]"),
+    ("", "global"),
+  )
+
+  keep = each(
+    "p := &PLACE",
+    "p := struct\{ p *error }\{&PLACE}.p",
+    "var p *error; func() \{ p = &PLACE }()",
+    "p := keep(&PLACE)",
+    "p := pass(&PLACE)",
+  )
+
+  between = each("", "PLACE = a()", "if PLACE != nil \{ return nil }")
+  grammar = package(
+    """
+      var global error
+      func keep(p *error) *error \{ return p }
+      func pass(p *error) *error \{ return keep(p) }
+      func a() error \{ return errors.New("a") }
+      func F() error \{
+        {declaration}
+        {keep}
+        {between}
+        *p = errors.New("x")
+        return fmt.Errorf("F: %w", PLACE)
+      }
+      """.replace("PLACE", place)
+  )
+
+  expect chains(grammar, "F: x").size > 0
+}
+
+test "a function that keeps a pointer in a literal only adds a blank if it stores there" {
+  (use, count) = each((`*p = errors.New("x")`, 1), (`if p != nil { fmt.Println(*p) }`, 0))
+  grammar = package("""
+    func track(p *error) func() \{ return func() \{ {use} } }
+    func run() (err error) \{ defer track(&err)(); return errors.New("a") }
+    func F() error \{ return fmt.Errorf("F: %w", run()) }
+    """)
+
+  expect chains(grammar, "F: x").size == count
+}
