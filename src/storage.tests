@@ -214,9 +214,10 @@ test "a place whose address has been taken may hold any error from then on" {
 
 test "a function that keeps a pointer in a literal only adds a blank if it stores there" {
   (use, count) = each((`*p = errors.New("x")`, 1), (`if p != nil { fmt.Println(*p) }`, 0))
+  run = each("defer track(&err)()", "done := track(&err); defer done()")
   grammar = package("""
     func track(p *error) func() \{ return func() \{ {use} } }
-    func run() (err error) \{ defer track(&err)(); return errors.New("a") }
+    func run() (err error) \{ {run}; return errors.New("a") }
     func F() error \{ return fmt.Errorf("F: %w", run()) }
     """)
 

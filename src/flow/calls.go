@@ -73,10 +73,16 @@ func (b *body) argumentValues(call *ast.CallExpr, isInService bool) []ID {
 		if i == 0 && isInService && b.isMethodExpression(call.Fun) {
 			continue // It has been read as the target's receiver.
 		}
+		if address, ok := ast.Unparen(argument).(*ast.UnaryExpr); ok {
+			b.isLibraryArgument[address] = !isInService
+		}
 		if literal, ok := ast.Unparen(argument).(*ast.FuncLit); ok {
 			values[i] = b.literal(literal, true)
 		} else if v := b.pointedTo(call, i); v != nil && isInService {
 			values[i] = b.get(v)
+			if !b.isDeferred && b.keeps(call, i, map[*types.Var]bool{}) {
+				b.expose(b.standIn(argument, v), true)
+			}
 		} else {
 			values[i] = b.valueAs(argument, b.parameterType(call, i))
 		}

@@ -31,10 +31,10 @@ func (b *body) inside(expr ast.Expr) ast.Expr {
 	return b.standIn(expr, field)
 }
 
-// standIn returns a name for a field, which is shown as this expression.
-func (p *program) standIn(expr ast.Expr, field *types.Var) ast.Expr {
+// standIn returns a name for a variable or a field, which is shown as this expression.
+func (p *program) standIn(expr ast.Expr, v *types.Var) ast.Expr {
 	name := &ast.Ident{NamePos: expr.Pos(), Name: code(expr)}
-	p.info.Uses[name] = field
+	p.info.Uses[name] = v
 	return name
 }
 

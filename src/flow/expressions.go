@@ -79,9 +79,8 @@ func (b *body) value(expr ast.Expr) ID {
 				b.shareVariable(expr.X)
 				return b.value(expr.X)
 			}
-			// Whoever has the address may store anything there.
-			if (b.local(expr.X) != nil || b.storageOf(expr.X) != nil) && !isErrorByValue(b.typeOf(expr.X)) {
-				b.insert(expr.X, b.unknown(expr.X))
+			if !isErrorByValue(b.typeOf(expr.X)) {
+				b.expose(expr.X, !b.isLibraryArgument[expr])
 			}
 			return b.retyped(expr, expr.X)
 		}

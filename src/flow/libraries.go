@@ -38,6 +38,8 @@ func (b *body) libraryCall(call *ast.CallExpr) (ID, bool) {
 		switch name {
 		case "errors.As", pkgErrors + "As", xerrors + "As":
 			return none, b.errorsAs(call)
+		case "maps.Copy", "golang.org/x/exp/maps.Copy":
+			return b.builtinCall("copy", call), true
 		case pkgErrors + "Wrap", pkgErrors + "WithMessage":
 			return b.wrapped(call, b.printed(args[1])), true
 		case pkgErrors + "Wrapf", pkgErrors + "WithMessagef":

@@ -17,16 +17,17 @@ type reader struct {
 	picking
 	sharing
 	storage
-	graph         Graph
-	functions     map[*types.Func]*function
-	aliases       map[types.Object]ast.Expr
-	carriers      map[types.Type]bool // the answers of isCarrier
-	isErrorValue  map[ID]bool         // whether each value is an error, for those that go on to lose their type
-	tasks         map[*types.Var][]ID // the errors of the functions that each errgroup.Group runs
-	topLevel      ast.Decl            // the declaration that's being read
-	beforeLinking []func()            // work that has to wait until every body has been read
-	lastly        []func()            // work that has to wait until calls have been linked too
-	finally       []func()            // and work that has to wait for that
+	graph             Graph
+	functions         map[*types.Func]*function
+	aliases           map[types.Object]ast.Expr
+	carriers          map[types.Type]bool     // the answers of isCarrier
+	isErrorValue      map[ID]bool             // whether each value is an error, for those that go on to lose their type
+	isLibraryArgument map[*ast.UnaryExpr]bool // A library is taken to be done with an address when it returns.
+	tasks             map[*types.Var][]ID     // the errors of the functions that each errgroup.Group runs
+	topLevel          ast.Decl                // the declaration that's being read
+	beforeLinking     []func()                // work that has to wait until every body has been read
+	lastly            []func()                // work that has to wait until calls have been linked too
+	finally           []func()                // and work that has to wait for that
 }
 
 // A function is one that the service declares.
@@ -46,6 +47,7 @@ type function struct {
 func Read(files []File, tags []string) Graph {
 	r := &reader{program: load(files, tags), functions: map[*types.Func]*function{}, tasks: map[*types.Var][]ID{}}
 	r.carriers, r.isErrorValue = map[types.Type]bool{}, map[ID]bool{}
+	r.isLibraryArgument = map[*ast.UnaryExpr]bool{}
 	r.aliases = r.findAliases()
 	r.numbering = newNumbering()
 	r.sharing = newSharing()
