@@ -68,3 +68,18 @@ test "a helper may wrap an error through a pointer" {
   expect chains(grammar, "B: b") == ["B>wrap wrap! B>b b!"]
   expect chains(grammar, each("A(1): b", "B: a")) == []
 }
+
+test "a deferred literal that takes an argument wraps the error just once" {
+  grammar = package(
+    failing + `
+      func Top() error { return fmt.Errorf("top: %w", F()) }
+      func F() (err error) {
+        defer func(start int) { err = fmt.Errorf("F: %w", err) }(os.Getpid())
+        return a()
+      }
+      `
+  )
+
+  expect chains(grammar, "top: F: a") == ["Top! Top>F F! F>a a!"]
+  expect chains(grammar, each("top: a", "top: F: F: a")) == []
+}
