@@ -83,3 +83,26 @@ test "a deferred literal that takes an argument wraps the error just once" {
   expect chains(grammar, "top: F: a") == ["Top! Top>F F! F>a a!"]
   expect chains(grammar, each("top: a", "top: F: F: a")) == []
 }
+
+test "however a deferred call is written, it wraps once, with the arguments that it had" {
+  wrap = each(
+    `defer func() { err = fmt.Errorf("F: %w", err) }()`,
+    `defer func(int, string) { err = fmt.Errorf("F: %w", err) }(1, "")`,
+    `defer func(op string) { err = fmt.Errorf("%s: %w", op, err) }("F")`,
+    `op := "F"; defer func(op string) { err = fmt.Errorf("%s: %w", op, err) }(op); op = "G"`,
+    `defer func(f string, all ...any) { err = fmt.Errorf("%s: %w", fmt.Sprintf(f, all...), err) }("%s", "F")`,
+    `err = errors.New("F"); defer func(first error) { err = fmt.Errorf("%w: %w", first, err) }(err)`,
+    `defer func(p *error) { *p = fmt.Errorf("F: %w", *p) }(&err)`,
+    `defer func(p *error, op string) { if *p != nil { *p = fmt.Errorf("%s: %w", op, *p) } }(&err, "F")`,
+  )
+
+  grammar = package(
+    failing + """
+      func Top() error \{ return fmt.Errorf("top: %w", F()) }
+      func F() (err error) \{ {wrap}; return a() }
+      """
+  )
+
+  expect chains(grammar, "top: F: a").size == 1
+  expect chains(grammar, each("top: a", "top: F: F: a", "top: G: a", "top: F: b")) == []
+}
