@@ -22,6 +22,10 @@ func outputsOf(signature *types.Signature) []*types.Var {
 	return outputs
 }
 
+func takesErrorPointer(signature *types.Signature) bool {
+	return len(outputsOf(signature)) > signature.Results().Len()
+}
+
 // An *error is followed as if it were the error that it points to.
 func isErrorPointer(t types.Type) bool {
 	return pointee(t) != t && types.IsInterface(pointee(t)) && isError(pointee(t))
@@ -62,7 +66,16 @@ func (b *body) deferStatement(call *ast.CallExpr) {
 		entry.cells = append(entry.cells, b.newCell())
 		deferred.set(v, entry.cells[len(entry.cells)-1])
 	}
-	if literal, ok := ast.Unparen(call.Fun).(*ast.FuncLit); ok && len(call.Args) == 0 {
+	literal, isLiteral := ast.Unparen(call.Fun).(*ast.FuncLit)
+	if signature, ok := b.typeOf(call.Fun).(*types.Signature); ok && isLiteral && !takesErrorPointer(signature) {
+		arguments := b.byParameter(call, b.argumentValues(call, true))
+		for i, v := range variablesOf(signature.Params()) {
+			if i < len(arguments) {
+				deferred.set(v, arguments[i])
+			} else {
+				deferred.set(v, b.unknownVariable(v))
+			}
+		}
 		b.literalCount++
 		deferred.statement(literal.Body)
 	} else {

@@ -124,6 +124,9 @@ func (r *reader) leadsToError(t types.Type, seen map[types.Type]bool) bool {
 	var next []types.Type
 	switch shape := pointee(t).Underlying().(type) {
 	case *types.Signature:
+		if takesErrorPointer(shape) {
+			return true
+		}
 		next = mapped(append(variablesOf(shape.Results()), variablesOf(shape.Params())...), (*types.Var).Type)
 	case *types.Interface:
 		if shape.NumMethods() > 0 && pointee(t) == t {
