@@ -106,3 +106,15 @@ test "a generic registry holds what's put in it, and its strings aren't taken fo
   expect chains(grammar, "G: EOF") == ["G! G>Registry.Get Registry.Get~r.items init=io.EOF"]
   expect chains(grammar, "G: x!") == []
 }
+
+test "what a helper makes from its arguments and puts in a map only goes to that caller" {
+  grammar = package(`
+    func a() error { return errors.New("a") }
+    func b() error { return errors.New("b") }
+    func fill(m map[int]error, f func() error) { m[0] = f() }
+    func F() error { m := map[int]error{}; fill(m, a); return fmt.Errorf("F: %w", m[0]) }
+    func G() error { m := map[int]error{}; fill(m, b); return fmt.Errorf("G: %w", m[0]) }
+    `)
+
+  expect chains(grammar, "F: a") == ["F! fill>a a!"] and chains(grammar, "F: b") == []
+}
