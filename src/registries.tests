@@ -118,3 +118,34 @@ test "what a helper makes from its arguments and puts in a map only goes to that
 
   expect chains(grammar, "F: a") == ["F! fill>a a!"] and chains(grammar, "F: b") == []
 }
+
+test "two collections that one helper fills don't get each other's errors" {
+  (shape, put) = each(
+    ("map[int]error", "c[0] = MADE"),
+    ("[]error", "c[0] = MADE"),
+    ("[]error", "copy(c, []error\{MADE})"),
+    ("*[1]error", "c[0] = MADE"),
+    ("*[]error", "*c = append(*c, MADE)"),
+  )
+
+  made = each("f()", `fmt.Errorf("%w", f())`, "func() error \{ return f() }()")
+  helper = each("fill", "via", "viaTwice")
+  (make, get) = if shape.starts_with("*") {
+    ("&{shape[1..]}\{}", "(*c)[0]")
+  } else {
+    ("{shape}\{}", "c[0]")
+  }
+
+  grammar = package("""
+    func a() error \{ return errors.New("a") }
+    func b() error \{ return errors.New("b") }
+    func fill(c {shape}, f func() error) \{ {put.replace("MADE", made)} }
+    func via(c {shape}, f func() error) \{ fill(c, f) }
+    func viaTwice(c {shape}, f func() error) \{ via(c, f) }
+    func F() error \{ c := {make}; {helper}(c, a); return fmt.Errorf("F: %w", {get}) }
+    func G() error \{ c := {make}; {helper}(c, b); return fmt.Errorf("G: %w", {get}) }
+    """)
+
+  expect chains(grammar, each("F: a", "G: b")).size == 1
+  expect chains(grammar, each("F: b", "G: a")) == []
+}
