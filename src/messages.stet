@@ -86,7 +86,7 @@ fn Builder.add_starts(edit self, returned: Sought) {
         _ = @productions_of(leaf)
 
         // What's picked out of a callee's error is returned here, though the callee wraps it. So is
-        // what the callee only sends.
+        // what the callee only puts in a collection.
         if picks.is_empty() and not call.is_implicit { continue }
         for target in @resolver.targets_of(call, term.frame) {
           @start_later(@resolver.result_of(call, term.frame, target) else continue, picks)

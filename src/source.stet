@@ -25,8 +25,9 @@ pub data Function {
   name: Text,
   receiver: ValueId,          // a parameter, or nil
   parameters: List<ValueId>,  // Those that calls aren't followed into are nil.
-  results: List<ValueId>,     // and then what it leaves in each *error, yields and sends
-  errors: List<ValueId>,      // the results that are errors
+  // and then what it leaves in each *error, yields, sends and puts in a collection
+  results: List<ValueId>,
+  errors: List<ValueId>,  // the results that are errors
 }
 
 pub data Site { function: Text, file: Text, line: Int, column: Int = 0 }
@@ -88,7 +89,8 @@ pub data Call {
   arguments: List<ValueId>,
   result: Size,
 
-  // It isn't a step. An Error method gives a new error its text, or a function sends on a channel.
+  // It isn't a step. An Error method gives a new error its text, or a function adds to a
+  // collection.
   is_implicit: Bool,
 }
 

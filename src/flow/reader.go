@@ -51,7 +51,7 @@ func Read(files []File, tags []string) Graph {
 	r.aliases = r.findAliases()
 	r.numbering = newNumbering()
 	r.sharing = newSharing()
-	r.channels = channels{map[ID]bool{}, map[sending]ID{}, map[ID]int{}}
+	r.channels = channels{map[ID]bool{}}
 	r.yields = map[ID][]ID{}
 	r.picking = picking{map[any]pick{}, map[*types.Var]bool{}}
 	r.dispatch = r.newDispatch()

@@ -4,18 +4,21 @@ import (
 	"go/ast"
 	"go/token"
 	"go/types"
+	"slices"
 )
 
 // sharing follows what's put in a collection through a second name for it, such as a method's receiver.
 // A local collection is given a container when it gets a second name. Each insertion is then traced
 // back to the containers, fields and package variables that its collection may have come from.
 type sharing struct {
-	insertions []insertion
-	containers map[ID]int        // the depth of each one's collection
-	isElement  map[ID]bool       // An element isn't a name for the collection that it's read from.
-	storedIn   map[ID]*types.Var // what each Stored value reads
-	detached   map[ID]ID
-	isAdded    map[[2]ID]bool
+	insertions  []insertion
+	containers  map[ID]int        // the depth of each one's collection
+	isElement   map[ID]bool       // An element isn't a name for the collection that it's read from.
+	storedIn    map[ID]*types.Var // what each Stored value reads
+	detached    map[ID]ID
+	isAdded     map[[2]ID]bool
+	added       map[addition]ID
+	callsBehind map[ID]int // how many calls each of those values has been traced back through
 }
 
 type insertion struct {
@@ -26,8 +29,20 @@ type insertion struct {
 	isReturned  bool // whether `into` is a function's result, whose containers are new at each call
 }
 
+// An addition is a value that one call puts in a collection that it's passed.
+type addition struct {
+	call  *passing
+	value ID
+}
+
+// Beyond this many calls, what's added may be made from any caller's arguments.
+const maxCallsBehind = 3
+
 func newSharing() sharing {
-	return sharing{nil, map[ID]int{}, map[ID]bool{}, map[ID]*types.Var{}, map[ID]ID{}, map[[2]ID]bool{}}
+	return sharing{
+		containers: map[ID]int{}, isElement: map[ID]bool{}, storedIn: map[ID]*types.Var{}, detached: map[ID]ID{},
+		isAdded: map[[2]ID]bool{}, added: map[addition]ID{}, callsBehind: map[ID]int{},
+	}
 }
 
 // depthOf returns how many collections a carrier has, one inside another.
@@ -148,10 +163,8 @@ func (r *reader) traceStep(in insertion, id ID, trace func(insertion)) bool {
 		// If what's added is a parameter too, then each caller only gets its own.
 		for _, passed := range r.passings[id] {
 			argument, isPassed := passed.values[in.value]
-			if next.into, next.value = passed.values[id], argument; !isPassed && in.isSend {
-				next.value = r.sentBy(passed, in.value)
-			} else if !isPassed {
-				next.value = r.detach(in.value)
+			if next.into, next.value = passed.values[id], argument; !isPassed {
+				next.value = r.addedBy(passed, in.value)
 			}
 			trace(next)
 		}
@@ -164,6 +177,25 @@ func (r *reader) traceStep(in insertion, id ID, trace func(insertion)) bool {
 		}
 	}
 	return false
+}
+
+// addedBy returns an addition as the caller sees it. It may be made from the call's other arguments, as
+// in `out <- f()` or `m[k] = f()`, so it works like one more result.
+func (r *reader) addedBy(call *passing, value ID) ID {
+	if len(call.values) == 1 || r.isMadeChannel[value] || r.detached[value] == value || r.callsBehind[value] == maxCallsBehind {
+		return r.detach(value)
+	}
+	key := addition{call, value}
+	if _, ok := r.added[key]; !ok {
+		f := &r.graph.Functions[r.functionID(call.callee)]
+		result := slices.Index(f.Results, value)
+		if result < 0 {
+			result, f.Results = len(f.Results), append(slices.Clip(f.Results), value)
+		}
+		r.added[key] = r.add(Call{Site: call.site, Target: call.callee, Arguments: call.arguments, Result: result, IsImplicit: true})
+		r.callsBehind[r.added[key]] = r.callsBehind[value] + 1
+	}
+	return r.added[key]
 }
 
 func (in insertion) fits(depth int) bool { return in.boxedAs == 0 && depth >= in.depth }
