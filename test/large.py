@@ -96,3 +96,13 @@ for task, is_its_own in [('t1234', True), ('t1235', False)]:
     report = subprocess.run([os.environ['PROGRAM'], 'pool', f'job 1234: task: {task}'],
                             check=True, stdout=subprocess.PIPE, encoding='utf-8').stdout
     assert (f'Likely origin: p.{task} ' in report) == is_its_own, report[:2000]
+
+# A response body after a number, which has many places where the number's blank might end.
+Path('body').mkdir()
+Path('body/p.go').write_text('''package p
+import "fmt"
+func Get(code int, body string) (int, error) { return 0, fmt.Errorf("status %d %s", code, body) }
+''')
+report = subprocess.run([os.environ['PROGRAM'], 'body'], input='status 500 ' + '{"a": 1}, ' * 40000,
+                        timeout=30, check=True, stdout=subprocess.PIPE, encoding='utf-8').stdout
+assert 'code = "500"' in report, report[:2000]
