@@ -1,5 +1,6 @@
 #!/usr/bin/env python3
 """Runs the built program, $PROGRAM, on a large service and on long lines."""
+import json
 import os
 import subprocess
 from pathlib import Path
@@ -97,12 +98,27 @@ for task, is_its_own in [('t1234', True), ('t1235', False)]:
                             check=True, stdout=subprocess.PIPE, encoding='utf-8').stdout
     assert (f'Likely origin: p.{task} ' in report) == is_its_own, report[:2000]
 
-# A response body after a number, which has many places where the number's blank might end.
-Path('body').mkdir()
-Path('body/p.go').write_text('''package p
-import "fmt"
-func Get(code int, body string) (int, error) { return 0, fmt.Errorf("status %d %s", code, body) }
+# Long values that are full of the text around their blanks, so that each has many places to start and end.
+# Each line takes about a second at most, and minutes if the work grows with the square of its size.
+BODY, WORDS = '{"a": 1}, ' * 40000, 'é 1 true ' * 40000
+for format, arguments, line in [
+    ('%d %s', 'n, s', '500 ' + BODY),
+    ('%t %s', 'ok, s', 'true ' + WORDS),
+    ('%s %d %s', 's, n, s', WORDS),
+    ('%s %t %s.', 's, ok, s', WORDS + '.'),
+    ('%s %s!%s', 's, s, s', 'a b!' + WORDS),
+    ('%q: %s', 's, s', json.dumps(BODY) + ': bad'),
+    ('%s: %q', 's, s', BODY + ': ' + json.dumps(BODY)),
+    ('%s%w', '"", errors.Join(errs...)', '\n'.join(f'row {i}: open {i}: no such file' for i in range(600))),
+]:
+    Path('long').mkdir(exist_ok=True)
+    Path('long/p.go').write_text(f'''package p
+import ("errors"; "fmt"; "os")
+func F(n int, ok bool, s string) (int, error) {{
+	errs := []error{{fmt.Errorf("row %d: %w", n, os.Remove(s))}}
+	return 0, fmt.Errorf("got {format}", {arguments})
+}}
 ''')
-report = subprocess.run([os.environ['PROGRAM'], 'body'], input='status 500 ' + '{"a": 1}, ' * 40000,
-                        timeout=30, check=True, stdout=subprocess.PIPE, encoding='utf-8').stdout
-assert 'code = "500"' in report, report[:2000]
+    report = subprocess.run([os.environ['PROGRAM'], 'long', '--top', '1'], input='got ' + line,
+                            timeout=30, check=True, stdout=subprocess.PIPE, encoding='utf-8').stdout
+    assert 'Chain 1: p.F' in report, report[:2000]
