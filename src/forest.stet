@@ -117,8 +117,13 @@ fn Parser.find_ways_past(
     return
   }
 
-  var next = if position + 1 == symbols.size { to } else { from }
-  while @next_start(symbols[position + 1..], next, to) is some(end) {
+  (first, last) = match symbols[position] {
+    :slot(slot) => slot.shape.reach(@line, from) else return
+    :rule(_) => (from, to)
+  }
+
+  var next = if position + 1 == symbols.size { to } else { first }
+  while @next_start(symbols[position + 1..], next, to) is some(end) and end <= last {
     next = end + 1
     if symbols[position] is :slot(slot) and not pattern.fits(slot.shape, @line, from, end) {
       continue

@@ -24,7 +24,7 @@ pub fn Shape.accepts(self, text: Str) -> Bool {
     :anything => true
     :integer => is_integer(text)
     :boolean => text == "true" or text == "false"
-    :quoted => is_quoted(text)
+    :quoted => quoted_size(text.bytes) == text.size
   }
 }
 
@@ -33,14 +33,31 @@ fn is_integer(text: Str) -> Bool {
   not digits.is_empty() and digits.bytes.all(byte => byte.is_digit())
 }
 
-fn is_quoted(text: Str) -> Bool {
-  if not text.starts_with("\"") { return false }
+// The size of the quoted string that a text begins with.
+fn quoted_size(text: [u8]) -> Int? {
+  if not text.starts_with("\"") { return none }
   var at = 1
   while at < text.size and text[at] != '"' {
     at += if text[at] == '\\' { 2 } else { 1 }
   }
 
-  at == text.size - 1
+  if at < text.size { at + 1 } else { none }
+}
+
+const decimal = ascii_set("0123456789")
+
+// The first and the last offset at which a piece that starts at `from` might end. A long line has
+// too many ends to try them all for each start.
+pub fn Shape.reach(self, line: Str, from: Int) -> (Int, Int)? {
+  rest = try line.slice(from, line.size)
+  match self {
+    :exactly(text) => (from + text.size, from + text.size)
+    :anything => (from, line.size)
+    :integer =>
+      (from + 1, line.bytes.skip(from + if rest.starts_with("-") { 1 } else { 0 }, decimal))
+    :boolean => (from + "true".size, from + "false".size)
+    :quoted => quoted_size(rest.bytes).map(size => (from + size, from + size))
+  }
 }
 
 // How many of a piece's bytes count as fixed text.
@@ -67,9 +84,10 @@ pub fn cut(pattern: [Slot], line: Str, preference: Preference) -> List<Text>? {
     invariant 0 <= at <= line.size and joined(pieces) == line.bytes[..at]
     invariant pieces.size == index and every i in 0..index { pattern[i].shape.accepts(pieces[i]) }
 
+    near = within_reach(ends[index], slot.shape, line, at)
     end = try match preference {
-      :later_blanks => ends[index].first_where(end => fits(slot.shape, line, at, end))
-      :earlier_blanks => ends[index].last_where(end => fits(slot.shape, line, at, end))
+      :later_blanks => near.first_where(end => fits(slot.shape, line, at, end))
+      :earlier_blanks => near.last_where(end => fits(slot.shape, line, at, end))
     }
 
     pieces.push(line[at..end])
@@ -83,19 +101,29 @@ pub fn fits(shape: Shape, line: Str, from: Int, to: Int) -> Bool {
   line.slice(from, to) is some(text) and shape.accepts(text)
 }
 
+// Those of the sorted ends that a piece which starts at `from` might have.
+fn within_reach(ends: [Int], shape: Shape, line: Str, from: Int) -> [Int] {
+  (first, last) = shape.reach(line, from) else return ends[..0]
+  later = ends[ends.partition_point(end => end < first)..]
+  later[..later.partition_point(end => end <= last)]
+}
+
 // For each slot, the offsets at which it can end with the later slots fitting the rest of the line.
 fn possible_ends(pattern: [Slot], line: Str) -> List<List<Int>> {
   var all_ends = List<List<Int>>()
   var ends: List<Int> = [line.size]
-  for slot in reverse pattern {
+  for index, slot in reverse pattern {
     var starts = List<Int>()
     if slot.shape is :exactly(text) {
       for end in ends {
         if fits(slot.shape, line, end - text.size, end) { starts.push(end - text.size) }
       }
     } else {
+      before: Str = if pattern.get(index - 1)?.shape is some(:exactly(text)) { text } else { "" }
       for start in 0..=line.size {
-        if ends.last_where(end => fits(slot.shape, line, start, end)) is not none {
+        if line.bytes[..start].ends_with(before)
+            and within_reach(ends, slot.shape, line, start)
+              .any(end => fits(slot.shape, line, start, end)) {
           starts.push(start)
         }
       }

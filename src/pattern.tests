@@ -67,3 +67,17 @@ test "the two preferences give the first and the last of all possible cuts" (
   expect cut(pattern, line, :later_blanks) == cuts.first()
   expect cut(pattern, line, :earlier_blanks) == cuts.last()
 }
+
+const scraps: List<Text> = ["", "-", "7", "\"", "\\", "true", "false", "é"]
+
+test "whatever a blank accepts is within its reach" {
+  var text = ""
+  for _ in 0..4 { text.add(scraps[each(0..scraps.size)]) }
+  line = "x{text}"
+  for shape in [Shape.anything, Shape.integer, Shape.boolean, Shape.quoted] {
+    for end in 1..=line.size {
+      if not fits(shape, line, 1, end) { continue }
+      expect shape.reach(line, 1) is some((first, last)) and first <= end <= last
+    }
+  }
+}
