@@ -157,3 +157,23 @@ test "an interface that's asserted may hold a library's value, wherever the asse
   grammar = package(stores + "func G(x any) error \{ return fmt.Errorf(`G: %w`, {call}) }")
   expect chains(grammar, "G: y").size == 1
 }
+
+test "a method that the interface embeds from a library may be a library's" {
+  (methods, stored) = each(
+    ("io.Closer; Add()", "Disk\{}"),
+    ("io.Closer; Add()", "os.NewLog()"),
+    ("io.Reader; io.Closer", "os.Stdin"),
+  )
+
+  grammar = package("""
+    type Log interface \{ {methods} }
+    type Own struct\{}
+    func (Own) Add() \{}
+    func (Own) Close() error \{ return errors.New("x") }
+    type Disk struct\{ *os.File }
+    func (Disk) Add() \{}
+    func F() error \{ var log Log = {stored}; return fmt.Errorf("F: %w", log.Close()) }
+    """)
+
+  expect chains(grammar, "F: y") == ["F! F<log.Close() | error=y"]
+}

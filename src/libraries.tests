@@ -131,3 +131,13 @@ test "a library's function means the same under another name, unless that's ever
   changed = importing("github.com/pkg/errors", "{indirect}\nfunc init() \{ {change} }")
   expect chains(changed, "F: other").size == 1
 }
+
+test "another library's group may word its tasks' errors in its own way" {
+  group = each("var g multierror.Group", "g := &multierror.Group\{}", "g := new(multierror.Group)")
+  grammar = importing(
+    "github.com/hashicorp/go-multierror",
+    "func F() error \{ {group}; g.Go(a); return fmt.Errorf(`F: %w`, g.Wait()) }",
+  )
+
+  expect chains(grammar, "F: 1 error: a") == ["F! F<g.Wait() | error=1 error: a"]
+}
