@@ -206,9 +206,11 @@ func (b *body) functionsNamed(expr ast.Expr, args []ast.Expr) (ID, bool) {
 		})
 	}
 	if isDynamic {
-		method := withoutTypeArguments(ast.Unparen(expr)).(*ast.SelectorExpr).Sel.Name
+		selector := withoutTypeArguments(ast.Unparen(expr)).(*ast.SelectorExpr)
+		method, isDeclared := selector.Sel.Name, b.objectOf(selector) != nil
 		b.lastly = append(b.lastly, func() {
-			if b.openMethods[method] || b.isEmpty(functions) {
+			// What's stored in an interface isn't known to have the methods that it embeds from a library.
+			if b.openMethods[method] || b.isEmpty(functions) || !isDeclared {
 				b.include(functions, b.blank(expr.Pos(), code(expr)))
 			}
 		})

@@ -46,7 +46,7 @@ func (b *body) groupWait(call *ast.CallExpr) (ID, bool) {
 	return cell, true
 }
 
-// isPrivateGroup reports whether a local variable only holds new groups, and is only used to call
+// isPrivateGroup reports whether a local variable only holds new errgroups, and is only used to call
 // their methods. Otherwise a group may have another name, by which it's given more tasks.
 func (p *program) isPrivateGroup(group *types.Var, declaration ast.Node) bool {
 	isPrivate, isHarmless := true, map[ast.Expr]bool{}
@@ -62,7 +62,8 @@ func (p *program) isPrivateGroup(group *types.Var, declaration ast.Node) bool {
 			}
 		case *ast.ValueSpec:
 			for i, name := range node.Names {
-				isHarmless[name] = len(node.Values) == 0 || i < len(node.Values) && p.isNewGroup(node.Values[i])
+				isHarmless[name] = len(node.Values) == 0 && p.isGroupType(node.Type) ||
+					i < len(node.Values) && p.isNewGroup(node.Values[i])
 			}
 		case *ast.Ident:
 			isPrivate = isPrivate && (isHarmless[node] || p.info.ObjectOf(node) != group)
@@ -75,11 +76,19 @@ func (p *program) isPrivateGroup(group *types.Var, declaration ast.Node) bool {
 func (p *program) isNewGroup(expr ast.Expr) bool {
 	switch expr := ast.Unparen(expr).(type) {
 	case *ast.CompositeLit:
-		return true
+		return p.isGroupType(expr.Type)
 	case *ast.UnaryExpr:
 		return p.isNewGroup(expr.X)
 	case *ast.CallExpr:
-		return p.objectOf(expr.Fun) == types.Universe.Lookup("new") || p.libraryName(expr.Fun) == errgroup+"WithContext"
+		return p.objectOf(expr.Fun) == types.Universe.Lookup("new") && slices.ContainsFunc(expr.Args, p.isGroupType) ||
+			p.libraryName(expr.Fun) == errgroup+"WithContext"
 	}
 	return false
+}
+
+func (p *program) isGroupType(t ast.Expr) bool {
+	if pointer, ok := t.(*ast.StarExpr); ok {
+		t = pointer.X
+	}
+	return p.libraryName(t) == errgroup+"Group"
 }
