@@ -299,3 +299,19 @@ test "what's put in an error that's a collection comes out again" {
   expect reported(grammar, "F: a", "Likely origin: ") == "p.a at p.go:4"
   expect chains(grammar, "F: own") == []
 }
+
+test "a list of errors that starts as nil may be filled through its address" {
+  start = each(
+    "var e E = nil",
+    "e := E(nil)",
+    "e := E\{}; e = nil",
+    "var e E; if e != nil \{ return nil }",
+  )
+  grammar = making(
+    `[]error; func (e *E) Add(err error) { *e = append(*e, err) }`,
+    start,
+    each(`e.Add(a()); return e`, `(*E).Add(&e, a()); return e`),
+  )
+
+  expect chains(grammar, "F: own") == ["F! F>get get!"]
+}
