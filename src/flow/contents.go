@@ -77,3 +77,10 @@ func (b *body) fillLiteral(literal ID, t types.Type, elements ID) {
 		}
 	})
 }
+
+// mayFill is told of a place that's about to be used by its address. An error there needn't stay nil.
+func (b *body) mayFill(place ast.Expr) {
+	if v := b.local(place); v != nil && isErrorByValue(v.Type()) && b.get(v) == none {
+		b.set(v, b.fresh(place, v.Type()))
+	}
+}

@@ -79,7 +79,9 @@ func (b *body) value(expr ast.Expr) ID {
 				b.shareVariable(expr.X)
 				return b.value(expr.X)
 			}
-			if !isErrorByValue(b.typeOf(expr.X)) {
+			if isErrorByValue(b.typeOf(expr.X)) {
+				b.mayFill(expr.X)
+			} else {
 				b.expose(expr.X, !b.isLibraryArgument[expr])
 			}
 			return b.retyped(expr, expr.X)

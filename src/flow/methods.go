@@ -37,6 +37,7 @@ func (b *body) operand(expr ast.Expr, args []ast.Expr) ID {
 	if b.isCarrier(b.typeOf(x)) && !types.IsInterface(b.typeOf(x)) {
 		b.shareVariable(x)
 	}
+	b.mayFill(x)
 	return b.value(x)
 }
 
