@@ -315,3 +315,16 @@ test "a list of errors that starts as nil may be filled through its address" {
 
   expect chains(grammar, "F: own") == ["F! F>get get!"]
 }
+
+test "text that may be added to a field is fixed text, and makes no second chain" {
+  (code, texts) = builders[each(0..builders.size)]
+  grammar = package("""
+    var p bool
+    type E struct \{ text string }
+    func (e E) Error() string \{ {code.replace("TEXT", "e.text").replace("ERR.Error()", `"cause"`).replace("ERR", "7")}; return s }
+    func F(id string) (int, error) \{ return 0, E\{id} }
+    """)
+
+  line = texts[1].replace("(cause)", "(7)")
+  expect chains(grammar, line).size == 1
+}
