@@ -12,6 +12,9 @@ pub data Grammar {
   rules: List<List<ProductionId>>,
   productions: List<Production>,
   start: RuleId,  // the messages that a whole line can be
+
+  // The strings that are either a blank, or known text which that blank fits too.
+  open_strings: List<RuleId> = [],
 }
 
 // A production that only builds a string has no step.
@@ -81,13 +84,14 @@ fn Production.string_parts(self) -> List<RuleId> {
 }
 
 // A string that's built in a loop, as by `text += separator + name`, may have gone round any number
-// of times. Marks the productions that build such a string, or any string that goes into it.
-pub fn Grammar.looped_text(self) -> SideTable<ProductionId, Bool> {
+// of times, and an open string may be read in more than one way. Marks the productions that build
+// such a string, or any string that goes into it.
+pub fn Grammar.varied_text(self) -> SideTable<ProductionId, Bool> {
   parts = Graph.of_lists(@rules.map(productions => {
     productions.flat_map(id => @productions[id].string_parts().map(rule => Int(rule)))
   }))
 
-  var pending = List<RuleId>()
+  var pending = copy @open_strings
   for rule, cycle in parts.cycles() {
     if cycle is not none { pending.push(RuleId(rule)) }
   }

@@ -12,8 +12,6 @@ fn Builder.symbols_of(edit self, value: ValueId, frame: FrameId) -> List<Symbol>
   }
 }
 
-// A string is only spelled out if all that it can hold is known. Otherwise its blank would fit
-// whatever the known parts do, and one chain would be listed twice.
 fn Builder.string_symbol(edit self, named: Named, frame: FrameId) -> Symbol {
   leaves = @resolver.leaves(named.value, frame)
   if not @resolver.are_strings(leaves) { return @open_string(named.name, leaves) }
@@ -30,45 +28,27 @@ fn Builder.constant_in(edit self, value: ValueId, frame: FrameId) -> Text? {
   if @source.values[only.value] is :text(text) { text } else { none }
 }
 
-// A string that may hold anything is a blank. Where it may also have an error's text in it, as
-// after `text += ": " + err.Error()`, that's another chain.
+// A string that may hold anything is a blank. Whatever else it's known to hold is spelled out
+// beside that.
 fn Builder.open_string(edit self, name: Text, leaves: [Term]) -> Symbol {
   blank = Symbol.slot(Slot.blank(name))
-  wrapping = leaves.filter(leaf => @resolver.are_strings([leaf]) and @may_print_error(leaf))
-  if wrapping.is_empty() { return blank }
-  if @open_strings.get((name, wrapping)) is some(rule) { return :rule(rule) }
+  known = leaves.filter(leaf => @resolver.are_strings([leaf]))
+  if known.is_empty() { return blank }
+  if @open_strings.get((name, known)) is some(rule) { return :rule(rule) }
 
-  rule = @choice_of([[blank]])
-  @open_strings[(name, wrapping)] = rule
-  for term in wrapping { @unfilled.push((rule, Sought { term })) }
-  :rule(rule)
-}
-
-fn Builder.may_print_error(edit self, string: Term) -> Bool {
-  var pending: List<Term> = [string], seen = Set<Term>()
-  while pending.pop() is some(term) {
-    if not seen.add(term) { continue }
+  var options: List<List<Symbol>> = [[blank]], built = List<Term>()
+  for term in known {
     match @source.values[term.value] {
-      :text(_) => {}
-      :joined(parts) => pending.append(parts.map(value => Term { ..term, value }))
-      :named(named) => pending.append(@strings_in(named.value, term.frame))
-      :format(format) => {
-        pending.push(Term { ..term, value: format.format })
-        for passed in @arguments_of(format.arguments, term.frame) else [] {
-          if passed.argument.kind is :error { return true }
-          pending.append(@strings_in(passed.argument.value, passed.frame))
-        }
-      }
-      else => return true  // Any other part of a string is an error.
+      :text(text) => options.push([:slot(Slot { name, shape: :exactly(text) })])
+      else => built.push(term)
     }
   }
 
-  false
-}
-
-fn Builder.strings_in(edit self, value: ValueId, frame: FrameId) -> List<Term> {
-  leaves = @resolver.leaves(value, frame)
-  leaves.filter(leaf => @resolver.are_strings([leaf]))
+  rule = @choice_of(options)
+  @open_strings[(name, known)] = rule
+  @grammar.open_strings.push(rule)
+  for term in built { @unfilled.push((rule, Sought { term })) }
+  :rule(rule)
 }
 
 // A rule that prints any one of these, with no step of its own.

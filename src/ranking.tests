@@ -32,21 +32,21 @@ fn summary_of(grammar: Grammar, chain: Chain) -> Summary {
 }
 
 // A chain's steps and text, without the steps that pass an error on round a loop, and without the
-// text that's built in one.
+// text that's built in one or goes into an open string.
 fn identity_of(grammar: Grammar, rule: RuleId, edit rest: Chain) -> Text {
   production = grammar.productions[rest.pop() else panic("the chain is whole")]
-  is_looped_text = production.step is none and goes_into_looped_string(grammar, rule)
+  is_varied_text = production.step is none and goes_into_varied_string(grammar, rule)
   var parts = List<Text>()
   for symbol in production.symbols {
     match symbol {
-      :slot(slot) => if not is_looped_text { parts.push("{slot}") }
+      :slot(slot) => if not is_varied_text { parts.push("{slot}") }
       :rule(inner) => parts.push(identity_of(grammar, inner, edit rest))
     }
   }
 
   is_unseen = production.symbols is [:rule(inner)]
     and (production.step is none or passes_on(grammar, inner, rule))
-  if is_looped_text or is_unseen { return parts.join("") }
+  if is_varied_text or is_unseen { return parts.join("") }
   "({production.step.map(step => "{step.site}") else ""}: {parts.join(", ")})"
 }
 
@@ -64,10 +64,13 @@ fn passes_on(grammar: Grammar, outer: RuleId, inner: RuleId) -> Bool {
   reached.has(inner)
 }
 
-fn goes_into_looped_string(grammar: Grammar, rule: RuleId) -> Bool {
+fn goes_into_varied_string(grammar: Grammar, rule: RuleId) -> Bool {
   for index in 0..grammar.rules.size {
     parts = string_parts(grammar, RuleId(index))
     if parts.has(RuleId(index)) and parts.has(rule) { return true }
+    if grammar.open_strings.has(RuleId(index)) and (RuleId(index) == rule or parts.has(rule)) {
+      return true
+    }
   }
 
   false
@@ -220,10 +223,13 @@ test "no chain is left out unannounced or for a worse one, and none is listed tw
   set_time_limit(120s)
   var rng = random.new(seed)
   sketches = draw_sketches(edit rng)
-  grammar = grammar_of(sketches.map(sketch => sketch[..]))
+  var grammar = grammar_of(sketches.map(sketch => sketch[..]))
+  if rng.below(3) == 0 { grammar.open_strings.push(RuleId(1 + rng.below(3))) }
   for limit in 1..=5 {
     line = draw_line(edit rng)
     fault = fault_in_search(grammar, line, limit) else fault_in_report(grammar, line, limit)
-    expect fault.map(what => "{sketches} with {line} and a limit of {limit}: {what}") == none
+    expect fault.map(
+      what => "{sketches}, {grammar.open_strings.map(rule => Int(rule))} open, with {line} and a limit of {limit}: {what}"
+    ) == none
   }
 }

@@ -8,7 +8,7 @@ import ./grammar { Chain, Grammar, Look, Production, ProductionId }
 // For each offset, returns up to `limit` different chains that print the line from there on. Those
 // with more fixed text come first, and then those with fewer steps. Of the chains that differ only
 // in their route through a loop of `Grammar.loops`, just the shortest is returned. Chains whose
-// productions look the same are one chain, and so are those that differ only in `looped_text`.
+// productions look the same are one chain, and so are those that differ only in `varied_text`.
 pub fn best_chains(grammar: Grammar, line: Str, offsets: [Size], limit: Int) -> List<List<Chain>> {
   parsed = forest.parse(grammar, line, offsets)
   var search = Search.new(grammar, parsed, limit)
@@ -23,8 +23,8 @@ type TreeId = index of Search.trees
 
 type Cost { blank_bytes: Int, steps: Int }
 
-// A tree that meets a goal. Its `outline` leaves out the steps that stay in a loop and the text
-// that's built in one, and has one production in place of all those that look like it. A goal keeps
+// A tree that meets a goal. Its `outline` leaves out the steps that stay in a loop and any
+// varied text, and has one production in place of all those that look like it. A goal keeps
 // one tree for each outline.
 //
 // A way must turn different outlines into different outlines. Otherwise the few that a goal keeps
@@ -41,8 +41,8 @@ type Search {
   limit: Int,
   users: SideTable<GoalId, List<Way>>,  // the ways that need each goal
   loops: SideTable<GoalId, Int?>,
-  looped_text: SideTable<ProductionId, Bool>,
-  is_in_looped_text: SideTable<GoalId, Bool>,
+  varied_text: SideTable<ProductionId, Bool>,
+  is_in_varied_text: SideTable<GoalId, Bool>,
   settled: SideTable<GoalId, List<Found>>,
   queue: Heap<Candidate> = Heap(),
   trees: List<Tree> = [],
@@ -63,13 +63,13 @@ fn Search.new(grammar: Grammar, parsed: Forest, limit: Int) -> Search {
     if goal.part is :rule(rule) { rule_loops[rule] } else { none }
   })
 
-  looped_text = grammar.looped_text()
-  is_in_looped_text = SideTable<GoalId, Bool>.filled_by(parsed.goals, goal => {
-    goal.part is :rest(production, _) and looped_text[production]
+  varied_text = grammar.varied_text()
+  is_in_varied_text = SideTable<GoalId, Bool>.filled_by(parsed.goals, goal => {
+    goal.part is :rest(production, _) and varied_text[production]
   })
 
   settled = SideTable<GoalId, List<Found>>.filled(parsed.goals, [])
-  Search { limit, users, loops, looped_text, is_in_looped_text, settled }
+  Search { limit, users, loops, varied_text, is_in_varied_text, settled }
 }
 
 fn Search.run(edit self, grammar: Grammar) {
@@ -101,7 +101,7 @@ fn Search.extend(edit self, grammar: Grammar, way: Way, met: GoalId, found: Foun
       is_unseen = production.step is none and production.passed_rule() is not none
       tree = @id_of(:chosen(id, found.tree))
       lookalike = @lookalike(id, production)
-      outline = if stays_in_loop or is_unseen or @looped_text[id] {
+      outline = if stays_in_loop or is_unseen or @varied_text[id] {
         found.outline
       } else if lookalike == id and found.outline == found.tree {
         tree
@@ -135,7 +135,7 @@ fn Search.lookalike(edit self, id: ProductionId, production: Production) -> Prod
 fn Search.pair(edit self, goal: GoalId, left: Found, right: Found) -> Found {
   tree = @id_of(:pair(left.tree, right.tree))
   is_own_outline = left.outline == left.tree and right.outline == right.tree
-  outline = if @is_in_looped_text[goal] {
+  outline = if @is_in_varied_text[goal] {
     @joined(left.outline, right.outline)
   } else if is_own_outline {
     tree
@@ -147,7 +147,7 @@ fn Search.pair(edit self, goal: GoalId, left: Found, right: Found) -> Found {
   Found { tree, outline, cost: Cost { blank_bytes, steps: left.cost.steps + right.cost.steps } }
 }
 
-// The outline of looped text is a list of the errors that are printed in it, however they're
+// The outline of varied text is a list of the errors that are printed in it, however they're
 // grouped.
 fn Search.joined(edit self, left: TreeId, right: TreeId) -> TreeId {
   if @trees[left] is :empty { return right }
