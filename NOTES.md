@@ -1,7 +1,22 @@
 # Notes
 
 ## Open questions
-None.
+Each of these trades rule 2 against rule 5, or against a short report. The spec doesn't say which matters more.
+1. Should a channel receive always be listed as a blank too? It is now, so a line that came through a channel
+   never gets "One chain fits". Without that, a sender that can't be followed would give no chain.
+2. Should these four get a blank? Now the real line gets no chain. A blank would also be added to the many
+   reports where the code only looks the same.
+   - A literal is passed to a function that keeps it, and sets a variable after that's been checked or set
+     again: `run := later(func() { err = f() }); if err != nil { return }; run()`. Or a library keeps `&err`.
+   - A collection is filled through `any`, or by a library function other than `maps.Copy`.
+   - A decoder overwrites an error's constant: `e := &APIError{Msg: "unknown"}; json.Unmarshal(body, e)`.
+   - A list of arguments is changed by another function, as in `redact(args); fmt.Errorf(format, args...)`.
+3. Is it worth a slower run to rule out these chains, which can't happen?
+   - What a helper puts in a channel or a collection is mixed among its callers beyond three nested calls.
+   - The elements of an error type such as `type List []error` are mixed among all its values, as fields are.
+   - After `p := &e; errors.As(err, p)`, the function that declares `e` is said to write it.
+4. Should middleware that adds no text be listed if it's applied to an interface in a loop? Now the chain has
+   the right origin, without those layers.
 
 ## Rules that must always hold
 1. Joining the fragments and values of any explanation gives back exactly the line that I pasted.
@@ -22,8 +37,9 @@ None.
 - The files are those that `go build ./...` compiles for Linux on amd64, so tests, vendor/ and testdata/
   are left out. One that can't be read or parsed is skipped, with a warning.
 - One line ending is dropped from the end of the message. An empty one, or one that isn't UTF-8, is refused.
-- Fixed text is counted in bytes. A constant that fills a blank counts, and so does the text that fmt
-  prints for a nil error.
+- Fixed text is counted in bytes. The text that fmt prints for a nil error counts. So does a constant that
+  fills a blank, if it's a string, an integer or a boolean under a plain `%s`, `%v`, `%d` or `%t`, or printable
+  ASCII under `%q`.
 - Chains with the same amount of fixed text are ranked by their number of steps, fewest first.
 - Recursive functions that pass an error on unchanged could have gone round any number of times. That
   counts as one chain, which is shown by its shortest route.
@@ -31,12 +47,18 @@ None.
   be listed if only one of them is in such a recursion, or if their text is put together from different pieces.
 - A string that's built in a loop could have gone round any number of times too. That counts as one chain,
   which is shown with the rounds that match the most fixed text. Each error that's printed in it still counts.
+- A string that may be either a blank or some known text counts as one chain in the same way.
+- A format may be one of up to 16 constants. Any other string in it is spelled out if the rest of the format has
+  a verb for every argument, and is otherwise a blank. A list of arguments is followed through `append` and
+  `[]any{…}`, as long as it's always the same list.
 - A chain with no fixed text would fit any line, so it isn't listed.
 - Libraries aren't read, so their types aren't known. A library's value that's printed with `%v` or
-  `%s` counts as a wrapped error if its name looks like one, as `err` and `ctx.Err()` do.
+  `%s` counts as a wrapped error if it's known to come from one, or its name looks like one, as `err` and
+  `ctx.Err()` do.
 - A call through an interface may run the method of any of the service's types that implements it. It
   may also run a library's, if none does, or if a value from outside gets into an interface with a
-  method of that name.
+  method of that name, or if the interface has the method from a library, as from `io.Closer`. A struct that
+  embeds a library's type gets from that whichever methods it needs for the interfaces that it's stored in.
 - If the type is a function or a collection, its method runs on the values of that type that can reach the
   call. Where those can't be followed, it runs on any that the service puts in an interface. A caller that
   only supplies a receiver, an interface or an iterator isn't where a chain starts.
@@ -55,24 +77,30 @@ None.
   converted to another, as `Job(wire)` is, the second's fields may hold whatever the first's do.
 - A channel stands for all those that are made at the same place, under any of their names. A receive is also
   listed as a blank, since a sender may have got the channel in a way that can't be followed.
-- If a function sends on a channel that it's passed, each caller only gets what's made from its own
-  arguments, as in `out <- f()`. Beyond three nested calls, that may be made from any caller's.
+- If a function adds to a channel or a collection that it's passed, each caller only gets what's made from its
+  own arguments, as in `out <- f()`. Beyond three nested calls, that may be made from any caller's.
+- Once the address of a variable or an element has been kept, it may also hold a blank. A library is taken to
+  be done with an address when it returns, and any function with a literal that it's passed.
 - The likely origin is the innermost step. For a sentinel such as `ErrNotFound`, it's the function that
   chose it. Where an error wraps several, it's in the one with the most steps.
 - A function that's passed to a library, as to `filepath.WalkDir`, may be called by it, and its error
   returned. The chain shows that as a direct call.
 - Inside a function literal, a variable of the function around it may hold anything that it's ever set to.
 - A helper such as `wrap("load", err)` has its own messages for each caller, and its chain starts at that
-  caller. Constants that are passed to it count as fixed text. A function is a helper if it takes
+  caller. Constants that are passed to it as a string or in `...any` count as fixed text.
+  A function is a helper if it takes
   `...any` or an `*error`, or if it returns just an error, and either takes one or has no `return nil`.
   Any other function's strings are blanks, even if every caller passes a constant.
 - Beyond eight nested helpers, or in a recursive one, an error parameter may hold what any caller passes.
   So may a handler or an iterator that's wrapped again in each of more than eight nested calls.
 - The text of the service's own error type is shown at the place that makes the error, and not at its
   `Error` method. One that builds its text another way, as with a `strings.Builder`, is a blank.
+- If that type is a slice, a map or the like, it's made by its literal, its declaration or its latest `append`.
+  Its elements are like a field, so they may be any that are ever put in a value of the type.
 - If such an error can't be followed to the place that makes it, the step says where it was got from, and
   its type's text still counts as fixed.
 - The library functions whose text is known are in `errors`, `fmt`, github.com/pkg/errors,
   github.com/cockroachdb/errors, golang.org/x/xerrors and gRPC's `status`. An errgroup's `Wait` returns
   the error of a function that's passed to `Go` or `TryGo` on the same variable, or a blank if the group may
-  have another name too. Any other library's error is a blank.
+  have another name too. Any other library's error is a blank. A package variable that's never changed, as in
+  `var New = errors.New`, is the function that it names.
