@@ -1,22 +1,7 @@
 # Notes
 
 ## Open questions
-Each of these trades rule 2 against rule 5, or against a short report. The spec doesn't say which matters more.
-1. Should a channel receive always be listed as a blank too? It is now, so a line that came through a channel
-   never gets "One chain fits". Without that, a sender that can't be followed would give no chain.
-2. Should these four get a blank? Now the real line gets no chain. A blank would also be added to the many
-   reports where the code only looks the same.
-   - A literal is passed to a function that keeps it, and sets a variable after that's been checked or set
-     again: `run := later(func() { err = f() }); if err != nil { return }; run()`. Or a library keeps `&err`.
-   - A collection is filled through `any`, or by a library function other than `maps.Copy`.
-   - A decoder overwrites an error's constant: `e := &APIError{Msg: "unknown"}; json.Unmarshal(body, e)`.
-   - A list of arguments is changed by another function, as in `redact(args); fmt.Errorf(format, args...)`.
-3. Is it worth a slower run to rule out these chains, which can't happen?
-   - What a helper puts in a channel or a collection is mixed among its callers beyond three nested calls.
-   - The elements of an error type such as `type List []error` are mixed among all its values, as fields are.
-   - After `p := &e; errors.As(err, p)`, the function that declares `e` is said to write it.
-4. Should middleware that adds no text be listed if it's applied to an interface in a loop? Now the chain has
-   the right origin, without those layers.
+None.
 
 ## Rules that must always hold
 1. Joining the fragments and values of any explanation gives back exactly the line that I pasted.
@@ -62,8 +47,10 @@ Each of these trades rule 2 against rule 5, or against a short report. The spec 
 - If the type is a function or a collection, its method runs on the values of that type that can reach the
   call. Where those can't be followed, it runs on any that the service puts in an interface. A caller that
   only supplies a receiver, an interface or an iterator isn't where a chain starts.
+- Middleware with no text that's applied in a loop isn't listed.
 - A collection stands for all of its elements, at any depth, whatever their keys and their order. What's
   added through a receiver, a parameter, a pointer or a copy of a slice is there under its other names too.
+  What's added through `any`, or by a library other than `maps.Copy`, isn't followed.
 - `errors.As` and `errors.AsType` give the outermost error of the target's type, looking through `%w`,
   `errors.Join`, pkg/errors and `Unwrap` methods. A function whose wrapping is looked through is a call
   without its text. A library's error may hold any type, so it's still listed, as a blank. The target
@@ -79,8 +66,8 @@ Each of these trades rule 2 against rule 5, or against a short report. The spec 
   listed as a blank, since a sender may have got the channel in a way that can't be followed.
 - If a function adds to a channel or a collection that it's passed, each caller only gets what's made from its
   own arguments, as in `out <- f()`. Beyond three nested calls, that may be made from any caller's.
-- Once the address of a variable or an element has been kept, it may also hold a blank. A library is taken to
-  be done with an address when it returns, and any function with a literal that it's passed.
+- Once the address of a variable or an element has been kept, it may also hold a blank.
+- A library is done with a literal or an address when it returns.
 - The likely origin is the innermost step. For a sentinel such as `ErrNotFound`, it's the function that
   chose it. Where an error wraps several, it's in the one with the most steps.
 - A function that's passed to a library, as to `filepath.WalkDir`, may be called by it, and its error
