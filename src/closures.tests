@@ -1,5 +1,5 @@
 // Function literals, and functions that are used as values.
-import ./service { chains, package }
+import ./service { chains, package, report_of }
 
 const failing = `
   func a() error { return errors.New("x") }
@@ -106,4 +106,34 @@ test "a literal is read, whatever kind of library function it's passed to" {
     """)
 
   expect chains(grammar, "try: a") == ["F.func1.func1! F.func1.func1>a a!"]
+}
+
+test "a hook that's registered in one call may set a variable in another" {
+  file = `
+    package p
+    import ("errors"; "fmt")
+    type Server struct{ hooks []func() }
+    func (s *Server) OnStop(f func()) { s.hooks = append(s.hooks, f) }
+    func (s *Server) Stop() { for _, f := range s.hooks { f() } }
+    func start(port int) error { if port < 1 { return errors.New("bad port") }; return nil }
+    func flush() error { return errors.New("disk full") }
+    func Run(s *Server, port int) (err error) {
+      s.OnStop(func() { err = flush() })
+      if err = start(port); err != nil { return err }
+      s.Stop()
+      return fmt.Errorf("stop: %w", err)
+    }
+    `
+
+  expect report_of(file, "stop: disk full") == `
+    One chain fits this line.
+
+    Chain 1: p.Run → p.Run.func1 → p.flush
+    Fixed text: 15 of 15 bytes
+      #1  p.go:12  p.Run writes "stop: {#2}"
+      #2  p.go:9   p.Run.func1 calls p.flush
+      #3  p.go:7   p.flush writes "disk full"
+    Likely origin: p.flush at p.go:7
+
+    `
 }
