@@ -137,3 +137,86 @@ test "a hook that's registered in one call may set a variable in another" {
 
     `
 }
+
+// What a function may do with f, and whether f can then run after it has returned.
+const uses_of_a_literal: List<(Text, Bool)> = [
+  (`saved = f`, true),
+  (`s.hook = f`, true),
+  (`s.hooks = append(s.hooks, f)`, true),
+  (`*s = Server{hook: f}`, true),
+  (`byName["x"] = f`, true),
+  (`m := byName; m["x"] = f`, true),
+  (`p := &saved; *p = f`, true),
+  (`queue <- f`, true),
+  (`boxed = f`, true),
+  (`saved = Hook(f).Run`, true),
+  (`g := f; saved = g`, true),
+  (`saved = func() { f() }`, true),
+  (`saved = func() { func() { f() }() }`, true),
+  (`saved = same(f)`, true),
+  (`go f()`, true),
+  (`go call(f)`, true),
+  (`go func() { f() }()`, true),
+  (`keep(f)`, true),
+  (`keepAll(nil, f)`, true),
+  (`keepAny(f)`, true),
+  (`Keeper(s).Keep(f)`, true),
+  (`(*Server).Keep(s, f)`, true),
+  (`g := keep; g(f)`, true),
+  (`s.register(f)`, true),
+  (`return f`, true),
+  (`result = f; return`, true),
+  (`return func() { f() }`, true),
+  (`f()`, false),
+  (`defer f()`, false),
+  (`if f != nil { f() }`, false),
+  (`g := f; g()`, false),
+  (`func() { f() }()`, false),
+  (`defer func() { f() }()`, false),
+  (`g := func() { f() }; g()`, false),
+  (`for _, g := range []func(){f} { g() }`, false),
+  (`Hook(f).Run()`, false),
+  (`same(f)()`, false),
+  (`call(f)`, false),
+  (`call(func() { f() })`, false),
+  (`callAll(nil, f)`, false),
+  (`g := call; g(f)`, false),
+  (`again(f)`, false),
+  (`new(sync.Once).Do(f)`, false),
+]
+
+const keepers = `
+  type Hook func()
+  func (h Hook) Run() { h() }
+  type Keeper interface{ Keep(func()) }
+  type Server struct{ hook func(); hooks []func(); register func(func()) }
+  func (s *Server) Keep(f func()) { s.hook = f }
+  func newServer(register func(func())) *Server { return &Server{register: register} }
+  var s, byName, queue = newServer(keep), map[string]func(){}, make(chan func())
+  var saved func()
+  var boxed any
+  func keep(f func()) { saved = f }
+  func keepAll(fs ...func()) { for _, f := range fs { saved = f } }
+  func keepAny[T any](f T) { boxed = f }
+  func same(f func()) func() { return f }
+  func call(f func()) { f() }
+  func callAll(fs ...func()) { for _, f := range fs { f() } }
+  func again(f func()) { if os.Done() { f() } else { again(f) } }
+
+  `
+
+test "a literal may set a variable after a call, just if the callee stores or returns it" {
+  (use, runs_later) = uses_of_a_literal[each(0..uses_of_a_literal.size)]
+  found = chains_of(
+    keepers + """
+      func use(f func()) (result func()) \{ {use}; return nil }
+      func F() (err error) \{
+        use(func() \{ err = a() })
+        {each("err = nil", `if err != nil { return err }`)}
+        return fmt.Errorf("F: %w", err)
+      }
+      """
+  )
+
+  expect (use, found) == (use, if runs_later { ["F! F.func1>a a!"] } else { [] })
+}
