@@ -67,7 +67,10 @@ None.
 - If a function adds to a channel or a collection that it's passed, each caller only gets what's made from its
   own arguments, as in `out <- f()`. Beyond three nested calls, that may be made from any caller's.
 - Once the address of a variable or an element has been kept, it may also hold a blank.
-- A library is done with a literal or an address when it returns.
+- A library is done with a literal or an address when it returns. So is a function of the service's that only
+  calls a literal. If it stores or returns one, or a goroutine has it, the literal may run at any later time.
+- In telling what's done with an argument, a function value may be any of the service's with that signature,
+  unless it's a variable or a field that's only ever set straight to a function's name or a literal.
 - The likely origin is the innermost step. For a sentinel such as `ErrNotFound`, it's the function that
   chose it. Where an error wraps several, it's in the one with the most steps.
 - A function that's passed to a library, as to `filepath.WalkDir`, may be called by it, and its error

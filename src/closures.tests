@@ -175,6 +175,8 @@ const uses_of_a_literal: List<(Text, Bool)> = [
   (`defer func() { f() }()`, false),
   (`g := func() { f() }; g()`, false),
   (`for _, g := range []func(){f} { g() }`, false),
+  (`fs := []func(){f}; for i := range fs { fs[i]() }`, false),
+  (`_ = f`, false),
   (`Hook(f).Run()`, false),
   (`same(f)()`, false),
   (`call(f)`, false),

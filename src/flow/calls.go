@@ -77,7 +77,7 @@ func (b *body) argumentValues(call *ast.CallExpr, isInService bool) []ID {
 			b.isLibraryArgument[address] = !isInService
 		}
 		if literal, ok := ast.Unparen(argument).(*ast.FuncLit); ok {
-			values[i] = b.literal(literal, true)
+			values[i] = b.literal(literal, b.fateOf[argument]&(kept|handedBack) != 0)
 		} else if v := b.pointedTo(call, i); v != nil && isInService {
 			values[i] = b.get(v)
 			if !b.isDeferred && b.keeps(call, i, map[*types.Var]bool{}) {
@@ -228,28 +228,28 @@ type callee struct {
 
 // callees returns the service's function that an expression names, or all those that it may be if
 // it's an interface's method.
-func (b *body) callees(expr ast.Expr) (callees []callee, isDynamic bool) {
+func (r *reader) callees(expr ast.Expr) (callees []callee, isDynamic bool) {
 	expr = withoutTypeArguments(ast.Unparen(expr))
-	if literal, ok := expr.(*ast.FuncLit); ok && b.literals[literal] != nil {
-		return []callee{{function: b.literals[literal]}}, false
+	if literal, ok := expr.(*ast.FuncLit); ok && r.literals[literal] != nil {
+		return []callee{{function: r.literals[literal]}}, false
 	}
-	object, isFunc := b.objectOf(expr).(*types.Func)
-	if isFunc && b.functions[object.Origin()] != nil {
-		return []callee{{function: b.functions[object.Origin()]}}, false
+	object, isFunc := r.objectOf(expr).(*types.Func)
+	if isFunc && r.functions[object.Origin()] != nil {
+		return []callee{{function: r.functions[object.Origin()]}}, false
 	}
 	selector, ok := expr.(*ast.SelectorExpr)
 	if !ok {
 		return nil, false
 	}
 	// A method that an interface embeds from a library, such as io.Closer's, has no object.
-	receiver := b.typeOf(selector.X)
+	receiver := r.typeOf(selector.X)
 	if isFunc && !types.IsInterface(receiver) && object.Signature().Recv() != nil {
 		receiver = object.Signature().Recv().Type()
 	}
 	if !types.IsInterface(receiver) {
 		return nil, false
 	}
-	return b.implementations(receiver, selector.Sel.Name), true
+	return r.implementations(receiver, selector.Sel.Name), true
 }
 
 // parameterType returns the type that a call's argument is passed as.

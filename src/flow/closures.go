@@ -14,8 +14,8 @@ type closures struct {
 	isShared map[*types.Var]bool // whether that can happen after the statement that has the literal
 }
 
-// literal reads a function literal. One that's an argument is taken to be done when the call is.
-func (b *body) literal(literal *ast.FuncLit, isArgument bool) ID {
+// literal reads a function literal. Unless it's kept, it's done when the call that it's passed to is.
+func (b *body) literal(literal *ast.FuncLit, isKept bool) ID {
 	signature, ok := b.typeOf(literal).(*types.Signature)
 	if !ok {
 		return b.unknown(literal)
@@ -26,7 +26,7 @@ func (b *body) literal(literal *ast.FuncLit, isArgument bool) ID {
 	inner := b.readBody(f, literal.Body)
 	for _, v := range inner.locals {
 		if inner.isCaptured(v) {
-			b.isShared[v] = b.isShared[v] || !isArgument
+			b.isShared[v] = b.isShared[v] || isKept
 			b.set(v, b.oneOf(b.get(v), b.writes[v]))
 		}
 	}
@@ -35,7 +35,11 @@ func (b *body) literal(literal *ast.FuncLit, isArgument bool) ID {
 
 func (b *body) isCaptured(v *types.Var) bool {
 	_, isLiteral := b.syntax.(*ast.FuncLit)
-	return isLiteral && (v.Pos() < b.syntax.Pos() || v.Pos() >= b.syntax.End())
+	return isLiteral && isOutside(v, b.syntax)
+}
+
+func isOutside(v *types.Var, syntax ast.Node) bool {
+	return v.Pos() < syntax.Pos() || v.Pos() >= syntax.End()
 }
 
 func (b *body) noteWrite(v *types.Var, value ID) {

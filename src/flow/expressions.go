@@ -33,7 +33,7 @@ func (b *body) value(expr ast.Expr) ID {
 		return b.librarySentinel(expr, text)
 	}
 	if literal, ok := expr.(*ast.FuncLit); ok {
-		return b.literal(literal, false)
+		return b.literal(literal, true)
 	}
 	if functions, ok := b.functionsNamed(expr, nil); ok {
 		return functions
@@ -121,13 +121,13 @@ func (b *body) compositeLiteral(literal *ast.CompositeLit, as types.Type) ID {
 }
 
 // fieldOf returns the field that element i of a literal sets, or nil if t isn't a struct.
-func (b *body) fieldOf(t types.Type, element ast.Expr, i int) *types.Var {
+func (p *program) fieldOf(t types.Type, element ast.Expr, i int) *types.Var {
 	fields, ok := t.Underlying().(*types.Struct)
 	if !ok || i >= fields.NumFields() {
 		return nil
 	}
 	if pair, ok := element.(*ast.KeyValueExpr); ok {
-		field, _ := b.objectOf(pair.Key).(*types.Var)
+		field, _ := p.objectOf(pair.Key).(*types.Var)
 		return field
 	}
 	return fields.Field(i)

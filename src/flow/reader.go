@@ -11,6 +11,7 @@ type reader struct {
 	channels
 	closures
 	dispatch
+	fates
 	iterators
 	links
 	numbering
@@ -64,6 +65,7 @@ func Read(files []File, tags []string) Graph {
 	r.eachFunction(func(pkg *goPackage, decl *ast.FuncDecl, object *types.Func) {
 		r.functions[object] = r.declare(functionName(pkg, decl), object.Signature(), decl)
 	})
+	r.findFates()
 	r.eachFunction(func(_ *goPackage, decl *ast.FuncDecl, object *types.Func) {
 		r.readBody(r.functions[object], decl.Body)
 	})

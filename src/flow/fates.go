@@ -1,0 +1,139 @@
+package flow
+
+import (
+	"go/ast"
+	"go/types"
+)
+
+// fates tells what may be done with a reference, such as a function or a pointer, once it's handed on.
+// It's worked out before any body is read, by going back from each deed to all that the reference may
+// have come from. Unlike the graph, that goes through any type, and ignores the order of statements.
+type fates struct {
+	fateOf  map[holder]fate
+	sources map[holder][]holder // those that hand their reference on to each one
+}
+
+// A holder is an expression, a variable, an argument or a slot.
+type holder any
+
+// An argument is what a call passes for a parameter or a receiver.
+type argument struct {
+	call *ast.CallExpr
+	expr ast.Expr
+}
+
+// A fate is a set of the things below.
+type fate uint
+
+const (
+	kept       fate = 1 << iota // It's stored, or a goroutine has it.
+	returned                    // Its own function returns it.
+	handedBack                  // It's an argument that the callee returns.
+)
+
+// isReference reports whether a copy of a value may share an error or a function with it.
+func isReference(t types.Type) bool {
+	switch t := t.Underlying().(type) {
+	case *types.Basic:
+		return t.Kind() == types.Invalid
+	case *types.Slice:
+		return !hasInfo(t.Elem(), types.IsConstType)
+	case *types.Struct:
+		return false
+	}
+	return true
+}
+
+func (r *reader) connect(to, from holder) {
+	r.sources[to] = append(r.sources[to], from)
+	r.befall(from, r.fateOf[to])
+}
+
+// befall adds to a holder's fate, and to those of all that it comes from.
+func (r *reader) befall(h holder, f fate) {
+	if v, ok := h.(*types.Var); ok && isStorage(v) {
+		f &^= returned // The function that returns it isn't the one that stored it.
+	}
+	if f == 0 || f&^r.fateOf[h] == 0 {
+		return
+	}
+	r.fateOf[h] |= f
+	for _, source := range r.sources[h] {
+		r.befall(source, f)
+	}
+	switch h := h.(type) {
+	case argument:
+		if f&returned != 0 {
+			f = f&^returned | handedBack | r.fateOf[h.call]
+		}
+		r.befall(h.expr, f)
+	case ast.Expr:
+		r.befallParts(h, f&^handedBack)
+	}
+}
+
+// befallParts passes an expression's fate on to wherever it gets its reference.
+func (r *reader) befallParts(expr ast.Expr, f fate) {
+	switch expr := expr.(type) {
+	case *ast.Ident, *ast.SelectorExpr:
+		if v, ok := r.objectOf(expr).(*types.Var); ok {
+			r.befall(v.Origin(), f)
+		} else if receiver := r.receiverOf(expr); receiver != nil {
+			r.befallValues(f&(kept|returned), receiver)
+		}
+	case *ast.ParenExpr:
+		r.befall(expr.X, f)
+	case *ast.StarExpr:
+		r.befall(expr.X, f)
+	case *ast.UnaryExpr:
+		r.befall(expr.X, f)
+	case *ast.TypeAssertExpr:
+		r.befall(expr.X, f)
+	case *ast.SliceExpr:
+		r.befall(expr.X, f)
+	case *ast.IndexExpr:
+		r.befall(expr.X, f)
+	case *ast.KeyValueExpr:
+		r.befallValues(f, expr.Value)
+	case *ast.CompositeLit:
+		if fieldsOf(r.typeOf(expr)) == nil {
+			r.befallValues(f, expr.Elts...)
+		}
+	case *ast.FuncLit:
+		r.befallCaptured(expr, f&(kept|returned))
+	case *ast.CallExpr:
+		r.befallArguments(expr, f)
+	}
+}
+
+func (r *reader) befallValues(f fate, exprs ...ast.Expr) {
+	for _, expr := range exprs {
+		if isReference(r.typeOf(expr)) {
+			r.befall(expr, f)
+		}
+	}
+}
+
+func (r *reader) befallCaptured(literal *ast.FuncLit, f fate) {
+	ast.Inspect(literal, func(node ast.Node) bool {
+		if ident, ok := node.(*ast.Ident); ok {
+			if v, ok := r.info.Uses[ident].(*types.Var); ok && isOutside(v, literal) {
+				r.befall(v.Origin(), f)
+			}
+		}
+		return f != 0
+	})
+}
+
+// befallArguments passes the fate of a call's result on to the arguments that it may be.
+func (r *reader) befallArguments(call *ast.CallExpr, f fate) {
+	if r.info.Types[call.Fun].IsType() || r.builtinName(call) == "append" {
+		r.befallValues(f, call.Args...)
+		return
+	}
+	for _, expr := range append([]ast.Expr{r.receiverOf(call.Fun)}, call.Args...) {
+		if r.fateOf[expr]&handedBack != 0 {
+			r.befall(expr, f)
+		}
+	}
+}

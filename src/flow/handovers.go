@@ -1,0 +1,246 @@
+package flow
+
+import (
+	"go/ast"
+	"go/types"
+	"slices"
+)
+
+// handovers finds each place where the service hands a reference on, for fates to go back along.
+type handovers struct {
+	*reader
+	calls       []*ast.CallExpr
+	isCalled    map[ast.Expr]bool
+	isParameter map[*types.Var]bool
+	signatures  map[int][]*types.Signature // one of each, by its number of parameters
+}
+
+// A slot stands for one parameter of all the functions with a signature that are used as values.
+type slot struct {
+	signature *types.Signature
+	index     int
+}
+
+func (r *reader) findFates() {
+	r.fates = fates{map[holder]fate{}, map[holder][]holder{}}
+	h := &handovers{r, nil, map[ast.Expr]bool{}, map[*types.Var]bool{}, map[int][]*types.Signature{}}
+	r.eachFunction(func(_ *goPackage, decl *ast.FuncDecl, object *types.Func) {
+		h.read(decl, object.Signature(), decl.Body)
+	})
+	r.eachDeclaration(func(_ *goPackage, decl ast.Decl) {
+		for _, spec := range varSpecs(decl) {
+			h.read(spec, new(types.Signature), spec)
+		}
+	})
+	for _, call := range h.calls {
+		h.call(call)
+	}
+	r.sources = nil
+}
+
+func (h *handovers) read(function ast.Node, signature *types.Signature, body ast.Node) {
+	results := variablesOf(signature.Results())
+	for _, v := range results {
+		h.befall(v, returned)
+	}
+	for _, v := range variablesOf(signature.Params()) {
+		h.isParameter[v] = true
+	}
+	ast.Inspect(body, func(node ast.Node) bool {
+		switch node := node.(type) {
+		case *ast.AssignStmt:
+			h.assign(function, node.Lhs, node.Rhs...)
+		case *ast.ValueSpec:
+			h.assign(function, mapped(node.Names, func(name *ast.Ident) ast.Expr { return name }), node.Values...)
+		case *ast.RangeStmt:
+			h.assign(function, []ast.Expr{node.Key, node.Value}, &ast.IndexExpr{X: node.X})
+		case *ast.SendStmt:
+			h.assign(function, []ast.Expr{&ast.IndexExpr{X: node.Chan}}, node.Value)
+		case *ast.TypeSwitchStmt:
+			for _, clause := range node.Body.List {
+				if v, ok := h.info.Implicits[clause].(*types.Var); ok {
+					h.handOn(v, node.Assign.(*ast.AssignStmt).Rhs[0])
+				}
+			}
+		case *ast.CompositeLit:
+			h.setFields(node)
+		case *ast.ReturnStmt:
+			for i := 0; i < len(results) && len(node.Results) > 0; i++ {
+				h.handOn(results[i], node.Results[min(i, len(node.Results)-1)])
+			}
+		case *ast.GoStmt:
+			h.befallValues(kept, append([]ast.Expr{node.Call.Fun}, node.Call.Args...)...)
+		case *ast.CallExpr:
+			h.calls, h.isCalled[withoutTypeArguments(ast.Unparen(node.Fun))] = append(h.calls, node), true
+		case *ast.SelectorExpr:
+			h.useAsValue(node)
+			h.isCalled[node.Sel] = true
+		case *ast.Ident:
+			h.useAsValue(node)
+		case *ast.FuncLit:
+			if signature, ok := h.typeOf(node).(*types.Signature); ok {
+				h.useAsValue(node)
+				h.read(node, signature, node.Body)
+			}
+			return false
+		}
+		return true
+	})
+}
+
+func (h *handovers) handOn(to *types.Var, expr ast.Expr) {
+	if isReference(to.Type()) && isReference(h.typeOf(expr)) {
+		if h.connect(to.Origin(), expr); isStorage(to) {
+			h.befall(expr, kept)
+		}
+	}
+}
+
+// assign is given a value for each target, or one for them all.
+func (h *handovers) assign(function ast.Node, targets []ast.Expr, exprs ...ast.Expr) {
+	for i := 0; i < len(targets) && len(exprs) > 0; i++ {
+		target, expr := ast.Unparen(targets[i]), exprs[min(i, len(exprs)-1)]
+		if name, ok := target.(*ast.Ident); target == nil || ok && name.Name == "_" {
+			continue
+		}
+		if v, ok := h.objectOf(target).(*types.Var); !ok || isOutside(v, function) {
+			h.befallValues(kept, expr)
+		}
+		for index, ok := target.(*ast.IndexExpr); ok; index, ok = target.(*ast.IndexExpr) {
+			target, expr = ast.Unparen(index.X), listOf(expr)
+		}
+		if v, ok := h.objectOf(target).(*types.Var); ok {
+			h.handOn(v, expr)
+		}
+	}
+}
+
+// listOf stands for a collection that has this element.
+func listOf(element ast.Expr) ast.Expr { return &ast.CompositeLit{Elts: []ast.Expr{element}} }
+
+func (h *handovers) setFields(literal *ast.CompositeLit) {
+	for i, element := range literal.Elts {
+		if field := h.fieldOf(pointee(h.typeOf(literal)), element, i); field != nil && isKeyed(element) {
+			h.handOn(field, element.(*ast.KeyValueExpr).Value)
+		} else if field != nil {
+			h.handOn(field, element)
+		}
+	}
+}
+
+// useAsValue is told of each expression that may name a function.
+func (h *handovers) useAsValue(expr ast.Expr) {
+	if h.isCalled[expr] || !h.isFunction(expr) {
+		return
+	}
+	for _, callee := range h.signaturesOf(expr) {
+		for i, v := range h.parametersOf(expr, callee) {
+			if slot, ok := h.slotOf(expr, i); ok && isReference(v.Type()) {
+				h.connect(v, slot)
+			}
+		}
+	}
+}
+
+func (h *handovers) slotOf(function ast.Expr, index int) (slot, bool) {
+	signature, ok := h.typeOf(function).Underlying().(*types.Signature)
+	if !ok {
+		return slot{}, false
+	}
+	count := signature.Params().Len()
+	at := slices.IndexFunc(h.signatures[count], func(other *types.Signature) bool { return types.Identical(other, signature) })
+	if at < 0 {
+		at, h.signatures[count] = len(h.signatures[count]), append(h.signatures[count], signature)
+	}
+	return slot{h.signatures[count][at], min(index, count-1)}, true
+}
+
+func (h *handovers) call(call *ast.CallExpr) {
+	functions := h.functionsHeldBy(call.Fun)
+	for i, expr := range call.Args {
+		if !isReference(h.typeOf(expr)) {
+			continue
+		}
+		passed := argument{call, expr}
+		for _, function := range functions {
+			for _, callee := range h.signaturesOf(function) {
+				parameters := h.parametersOf(function, callee)
+				if at := min(i, len(parameters)-1); at >= 0 && isReference(parameters[at].Type()) {
+					h.connect(parameters[at], passed)
+				}
+			}
+		}
+		if functions == nil {
+			if slot, ok := h.slotOf(call.Fun, i); ok {
+				h.connect(slot, passed)
+			}
+		}
+	}
+	if receiver := h.receiverOf(call.Fun); receiver != nil {
+		for _, callee := range h.signaturesOf(call.Fun) {
+			if isReference(callee.Recv().Type()) {
+				h.connect(callee.Recv(), argument{call, receiver})
+			}
+		}
+	}
+}
+
+// functionsHeldBy returns the name or the literal of each function that an expression may be, or nil if
+// that isn't plain to see.
+func (h *handovers) functionsHeldBy(expr ast.Expr) (functions []ast.Expr) {
+	v, isVariable := h.objectOf(expr).(*types.Var)
+	if h.isFunction(expr) || h.info.Types[expr].IsType() || h.info.Types[expr].IsBuiltin() {
+		return []ast.Expr{expr}
+	} else if !isVariable || h.isParameter[v] {
+		return nil
+	}
+	for _, source := range h.sources[v.Origin()] {
+		function, ok := source.(ast.Expr)
+		if !ok || !h.isFunction(function) {
+			return nil
+		}
+		functions = append(functions, function)
+	}
+	return functions
+}
+
+func (p *program) isFunction(expr ast.Expr) bool {
+	_, isLiteral := ast.Unparen(expr).(*ast.FuncLit)
+	_, isNamed := p.objectOf(withoutTypeArguments(ast.Unparen(expr))).(*types.Func)
+	return isLiteral || isNamed
+}
+
+// signaturesOf returns those of the service's functions that a name or a literal may run.
+func (h *handovers) signaturesOf(function ast.Expr) []*types.Signature {
+	if literal, ok := ast.Unparen(function).(*ast.FuncLit); ok {
+		if signature, ok := h.typeOf(literal).(*types.Signature); ok {
+			return []*types.Signature{signature}
+		}
+	}
+	callees, _ := h.callees(function)
+	return mapped(callees, func(f callee) *types.Signature { return f.signature })
+}
+
+// parametersOf returns the variables that get the arguments, when an expression is called.
+func (p *program) parametersOf(function ast.Expr, callee *types.Signature) []*types.Var {
+	if p.isMethodExpression(function) {
+		return append([]*types.Var{callee.Recv()}, variablesOf(callee.Params())...)
+	}
+	return variablesOf(callee.Params())
+}
+
+// receiverOf returns x if an expression is x.Method, and otherwise nil.
+func (p *program) receiverOf(expr ast.Expr) ast.Expr {
+	selector, _ := ast.Unparen(expr).(*ast.SelectorExpr)
+	if selection := p.info.Selections[selector]; selection != nil && selection.Kind() == types.MethodVal {
+		return selector.X
+	}
+	return nil
+}
+
+func (p *program) builtinName(call *ast.CallExpr) string {
+	if builtin, ok := p.objectOf(call.Fun).(*types.Builtin); ok {
+		return builtin.Name()
+	}
+	return ""
+}
