@@ -1,5 +1,5 @@
 // Functions whose messages depend on what their callers pass.
-import ./service { chains, package, reported }
+import ./service { chains, package, report_of, reported }
 
 const wrapping = `
   func a() error { return errors.New("a") }
@@ -139,4 +139,26 @@ test "a helper may replace one of the arguments that it's passed" {
     `)
 
   expect chains(grammar, "key ***") == ["F>hide hide! | %s=***"]
+}
+
+test "a helper may have another function replace its arguments" {
+  file = `
+    package p
+    import ("fmt"; "strings")
+    func redact(a []any) { for i := range a { if _, ok := a[i].(string); ok { a[i] = strings.Repeat("*", 3) } } }
+    func errorf(format string, args ...any) error { redact(args); return fmt.Errorf(format, args...) }
+    func Login() error { return errorf("login %s: denied", "admin") }
+    `
+
+  expect report_of(file, "login ***: denied") == `
+    One chain fits this line.
+
+    Chain 1: p.Login → p.errorf
+    Fixed text: 14 of 17 bytes
+      #1  p.go:5  p.Login calls p.errorf
+      #2  p.go:4  p.errorf writes "login {%s}: denied"
+                    %s = "***"
+    Likely origin: p.errorf at p.go:4, for p.Login at p.go:5
+
+    `
 }
