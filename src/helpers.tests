@@ -162,3 +162,76 @@ test "a helper may have another function replace its arguments" {
 
     `
 }
+
+// What a function may do with the list a, and whether that can replace one of its elements.
+const uses_of_arguments: List<(Text, Bool)> = [
+  (`a[0] = "***"`, true),
+  (`a[0], a[1] = "***", a[0]`, true),
+  (`for a[0] = range map[string]int{"***": 1} {}`, true),
+  (`copy(a, []any{"***"})`, true),
+  (`clear(a)`, true),
+  (`p := &a[0]; *p = "***"`, true),
+  (`b := a; b[0] = "***"`, true),
+  (`b := a[:1]; b[0] = "***"`, true),
+  (`b := a[:0]; b = append(b, "***")`, true),
+  (`func() { a[0] = "***" }()`, true),
+  (`same(a)[0] = "***"`, true),
+  (`hide(a)`, true),
+  (`hide(a[:1])`, true),
+  (`hideAll(a...)`, true),
+  (`hideAt(&a)`, true),
+  (`hideAny(a)`, true),
+  (`hideBoxed(a)`, true),
+  (`Args(a).Hide()`, true),
+  (`Hider(Mask{}).Hide(a)`, true),
+  (`Entry{a}.Hide()`, true),
+  (`f := hide; f(a)`, true),
+  (`for _, f := range filters { f(a) }`, true),
+  (`fmt.Println(a...)`, false),
+  (`for i := range a { _ = a[i] }`, false),
+  (`_ = append(a, "***")`, false),
+  (`_ = append(a[:0:0], "***")`, false),
+  (`b := append([]any(nil), a...); b[0] = "***"`, false),
+  (`b := make([]any, len(a)); copy(b, a); hide(b)`, false),
+  (`if inner, ok := a[1].([]any); ok { inner[0] = "***" }`, false),
+  (`show(a)`, false),
+  (`show(same(a))`, false),
+  (`hideAll(a)`, false),
+  (`hideAll(a[0])`, false),
+  (`f := show; f(a)`, false),
+]
+
+test "an argument is a blank just if a function of the service's can replace it" {
+  (use, can_replace) = uses_of_arguments[each(0..uses_of_arguments.size)]
+  code = each(
+    `use(a)`,
+    `USE`,
+    `all := a; use(all)`,
+    `all := a; use(a); return fmt.Errorf(format, all...)`,
+  )
+
+  grammar = package("""
+    type Args []any
+    func (a Args) Hide() \{ hide(a) }
+    type Hider interface\{ Hide([]any) }
+    type Mask struct\{}
+    func (Mask) Hide(a []any) \{ hide(a) }
+    type Entry struct\{ args []any }
+    func (e Entry) Hide() \{ hide(e.args) }
+    var filters = []func([]any)\{hide}
+    func hide(a []any) \{ a[0] = "***" }
+    func hideAll(a ...any) \{ a[0] = "***" }
+    func hideAt(a *[]any) \{ (*a)[0] = "***" }
+    func hideAny[T any](a []T) \{ a[0] = a[1] }
+    func hideBoxed(a any) \{ a.([]any)[0] = "***" }
+    func show(a []any) \{ fmt.Println(a[0]) }
+    func same(a []any) []any \{ return a }
+    func use(a []any) \{ {use} }
+    func errorf(format string, a ...any) error \{ {code.replace("USE", use)}; return fmt.Errorf(format, a...) }
+    func F() error \{ return errorf("key %s, %d", "secret", 1) }
+    """)
+
+  expected: List<Text> = if can_replace { ["F>errorf errorf! | %s=*** %d=1"] } else { [] }
+  expect chains(grammar, "key ***, 1") == expected
+  expect chains(grammar, "key secret, 1").size == 1
+}
