@@ -35,7 +35,8 @@ None.
 - A string that may be either a blank or some known text counts as one chain in the same way.
 - A format may be one of up to 16 constants. Any other string in it is spelled out if the rest of the format has
   a verb for every argument, and is otherwise a blank. A list of arguments is followed through `append` and
-  `[]any{…}`, as long as it's always the same list.
+  `[]any{…}`, as long as it's always the same list. If any of the service's code can replace an element, under
+  any name, then each argument is a blank. A function that only reads the list changes nothing.
 - A chain with no fixed text would fit any line, so it isn't listed.
 - Libraries aren't read, so their types aren't known. A library's value that's printed with `%v` or
   `%s` counts as a wrapped error if it's known to come from one, or its name looks like one, as `err` and

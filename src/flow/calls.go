@@ -118,9 +118,6 @@ func (b *body) builtinCall(name string, call *ast.CallExpr) ID {
 		b.mutate(b.inside(call.Args[0]), b.element(call.Args[1], elementType(b.typeOf(call.Args[0]))))
 		return none
 	}
-	if name == "copy" && len(call.Args) == 2 && isArgumentList(b.typeOf(call.Args[0])) {
-		b.insert(call.Args[0], b.unknown(call.Args[0]))
-	}
 	if name == "append" && isArgumentList(t) {
 		return b.appended(call)
 	}
@@ -259,7 +256,7 @@ func (b *body) parameterType(call *ast.CallExpr, i int) types.Type {
 		return types.Typ[types.Invalid]
 	}
 	params := signature.Params()
-	if signature.Variadic() && i >= params.Len()-1 && !call.Ellipsis.IsValid() {
+	if b.isElementOf(call, i) {
 		return elementType(params.At(params.Len() - 1).Type())
 	}
 	if i >= params.Len() {

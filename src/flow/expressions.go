@@ -23,7 +23,7 @@ func (b *body) value(expr ast.Expr) ID {
 		return parameter
 	}
 	if v := b.local(expr); v != nil {
-		return b.get(v)
+		return b.handOver(expr, v)
 	}
 	if v := b.storageOf(expr); v != nil {
 		b.visitParts(expr)
@@ -138,6 +138,10 @@ func (b *body) visit(expr ast.Expr) {
 	switch expr := ast.Unparen(expr).(type) {
 	case *ast.CallExpr, *ast.CompositeLit, *ast.FuncLit, *ast.TypeAssertExpr, *ast.UnaryExpr:
 		b.value(expr)
+	case *ast.Ident:
+		if b.fateOf[expr] != 0 && b.local(expr) != nil {
+			b.value(expr)
+		}
 	default:
 		b.visitParts(expr)
 	}

@@ -2,6 +2,7 @@ package flow
 
 import (
 	"go/ast"
+	"go/token"
 	"go/types"
 )
 
@@ -18,8 +19,9 @@ type holder any
 
 // An argument is what a call passes for a parameter or a receiver.
 type argument struct {
-	call *ast.CallExpr
-	expr ast.Expr
+	call      *ast.CallExpr
+	expr      ast.Expr
+	isElement bool // whether it's one of several that a variadic parameter gets
 }
 
 // A fate is a set of the things below.
@@ -29,6 +31,12 @@ const (
 	kept       fate = 1 << iota // It's stored, or a goroutine has it.
 	returned                    // Its own function returns it.
 	handedBack                  // It's an argument that the callee returns.
+	renamed                     // It's an expression that's assigned, so that what it refers to has a second name.
+	edited                      // It's a slice, and an element is replaced.
+	appendedTo                  // It's a slice, and what's beyond its end may be replaced.
+
+	// What happens to a slice doesn't happen to its elements, or to a slice that it's in.
+	shallow = edited | appendedTo
 )
 
 // isReference reports whether a copy of a value may share an error or a function with it.
@@ -51,8 +59,10 @@ func (r *reader) connect(to, from holder) {
 
 // befall adds to a holder's fate, and to those of all that it comes from.
 func (r *reader) befall(h holder, f fate) {
-	if v, ok := h.(*types.Var); ok && isStorage(v) {
-		f &^= returned // The function that returns it isn't the one that stored it.
+	if v, ok := h.(*types.Var); ok {
+		if f &^= renamed; isStorage(v) {
+			f &^= returned // The function that returns it isn't the one that stored it.
+		}
 	}
 	if f == 0 || f&^r.fateOf[h] == 0 {
 		return
@@ -65,6 +75,9 @@ func (r *reader) befall(h holder, f fate) {
 	case argument:
 		if f&returned != 0 {
 			f = f&^returned | handedBack | r.fateOf[h.call]
+		}
+		if h.isElement {
+			f &^= shallow
 		}
 		r.befall(h.expr, f)
 	case ast.Expr:
@@ -86,18 +99,26 @@ func (r *reader) befallParts(expr ast.Expr, f fate) {
 	case *ast.StarExpr:
 		r.befall(expr.X, f)
 	case *ast.UnaryExpr:
+		if expr.Op == token.ARROW {
+			f &^= shallow
+		}
 		r.befall(expr.X, f)
 	case *ast.TypeAssertExpr:
 		r.befall(expr.X, f)
 	case *ast.SliceExpr:
+		if f&appendedTo != 0 && expr.High != nil && !expr.Slice3 {
+			f |= edited
+		} else if expr.Slice3 {
+			f &^= appendedTo
+		}
 		r.befall(expr.X, f)
 	case *ast.IndexExpr:
-		r.befall(expr.X, f)
+		r.befall(expr.X, f&^shallow)
 	case *ast.KeyValueExpr:
 		r.befallValues(f, expr.Value)
 	case *ast.CompositeLit:
 		if fieldsOf(r.typeOf(expr)) == nil {
-			r.befallValues(f, expr.Elts...)
+			r.befallValues(f&^shallow, expr.Elts...)
 		}
 	case *ast.FuncLit:
 		r.befallCaptured(expr, f&(kept|returned))
@@ -127,8 +148,9 @@ func (r *reader) befallCaptured(literal *ast.FuncLit, f fate) {
 
 // befallArguments passes the fate of a call's result on to the arguments that it may be.
 func (r *reader) befallArguments(call *ast.CallExpr, f fate) {
-	if r.info.Types[call.Fun].IsType() || r.builtinName(call) == "append" {
-		r.befallValues(f, call.Args...)
+	if len(call.Args) > 0 && (r.info.Types[call.Fun].IsType() || r.builtinName(call) == "append") {
+		r.befallValues(f, call.Args[0])
+		r.befallValues(f&^shallow, call.Args[1:]...)
 		return
 	}
 	for _, expr := range append([]ast.Expr{r.receiverOf(call.Fun)}, call.Args...) {
@@ -136,4 +158,22 @@ func (r *reader) befallArguments(call *ast.CallExpr, f fate) {
 			r.befall(expr, f)
 		}
 	}
+}
+
+// handOver reads a local variable, and then changes it as whoever gets it from this expression may.
+func (b *body) handOver(expr ast.Expr, v *types.Var) ID {
+	before, f := b.get(v), b.fateOf[expr]
+	isShared := f&(renamed|kept) != 0
+	if isShared {
+		f |= b.fateOf[v] // The new name sees what's done under this one.
+	}
+	if f&edited != 0 && isArgumentList(v.Type()) {
+		b.set(v, b.oneOf(before, b.unknown(expr)))
+	} else {
+		return before
+	}
+	if isShared {
+		return b.get(v)
+	}
+	return before
 }

@@ -2,6 +2,7 @@ package flow
 
 import (
 	"go/ast"
+	"go/token"
 	"go/types"
 	"slices"
 )
@@ -68,6 +69,10 @@ func (h *handovers) read(function ast.Node, signature *types.Signature, body ast
 			for i := 0; i < len(results) && len(node.Results) > 0; i++ {
 				h.handOn(results[i], node.Results[min(i, len(node.Results)-1)])
 			}
+		case *ast.UnaryExpr:
+			if place := ast.Unparen(node.X); node.Op == token.AND && h.isAnyElement(place) {
+				h.befall(place.(*ast.IndexExpr).X, edited)
+			}
 		case *ast.GoStmt:
 			h.befallValues(kept, append([]ast.Expr{node.Call.Fun}, node.Call.Args...)...)
 		case *ast.CallExpr:
@@ -106,6 +111,9 @@ func (h *handovers) assign(function ast.Node, targets []ast.Expr, exprs ...ast.E
 		if v, ok := h.objectOf(target).(*types.Var); !ok || isOutside(v, function) {
 			h.befallValues(kept, expr)
 		}
+		if h.befallValues(renamed, expr); h.isAnyElement(target) {
+			h.befall(target.(*ast.IndexExpr).X, edited)
+		}
 		for index, ok := target.(*ast.IndexExpr); ok; index, ok = target.(*ast.IndexExpr) {
 			target, expr = ast.Unparen(index.X), listOf(expr)
 		}
@@ -113,6 +121,12 @@ func (h *handovers) assign(function ast.Node, targets []ast.Expr, exprs ...ast.E
 			h.handOn(v, expr)
 		}
 	}
+}
+
+// isAnyElement reports whether an expression may be an element of a []any.
+func (p *program) isAnyElement(expr ast.Expr) bool {
+	_, ok := expr.(*ast.IndexExpr)
+	return ok && types.IsInterface(p.typeOf(expr))
 }
 
 // listOf stands for a collection that has this element.
@@ -155,13 +169,19 @@ func (h *handovers) slotOf(function ast.Expr, index int) (slot, bool) {
 	return slot{h.signatures[count][at], min(index, count-1)}, true
 }
 
+// What each of these does to its first argument.
+var builtinFates = map[string]fate{"append": appendedTo, "clear": edited, "copy": edited}
+
 func (h *handovers) call(call *ast.CallExpr) {
+	if f, ok := builtinFates[h.builtinName(call)]; ok && len(call.Args) > 0 {
+		h.befallValues(f, call.Args[0])
+	}
 	functions := h.functionsHeldBy(call.Fun)
 	for i, expr := range call.Args {
 		if !isReference(h.typeOf(expr)) {
 			continue
 		}
-		passed := argument{call, expr}
+		passed := argument{call, expr, h.isElementOf(call, i)}
 		for _, function := range functions {
 			for _, callee := range h.signaturesOf(function) {
 				parameters := h.parametersOf(function, callee)
@@ -179,10 +199,16 @@ func (h *handovers) call(call *ast.CallExpr) {
 	if receiver := h.receiverOf(call.Fun); receiver != nil {
 		for _, callee := range h.signaturesOf(call.Fun) {
 			if isReference(callee.Recv().Type()) {
-				h.connect(callee.Recv(), argument{call, receiver})
+				h.connect(callee.Recv(), argument{call, receiver, false})
 			}
 		}
 	}
+}
+
+// isElementOf reports whether a call puts argument i in a slice, for a variadic parameter.
+func (p *program) isElementOf(call *ast.CallExpr, i int) bool {
+	signature, ok := p.typeOf(call.Fun).Underlying().(*types.Signature)
+	return ok && signature.Variadic() && i >= signature.Params().Len()-1 && !call.Ellipsis.IsValid()
 }
 
 // functionsHeldBy returns the name or the literal of each function that an expression may be, or nil if

@@ -127,8 +127,8 @@ func (b *body) assign(target ast.Expr, value ID) {
 		b.reassign(v, value)
 	} else if index, ok := ast.Unparen(target).(*ast.IndexExpr); ok && b.isCollection(b.typeOf(index.X).Underlying()) {
 		b.mutate(b.inside(index.X), value)
-	} else if ok && isArgumentList(b.typeOf(index.X)) {
-		b.insert(index.X, b.unknown(index.X))
+	} else if ok && b.fateOf[index.X]&edited != 0 {
+		b.visit(index.X)
 	} else if star, ok := ast.Unparen(target).(*ast.StarExpr); ok && b.isCarrier(b.typeOf(star.X)) {
 		b.mutate(star.X, value)
 	}
