@@ -177,3 +177,30 @@ test "a picked error that's returned as it is starts where it was made" {
 
   expect chains(grammar, "busy") == ["get!"]
 }
+
+test "a function that picks an error through a wrapper isn't said to write it" {
+  file = `
+    package p
+    import ("errors"; "fmt")
+    type APIError struct{ Code int }
+    func (e APIError) Error() string { return fmt.Sprintf("status %d", e.Code) }
+    func send(n int) error { return APIError{n} }
+    func as(err error, target any) bool { return err != nil && errors.As(err, target) }
+    func Pay(n int) error {
+      var e APIError; if as(send(n), &e) { return fmt.Errorf("declined: %w", e) }
+      return nil
+    }
+    `
+
+  expect report_of(file, "declined: status 402") == `
+    One chain fits this line.
+
+    Chain 1: p.Pay
+    Fixed text: 17 of 20 bytes
+      #1  p.go:8  p.Pay writes "declined: {#2}"
+      #2  p.go:8  p.Pay gets an error from e
+                    e.Code = "402"
+    Likely origin: e, in p.Pay at p.go:8
+
+    `
+}
