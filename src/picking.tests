@@ -204,3 +204,58 @@ test "a function that picks an error through a wrapper isn't said to write it" {
 
     `
 }
+
+const wrappers = `
+  func checked(err error, target any) bool { return err != nil && errors.As(err, target) }
+  func twice(target any, err error) bool { found := checked(err, target); return found }
+  func generic[T any](err error, target *T) bool { return err != nil && errors.As(err, target) }
+  func either(err error, targets ...any) bool { return errors.As(err, targets[0]) }
+  func matching(err error) func(any) bool { return func(t any) bool { return errors.As(err, t) } }
+  type Matcher struct{ err error }
+  func (m Matcher) As(target any) bool { return errors.As(m.err, target) }
+  func show(err error, x any) bool { fmt.Println(x); return errors.Is(err, io.EOF) }
+
+  `
+
+// The ways to reach errors.As, other than with &e.
+const indirect_picks: List<Text> = [
+  `checked(value(), &e)`,
+  `twice(&e, value())`,
+  `generic(value(), &e)`,
+  `either(value(), &e, nil)`,
+  `matching(value())(&e)`,
+  `(Matcher{value()}).As(&e)`,
+  `p := &e; errors.As(value(), p)`,
+  `p := &e; as(value(), p)`,
+  `p := &e; checked(value(), p)`,
+  `var p any = &e; errors.As(value(), p)`,
+  `p := any(&e); errors.As(value(), p)`,
+  `f := errors.As; f(value(), &e)`,
+]
+
+fn picked_in(body: Str) -> List<Text> {
+  code = "func F() error \{ {body.replace("WRAP", `return fmt.Errorf("F: %w", e)`)}; return nil }"
+  chains(package(faults + wrappers + code), "F: fault 0")
+}
+
+test "however errors.As is reached, an empty target gets its error, whether or not it's a pointer" {
+  target = each("var e *Fault", "var e Fault", "e := Fault\{}")
+  pick = indirect_picks[each(0..indirect_picks.size)]
+  use = each("IF \{ WRAP }", "for range 2 \{ IF \{ WRAP } }")
+  (setup, call) = if pick.cut(';') is (first, some(rest)) { (first, rest) } else { ("", pick) }
+  expect picked_in("{target}; {setup}; {use.replace("IF", "if {call}")}") == ["F! F<e | f.Code=0"]
+}
+
+test "a target that's made as a pointer gets its error too" {
+  target = each("e := new(Fault)", "e := &Fault\{}")
+  pick = each("errors.As", "as", "checked")
+  expect picked_in("{target}; if {pick}(value(), e) \{ WRAP }") == ["F! F<e | f.Code=0"]
+}
+
+test "a target may keep an error that it was given, and is still written where nothing can pick it" {
+  expect picked_in(`e := Fault{7}; checked(io.EOF, &e); WRAP`).sorted()
+    == ["F! F! | f.Code=0", "F! F<e | f.Code=0"]
+  expect picked_in(`var e Fault; if os.Done() { WRAP }; checked(value(), &e)`)
+    == ["F! F! | f.Code=0"]
+  expect picked_in(`var e Fault; show(value(), &e); WRAP`) == ["F! F! | f.Code=0"]
+}
