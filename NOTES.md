@@ -56,7 +56,9 @@ None.
   `errors.Join`, pkg/errors and `Unwrap` methods. A function whose wrapping is looked through is a call
   without its text. A library's error may hold any type, so it's still listed, as a blank. The target
   keeps its old value, except in a branch that's taken because the call returned true.
-- If that target has a library's type and isn't declared as a pointer, it may be an interface. Any of the
+- Through a wrapper that does more than pass its arguments on, or a target that isn't written as `&x`, the step
+  says that it gets an error from the target. The target's old value is listed too, unless that's empty.
+- If a target has a library's type and isn't declared as a pointer, it may be an interface. Any of the
   service's errors with a method besides `Error` and `Unwrap` may then be picked.
 - A type assertion is a condition, so it doesn't rule out the errors of other types.
 - A loop over the service's own iterator is a call to it, at the loop's line, which gets what it yields.

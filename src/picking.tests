@@ -252,6 +252,11 @@ test "a target that's made as a pointer gets its error too" {
   expect picked_in("{target}; if {pick}(value(), e) \{ WRAP }") == ["F! F<e | f.Code=0"]
 }
 
+test "a target that isn't a pointer is never nil" {
+  code = `func F() error { var e Fault; checked(value(), &e); return fmt.Errorf("F: %w", e) }`
+  expect chains(package(faults + wrappers + code), "F: %!w(<nil>)") == []
+}
+
 test "a target may keep an error that it was given, and is still written where nothing can pick it" {
   expect picked_in(`e := Fault{7}; checked(io.EOF, &e); WRAP`).sorted()
     == ["F! F! | f.Code=0", "F! F<e | f.Code=0"]

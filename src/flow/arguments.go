@@ -55,7 +55,7 @@ func (b *body) arguments(exprs []ast.Expr, values []ID) ID {
 		case kind == KindBoolean:
 			value = b.text(known.ExactString())
 		}
-		arguments[i] = Argument{code(expr), kind, value, !b.state.notNil[b.local(expr)]}
+		arguments[i] = Argument{code(expr), kind, value, !b.state.notNil[b.local(expr)] && !isErrorByValue(b.typeOf(expr))}
 		b.finally = append(b.finally, func() {
 			if kind == KindUnknown && b.holdsError(value) {
 				arguments[i].Kind = KindError

@@ -148,6 +148,9 @@ func (b *body) builtinCall(name string, call *ast.CallExpr) ID {
 	if field := b.contentsField(t); field != nil {
 		b.store(field, elements)
 	}
+	if name == "new" || name == "make" {
+		return b.placeholder(b.fresh(call, t))
+	}
 	return b.fresh(call, t)
 }
 

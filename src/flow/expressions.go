@@ -79,10 +79,14 @@ func (b *body) value(expr ast.Expr) ID {
 				b.shareVariable(expr.X)
 				return b.value(expr.X)
 			}
-			if isErrorByValue(b.typeOf(expr.X)) {
-				b.mayFill(expr.X)
-			} else {
+			switch f := b.fateOf[expr]; {
+			case !isErrorByValue(b.typeOf(expr.X)):
 				b.expose(expr.X, !b.isLibraryArgument[expr])
+			case f&target != 0:
+				b.exposeTarget(expr.X, f.isShared())
+				return b.placeholder(b.retyped(expr, expr.X))
+			default:
+				b.mayFill(expr.X)
 			}
 			return b.retyped(expr, expr.X)
 		}
@@ -111,7 +115,9 @@ func (b *body) compositeLiteral(literal *ast.CompositeLit, as types.Type) ID {
 		}
 	}
 	if value, ok := b.errorLiteral(literal, as, fields); ok {
-		b.fillLiteral(value, t, elements)
+		if b.fillLiteral(value, t, elements); len(literal.Elts) == 0 {
+			return b.placeholder(value)
+		}
 		return value
 	}
 	if b.isCollection(t) {

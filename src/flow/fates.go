@@ -34,10 +34,14 @@ const (
 	renamed                     // It's an expression that's assigned, so that what it refers to has a second name.
 	edited                      // It's a slice, and an element is replaced.
 	appendedTo                  // It's a slice, and what's beyond its end may be replaced.
+	target                      // It's a pointer that errors.As stores through.
 
 	// What happens to a slice doesn't happen to its elements, or to a slice that it's in.
 	shallow = edited | appendedTo
 )
+
+// isShared reports whether an expression's reference has another name from then on.
+func (f fate) isShared() bool { return f&(renamed|kept) != 0 }
 
 // isReference reports whether a copy of a value may share an error or a function with it.
 func isReference(t types.Type) bool {
@@ -101,6 +105,8 @@ func (r *reader) befallParts(expr ast.Expr, f fate) {
 	case *ast.UnaryExpr:
 		if expr.Op == token.ARROW {
 			f &^= shallow
+		} else {
+			f &^= target // If x is a pointer too, nothing is stored through that.
 		}
 		r.befall(expr.X, f)
 	case *ast.TypeAssertExpr:
@@ -163,17 +169,18 @@ func (r *reader) befallArguments(call *ast.CallExpr, f fate) {
 // handOver reads a local variable, and then changes it as whoever gets it from this expression may.
 func (b *body) handOver(expr ast.Expr, v *types.Var) ID {
 	before, f := b.get(v), b.fateOf[expr]
-	isShared := f&(renamed|kept) != 0
-	if isShared {
+	if f.isShared() {
 		f |= b.fateOf[v] // The new name sees what's done under this one.
 	}
-	if f&edited != 0 && isArgumentList(v.Type()) {
-		b.set(v, b.oneOf(before, b.unknown(expr)))
-	} else {
+	switch {
+	case f&target != 0 && isErrorByValue(pointee(v.Type())):
+		b.exposeTarget(expr, false)
+	case f&edited != 0 && isArgumentList(v.Type()):
+		if b.set(v, b.oneOf(before, b.unknown(expr))); !f.isShared() {
+			return before // A callee may print them before it replaces any.
+		}
+	default:
 		return before
 	}
-	if isShared {
-		return b.get(v)
-	}
-	return before
+	return b.get(v)
 }

@@ -183,6 +183,7 @@ func (h *handovers) call(call *ast.CallExpr) {
 		}
 		passed := argument{call, expr, h.isElementOf(call, i)}
 		for _, function := range functions {
+			h.befall(passed, h.libraryFate(function, i))
 			for _, callee := range h.signaturesOf(function) {
 				parameters := h.parametersOf(function, callee)
 				if at := min(i, len(parameters)-1); at >= 0 && isReference(parameters[at].Type()) {
@@ -233,7 +234,7 @@ func (h *handovers) functionsHeldBy(expr ast.Expr) (functions []ast.Expr) {
 func (p *program) isFunction(expr ast.Expr) bool {
 	_, isLiteral := ast.Unparen(expr).(*ast.FuncLit)
 	_, isNamed := p.objectOf(withoutTypeArguments(ast.Unparen(expr))).(*types.Func)
-	return isLiteral || isNamed
+	return isLiteral || isNamed || p.objectOf(expr) == nil && p.libraryName(expr) != ""
 }
 
 // signaturesOf returns those of the service's functions that a name or a literal may run.

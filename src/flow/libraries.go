@@ -18,12 +18,30 @@ func (p *program) libraryName(expr ast.Expr) string {
 	return ""
 }
 
+// knownName is libraryName, with one name for the packages that work alike.
+func (p *program) knownName(expr ast.Expr) string {
+	name := p.libraryName(expr)
+	if member, ok := strings.CutPrefix(name, "github.com/cockroachdb/errors."); ok {
+		return pkgErrors + member
+	}
+	return name
+}
+
+func isErrorsAs(name string) bool {
+	return name == "errors.As" || name == pkgErrors+"As" || name == xerrors+"As"
+}
+
+// libraryFate returns what a function does with argument i, if it's a library's.
+func (r *reader) libraryFate(function ast.Expr, i int) fate {
+	if i == 1 && isErrorsAs(r.knownName(r.unaliased(function))) {
+		return target
+	}
+	return 0
+}
+
 // libraryCall returns the result of a call to a library function whose text is known.
 func (b *body) libraryCall(call *ast.CallExpr) (ID, bool) {
-	name, args := b.libraryName(b.forwardedTo(b.unaliased(call.Fun))), call.Args
-	if member, ok := strings.CutPrefix(name, "github.com/cockroachdb/errors."); ok {
-		name = pkgErrors + member
-	}
+	name, args := b.knownName(b.forwardedTo(b.unaliased(call.Fun))), call.Args
 	switch len(args) {
 	case 0:
 		return b.groupWait(call)
@@ -35,9 +53,10 @@ func (b *body) libraryCall(call *ast.CallExpr) (ID, bool) {
 			return b.errorsAsType(call, generic.Index), true
 		}
 	default:
-		switch name {
-		case "errors.As", pkgErrors + "As", xerrors + "As":
+		if isErrorsAs(name) {
 			return none, b.errorsAs(call)
+		}
+		switch name {
 		case "maps.Copy", "golang.org/x/exp/maps.Copy":
 			return b.builtinCall("copy", call), true
 		case pkgErrors + "Wrap", pkgErrors + "WithMessage":

@@ -11,6 +11,7 @@ import (
 type picking struct {
 	picks            map[any]pick // by the call, or by the variable that has its result
 	isLibraryPointer map[*types.Var]bool
+	isPlaceholder    map[ID]bool // whether an error is empty, as a target is at first
 }
 
 // A pick is what errors.As did to a local variable.
@@ -55,6 +56,28 @@ func (b *body) errorsAs(call *ast.CallExpr) bool {
 	b.set(v, b.oneOf(before, found))
 	b.picks[call] = pick{v, before, found, b.state.vars[v]}
 	return true
+}
+
+// exposeTarget is told of a place that errors.As may set, where that call isn't followed. An empty error
+// that was only there to be replaced is dropped, as a pointer's nil is.
+func (b *body) exposeTarget(place ast.Expr, isKept bool) {
+	if v := b.local(place); v != nil {
+		before, rest := b.get(v), b.newCell()
+		b.set(v, rest)
+		b.beforeLinking = append(b.beforeLinking, func() {
+			for _, choice := range b.choices(before) {
+				if !b.isPlaceholder[choice] {
+					b.include(rest, choice)
+				}
+			}
+		})
+	}
+	b.expose(place, isKept)
+}
+
+func (r *reader) placeholder(value ID) ID {
+	r.isPlaceholder[value] = true
+	return value
 }
 
 // errorsAsType returns the error from errors.AsType[T](err).

@@ -164,7 +164,7 @@ func (b *body) zero(v *types.Var) ID {
 	case isString(v.Type()):
 		return b.text("")
 	case isUnknown(v.Type()) || isErrorByValue(v.Type()):
-		return b.fresh(identOf(v), v.Type())
+		return b.placeholder(b.fresh(identOf(v), v.Type()))
 	}
 	return none
 }
