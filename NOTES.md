@@ -88,7 +88,13 @@ None.
   So may a handler or an iterator that's wrapped again in each of more than eight nested calls.
 - The text of the service's own error type is shown at the place that makes the error, and not at its
   `Error` method. One that builds its text another way, as with a `strings.Builder`, is a blank.
-- If that type is a slice, a map or the like, it's made by its literal, its declaration or its latest `append`.
+- Once a library has been handed such an error's address, each exported string in it is also a blank, as is the
+  whole of an error that's a string. Its first text still counts as fixed, in the same chain. The errors in its
+  exported fields are treated alike. Unexported fields only count if the service replaces such an error whole,
+  as in `*e = E{…}`, which is also taken to overwrite that one.
+- A library that prints, logs, wraps or compares an error doesn't change it. Those are told by the name of the
+  package or of the function, such as `log`, `zap`, `errors`, `Printf`, `WithError` and `Marshal`.
+- If an error's type is a slice, a map or the like, it's made by its literal, its declaration or its latest `append`.
   Its elements are like a field, so they may be any that are ever put in a value of the type.
 - If such an error can't be followed to the place that makes it, the step says where it was got from, and
   its type's text still counts as fixed.

@@ -5,10 +5,11 @@ import ./grammar { Action, Grammar, Production, ProductionId, RuleId, Step, Symb
 import ./pattern { Slot }
 import ./resolver { FrameId, Resolver, Term, View, unbound }
 import ./source {
-  Argument, Call, Format, Named, SiteId, Source, TypeId, ValueId, nil_value, plain_type,
+  Argument, Call, Format, Named, Overwritten, SiteId, Source, TypeId, ValueId, nil_value,
+  plain_type,
 }
 
-part picking, printing
+part overwriting, picking, printing
 
 pub fn grammar_of(source: Source) -> Grammar {
   var builder = Builder { source, resolver: Resolver.new(source) }
@@ -32,7 +33,8 @@ pub fn grammar_of(source: Source) -> Grammar {
     }
   }
 
-  builder.grammar.rules[builder.grammar.start] = builder.starts.sorted()
+  starts = builder.starts.filter(((leaf, _)) => not leaf.is_covered_by(builder.started))
+  builder.grammar.rules[builder.grammar.start] = starts.map(start => start.1).sorted()
   take builder.grammar
 }
 
@@ -45,7 +47,7 @@ type Builder {
   rules: Map<Sought, RuleId> = Map(),
   open_strings: Map<(Text, List<Term>), RuleId> = Map(),
   productions: Map<Sought, List<ProductionId>> = Map(),
-  starts: List<ProductionId> = [],
+  starts: List<(Sought, ProductionId)> = [],
   reached: Set<ValueId> = Set(),  // the calls and results that are in the grammar
   started: Set<Sought> = Set(),
   unfilled: List<(RuleId, Sought)> = [],
@@ -73,23 +75,24 @@ fn Builder.add_if_new(edit self, value: ValueId) {
 fn Builder.add_starts(edit self, returned: Sought) {
   for leaf in @find(returned) {
     if not @started.add(leaf) { continue }
-    Sought { term, picks } = leaf
+    term = leaf.term
     match @source.values[term.value] {
       :stored(stored) if not stored.is_sentinel => {
-        @start_later(Term { ..term, value: stored.value }, picks)
+        @start_later(Sought { ..leaf, term: Term { ..term, value: stored.value } })
       }
       :unknown(unknown) if unknown.text == nil_value => {}
       :made(_) | :stored(_) | :unknown(_) => for production in @productions_of(leaf) {
-        @starts.push(@after_route(production, term.frame))
+        @starts.push((leaf, @after_route(production, term.frame)))
       }
       :call(call) => {
         _ = @productions_of(leaf)
 
         // What's picked out of a callee's error is returned here, though the callee wraps it. So is
-        // what the callee only puts in a collection.
-        if picks.is_empty() and not call.is_implicit { continue }
+        // what the callee only puts in a collection, and what's overwritten once it has returned.
+        if leaf == Sought { term } and not call.is_implicit { continue }
         for target in @resolver.targets_of(call, term.frame) {
-          @start_later(@resolver.result_of(call, term.frame, target) else continue, picks)
+          result = @resolver.result_of(call, term.frame, target) else continue
+          @start_later(Sought { ..leaf, term: result })
         }
       }
       else => {}
@@ -98,9 +101,9 @@ fn Builder.add_starts(edit self, returned: Sought) {
 }
 
 // Only a helper's chain says who called it, so any other's has to allow for every caller.
-fn Builder.start_later(edit self, result: Term, picks: [ValueId]) {
-  frame = if @is_helper(result.frame) { result.frame } else { unbound }
-  @unstarted.push(Sought { term: Term { ..result, frame }, picks })
+fn Builder.start_later(edit self, take result: Sought) {
+  if not @is_helper(result.term.frame) { result.term.frame = unbound }
+  @unstarted.push(result)
 }
 
 // A helper's message is partly its caller's, so its chain starts with the calls that led to it.
@@ -117,8 +120,12 @@ fn Builder.after_route(edit self, inner: ProductionId, frame: FrameId) -> Produc
   production
 }
 
-fn Builder.rule_for(edit self, value: ValueId, frame: FrameId, picks: [ValueId] = []) -> RuleId {
-  sought = Sought { term: @resolver.term(value, frame), picks }
+fn Builder.rule_for(edit self, value: ValueId, frame: FrameId) -> RuleId {
+  @rule_of(Sought { term: Term { value, frame } })
+}
+
+fn Builder.rule_of(edit self, take sought: Sought) -> RuleId {
+  sought.term = @resolver.term(sought.term.value, sought.term.frame)
   if @rules.get(sought) is some(rule) { return rule }
   rule = @grammar.add_rule()
   @rules[sought] = rule
@@ -128,7 +135,7 @@ fn Builder.rule_for(edit self, value: ValueId, frame: FrameId, picks: [ValueId] 
 
 fn Builder.productions_of(edit self, leaf: Sought) -> List<ProductionId> {
   if @productions.get(leaf) is some(known) { return known }
-  Sought { term: Term { value, frame }, picks } = leaf
+  Sought { term: Term { value, frame }, picks, overwrite } = leaf
   productions: List<Production> = match @source.values[value] {
     :unknown(unknown) if unknown.text != nil_value => {
       step = @step(unknown.site, frame, :receives(unknown.name))
@@ -137,27 +144,24 @@ fn Builder.productions_of(edit self, leaf: Sought) -> List<ProductionId> {
     :unknown(unknown) => [@received(unknown.site, frame, unknown.name)]
     :made(made) if not picks.is_empty() => [@received(made.site, frame, "%w")]
     :made(made) => {
-      [
-        Production {
-          step: @step(made.site, frame, :writes),
-          symbols: @symbols_of(made.text, frame),
-        },
-      ]
+      text = if overwrite is :all { made.overwritten_text } else { made.text }
+      [Production { step: @step(made.site, frame, :writes), symbols: @symbols_of(text, frame) }]
     }
     :stored(stored) => {
       action: Action = if stored.is_sentinel { :uses(stored.name) } else { :reads(stored.name) }
       step = @step(stored.site, frame, action)
-      [Production { step, symbols: [:rule(@rule_for(stored.value, frame, picks))] }]
+      rule = @rule_of(Sought { ..leaf, term: Term { value: stored.value, frame } })
+      [Production { step, symbols: [:rule(rule)] }]
     }
     :call(call) => {
       _ = @reached.add(value)
-      @calls(call, frame, picks)
+      @calls(call, leaf)
     }
     :text(_) | :joined(_) | :format(_) => {
       [Production { step: none, symbols: @symbols_of(value, frame) }]
     }
     :one_of(_) | :named(_) | :parameter(_) | :arguments(_) | :appended(_) | :typed(_) => []
-    :function(_) | :method(_) | :unboxed(_) | :picked(_) => []
+    :function(_) | :method(_) | :unboxed(_) | :picked(_) | :overwritten(_) | :decoded => []
   }
 
   ids = productions.map(production => @grammar.add_production(production))
@@ -176,7 +180,8 @@ fn Builder.received(self, site: SiteId, frame: FrameId, name: Str) -> Production
 }
 
 // A production for each result that the call can have.
-fn Builder.calls(edit self, call: Call, frame: FrameId, picks: [ValueId]) -> List<Production> {
+fn Builder.calls(edit self, call: Call, leaf: Sought) -> List<Production> {
+  frame = leaf.term.frame
   var productions = List<Production>(), results = Set<Term>(), has_unknown_target = false
   for target in @resolver.targets_of(call, frame) {
     id = @resolver.function_of(target.value) else {
@@ -190,12 +195,12 @@ fn Builder.calls(edit self, call: Call, frame: FrameId, picks: [ValueId]) -> Lis
     callee = @source.functions[id]
     if callee.errors.has(result.value) {
       _ = @reached.add(result.value)
-      @start_later(result, [])
+      @start_later(Sought { term: result })
     }
 
     productions.push(Production {
       step: if call.is_implicit { none } else { @step(call.site, frame, :calls(callee.name)) },
-      symbols: [:rule(@rule_for(result.value, result.frame, picks))],
+      symbols: [:rule(@rule_of(Sought { ..leaf, term: result }))],
     })
   }
 

@@ -178,7 +178,7 @@ test "a line that begins at the error has one chain, whether or not it has the d
 test "each text that a decoder can reach is a blank, however it's printed" {
   (shape, text, made, default, other) = each(
     (`string`, `string(t)`, `T("a")`, "a", "b"),
-    (`struct{ A, b string }`, `t.A + t.b`, `T{"a", "!"}`, "a!", "b!"),
+    (`struct{ A, b string }`, `t.b + t.A`, `T{"a", "!"}`, "!a", "!b"),
     (`struct{ A string }`, `fmt.Sprintf("%q", t.A)`, `T{"a"}`, `"a"`, `"b"`),
     (`struct{ A E }`, `t.A.Error()`, `T{E{"a"}}`, "api: a", "api: b"),
     (`struct{ A error }`, `t.A.Error()`, `T{&E{"a"}}`, "api: a", "api: b"),

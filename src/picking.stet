@@ -2,8 +2,8 @@
 // isn't in the message, though the calls that they came up by are in the chain.
 part of messages
 
-// A term, and the picks that are still to be made from its errors, from the first to the last.
-type Sought { term: Term, picks: List<ValueId> = [] }
+// A term, and what's still to be done to its errors. The picks are from the first to the last.
+type Sought { term: Term, picks: List<ValueId> = [], overwrite: Overwrite = :nothing }
 
 // Picks that feed each other could be made in any number of orders. Beyond this many, one is left
 // out, and those after it look at all that it was given.
@@ -22,26 +22,33 @@ fn Builder.find(edit self, sought: Sought) -> List<Sought> {
     }
   }
 
-  found
+  if found.all(leaf => leaf.overwrite is :nothing) { return found }
+  all = Set.of(found)
+  found.filter(leaf => not leaf.is_covered_by(all))
 }
 
 fn Builder.leaves_of(edit self, sought: Sought) -> List<Sought> {
-  view: View = if sought.picks.is_empty() { :without_types } else { :with_types }
+  needs_types = not sought.picks.is_empty() or sought.overwrite is :pointers
+  view: View = if needs_types { :with_types } else { :without_types }
   leaves = @resolver.leaves(sought.term.value, sought.term.frame, view)
-  leaves.map(term => Sought { term, picks: sought.picks })
+  leaves.map(term => Sought { ..sought, term })
 }
 
 // Where the search goes on from a leaf, or none if it stops there.
 fn Builder.look_inside(edit self, leaf: Sought) -> List<Sought>? {
-  Sought { term, picks } = leaf
+  Sought { term, picks, .. } = leaf
   value = @source.values[term.value]
+  if value is :overwritten(overwritten) { return [leaf.inside(overwritten)] }
   if value is :picked(picked) {
     is_left_out = picks.size == max_picks or picks.first() == term.value
     inner = Term { ..term, value: picked.value }
-    return [Sought { term: inner, picks: if is_left_out { picks } else { [term.value] + picks } }]
+    return [
+      Sought { ..leaf, term: inner, picks: if is_left_out { picks } else { [term.value] + picks } },
+    ]
   }
 
-  :picked(wanted) = @source.values[try picks.first()] else panic("a pick is a picked value")
+  first = picks.first() else return [try @settle_overwrite(leaf)]
+  :picked(wanted) = @source.values[first] else panic("a pick is a picked value")
   (type_id, wrapped): (TypeId, List<Term>) = match value {
     :call(_) | :stored(_) | :unknown(_) => return none
     :typed(typed) => (typed.type_id, [Term { ..term, value: typed.wrapped }])
@@ -49,9 +56,9 @@ fn Builder.look_inside(edit self, leaf: Sought) -> List<Sought>? {
     else => (plain_type, [])
   }
 
-  taken = Sought { term, picks: picks[1..] }
+  taken = Sought { ..leaf, picks: picks[1..] }
   if wanted.types.has(type_id) { return [taken] }
-  inside = wrapped.map(inner => Sought { term: inner, picks })
+  inside = wrapped.map(inner => Sought { ..leaf, term: inner })
   if wanted.possible_types.has(type_id) { [taken] + inside } else { inside }
 }
 

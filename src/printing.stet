@@ -197,13 +197,26 @@ fn Builder.verb_symbol(
     all.get(verb.argument else all.size) else return :slot(Slot.fixed(verb.missing_text(progress)))
 
   if not verb.prints_as_is(argument.kind) {
-    constant = @constant_in(argument.value, frame)
-    :slot(Slot { name: argument.name, shape: verb.shape(argument.kind, constant) })
+    @value_symbol(verb, argument, frame)
   } else if argument.kind is :error or verb.letter == 'w' {
     :rule(@wrapped_rule(verb, argument, frame))
   } else {
     @string_symbol(Named { name: argument.name, value: argument.value }, frame)
   }
+}
+
+// A constant that a library may have overwritten is spelled out beside the blank.
+fn Builder.value_symbol(edit self, verb: Verb, argument: Argument, frame: FrameId) -> Symbol {
+  blank = Symbol.slot(Slot { name: argument.name, shape: verb.shape(argument.kind, none) })
+  leaves = @resolver.leaves(argument.value, frame)
+  [only] = @resolver.undecoded(leaves) else return blank
+  :text(text) = @source.values[only.value] else return blank
+  known = Symbol.slot(Slot { name: argument.name, shape: verb.shape(argument.kind, text) })
+  if leaves.size == 1 or known == blank { return known }
+
+  rule = @choice_of([[blank], [known]])
+  @grammar.open_strings.push(rule)
+  :rule(rule)
 }
 
 // Wrapping an error that wasn't checked is a common bug, and fmt then prints that it's nil.

@@ -45,7 +45,8 @@ fn inputs_of(source: Source, value: Value) -> List<ValueId> {
     :named(named) => [named.value]
     :format(format) => [format.format, format.arguments]
     :arguments(arguments) => arguments.map(argument => argument.value)
-    :made(made) => [made.text]
+    :made(made) => [made.text, made.overwritten_text]
+    :overwritten(overwritten) => [overwritten.value]
     :call(call) => call.arguments + [call.target]
     :function(id) => source.functions[id].results
     :method(method) => [method.function, method.receiver]
@@ -53,7 +54,7 @@ fn inputs_of(source: Source, value: Value) -> List<ValueId> {
     :picked(picked) => [picked.value]
     :unboxed(unboxed) => [unboxed.interface]
     :stored(stored) => if stored.is_local { [stored.value] } else { [] }
-    :unknown(_) | :text(_) | :parameter(_) => []
+    :unknown(_) | :text(_) | :decoded | :parameter(_) => []
   }
 }
 
@@ -163,6 +164,11 @@ pub fn Resolver.are_strings(self, leaves: [Term]) -> Bool {
     and leaves.all(leaf => @source.values[leaf.value] is :text(_) | :joined(_) | :format(_))
 }
 
+// What a string holds if no library has stored another there.
+pub fn Resolver.undecoded(self, leaves: [Term]) -> List<Term> {
+  leaves.filter(leaf => @source.values[leaf.value] is not :decoded)
+}
+
 // The service's function that a call's target is.
 pub fn Resolver.function_of(self, target: ValueId) -> FunctionId? {
   match @source.values[target] {
@@ -187,7 +193,9 @@ pub fn Resolver.result_of(edit self, call: Call, frame: FrameId, target: Term) -
     :parameter(declared) = @source.values[parameter] else continue
     if not @needs[value].has(parameter) { continue }
     leaves = @leaves(argument, frame, :with_types)
-    if not declared.is_string or @are_strings(leaves) { @bind(edit bindings, parameter, leaves) }
+    if not declared.is_string or @are_strings(@undecoded(leaves)) {
+      @bind(edit bindings, parameter, leaves)
+    }
   }
 
   if @source.values[target.value] is :method(method) and @needs[value].has(function.receiver) {

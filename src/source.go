@@ -36,6 +36,10 @@ func convertValue(value flow.Value) Value {
 		return ValueAppended{value}
 	case flow.Made:
 		return ValueMade{Made(value)}
+	case flow.Overwritten:
+		return ValueOverwritten{Overwritten(value)}
+	case flow.Decoded:
+		return ValueDecoded{}
 	case flow.Stored:
 		return ValueStored{Stored(value)}
 	case flow.Call:

@@ -43,6 +43,8 @@ pub type Value =
   | arguments(List<Argument>)
   | appended(List<ValueId>)  // lists of arguments, one after another
   | made(Made)
+  | overwritten(Overwritten)
+  | decoded  // any string that a library may store in a field
   | stored(Stored)
   | call(Call)
   | function(FunctionId)
@@ -68,8 +70,12 @@ pub data Argument { name: Text, kind: Kind, value: ValueId, may_be_nil: Bool }
 // An argument's type. One from a library is unknown, and one that prints itself is `other`.
 pub type Kind = error | text | integer | boolean | unknown | other
 
-// A new error.
-pub data Made { site: SiteId, text: ValueId }
+// A new error. Its `overwritten_text` is nil unless it has a field that a library could set.
+pub data Made { site: SiteId, text: ValueId, overwritten_text: ValueId }
+
+// A value's errors, once a library has had their addresses. It only has that of one in an interface
+// if that's a pointer.
+pub data Overwritten { value: ValueId, is_in_interface: Bool }
 
 // A read of a package variable, a field or a channel. A sentinel is a variable such as ErrNotFound,
 // which keeps the value that it's declared with.
@@ -98,7 +104,7 @@ pub data Call {
 pub data Method { function: ValueId, receiver: ValueId }
 
 // A value with the type that it has inside an interface. If it's an error, Unwrap gives `wrapped`.
-pub data Typed { type_id: TypeId, value: ValueId, wrapped: ValueId }
+pub data Typed { type_id: TypeId, value: ValueId, wrapped: ValueId, is_pointer: Bool }
 
 // The type of an error that isn't a `typed` value, as from errors.New or fmt.Errorf.
 pub const plain_type: TypeId = 0

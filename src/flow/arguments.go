@@ -133,6 +133,8 @@ func (r *reader) mayBeNil(value ID) bool {
 	switch value := r.graph.Values[value].(type) {
 	case Made, Typed:
 		return false
+	case Overwritten:
+		return r.mayBeNil(value.Value)
 	case Stored:
 		return !value.IsSentinel
 	}

@@ -253,13 +253,13 @@ func (r *reader) callees(expr ast.Expr) (callees []callee, isDynamic bool) {
 }
 
 // parameterType returns the type that a call's argument is passed as.
-func (b *body) parameterType(call *ast.CallExpr, i int) types.Type {
-	signature, ok := b.typeOf(call.Fun).Underlying().(*types.Signature)
+func (p *program) parameterType(call *ast.CallExpr, i int) types.Type {
+	signature, ok := p.typeOf(call.Fun).Underlying().(*types.Signature)
 	if !ok {
 		return types.Typ[types.Invalid]
 	}
 	params := signature.Params()
-	if b.isElementOf(call, i) {
+	if p.isElementOf(call, i) {
 		return elementType(params.At(params.Len() - 1).Type())
 	}
 	if i >= params.Len() {

@@ -9,9 +9,10 @@ import (
 // closures follows the variables that function literals share with the functions around them. A
 // literal may run at any time, so it sees all that such a variable is ever set to.
 type closures struct {
-	literals map[*ast.FuncLit]*function
-	writes   map[*types.Var]ID   // a cell of what literals set each variable to
-	isShared map[*types.Var]bool // whether that can happen after the statement that has the literal
+	literals      map[*ast.FuncLit]*function
+	writes        map[*types.Var]ID   // a cell of what literals set each variable to
+	isShared      map[*types.Var]bool // whether that can happen after the statement that has the literal
+	isOverwritten map[*types.Var]bool // whether a literal hands its errors to a library
 }
 
 // literal reads a function literal. Unless it's kept, it's done when the call that it's passed to is.

@@ -73,7 +73,8 @@ func (b *body) fillLiteral(literal ID, t types.Type, elements ID) {
 	b.lastly = append(b.lastly, func() {
 		if _, isReassigned := b.reassignments[field]; !isReassigned && hasMethod(t, "Unwrap") {
 			list := b.graph.Values[literal].(Typed)
-			b.graph.Values[literal] = Typed{list.TypeID, list.Value, elements}
+			list.Wrapped = elements
+			b.graph.Values[literal] = list
 		}
 	})
 }

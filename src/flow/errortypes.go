@@ -79,7 +79,8 @@ func (b *body) newError(expr ast.Expr, t types.Type, arguments []ID) (ID, bool) 
 		return b.typed(expr, t, arguments[embedded[0]], arguments), true
 	}
 	if text := b.errorText(expr, t, arguments); text != none {
-		return b.typed(expr, t, b.made(expr, text), arguments), true
+		made := b.add(Made{b.site(expr.Pos()), text, b.overwrittenText(expr, t, arguments)})
+		return b.typed(expr, t, made, arguments), true
 	}
 	return none, false
 }
@@ -96,7 +97,8 @@ func (b *body) errorText(expr ast.Expr, t types.Type, arguments []ID) ID {
 
 // typed returns an error with its type, for errors.As. It has these fields, if they're known.
 func (b *body) typed(expr ast.Expr, t types.Type, value ID, fields []ID) ID {
-	return b.add(Typed{b.typeID(t), value, b.unwrapped(expr, t, fields)})
+	isPointer := pointee(t) != t || !types.Implements(t, errorInterface.(*types.Interface))
+	return b.add(Typed{b.typeID(t), value, b.unwrapped(expr, t, fields), isPointer})
 }
 
 // retyped returns the value of &x or *x, which errors.As tells from x if both are errors.
@@ -116,7 +118,7 @@ func (b *body) errorLiteral(literal *ast.CompositeLit, t types.Type, set map[*ty
 	return b.newError(literal, t, mapped(fieldsOf(t), func(field *types.Var) ID {
 		cell := b.newCell()
 		if value, isSet := set[field]; isSet {
-			b.include(cell, value)
+			b.include(cell, b.asStored(value, field))
 		} else if isErrorByValue(field.Type()) {
 			b.include(cell, b.fresh(literal, field.Type()))
 		}

@@ -10,11 +10,12 @@ import (
 // It's worked out before any body is read, by going back from each deed to all that the reference may
 // have come from. Unlike the graph, that goes through any type, and ignores the order of statements.
 type fates struct {
-	fateOf  map[holder]fate
-	sources map[holder][]holder // those that hand their reference on to each one
+	fateOf     map[holder]fate
+	sources    map[holder][]holder   // those that hand their reference on to each one
+	isReplaced map[*types.Named]bool // whether a statement sets all of an error's fields at once
 }
 
-// A holder is an expression, a variable, an argument or a slot.
+// A holder is an expression, a variable, a type, an argument, a slot or a libraryMethod.
 type holder any
 
 // An argument is what a call passes for a parameter or a receiver.
@@ -28,13 +29,14 @@ type argument struct {
 type fate uint
 
 const (
-	kept       fate = 1 << iota // It's stored, or a goroutine has it.
-	returned                    // Its own function returns it.
-	handedBack                  // It's an argument that the callee returns.
-	renamed                     // It's an expression that's assigned, so that what it refers to has a second name.
-	edited                      // It's a slice, and an element is replaced.
-	appendedTo                  // It's a slice, and what's beyond its end may be replaced.
-	target                      // It's a pointer that errors.As stores through.
+	kept        fate = 1 << iota // It's stored, or a goroutine has it.
+	returned                     // Its own function returns it.
+	handedBack                   // It's an argument that the callee returns.
+	renamed                      // It's an expression that's assigned, so that what it refers to has a second name.
+	edited                       // It's a slice, and an element is replaced.
+	appendedTo                   // It's a slice, and what's beyond its end may be replaced.
+	target                       // It's a pointer that errors.As stores through.
+	overwritten                  // A library may store through it.
 
 	// What happens to a slice doesn't happen to its elements, or to a slice that it's in.
 	shallow = edited | appendedTo
@@ -85,7 +87,12 @@ func (r *reader) befall(h holder, f fate) {
 		}
 		r.befall(h.expr, f)
 	case ast.Expr:
-		r.befallParts(h, f&^handedBack)
+		if _, isFunction := r.typeOf(h).Underlying().(*types.Signature); isFunction {
+			f &^= overwritten
+		}
+		if r.befallParts(h, f&^handedBack); f&overwritten != 0 {
+			r.befallFields(r.typeOf(h))
+		}
 	}
 }
 
@@ -178,6 +185,10 @@ func (b *body) handOver(expr ast.Expr, v *types.Var) ID {
 	case f&edited != 0 && isArgumentList(v.Type()):
 		if b.set(v, b.oneOf(before, b.unknown(expr))); !f.isShared() {
 			return before // A callee may print them before it replaces any.
+		}
+	case f&overwritten != 0 && b.heldError(v.Type()) != nil:
+		if b.overwrite(v); !f.isShared() && f&handedBack == 0 {
+			return before
 		}
 	default:
 		return before

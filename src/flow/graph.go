@@ -82,9 +82,17 @@ const (
 )
 
 type Made struct {
-	Site int
-	Text ID
+	Site            int
+	Text            ID
+	OverwrittenText ID
 }
+
+type Overwritten struct {
+	Value         ID
+	IsInInterface bool
+}
+
+type Decoded struct{}
 
 type Stored struct {
 	Site       int
@@ -111,9 +119,10 @@ type Method struct {
 }
 
 type Typed struct {
-	TypeID  int
-	Value   ID
-	Wrapped ID
+	TypeID    int
+	Value     ID
+	Wrapped   ID
+	IsPointer bool
 }
 
 type Picked struct {

@@ -13,6 +13,7 @@ type handovers struct {
 	calls       []*ast.CallExpr
 	isCalled    map[ast.Expr]bool
 	isParameter map[*types.Var]bool
+	hasFunction map[*types.Signature]bool  // whether any of the service's is used as a value
 	signatures  map[int][]*types.Signature // one of each, by its number of parameters
 }
 
@@ -22,9 +23,15 @@ type slot struct {
 	index     int
 }
 
+// A libraryMethod stands for the methods of this name that a library's values have in the service's interfaces.
+type libraryMethod string
+
 func (r *reader) findFates() {
-	r.fates = fates{map[holder]fate{}, map[holder][]holder{}}
-	h := &handovers{r, nil, map[ast.Expr]bool{}, map[*types.Var]bool{}, map[int][]*types.Signature{}}
+	r.fates = fates{map[holder]fate{}, map[holder][]holder{}, map[*types.Named]bool{}}
+	h := &handovers{
+		reader: r, isCalled: map[ast.Expr]bool{}, isParameter: map[*types.Var]bool{},
+		hasFunction: map[*types.Signature]bool{}, signatures: map[int][]*types.Signature{},
+	}
 	r.eachFunction(func(_ *goPackage, decl *ast.FuncDecl, object *types.Func) {
 		h.read(decl, object.Signature(), decl.Body)
 	})
@@ -54,9 +61,9 @@ func (h *handovers) read(function ast.Node, signature *types.Signature, body ast
 		case *ast.ValueSpec:
 			h.assign(function, mapped(node.Names, func(name *ast.Ident) ast.Expr { return name }), node.Values...)
 		case *ast.RangeStmt:
-			h.assign(function, []ast.Expr{node.Key, node.Value}, &ast.IndexExpr{X: node.X})
+			h.assign(function, []ast.Expr{node.Key, node.Value}, h.anyElement(node.X))
 		case *ast.SendStmt:
-			h.assign(function, []ast.Expr{&ast.IndexExpr{X: node.Chan}}, node.Value)
+			h.assign(function, []ast.Expr{h.anyElement(node.Chan)}, node.Value)
 		case *ast.TypeSwitchStmt:
 			for _, clause := range node.Body.List {
 				if v, ok := h.info.Implicits[clause].(*types.Var); ok {
@@ -64,7 +71,7 @@ func (h *handovers) read(function ast.Node, signature *types.Signature, body ast
 				}
 			}
 		case *ast.CompositeLit:
-			h.setFields(node)
+			h.compositeLiteral(node)
 		case *ast.ReturnStmt:
 			for i := 0; i < len(results) && len(node.Results) > 0; i++ {
 				h.handOn(results[i], node.Results[min(i, len(node.Results)-1)])
@@ -95,8 +102,27 @@ func (h *handovers) read(function ast.Node, signature *types.Signature, body ast
 
 func (h *handovers) handOn(to *types.Var, expr ast.Expr) {
 	if isReference(to.Type()) && isReference(h.typeOf(expr)) {
+		h.noteLibraryValue(to.Type(), expr)
 		if h.connect(to.Origin(), expr); isStorage(to) {
 			h.befall(expr, kept)
+		}
+	}
+}
+
+// noteLibraryValue is told of an expression that's stored as type t. If it's a library's, then a call of a
+// function value or of an interface's method may run that library.
+func (h *handovers) noteLibraryValue(t types.Type, expr ast.Expr) {
+	if !isUnknown(h.typeOf(expr)) {
+		return
+	}
+	switch t := t.Underlying().(type) {
+	case *types.Signature:
+		for i := range t.Params().Len() {
+			h.befall(h.slotOf(t, i), h.libraryFate(expr, i))
+		}
+	case *types.Interface:
+		for i := range t.NumMethods() {
+			h.befall(libraryMethod(t.Method(i).Name()), h.libraryFate(ast.NewIdent(t.Method(i).Name()), 0))
 		}
 	}
 }
@@ -114,8 +140,13 @@ func (h *handovers) assign(function ast.Node, targets []ast.Expr, exprs ...ast.E
 		if h.befallValues(renamed, expr); h.isAnyElement(target) {
 			h.befall(target.(*ast.IndexExpr).X, edited)
 		}
+		if star, ok := target.(*ast.StarExpr); ok && isErrorByValue(h.typeOf(star)) && isUnknown(elementType(h.typeOf(star))) {
+			h.isReplaced[namedOf(h.typeOf(star))] = true
+			h.befall(star.X, overwritten)
+		}
+		h.noteLibraryValue(h.typeOf(target), expr)
 		for index, ok := target.(*ast.IndexExpr); ok; index, ok = target.(*ast.IndexExpr) {
-			target, expr = ast.Unparen(index.X), listOf(expr)
+			target, expr = ast.Unparen(index.X), &ast.CompositeLit{Elts: []ast.Expr{expr}}
 		}
 		if v, ok := h.objectOf(target).(*types.Var); ok {
 			h.handOn(v, expr)
@@ -129,15 +160,24 @@ func (p *program) isAnyElement(expr ast.Expr) bool {
 	return ok && types.IsInterface(p.typeOf(expr))
 }
 
-// listOf stands for a collection that has this element.
-func listOf(element ast.Expr) ast.Expr { return &ast.CompositeLit{Elts: []ast.Expr{element}} }
+// anyElement stands for what a loop gets from a collection, or a send puts in it.
+func (p *program) anyElement(collection ast.Expr) ast.Expr {
+	element := &ast.IndexExpr{X: collection}
+	p.info.Types[element] = types.TypeAndValue{Type: elementType(p.typeOf(collection))}
+	return element
+}
 
-func (h *handovers) setFields(literal *ast.CompositeLit) {
+func (h *handovers) compositeLiteral(literal *ast.CompositeLit) {
+	t := h.typeOf(literal)
 	for i, element := range literal.Elts {
-		if field := h.fieldOf(pointee(h.typeOf(literal)), element, i); field != nil && isKeyed(element) {
-			h.handOn(field, element.(*ast.KeyValueExpr).Value)
-		} else if field != nil {
+		field := h.fieldOf(pointee(t), element, i)
+		if pair, ok := element.(*ast.KeyValueExpr); ok {
+			element = pair.Value
+		}
+		if field != nil {
 			h.handOn(field, element)
+		} else {
+			h.noteLibraryValue(elementType(t), element)
 		}
 	}
 }
@@ -147,58 +187,81 @@ func (h *handovers) useAsValue(expr ast.Expr) {
 	if h.isCalled[expr] || !h.isFunction(expr) {
 		return
 	}
+	h.passReceiver(nil, expr)
+	signature, ok := h.typeOf(expr).(*types.Signature)
+	if !ok {
+		return
+	}
 	for _, callee := range h.signaturesOf(expr) {
 		for i, v := range h.parametersOf(expr, callee) {
-			if slot, ok := h.slotOf(expr, i); ok && isReference(v.Type()) {
+			if isReference(v.Type()) {
+				slot := h.slotOf(signature, i)
 				h.connect(v, slot)
+				h.hasFunction[slot.signature] = true
 			}
 		}
 	}
 }
 
-func (h *handovers) slotOf(function ast.Expr, index int) (slot, bool) {
-	signature, ok := h.typeOf(function).Underlying().(*types.Signature)
-	if !ok {
-		return slot{}, false
-	}
+func (h *handovers) slotOf(signature *types.Signature, index int) slot {
 	count := signature.Params().Len()
 	at := slices.IndexFunc(h.signatures[count], func(other *types.Signature) bool { return types.Identical(other, signature) })
 	if at < 0 {
 		at, h.signatures[count] = len(h.signatures[count]), append(h.signatures[count], signature)
 	}
-	return slot{h.signatures[count][at], min(index, count-1)}, true
+	return slot{h.signatures[count][at], min(index, count-1)}
 }
 
 // What each of these does to its first argument.
 var builtinFates = map[string]fate{"append": appendedTo, "clear": edited, "copy": edited}
 
 func (h *handovers) call(call *ast.CallExpr) {
-	if f, ok := builtinFates[h.builtinName(call)]; ok && len(call.Args) > 0 {
-		h.befallValues(f, call.Args[0])
+	if name := h.builtinName(call); name != "" || h.info.Types[call.Fun].IsType() {
+		h.befallValues(builtinFates[name], call.Args[:min(1, len(call.Args))]...)
+		return
 	}
+	h.passReceiver(call, call.Fun)
 	functions := h.functionsHeldBy(call.Fun)
 	for i, expr := range call.Args {
 		if !isReference(h.typeOf(expr)) {
 			continue
 		}
 		passed := argument{call, expr, h.isElementOf(call, i)}
+		h.noteLibraryValue(h.parameterType(call, i), expr)
 		for _, function := range functions {
-			h.befall(passed, h.libraryFate(function, i))
-			for _, callee := range h.signaturesOf(function) {
-				parameters := h.parametersOf(function, callee)
-				if at := min(i, len(parameters)-1); at >= 0 && isReference(parameters[at].Type()) {
-					h.connect(parameters[at], passed)
-				}
-			}
+			h.pass(passed, i, function)
 		}
-		if functions == nil {
-			if slot, ok := h.slotOf(call.Fun, i); ok {
-				h.connect(slot, passed)
+		if signature, ok := h.typeOf(call.Fun).Underlying().(*types.Signature); ok && functions == nil {
+			slot := h.slotOf(signature, i)
+			if h.connect(slot, passed); !h.hasFunction[slot.signature] {
+				h.befall(passed, h.libraryFate(call.Fun, i))
 			}
+		} else if functions == nil {
+			h.befall(passed, h.libraryFate(call.Fun, i))
 		}
 	}
-	if receiver := h.receiverOf(call.Fun); receiver != nil {
-		for _, callee := range h.signaturesOf(call.Fun) {
+}
+
+// pass hands argument i on to a function, which is a name or a literal.
+func (h *handovers) pass(passed argument, i int, function ast.Expr) {
+	callees := h.signaturesOf(function)
+	for _, callee := range callees {
+		parameters := h.parametersOf(function, callee)
+		if at := min(i, len(parameters)-1); at >= 0 && isReference(parameters[at].Type()) {
+			h.connect(parameters[at], passed)
+		}
+	}
+	if len(callees) == 0 || h.isLibraryMember(function) {
+		h.befall(passed, h.libraryFate(function, i))
+	} else if receiver := h.receiverOf(function); receiver != nil && types.IsInterface(h.typeOf(receiver)) {
+		h.connect(libraryMethod(h.objectOf(function).Name()), passed)
+	}
+}
+
+// passReceiver is given a nil call for a method that's used as a value.
+func (h *handovers) passReceiver(call *ast.CallExpr, method ast.Expr) {
+	if receiver := h.receiverOf(method); receiver != nil {
+		for _, callee := range h.signaturesOf(method) {
 			if isReference(callee.Recv().Type()) {
 				h.connect(callee.Recv(), argument{call, receiver, false})
 			}
@@ -216,7 +279,7 @@ func (p *program) isElementOf(call *ast.CallExpr, i int) bool {
 // that isn't plain to see.
 func (h *handovers) functionsHeldBy(expr ast.Expr) (functions []ast.Expr) {
 	v, isVariable := h.objectOf(expr).(*types.Var)
-	if h.isFunction(expr) || h.info.Types[expr].IsType() || h.info.Types[expr].IsBuiltin() {
+	if h.isFunction(expr) {
 		return []ast.Expr{expr}
 	} else if !isVariable || h.isParameter[v] {
 		return nil
@@ -234,7 +297,13 @@ func (h *handovers) functionsHeldBy(expr ast.Expr) (functions []ast.Expr) {
 func (p *program) isFunction(expr ast.Expr) bool {
 	_, isLiteral := ast.Unparen(expr).(*ast.FuncLit)
 	_, isNamed := p.objectOf(withoutTypeArguments(ast.Unparen(expr))).(*types.Func)
-	return isLiteral || isNamed || p.objectOf(expr) == nil && p.libraryName(expr) != ""
+	return isLiteral || isNamed || p.isLibraryMember(expr)
+}
+
+// isLibraryMember reports whether an expression is x.Name, for a name that a library declares.
+func (p *program) isLibraryMember(expr ast.Expr) bool {
+	selector, ok := withoutTypeArguments(ast.Unparen(expr)).(*ast.SelectorExpr)
+	return ok && p.info.Uses[selector.Sel] == nil
 }
 
 // signaturesOf returns those of the service's functions that a name or a literal may run.

@@ -177,7 +177,7 @@ func (b *body) converted(expr ast.Expr, value ID, from, to types.Type) ID {
 			b.pass(method.receiver, value)
 		}
 	}
-	return b.add(Typed{b.typeID(named), value, none})
+	return b.add(Typed{TypeID: b.typeID(named), Value: value})
 }
 
 func (r *reader) boxesOf(named *types.Named) ID {

@@ -31,12 +31,15 @@ func isErrorsAs(name string) bool {
 	return name == "errors.As" || name == pkgErrors+"As" || name == xerrors+"As"
 }
 
-// libraryFate returns what a function does with argument i, if it's a library's.
+// libraryFate returns what a library's function may do with argument i.
 func (r *reader) libraryFate(function ast.Expr, i int) fate {
-	if i == 1 && isErrorsAs(r.knownName(r.unaliased(function))) {
+	switch function = r.unaliased(function); {
+	case i == 1 && isErrorsAs(r.knownName(function)):
 		return target
+	case r.onlyReads(function):
+		return 0
 	}
-	return 0
+	return overwritten
 }
 
 // libraryCall returns the result of a call to a library function whose text is known.
@@ -109,7 +112,9 @@ func (b *body) asError(expr ast.Expr) ID {
 	return b.valueAs(expr, types.Universe.Lookup("error").Type())
 }
 
-func (r *reader) libraryError(value, wrapped ID) ID { return r.add(Typed{libraryType, value, wrapped}) }
+func (r *reader) libraryError(value, wrapped ID) ID {
+	return r.add(Typed{TypeID: libraryType, Value: value, Wrapped: wrapped})
+}
 
 func (b *body) status(call *ast.CallExpr, text ID) ID {
 	statusCode := b.add(Named{code(call.Args[0]), none})
@@ -120,7 +125,7 @@ func (b *body) status(call *ast.CallExpr, text ID) ID {
 // join returns errors.Join's error, which has a line for each argument that isn't nil.
 func (b *body) join(call *ast.CallExpr) ID {
 	lines := func(first, rest ID) ID {
-		return b.add(Typed{plainType, b.made(call, b.add(Joined{first, b.text("\n"), rest})), b.oneOf(first, rest)})
+		return b.add(Typed{TypeID: plainType, Value: b.made(call, b.add(Joined{first, b.text("\n"), rest})), Wrapped: b.oneOf(first, rest)})
 	}
 	if call.Ellipsis.IsValid() {
 		list, element := b.newCell(), b.value(b.inside(call.Args[0]))
@@ -136,7 +141,7 @@ func (b *body) join(call *ast.CallExpr) ID {
 	return rest
 }
 
-func (b *body) made(expr ast.Expr, text ID) ID { return b.add(Made{b.site(expr.Pos()), text}) }
+func (b *body) made(expr ast.Expr, text ID) ID { return b.add(Made{b.site(expr.Pos()), text, none}) }
 
 func (b *body) librarySentinel(expr ast.Expr, text string) ID {
 	value := b.text(text)

@@ -137,6 +137,8 @@ func (r *reader) sourcesOf(id ID) (sources []ID) {
 		return []ID{value.Value}
 	case Typed:
 		return []ID{value.Value}
+	case Overwritten:
+		return []ID{value.Value}
 	case Parameter:
 		return []ID{value.Fallback}
 	case Call:

@@ -57,7 +57,7 @@ func Read(files []File, tags []string) Graph {
 	r.picking = picking{map[any]pick{}, map[*types.Var]bool{}, map[ID]bool{}}
 	r.dispatch = r.newDispatch()
 	r.storage = storage{map[*types.Var]ID{}, map[*types.Var]ID{}, map[twin]bool{}, map[*types.Named]*types.Var{}}
-	r.closures = closures{map[*ast.FuncLit]*function{}, map[*types.Var]ID{}, map[*types.Var]bool{}}
+	r.closures = closures{map[*ast.FuncLit]*function{}, map[*types.Var]ID{}, map[*types.Var]bool{}, map[*types.Var]bool{}}
 	r.graph.Warnings = r.warnings
 	r.graph.Values = []Value{none: OneOf{}}
 

@@ -144,6 +144,8 @@ func (r *reader) traceStep(in insertion, id ID, trace func(insertion)) bool {
 		}
 		mayHoldChannel := in.isSend && depth > in.depth
 		return in.boxedAs != 0 || mayHoldChannel || !isContainer && !r.isElement[id]
+	case Overwritten:
+		return true
 	case Stored:
 		next.into, next.value, next.isReturned = value.Value, r.detach(in.value), false
 		if v := r.storedIn[id]; v != nil && in.fits(r.depthOf(v.Type())) && r.isNew(r.cellOf(v), next.value) {

@@ -104,9 +104,12 @@ func (b *body) get(v *types.Var) ID {
 	value, isSet := b.state.vars[v]
 	switch {
 	case !isSet && b.isFollowed(v.Type()):
-		return b.cellOf(v) // It's captured.
+		value = b.cellOf(v) // It's captured.
 	case b.isShared[v]:
-		return b.oneOf(value, b.writes[v])
+		value = b.oneOf(value, b.writes[v])
+	}
+	if b.isOverwritten[v] {
+		return b.overwritten(value, v.Type())
 	}
 	return value
 }

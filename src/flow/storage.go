@@ -73,7 +73,7 @@ func (b *body) load(expr ast.Expr, v *types.Var, t types.Type) ID {
 		stored.IsSentinel = isGlobal(v) && !isReassigned && !isChannel(v.Type())
 		b.graph.Values[id] = stored
 	})
-	return id
+	return b.asStored(id, v)
 }
 
 // insert adds a value to a slice, a map or a channel, which stands for all of its elements.
