@@ -95,7 +95,10 @@ None.
 - A library that prints, logs, wraps or compares an error doesn't change it. Those are told by the name of the
   package or of the function, such as `log`, `zap`, `errors`, `Printf`, `WithError` and `Marshal`.
 - If an error's type is a slice, a map or the like, it's made by its literal, its declaration or its latest `append`.
-  Its elements are like a field, so they may be any that are ever put in a value of the type.
+  A function that adds to one that it got from a call makes it anew, at that call.
+- Such a list holds only what's put in that list, at any time and under any of its names. Its steps are like those
+  of a struct that wraps the element. If a list can't be followed, or a library has its address, an element may
+  be a blank.
 - If such an error can't be followed to the place that makes it, the step says where it was got from, and
   its type's text still counts as fixed.
 - The library functions whose text is known are in `errors`, `fmt`, github.com/pkg/errors,

@@ -199,8 +199,7 @@ test "a list of errors has its own text, and not an element's" {
     func F() error { return fmt.Errorf("F: %w", check()) }
     `)
 
-  expect chains(grammar, "F: 2 problems, first: a")
-    == ["F! F>check check! List.Error~l check>a a! | len(l)=2"]
+  expect chains(grammar, "F: 2 problems, first: a") == ["F! F>check check! check>a a! | len(l)=2"]
   expect chains(grammar, "F: a") == []
 }
 

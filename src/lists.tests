@@ -39,9 +39,11 @@ test "a list only has the errors that were appended to it" {
 }
 
 const lists = `
-  func a() error { return errors.New("a") }
-  func b() error { return errors.New("b") }
+  func a() error { return A{} }
+  func b() error { return B{} }
   func c() error { return errors.New("c") }
+  type A struct{}; func (A) Error() string { return "a" }; func (A) Leaf() {}
+  type B struct{}; func (B) Error() string { return "b" }; func (B) Leaf() {}
   type List []error
   func (l List) Unwrap() []error { return l }
   func (l *List) Add(err error) { *l = append(*l, err) }
@@ -57,7 +59,6 @@ const lists = `
   func of(errs ...error) List { return errs }
   func extend(to, err error) error { l, ok := to.(*List); if !ok { l = &List{} }; l.Add(err); return l }
   type Adder interface{ Add(error) }
-  func tell(to Adder, err error) { to.Add(err) }
 
   `
 
@@ -86,7 +87,7 @@ const fillings: List<Text> = [
   `var l List; l.Try(X); return l`,
   `var l List; l.Merge(of(X())); return l`,
   `var l List; l.And(c()).And(X()); return l`,
-  `var l List; tell(&l, X()); return l`,
+  `var l List; func(to Adder) { to.Add(X()) }(&l); return l`,
   `l := empty(); l.Add(X()); return l`,
   `l := empty(); l.Add(X()); return l.OrNil()`,
   `err := emptyError(); err.(*List).Add(X()); return err`,
@@ -117,7 +118,7 @@ test "each list has what's put in it, and nothing that's put in another in the s
       var global# List
       func get#() error { FILLING }
       func F#() error { return fmt.Errorf("F#: %w", get#()) }
-      func G#() error { return fmt.Errorf("G#: %w", get#().(interface{ Unwrap() []error }).Unwrap()[0]) }
+      func G#() error { var e interface{ error; Leaf() }; errors.As(get#(), &e); return fmt.Errorf("G#: %w", e) }
 
       `
       .replace("FILLING", filling)

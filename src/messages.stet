@@ -161,7 +161,13 @@ fn Builder.productions_of(edit self, leaf: Sought) -> List<ProductionId> {
       [Production { step: none, symbols: @symbols_of(value, frame) }]
     }
     :one_of(_) | :named(_) | :parameter(_) | :arguments(_) | :appended(_) | :typed(_) => []
-    :function(_) | :method(_) | :unboxed(_) | :picked(_) | :overwritten(_) | :decoded => []
+    :function(_)
+      | :method(_)
+      | :unboxed(_)
+      | :picked(_)
+      | :contents(_)
+      | :overwritten(_)
+      | :decoded => []
   }
 
   ids = productions.map(production => @grammar.add_production(production))

@@ -1,12 +1,13 @@
 // Follows the errors that errors.As picks out. It looks through those that wrap them, so their text
-// isn't in the message, though the calls that they came up by are in the chain.
+// isn't in the message, though the calls that they came up by are in the chain. A list's contents
+// are picked out of it in the same way.
 part of messages
 
 // A term, and what's still to be done to its errors. The picks are from the first to the last.
 type Sought { term: Term, picks: List<ValueId> = [], overwrite: Overwrite = :nothing }
 
 // Picks that feed each other could be made in any number of orders. Beyond this many, one is left
-// out, and those after it look at all that it was given.
+// out, and those after it look at all that it was given. A list's contents are then a blank.
 const max_picks = 3
 
 // The leaves of a value, once every pick has been made that can be. The rest wait for a call or a
@@ -39,6 +40,16 @@ fn Builder.look_inside(edit self, leaf: Sought) -> List<Sought>? {
   Sought { term, picks, .. } = leaf
   value = @source.values[term.value]
   if value is :overwritten(overwritten) { return [leaf.inside(overwritten)] }
+  if value is :contents(contents) {
+    if picks.size == max_picks {
+      return [Sought { term: Term { value: contents.otherwise, frame: unbound } }]
+    }
+
+    return [
+      Sought { ..leaf, term: Term { ..term, value: contents.list }, picks: [term.value] + picks },
+    ]
+  }
+
   if value is :picked(picked) {
     is_left_out = picks.size == max_picks or picks.first() == term.value
     inner = Term { ..term, value: picked.value }
@@ -48,9 +59,16 @@ fn Builder.look_inside(edit self, leaf: Sought) -> List<Sought>? {
   }
 
   first = picks.first() else return [try @settle_overwrite(leaf)]
-  :picked(wanted) = @source.values[first] else panic("a pick is a picked value")
+  if value is :call(_) | :stored(_) | :unknown(_) { return none }
+  if @source.values[first] is :contents(contents) {
+    :typed(list) = value else return []
+    if not contents.types.has(list.type_id) { return [] }
+    return [Sought { ..leaf, term: Term { ..term, value: list.contents }, picks: picks[1..] }]
+  }
+
+  :picked(wanted) =
+    @source.values[first] else panic("a pick is a picked value or a list's contents")
   (type_id, wrapped): (TypeId, List<Term>) = match value {
-    :call(_) | :stored(_) | :unknown(_) => return none
     :typed(typed) => (typed.type_id, [Term { ..term, value: typed.wrapped }])
     :made(made) => (plain_type, try @wrapped_by(made.text, term.frame))
     else => (plain_type, [])

@@ -1,6 +1,6 @@
 // Works out what a value can hold in one call of its function. A helper such as wrap("load", err)
 // has different messages for each caller, and mixing those up would make chains that can't happen.
-import ./source { Call, FunctionId, SiteId, Source, Value, ValueId }
+import ./source { Call, Contents, FunctionId, SiteId, Source, Value, ValueId }
 
 // A value, with what's known about the parameters that it depends on.
 pub data Term { value: ValueId, frame: FrameId }
@@ -50,11 +50,13 @@ fn inputs_of(source: Source, value: Value) -> List<ValueId> {
     :call(call) => call.arguments + [call.target]
     :function(id) => source.functions[id].results
     :method(method) => [method.function, method.receiver]
-    :typed(typed) => [typed.value, typed.wrapped]
+    :typed(typed) => [typed.value, typed.wrapped, typed.contents]
+    :contents(contents) => [contents.list]
+    :unknown(unknown) => [unknown.text]
     :picked(picked) => [picked.value]
     :unboxed(unboxed) => [unboxed.interface]
     :stored(stored) => if stored.is_local { [stored.value] } else { [] }
-    :unknown(_) | :text(_) | :decoded | :parameter(_) => []
+    :text(_) | :decoded | :parameter(_) => []
   }
 }
 
@@ -257,6 +259,8 @@ fn Resolver.origins(edit self, value: ValueId, frame: FrameId, view: View) -> Li
     var next = List<Term>()
     match @source.values[leaf.value] {
       :stored(stored) => next = @leaves(stored.value, leaf.frame, view)
+      :overwritten(overwritten) => next = @leaves(overwritten.value, leaf.frame, view)
+      :contents(contents) => next = @contents_of(contents, leaf.frame, view)
       :call(inner) => if (@term(inner.target, leaf.frame), View.without_types) == key {
         own_calls.push(leaf)
         next = origins.flat_map(maker => @made_by(leaf, maker, view) else [])
@@ -280,6 +284,23 @@ fn Resolver.origins(edit self, value: ValueId, frame: FrameId, view: View) -> Li
 
   @known_origins[key] = origins
   origins
+}
+
+// The leaves of what's in a list.
+fn Resolver.contents_of(edit self, contents: Contents, frame: FrameId, view: View) -> List<Term> {
+  otherwise = Term { value: contents.otherwise, frame: unbound }
+  var leaves = List<Term>()
+  for list in @origins(contents.list, frame, :with_types) else [otherwise] {
+    match @source.values[list.value] {
+      :typed(typed) => if contents.types.has(typed.type_id) {
+        leaves.append(@leaves(typed.contents, list.frame, view))
+      }
+      :unknown(_) | :call(_) | :picked(_) => leaves.push(otherwise)
+      else => {}
+    }
+  }
+
+  leaves
 }
 
 // The leaves of what a call returns if it runs `maker`.

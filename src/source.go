@@ -54,6 +54,8 @@ func convertValue(value flow.Value) Value {
 		return ValueTyped{Typed(value)}
 	case flow.Unboxed:
 		return ValueUnboxed{Unboxed(value)}
+	case flow.Contents:
+		return ValueContents{Contents(value)}
 	case flow.Picked:
 		return ValuePicked{Picked(value)}
 	}

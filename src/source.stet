@@ -52,6 +52,7 @@ pub type Value =
   | typed(Typed)
   | unboxed(Unboxed)
   | picked(Picked)
+  | contents(Contents)
   | parameter(Parameter)
 
 // Something that can't be followed, such as what a library returns. If it has one of the service's
@@ -104,7 +105,17 @@ pub data Call {
 pub data Method { function: ValueId, receiver: ValueId }
 
 // A value with the type that it has inside an interface. If it's an error, Unwrap gives `wrapped`.
-pub data Typed { type_id: TypeId, value: ValueId, wrapped: ValueId, is_pointer: Bool }
+pub data Typed {
+  type_id: TypeId,
+  value: ValueId,
+  wrapped: ValueId,
+  contents: ValueId,
+  is_pointer: Bool,
+}
+
+// What's in those of a value's errors that have one of `types`, whose shape is a collection or a
+// function. Where they can't be followed, it's `otherwise`.
+pub data Contents { list: ValueId, types: List<TypeId>, otherwise: ValueId }
 
 // The type of an error that isn't a `typed` value, as from errors.New or fmt.Errorf.
 pub const plain_type: TypeId = 0

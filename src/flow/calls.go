@@ -41,7 +41,8 @@ func (b *body) call(call *ast.CallExpr, n int) []ID {
 	}
 	for i := range results {
 		if t := b.resultType(call, i); isInService && b.isFollowed(t) {
-			results[i] = b.result(call, t, Call{b.site(call.Lparen), code(call), target, arguments, i, false})
+			result := b.result(call, t, Call{b.site(call.Lparen), code(call), target, arguments, i, false})
+			results[i] = b.obtain(call, t, result, b.handedBackLists(call, target, values))
 		} else {
 			results[i] = b.unknownOf(call, t)
 		}
@@ -121,10 +122,10 @@ func (b *body) builtinCall(name string, call *ast.CallExpr) ID {
 	if name == "append" && isArgumentList(t) {
 		return b.appended(call)
 	}
-	elements := none
+	list, elements := none, none
 	for i, argument := range call.Args {
 		if name == "append" && i == 0 && isError(t) {
-			b.visit(argument) // Its elements are stored already.
+			list = b.value(argument)
 		} else if name == "append" && i == 0 {
 			elements = b.value(argument)
 		} else if name == "append" && call.Ellipsis.IsValid() {
@@ -145,8 +146,8 @@ func (b *body) builtinCall(name string, call *ast.CallExpr) ID {
 	if b.isCollection(t) {
 		return elements
 	}
-	if field := b.contentsField(t); field != nil {
-		b.store(field, elements)
+	if name == "append" && b.isList(t) {
+		return b.appendedList(call, t, list, elements)
 	}
 	if name == "new" || name == "make" {
 		return b.placeholder(b.fresh(call, t))

@@ -7,7 +7,7 @@ import (
 
 // The service's own error types are followed by treating a literal such as &QueryError{table, err}
 // as a call of its Error method, whose parameters are the receiver's fields. If the type is a
-// string, the receiver itself is the one parameter.
+// string, the receiver itself is the one parameter, and if it's a list, its contents are.
 
 func isErrorMethod(f *function) bool {
 	decl, ok := f.syntax.(*ast.FuncDecl)
@@ -28,6 +28,9 @@ func (r *reader) declareFields(f *function) {
 	b, receiver := r.newBody(f), f.signature.Recv()
 	if hasInfo(receiver.Type(), types.IsString) {
 		f.parameters = []ID{r.add(Parameter{b.blank(f.syntax.Pos(), receiver.Name()), true, true})}
+	}
+	if r.isList(receiver.Type()) {
+		f.parameters = []ID{r.add(Parameter{b.blank(f.syntax.Pos(), receiver.Name()), false, true})}
 	}
 	for _, field := range fieldsOf(receiver.Type()) {
 		parameter := none
@@ -98,7 +101,11 @@ func (b *body) errorText(expr ast.Expr, t types.Type, arguments []ID) ID {
 // typed returns an error with its type, for errors.As. It has these fields, if they're known.
 func (b *body) typed(expr ast.Expr, t types.Type, value ID, fields []ID) ID {
 	isPointer := pointee(t) != t || !types.Implements(t, errorInterface.(*types.Interface))
-	return b.add(Typed{b.typeID(t), value, b.unwrapped(expr, t, fields), isPointer})
+	typed := Typed{b.typeID(t), value, b.unwrapped(expr, t, fields), none, isPointer}
+	if len(fields) == 1 && b.isList(t) {
+		typed.Contents = fields[0]
+	}
+	return b.add(typed)
 }
 
 // retyped returns the value of &x or *x, which errors.As tells from x if both are errors.
@@ -107,11 +114,18 @@ func (b *body) retyped(expr, x ast.Expr) ID {
 	if !isError(from) || !isError(to) || b.typeID(from) == b.typeID(to) {
 		return b.value(x)
 	}
-	return b.typed(expr, to, b.value(x), nil)
+	value := b.value(x)
+	if b.isList(to) {
+		return b.typed(expr, to, value, []ID{b.contentsOf(x, value, to)})
+	}
+	return b.typed(expr, to, value, nil)
 }
 
-// errorLiteral is newError for a struct literal that sets these fields. Statements may set them again.
-func (b *body) errorLiteral(literal *ast.CompositeLit, t types.Type, set map[*types.Var]ID) (ID, bool) {
+// errorLiteral is newError for a literal that has these fields or elements. Statements may set them again.
+func (b *body) errorLiteral(literal *ast.CompositeLit, t types.Type, set map[*types.Var]ID, elements ID) (ID, bool) {
+	if b.isList(t) {
+		return b.newList(literal, t, none, elements), true
+	}
 	if !isError(t) {
 		return none, false
 	}
@@ -119,6 +133,8 @@ func (b *body) errorLiteral(literal *ast.CompositeLit, t types.Type, set map[*ty
 		cell := b.newCell()
 		if value, isSet := set[field]; isSet {
 			b.include(cell, b.asStored(value, field))
+		} else if isErrorByValue(field.Type()) && b.isList(field.Type()) {
+			b.include(cell, b.newList(literal, field.Type(), none, b.startingContents(field)))
 		} else if isErrorByValue(field.Type()) {
 			b.include(cell, b.fresh(literal, field.Type()))
 		}

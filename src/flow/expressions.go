@@ -19,6 +19,9 @@ func (b *body) value(expr ast.Expr) ID {
 	} else if known != nil {
 		return b.fresh(expr, b.typeOf(expr))
 	}
+	if contents, ok := b.insides[expr]; ok {
+		return contents
+	}
 	if parameter := b.receiverPart(expr); parameter != none {
 		return parameter
 	}
@@ -88,7 +91,9 @@ func (b *body) value(expr ast.Expr) ID {
 				b.exposeTarget(expr.X, f.isShared())
 				return b.placeholder(b.retyped(expr, expr.X))
 			default:
-				b.mayFill(expr.X)
+				if b.mayFill(expr.X); f&overwritten != 0 && b.isList(b.typeOf(expr)) {
+					b.fillByLibrary(expr.X, b.value(expr.X))
+				}
 			}
 			return b.retyped(expr, expr.X)
 		}
@@ -116,8 +121,8 @@ func (b *body) compositeLiteral(literal *ast.CompositeLit, as types.Type) ID {
 			elements = b.oneOf(elements, value)
 		}
 	}
-	if value, ok := b.errorLiteral(literal, as, fields); ok {
-		if b.fillLiteral(value, t, elements); len(literal.Elts) == 0 {
+	if value, ok := b.errorLiteral(literal, as, fields, elements); ok {
+		if len(literal.Elts) == 0 {
 			return b.placeholder(value)
 		}
 		return value
@@ -209,7 +214,7 @@ func (b *body) values(exprs []ast.Expr, to []types.Type) []ID {
 }
 
 func (b *body) valueAs(expr ast.Expr, to types.Type) ID {
-	if b.isCarrier(to) {
+	if b.isCarrier(to) || b.isList(to) {
 		b.share(expr)
 	} else if x := b.addressedCarrier(expr); x != nil {
 		b.insert(x, b.unknown(x)) // The pointer isn't followed from here, so anything may be stored there.

@@ -187,6 +187,9 @@ func (b *body) handOver(expr ast.Expr, v *types.Var) ID {
 			return before // A callee may print them before it replaces any.
 		}
 	case f&overwritten != 0 && b.heldError(v.Type()) != nil:
+		if pointee(v.Type()) != v.Type() {
+			b.fillByLibrary(expr, before)
+		}
 		if b.overwrite(v); !f.isShared() && f&handedBack == 0 {
 			return before
 		}

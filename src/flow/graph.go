@@ -122,7 +122,14 @@ type Typed struct {
 	TypeID    int
 	Value     ID
 	Wrapped   ID
+	Contents  ID
 	IsPointer bool
+}
+
+type Contents struct {
+	List      ID
+	Types     []int
+	Otherwise ID
 }
 
 type Picked struct {

@@ -140,7 +140,7 @@ func (h *handovers) assign(function ast.Node, targets []ast.Expr, exprs ...ast.E
 		if h.befallValues(renamed, expr); h.isAnyElement(target) {
 			h.befall(target.(*ast.IndexExpr).X, edited)
 		}
-		if star, ok := target.(*ast.StarExpr); ok && isErrorByValue(h.typeOf(star)) && isUnknown(elementType(h.typeOf(star))) {
+		if star, ok := target.(*ast.StarExpr); ok && isErrorByValue(h.typeOf(star)) && !h.isList(h.typeOf(star)) {
 			h.isReplaced[namedOf(h.typeOf(star))] = true
 			h.befall(star.X, overwritten)
 		}

@@ -15,6 +15,7 @@ type links struct {
 	calleesOf map[ID][]ID       // the functions that have been found so far for each target
 	isFresh   map[ID]bool       // whether this round has looked for them
 	passings  map[ID][]*passing // the calls that supply each parameter
+	isOpening map[ID]bool       // the contents whose lists are being looked for
 	isChanged bool
 }
 
@@ -45,6 +46,7 @@ func (b *body) noteCall(pos token.Pos, target ID, arguments []ID) {
 // link goes round until nothing changes, since a function that's passed may be called in its turn.
 func (r *reader) link() {
 	r.calleesOf, r.isLent, r.passings = map[ID][]ID{}, map[int]bool{}, map[ID][]*passing{}
+	r.isOpening = map[ID]bool{}
 	for r.isChanged = true; r.isChanged; {
 		r.isChanged, r.isFresh = false, map[ID]bool{}
 		for _, call := range r.calls {
@@ -139,6 +141,20 @@ func (r *reader) sourcesOf(id ID) (sources []ID) {
 		return []ID{value.Value}
 	case Overwritten:
 		return []ID{value.Value}
+	case Picked:
+		return []ID{value.Value}
+	case Contents:
+		if !r.isOpening[id] {
+			r.isOpening[id] = true
+			r.walk(value.List, func(list ID) bool {
+				contents, ok := r.contentsIn(list, value.Types[0])
+				if ok {
+					sources = append(sources, contents)
+				}
+				return !ok
+			})
+			delete(r.isOpening, id)
+		}
 	case Parameter:
 		return []ID{value.Fallback}
 	case Call:

@@ -62,6 +62,9 @@ func (b *body) withReceiver(callee callee, expr ast.Expr, operand ID) ID {
 	switch {
 	case callee.boxed == nil:
 		b.pass(callee.receiver, operand)
+	case b.isList(callee.boxed):
+		operand = b.unknownWith(expr, callee.boxed, []ID{b.contentsOf(expr, operand, callee.boxed)})
+		b.pass(callee.receiver, operand)
 	case isError(callee.boxed):
 		operand = b.unknownOf(expr, callee.boxed)
 		b.pass(callee.receiver, operand)

@@ -23,6 +23,13 @@ func newNumbering() numbering {
 	return numbering{make([]dynamicType, libraryType+1), map[dynamicType]int{}}
 }
 
+func (n *numbering) typeNumbered(id int) types.Type {
+	if n.numbered[id].isPointer {
+		return types.NewPointer(n.numbered[id].named)
+	}
+	return n.numbered[id].named
+}
+
 // typeID only tells a pointer from its value if both are errors, since that matters to errors.As.
 func (n *numbering) typeID(t types.Type) int {
 	named, ok := types.Unalias(pointee(t)).(*types.Named)

@@ -72,6 +72,9 @@ func (b *body) overwrite(v *types.Var) {
 // overwrittenText is errorText for an error that a library has had, or none if it can set nothing. It can
 // only set an unexported field by a method that replaces the whole error.
 func (b *body) overwrittenText(expr ast.Expr, t types.Type, arguments []ID) ID {
+	if b.isList(t) {
+		return none
+	}
 	fields, changed := fieldsOf(t), slices.Clone(arguments)
 	for i, value := range arguments {
 		switch {

@@ -47,7 +47,7 @@ func (b *body) errorsAs(call *ast.CallExpr) bool {
 		return false
 	}
 	t, v := b.typeOf(address.X), b.local(address.X)
-	found := b.picked(b.value(call.Args[0]), t, b.isLibraryPointer[v])
+	found := b.picked(call, t, b.isLibraryPointer[v])
 	if v == nil {
 		b.insert(address.X, found)
 		return true
@@ -83,23 +83,27 @@ func (r *reader) placeholder(value ID) ID {
 // errorsAsType returns the error from errors.AsType[T](err).
 func (b *body) errorsAsType(call *ast.CallExpr, typeName ast.Expr) ID {
 	_, isPointer := typeName.(*ast.StarExpr)
-	return b.picked(b.value(call.Args[0]), b.typeOf(typeName), isPointer)
+	return b.picked(call, b.typeOf(typeName), isPointer)
 }
 
-// picked returns the error of type t that errors.As finds in a value.
-func (r *reader) picked(value ID, t types.Type, isPointer bool) ID {
-	id := r.add(Picked{Value: value})
-	r.finally = append(r.finally, func() {
+// picked returns the error of type t that errors.As finds in a call's first argument.
+func (b *body) picked(call *ast.CallExpr, t types.Type, isPointer bool) ID {
+	value := b.value(call.Args[0])
+	id := b.add(Picked{Value: value})
+	b.finally = append(b.finally, func() {
 		picked := Picked{Value: value}
-		for i, candidate := range r.numbered {
-			if mayMatch, matches := r.match(i, candidate.named, t, isPointer); matches {
+		for i, candidate := range b.numbered {
+			if mayMatch, matches := b.match(i, candidate.named, t, isPointer); matches {
 				picked.Types = append(picked.Types, i)
 			} else if mayMatch {
 				picked.PossibleTypes = append(picked.PossibleTypes, i)
 			}
 		}
-		r.graph.Values[id] = picked
+		b.graph.Values[id] = picked
 	})
+	if b.isList(t) {
+		return b.obtain(call, t, b.add(OneOf{id}), none)
+	}
 	return id
 }
 
@@ -177,6 +181,9 @@ func (b *body) unwrapped(expr ast.Expr, t types.Type, fields []ID) ID {
 		return b.oneOf(wrapped, fields[i])
 	}
 	target := b.add(FunctionValue(f.id))
+	if len(fields) == 1 && b.isList(t) {
+		target = b.add(Method{target, b.add(Typed{TypeID: b.typeID(t), Contents: fields[0]})})
+	}
 	return b.oneOf(wrapped, b.add(Call{Site: b.site(expr.Pos()), Name: code(expr), Target: target, IsImplicit: true}))
 }
 

@@ -14,6 +14,7 @@ type reader struct {
 	fates
 	iterators
 	links
+	lists
 	numbering
 	picking
 	sharing
@@ -52,11 +53,12 @@ func Read(files []File, tags []string) Graph {
 	r.aliases = r.findAliases()
 	r.numbering = newNumbering()
 	r.sharing = newSharing()
+	r.lists = newLists()
 	r.channels = channels{map[ID]bool{}}
 	r.yields = map[ID][]ID{}
 	r.picking = picking{map[any]pick{}, map[*types.Var]bool{}, map[ID]bool{}}
 	r.dispatch = r.newDispatch()
-	r.storage = storage{map[*types.Var]ID{}, map[*types.Var]ID{}, map[twin]bool{}, map[*types.Named]*types.Var{}}
+	r.storage = storage{map[*types.Var]ID{}, map[*types.Var]ID{}, map[twin]bool{}}
 	r.closures = closures{map[*ast.FuncLit]*function{}, map[*types.Var]ID{}, map[*types.Var]bool{}, map[*types.Var]bool{}}
 	r.graph.Warnings = r.warnings
 	r.graph.Values = []Value{none: OneOf{}}

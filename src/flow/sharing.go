@@ -24,9 +24,10 @@ type sharing struct {
 type insertion struct {
 	into, value ID
 	depth       int  // that of the collection, so that a table's row isn't taken for the table
-	boxedAs     int  // the collection's type, if `into` is an interface
+	boxedAs     int  // the collection's type, if `into` is an interface or a list
 	isSend      bool // whether the collection is a channel
 	isReturned  bool // whether `into` is a function's result, whose containers are new at each call
+	isWhole     bool // whether a list is replaced through a pointer, so that none of its elements is set
 }
 
 // An addition is a value that one call puts in a collection that it's passed.
@@ -94,12 +95,14 @@ func (r *reader) elementOf(collection ID, t types.Type) ID {
 
 // mutate adds a value to a collection, or stores it through a pointer, under all of its names.
 func (b *body) mutate(collection ast.Expr, value ID) {
-	into := b.value(collection)
-	if into != none && value != none {
-		t := b.typeOf(collection)
-		b.insertions = append(b.insertions, insertion{into: into, value: value, depth: b.depthOf(t), isSend: isChannel(t)})
-	}
+	b.noteInsertion(b.value(collection), value, b.typeOf(collection))
 	b.insert(collection, value)
+}
+
+func (r *reader) noteInsertion(into, value ID, t types.Type) {
+	if into != none && value != none {
+		r.insertions = append(r.insertions, insertion{into: into, value: value, depth: r.depthOf(t), isSend: isChannel(t)})
+	}
 }
 
 // traceInsertions goes as far as the calls that have been linked.
@@ -115,26 +118,66 @@ func (r *reader) traceInsertions() {
 		}
 	}
 	for _, in := range r.insertions {
-		trace(in)
+		// A list isn't given its own contents, as in `*l = append(*l, err)`, since its other names may differ.
+		var own []ID
+		if _, isList := r.graph.Values[in.into].(Contents); isList {
+			own = r.insertedBy(in.into)
+		}
+		for _, in.value = range r.insertedBy(in.value) {
+			if _, isContents := r.graph.Values[in.value].(Contents); !isContents || !slices.Contains(own, in.value) {
+				trace(in)
+			}
+		}
 	}
 }
 
 // insertedBy returns the choices of a value. A channel is kept whole, so that sends can find it.
 func (r *reader) insertedBy(value ID) (leaves []ID) {
-	r.walk(value, func(id ID) bool {
-		_, isChoice := r.graph.Values[id].(OneOf)
-		if isChoice = isChoice && !r.isMadeChannel[id]; !isChoice {
-			leaves = append(leaves, id)
+	seen := map[ID]bool{}
+	for pending := []ID{value}; len(pending) > 0; pending = pending[1:] {
+		if id := pending[0]; !seen[id] {
+			seen[id] = true
+			if parts, ok := r.partsOf(id); ok {
+				pending = append(pending, parts...)
+			} else {
+				leaves = append(leaves, id)
+			}
 		}
-		return isChoice
-	})
+	}
 	return leaves
+}
+
+// partsOf returns the values that a value is one of, if there's a choice within its function.
+func (r *reader) partsOf(id ID) (parts []ID, ok bool) {
+	switch value := r.graph.Values[id].(type) {
+	case OneOf:
+		return value, !r.isMadeChannel[id]
+	case Contents:
+		for _, list := range r.choices(value.List) {
+			if contents, ok := r.contentsIn(list, value.Types[0]); ok {
+				parts = append(parts, contents)
+			} else {
+				parts = append(parts, r.contentsLike(value, list))
+			}
+		}
+		return parts, !slices.Equal(parts, []ID{id})
+	}
+	return nil, false
 }
 
 // traceStep makes an insertion at one value that its collection may come from. It returns true if the
 // value is a choice among others in the same function.
 func (r *reader) traceStep(in insertion, id ID, trace func(insertion)) bool {
-	next := in
+	next, isList := in, in.boxedAs != 0 && r.isList(r.typeNumbered(in.boxedAs))
+	if isList && !in.isReturned {
+		r.remake(id, in.boxedAs)
+	}
+	if next.into = r.otherNames[id]; isList && next.into != none {
+		trace(next)
+	}
+	if next.into = r.backing[id]; in.boxedAs == 0 && !in.isWhole && next.into != none {
+		trace(next)
+	}
 	switch value := r.graph.Values[id].(type) {
 	case OneOf:
 		depth, isContainer := r.containers[id]
@@ -144,11 +187,21 @@ func (r *reader) traceStep(in insertion, id ID, trace func(insertion)) bool {
 		}
 		mayHoldChannel := in.isSend && depth > in.depth
 		return in.boxedAs != 0 || mayHoldChannel || !isContainer && !r.isElement[id]
-	case Overwritten:
+	case Overwritten, Picked:
 		return true
+	case Contents:
+		if in.boxedAs != 0 {
+			return true
+		}
+		next.into, next.boxedAs = value.List, value.Types[0]
+		trace(next)
 	case Stored:
 		next.into, next.value, next.isReturned = value.Value, r.detach(in.value), false
-		if v := r.storedIn[id]; v != nil && in.fits(r.depthOf(v.Type())) && r.isNew(r.cellOf(v), next.value) {
+		if v := r.storedIn[id]; v != nil && r.isList(v.Type()) {
+			if isList && namedOf(v.Type()) == r.numbered[in.boxedAs].named && r.isNew(r.startingContents(v), next.value) {
+				r.include(r.startingContents(v), next.value)
+			}
+		} else if v != nil && in.fits(r.depthOf(v.Type())) && r.isNew(r.cellOf(v), next.value) {
 			r.reassign(v, next.value)
 		}
 		trace(next)
@@ -158,13 +211,16 @@ func (r *reader) traceStep(in insertion, id ID, trace func(insertion)) bool {
 			trace(next)
 		}
 	case Parameter:
+		if isList && in.isReturned {
+			break // Just the call that returned it passed that list, as its obtainedList says.
+		}
 		if in.isSend && r.detached[id] == id {
 			next.into, next.value = value.Fallback, r.detach(in.value)
 			trace(next)
 		}
 		// If what's added is a parameter too, then each caller only gets its own.
 		for _, passed := range r.passings[id] {
-			argument, isPassed := passed.values[in.value]
+			argument, isPassed := r.argumentFor(passed, in.value)
 			if next.into, next.value = passed.values[id], argument; !isPassed {
 				next.value = r.addedBy(passed, in.value)
 			}
@@ -174,11 +230,25 @@ func (r *reader) traceStep(in insertion, id ID, trace func(insertion)) bool {
 		next.into, next.boxedAs = value.Interface, value.TypeID
 		trace(next)
 	case Typed:
-		if next.into, next.boxedAs = value.Value, 0; value.TypeID == in.boxedAs {
+		next.into, next.boxedAs = value.Value, 0
+		if contents, ok := r.contentsIn(id, in.boxedAs); ok {
+			next.into = contents
+			trace(next)
+		} else if value.TypeID == in.boxedAs {
 			trace(next)
 		}
 	}
 	return false
+}
+
+// argumentFor returns what a call passes for a value, if that's a parameter or a parameter's contents.
+func (r *reader) argumentFor(call *passing, value ID) (ID, bool) {
+	if contents, ok := r.graph.Values[value].(Contents); ok {
+		list, isPassed := call.values[contents.List]
+		return r.contentsLike(contents, list), isPassed
+	}
+	argument, isPassed := call.values[value]
+	return argument, isPassed
 }
 
 // addedBy returns an addition as the caller sees it. It may be made from the call's other arguments, as

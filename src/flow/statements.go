@@ -30,6 +30,8 @@ func (r *reader) readBody(f *function, block *ast.BlockStmt) *body {
 	b.state.exits = []*exit{{f.results}}
 	if receiver := f.signature.Recv(); f.receiver != none {
 		b.set(receiver, f.receiver)
+	} else if f.isErrorMethod && b.isList(receiver.Type()) {
+		b.set(receiver, b.unknownWith(identOf(receiver), receiver.Type(), f.parameters))
 	} else if receiver != nil {
 		b.set(receiver, b.unknownVariable(receiver))
 	}
@@ -131,6 +133,9 @@ func (b *body) assign(target ast.Expr, value ID) {
 		b.visit(index.X)
 	} else if star, ok := ast.Unparen(target).(*ast.StarExpr); ok && b.isCarrier(b.typeOf(star.X)) {
 		b.mutate(star.X, value)
+	} else if ok && b.isList(b.typeOf(star.X)) {
+		t := b.typeOf(star.X)
+		b.fillList(star.X, b.value(star.X), t, b.contentsOf(target, value, t))
 	}
 }
 

@@ -8,10 +8,9 @@ import (
 // storage follows errors through package variables and fields. Any function may use one
 // at any time, so a read can give whatever is ever stored there, in any instance of a struct.
 type storage struct {
-	stores         map[*types.Var]ID
-	reassignments  map[*types.Var]ID // what statements store, as against declarations and literals
-	isTied         map[twin]bool
-	contentsFields map[*types.Named]*types.Var
+	stores        map[*types.Var]ID
+	reassignments map[*types.Var]ID // what statements store, as against declarations and literals
+	isTied        map[twin]bool
 }
 
 func isGlobal(v *types.Var) bool { return v.Pkg() != nil && v.Parent() == v.Pkg().Scope() }
@@ -51,7 +50,12 @@ func (r *reader) reassign(v *types.Var, value ID) {
 // contents is cellOf for an expression that reads v. If the service stores nothing there, then
 // something else must, such as a decoder.
 func (b *body) contents(expr ast.Expr, v *types.Var, t types.Type) ID {
-	return b.orElse(b.cellOf(v), func() ID { return b.unknownOf(expr, t) })
+	return b.orElse(b.cellOf(v), func() ID {
+		if b.isList(v.Type()) && !b.isEmpty(b.startingContents(v)) {
+			return b.unknownWith(expr, t, []ID{b.startingContents(v)})
+		}
+		return b.unknownOf(expr, t)
+	})
 }
 
 // load returns the value of an expression that reads v as type t.
@@ -65,12 +69,12 @@ func (b *body) load(expr ast.Expr, v *types.Var, t types.Type) ID {
 		stored.Name = v.Pkg().Name() + "." + v.Name()
 	}
 	id := b.add(stored)
-	if b.isCarrier(v.Type()) {
+	if b.isCarrier(v.Type()) || b.isList(v.Type()) {
 		b.storedIn[id] = v
 	}
 	b.lastly = append(b.lastly, func() {
 		_, isReassigned := b.reassignments[v]
-		stored.IsSentinel = isGlobal(v) && !isReassigned && !isChannel(v.Type())
+		stored.IsSentinel = isGlobal(v) && !isReassigned && b.isEmpty(b.addedTo[v]) && !isChannel(v.Type())
 		b.graph.Values[id] = stored
 	})
 	return b.asStored(id, v)
@@ -82,6 +86,8 @@ func (b *body) insert(collection ast.Expr, value ID) {
 		b.set(v, b.oneOf(b.get(v), value))
 	} else if v := b.storageOf(collection); v != nil {
 		b.reassign(v, value)
+	} else if contents := b.insides[collection]; contents != none {
+		b.noteInsertion(contents, value, b.typeOf(collection))
 	} else if outer, ok := ast.Unparen(collection).(*ast.IndexExpr); ok {
 		b.insert(b.inside(outer.X), value)
 	} else if pointer, ok := ast.Unparen(collection).(*ast.StarExpr); ok {

@@ -69,8 +69,16 @@ func (b *body) unknownOf(expr ast.Expr, t types.Type) ID {
 	if !b.isFollowed(t) {
 		return none
 	}
-	if text := b.errorText(expr, t, nil); text != none {
-		return b.typed(expr, t, b.add(Unknown{b.site(expr.Pos()), code(expr), text}), nil)
+	if b.isList(t) {
+		return b.unknownWith(expr, t, []ID{b.newContainer(t, b.blank(expr.Pos(), code(expr)))})
+	}
+	return b.unknownWith(expr, t, nil)
+}
+
+// unknownWith is unknownOf for an error that has these values for its Error method's parameters.
+func (b *body) unknownWith(expr ast.Expr, t types.Type, arguments []ID) ID {
+	if text := b.errorText(expr, t, arguments); text != none {
+		return b.typed(expr, t, b.add(Unknown{b.site(expr.Pos()), code(expr), text}), arguments)
 	}
 	return b.blank(expr.Pos(), code(expr))
 }
@@ -79,6 +87,9 @@ func (b *body) blank(pos token.Pos, name string) ID { return b.add(Unknown{b.sit
 
 // fresh is unknownOf for an expression that makes its value, such as a constant or a conversion.
 func (b *body) fresh(expr ast.Expr, t types.Type) ID {
+	if b.isList(t) {
+		return b.newList(expr, t, none, none)
+	}
 	if value, ok := b.newError(expr, t, nil); ok {
 		return value
 	}
