@@ -65,6 +65,7 @@ fn getting(body: Str, declarations: Str = "") -> Grammar {
         func decodeTwice(v interface{}) error { into := v; return decode(into) }
         func decodeAny[T any](v *T) { json.Unmarshal(body, v) }
         func decodeAll(vs ...any) { for _, v := range vs { decode(v) } }
+        func decoded[T any](v T) T { decode(v); return v }
         func decodeError(err error) { json.Unmarshal(body, err) }
         func logf(format string, args ...any) { log.Printf(format, args...) }
         func F() error { return fmt.Errorf("F: %w", get()) }
@@ -156,6 +157,7 @@ test "an error is only overwritten from then on, but under each of its names" {
     (`decode(&e); return e`, 1),
     (`var p *E; errors.As(e, &p); decode(p); return p`, 1),
     (`return func(p *E) error { decode(p); return p }(e)`, 1),
+    (`return decoded(&E{Msg: "none"})`, 1),
   )
 
   grammar = getting(`e := &E{Msg: "none"}; ` + rest)

@@ -35,7 +35,7 @@ func (r *reader) heldError(t types.Type) types.Type {
 	for r.isCollection(t) && !isChannel(t) {
 		t = elementType(t)
 	}
-	if !isError(t) {
+	if !isError(t) && !isTypeParameter(t) {
 		return nil
 	}
 	return t
