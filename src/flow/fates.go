@@ -58,6 +58,15 @@ func isReference(t types.Type) bool {
 	return true
 }
 
+// refers reports whether an expression's value is a reference.
+func (p *program) refers(expr ast.Expr) bool {
+	switch expr.(type) {
+	case *ast.BasicLit, *ast.BinaryExpr:
+		return false
+	}
+	return isReference(p.typeOf(expr))
+}
+
 func (r *reader) connect(to, from holder) {
 	r.sources[to] = append(r.sources[to], from)
 	r.befall(from, r.fateOf[to])
@@ -87,12 +96,14 @@ func (r *reader) befall(h holder, f fate) {
 		}
 		r.befall(h.expr, f)
 	case ast.Expr:
-		if _, isFunction := r.typeOf(h).Underlying().(*types.Signature); isFunction {
-			f &^= overwritten
+		if f&overwritten != 0 {
+			t := r.typeOf(h)
+			if _, isFunction := t.Underlying().(*types.Signature); isFunction {
+				f &^= overwritten
+			}
+			r.befallFields(t)
 		}
-		if r.befallParts(h, f&^handedBack); f&overwritten != 0 {
-			r.befallFields(r.typeOf(h))
-		}
+		r.befallParts(h, f&^handedBack)
 	}
 }
 
@@ -142,7 +153,7 @@ func (r *reader) befallParts(expr ast.Expr, f fate) {
 
 func (r *reader) befallValues(f fate, exprs ...ast.Expr) {
 	for _, expr := range exprs {
-		if isReference(r.typeOf(expr)) {
+		if r.refers(expr) {
 			r.befall(expr, f)
 		}
 	}

@@ -11,7 +11,8 @@ import (
 type handovers struct {
 	*reader
 	calls       []*ast.CallExpr
-	isCalled    map[ast.Expr]bool
+	called      ast.Expr        // the function of the latest call, which isn't used as a value
+	isDeclared  map[string]bool // whether a function has this name, which saves looking up the rest
 	isParameter map[*types.Var]bool
 	hasFunction map[*types.Signature]bool  // whether any of the service's is used as a value
 	signatures  map[int][]*types.Signature // one of each, by its number of parameters
@@ -29,8 +30,11 @@ type libraryMethod string
 func (r *reader) findFates() {
 	r.fates = fates{map[holder]fate{}, map[holder][]holder{}, map[*types.Named]bool{}}
 	h := &handovers{
-		reader: r, isCalled: map[ast.Expr]bool{}, isParameter: map[*types.Var]bool{},
+		reader: r, isDeclared: map[string]bool{}, isParameter: map[*types.Var]bool{},
 		hasFunction: map[*types.Signature]bool{}, signatures: map[int][]*types.Signature{},
+	}
+	for object := range r.functions {
+		h.isDeclared[object.Name()] = true
 	}
 	r.eachFunction(func(_ *goPackage, decl *ast.FuncDecl, object *types.Func) {
 		h.read(decl, object.Signature(), decl.Body)
@@ -54,7 +58,8 @@ func (h *handovers) read(function ast.Node, signature *types.Signature, body ast
 	for _, v := range variablesOf(signature.Params()) {
 		h.isParameter[v] = true
 	}
-	ast.Inspect(body, func(node ast.Node) bool {
+	var visit func(ast.Node) bool
+	visit = func(node ast.Node) bool {
 		switch node := node.(type) {
 		case *ast.AssignStmt:
 			h.assign(function, node.Lhs, node.Rhs...)
@@ -83,12 +88,17 @@ func (h *handovers) read(function ast.Node, signature *types.Signature, body ast
 		case *ast.GoStmt:
 			h.befallValues(kept, append([]ast.Expr{node.Call.Fun}, node.Call.Args...)...)
 		case *ast.CallExpr:
-			h.calls, h.isCalled[withoutTypeArguments(ast.Unparen(node.Fun))] = append(h.calls, node), true
+			h.calls, h.called = append(h.calls, node), withoutTypeArguments(ast.Unparen(node.Fun))
 		case *ast.SelectorExpr:
-			h.useAsValue(node)
-			h.isCalled[node.Sel] = true
+			if h.isDeclared[node.Sel.Name] {
+				h.useAsValue(node)
+			}
+			ast.Inspect(node.X, visit)
+			return false
 		case *ast.Ident:
-			h.useAsValue(node)
+			if h.isDeclared[node.Name] {
+				h.useAsValue(node)
+			}
 		case *ast.FuncLit:
 			if signature, ok := h.typeOf(node).(*types.Signature); ok {
 				h.useAsValue(node)
@@ -97,11 +107,12 @@ func (h *handovers) read(function ast.Node, signature *types.Signature, body ast
 			return false
 		}
 		return true
-	})
+	}
+	ast.Inspect(body, visit)
 }
 
 func (h *handovers) handOn(to *types.Var, expr ast.Expr) {
-	if isReference(to.Type()) && isReference(h.typeOf(expr)) {
+	if isReference(to.Type()) && h.refers(expr) {
 		h.noteLibraryValue(to.Type(), expr)
 		if h.connect(to.Origin(), expr); isStorage(to) {
 			h.befall(expr, kept)
@@ -112,16 +123,13 @@ func (h *handovers) handOn(to *types.Var, expr ast.Expr) {
 // noteLibraryValue is told of an expression that's stored as type t. If it's a library's, then a call of a
 // function value or of an interface's method may run that library.
 func (h *handovers) noteLibraryValue(t types.Type, expr ast.Expr) {
-	if !isUnknown(h.typeOf(expr)) {
-		return
-	}
 	switch t := t.Underlying().(type) {
 	case *types.Signature:
-		for i := range t.Params().Len() {
+		for i := 0; i < t.Params().Len() && isUnknown(h.typeOf(expr)); i++ {
 			h.befall(h.slotOf(t, i), h.libraryFate(expr, i))
 		}
 	case *types.Interface:
-		for i := range t.NumMethods() {
+		for i := 0; i < t.NumMethods() && t != errorInterface && isUnknown(h.typeOf(expr)); i++ {
 			h.befall(libraryMethod(t.Method(i).Name()), h.libraryFate(ast.NewIdent(t.Method(i).Name()), 0))
 		}
 	}
@@ -134,17 +142,22 @@ func (h *handovers) assign(function ast.Node, targets []ast.Expr, exprs ...ast.E
 		if name, ok := target.(*ast.Ident); target == nil || ok && name.Name == "_" {
 			continue
 		}
-		if v, ok := h.objectOf(target).(*types.Var); !ok || isOutside(v, function) {
-			h.befallValues(kept, expr)
-		}
-		if h.befallValues(renamed, expr); h.isAnyElement(target) {
+		if h.isAnyElement(target) {
 			h.befall(target.(*ast.IndexExpr).X, edited)
 		}
 		if star, ok := target.(*ast.StarExpr); ok && isErrorByValue(h.typeOf(star)) && !h.isList(h.typeOf(star)) {
 			h.isReplaced[namedOf(h.typeOf(star))] = true
 			h.befall(star.X, overwritten)
 		}
-		h.noteLibraryValue(h.typeOf(target), expr)
+		if !h.refers(expr) {
+			continue
+		}
+		if v, ok := h.objectOf(target).(*types.Var); ok && !isOutside(v, function) {
+			h.befall(expr, renamed)
+		} else {
+			h.befall(expr, kept)
+			h.noteLibraryValue(h.typeOf(target), expr)
+		}
 		for index, ok := target.(*ast.IndexExpr); ok; index, ok = target.(*ast.IndexExpr) {
 			target, expr = ast.Unparen(index.X), &ast.CompositeLit{Elts: []ast.Expr{expr}}
 		}
@@ -169,6 +182,9 @@ func (p *program) anyElement(collection ast.Expr) ast.Expr {
 
 func (h *handovers) compositeLiteral(literal *ast.CompositeLit) {
 	t := h.typeOf(literal)
+	if hasInfo(elementType(t), types.IsConstType) {
+		return
+	}
 	for i, element := range literal.Elts {
 		field := h.fieldOf(pointee(t), element, i)
 		if pair, ok := element.(*ast.KeyValueExpr); ok {
@@ -184,7 +200,7 @@ func (h *handovers) compositeLiteral(literal *ast.CompositeLit) {
 
 // useAsValue is told of each expression that may name a function.
 func (h *handovers) useAsValue(expr ast.Expr) {
-	if h.isCalled[expr] || !h.isFunction(expr) {
+	if expr == h.called || !h.isFunction(expr) {
 		return
 	}
 	h.passReceiver(nil, expr)
@@ -221,9 +237,12 @@ func (h *handovers) call(call *ast.CallExpr) {
 		return
 	}
 	h.passReceiver(call, call.Fun)
+	if !slices.ContainsFunc(call.Args, h.refers) {
+		return
+	}
 	functions := h.functionsHeldBy(call.Fun)
 	for i, expr := range call.Args {
-		if !isReference(h.typeOf(expr)) {
+		if !h.refers(expr) {
 			continue
 		}
 		passed := argument{call, expr, h.isElementOf(call, i)}
