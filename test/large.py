@@ -98,6 +98,37 @@ for task, is_its_own in [('t1234', True), ('t1235', False)]:
                             check=True, stdout=subprocess.PIPE, encoding='utf-8').stdout
     assert (f'Likely origin: p.{task} ' in report) == is_its_own, report[:2000]
 
+# 2,000 functions that each fill a list and decode an error through the same helpers, and 300 that all append
+# to one field.
+LISTS = '''package p
+import ("encoding/json"; "errors"; "fmt")
+type List []error
+func (l List) Error() string { return errors.Join(l...).Error() }
+func (l *List) Add(err error) { *l = append(*l, err) }
+func newList() *List { return &List{} }
+type APIError struct{ Msg string }
+func (e *APIError) Error() string { return "api: " + e.Msg }
+func newError(msg string) *APIError { return &APIError{msg} }
+func decode(v any) { json.Unmarshal(nil, v) }
+var parser struct{ errs List }
+func Parse() error { return fmt.Errorf("parse: %w", parser.errs) }
+'''
+CHECK = '''
+func c{i}() error {{ return errors.New("c{i}") }}
+func C{i}() error {{ l := newList(); l.Add(c{i}()); return fmt.Errorf("check {i}: %w", l) }}
+func D{i}() error {{ e := newError("none"); decode(e); return fmt.Errorf("call {i}: %w", e) }}
+func L{i}() error {{ return fmt.Errorf("late {i}: %w", newError("late")) }}
+'''
+APPEND = 'func a{i}() {{ parser.errs = append(parser.errs, c{i}()) }}\n'
+Path('lists').mkdir()
+Path('lists/p.go').write_text(LISTS + ''.join(CHECK.format(i=i) + APPEND.format(i=i) * (i < 300) for i in range(2000)))
+for line, summary in [
+    ('check 1234: c1234', 'One chain'), ('check 1234: c1235', 'No chain'), ('call 1234: api: declined', 'One chain'),
+    ('late 1234: api: declined', 'No chain'), ('parse: c7\nc9', 'More than 5'), ('parse: c7\nc1234', 'No chain'),
+]:
+    report = subprocess.run([os.environ['PROGRAM'], 'lists', line], timeout=60, stdout=subprocess.PIPE, encoding='utf-8').stdout
+    assert report.startswith(summary), (line, report[:2000])
+
 # Long values that are full of the text around their blanks, so that each has many places to start and end.
 # Each line takes about a second at most, and minutes if the work grows with the square of its size.
 BODY, WORDS = '{"a": 1}, ' * 40000, 'é 1 true ' * 40000

@@ -12,6 +12,7 @@ type lists struct {
 	insides    map[ast.Expr]ID // the value of each name that inside has made up
 	contentsBy map[listOfType]ID
 	addedTo    map[*types.Var]ID // a container for the lists that a field or a package variable starts as
+	listsIn    map[*types.Var]ID // one value for all of its lists, which each append shares
 	backing    map[ID]ID         // the collection that each container was appended to or converted from
 	obtained   map[ID]obtainedList
 	otherNames map[ID]ID // what each of those was before it was remade
@@ -31,7 +32,7 @@ type obtainedList struct {
 }
 
 func newLists() lists {
-	return lists{map[ast.Expr]ID{}, map[listOfType]ID{}, map[*types.Var]ID{}, map[ID]ID{}, map[ID]obtainedList{}, map[ID]ID{}}
+	return lists{map[ast.Expr]ID{}, map[listOfType]ID{}, map[*types.Var]ID{}, map[*types.Var]ID{}, map[ID]ID{}, map[ID]obtainedList{}, map[ID]ID{}}
 }
 
 func (r *reader) isList(t types.Type) bool {
@@ -94,8 +95,11 @@ func (b *body) inside(expr ast.Expr) ast.Expr {
 // appendedList returns the result of append, for a list that gets these elements.
 func (b *body) appendedList(call *ast.CallExpr, t types.Type, list, elements ID) ID {
 	// A field has all of its lists' elements already, so reading it again would only make a second chain.
-	if stored, ok := b.graph.Values[list].(Stored); ok {
-		list = b.detach(stored.Value)
+	if v := b.storedIn[list]; v != nil {
+		if b.listsIn[v] == none {
+			b.listsIn[v] = b.detach(b.graph.Values[list].(Stored).Value)
+		}
+		list = b.listsIn[v]
 	}
 	return b.newList(call, t, b.contentsOf(call.Args[0], list, t), elements)
 }
