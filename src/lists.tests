@@ -58,6 +58,8 @@ const lists = `
   func emptyError() error { return &List{} }
   func of(errs ...error) List { return errs }
   func extend(to, err error) error { l, ok := to.(*List); if !ok { l = &List{} }; l.Add(err); return l }
+  func set[T any](p *T, v T) { *p = v }
+  func push[S ~[]E, E any](s *S, e E) { *s = append(*s, e) }
   type Adder interface{ Add(error) }
 
   `
@@ -80,6 +82,8 @@ const fillings: List<Text> = [
   `errs := make([]error, 1); l := List(errs); errs[0] = X(); return l`,
   `l := List{c(), X()}; l.Swap(0, 1); return l[1:]`,
   `var l List; l.Add(X()); l.Add(c()); return l`,
+  `var l List = nil; for range 2 { l.Add(X()) }; return l`,
+  `var l List; set(&l, List{X()}); return l`,
   `var l List; p := &l; *p = append(*p, X()); return l`,
   `var l List; func() { l.Add(X()) }(); return &l`,
   `var l List; add := l.Add; add(X()); return l`,
@@ -161,6 +165,9 @@ expect chains_in(`_ = List{a()}; var x any; return fmt.Errorf("F: %w", x.(List))
 
 expect chains_in(`_ = List{a()}; var l List; fmt.Scan(&l); return fmt.Errorf("F: %w", l)`, "F: a")
   == ["F! F! F<l | error=a"]
+
+expect chains_in(`var l List; push(&l, a()); return fmt.Errorf("F: %w", l)`, "F: a")
+  == ["F! F! push<append(…) | error=a"]
 
 test "an error of any other shape has only its own contents too" {
   (shape, make, get) = each(
