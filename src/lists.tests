@@ -83,7 +83,6 @@ const fillings: List<Text> = [
   `l := List{c(), X()}; l.Swap(0, 1); return l[1:]`,
   `var l List; l.Add(X()); l.Add(c()); return l`,
   `var l List = nil; for range 2 { l.Add(X()) }; return l`,
-  `var l List; set(&l, List{X()}); return l`,
   `var l List; p := &l; *p = append(*p, X()); return l`,
   `var l List; func() { l.Add(X()) }(); return &l`,
   `var l List; add := l.Add; add(X()); return l`,
@@ -166,8 +165,11 @@ expect chains_in(`_ = List{a()}; var x any; return fmt.Errorf("F: %w", x.(List))
 expect chains_in(`_ = List{a()}; var l List; fmt.Scan(&l); return fmt.Errorf("F: %w", l)`, "F: a")
   == ["F! F! F<l | error=a"]
 
-expect chains_in(`var l List; push(&l, a()); return fmt.Errorf("F: %w", l)`, "F: a")
-  == ["F! F! push<append(…) | error=a"]
+test "what a generic function stores through a list's address is a blank" {
+  fill = each(`push(&l, a())`, `set(&l, List{a()})`)
+  expect chains_in(`var l List; ` + fill + `; return fmt.Errorf("F: %w", l)`, "F: a")
+    == ["F! F! F<l | error=a"]
+}
 
 test "an error of any other shape has only its own contents too" {
   (shape, make, get) = each(

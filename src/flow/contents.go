@@ -59,8 +59,8 @@ func (b *body) newList(expr ast.Expr, t types.Type, backing, others ID) ID {
 
 // contentsOf returns what's in those of a value's errors that are lists of type t.
 func (b *body) contentsOf(expr ast.Expr, list ID, t types.Type) ID {
-	named := namedOf(t)
-	return b.contentsLike(Contents{none, []int{b.typeID(named), b.typeID(types.NewPointer(named))}, b.blank(expr.Pos(), code(expr))}, list)
+	typeIDs := []int{b.typeID(namedOf(t)), b.typeID(types.NewPointer(namedOf(t)))}
+	return b.contentsLike(Contents{Types: typeIDs, Otherwise: b.blank(expr.Pos(), code(expr))}, list)
 }
 
 // contentsLike always gives the same value for a list, so that its own contents aren't put in it again.
@@ -130,8 +130,8 @@ func (b *body) reshaped(expr ast.Expr, value ID, from, to types.Type) ID {
 
 // mayFill is told of a place that's about to be used by its address. An error there needn't stay nil.
 func (b *body) mayFill(place ast.Expr) {
-	if v := b.local(place); v != nil && isErrorByValue(v.Type()) && b.get(v) == none {
-		b.set(v, b.fresh(place, v.Type()))
+	if v := b.local(place); v != nil && isErrorByValue(v.Type()) && len(b.choices(b.get(v))) == 0 {
+		b.set(v, b.oneOf(b.get(v), b.fresh(place, v.Type())))
 	}
 }
 
@@ -182,22 +182,22 @@ func (b *body) handedBackLists(call *ast.CallExpr, target ID, values []ID) (list
 	return lists
 }
 
-// remake is told that something is put in a list with this type, which may be an obtained value. The caller
-// then makes a list of its own, as it would by append, so that no other caller's gets that too.
-func (r *reader) remake(id ID, typeID int) {
+// remake is told of an insertion into a list, which may be an obtained value. The caller then makes a list of
+// its own, as it would by append, so that no other caller's gets that too. It returns the list's other names.
+func (r *reader) remake(id ID, in insertion) ID {
 	obtained, ok := r.obtained[id]
-	if !ok {
-		return
+	if !ok || in.isReturned {
+		return r.otherNames[id]
 	}
 	t := obtained.declared
 	r.walk(id, func(source ID) bool {
-		if _, ok := r.contentsIn(source, typeID); ok && types.IsInterface(t) {
+		if _, ok := r.contentsIn(source, in.boxedAs); ok && types.IsInterface(t) {
 			t = r.typeNumbered(r.graph.Values[source].(Typed).TypeID)
 		}
 		return types.IsInterface(t)
 	})
-	if namedOf(t) != r.numbered[typeID].named {
-		return
+	if namedOf(t) != r.numbered[in.boxedAs].named {
+		return none
 	}
 	delete(r.obtained, id)
 	b, original := r.newBody(&function{name: obtained.function}), r.add(r.graph.Values[id])
@@ -206,4 +206,5 @@ func (r *reader) remake(id ID, typeID int) {
 		r.include(id, original)
 	}
 	r.otherNames[id] = r.oneOf(original, obtained.sameAs)
+	return r.otherNames[id]
 }

@@ -145,9 +145,8 @@ func (h *handovers) assign(function ast.Node, targets []ast.Expr, exprs ...ast.E
 		if h.isAnyElement(target) {
 			h.befall(target.(*ast.IndexExpr).X, edited)
 		}
-		if star, ok := target.(*ast.StarExpr); ok && isErrorByValue(h.typeOf(star)) && !h.isList(h.typeOf(star)) {
-			h.isReplaced[namedOf(h.typeOf(star))] = true
-			h.befall(star.X, overwritten)
+		if star, ok := target.(*ast.StarExpr); ok {
+			h.storeThrough(star.X, h.typeOf(star))
 		}
 		if !h.refers(expr) {
 			continue
@@ -164,6 +163,16 @@ func (h *handovers) assign(function ast.Node, targets []ast.Expr, exprs ...ast.E
 		if v, ok := h.objectOf(target).(*types.Var); ok {
 			h.handOn(v, expr)
 		}
+	}
+}
+
+// storeThrough is told of `*pointer = …`. Where the graph doesn't follow that, it counts as overwriting.
+func (h *handovers) storeThrough(pointer ast.Expr, t types.Type) {
+	if isErrorByValue(t) && !h.isList(t) {
+		h.isReplaced[namedOf(t)] = true
+		h.befall(pointer, overwritten)
+	} else if isTypeParameter(t) {
+		h.befall(pointer, overwritten)
 	}
 }
 

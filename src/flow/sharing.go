@@ -169,13 +169,12 @@ func (r *reader) partsOf(id ID) (parts []ID, ok bool) {
 // value is a choice among others in the same function.
 func (r *reader) traceStep(in insertion, id ID, trace func(insertion)) bool {
 	next, isList := in, in.boxedAs != 0 && r.isList(r.typeNumbered(in.boxedAs))
-	if isList && !in.isReturned {
-		r.remake(id, in.boxedAs)
+	if isList {
+		next.into = r.remake(id, in)
+	} else if next.into = none; in.boxedAs == 0 && !in.isWhole {
+		next.into = r.backing[id]
 	}
-	if next.into = r.otherNames[id]; isList && next.into != none {
-		trace(next)
-	}
-	if next.into = r.backing[id]; in.boxedAs == 0 && !in.isWhole && next.into != none {
+	if next.into != none {
 		trace(next)
 	}
 	switch value := r.graph.Values[id].(type) {
