@@ -85,6 +85,7 @@ const uses: List<(Text, Bool)> = [
   (`lib.Fill(1, $)`, true),
   (`lib.Request().SetError($)`, true),
   (`fmt.Sscan("x", $)`, true),
+  (`errors.Decode(body, $)`, true),
   (`if len(body) > 0 { json.Unmarshal(body, $) }`, true),
   (`for range body { json.Unmarshal(body, $) }`, true),
   (`defer json.Unmarshal(body, $)`, true),
@@ -115,6 +116,8 @@ const uses: List<(Text, Bool)> = [
   (`slog.Error("failed", slog.Any("err", $))`, false),
   (`lib.Logger().WithError($).Warn("failed")`, false),
   (`json.NewEncoder(os.Stdout).Encode($)`, false),
+  (`lib.Info().Msgf("%v", $)`, false),
+  (`lib.Unwrap(lib.WithStack($)).Equals($)`, false),
   (`json.Marshal($)`, false),
   (`logf("%v", $)`, false),
   (`($).Log()`, false),

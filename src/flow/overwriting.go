@@ -11,9 +11,10 @@ import (
 // read, so those that only print, log, wrap or compare it are told by their names.
 var (
 	readingPackage = regexp.MustCompile(`^(cmp|fmt|[gks]?log|logr|logrus|maps|multierr(or)?|slices|sort|status|x?errors|zap|zerolog)$`)
-	readingName    = regexp.MustCompile(`^(?i:([fs]?print|log|trace|debug|info|warn(ing)?|err(or)?|fatal|panic|wrap)(f|ln|w|s|attrs|context)?)$|` +
-		`^(Is|Encode|Marshal)([A-Z]|$)|Equal$|^(AnErr|Any|CaptureException|Interface|RecordError|TypeOf|With(Error|Fields?)?)$`)
-	scanningName = regexp.MustCompile(`^[FS]?[sS]can`)
+	readingName    = regexp.MustCompile(`^(?i:([fs]?print|log|msg|trace|debug|info|warn(ing)?|err(or)?|fatal|panic|wrap)(f|ln|w|s|attrs|context)?)$|` +
+		`^(Is|Encode|Marshal)([A-Z]|$)|^With(Cause|Error|Fields?|Messagef?|Stack)?$|Equals?$|` +
+		`^(AnErr|Any|CaptureException|Cause|Compare|Diff|Dump|Interface|RecordError|TypeOf|Unwrap)$`)
+	decodingName = regexp.MustCompile(`^([FS]?[sS]can|Decode|Unmarshal)`) // These store, even in such a package.
 )
 
 // onlyReads reports whether a library's function leaves its arguments as they are.
@@ -25,7 +26,7 @@ func (p *program) onlyReads(function ast.Expr) bool {
 		name := function.Sel.Name
 		imported, ok := p.objectOf(function.X).(*types.PkgName)
 		return readingName.MatchString(name) ||
-			ok && readingPackage.MatchString(imported.Imported().Name()) && !scanningName.MatchString(name)
+			ok && readingPackage.MatchString(imported.Imported().Name()) && !decodingName.MatchString(name)
 	}
 	return false
 }
