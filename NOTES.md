@@ -1,7 +1,9 @@
 # Notes
 
 ## Open questions
-None.
+1. Should a library that's handed a plain `error` count as having its address? It does now, since a decoder can
+   fill the pointer inside. So after `metrics.Observe(err)`, the exported texts of any pointer error that `err` may
+   be are blanks too, and weak chains are added. Otherwise `json.Unmarshal(body, err)` would give no chain.
 
 ## Rules that must always hold
 1. Joining the fragments and values of any explanation gives back exactly the line that I pasted.
@@ -91,15 +93,15 @@ None.
 - Once a library has been handed such an error's address, each exported string in it is also a blank, as is the
   whole of an error that's a string. Its first text still counts as fixed, in the same chain. The errors in its
   exported fields are treated alike. Unexported fields only count if the service replaces such an error whole,
-  as in `*e = E{…}`, which is also taken to overwrite that one.
+  as in `*e = E{…}`, which is also taken to overwrite that one. A field of an interface type gets no new blank.
 - A library that prints, logs, wraps or compares an error doesn't change it. Those are told by the name of the
   package or of the function, such as `log`, `zap`, `errors`, `Printf`, `WithError` and `Marshal`.
 - If an error's type is a slice, a map or the like, it's made by its literal, its declaration or its latest `append`.
   A function that adds to one that it got from a call makes it anew, at that call.
 - Such a list holds only what's put in that list, at any time and under any of its names. Its steps are like those
-  of a struct that wraps the element. If a list can't be followed, or a library has its address, an element may
-  be a blank.
-- If such an error can't be followed to the place that makes it, the step says where it was got from, and
+  of a struct that wraps the element. If a list can't be followed, or a library or a generic function may store
+  through its address, an element may be a blank.
+- If one of the service's errors can't be followed to the place that makes it, the step says where it was got from, and
   its type's text still counts as fixed.
 - The library functions whose text is known are in `errors`, `fmt`, github.com/pkg/errors,
   github.com/cockroachdb/errors, golang.org/x/xerrors and gRPC's `status`. An errgroup's `Wait` returns
