@@ -1,12 +1,15 @@
 # Notes
 
 ## Open questions
-1. Should a library that's handed a plain `error` count as having its address? It does now, since a decoder can
-   fill the pointer inside. So after `metrics.Observe(err)`, the exported texts of any pointer error that `err` may
-   be are blanks too, and weak chains are added. Otherwise `json.Unmarshal(body, err)` would give no chain.
+1. With `--log`, is `log.Print(err)` a call whose "message has some fixed text"? I took it that it isn't, if the
+   error comes from a call, since a chain starts at the outermost function that adds text. The error's own chain is
+   listed, once. Otherwise every `log.Fatal(err)` that it can reach would add a chain that ties with it.
+2. Should a line such as `INFO started port=80` be cut into a message and pairs? It isn't, since the ticket's third
+   form needs an error. So it's all message, and doesn't fit `slog.Info("started", "port", 80)`.
 
 ## Rules that must always hold
-1. Joining the fragments and values of any explanation gives back exactly the line that I pasted.
+1. Joining the fragments and values of any explanation gives back exactly the line that I pasted. With `--log`,
+   they give exactly the message and the error that are shown, or just the error if that's all it explains.
 2. Every step in a chain is a call that the source allows. I'm never sent to a function whose error
    couldn't have got there, nor told that a function writes text that it doesn't.
 3. If several chains fit, I'm told so, even when they aren't all shown.
@@ -14,13 +17,15 @@
 5. If the service really returned the line, the chain that it took is among those that fit, as far as
    the first library.
 6. The service's code is only read. It's never run or changed.
+7. With `--log`, some chain that fits matches as much of the error as the best for that error pasted alone.
+8. I'm never sent to a logging call that the error couldn't have reached.
 
 ## Other rules
 - A chain starts at the outermost function that adds text. Callers above it, which only pass the error
   on, aren't listed. Those in the middle of a chain are.
 - The source allows a call if the callee's error can reach that place in the caller. Conditions other
   than comparisons with nil aren't evaluated, so a chain may take a branch that no real input takes.
-- Text that's only logged isn't part of a chain. The report points to the end of the line that is.
+- Without `--log`, text that's only logged isn't part of a chain. The report points to the end of the line that is.
 - The files are those that `go build ./...` compiles for Linux on amd64, so tests, vendor/ and testdata/
   are left out. One that can't be read or parsed is skipped, with a warning.
 - One line ending is dropped from the end of the message. An empty one, or one that isn't UTF-8, is refused.
@@ -96,6 +101,8 @@
   as in `*e = E{…}`, which is also taken to overwrite that one. A field of an interface type gets no new blank.
 - A library that prints, logs, wraps or compares an error doesn't change it. Those are told by the name of the
   package or of the function, such as `log`, `zap`, `errors`, `Printf`, `WithError` and `Marshal`.
+- A value of the plain type `error` isn't overwritten by a library that it's handed to, unless that function's name
+  begins with Decode, Unmarshal or Scan. That's also so if it's handed over in a slice or through `any`.
 - If an error's type is a slice, a map or the like, it's made by its literal, its declaration or its latest `append`.
   A function that adds to one that it got from a call makes it anew, at that call.
 - Such a list holds only what's put in that list, at any time and under any of its names. Its steps are like those
@@ -108,3 +115,22 @@
   the error of a function that's passed to `Go` or `TryGo` on the same variable, or a blank if the group may
   have another name too. Any other library's error is a blank. A package variable that's never changed, as in
   `var New = errors.New`, is the function that it names.
+
+## Other rules, with `--log`
+- A leading date and time is dropped. The rest is a JSON object, or else all `key=value` pairs, or else a level, a
+  message and pairs that include an error, or else all message. Broken JSON is refused, as is a line with neither
+  a message nor an error.
+- The message is under `msg` or `message`, and the error under `err` or `error`. The first of each in the line that
+  isn't empty counts. A key may be quoted, as slog does. An escape that isn't UTF-8, such as `\xff`, is read as U+FFFD.
+- A chain may start at a logging call, if its message has some fixed text and fits the line's. If the line has an
+  error, the call must log one that fits, under the same key and outside any group. If it has none, the call's is ignored.
+- A message's own fixed text may be in its format, a string, a caller's constant, or an error that's made on the spot.
+  Newlines at its end are left out, unless the line's message ends with one. Levels aren't compared.
+- A key that can't be followed may be the line's, if its value is an error.
+- A function that logs what it's passed is a helper. Its chain starts at the outermost caller that supplies an error,
+  a list of arguments or fields, or known text for the message or the error. Those that only pass the error up to
+  the call are listed.
+- A chain for the error by itself is listed too, unless some chain from a logging call matches at least as much fixed
+  text within the error. If the line has only a message, all the chains that it has without `--log` are listed.
+- Fixed text is counted, and chains are ranked, over the message and the error together.
+- The report only points to an end of the line if there's no separate error. That end may fit a logging call.
