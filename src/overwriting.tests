@@ -170,8 +170,74 @@ test "an error is only overwritten from then on, but under each of its names" {
 
 test "a copy that's in an interface can't be overwritten, and a pointer can" {
   (error, count) = each((`E{"none"}`, 0), (`&E{"none"}`, 1), (`newE("none")`, 1))
-  grammar = getting("var err error = {error}; lib.Fill(err); return err")
+  grammar = getting("var err error = {error}; lib.Decode(err); return err")
   expect chains(grammar, "F: api: declined").size == count
+}
+
+test "a plain error is only overwritten by a function whose name says that it decodes" {
+  (use, count) = each(
+    (`lib.Observe(err)`, 0),
+    (`lib.Client().Fail(1, err)`, 0),
+    (`fmt.Sscan("x", err)`, 0),
+    (`lib.MustDecode(err)`, 0),
+    (`observe(err)`, 0),
+    (`observeError(e)`, 0),
+    (`var v any = err; lib.Observe(v)`, 0),
+    (`all := []error{err}; lib.Observe(all...); err = all[0]`, 0),
+    (`lib.Observe(&struct{ V any }{err})`, 0),
+    (`func() { lib.Observe(err) }()`, 0),
+    (`lib.DecodeBody(err)`, 1),
+    (`json.Unmarshal(body, err)`, 1),
+    (`lib.Row().Scan(err)`, 1),
+    (`lib.Observe(err); decode(err)`, 1),
+    (`unmarshal(body, err)`, 1),
+    (`c.unmarshal(body, err)`, 1),
+    (`c.stream.Decode(err)`, 1),
+    (`lib.Observe(&struct{ V any }{1}); decode(&struct{ V any }{err})`, 1),
+    (`lib.Observe(e)`, 1),
+    (`lib.Observe(err.(*E))`, 1),
+    (`switch p := err.(type) { case *E: lib.Observe(p) }`, 1),
+  )
+
+  grammar = getting(
+    `e := &E{Msg: "none"}; var err error = e; USE; return err`.replace("USE", use),
+    `func observe(v any) { lib.Observe(v) }; func observeError(err error) { lib.Observe(err) }`,
+  )
+
+  expect chains(grammar, "F: api: declined").size == count
+  expect chains(grammar, "F: api: none").size == 1
+}
+
+test "canceling a context with an error adds no chain" {
+  file = `
+    package p
+    import ("context"; "fmt")
+    type E struct{ Op, Msg string }
+    func (e *E) Error() string { return e.Op + ": " + e.Msg }
+    func load() error { return &E{"load", "not found"} }
+    func save() error { return &E{"save", "conflict"} }
+    func work(n int) error { if n > 0 { return load() }; return save() }
+    func Run(n int, stop context.CancelCauseFunc) error {
+      err := work(n)
+      stop(err)
+      return fmt.Errorf("run: %w", err)
+    }
+    `
+
+  expect report_of(file, "run: load: not found") == `
+    One chain fits this line.
+
+    Chain 1: p.Run → p.work → p.load
+    Fixed text: 20 of 20 bytes
+      #1  p.go:11  p.Run writes "run: {#2}"
+      #2  p.go:9   p.Run calls p.work
+      #3  p.go:7   p.work calls p.load
+      #4  p.go:5   p.load writes "{e.Op}: {e.Msg}"
+                     e.Op = "load"
+                     e.Msg = "not found"
+    Likely origin: p.load at p.go:5
+
+    `
 }
 
 test "a line that begins at the error has one chain, whether or not it has the default" {

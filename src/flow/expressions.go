@@ -83,7 +83,7 @@ func (b *body) value(expr ast.Expr) ID {
 				return b.value(expr.X)
 			}
 			switch f := b.fateOf[expr]; {
-			case f == overwritten && b.pointsToError(expr.X):
+			case f&^decodedInto == overwritten && b.pointsToError(expr.X):
 				// A decoder fills in the error that's there.
 			case !isErrorByValue(b.typeOf(expr.X)):
 				b.expose(expr.X, !b.isLibraryArgument[expr])

@@ -37,6 +37,7 @@ const (
 	appendedTo                   // It's a slice, and what's beyond its end may be replaced.
 	target                       // It's a pointer that errors.As stores through.
 	overwritten                  // A library may store through it.
+	decodedInto                  // It's overwritten, and would be even if it were a plain error.
 
 	// What happens to a slice doesn't happen to its elements, or to a slice that it's in.
 	shallow = edited | appendedTo
@@ -44,6 +45,14 @@ const (
 
 // isShared reports whether an expression's reference has another name from then on.
 func (f fate) isShared() bool { return f&(renamed|kept) != 0 }
+
+// despitePlainError is the fate of x, if it's &x or x.(T) that's handed over. That isn't a plain error, even if x is.
+func (f fate) despitePlainError() fate {
+	if f&overwritten != 0 {
+		return f | decodedInto
+	}
+	return f
+}
 
 // isReference reports whether a copy of a value may share an error or a function with it.
 func isReference(t types.Type) bool {
@@ -79,6 +88,9 @@ func (r *reader) befall(h holder, f fate) {
 			f &^= returned // The function that returns it isn't the one that stored it.
 		}
 	}
+	if expr, ok := h.(ast.Expr); ok && f&(overwritten|decodedInto) == overwritten && r.isPlainError(r.typeOf(expr)) {
+		f &^= overwritten
+	}
 	if f == 0 || f&^r.fateOf[h] == 0 {
 		return
 	}
@@ -101,7 +113,7 @@ func (r *reader) befall(h holder, f fate) {
 			if _, isFunction := t.Underlying().(*types.Signature); isFunction {
 				f &^= overwritten
 			}
-			r.befallFields(t)
+			r.befallFields(t, f&(overwritten|decodedInto))
 		}
 		r.befallParts(h, f&^handedBack)
 	}
@@ -126,9 +138,12 @@ func (r *reader) befallParts(expr ast.Expr, f fate) {
 		} else {
 			f &^= target // If x is a pointer too, nothing is stored through that.
 		}
+		if expr.Op == token.AND && r.isPlainError(r.typeOf(expr.X)) {
+			f = f.despitePlainError()
+		}
 		r.befall(expr.X, f)
 	case *ast.TypeAssertExpr:
-		r.befall(expr.X, f)
+		r.befall(expr.X, f.despitePlainError())
 	case *ast.SliceExpr:
 		if f&appendedTo != 0 && expr.High != nil && !expr.Slice3 {
 			f |= edited

@@ -170,9 +170,9 @@ func (h *handovers) assign(function ast.Node, targets []ast.Expr, exprs ...ast.E
 func (h *handovers) storeThrough(pointer ast.Expr, t types.Type) {
 	if isErrorByValue(t) && !h.isList(t) {
 		h.isReplaced[namedOf(t)] = true
-		h.befall(pointer, overwritten)
+		h.befall(pointer, overwritten|decodedInto)
 	} else if isTypeParameter(t) {
-		h.befall(pointer, overwritten)
+		h.befall(pointer, overwritten|decodedInto)
 	}
 }
 

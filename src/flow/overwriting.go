@@ -15,6 +15,7 @@ var (
 		`^(Is|Encode|Marshal)([A-Z]|$)|^With(Cause|Error|Fields?|Messagef?|Stack)?$|Equals?$|` +
 		`^(AnErr|Any|CaptureException|Cause|Compare|Diff|Dump|Interface|RecordError|TypeOf|Unwrap)$`)
 	decodingName = regexp.MustCompile(`^([FS]?[sS]can|Decode|Unmarshal)`) // These store, even in such a package.
+	decoderName  = regexp.MustCompile(`^(Decode|Scan|Unmarshal)`)         // Only these store in a plain error.
 )
 
 // onlyReads reports whether a library's function leaves its arguments as they are.
@@ -29,6 +30,22 @@ func (p *program) onlyReads(function ast.Expr) bool {
 			ok && readingPackage.MatchString(imported.Imported().Name()) && !decodingName.MatchString(name)
 	}
 	return false
+}
+
+// lastName returns the name in f or x.f, or else "".
+func lastName(expr ast.Expr) string {
+	switch expr := withoutTypeArguments(ast.Unparen(expr)).(type) {
+	case *ast.Ident:
+		return expr.Name
+	case *ast.SelectorExpr:
+		return expr.Sel.Name
+	}
+	return ""
+}
+
+// isPlainError reports whether t is Go's own type error, or a collection of those.
+func (r *reader) isPlainError(t types.Type) bool {
+	return pointee(t) == t && types.Unalias(r.heldError(t)) == types.Universe.Lookup("error").Type()
 }
 
 // heldError returns the type of the errors that a value of type t is or has as its elements, or else nil.
@@ -99,19 +116,19 @@ func (b *body) overwrittenText(expr ast.Expr, t types.Type, arguments []ID) ID {
 
 // befallFields is told of a type whose value a library may overwrite, along with what its fields refer to.
 // An error's own fields are left to overwrittenText, which tells one instance from another.
-func (r *reader) befallFields(t types.Type) {
-	if r.fateOf[t] != 0 || isError(t) {
+func (r *reader) befallFields(t types.Type, f fate) {
+	if f&^r.fateOf[t] == 0 || isError(t) {
 		return
 	}
-	r.fateOf[t] = overwritten
+	r.fateOf[t] |= f
 	if container, ok := t.Underlying().(interface{ Elem() types.Type }); ok {
-		r.befallFields(container.Elem())
+		r.befallFields(container.Elem(), f)
 		return
 	}
 	for _, field := range fieldsOf(t) {
 		if iface, ok := field.Type().Underlying().(*types.Interface); (field.Exported() || field.Embedded()) && (!ok || iface.Empty()) {
-			r.befall(field, overwritten)
-			r.befallFields(field.Type())
+			r.befall(field, f)
+			r.befallFields(field.Type(), f)
 		}
 	}
 }
