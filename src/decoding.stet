@@ -34,12 +34,7 @@ pub fn decode(grammar: Grammar, line: Str, top: Top) -> Decoding {
     line.ends_with(end.line) and end.is_allowed_by(grammar)
   }
 
-  // One more than `top` is asked for, to learn whether any are left out.
-  var explanations = List<Explanation>()
-  for chain in search.best_chains(grammar, line, [0], top.saturating_add(1))[0] {
-    found = explanation.explain(grammar, chain, line) else panic("the search's chains fit the line")
-    if found.fixed_size() > 0 { explanations.push(found) }
-  }
+  var explanations = candidates(grammar, line, top)
 
   // They're already in this order. Sorting proves it, with no proof about the search.
   explanations.sort_by(found => -found.fixed_size())
@@ -49,9 +44,24 @@ pub fn decode(grammar: Grammar, line: Str, top: Top) -> Decoding {
   Decoding { explanations, left_out, better_end: best_end(grammar, line, to_beat) }
 }
 
+// The best explanations that have some fixed text. One more than `top` is asked for, to learn
+// whether any are left out.
+pub fn candidates(grammar: Grammar, line: Str, top: Top) -> List<Explanation> {
+  claim every found in result { found.line == line and found.fixed_size() > 0 }
+  claim every found in result { found.is_allowed_by(grammar) }
+
+  var explanations = List<Explanation>()
+  for chain in search.best_chains(grammar, line, [0], top.saturating_add(1))[0] {
+    found = explanation.explain(grammar, chain, line) else panic("the search's chains fit the line")
+    if found.fixed_size() > 0 { explanations.push(found) }
+  }
+
+  explanations
+}
+
 // A line that's pasted from a log often begins with a time or a label that no error has. Looks for
 // the error at each later word that some message begins with.
-fn best_end(grammar: Grammar, line: Str, to_beat: Int) -> Explanation? {
+pub fn best_end(grammar: Grammar, line: Str, to_beat: Int) -> Explanation? {
   claim if result is some(end) { line.ends_with(end.line) and end.is_allowed_by(grammar) }
 
   var openings = Set<Text>()

@@ -10,6 +10,12 @@ pub data LoggedError { key: Key, text: Text }
 // The message is empty if the line has none.
 pub data Logged { message: Text, error: LoggedError? }
 
+// The message and then the error, with nothing between them.
+pub fn Logged.joined(self) -> Text { @message + (@error?.text else "") }
+
+// What a chain explains if it doesn't start at a logging call.
+pub fn Logged.by_itself(self) -> Text { @error?.text else @message }
+
 pub type Refusal = broken_json(Text) | nothing_to_decode
 
 type Pair { key: Text, value: Text }

@@ -1,10 +1,12 @@
-// errdecode [--top N] [--tags LIST] SERVICE [LINE]
+// errdecode [--log] [--top N] [--tags LIST] SERVICE [LINE]
 //
 // Exits with 0 if a chain fits the line, with 1 if none does, and with 2 if it couldn't find out.
 import cli
 import io
 import system
 import ./decoding { Top }
+import ./log_decoding
+import ./log_line
 import ./messages
 import ./report
 import ./source { File, GoReader }
@@ -13,6 +15,7 @@ import ./source { File, GoReader }
 data Options {
   service: cli.File,   // the folder with the service's go.mod
   line: cli.AnyText?,  // the error message, which is otherwise read from standard input
+  log: Bool,           // read LINE as a whole log line, such as one in JSON
   top: Top = 5,        // how many chains to show
   tags: Text = "",     // Go build tags, with commas between them
 }
@@ -77,10 +80,17 @@ fn warn(message: Str) {
 fn run(options: Options) -> Bool {
   files = read_service(options.service.path())
   line = read_line(options.line)
+  logged = if options.log { log_line.read(line) } else { none }
   found = GoReader.read(files, options.tags.split(',').filter(tag => tag != "").map(tag => "{tag}"))
   for warning in found.warnings { warn(warning) }
 
   grammar = messages.grammar_of(found)
+  if logged is some(whole) {
+    listing = log_decoding.decode(grammar, whole, options.top)
+    io.write_stdout(report.log_report(grammar, whole, listing))
+    return not listing.explanations.is_empty()
+  }
+
   decoded = decoding.decode(grammar, line, options.top)
   io.write_stdout(report.report(grammar, line, decoded))
   not decoded.explanations.is_empty()
@@ -91,6 +101,8 @@ fn main() -> u8 {
   has_chain = run(options) catch e {
     message = match e {
       Failure(failure) => failure.message
+      log_line.Refusal(:broken_json(reason)) => "can't read the log line: {reason}"
+      log_line.Refusal(:nothing_to_decode) => "the line has neither a message nor an error"
       io.Error(error) => "{error}"
     }
 

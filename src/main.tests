@@ -70,3 +70,27 @@ test "input that can't be used is refused with 2" with scenarios {
     expect run_command("shop x --top 0").exit_code == 2
   })
 }
+
+test "--log takes a whole line, and says what it found there" with scenarios {
+  with_service(() => {
+    expect run_command(`shop --log '{"err":"-1 rows"}'`)
+      == CommandResult { stdout: "Error: \"-1 rows\"\n\n{one_chain}" }
+    expect run_command("shop --log", input: "2027/01/09 14:03:07 -1 rows\n")
+      == CommandResult { stdout: "Message: \"-1 rows\"\n\n{one_chain}" }
+    expect run_command("shop --log 'msg=no err=unpaid'") == CommandResult {
+      exit_code: 1,
+      stdout: "Message: \"no\"\nError: \"unpaid\"\n\nNo chain fits this line.\n",
+    }
+
+    expect run_command("shop --log 'msg=no err=unpaid' --tags paid").exit_code == 0
+  })
+}
+
+test "a log line that can't be used is refused with 2" with scenarios {
+  with_service(() => {
+    expect run_command(`shop --log '{"level":"ERROR","msg":"bill failed","err":"load: acc'`)
+      == refusal("can't read the log line: must be JSON, but ends too soon")
+    expect run_command("shop --log level=error")
+      == refusal("the line has neither a message nor an error")
+  })
+}

@@ -2,8 +2,16 @@
 import ./decoding { Decoding }
 import ./explanation { Explanation }
 import ./grammar { Grammar }
+import ./log_line { Logged }
 import ./source { Site }
 import ./trace { Entry, Trace }
+
+pub fn log_report(grammar: Grammar, logged: Logged, decoding: Decoding) -> Text {
+  var heading = ""
+  if logged.message != "" { heading.add("Message: {quoted(logged.message)}\n") }
+  if logged.error is some(error) { heading.add("Error: {quoted(error.text)}\n") }
+  "{heading}\n{report(grammar, logged.joined(), decoding)}"
+}
 
 pub fn report(grammar: Grammar, line: Str, decoding: Decoding) -> Text {
   var lines: List<Text> = [summary(decoding)]
