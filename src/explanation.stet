@@ -189,6 +189,13 @@ pub fn Explanation.fixed_size(self) -> Int {
   @slots.sum(slot => slot.shape.fixed_size())
 }
 
+// The position of the slot that's between a log's message and its error, if it has both.
+pub fn Explanation.boundary(self) -> Size? {
+  claim if result is some(at) { at < @slots.size }
+
+  @slots.find_where(slot => slot.shape is :boundary(_))
+}
+
 // The pieces with each blank as long as it can be, if that's another way to cut the line.
 pub fn Explanation.other_pieces(self) -> List<Text>? {
   claim if result is some(other) { pattern.joined(other) == @line.bytes }

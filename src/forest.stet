@@ -184,6 +184,10 @@ fn Parser.next_start(edit self, symbols: [Symbol], from: Size, to: Size) -> Size
     return if at + text.size <= to { at } else { none }
   }
 
+  if symbols.first() is some(:slot(slot)) and slot.shape is :boundary(offset) {
+    return if from <= offset <= to { offset } else { none }
+  }
+
   for at in from..=to {
     if @line.is_boundary(at) { return at }
   }

@@ -31,6 +31,7 @@ pub data Step {
 
 pub type Action =
   | writes          // makes an error, which may wrap others
+  | logs            // logs a message, and perhaps an error after a boundary
   | calls(Text)     // gets an error from this function of the service
   | uses(Text)      // takes this sentinel error
   | reads(Text)     // takes an error that was left in this variable, field or channel

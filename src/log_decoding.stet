@@ -1,18 +1,61 @@
 // Everything that the report says about a whole log line.
-import ./decoding { Decoding, Top }
+import ./decoding { Top }
+import ./explanation { Explanation }
 import ./grammar { Grammar }
 import ./log_line { Logged }
+import ./search
 
-pub fn decode(returned: Grammar, logged: Logged, top: Top) -> Decoding {
-  var explanations = decoding.candidates(returned, logged.by_itself(), top)
-  left_out = explanations.get(top)?.fixed_size()
-  explanations.truncate(top)
-  if logged.error is not none { return Decoding { explanations, left_out, better_end: none } }
+// A service's messages. `logging` is made for one line, and has a boundary if that has an error.
+pub data Grammars { returned: Grammar, logging: Grammar }
 
-  to_beat = explanations.first()?.fixed_size() else 0
-  Decoding {
-    explanations,
-    left_out,
-    better_end: decoding.best_end(returned, logged.message, to_beat),
+// A chain that starts at a logging call explains the whole line. Any other only explains its error,
+// or its message if that's all it has.
+pub data Listed { found: Explanation, is_from_call: Bool }
+
+// The fields are as in a Decoding.
+pub data LogDecoding { chains: List<Listed>, left_out: Int?, better_end: Explanation? }
+
+pub fn Grammars.of(self, chain: Listed) -> read Grammar {
+  if chain.is_from_call { @logging } else { @returned }
+}
+
+pub fn decode(grammars: Grammars, logged: Logged, top: Top) -> LogDecoding {
+  var chains = List<Listed>()
+  for found in decoding.candidates(grammars.logging, logged.joined(), top) {
+    chains.push(Listed { found, is_from_call: true })
   }
+
+  // A library may have logged the line, or handed the error to the call.
+  matched = if chains.is_empty() { 0 } else { most_of_error(grammars.logging, logged) }
+  for found in decoding.candidates(grammars.returned, logged.by_itself(), top) {
+    if found.fixed_size() > matched { chains.push(Listed { found, is_from_call: false }) }
+  }
+
+  chains.sort_by(chain => (-chain.found.fixed_size(), step_count(grammars.of(chain), chain.found)))
+  left_out = chains.get(top)?.found.fixed_size()
+  chains.truncate(top)
+  to_beat = chains.first()?.found.fixed_size() else 0
+  LogDecoding { chains, left_out, better_end: best_end(grammars, logged, to_beat) }
+}
+
+// The most fixed text that any chain from a logging call matches within the error. That chain may
+// be far down the list, since the message counts there too.
+fn most_of_error(logging: Grammar, logged: Logged) -> Int {
+  if logged.error is none { return 0 }
+  line = logged.joined()
+  chain = search.best_chains(logging, line, [0], 1, logged.message.size)[0].first() else return 0
+  found = explanation.explain(logging, chain, line) else panic("the search's chains fit the line")
+  boundary = found.boundary() else panic("a logging call's chain has a boundary")
+  found.slots[boundary..].sum(slot => slot.shape.fixed_size())
+}
+
+fn step_count(grammar: Grammar, found: Explanation) -> Int {
+  found.links.count(link => grammar.productions[link.production].step is not none)
+}
+
+fn best_end(grammars: Grammars, logged: Logged, to_beat: Int) -> Explanation? {
+  if logged.error is not none { return none }
+  returned = decoding.best_end(grammars.returned, logged.message, to_beat)
+  decoding.best_end(grammars.logging, logged.message, returned?.fixed_size() else to_beat)
+    else returned
 }

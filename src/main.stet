@@ -5,7 +5,8 @@ import cli
 import io
 import system
 import ./decoding { Top }
-import ./log_decoding
+import ./grammar { Grammar }
+import ./log_decoding { Grammars }
 import ./log_line
 import ./messages
 import ./report
@@ -86,9 +87,10 @@ fn run(options: Options) -> Bool {
 
   grammar = messages.grammar_of(found)
   if logged is some(whole) {
-    listing = log_decoding.decode(grammar, whole, options.top)
-    io.write_stdout(report.log_report(grammar, whole, listing))
-    return not listing.explanations.is_empty()
+    grammars = Grammars { returned: grammar, logging: Grammar.new() }
+    listing = log_decoding.decode(grammars, whole, options.top)
+    io.write_stdout(report.log_report(grammars, whole, listing))
+    return not listing.chains.is_empty()
   }
 
   decoded = decoding.decode(grammar, line, options.top)

@@ -7,7 +7,8 @@ pub type Shape =
   | anything
   | integer
   | boolean
-  | quoted  // a string as %q prints it
+  | quoted          // a string as %q prints it
+  | boundary(Size)  // no text, at just this offset, where a log's message ends and its error begins
 
 // `name` is the Go expression that's printed here. A format's own text has none.
 pub data Slot { name: Text?, shape: Shape }
@@ -25,6 +26,7 @@ pub fn Shape.accepts(self, text: Str) -> Bool {
     :integer => is_integer(text)
     :boolean => text == "true" or text == "false"
     :quoted => quoted_size(text.bytes) == text.size
+    :boundary(_) => text == ""
   }
 }
 
@@ -57,6 +59,7 @@ pub fn Shape.reach(self, line: Str, from: Int) -> (Int, Int)? {
       (from + 1, line.bytes.skip(from + if rest.starts_with("-") { 1 } else { 0 }, decimal))
     :boolean => (from + "true".size, from + "false".size)
     :quoted => quoted_size(rest.bytes).map(size => (from + size, from + size))
+    :boundary(offset) => if from == offset { (from, from) } else { none }
   }
 }
 

@@ -2,20 +2,35 @@
 import ./decoding { Decoding }
 import ./explanation { Explanation }
 import ./grammar { Grammar }
+import ./log_decoding { Grammars, LogDecoding }
 import ./log_line { Logged }
 import ./source { Site }
-import ./trace { Entry, Trace }
+import ./trace { Entry, Part, Trace }
 
-pub fn log_report(grammar: Grammar, logged: Logged, decoding: Decoding) -> Text {
-  var heading = ""
-  if logged.message != "" { heading.add("Message: {quoted(logged.message)}\n") }
-  if logged.error is some(error) { heading.add("Error: {quoted(error.text)}\n") }
-  "{heading}\n{report(grammar, logged.joined(), decoding)}"
-}
+// One chain, as the report shows it.
+type Traced { trace: Trace, found: read Explanation }
 
 pub fn report(grammar: Grammar, line: Str, decoding: Decoding) -> Text {
-  var lines: List<Text> = [summary(decoding)]
-  if decoding.better_end is some(end) {
+  all = decoding.explanations.map(found => Traced { trace: Trace.of(grammar, found), found })
+  worded(all, decoding.left_out, decoding.better_end, line.size)
+}
+
+pub fn log_report(grammars: Grammars, logged: Logged, decoding: LogDecoding) -> Text {
+  var text = ""
+  if logged.message != "" { text.add("Message: {quoted(logged.message)}\n") }
+  if logged.error is some(error) { text.add("Error: {quoted(error.text)}\n") }
+
+  all = decoding.chains.map(chain => Traced {
+    trace: Trace.of(grammars.of(chain), chain.found),
+    found: chain.found,
+  })
+
+  "{text}\n{worded(all, decoding.left_out, decoding.better_end, logged.joined().size)}"
+}
+
+fn worded(all: [Traced], left_out: Int?, better_end: Explanation?, line_size: Size) -> Text {
+  var lines: List<Text> = [summary(all.map(chain => chain.found.fixed_size()), left_out)]
+  if better_end is some(end) {
     lines.push(
       "The line may begin with a logger's text. Try again with just this end of it, of "
         + "which {end.fixed_size().with_noun("byte is", "bytes are")} fixed text:"
@@ -23,11 +38,11 @@ pub fn report(grammar: Grammar, line: Str, decoding: Decoding) -> Text {
     lines.push("  {escaped(end.line, "")}")
   }
 
-  for index, found in decoding.explanations {
-    trace = Trace.of(grammar, found)
+  for index, traced in all {
+    Traced { trace, found } = traced
     lines.push("")
     lines.push("Chain {index + 1}: {trace.functions().join(" → ")}")
-    lines.push("Fixed text: {found.fixed_size()} of {line.size} bytes")
+    lines.push("Fixed text: {found.fixed_size()} of {line_size} bytes")
     lines.append(step_lines(trace, found))
     lines.push("Likely origin: {origin(trace)}")
   }
@@ -35,19 +50,19 @@ pub fn report(grammar: Grammar, line: Str, decoding: Decoding) -> Text {
   lines.join("\n") + "\n"
 }
 
-fn summary(decoding: Decoding) -> Text {
-  all = decoding.explanations
+// `all` has the fixed text of each chain that's shown.
+fn summary(all: [Int], left_out: Int?) -> Text {
   best = all.first() else return "No chain fits this line."
-  if all.size == 1 and decoding.left_out is none { return "One chain fits this line." }
+  if all.size == 1 and left_out is none { return "One chain fits this line." }
 
-  count = if decoding.left_out is not none {
+  count = if left_out is not none {
     "More than {all.size.with_noun("chain fits", "chains fit")} this line, and --top shows more."
   } else {
     "{all.size} chains fit this line."
   }
 
-  tied = all.count(found => found.fixed_size() == best.fixed_size())
-  tie = if decoding.left_out == best.fixed_size() {
+  tied = all.count(size => size == best)
+  tie = if left_out == best {
     " Some that aren't shown match as much as the first."
   } else if tied > 1 {
     " The first {tied} match equally much."
@@ -86,24 +101,34 @@ fn step_lines(trace: Trace, found: Explanation) -> List<Text> {
 
 fn action(entry: Entry, found: Explanation) -> Text {
   match entry.step.action {
-    :writes => "writes {template(entry, found)}"
+    :writes => "writes {template(entry.parts, found)}"
+    :logs => logs(entry.parts, found)
     :calls(callee) => "calls {callee}"
-    :uses(name) if entry.parts is [:piece(_)] => "uses {name}, which is {template(entry, found)}"
+    :uses(name) if entry.parts is [:piece(_)] =>
+      "uses {name}, which is {template(entry.parts, found)}"
     :uses(name) => "uses {name}"
     :reads(name) => "reads {escaped(name, "")}"
     :receives(name) => "gets an error from {escaped(name, "")}"
   }
 }
 
+fn logs(parts: [Part], found: Explanation) -> Text {
+  boundary = found.boundary() else return "logs {template(parts, found)}"
+  at = parts.find(:piece(boundary)) else panic("the logging call has the boundary")
+  error = template(parts[at + 1..], found)
+  is_bare = parts.size == at + 2 and error.starts_with("\"\{")
+  "logs {template(parts[..at], found)} with {if is_bare { error[1..error.size - 1] } else { error }}"
+}
+
 // A step's text, with a blank's name or a wrapped step's number in braces.
-fn template(entry: Entry, found: Explanation) -> Text {
-  parts = entry.parts.map(part => match part {
+fn template(parts: [Part], found: Explanation) -> Text {
+  words = parts.map(part => match part {
     :entry(index) => "\{#{index + 1}}"
     :piece(at) if found.slots[at].name is some(name) => "\{{escaped(name, "\\}")}}"
     :piece(at) => escaped(found.pieces[at], "\\\"\{")
   })
 
-  "\"{parts.join("")}\""
+  "\"{words.join("")}\""
 }
 
 fn origin(trace: Trace) -> Text {

@@ -9,8 +9,20 @@ import ./grammar { Chain, Grammar, Look, Production, ProductionId }
 // with more fixed text come first, and then those with fewer steps. Of the chains that differ only
 // in their route through a loop of `Grammar.loops`, just the shortest is returned. Chains whose
 // productions look the same are one chain, and so are those that differ only in `varied_text`.
-pub fn best_chains(grammar: Grammar, line: Str, offsets: [Size], limit: Int) -> List<List<Chain>> {
-  parsed = forest.parse(grammar, line, offsets)
+//
+// Fixed text only counts after `boundary`, which is 0 or the offset of a boundary in every chain.
+pub fn best_chains(
+  grammar: Grammar,
+  line: Str,
+  offsets: [Size],
+  limit: Int,
+  boundary: Size = 0,
+) -> List<List<Chain>> {
+  var parsed = forest.parse(grammar, line, offsets)
+  for edit way in parsed.ways {
+    if parsed.goals[way.goal].from < boundary { way.blank_bytes = 0 }
+  }
+
   var search = Search.new(grammar, parsed, limit)
   search.run(grammar)
   parsed.roots.map(root => search.settled[root].map(found => search.chain_of(found.tree)))

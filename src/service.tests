@@ -43,6 +43,7 @@ fn outline(grammar: Grammar, found: Explanation) -> Text {
     step = grammar.productions[link.production].step else continue
     action = match step.action {
       :writes => "!"
+      :logs => "#"
       :calls(callee) => ">{callee.trim_prefix("p.")}"
       :uses(name) => "={name.trim_prefix("p.")}"
       :reads(name) => "~{name}"
