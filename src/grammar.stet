@@ -52,6 +52,11 @@ pub fn Grammar.add_production(edit self, take production: Production) -> Product
   ProductionId.at(@productions, @productions.size - 1)
 }
 
+pub fn Grammar.add_to(edit self, rule: RuleId, take production: Production) {
+  id = @add_production(production)
+  @rules[rule].push(id)
+}
+
 // The rule whose message a production passes on unchanged, as `return load()` does.
 pub fn Production.passed_rule(self) -> RuleId? {
   if @symbols is [:rule(rule)] { rule } else { none }

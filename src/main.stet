@@ -5,7 +5,6 @@ import cli
 import io
 import system
 import ./decoding { Top }
-import ./grammar { Grammar }
 import ./log_decoding { Grammars }
 import ./log_line
 import ./messages
@@ -82,12 +81,14 @@ fn run(options: Options) -> Bool {
   files = read_service(options.service.path())
   line = read_line(options.line)
   logged = if options.log { log_line.read(line) } else { none }
-  found = GoReader.read(files, options.tags.split(',').filter(tag => tag != "").map(tag => "{tag}"))
+  tags = options.tags.split(',').filter(tag => tag != "").map(tag => "{tag}")
+  found = GoReader.read(files, tags)
   for warning in found.warnings { warn(warning) }
 
   grammar = messages.grammar_of(found)
   if logged is some(whole) {
-    grammars = Grammars { returned: grammar, logging: Grammar.new() }
+    logging = messages.logging_grammar(GoReader.read_logs(files, tags), whole)
+    grammars = Grammars { returned: grammar, logging }
     listing = log_decoding.decode(grammars, whole, options.top)
     io.write_stdout(report.log_report(grammars, whole, listing))
     return not listing.chains.is_empty()

@@ -94,3 +94,11 @@ test "a log line that can't be used is refused with 2" with scenarios {
       == refusal("the line has neither a message nor an error")
   })
 }
+
+test "a chain may only start at a logging call with --log" with scenarios {
+  with_service(() => {
+    scenarios.write_file("shop/a.go", `package a; import "log"; func A() { log.Print("up") }`)
+    expect run_command("shop up").exit_code == 1
+    expect run_command("shop up --log").stdout.contains(`#1  a.go:1  a.A logs "up"`)
+  })
+}

@@ -2,14 +2,16 @@
 // values.
 import ./formats { Progress, Verb }
 import ./grammar { Action, Grammar, Production, ProductionId, RuleId, Step, Symbol }
+import ./log_line { Logged }
 import ./pattern { Slot }
 import ./resolver { FrameId, Resolver, Term, View, unbound }
 import ./source {
   Argument, Call, Format, Named, Overwritten, SiteId, Source, TypeId, ValueId, nil_value,
   plain_type,
 }
+import ./wording
 
-part overwriting, picking, printing
+part logging, overwriting, picking, printing
 
 pub fn grammar_of(source: Source) -> Grammar {
   var builder = Builder { source, resolver: Resolver.new(source) }
@@ -59,13 +61,16 @@ fn Builder.add_if_new(edit self, value: ValueId) {
   if @reached.has(value) { return }
   @unstarted.push(Sought { term: Term { value, frame: unbound } })
   loop {
-    if @unfilled.pop() is some((rule, sought)) {
-      for leaf in @find(sought) {
-        productions = @productions_of(leaf)
-        @grammar.rules[rule].append(productions)
-      }
-    } else {
-      @add_starts(@unstarted.pop() else return)
+    @fill_rules()
+    @add_starts(@unstarted.pop() else return)
+  }
+}
+
+fn Builder.fill_rules(edit self) {
+  while @unfilled.pop() is some((rule, sought)) {
+    for leaf in @find(sought) {
+      productions = @productions_of(leaf)
+      @grammar.rules[rule].append(productions)
     }
   }
 }
@@ -167,6 +172,7 @@ fn Builder.productions_of(edit self, leaf: Sought) -> List<ProductionId> {
       | :picked(_)
       | :contents(_)
       | :overwritten(_)
+      | :logging_call(_)
       | :decoded => []
   }
 

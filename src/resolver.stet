@@ -56,6 +56,7 @@ fn inputs_of(source: Source, value: Value) -> List<ValueId> {
     :picked(picked) => [picked.value]
     :unboxed(unboxed) => [unboxed.interface]
     :stored(stored) => if stored.is_local { [stored.value] } else { [] }
+    :logging_call(call) => [call.message]
     :text(_) | :decoded | :parameter(_) => []
   }
 }

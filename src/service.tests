@@ -2,6 +2,8 @@
 import ./decoding
 import ./explanation { Explanation }
 import ./grammar { Grammar }
+import ./log_decoding { Grammars }
+import ./log_line { Logged }
 import ./messages
 import ./report
 import ./source { File, GoReader }
@@ -35,6 +37,41 @@ pub fn reported(grammar: Grammar, line: Str, label: Str) -> Text {
 pub fn report_of(file: Str, line: Str) -> Text {
   grammar = grammar_of_files([("go.mod", "module m\n\ngo 1.23\n"), ("p.go", file)])
   report.report(grammar, line, decoding.decode(grammar, line, 5))
+}
+
+fn log_grammars(file: Str, logged: Logged) -> Grammars {
+  files = [File { path: "p.go", contents: file.bytes }]
+  source = GoReader.read(files, [])
+  expect source.warnings == []
+  logging = messages.logging_grammar(GoReader.read_logs(files, []), logged)
+  Grammars { returned: messages.grammar_of(source), logging }
+}
+
+// As `chains`, for a whole log line and a service that has just this file. "#" is a logging call.
+pub fn log_chains(file: Str, line: Str) -> List<Text> {
+  logged = log_line.read(line)
+  grammars = log_grammars(file, logged)
+  log_decoding.decode(grammars, logged, 20).chains
+    .map(chain => outline(grammars.of(chain), chain.found))
+}
+
+pub fn log_report_of(file: Str, line: Str) -> Text {
+  logged = log_line.read(line)
+  grammars = log_grammars(file, logged)
+  report.log_report(grammars, logged, log_decoding.decode(grammars, logged, 5))
+}
+
+// A file in which a() and b() return their names, and that has these declarations too.
+pub fn logging_file(declarations: Str) -> Text {
+  `
+    package p
+    import ("context"; "errors"; "fmt"; "log"; "log/slog"; "net/http"; "os"; "testing"; "x/lib")
+    import ("github.com/rs/zerolog"; zlog "github.com/rs/zerolog/log"; "github.com/sirupsen/logrus"; "go.uber.org/zap")
+    func a() error { return errors.New("a") }
+    func b() error { return errors.New("b") }
+
+    `
+    + declarations
 }
 
 fn outline(grammar: Grammar, found: Explanation) -> Text {

@@ -4,8 +4,12 @@ package main
 
 import "errdecode/src/flow"
 
-func Read(files []File, tags []string) Source {
-	graph := flow.Read(convert(files, func(file File) flow.File { return flow.File(file) }), tags)
+func Read(files []File, tags []string) Source { return readSource(files, tags, false) }
+
+func ReadLogs(files []File, tags []string) Source { return readSource(files, tags, true) }
+
+func readSource(files []File, tags []string, readsLogs bool) Source {
+	graph := flow.Read(convert(files, func(file File) flow.File { return flow.File(file) }), tags, readsLogs)
 	return Source{
 		Functions: convert(graph.Functions, func(f flow.Function) Function { return Function(f) }),
 		Sites:     convert(graph.Sites, func(site flow.Site) Site { return Site(site) }),
@@ -58,6 +62,8 @@ func convertValue(value flow.Value) Value {
 		return ValueContents{Contents(value)}
 	case flow.Picked:
 		return ValuePicked{Picked(value)}
+	case flow.LoggingCall:
+		return ValueLoggingCall{LoggingCall(value)}
 	}
 	panic("a kind of value isn't converted")
 }

@@ -54,6 +54,7 @@ pub type Value =
   | picked(Picked)
   | contents(Contents)
   | parameter(Parameter)
+  | logging_call(LoggingCall)
 
 // Something that can't be followed, such as what a library returns. If it has one of the service's
 // error types, then `text` is what that prints.
@@ -135,7 +136,14 @@ pub data Parameter {
   is_wording: Bool,  // Its caller has a share in the message, so a chain starts there.
 }
 
+// A call that has a library write a line to the log.
+pub data LoggingCall { site: SiteId, message: ValueId }
+
 pub port GoReader {
   // Reads the files that a build for Linux with these build tags would compile.
   read(files: [File], tags: [Text]) readonly -> Source
+
+  // Also finds the logging calls, and follows what gets to them. That mustn't change the chains of
+  // the errors that are returned, so those always come from `read`.
+  read_logs(files: [File], tags: [Text]) readonly -> Source
 }

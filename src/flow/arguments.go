@@ -11,16 +11,20 @@ import (
 // formatted returns the text that fmt makes of a call's format, which is argument `at`, and the rest.
 func (b *body) formatted(call *ast.CallExpr, at int) ID {
 	format := b.printed(call.Args[at])
-	rest := call.Args[at+1:]
-	if call.Ellipsis.IsValid() && len(rest) == 1 {
-		return b.add(Format{format, b.value(rest[0])})
+	return b.add(Format{format, b.lastArguments(call, mapped(call.Args[at+1:], b.value))})
+}
+
+// lastArguments returns a list of the arguments that end a call, which have these values.
+func (b *body) lastArguments(call *ast.CallExpr, values []ID) ID {
+	if call.Ellipsis.IsValid() && len(values) == 1 {
+		return values[0]
 	}
-	return b.add(Format{format, b.arguments(rest, mapped(rest, b.value))})
+	return b.arguments(call.Args[len(call.Args)-len(values):], values)
 }
 
 // sprinted returns the text of fmt.Sprint, which has a space between two operands if neither is a string,
 // or of fmt.Sprintln, which always has one.
-func (b *body) sprinted(operands []ast.Expr, isLine bool) ID {
+func (b *body) sprinted(operands []ast.Expr, valueOf func(ast.Expr) ID, isLine bool) ID {
 	isText := func(expr ast.Expr) bool { return b.isText(expr) || hasInfo(b.typeOf(expr), types.IsString) }
 	mayBeText := func(expr ast.Expr) bool { return isUnknown(b.typeOf(expr)) || types.IsInterface(b.typeOf(expr)) }
 	format, printed := Joined{}, []ast.Expr{}
@@ -41,7 +45,7 @@ func (b *body) sprinted(operands []ast.Expr, isLine bool) ID {
 	if isLine {
 		format = append(format, b.text("\n"))
 	}
-	return b.add(Format{b.add(format), b.arguments(printed, mapped(printed, b.value))})
+	return b.add(Format{b.add(format), b.arguments(printed, mapped(printed, valueOf))})
 }
 
 func (b *body) arguments(exprs []ast.Expr, values []ID) ID {

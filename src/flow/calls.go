@@ -39,6 +39,9 @@ func (b *body) call(call *ast.CallExpr, n int) []ID {
 	} else {
 		b.lend(call, values)
 	}
+	if b.readsLogs {
+		b.noteLogging(call, values)
+	}
 	for i := range results {
 		if t := b.resultType(call, i); isInService && b.isFollowed(t) {
 			result := b.result(call, t, Call{b.site(call.Lparen), code(call), target, arguments, i, false})

@@ -149,3 +149,8 @@ type Parameter struct {
 	IsString  bool
 	IsWording bool
 }
+
+type LoggingCall struct {
+	Site    int
+	Message ID
+}

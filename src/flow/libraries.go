@@ -88,7 +88,7 @@ func (b *body) libraryCall(call *ast.CallExpr) (ID, bool) {
 		return b.formatted(call, 0), true
 	case "fmt.Sprint", "fmt.Sprintln":
 		if !call.Ellipsis.IsValid() {
-			return b.sprinted(args, name == "fmt.Sprintln"), true
+			return b.sprinted(args, b.value, name == "fmt.Sprintln"), true
 		}
 	case "errors.Join":
 		return b.join(call), true

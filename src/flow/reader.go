@@ -19,6 +19,7 @@ type reader struct {
 	picking
 	sharing
 	storage
+	readsLogs         bool
 	graph             Graph
 	functions         map[*types.Func]*function
 	aliases           map[types.Object]ast.Expr
@@ -46,8 +47,8 @@ type function struct {
 }
 
 // Read returns the graph of the service that has these files.
-func Read(files []File, tags []string) Graph {
-	r := &reader{program: load(files, tags), functions: map[*types.Func]*function{}, tasks: map[*types.Var][]ID{}}
+func Read(files []File, tags []string, readsLogs bool) Graph {
+	r := &reader{program: load(files, tags), readsLogs: readsLogs, functions: map[*types.Func]*function{}, tasks: map[*types.Var][]ID{}}
 	r.carriers, r.isErrorValue = map[types.Type]bool{}, map[ID]bool{}
 	r.isLibraryArgument = map[*ast.UnaryExpr]bool{}
 	r.aliases = r.findAliases()

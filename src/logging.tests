@@ -1,0 +1,133 @@
+// Chains that start at a logging call.
+import ./service { log_chains, log_report_of, logging_file }
+
+const billing = `
+  package p
+  import ("fmt"; "log"; "log/slog")
+  func find(id string) error { return fmt.Errorf("account %q is locked", id) }
+  func bill(id string) error { return fmt.Errorf("load: %w", find(id)) }
+  func cancel(id string) error { return fmt.Errorf("load: %w", find(id)) }
+  func route(id string) error { return bill(id) }
+  func Bill(l *slog.Logger, id string) { l.Error("bill failed", "id", id, "undo", cancel(id), "err", route(id)) }
+  func Cancel(id string) { log.Printf("cancel %s failed: %v", id, cancel(id)) }
+  func complain(msg string, err error) { slog.Error(msg, slog.String("error", err.Error())) }
+  func Sweep(id string) { complain("sweep failed", cancel(id)) }
+  func Renew(id string) { complain("renew failed", bill(id)) }
+  `
+
+test "an error may be printed in a call's message" {
+  expect log_report_of(billing, `2027/01/09 14:03:07 cancel 7 failed: load: account "7" is locked`)
+    == """
+      Message: `cancel 7 failed: load: account "7" is locked`
+
+      One chain fits this line.
+
+      Chain 1: p.Cancel → p.cancel → p.find
+      Fixed text: 40 of 44 bytes
+        #1  p.go:8  p.Cancel logs "cancel \{id} failed: \{#2}"
+                      id = "7"
+        #2  p.go:8  p.Cancel calls p.cancel
+        #3  p.go:5  p.cancel writes "load: \{#4}"
+        #4  p.go:5  p.cancel calls p.find
+        #5  p.go:3  p.find writes "account \{id} is locked"
+                      id = `"7"`
+      Likely origin: p.find at p.go:3
+
+      """
+}
+
+test "an error that a library logged has its own chain" {
+  line = `{"level":"error","grpc":{"msg":"bill failed"},"error":"load: account \"7\" is locked","message":"finished call"}`
+  file = billing.replace(
+    `cancel(id string) error { return fmt.Errorf("load`,
+    `cancel(id string) error { return fmt.Errorf("drop`,
+  )
+  expect log_report_of(file, line) == """
+    Message: "finished call"
+    Error: `load: account "7" is locked`
+
+    One chain fits this line.
+
+    Chain 1: p.bill → p.find
+    Fixed text: 24 of 40 bytes
+      #1  p.go:4  p.bill writes "load: \{#2}"
+      #2  p.go:4  p.bill calls p.find
+      #3  p.go:3  p.find writes "account \{id} is locked"
+                    id = `"7"`
+    Likely origin: p.find at p.go:3
+
+    """
+}
+
+// A file whose function F has this body.
+fn running(body: Str) -> Text {
+  logging_file("func F(s string, n int, ctx context.Context) \{ err := a(); {body} }")
+}
+
+test "each way to print a message fits, with or without a newline at its end" {
+  file = running(
+    each(
+      `log.Printf("no: %v", err)`,
+      `log.Printf("no: %s\n", err.Error())`,
+      `log.Fatalf("no: %v\n\n", err)`,
+      `log.Print("no: ", err)`,
+      `log.Panic("no: ", err, "\n")`,
+      `log.Println("no:", err)`,
+      `log.Fatalln("no: " + err.Error())`,
+      `log.Print(fmt.Sprintf("no: %v\n", err))`,
+      `m := s; if n > 0 { m = "no: " + err.Error() }; log.Print(m)`,
+      `go log.Printf("no: %v", err)`,
+    )
+  )
+
+  expect log_chains(file, "no: a") == ["F# F>a a!"]
+  expect log_chains(file, each("no: b", "on: a")) == []
+}
+
+test "a newline is kept if the line's message has it" {
+  expect log_chains(running(`log.Printf("no\n")`), `msg="no\n"`) == ["F#"]
+}
+
+test "a call whose message has no fixed text of its own isn't where a chain starts" {
+  file = running(
+    each(
+      `log.Print(s)`,
+      `log.Println(err)`,
+      `log.Fatal(err.Error())`,
+      `log.Printf("%s%v\n", s, err)`,
+      `log.Print(fmt.Errorf("%w", err))`,
+      `m := s; if n > 0 { m = "no" }; log.Print(m, err)`,
+    )
+  )
+
+  expect log_chains(file, "a") == ["a!"]
+}
+
+test "an error that's made for the call is part of its message" {
+  file = running(`log.Fatal(fmt.Errorf("no: %w", err))`)
+  expect log_chains(file, "no: a") == ["F# F! F>a a!"]
+}
+
+test "a message with several strings that have fixed text is one chain" {
+  file = running(`x, y := s, s; if n > 0 { x, y = "x", "y" }; log.Print(x, y)`)
+  expect log_chains(file, "xy") == ["F# | x=x y=y"]
+}
+
+test "a message's own chains are listed beside those from logging calls" {
+  file = logging_file(
+    `func F() { log.Print("no: ", a()) }; func G() error { return fmt.Errorf("no: %w", a()) }`
+  )
+  expect log_chains(file, "no: a") == ["F# F>a a!", "G! G>a a!"]
+}
+
+test "a call only has the errors that can reach it" {
+  file = running(
+    `if err != nil { log.Print("one: ", err); err = b() }; log.Print("two: ", err); return; log.Print("three")`
+  )
+  expect log_chains(file, each("one: a", "two: b")).size == 1
+  expect log_chains(file, each("one: b", "two: a", "three")) == []
+}
+
+test "a call that logs no error doesn't fit a line that has one" {
+  expect log_chains(running(`log.Print("no")`), "msg=no err=a") == ["a!"]
+}
