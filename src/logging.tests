@@ -36,6 +36,28 @@ test "an error may be printed in a call's message" {
       """
 }
 
+test "the message settles which of two errors with the same text it is" {
+  line = `{"time":"2027-01-09T14:03:07Z","level":"ERROR","msg":"bill failed","id":"7","undo":"load: account \"7\" is locked","err":"load: account \"7\" is locked"}`
+  expect log_report_of(billing, line) == """
+    Message: "bill failed"
+    Error: `load: account "7" is locked`
+
+    One chain fits this line.
+
+    Chain 1: p.Bill → p.route → p.bill → p.find
+    Fixed text: 35 of 38 bytes
+      #1  p.go:7  p.Bill logs "bill failed" with \{#2}
+      #2  p.go:7  p.Bill calls p.route
+      #3  p.go:6  p.route calls p.bill
+      #4  p.go:4  p.bill writes "load: \{#5}"
+      #5  p.go:4  p.bill calls p.find
+      #6  p.go:3  p.find writes "account \{id} is locked"
+                    id = `"7"`
+    Likely origin: p.find at p.go:3
+
+    """
+}
+
 test "an error that a library logged has its own chain" {
   line = `{"level":"error","grpc":{"msg":"bill failed"},"error":"load: account \"7\" is locked","message":"finished call"}`
   file = billing.replace(

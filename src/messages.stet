@@ -2,12 +2,12 @@
 // values.
 import ./formats { Progress, Verb }
 import ./grammar { Action, Grammar, Production, ProductionId, RuleId, Step, Symbol }
-import ./log_line { Logged }
+import ./log_line { Key, Logged }
 import ./pattern { Slot }
 import ./resolver { FrameId, Resolver, Term, View, unbound }
 import ./source {
-  Argument, Call, Format, Named, Overwritten, SiteId, Source, TypeId, ValueId, nil_value,
-  plain_type,
+  Argument, Call, Format, LoggingCall, Named, Overwritten, SiteId, Source, TypeId, ValueId,
+  nil_value, plain_type,
 }
 import ./wording
 
@@ -173,6 +173,7 @@ fn Builder.productions_of(edit self, leaf: Sought) -> List<ProductionId> {
       | :contents(_)
       | :overwritten(_)
       | :logging_call(_)
+      | :fields(_)
       | :decoded => []
   }
 

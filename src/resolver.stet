@@ -56,7 +56,8 @@ fn inputs_of(source: Source, value: Value) -> List<ValueId> {
     :picked(picked) => [picked.value]
     :unboxed(unboxed) => [unboxed.interface]
     :stored(stored) => if stored.is_local { [stored.value] } else { [] }
-    :logging_call(call) => [call.message]
+    :logging_call(call) => [call.message, call.fields]
+    :fields(fields) => [fields.earlier, fields.added]
     :text(_) | :decoded | :parameter(_) => []
   }
 }
@@ -243,7 +244,11 @@ fn Resolver.receivers(edit self, receiver: ValueId, frame: FrameId) -> List<Term
 }
 
 pub fn Resolver.targets_of(edit self, call: Call, frame: FrameId) -> List<Term> {
-  @origins(call.target, frame, :without_types) else panic("no origins are being worked out")
+  @origins_of(call.target, frame)
+}
+
+pub fn Resolver.origins_of(edit self, value: ValueId, frame: FrameId) -> List<Term> {
+  @origins(value, frame, :without_types) else panic("no origins are being worked out")
 }
 
 // The leaves of a value, looking inside variables and the functions that return it. That's none

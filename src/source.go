@@ -64,6 +64,8 @@ func convertValue(value flow.Value) Value {
 		return ValuePicked{Picked(value)}
 	case flow.LoggingCall:
 		return ValueLoggingCall{LoggingCall(value)}
+	case flow.Fields:
+		return ValueFields{Fields(value)}
 	}
 	panic("a kind of value isn't converted")
 }

@@ -55,6 +55,7 @@ pub type Value =
   | contents(Contents)
   | parameter(Parameter)
   | logging_call(LoggingCall)
+  | fields(Fields)
 
 // Something that can't be followed, such as what a library returns. If it has one of the service's
 // error types, then `text` is what that prints.
@@ -137,7 +138,12 @@ pub data Parameter {
 }
 
 // A call that has a library write a line to the log.
-pub data LoggingCall { site: SiteId, message: ValueId }
+pub data LoggingCall { site: SiteId, message: ValueId, fields: ValueId }
+
+// A logger, or something that's passed to one, such as slog.Any("err", err). It has all that
+// `earlier` has and then `added`, which is more fields or a list of keys, values and fields. If it
+// opens a group, then whatever comes later isn't at the top of the line.
+pub data Fields { earlier: ValueId, added: ValueId, opens_group: Bool }
 
 pub port GoReader {
   // Reads the files that a build for Linux with these build tags would compile.

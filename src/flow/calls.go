@@ -39,9 +39,6 @@ func (b *body) call(call *ast.CallExpr, n int) []ID {
 	} else {
 		b.lend(call, values)
 	}
-	if b.readsLogs {
-		b.noteLogging(call, values)
-	}
 	for i := range results {
 		if t := b.resultType(call, i); isInService && b.isFollowed(t) {
 			result := b.result(call, t, Call{b.site(call.Lparen), code(call), target, arguments, i, false})
@@ -54,6 +51,9 @@ func (b *body) call(call *ast.CallExpr, n int) []ID {
 		for i, argument := range call.Args {
 			results[n-1] = b.oneOf(results[n-1], b.callbackError(call, argument, values[i]))
 		}
+	}
+	if b.readsLogs {
+		results[0] = b.loggerCall(call, target, values, results[0])
 	}
 	return results
 }
@@ -175,7 +175,8 @@ func (b *body) resultType(call *ast.CallExpr, i int) types.Type {
 	return b.typeOf(call)
 }
 
-// target returns the functions that a call can run, if any of them may be in the service.
+// target returns the functions that a call can run, if any of them may be in the service. For a
+// method of a library's logger, it returns that logger.
 func (b *body) target(call *ast.CallExpr) (ID, bool) {
 	if functions, ok := b.functionsNamed(call.Fun, call.Args); ok {
 		return functions, true
@@ -184,6 +185,9 @@ func (b *body) target(call *ast.CallExpr) (ID, bool) {
 	_, isVariable := b.objectOf(call.Fun).(*types.Var)
 	if !isMethod && (isVariable || b.isCarrier(b.typeOf(call.Fun).Underlying())) {
 		return b.value(b.inside(call.Fun)), true
+	}
+	if selector, ok := ast.Unparen(call.Fun).(*ast.SelectorExpr); ok && b.readsLogs && b.loggerCalled(call) != noLogger {
+		return b.value(selector.X), false
 	}
 	b.visit(call.Fun)
 	return none, false

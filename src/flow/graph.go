@@ -153,4 +153,11 @@ type Parameter struct {
 type LoggingCall struct {
 	Site    int
 	Message ID
+	Fields  ID
+}
+
+type Fields struct {
+	Earlier    ID
+	Added      ID
+	OpensGroup bool
 }

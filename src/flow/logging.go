@@ -2,27 +2,113 @@ package flow
 
 import (
 	"go/ast"
+	"go/types"
 	"regexp"
 	"slices"
-	"strings"
 )
 
 // A logging call's name is a level, and then a suffix that says how it takes its message.
-var loggingName = regexp.MustCompile(`^(Print|Panic|Fatal)(|f|ln)$`)
+var loggingName = regexp.MustCompile(`^(Print|Log|Debug|Info|Warn|Error|Panic|Fatal)(|f|ln|Context|Attrs)$`)
 
-// noteLogging is told of each call, and the values of its arguments.
-func (b *body) noteLogging(call *ast.CallExpr, values []ID) {
-	name, isStandard := strings.CutPrefix(b.libraryName(b.unaliased(call.Fun)), "log.")
+// A style is how a call makes its message from its arguments.
+type style int
+
+const (
+	notLogging style = iota
+	structured       // The message is followed by keys, values and fields.
+	likePrintf
+	likePrint
+	likePrintln
+)
+
+// loggerCall is told of each call, its target, and the values of its arguments and its first result. It
+// returns that result, with the fields that it has if it's a logger or a field.
+func (b *body) loggerCall(call *ast.CallExpr, target ID, values []ID, result ID) ID {
+	library := b.loggerCalled(call)
+	if library == noLogger || len(values) != len(call.Args) {
+		return result
+	}
+	name := lastName(b.unaliased(call.Fun))
+	style, at := b.styleOf(call, library, name)
+	if style == notLogging {
+		return b.withFields(call, name, target, values, result)
+	}
+	if at >= len(values) {
+		return result
+	}
+	logged := LoggingCall{b.site(call.Lparen), b.message(call, style, at, values), target}
+	if style == structured {
+		logged.Fields = b.add(Fields{Earlier: target, Added: b.lastArguments(call, values[at+1:])})
+	}
+	id, isInterface := b.newCell(), types.IsInterface(b.typeOf(b.receiverOf(call.Fun)))
+	callees, _ := b.callees(call.Fun)
+	b.beforeLinking = append(b.beforeLinking, func() {
+		// The service's own interface only runs a library's method if it may hold a library's value.
+		if !isInterface || len(callees) == 0 || b.openMethods[name] {
+			b.graph.Values[id] = logged
+		}
+	})
+	return result
+}
+
+// styleOf also returns the position of the argument that the message starts at.
+func (b *body) styleOf(call *ast.CallExpr, library logger, name string) (_ style, at int) {
 	parts := loggingName.FindStringSubmatch(name)
-	if !isStandard || parts == nil || len(values) == 0 || len(values) != len(call.Args) {
-		return
+	if name == "Output" && library == logLogger {
+		return structured, 1
+	} else if parts == nil {
+		return notLogging, 0
 	}
-	var message ID
-	if suffix := parts[2]; suffix == "f" {
-		message = b.add(Format{b.named(call.Args[0], values[0]), b.lastArguments(call, values[1:])})
-	} else if !call.Ellipsis.IsValid() {
-		valueOf := func(operand ast.Expr) ID { return values[slices.Index(call.Args, operand)] }
-		message = b.sprinted(call.Args, valueOf, suffix == "ln")
+	level, suffix := parts[1], parts[2]
+	if level == "Log" {
+		at = 2 // after a context and a level
 	}
-	b.add(LoggingCall{b.site(call.Lparen), message})
+	switch {
+	case suffix == "f":
+		return likePrintf, at
+	case suffix == "ln":
+		return likePrintln, at
+	case suffix == "Context":
+		return structured, 1
+	case level != "Print" && (library == slogLogger || library == anyLogger && b.looksStructured(call, at)):
+		return structured, at
+	}
+	return likePrint, at
+}
+
+// looksStructured reports whether a message is followed by nothing, or by a field, or by a key and its value.
+func (b *body) looksStructured(call *ast.CallExpr, at int) bool {
+	args := call.Args[min(at, len(call.Args)):]
+	if signature, ok := b.typeOf(call.Fun).(*types.Signature); ok {
+		return signature.Params().Len() > at+1
+	}
+	return len(args) > 0 && b.isText(args[0]) &&
+		(len(args) == 1 || call.Ellipsis.IsValid() || b.kindOf(args[1]) == KindUnknown || len(args) > 2 && b.isText(args[1]))
+}
+
+func (b *body) message(call *ast.CallExpr, style style, at int, values []ID) ID {
+	switch {
+	case style == structured:
+		return b.named(call.Args[at], values[at])
+	case style == likePrintf:
+		return b.add(Format{b.named(call.Args[at], values[at]), b.lastArguments(call, values[at+1:])})
+	case call.Ellipsis.IsValid():
+		return none
+	}
+	valueOf := func(operand ast.Expr) ID { return values[slices.Index(call.Args, operand)] }
+	return b.sprinted(call.Args[at:], valueOf, style == likePrintln)
+}
+
+// withFields is loggerCall for a call that writes no line.
+func (b *body) withFields(call *ast.CallExpr, name string, receiver ID, values []ID, result ID) ID {
+	fields := Fields{Earlier: receiver}
+	switch name {
+	case "With", "Any", "String":
+		fields.Added = b.lastArguments(call, values)
+	case "WithGroup":
+		fields.OpensGroup = true
+	default:
+		return b.oneOf(result, b.add(fields))
+	}
+	return b.add(fields)
 }

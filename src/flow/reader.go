@@ -15,6 +15,7 @@ type reader struct {
 	iterators
 	links
 	lists
+	loggers
 	numbering
 	picking
 	sharing
@@ -63,6 +64,9 @@ func Read(files []File, tags []string, readsLogs bool) Graph {
 	r.closures = closures{map[*ast.FuncLit]*function{}, map[*types.Var]ID{}, map[*types.Var]bool{}, map[*types.Var]bool{}}
 	r.graph.Warnings = r.warnings
 	r.graph.Values = []Value{none: OneOf{}}
+	if readsLogs {
+		r.findLoggers()
+	}
 
 	// Every function is declared first, so that a body can call those that come after it.
 	r.eachFunction(func(pkg *goPackage, decl *ast.FuncDecl, object *types.Func) {

@@ -1,0 +1,125 @@
+// The calls of each logging library, and the ways to get hold of a logger.
+import ./service { log_chains, logging_file }
+
+// A file whose function F has this body, and a logger l of this type.
+fn using(logger: Str, body: Str, declarations: Str = "") -> Text {
+  logging_file(
+    "func F(l {logger}, s string, ctx context.Context) \{ err := a(); {body} }\n{declarations}"
+  )
+}
+
+// Checks that a file logs the message "no", with the error of a() under "error" and under no other
+// key.
+fn expect_logged(file: Str) {
+  expect log_chains(file, "msg=no error=a") == ["F# F>a a!"]
+  expect log_chains(file, "msg=no") == ["F#"]
+  expect log_chains(file, "msg=no error=b") == ["b!"]
+  expect log_chains(file, each("msg=no err=a", "msg=on error=a", "error=a")) == ["a!"]
+}
+
+test "slog's calls are known, on the package and on a logger" {
+  call = each(
+    `$.Error("no", "error", err)`,
+    `$.Warn("no", "id", "error", "undo", b(), "error", err.Error())`,
+    `$.Info("no", slog.Int("n", 1), "error", err)`,
+    `$.DebugContext(ctx, "no", slog.Any("error", err), slog.Any("undo", b()))`,
+    `$.Log(ctx, slog.LevelError, "no", slog.String("error", err.Error()))`,
+    `$.LogAttrs(ctx, slog.LevelError, "no", slog.Any("error", err))`,
+    `$.With("error", err).With("id", s).Error("no")`,
+    `$.With("error", err).WithGroup("g").Error("no", "error", b())`,
+    `$.Error("no", slog.Group("g", "error", b()), "error", err)`,
+    `m := $.With(slog.Any("error", err)); err = b(); m.Error("no")`,
+    `const key = "error"; $.Error("n" + "o", key, err)`,
+    `args := []any{"id", s}; if err != nil { args = append(args, "error", err) }; $.Error("no", args...)`,
+    `$.Error("no", attr(err)); $.Error("other", attr(b()))`,
+  )
+
+  file = using(
+    "*slog.Logger",
+    call.replace("$", each("slog", "l")),
+    `func attr(err error) slog.Attr { return slog.Any("error", err) }`,
+  )
+
+  expect_logged(file)
+}
+
+test "an error in a group isn't the line's" {
+  body = each(
+    `l.WithGroup("g").Error("no", "err", err)`,
+    `g := l.WithGroup("g").With("err", err); g.Error("no")`,
+  )
+
+  expect log_chains(using("*slog.Logger", body), "msg=no err=a") == ["a!"]
+}
+
+test "a key that can't be followed may be the line's, if it has an error" {
+  expect log_chains(using("int", `slog.Error("no", s, err, s, s)`), "msg=no err=a") == ["F# F>a a!"]
+}
+
+test "whatever else is under the key has to fit too" {
+  (value, fitting, other) = each((`"x"`, "x", "y"), (`len(s)`, "1", "y"), (`err`, "<nil>", "y"))
+  file = using("int", `slog.Error("no", "err", VALUE)`.replace("VALUE", value))
+  expect log_chains(file, "msg=no err={fitting}").size == 1
+  expect log_chains(file, "msg=no err={other}") == []
+}
+
+const holders = `
+  type Server struct{ out *slog.Logger; all map[string]*slog.Logger }
+  type Embedding struct{ sync.Mutex; *slog.Logger }
+  type Outer struct{ Embedding }
+  type Alias = slog.Logger
+  type Logger interface{ Error(msg string, args ...any) }
+  type Quiet struct{}
+  func (Quiet) Error(msg string, args ...any) {}
+  var global, _ = slog.New(nil), Logger(slog.Default())
+  var Fail = slog.Error
+  func get() *slog.Logger { return global }
+  func open() (n int, out *slog.Logger) { return }
+  `
+
+test "a logger is known by how it's declared, or else by its name or its fields" {
+  (logger, start) = each(
+    ("*Server", `l.out.Error(`),
+    ("*Server", `l.all[s].Error(`),
+    ("*Server", `for _, x := range []*slog.Logger{l.out} { x.Error(`),
+    ("Embedding", `l.Error(`),
+    ("*Outer", `l.With("id", s).Error(`),
+    ("*Alias", `l.Error(`),
+    ("Logger", `l.Error(`),
+    ("int", `global.Error(`),
+    ("int", `Fail(`),
+    ("int", `get().Error(`),
+    ("int", `slog.Default().Error(`),
+    ("int", `_, x := open(); x.Error(`),
+    ("int", `x := ctx.Value(s).(*slog.Logger); x.Error(`),
+    ("*lib.App", `l.Logger().With("id", s).Error(`),
+    ("int", `logger := lib.From(ctx); logger.Error(`),
+    ("int", `lib.From(ctx).Error("no", slog.Any("error", err)); lib.Drop(`),
+  )
+
+  end = if start.contains("range") { " }" } else { "" }
+  expect_logged(using(logger, `START"no", "error", err)`.replace("START", start) + end, holders))
+}
+
+test "the log package's calls are known on a logger" {
+  body = each(
+    `l.Printf("no: %v", err)`,
+    `l.Output(2, "no: " + err.Error())`,
+    `log.Default().Fatal("no: ", err)`,
+  )
+  expect log_chains(using("*log.Logger", body), "no: a") == ["F# F>a a!"]
+}
+
+test "other calls with such names don't log" {
+  (logger, body) = each(
+    ("*testing.T", `l.Error("no"); l.Errorf("no"); l.Log("no")`),
+    ("*lib.Logger", `logger := l; logger.Error("no")`),
+    ("http.ResponseWriter", `http.Error(l, "no", 500); fmt.Print("no"); _ = fmt.Errorf("no")`),
+    ("int", `lib.Error("no"); lib.Catalog().Error("no"); lib.Info("no")`),
+    ("Quiet", `log := l; log.Error("no")`),
+    ("OwnLog", `l = Own{}; l.Info("no")`),
+  )
+
+  own = `; type OwnLog interface{ Info(string) }; type Own struct{}; func (Own) Info(string) {}`
+  expect log_chains(using(logger, body, holders + own), "no") == []
+}
