@@ -43,6 +43,87 @@ test "slog's calls are known, on the package and on a logger" {
   expect_logged(file)
 }
 
+test "zap's calls are known" {
+  body = each(
+    `l.Error("no", zap.Error(err))`,
+    `zap.L().DPanic("no", zap.String("id", s), zap.NamedError("undo", b()), zap.Any("error", err))`,
+    `l.Log(zap.InfoLevel, "no", zap.String("error", err.Error()))`,
+    `l.With(zap.NamedError("error", err)).Named("x").Warn("no")`,
+    `l.Error("no", zap.Error(err), zap.Namespace("g"), zap.Error(b()))`,
+    `l.Sugar().Errorw("no", "error", err)`,
+    `zap.S().Infow("no", "id", s, zap.Error(err))`,
+    `l.Sugar().With("error", err).Errorf("no")`,
+    `x := l.Sugar(); x.With(zap.Error(err)).Error("n", "o")`,
+    `zap.S().Desugar().Error("no", zap.Error(err))`,
+    `x, _ := zap.NewProduction(); x.Fatal("no", zap.Error(err))`,
+    `lib.Extract(ctx).Error("no", zap.Error(err))`,
+  )
+
+  expect_logged(using("*zap.Logger", body))
+}
+
+test "logrus's calls are known, on the package and on a logger" {
+  call = each(
+    `$.WithError(err).Error("no")`,
+    `$.WithField("error", err.Error()).WithField("undo", b()).Warningf("no")`,
+    `$.WithField(logrus.ErrorKey, err).WithContext(ctx).Infoln("no")`,
+    `$.WithFields(logrus.Fields{"undo": b(), "error": err}).Trace("n", "o")`,
+    `const key = "error"; $.WithFields(logrus.Fields{key: err}).Log(logrus.InfoLevel, "no")`,
+    `$.WithFields(map[string]interface{}{"error": err}).Print("no")`,
+    `f := logrus.Fields{"id": s}; f["error"] = err; $.WithFields(f).Error("no")`,
+    `x := $.WithError(err); x.Logf(logrus.InfoLevel, "no")`,
+  )
+
+  expect_logged(
+    using("logrus.FieldLogger", call.replace("$", each("logrus", "l", "lib.From(ctx)")))
+  )
+}
+
+test "zerolog's calls are known, on the package and on a logger" {
+  call = each(
+    `$.Error().Err(err).Msg("no")`,
+    `$.Err(err).Int("n", 1).Msgf("no")`,
+    `$.Warn().AnErr("undo", b()).Str("error", err.Error()).Stack().Msg("no")`,
+    `$.WithLevel(zerolog.InfoLevel).Interface("error", err).Msg("no")`,
+    `$.Log().Dict("g", zerolog.Dict().Err(b())).AnErr("error", err).Msg("no")`,
+    `$.Info().Fields(map[string]any{"error": err}).Msg("no")`,
+    `x := $.With().Err(err).Logger(); x.Error().Msg("no")`,
+    `x := $.Error(); if err != nil { x = x.Err(err) }; x.Msg("no")`,
+  )
+
+  expect_logged(using("zerolog.Logger", call.replace("$", each("zlog", "l", "zlog.Ctx(ctx)"))))
+}
+
+test "an event is known by its level, whatever its logger is from" {
+  expect_logged(using("int", `lib.From(ctx).Error().Err(err).Msg("no")`))
+}
+
+test "some loggers print their arguments into the message" {
+  (logger, body) = each(
+    ("*logrus.Entry", `l.Error("no: ", err)`),
+    ("*logrus.Logger", `l.Errorln("no:", err)`),
+    ("*zap.SugaredLogger", `l.Warn("no: ", err)`),
+    ("*zap.SugaredLogger", `l.Errorf("no: %v", err)`),
+    ("*zap.Logger", `zap.NewStdLog(l).Fatal("no: ", err)`),
+    ("*zap.Logger", `l.Error(fmt.Sprintf("no: %v", err))`),
+    ("*zerolog.Logger", `l.Error().Msgf("no: %v", err)`),
+    ("*zerolog.Logger", `l.Print("no: ", err)`),
+    ("*lib.App", `l.Logger().Error("no: ", err)`),
+  )
+
+  expect log_chains(using(logger, body), "no: a") == ["F# F>a a!"]
+}
+
+test "a call that only makes a field or an event writes no line" {
+  body = each(`_ = zap.Error(errors.New("no"))`, `zlog.Err(errors.New("no")).Send()`)
+  expect log_chains(using("int", body), "no") == []
+}
+
+test "zap and zerolog write nothing for a nil error" {
+  body = each(`zap.L().Error("no", zap.Error(err))`, `zlog.Err(err).Msg("no")`)
+  expect log_chains(using("int", body), "msg=no error=<nil>") == []
+}
+
 test "an error in a group isn't the line's" {
   body = each(
     `l.WithGroup("g").Error("no", "err", err)`,

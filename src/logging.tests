@@ -153,3 +153,66 @@ test "a call only has the errors that can reach it" {
 test "a call that logs no error doesn't fit a line that has one" {
   expect log_chains(running(`log.Print("no")`), "msg=no err=a") == ["a!"]
 }
+
+test "a joined error's newline is escaped in the line" {
+  file = `
+    package p
+    import ("errors"; "github.com/sirupsen/logrus")
+    func check() error { return errors.Join(errors.New("no name"), errors.New("no mail")) }
+    func Save(id int) { logrus.WithError(check()).WithField("id", id).Errorf("save %d failed", id) }
+    `
+
+  line =
+    `time="2027-01-09T14:03:07Z" level=error msg="save 12 failed" error="no name\nno mail" id=12`
+  expect log_report_of(file, line) == `
+    Message: "save 12 failed"
+    Error: "no name\nno mail"
+
+    One chain fits this line.
+
+    Chain 1: p.Save → p.check
+    Fixed text: 27 of 29 bytes
+      #1  p.go:4  p.Save logs "save {id} failed" with {#2}
+                    id = "12"
+      #2  p.go:4  p.Save calls p.check
+      #3  p.go:3  p.check writes "{#4}\n{#5}"
+      #4  p.go:3  p.check writes "no name"
+      #5  p.go:3  p.check writes "no mail"
+    Likely origin: p.check at p.go:3
+
+    `
+}
+
+test "an error that a library handed to the call has its own chain too" {
+  file = `
+    package p
+    import ("fmt"; "github.com/gin-gonic/gin"; "go.uber.org/zap")
+    func find(id string) error { return fmt.Errorf("account %q is locked", id) }
+    func Get(c *gin.Context) { c.Error(find(c.Param("id"))) }
+    func After(l *zap.Logger, c *gin.Context) { err := c.Errors.Last(); l.Error("request failed", zap.Error(err)) }
+    `
+
+  line =
+    `{"level":"error","ts":1799503387.5,"msg":"request failed","error":"account \"7\" is locked"}`
+  expect log_report_of(file, line) == """
+    Message: "request failed"
+    Error: `account "7" is locked`
+
+    2 chains fit this line.
+    Those that match more fixed text come first.
+
+    Chain 1: p.find
+    Fixed text: 18 of 35 bytes
+      #1  p.go:3  p.find writes "account \{id} is locked"
+                    id = `"7"`
+    Likely origin: p.find at p.go:3
+
+    Chain 2: p.After
+    Fixed text: 14 of 35 bytes
+      #1  p.go:5  p.After logs "request failed" with \{#2}
+      #2  p.go:5  p.After gets an error from c.Errors.Last()
+                    error = `account "7" is locked`
+    Likely origin: c.Errors.Last(), in p.After at p.go:5
+
+    """
+}

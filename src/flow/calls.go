@@ -20,7 +20,7 @@ func (b *body) call(call *ast.CallExpr, n int) []ID {
 		results[0] = b.asType(call.Args[0], b.value(call.Args[0]), b.typeOf(call.Fun))
 		return results
 	}
-	if selector, ok := ast.Unparen(call.Fun).(*ast.SelectorExpr); ok && b.isErrorText(call) {
+	if selector, ok := ast.Unparen(call.Fun).(*ast.SelectorExpr); ok && b.isErrorText(call) && !b.startsEvent(call) {
 		results[0] = b.add(Joined{b.value(selector.X)})
 		return results
 	}

@@ -108,6 +108,9 @@ func (b *body) compositeLiteral(literal *ast.CompositeLit, as types.Type) ID {
 	if isArgumentList(as) && !slices.ContainsFunc(literal.Elts, isKeyed) {
 		return b.argumentList(literal.Elts)
 	}
+	if b.readsLogs && b.isFieldMap(literal) {
+		return b.oneOf(b.unknown(literal), b.fieldMap(literal))
+	}
 	elements, fields := none, map[*types.Var]ID{}
 	for i, element := range literal.Elts {
 		field := b.fieldOf(t, element, i)

@@ -22,12 +22,49 @@ const (
 	noLogger                // It has a type from some other library.
 	anyLogger               // It's untold, but is named or used as a logger.
 	logLogger
+	logrusLogger
+	zerologLogger
+	sugaredLogger // zap's other one
+	zapLogger
 	slogLogger
 )
 
-var loggingPackages = map[string]logger{"log": logLogger, "log/slog": slogLogger, "golang.org/x/exp/slog": slogLogger}
+var loggingPackages = map[string]logger{
+	"log":                        logLogger,
+	"log/slog":                   slogLogger,
+	"golang.org/x/exp/slog":      slogLogger,
+	"go.uber.org/zap":            zapLogger,
+	"go.uber.org/zap/zapcore":    zapLogger,
+	"github.com/sirupsen/logrus": logrusLogger,
+	"github.com/rs/zerolog":      zerologLogger,
+	"github.com/rs/zerolog/hlog": zerologLogger,
+	"github.com/rs/zerolog/log":  zerologLogger,
+}
 
-var loggerName = regexp.MustCompile(`(^log|Log)(ger)?$`)
+// member returns what a package's or a logger's member of this name is, or what it returns.
+func (l logger) member(name string) logger {
+	switch {
+	case name == "WithError" || name == "WithField" || name == "WithFields":
+		return logrusLogger
+	case l == untold:
+		return untold
+	case name == "S" || name == "Sugar" || name == "SugaredLogger":
+		return sugaredLogger
+	case name == "Desugar":
+		return zapLogger
+	case name == "NewStdLog" || name == "NewLogLogger":
+		return logLogger
+	}
+	return l
+}
+
+// hasMessageFirst reports whether a library's calls take a message and then fields, and not what fmt.Print does.
+func (l logger) hasMessageFirst() bool { return l == slogLogger || l == zapLogger }
+
+var (
+	loggerName = regexp.MustCompile(`(^log|Log)(ger)?$`)
+	eventName  = regexp.MustCompile(`^(Debug|Info|Warn|Error|Fatal)$`)
+)
 
 func (r *reader) findLoggers() {
 	r.loggers = loggers{map[types.Object]ast.Expr{}, map[types.Object]logger{}}
@@ -48,14 +85,24 @@ func (r *reader) findLoggers() {
 				r.declareWith([]ast.Expr{node.Value}, []ast.Expr{node.X})
 			case *ast.TypeAssertExpr:
 				if node.Type != nil && isUnknown(r.typeOf(node.X)) {
-					// go/types skips this type. It can only fail if the service doesn't compile.
-					_ = types.CheckExpr(r.fset, pkg.types, node.Pos(), node.Type, &types.Info{Uses: r.info.Uses})
+					r.checkSkipped(pkg, node.Type, &types.Info{Uses: r.info.Uses})
+				}
+			case *ast.CompositeLit:
+				for _, element := range node.Elts {
+					if pair, ok := element.(*ast.KeyValueExpr); ok && r.isFieldMap(node) {
+						r.checkSkipped(pkg, pair.Key, r.info)
+					}
 				}
 			}
 			return true
 		})
 	})
 	delete(r.declarations, nil)
+}
+
+// checkSkipped checks an expression that go/types skips, because the one around it has a library's type.
+func (p *program) checkSkipped(pkg *goPackage, expr ast.Expr, info *types.Info) {
+	_ = types.CheckExpr(p.fset, pkg.types, expr.Pos(), expr, info) // With the libraries missing, it may fail.
 }
 
 func (r *reader) declareAs(names []*ast.Ident, syntax ast.Expr) {
@@ -99,17 +146,19 @@ func (r *reader) loggerCalled(call *ast.CallExpr) logger {
 	if found := r.receiverLogger(selector.X); found != untold {
 		return found
 	}
-	if slices.ContainsFunc(call.Args, func(argument ast.Expr) bool { return r.loggerOf(argument) >= slogLogger }) {
+	if slices.ContainsFunc(call.Args, func(argument ast.Expr) bool { return r.loggerOf(argument).hasMessageFirst() }) {
 		return anyLogger
 	}
-	return noLogger
+	return max(untold.member(selector.Sel.Name), noLogger)
 }
 
 // receiverLogger is loggerOf for a value whose method is called.
 func (r *reader) receiverLogger(expr ast.Expr) logger {
 	found, name := r.loggerOf(expr), lastName(expr)
 	if call, ok := ast.Unparen(expr).(*ast.CallExpr); ok {
-		name = lastName(call.Fun)
+		if name = lastName(call.Fun); found == untold && len(call.Args) == 0 && eventName.MatchString(name) {
+			return zerologLogger
+		}
 	}
 	if found == untold && loggerName.MatchString(name) {
 		return anyLogger
@@ -130,8 +179,10 @@ func (r *reader) loggerOf(expr ast.Expr) logger {
 			return r.declaredLogger(r.objectOf(expr))
 		}
 		// A member of another library's value may be anything.
-		if found := r.receiverLogger(expr.X); found != noLogger || r.libraryName(expr) != "" {
-			return found
+		if found := r.receiverLogger(expr.X); found != noLogger {
+			return found.member(expr.Sel.Name)
+		} else if r.libraryName(expr) != "" {
+			return noLogger
 		}
 	case *ast.CallExpr:
 		if result := r.resultVariable(expr, 0); result != nil {

@@ -8,7 +8,7 @@ import (
 )
 
 // A logging call's name is a level, and then a suffix that says how it takes its message.
-var loggingName = regexp.MustCompile(`^(Print|Log|Debug|Info|Warn|Error|Panic|Fatal)(|f|ln|Context|Attrs)$`)
+var loggingName = regexp.MustCompile(`^(Print|Log|Trace|Debug|Info|Warn|Warning|Error|DPanic|Panic|Fatal|Msg)(|f|ln|w|Context|Attrs)$`)
 
 // A style is how a call makes its message from its arguments.
 type style int
@@ -31,7 +31,7 @@ func (b *body) loggerCall(call *ast.CallExpr, target ID, values []ID, result ID)
 	name := lastName(b.unaliased(call.Fun))
 	style, at := b.styleOf(call, library, name)
 	if style == notLogging {
-		return b.withFields(call, name, target, values, result)
+		return b.withFields(call, library, name, target, values, result)
 	}
 	if at >= len(values) {
 		return result
@@ -60,20 +60,31 @@ func (b *body) styleOf(call *ast.CallExpr, library logger, name string) (_ style
 		return notLogging, 0
 	}
 	level, suffix := parts[1], parts[2]
-	if level == "Log" {
+	if level == "Log" && library == slogLogger || suffix == "Attrs" {
 		at = 2 // after a context and a level
+	} else if level == "Log" || suffix == "Context" {
+		at = 1
 	}
 	switch {
+	case library == zerologLogger && level != "Msg" && level != "Print" || len(call.Args) == 0:
+		return notLogging, 0 // It starts one of zerolog's events.
+	case b.knownName(b.unaliased(call.Fun)) == zapError:
+		return notLogging, 0
 	case suffix == "f":
 		return likePrintf, at
 	case suffix == "ln":
 		return likePrintln, at
-	case suffix == "Context":
-		return structured, 1
-	case level != "Print" && (library == slogLogger || library == anyLogger && b.looksStructured(call, at)):
+	case suffix != "" || level == "Msg":
+		return structured, at
+	case level != "Print" && (library.hasMessageFirst() || library == anyLogger && b.looksStructured(call, at)):
 		return structured, at
 	}
 	return likePrint, at
+}
+
+// startsEvent tells zerolog's logger.Error() from err.Error().
+func (b *body) startsEvent(call *ast.CallExpr) bool {
+	return b.readsLogs && b.loggerCalled(call) == zerologLogger
 }
 
 // looksStructured reports whether a message is followed by nothing, or by a field, or by a key and its value.
@@ -97,18 +108,4 @@ func (b *body) message(call *ast.CallExpr, style style, at int, values []ID) ID 
 	}
 	valueOf := func(operand ast.Expr) ID { return values[slices.Index(call.Args, operand)] }
 	return b.sprinted(call.Args[at:], valueOf, style == likePrintln)
-}
-
-// withFields is loggerCall for a call that writes no line.
-func (b *body) withFields(call *ast.CallExpr, name string, receiver ID, values []ID, result ID) ID {
-	fields := Fields{Earlier: receiver}
-	switch name {
-	case "With", "Any", "String":
-		fields.Added = b.lastArguments(call, values)
-	case "WithGroup":
-		fields.OpensGroup = true
-	default:
-		return b.oneOf(result, b.add(fields))
-	}
-	return b.add(fields)
 }

@@ -118,6 +118,9 @@ func (b *body) assignment(stmt *ast.AssignStmt) {
 func (b *body) assignAll(targets, exprs []ast.Expr) {
 	for i, value := range b.values(exprs, mapped(targets, b.typeOf)) {
 		b.assign(targets[i], value)
+		if b.readsLogs && i < len(exprs) {
+			b.noteEntry(targets[i], exprs[i], value)
+		}
 	}
 	b.keepPick(targets, exprs)
 }

@@ -1,0 +1,81 @@
+package flow
+
+import (
+	"go/ast"
+	"go/constant"
+	"go/types"
+)
+
+const zapError = "go.uber.org/zap.Error"
+
+// withFields is loggerCall for a call that writes no line.
+func (b *body) withFields(call *ast.CallExpr, library logger, name string, receiver ID, values []ID, result ID) ID {
+	fields := Fields{Earlier: receiver}
+	switch name {
+	case "Err", "Error", "WithError":
+		if len(values) == 1 {
+			key := b.constantText("error")
+			fields.Added = b.pair(library, key, call.Args[0], b.value(key), values[0])
+		}
+	case "AnErr", "Any", "Interface", "NamedError", "Reflect", "Str", "String", "Stringer", "WithField":
+		if len(values) == 2 {
+			fields.Added = b.pair(library, call.Args[0], call.Args[1], values[0], values[1])
+		}
+	case "Fields", "With", "WithFields", "WithLazy":
+		fields.Added = b.lastArguments(call, values)
+	case "Namespace", "WithGroup":
+		fields.OpensGroup = true
+	}
+	if fields.Added == none && !fields.OpensGroup {
+		return b.oneOf(result, b.add(fields)) // It may be an error, as from Sync.
+	}
+	return b.add(fields)
+}
+
+// pair returns a list of one key and its value.
+func (b *body) pair(library logger, key, value ast.Expr, keyID, valueID ID) ID {
+	if b.libraryName(key) == "github.com/sirupsen/logrus.ErrorKey" {
+		keyID = b.text("error")
+	}
+	id := b.arguments([]ast.Expr{key, value}, []ID{keyID, valueID})
+	list := b.graph.Values[id].(Arguments)
+	list[0].Kind = KindText
+	if library == zapLogger || library == zerologLogger {
+		list[1].MayBeNil = false // They write no text for a nil error.
+	}
+	return id
+}
+
+func (p *program) constantText(text string) ast.Expr {
+	name := ast.NewIdent(text)
+	p.info.Types[name] = types.TypeAndValue{Type: types.Typ[types.String], Value: constant.MakeString(text)}
+	return name
+}
+
+// isFieldMap reports whether a literal may be a logrus.Fields, or a map[string]any.
+func (r *reader) isFieldMap(literal *ast.CompositeLit) bool {
+	return lastName(literal.Type) == "Fields" && isUnknown(r.typeOf(literal)) ||
+		types.Identical(r.typeOf(literal), types.NewMap(types.Typ[types.String], anyType))
+}
+
+func (b *body) fieldMap(literal *ast.CompositeLit) ID {
+	fields := none
+	for _, element := range literal.Elts {
+		if entry, ok := element.(*ast.KeyValueExpr); ok {
+			fields = b.withEntry(fields, entry.Key, entry.Value, b.valueAs(entry.Value, anyType))
+		}
+	}
+	return fields
+}
+
+func (b *body) withEntry(fields ID, key, value ast.Expr, valueID ID) ID {
+	return b.add(Fields{Earlier: fields, Added: b.pair(logrusLogger, key, value, b.value(key), valueID)})
+}
+
+// noteEntry is told of each assignment, since it may be `fields["error"] = err`.
+func (b *body) noteEntry(target, value ast.Expr, valueID ID) {
+	if index, ok := target.(*ast.IndexExpr); ok && b.local(index.X) != nil && b.loggerOf(index.X) == logrusLogger {
+		v := b.local(index.X)
+		b.set(v, b.withEntry(b.get(v), index.Index, value, valueID))
+	}
+}
