@@ -2,22 +2,30 @@
 part of messages
 
 // A logging call's symbols, before its message is fitted to the line.
-type Draft { step: Step, message: List<Symbol>, error: List<Symbol> }
+type Draft { rule: RuleId, step: Step, message: List<Symbol>, error: List<Symbol> }
 
 // The grammar of the logging calls that might have written this line.
 pub fn logging_grammar(source: Source, logged: Logged) -> Grammar {
   var builder = Builder { source, resolver: Resolver.new(source) }
-  var drafts = List<Draft>()
-  for value in source.values {
+  var helpers = Helpers.new(source, logged.error?.key), calls = List<(LoggingCall, DemandId)>()
+  for id, value in source.values {
     :logging_call(call) = value else continue
-    drafts.push(builder.draft(call, unbound, logged) else continue)
+    calls.push((call, helpers.demand_of(builder.resolver, id, call)))
+  }
+
+  builder.enter_helpers(edit helpers)
+  var drafts = List<Draft>()
+  for (call, demand) in calls {
+    for entry in helpers.demands[demand].entries {
+      drafts.push(builder.draft(call, entry, logged) else continue)
+    }
   }
 
   builder.fill_rules()
   var grammar = take builder.grammar, rewriter = wording.Rewriter.new()
   for draft in drafts {
     for message in rewriter.as_message(edit grammar, draft.message, logged.message) {
-      grammar.add_to(grammar.start, Production { step: draft.step, symbols: message + draft.error })
+      grammar.add_to(draft.rule, Production { step: draft.step, symbols: message + draft.error })
     }
   }
 
@@ -25,7 +33,8 @@ pub fn logging_grammar(source: Source, logged: Logged) -> Grammar {
 }
 
 // That's none if the line has an error, and the call logs nothing under its key.
-fn Builder.draft(edit self, call: LoggingCall, frame: FrameId, logged: Logged) -> Draft? {
+fn Builder.draft(edit self, call: LoggingCall, entry: Entry, logged: Logged) -> Draft? {
+  Entry { frame, rule } = entry
   var error = List<Symbol>()
   if logged.error?.key is some(key) {
     var search = FieldSearch { key }
@@ -35,7 +44,12 @@ fn Builder.draft(edit self, call: LoggingCall, frame: FrameId, logged: Logged) -
     error = [:slot(boundary), :rule(@choice_of(search.found.map(passed => [@printed(passed)])))]
   }
 
-  Draft { step: @step(call.site, frame, :logs), message: @symbols_of(call.message, frame), error }
+  Draft {
+    rule,
+    step: @step_in(entry, call.site, :logs),
+    message: @symbols_of(call.message, frame),
+    error,
+  }
 }
 
 // What %v prints.

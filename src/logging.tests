@@ -58,6 +58,29 @@ test "the message settles which of two errors with the same text it is" {
     """
 }
 
+test "a chain through a helper starts at its caller" {
+  line = `2027/01/09 14:03:07 ERROR sweep failed error="load: account \"7\" is locked"`
+  expect log_report_of(billing, line) == """
+    Message: "sweep failed"
+    Error: `load: account "7" is locked`
+
+    One chain fits this line.
+
+    Chain 1: p.Sweep → p.cancel → p.find
+    Fixed text: 36 of 39 bytes
+      #1  p.go:10  p.Sweep calls p.complain
+      #2  p.go:9   p.complain logs "\{msg}" with \{#3}
+                     msg = "sweep failed"
+      #3  p.go:10  p.Sweep calls p.cancel
+      #4  p.go:5   p.cancel writes "load: \{#5}"
+      #5  p.go:5   p.cancel calls p.find
+      #6  p.go:3   p.find writes "account \{id} is locked"
+                     id = `"7"`
+    Likely origin: p.find at p.go:3
+
+    """
+}
+
 test "an error that a library logged has its own chain" {
   line = `{"level":"error","grpc":{"msg":"bill failed"},"error":"load: account \"7\" is locked","message":"finished call"}`
   file = billing.replace(

@@ -6,12 +6,12 @@ import ./log_line { Key, Logged }
 import ./pattern { Slot }
 import ./resolver { FrameId, Resolver, Term, View, unbound }
 import ./source {
-  Argument, Call, Format, LoggingCall, Named, Overwritten, SiteId, Source, TypeId, ValueId,
-  nil_value, plain_type,
+  Argument, Call, Format, FunctionId, LoggingCall, Named, Overwritten, SiteId, Source, TypeId,
+  ValueId, nil_value, plain_type,
 }
 import ./wording
 
-part logging, overwriting, picking, printing
+part log_helpers, logging, overwriting, picking, printing
 
 pub fn grammar_of(source: Source) -> Grammar {
   var builder = Builder { source, resolver: Resolver.new(source) }

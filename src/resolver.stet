@@ -1,6 +1,6 @@
 // Works out what a value can hold in one call of its function. A helper such as wrap("load", err)
 // has different messages for each caller, and mixing those up would make chains that can't happen.
-import ./source { Call, Contents, FunctionId, SiteId, Source, Value, ValueId }
+import ./source { Call, Contents, Function, FunctionId, Parameter, SiteId, Source, Value, ValueId }
 
 // A value, with what's known about the parameters that it depends on.
 pub data Term { value: ValueId, frame: FrameId }
@@ -34,12 +34,15 @@ pub type Resolver {
   frames: List<Frame> = [Frame { bindings: [], route: [] }],
   frame_ids: Map<List<Binding>, FrameId> = Map(),
   known_origins: Map<(Term, View), List<Term>?> = Map(),
+
+  // The parameters that get into a log line.
+  pub logged: Set<ValueId> = Set(),
 }
 
 pub fn Resolver.new(source: Source) -> Resolver { Resolver { source, needs: find_needs(source) } }
 
 // The values that are read in the same call as this one.
-fn inputs_of(source: Source, value: Value) -> List<ValueId> {
+pub fn inputs_of(source: Source, value: Value) -> List<ValueId> {
   match value {
     :one_of(inputs) | :joined(inputs) | :appended(inputs) => inputs
     :named(named) => [named.value]
@@ -48,7 +51,7 @@ fn inputs_of(source: Source, value: Value) -> List<ValueId> {
     :made(made) => [made.text, made.overwritten_text]
     :overwritten(overwritten) => [overwritten.value]
     :call(call) => call.arguments + [call.target]
-    :function(id) => source.functions[id].results
+    :function(id) => source.functions[id].results + [source.functions[id].uses]
     :method(method) => [method.function, method.receiver]
     :typed(typed) => [typed.value, typed.wrapped, typed.contents]
     :contents(contents) => [contents.list]
@@ -85,6 +88,12 @@ fn find_needs(source: Source) -> List<List<ValueId>> {
   }
 
   needs
+}
+
+pub fn Resolver.needed(self, value: ValueId) -> [ValueId] { @needs[value] }
+
+pub fn Resolver.binds(self, frame: FrameId, parameter: ValueId) -> Bool {
+  @frames[frame].bindings.any(binding => binding.parameter == parameter)
 }
 
 fn Resolver.is_wording(self, parameter: ValueId) -> Bool {
@@ -186,8 +195,13 @@ pub fn Resolver.function_of(self, target: ValueId) -> FunctionId? {
 // functions, or has no such result.
 pub fn Resolver.result_of(edit self, call: Call, frame: FrameId, target: Term) -> Term? {
   callee = try @function_of(target.value)
+  @enter(call, frame, target, try @source.functions[callee].results.get(call.result))
+}
+
+// One of the values of the service's function `target`, as it is when a call in `frame` runs that.
+pub fn Resolver.enter(edit self, call: Call, frame: FrameId, target: Term, value: ValueId) -> Term {
+  callee = @function_of(target.value) else panic("the target is a function")
   function = @source.functions[callee]
-  value = try function.results.get(call.result)
 
   // A literal keeps what it captures. A method captures nothing, and its frame is its receiver's.
   is_method = @source.values[target.value] is :method(_)
@@ -196,6 +210,7 @@ pub fn Resolver.result_of(edit self, call: Call, frame: FrameId, target: Term) -
     argument = call.arguments.get(index) else break
     :parameter(declared) = @source.values[parameter] else continue
     if not @needs[value].has(parameter) { continue }
+    if declared.is_for_logs and not @gets_to_log(parameter, declared, function, value) { continue }
     leaves = @leaves(argument, frame, :with_types)
     if not declared.is_string or @are_strings(@undecoded(leaves)) {
       @bind(edit bindings, parameter, leaves)
@@ -213,6 +228,19 @@ pub fn Resolver.result_of(edit self, call: Call, frame: FrameId, target: Term) -
   }
 
   Term { value, frame: @frame_for(bindings, route + [Hop { site: call.site, callee }]) }
+}
+
+// Whether a parameter that's only for logs is followed into one of its function's values. A logger
+// that's returned may be used anywhere.
+fn Resolver.gets_to_log(
+  self,
+  id: ValueId,
+  parameter: Parameter,
+  function: Function,
+  value: ValueId,
+) -> Bool {
+  is_returned_logger = not parameter.is_string and value != function.uses
+  not function.errors.has(value) and (is_returned_logger or @logged.has(id))
 }
 
 fn Resolver.bind(self, edit bindings: List<Binding>, parameter: ValueId, take leaves: List<Term>) {

@@ -28,6 +28,11 @@ pub data Function {
   // and then what it leaves in each *error, yields, sends and puts in a collection
   results: List<ValueId>,
   errors: List<ValueId>,  // the results that are errors
+
+  // These are nil or empty unless logs are read.
+  uses: ValueId,           // its logging calls, its other calls and its literals
+  callers: List<ValueId>,  // the calls that may run it
+  outside_call: ValueId,   // one that passes it blanks, if a library may call it or nothing does
 }
 
 pub data Site { function: Text, file: Text, line: Int, column: Int = 0 }
@@ -135,6 +140,8 @@ pub data Parameter {
   fallback: ValueId,  // what it may hold if the call isn't known
   is_string: Bool,
   is_wording: Bool,  // Its caller has a share in the message, so a chain starts there.
+  // It's only followed to logging calls, and is a blank in the function's errors.
+  is_for_logs: Bool,
 }
 
 // A call that has a library write a line to the log.

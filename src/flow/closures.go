@@ -31,7 +31,7 @@ func (b *body) literal(literal *ast.FuncLit, isKept bool) ID {
 			b.set(v, b.oneOf(b.get(v), b.writes[v]))
 		}
 	}
-	return b.add(FunctionValue(f.id))
+	return b.use(b.add(FunctionValue(f.id)))
 }
 
 func (b *body) isCaptured(v *types.Var) bool {

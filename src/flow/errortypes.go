@@ -27,18 +27,18 @@ func fieldsOf(t types.Type) []*types.Var {
 func (r *reader) declareFields(f *function) {
 	b, receiver := r.newBody(f), f.signature.Recv()
 	if hasInfo(receiver.Type(), types.IsString) {
-		f.parameters = []ID{r.add(Parameter{b.blank(f.syntax.Pos(), receiver.Name()), true, true})}
+		f.parameters = []ID{r.add(Parameter{b.blank(f.syntax.Pos(), receiver.Name()), true, true, false})}
 	}
 	if r.isList(receiver.Type()) {
-		f.parameters = []ID{r.add(Parameter{b.blank(f.syntax.Pos(), receiver.Name()), false, true})}
+		f.parameters = []ID{r.add(Parameter{b.blank(f.syntax.Pos(), receiver.Name()), false, true, false})}
 	}
 	for _, field := range fieldsOf(receiver.Type()) {
 		parameter := none
 		if isString(field.Type()) {
-			parameter = r.add(Parameter{b.blank(f.syntax.Pos(), field.Name()), true, true})
+			parameter = r.add(Parameter{b.blank(f.syntax.Pos(), field.Name()), true, true, false})
 		} else if isError(field.Type()) {
 			name := &ast.Ident{NamePos: f.syntax.Pos(), Name: field.Name()}
-			parameter = r.add(Parameter{b.contents(name, field, field.Type()), false, true})
+			parameter = r.add(Parameter{b.contents(name, field, field.Type()), false, true, false})
 		}
 		f.parameters = append(f.parameters, parameter)
 	}

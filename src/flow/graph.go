@@ -17,11 +17,14 @@ type Graph struct {
 }
 
 type Function struct {
-	Name       string
-	Receiver   ID
-	Parameters []ID
-	Results    []ID
-	Errors     []ID
+	Name        string
+	Receiver    ID
+	Parameters  []ID
+	Results     []ID
+	Errors      []ID
+	Uses        ID
+	Callers     []ID
+	OutsideCall ID
 }
 
 type Site struct {
@@ -148,6 +151,7 @@ type Parameter struct {
 	Fallback  ID
 	IsString  bool
 	IsWording bool
+	IsForLogs bool
 }
 
 type LoggingCall struct {

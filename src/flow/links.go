@@ -23,6 +23,7 @@ type link struct {
 	site      int
 	target    ID
 	arguments []ID
+	value     ID  // the call itself, if logs are read
 	linked    int // how many of its callees have been told of the arguments
 }
 
@@ -39,7 +40,10 @@ func (b *body) noteCall(pos token.Pos, target ID, arguments []ID) {
 	isMethod := func(id ID) bool { _, ok := b.graph.Values[id].(Method); return ok }
 	targets, _ := b.graph.Values[target].(OneOf)
 	if slices.ContainsFunc(targets, isMethod) || slices.ContainsFunc(arguments, func(id ID) bool { return id != none }) {
-		b.calls = append(b.calls, &link{site: b.site(pos), target: target, arguments: arguments})
+		call := &link{site: b.site(pos), target: target, arguments: arguments}
+		if b.calls = append(b.calls, call); b.readsLogs {
+			call.value = b.use(b.add(Call{Site: call.site, Target: target, Arguments: arguments}))
+		}
 	}
 }
 
@@ -66,7 +70,10 @@ func (r *reader) link() {
 }
 
 func (r *reader) linkCall(call *link, callee ID) {
-	f, passed := r.graph.Functions[r.functionID(callee)], &passing{call.site, callee, call.arguments, map[ID]ID{}}
+	f, passed := &r.graph.Functions[r.functionID(callee)], &passing{call.site, callee, call.arguments, map[ID]ID{}}
+	if r.readsLogs {
+		f.Callers = append(f.Callers, call.value)
+	}
 	for i, parameter := range f.Parameters[:min(len(call.arguments), len(f.Parameters))] {
 		if parameter != none {
 			r.pass(parameter, call.arguments[i])

@@ -40,7 +40,7 @@ func (b *body) loggerCall(call *ast.CallExpr, target ID, values []ID, result ID)
 	if style == structured {
 		logged.Fields = b.add(Fields{Earlier: target, Added: b.lastArguments(call, values[at+1:])})
 	}
-	id, isInterface := b.newCell(), types.IsInterface(b.typeOf(b.receiverOf(call.Fun)))
+	id, isInterface := b.use(b.newCell()), types.IsInterface(b.typeOf(b.receiverOf(call.Fun)))
 	callees, _ := b.callees(call.Fun)
 	b.beforeLinking = append(b.beforeLinking, func() {
 		// The service's own interface only runs a library's method if it may hold a library's value.
@@ -108,4 +108,24 @@ func (b *body) message(call *ast.CallExpr, style style, at int, values []ID) ID 
 	}
 	valueOf := func(operand ast.Expr) ID { return values[slices.Index(call.Args, operand)] }
 	return b.sprinted(call.Args[at:], valueOf, style == likePrintln)
+}
+
+// declareUses lets the calls of a function be followed to what it logs.
+func (r *reader) declareUses(f *function) {
+	f.uses = r.newCell()
+	r.lastly = append(r.lastly, func() {
+		if declared := &r.graph.Functions[f.id]; len(declared.Callers) == 0 || r.isLent[f.id] {
+			b := r.newBody(f)
+			blanks := mapped(variablesOf(f.signature.Params()), b.unknownVariable)
+			declared.OutsideCall = b.add(Call{Site: b.site(f.syntax.Pos()), Target: b.add(FunctionValue(f.id)), Arguments: blanks})
+		}
+	})
+}
+
+// use is told of a value that may log the function's parameters, or hand them on, and returns it.
+func (b *body) use(value ID) ID {
+	if b.uses != none {
+		b.include(b.uses, value)
+	}
+	return value
 }

@@ -9,26 +9,28 @@ import (
 // declareParameters gives f a value for each parameter, which is none unless calls are followed into it.
 func (r *reader) declareParameters(f *function) {
 	if v := f.signature.Recv(); v != nil && r.hasFollowedReceiver(v.Type()) {
-		f.receiver = r.newParameter(f, v, false)
+		f.receiver = r.newParameter(f, v, false, false)
 	}
 	followsStrings := r.isHelper(f)
 	for _, v := range variablesOf(f.signature.Params()) {
 		t, parameter := v.Type(), none
 		if isString(t) && followsStrings || r.isFollowed(t) && !isString(t) && !isUnknown(t) {
-			parameter = r.newParameter(f, v, isWording(t))
+			parameter = r.newParameter(f, v, isWording(t), false)
+		} else if r.readsLogs && (isString(t) || isUnknown(t) && r.declaredLogger(v) > noLogger) {
+			parameter = r.newParameter(f, v, isString(t), true)
 		}
 		f.parameters = append(f.parameters, parameter)
 	}
 }
 
-func (r *reader) newParameter(f *function, v *types.Var, isWording bool) ID {
+func (r *reader) newParameter(f *function, v *types.Var, isWording, isForLogs bool) ID {
 	fallback := r.newCell()
 	r.lastly = append(r.lastly, func() {
 		if r.isEmpty(fallback) || r.isLent[f.id] && v != f.signature.Recv() {
 			r.include(fallback, r.newBody(f).unknownVariable(v))
 		}
 	})
-	return r.add(Parameter{fallback, isString(v.Type()), isWording})
+	return r.add(Parameter{fallback, isString(v.Type()), isWording, isForLogs})
 }
 
 // isWording reports whether a caller that passes this type has a share in its callee's messages.

@@ -45,6 +45,7 @@ type function struct {
 	receiver      ID
 	parameters    []ID
 	results       []ID // a cell for each of outputsOf, and then for each value that it yields
+	uses          ID   // a cell, if logs are read
 }
 
 // Read returns the graph of the service that has these files.
@@ -107,7 +108,10 @@ func (r *reader) declare(name string, signature *types.Signature, syntax ast.Nod
 	if !f.isErrorMethod {
 		errors = append(errors, r.declareYields(f)...)
 	}
-	r.graph.Functions = append(r.graph.Functions, Function{name, f.receiver, f.parameters, f.results, errors})
+	if r.readsLogs {
+		r.declareUses(f)
+	}
+	r.graph.Functions = append(r.graph.Functions, Function{name, f.receiver, f.parameters, f.results, errors, f.uses, nil, none})
 	return f
 }
 
