@@ -76,6 +76,47 @@ test "a helper only logs each caller's error with that caller's message" {
   expect steps(file, "msg=three err=a") == ["a!"]
 }
 
+test "a helper may take a list of fields" {
+  (call, helper) = each(
+    (
+      `h($M, zap.String("id", id), zap.Error($E))`,
+      `func h(m string, all ...zap.Field) { zap.L().Error(m, all...) }`,
+    ),
+    (
+      `h($M, []zap.Field{zap.Error($E)})`,
+      `func h(m string, all []zap.Field) { zap.L().With(all...).Error(m) }`,
+    ),
+    (
+      `h($M, $E, slog.String("id", id))`,
+      `func h(m string, err error, all ...slog.Attr) { slog.LogAttrs(nil, 0, m, append(all, slog.Any("error", err))...) }`,
+    ),
+    (
+      `h($M, $E)`,
+      `func h(m string, err error) { var all []zap.Field; all = append(all, zap.Error(err)); zap.L().Error(m, all...) }`,
+    ),
+    (
+      `h($M, logrus.Fields{"id": id, "error": $E})`,
+      `func h(m string, f logrus.Fields) { logrus.WithFields(f).Error(m) }`,
+    ),
+  )
+
+  file = calling(call, helper)
+  expect steps(file, "msg=one error=a") == ["A>h h# A>a a!"]
+  expect steps(file, "msg=one error=b") == ["b!"]
+}
+
+test "a helper may be a function value" {
+  (call, helper) = each(
+    (`f := h; f("%s: %v", $M, $E)`, ""),
+    (`S{h}.logf("%s: %v", $M, $E)`, `type S struct{ logf func(string, ...any) }`),
+    (`Logf("%s: %v", $M, $E)`, `var Logf = h`),
+  )
+
+  file = calling(call, `func h(f string, args ...any) { log.Printf(f, args...) }; ` + helper)
+  expect steps(file, "one: a") == ["A>h h# A>a a!"]
+  expect steps(file, "one: b") == []
+}
+
 test "a helper may take a format, and its caller's constants are fixed text" {
   (call, helper) = each(
     (`h($M + " %d: %v", 5, $E)`, `func h(f string, args ...any) { log.Printf(f + "\n", args...) }`),
@@ -84,6 +125,9 @@ test "a helper may take a format, and its caller's constants are fixed text" {
       `func h(f string, args ...any) { slog.Info(fmt.Sprintf(f, args...)) }`,
     ),
     (`h($M, $E)`, `func h(m string, err error) { log.Println(m, "5:", err) }`),
+    (`h($M, "5:", $E)`, `func h(args ...any) { log.Println(args...) }`),
+    (`h($M, " ", 5, ": ", $E)`, `func h(args ...any) { logrus.Error(args...) }`),
+    (`h($M + " 5: ", $E)`, `func h(args ...any) { log.Output(2, fmt.Sprint(args...)) }`),
     (`h(fmt.Sprintf("%s 5: %v", $M, $E))`, `func h(m string) { log.Print(m) }`),
   )
 
@@ -91,6 +135,14 @@ test "a helper may take a format, and its caller's constants are fixed text" {
   expect steps(file, "one 5: a") == ["A>h h# A>a a!"]
   expect log_report_of(file, "one 5: a").contains("Fixed text: 8 of 8 bytes")
   expect steps(file, "one 5: b") == []
+}
+
+test "a helper's operands have a space between them if neither is a string" {
+  file = logging_file(
+    `func h(args ...any) { log.Print(args...) }; func F() { h("no", 1, 2, a(), b(), "!") }`
+  )
+  expect steps(file, "no1 2 a b!") == ["F>h h# F>a a! F>b b!"]
+  expect steps(file, each("no 1 2 a b!", "no12 a b!", "no1 2 a b !")) == []
 }
 
 test "a function isn't a helper for what has no share in the line's message or error" {

@@ -52,6 +52,28 @@ fn Builder.draft(edit self, call: LoggingCall, entry: Entry, logged: Logged) -> 
   }
 }
 
+// Sprint has a space between two operands if neither is a string, and Sprintln always has one.
+fn Builder.operand_symbols(edit self, operands: Operands, frame: FrameId) -> List<Symbol> {
+  all = @arguments_of(operands.arguments, frame) else return [:slot(Slot.blank("arguments"))]
+  space = Symbol.slot(Slot.fixed(" "))
+  var symbols = List<Symbol>()
+  for at, passed in all {
+    if all.get(at - 1) is some(before) {
+      kinds = [before.argument.kind, passed.argument.kind]
+      if operands.is_line or kinds.all(kind => kind is :integer | :boolean) {
+        symbols.push(space)
+      } else if not kinds.has(:text) {
+        symbols.push(:rule(@choice_of([[space], []])))
+      }
+    }
+
+    symbols.push(@printed(passed))
+  }
+
+  if operands.is_line { symbols.push(:slot(Slot.fixed("\n"))) }
+  symbols
+}
+
 // What %v prints.
 fn Builder.printed(edit self, passed: Passed) -> Symbol {
   @verb_symbol(Verb { letter: 'v', argument: 0, modifiers: "" }, [passed], Progress {})

@@ -6,8 +6,8 @@ import ./log_line { Key, Logged }
 import ./pattern { Slot }
 import ./resolver { FrameId, Resolver, Term, View, unbound }
 import ./source {
-  Argument, Call, Format, FunctionId, LoggingCall, Named, Overwritten, SiteId, Source, TypeId,
-  ValueId, nil_value, plain_type,
+  Argument, Call, Format, FunctionId, LoggingCall, Named, Operands, Overwritten, SiteId, Source,
+  TypeId, ValueId, nil_value, plain_type,
 }
 import ./wording
 
@@ -162,7 +162,7 @@ fn Builder.productions_of(edit self, leaf: Sought) -> List<ProductionId> {
       _ = @reached.add(value)
       @calls(call, leaf)
     }
-    :text(_) | :joined(_) | :format(_) => {
+    :text(_) | :joined(_) | :format(_) | :operands(_) => {
       [Production { step: none, symbols: @symbols_of(value, frame) }]
     }
     :one_of(_) | :named(_) | :parameter(_) | :arguments(_) | :appended(_) | :typed(_) => []

@@ -8,6 +8,7 @@ fn Builder.symbols_of(edit self, value: ValueId, frame: FrameId) -> List<Symbol>
     :joined(parts) => parts.flat_map(part => @symbols_of(part, frame))
     :named(named) => [@string_symbol(named, frame)]
     :format(format) => @format_symbols(format, frame)
+    :operands(operands) => @operand_symbols(operands, frame)
     else => [:rule(@rule_for(value, frame))]
   }
 }

@@ -59,6 +59,7 @@ pub fn inputs_of(source: Source, value: Value) -> List<ValueId> {
     :picked(picked) => [picked.value]
     :unboxed(unboxed) => [unboxed.interface]
     :stored(stored) => if stored.is_local { [stored.value] } else { [] }
+    :operands(operands) => [operands.arguments]
     :logging_call(call) => [call.message, call.fields]
     :fields(fields) => [fields.earlier, fields.added]
     :text(_) | :decoded | :parameter(_) => []
@@ -174,7 +175,9 @@ pub fn Resolver.leaves(
 // Whether these are all the strings that something can hold.
 pub fn Resolver.are_strings(self, leaves: [Term]) -> Bool {
   not leaves.is_empty()
-    and leaves.all(leaf => @source.values[leaf.value] is :text(_) | :joined(_) | :format(_))
+    and leaves.all(
+      leaf => @source.values[leaf.value] is :text(_) | :joined(_) | :format(_) | :operands(_)
+    )
 }
 
 // What a string holds if no library has stored another there.

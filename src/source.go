@@ -62,6 +62,8 @@ func convertValue(value flow.Value) Value {
 		return ValueContents{Contents(value)}
 	case flow.Picked:
 		return ValuePicked{Picked(value)}
+	case flow.Operands:
+		return ValueOperands{Operands(value)}
 	case flow.LoggingCall:
 		return ValueLoggingCall{LoggingCall(value)}
 	case flow.Fields:

@@ -59,6 +59,7 @@ pub type Value =
   | picked(Picked)
   | contents(Contents)
   | parameter(Parameter)
+  | operands(Operands)
   | logging_call(LoggingCall)
   | fields(Fields)
 
@@ -143,6 +144,10 @@ pub data Parameter {
   // It's only followed to logging calls, and is a blank in the function's errors.
   is_for_logs: Bool,
 }
+
+// What fmt.Sprint or fmt.Sprintln makes of a list of arguments. It's only followed if logs are
+// read.
+pub data Operands { arguments: ValueId, is_line: Bool }
 
 // A call that has a library write a line to the log.
 pub data LoggingCall { site: SiteId, message: ValueId, fields: ValueId }

@@ -154,6 +154,11 @@ type Parameter struct {
 	IsForLogs bool
 }
 
+type Operands struct {
+	Arguments ID
+	IsLine    bool
+}
+
 type LoggingCall struct {
 	Site    int
 	Message ID

@@ -99,13 +99,15 @@ func hasResult(t types.Type, test func(types.Type) bool) bool {
 	return ok && slices.ContainsFunc(mapped(variablesOf(signature.Results()), (*types.Var).Type), test)
 }
 
-// isCollection reports whether t is a slice, an array, a map or a channel of errors or of carriers.
+// isCollection reports whether t is a slice, an array, a map or a channel of errors or of carriers, or
+// is a list of a log's fields.
 func (r *reader) isCollection(t types.Type) bool {
-	return (isError(elementType(t)) || r.isCarrier(elementType(t))) && !isError(t)
+	return (isError(elementType(t)) || r.isCarrier(elementType(t))) && !isError(t) || r.isFieldList[t]
 }
 
 // isCarrier reports whether an error can get into or out of a value of type t, by any number of calls
-// and lookups. That leaves out a struct and an error, since what they hold is storage.
+// and lookups. That leaves out a struct and an error, since what they hold is storage. If logs are read,
+// it's also so of a list of fields, and of a function that could log a message for its caller.
 func (r *reader) isCarrier(t types.Type) bool {
 	if _, ok := r.carriers[t]; !ok {
 		r.carriers[t] = r.leadsToError(t, map[types.Type]bool{})
@@ -121,10 +123,13 @@ func (r *reader) leadsToError(t types.Type, seen map[types.Type]bool) bool {
 	if isTypeParameter(t) {
 		return true // It may stand for an error, or for any carrier.
 	}
+	if r.isFieldList[t] {
+		return true
+	}
 	var next []types.Type
 	switch shape := pointee(t).Underlying().(type) {
 	case *types.Signature:
-		if takesErrorPointer(shape) {
+		if takesErrorPointer(shape) || r.readsLogs && takesMessage(shape) {
 			return true
 		}
 		next = mapped(append(variablesOf(shape.Results()), variablesOf(shape.Params())...), (*types.Var).Type)
@@ -139,6 +144,12 @@ func (r *reader) leadsToError(t types.Type, seen map[types.Type]bool) bool {
 		next = []types.Type{elementType(t)}
 	}
 	return slices.ContainsFunc(next, func(t types.Type) bool { return isError(t) || r.leadsToError(t, seen) })
+}
+
+func takesMessage(signature *types.Signature) bool {
+	return signature.Results().Len() == 0 && slices.ContainsFunc(variablesOf(signature.Params()), func(v *types.Var) bool {
+		return isString(v.Type()) || isArgumentList(v.Type())
+	})
 }
 
 func isTypeParameter(t types.Type) bool {

@@ -89,6 +89,8 @@ func (b *body) libraryCall(call *ast.CallExpr) (ID, bool) {
 	case "fmt.Sprint", "fmt.Sprintln":
 		if !call.Ellipsis.IsValid() {
 			return b.sprinted(args, b.value, name == "fmt.Sprintln"), true
+		} else if b.readsLogs {
+			return b.add(Operands{b.value(args[0]), name == "fmt.Sprintln"}), true
 		}
 	case "errors.Join":
 		return b.join(call), true

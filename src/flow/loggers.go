@@ -12,6 +12,7 @@ import (
 type loggers struct {
 	declarations map[types.Object]ast.Expr // each one's type, or else its first value
 	loggersOf    map[types.Object]logger
+	isFieldList  map[types.Type]bool // whether each slice type was written as one of zap's or slog's values
 }
 
 // A logger says which library a package, a type or a value is from.
@@ -67,13 +68,16 @@ var (
 )
 
 func (r *reader) findLoggers() {
-	r.loggers = loggers{map[types.Object]ast.Expr{}, map[types.Object]logger{}}
+	r.loggers = loggers{map[types.Object]ast.Expr{}, map[types.Object]logger{}, map[types.Type]bool{}}
+	var lists []ast.Expr
 	r.eachDeclaration(func(pkg *goPackage, decl ast.Decl) {
 		ast.Inspect(decl, func(node ast.Node) bool {
 			switch node := node.(type) {
 			case *ast.Field:
 				r.declarations[r.info.Implicits[node]] = node.Type
 				r.declareAs(node.Names, node.Type)
+			case *ast.ArrayType, *ast.Ellipsis:
+				lists = append(lists, node.(ast.Expr))
 			case *ast.TypeSpec:
 				r.declareAs([]*ast.Ident{node.Name}, node.Type)
 			case *ast.ValueSpec:
@@ -98,6 +102,11 @@ func (r *reader) findLoggers() {
 		})
 	})
 	delete(r.declarations, nil)
+	for _, syntax := range lists {
+		if t, ok := r.typeOf(syntax).(*types.Slice); ok && isUnknown(t.Elem()) && r.loggerOf(syntax).hasMessageFirst() {
+			r.isFieldList[t] = true
+		}
+	}
 }
 
 // checkSkipped checks an expression that go/types skips, because the one around it has a library's type.

@@ -104,7 +104,7 @@ func (b *body) message(call *ast.CallExpr, style style, at int, values []ID) ID 
 	case style == likePrintf:
 		return b.add(Format{b.named(call.Args[at], values[at]), b.lastArguments(call, values[at+1:])})
 	case call.Ellipsis.IsValid():
-		return none
+		return b.add(Operands{values[len(values)-1], style == likePrintln})
 	}
 	valueOf := func(operand ast.Expr) ID { return values[slices.Index(call.Args, operand)] }
 	return b.sprinted(call.Args[at:], valueOf, style == likePrintln)

@@ -15,7 +15,7 @@ func (r *reader) declareParameters(f *function) {
 	for _, v := range variablesOf(f.signature.Params()) {
 		t, parameter := v.Type(), none
 		if isString(t) && followsStrings || r.isFollowed(t) && !isString(t) && !isUnknown(t) {
-			parameter = r.newParameter(f, v, isWording(t), false)
+			parameter = r.newParameter(f, v, isWording(t) || r.isFieldList[t], false)
 		} else if r.readsLogs && (isString(t) || isUnknown(t) && r.declaredLogger(v) > noLogger) {
 			parameter = r.newParameter(f, v, isString(t), true)
 		}
