@@ -173,6 +173,42 @@ test "a call only has the errors that can reach it" {
   expect log_chains(file, each("one: b", "two: a", "three")) == []
 }
 
+test "a deferred call only has a later error if it looks at it later" {
+  (deferred, count) = each(
+    (`log.Print("no: ", err)`, 0),
+    (`show(err)`, 0),
+    (`func(e error) { log.Print("no: ", e) }(err)`, 0),
+    (`func() { log.Print("no: ", err) }()`, 1),
+    (`showAt(&err)`, 1),
+  )
+
+  file = logging_file(
+    `
+      func show(err error) { log.Print("no: ", err) }
+      func showAt(err *error) { log.Print("no: ", *err) }
+      func F() (err error) { err = a(); defer CALL; return b() }
+      `.replace("CALL", deferred)
+  )
+
+  expect log_chains(file, "no: a").count(chain => chain.contains("F>a")) == 1 - count
+  expect log_chains(file, "no: b").count(chain => chain.contains("F>b")) == count
+}
+
+test "an error doesn't get past a call that exits or panics" {
+  (call, count) = each(
+    (`log.Panicf("x")`, 0),
+    (`zap.L().Fatal("x")`, 0),
+    (`logrus.WithError(err).Fatalln("x")`, 0),
+    (`zlog.Fatal().Err(err).Send()`, 0),
+    (`zlog.Fatal()`, 1),
+    (`zlog.Error().Err(err).Msg("x")`, 1),
+    (`zap.L().DPanic("x")`, 1),
+  )
+
+  file = running(`if err != nil { CALL }; log.Print("no: ", err)`.replace("CALL", call))
+  expect log_chains(file, "no: a").size == count
+}
+
 test "a call that logs no error doesn't fit a line that has one" {
   expect log_chains(running(`log.Print("no")`), "msg=no err=a") == ["a!"]
 }

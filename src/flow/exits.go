@@ -56,7 +56,7 @@ func (b *body) leave() {
 // deferStatement reads a deferred call once, with outputs that the returns after it will fill in.
 func (b *body) deferStatement(call *ast.CallExpr) {
 	outputs := outputsOf(b.signature)
-	if !b.mentions(call, outputs) {
+	if !b.mentions(call, outputs) || b.readsLogs && b.onlyCopies(call) {
 		b.visit(call)
 		return
 	}
@@ -84,6 +84,21 @@ func (b *body) deferStatement(call *ast.CallExpr) {
 	deferred.leave()
 	b.locals = append(b.locals, deferred.locals...)
 	b.state.exits = []*exit{entry}
+}
+
+// onlyCopies reports whether a deferred call has no literal and no pointer by which to see an error that's set later.
+func (p *program) onlyCopies(call *ast.CallExpr) bool {
+	isLater := false
+	ast.Inspect(call, func(node ast.Node) bool {
+		if _, isLiteral := node.(*ast.FuncLit); isLiteral {
+			isLater = true
+		} else if expr, ok := node.(ast.Expr); ok {
+			t := p.typeOf(expr)
+			isLater = isLater || pointee(t) != t && (isError(t) || isError(pointee(t)))
+		}
+		return !isLater
+	})
+	return !isLater
 }
 
 func (p *program) mentions(syntax ast.Node, vars []*types.Var) (found bool) {

@@ -87,6 +87,26 @@ func (b *body) startsEvent(call *ast.CallExpr) bool {
 	return b.readsLogs && b.loggerCalled(call) == zerologLogger
 }
 
+var fatalName = regexp.MustCompile(`^(Fatal|Panic)(f|ln|w)?$`)
+
+// isFatal reports whether a call is to a library's logger, which then exits or panics.
+func (b *body) isFatal(call *ast.CallExpr) bool {
+	library, name := b.loggerCalled(call), lastName(call.Fun)
+	if library != zerologLogger {
+		return library > anyLogger && fatalName.MatchString(name)
+	}
+	// One of zerolog's events has its level from the start, and ends when it's sent.
+	isSent := name == "Msg" || name == "Msgf" || name == "Send"
+	for ok := isSent; ok; {
+		selector, isMethod := ast.Unparen(call.Fun).(*ast.SelectorExpr)
+		if !isMethod || fatalName.MatchString(selector.Sel.Name) {
+			return isMethod
+		}
+		call, ok = ast.Unparen(selector.X).(*ast.CallExpr)
+	}
+	return false
+}
+
 // looksStructured reports whether a message is followed by nothing, or by a field, or by a key and its value.
 func (b *body) looksStructured(call *ast.CallExpr, at int) bool {
 	args := call.Args[min(at, len(call.Args)):]

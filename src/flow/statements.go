@@ -199,5 +199,5 @@ func (b *body) neverReturns(expr ast.Expr) bool {
 	case "os.Exit", "log.Fatal", "log.Fatalf", "log.Fatalln":
 		return true
 	}
-	return b.objectOf(call.Fun) == types.Universe.Lookup("panic")
+	return b.objectOf(call.Fun) == types.Universe.Lookup("panic") || b.readsLogs && b.isFatal(call)
 }
