@@ -1,0 +1,110 @@
+#!/usr/bin/env python3
+"""Checks the built program, $PROGRAM, against the lines that Go's log and log/slog really write.
+
+This writes random services, and runs each with Go so that every logging call gets every error that it
+can. Each line is decoded with --log, and the chains are compared with the calls and the origins that
+really wrote it. The services use few words, so that many calls share a line.
+"""
+import json
+import os
+import random
+import re
+import subprocess
+from pathlib import Path
+
+SOURCES, CALLERS = 4, 12
+
+SUPPORT = '''package main
+import ("fmt"; "log"; "log/slog"; "os")
+var choice int
+var logger *slog.Logger
+func main() {
+	log.SetOutput(os.Stdout)
+	log.SetFlags(log.LstdFlags | log.Lmicroseconds)
+	for _, logger = range []*slog.Logger{slog.Default(), slog.New(slog.NewJSONHandler(os.Stdout, nil)), slog.New(slog.NewTextHandler(os.Stdout, nil))} {
+		for i, caller := range callers {
+			for choice = range 2 { fmt.Println("caller", i); caller() }
+		}
+	}
+}
+'''
+
+# A service only has the helpers that it calls, since one with no callers may be passed anything.
+HELPERS = {
+    'complain': 'func complain(msg string, err error) { logger.Error(msg, "err", err) }',
+    'note': 'func note(msg string, args ...any) { logger.With("n", 1).Warn(msg, args...) }',
+    'logf': r'func logf(format string, args ...any) { log.Printf(format+"\n", args...) }',
+    'say': 'func say(args ...any) { log.Println(args...) }',
+}
+
+CALLS = [
+    'logger.Error("WORD failed", "undo", OTHER, "err", CALL)',
+    'logger.Info("WORD failed", slog.Any("error", CALL), slog.Group("g", "err", OTHER))',
+    'logger.With("error", CALL.Error()).WithGroup("g").Warn("WORD failed", "error", OTHER)',
+    'err := OTHER; err = CALL; defer logger.Error("WORD failed", "err", err); err = OTHER',
+    'complain("WORD failed", CALL)',
+    'note("WORD failed", "id", 7, "err", CALL)',
+    'log.Printf("WORD failed: %v", CALL)',
+    'log.Println("WORD failed:", CALL)',
+    'logf("%s failed: %v", "WORD", CALL)',
+    'say("WORD failed:", CALL)',
+]
+
+# As Go writes them. Each has to be escaped in its own way.
+TEXTS = ['gone', r'no \"é\" a=b', r'C:\\dir\t<&>\x01']
+
+
+def write_service(folder, rng):
+    """Returns the source whose error each caller logs. Source s makes its errors on lines 4 + 2s and 5 + 2s."""
+    lines = ['package main', 'import ("errors"; "fmt"; "log"; "log/slog")', 'var _, _ = log.Print, slog.Any']
+    for s in range(SOURCES):
+        lines += [f'func s{s}() error {{ if choice == 0 {{ return errors.New("{rng.choice(TEXTS)}") }}',
+                  f'return fmt.Errorf("{rng.choice(["row", "key"])} %d", choice) }}']
+    sources = [rng.randrange(SOURCES) for _ in range(CALLERS)]
+    for c, s in enumerate(sources):
+        code = rng.choice(CALLS).replace('WORD', rng.choice(['load', 'save']))
+        lines.append(f'func c{c}() {{ ' + code.replace('CALL', f's{s}()').replace('OTHER', f's{(s + 1) % SOURCES}()') + ' }')
+    lines += [code for name, code in HELPERS.items() if any(f'{name}(' in line for line in lines)]
+    lines.append('var callers = []func(){' + ', '.join(f'c{c}' for c in range(CALLERS)) + '}')
+    folder.mkdir()
+    for path, text in {'go.mod': 'module m\ngo 1.23\n', 'main.go': SUPPORT, 'svc.go': '\n'.join(lines) + '\n'}.items():
+        (folder / path).write_text(text, encoding='utf-8')
+    return sources
+
+
+def real_lines(folder, sources):
+    """Yields each line, its caller and the line of its error's origin. The same call's lines from the three
+    loggers have the same message and error, so each comes with what the JSON one has."""
+    env = dict(os.environ, GOCACHE=str(Path('go-cache').resolve()), GOTOOLCHAIN='local')
+    output = subprocess.run(['go', 'run', '.'], cwd=folder, env=env, check=True, stdout=subprocess.PIPE, encoding='utf-8')
+    lines = [text.split('\n')[1] for text in output.stdout.split('caller ')[1:]]
+    for at, line in enumerate(lines):
+        caller, choice = divmod(at % (2 * CALLERS), 2)
+        written = lines[2 * CALLERS + at % (2 * CALLERS)]
+        if written.startswith('{'):
+            fields = json.loads(written)
+            parts = tuple((key, fields[key]) for key in ['msg', 'err', 'error'] if key in fields)
+        else:
+            parts = (('msg', written.split(' ', 2)[2]),)
+        yield line, parts, (caller, 4 + 2 * sources[caller] + choice)
+
+
+def check_service(seed):
+    folder = Path(f'service{seed}')
+    real = list(real_lines(folder, write_service(folder, random.Random(seed))))
+    for line, parts, _ in real:
+        report = subprocess.run([os.environ['PROGRAM'], folder, '--log', '--top', '1000'], input=line + '\n',
+                                check=True, stdout=subprocess.PIPE, encoding='utf-8').stdout
+        heading, _, *chains = report.split('\n\n')
+        context = f'seed {seed}: {line}\n{report}'
+        values = [row.split(': ', 1)[1] for row in heading.split('\n')]
+        shown = [value[1:-1] if value.startswith('`') else json.loads(value) for value in values]
+        assert shown == [text for _, text in parts], f'the line is misread, with {context}'
+
+        # Every call gets every error of its source, so the chains are just those that wrote the same.
+        found = [(int(re.match(r'Chain \d+: main\.c(\d+) ', chain)[1]), int(chain.rsplit(':', 1)[1])) for chain in chains]
+        assert sorted(found) == sorted({route for _, other, route in real if other == parts}), f'wrong chains, with {context}'
+    return len(real)
+
+
+print(sum(check_service(seed) for seed in range(6)), 'real log lines were decoded')
