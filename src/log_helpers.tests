@@ -241,6 +241,18 @@ test "a helper that logs a task's error only has each caller's own task" {
   expect steps(file, "msg=one err=b") == ["b!"]
 }
 
+test "a message may be built on by three helpers" {
+  file = logging_file(`
+    func write(s string) { log.Print(s) }
+    func output(s string) { write("p: " + s) }
+    func warn(s string) { output("warning: " + s) }
+    func F() { warn("no disk") }
+    `)
+
+  expect steps(file, "p: warning: no disk") == ["F>warn warn>output output>write write#"]
+  expect steps(file, "p: warning: no tape") == []
+}
+
 test "a recursive helper that builds on what it's passed comes to an end" {
   file = logging_file(`
     func h(path string, err error) { log.Print("at ", path, ": ", err); h(path + "/x", fmt.Errorf("in %w", err)) }

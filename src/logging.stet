@@ -10,6 +10,7 @@ pub fn logging_grammar(source: Source, logged: Logged) -> Grammar {
   var helpers = Helpers.new(source, logged.error?.key), calls = List<(LoggingCall, DemandId)>()
   for id, value in source.values {
     :logging_call(call) = value else continue
+    if not builder.may_print(call.message, unbound, logged.message) { continue }
     calls.push((call, helpers.demand_of(builder.resolver, id, call)))
   }
 
@@ -17,6 +18,7 @@ pub fn logging_grammar(source: Source, logged: Logged) -> Grammar {
   var drafts = List<Draft>()
   for (call, demand) in calls {
     for entry in helpers.demands[demand].entries {
+      if not builder.may_print(call.message, entry.frame, logged.message) { continue }
       drafts.push(builder.draft(call, entry, logged) else continue)
     }
   }
@@ -30,6 +32,26 @@ pub fn logging_grammar(source: Source, logged: Logged) -> Grammar {
   }
 
   grammar
+}
+
+// Most calls have a constant that isn't in the line's message, and this saves following the rest.
+fn Builder.may_print(edit self, value: ValueId, frame: FrameId, message: Str) -> Bool {
+  @resolver.leaves(value, frame).any(leaf => match @source.values[leaf.value] {
+    :text(text) => is_in(message, text)
+    :joined(parts) =>
+      parts.all(part => @source.values[part] is not :text(text) or is_in(message, text))
+    :format(format) => @formats_in(format.format, leaf.frame, []).any(parts => {
+      parts.all(part => part is not :constant(text) or has_text_of(message, text))
+    })
+    else => true
+  })
+}
+
+fn is_in(message: Str, text: Str) -> Bool { message.contains(text.trim_chars("\n")) }
+
+fn has_text_of(message: Str, format: Str) -> Bool {
+  var progress = Progress {}
+  formats.parse(format, edit progress).all(part => part is not :text(text) or is_in(message, text))
 }
 
 // That's none if the line has an error, and the call logs nothing under its key.

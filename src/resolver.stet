@@ -28,6 +28,10 @@ const max_route = 8
 // calls or by recursion. A value that's only passed on can go any distance.
 const max_depth = 8
 
+// A path that's added to at each call and then logged has exponentially many frames too, and is
+// much commoner. Beyond this many calls that build on a string that's only for logs, it's a blank.
+const max_logged_depth = 3
+
 pub type Resolver {
   source: read Source,
   needs: List<List<ValueId>>,  // the parameters that each value depends on
@@ -215,6 +219,10 @@ pub fn Resolver.enter(edit self, call: Call, frame: FrameId, target: Term, value
     if not @needs[value].has(parameter) { continue }
     if declared.is_for_logs and not @gets_to_log(parameter, declared, function, value) { continue }
     leaves = @leaves(argument, frame, :with_types)
+    if declared.is_for_logs and leaves.any(leaf => @frames[leaf.frame].depth >= max_logged_depth) {
+      continue
+    }
+
     if not declared.is_string or @are_strings(@undecoded(leaves)) {
       @bind(edit bindings, parameter, leaves)
     }

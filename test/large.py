@@ -153,3 +153,38 @@ func F(n int, ok bool, s string) (int, error) {{
     report = subprocess.run([os.environ['PROGRAM'], 'long', '--top', '1'], input='got ' + line,
                             timeout=30, check=True, stdout=subprocess.PIPE, encoding='utf-8').stdout
     assert 'Chain 1: p.F' in report, report[:2000]
+
+# The layers again, with a logger in every function. Each one logs a path that all of its callers have added to, and
+# hands its error to a helper. Its logger has the fields of every layer above.
+LOGGING = '''
+func F{i}(l *slog.Logger, path string) error {{
+	l = l.With("layer", {layer})
+	log.Printf("layer {layer} job {i} is at %s", path)
+	if err := errors.Join(next.F{i}(l, path+"/a"), next.F{j}(l, path+"/b"), next.F{k}(l, path)); err != nil {{
+		logs.Warn(l, "layer {layer} job {i} failed", "path", path, "err", err)
+		logs.Printf("layer {layer} job {i} gave up: %v", err)
+	}}
+	return fmt.Errorf("job {i}: %w", os.Remove(path))
+}}
+'''
+Path('logging/logs').mkdir(parents=True)
+Path('logging/go.mod').write_text('module m\n')
+Path('logging/logs/p.go').write_text('''package logs
+import ("log"; "log/slog")
+func Warn(l *slog.Logger, msg string, args ...any) { l.Warn(msg, args...) }
+func Printf(format string, args ...any) { log.Printf(format, args...) }
+''')
+for layer in range(LAYERS):
+    Path(f'logging/p{layer}').mkdir()
+    Path(f'logging/p{layer}/p.go').write_text(
+        f'package p{layer}\nimport ("errors"; "fmt"; "log"; "log/slog"; "os"; "m/logs"; next "m/p{layer + 1}")\n' + ''.join(
+            LOGGING.format(layer=layer, i=i, j=(i + 1) % WIDTH, k=(i + 7) % WIDTH) for i in range(WIDTH)))
+for line, origin in [
+    ('{"msg":"layer 9 job 5 failed","err":"job 6: denied"}', 'os.Remove(path), in p10.F6 '),
+    ('WARN layer 9 job 5 failed err=' + json.dumps('job 12: ' + BODY), 'os.Remove(path), in p10.F12 '),
+    ('a=1 ' * 100000 + 'msg="layer 9 job 5 gave up: job 6: denied"', 'os.Remove(path), in p10.F6 '),
+    ('layer 9 job 5 is at top/a/b', 'p9.F5 '),
+]:
+    report = subprocess.run([os.environ['PROGRAM'], 'logging', '--log', '--top', '1'], input=line,
+                            timeout=60, check=True, stdout=subprocess.PIPE, encoding='utf-8').stdout
+    assert f'Likely origin: {origin}' in report and 'p9.F5' in report, (line[:100], report[-2000:])
