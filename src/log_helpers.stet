@@ -36,6 +36,7 @@ type Helpers {
   owners: Map<ValueId, FunctionId>,  // the function of each parameter
   demands: List<Demand> = [Demand { shares: [], function: none }],
   ids: Map<List<Share>, DemandId> = Map(),
+  rules: Map<(DemandId, FrameId), RuleId> = Map(),
 }
 
 fn Helpers.new(source: Source, key: Key?) -> Helpers {
@@ -110,8 +111,10 @@ fn Helpers.find_calls(edit self, known: Resolver) {
     id = DemandId(next)
     next += 1
     function = @source.functions[@demands[id].function else continue]
-    for call_id in Set.of(function.callers + [function.outside_call]) {
-      :call(call) = @source.values[call_id] else continue
+    var callers = Set.of(function.callers)
+    if function.is_lent or callers.is_empty() { _ = callers.add(function.outside_call) }
+    for call_id in callers {
+      :call(call) = @source.values[call_id] else panic("a caller is a call")
 
       // A parameter that a literal captures is passed on by whoever made the literal.
       passed = @demands[id].shares.filter_map(share => {
@@ -132,33 +135,69 @@ fn Builder.enter_helpers(edit self, edit helpers: Helpers) {
     @resolver.logged.extend(demand.shares.map(share => share.value))
   }
 
-  outermost = Entry { frame: unbound, rule: @grammar.start }
-  _ = helpers.demands[no_demand].entries.add(outermost)
-  var pending: List<(DemandId, Entry)> = [(no_demand, outermost)]
-  var rules = Map<(DemandId, FrameId), RuleId>()
-  while pending.pop() is some((caller, from)) {
-    for (call_id, id) in copy helpers.demands[caller].calls {
-      :call(call) = @source.values[call_id] else panic("a caller is a call")
-      callee = helpers.demands[id].function else panic("a call is to a helper")
-      function = @source.functions[callee]
-      for target in @resolver.targets_of(call, from.frame) {
-        if @resolver.function_of(target.value) != callee { continue }
-        frame = @resolver.enter(call, from.frame, target, function.uses).frame
-        is_supplied = helpers.demands[id].shares.any(share => {
-          share.makes_helper(@source) and @resolver.binds(frame, share.value)
-        })
+  _ = helpers.demands[no_demand].entries.add(@outermost())
+  for (call, id) in copy helpers.demands[no_demand].calls {
+    @enter_from_top(edit helpers, call, id)
+  }
 
-        var entry = if is_supplied { Entry { ..from, frame } } else { outermost }
-        if is_supplied and call_id != function.outside_call {
-          entry.rule = rules.get_or_insert_by((id, frame), () => @grammar.add_rule())
-          step = @step_in(from, call.site, :calls(function.name))
-          @grammar.add_to(from.rule, Production { step, symbols: [:rule(entry.rule)] })
-        }
+  // Recursive functions that only each other call must be called from outside too.
+  calls = Graph.of_lists(helpers.demands.map(demand => demand.calls.map(((_, id)) => Int(id))))
+  for index, cycle in calls.cycles() {
+    id = DemandId(index)
+    if cycle is none or not helpers.demands[id].entries.is_empty() { continue }
+    function = helpers.demands[id].function else panic("a call is to a helper")
+    @enter_from_top(edit helpers, @source.functions[function].outside_call, id)
+  }
+}
 
-        if helpers.demands[id].entries.add(entry) { pending.push((id, entry)) }
+fn Builder.outermost(self) -> Entry { Entry { frame: unbound, rule: @grammar.start } }
+
+// Follows a call whose own function isn't a helper, and all that it leads to.
+fn Builder.enter_from_top(edit self, edit helpers: Helpers, first_call: ValueId, first: DemandId) {
+  var pending = Deque<(Entry, ValueId, DemandId)>()
+  pending.push_back((@outermost(), first_call, first))
+  while pending.pop_front() is some((from, call, id)) {
+    for entry in @entries_by(edit helpers, from, call, id) {
+      if not helpers.demands[id].entries.add(entry) { continue }
+      for (inner_call, inner) in helpers.demands[id].calls {
+        pending.push_back((entry, inner_call, inner))
       }
     }
   }
+}
+
+// The ways into a helper by one call, which is a step if it supplies something that's demanded.
+fn Builder.entries_by(
+  edit self,
+  edit helpers: Helpers,
+  from: Entry,
+  call_id: ValueId,
+  id: DemandId,
+) -> List<Entry> {
+  :call(call) = @source.values[call_id] else panic("a caller is a call")
+  callee = helpers.demands[id].function else panic("a call is to a helper")
+  function = @source.functions[callee]
+  var entries = List<Entry>()
+  for target in @resolver.targets_of(call, from.frame) {
+    if @resolver.function_of(target.value) != callee { continue }
+    frame = @resolver.enter(call, from.frame, target, function.uses).frame
+    is_supplied = helpers.demands[id].shares.any(share => {
+      share.makes_helper(@source) and @resolver.binds(frame, share.value)
+    })
+
+    if not is_supplied {
+      entries.push(@outermost())
+    } else if call_id == function.outside_call {
+      entries.push(Entry { ..from, frame })
+    } else {
+      rule = helpers.rules.get_or_insert_by((id, frame), () => @grammar.add_rule())
+      step = @step_in(from, call.site, :calls(function.name))
+      @grammar.add_to(from.rule, Production { step, symbols: [:rule(rule)] })
+      entries.push(Entry { frame, rule })
+    }
+  }
+
+  entries
 }
 
 fn Builder.step_in(self, entry: Entry, site: SiteId, take action: Action) -> Step {

@@ -262,3 +262,8 @@ test "a recursive helper that builds on what it's passed comes to an end" {
   expect steps(file, "at top: a").first() == "F>h h# F>a a!"
   expect not steps(file, "at top/x/x: in in a").is_empty()
 }
+
+test "a recursive helper that nothing else calls may be passed anything" {
+  file = logging_file(`func H(s string, err error) { log.Print("at ", s, ": ", err); H(s, err) }`)
+  expect steps(file, "at x: y").first() == "H# H<err"
+}

@@ -1,5 +1,6 @@
 // Builds the grammar of the messages that a service's functions can return, from the graph of its
 // values.
+import graph { Graph }
 import ./formats { Progress, Verb }
 import ./grammar { Action, Grammar, Production, ProductionId, RuleId, Step, Symbol }
 import ./log_line { Key, Logged }

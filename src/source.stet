@@ -29,10 +29,11 @@ pub data Function {
   results: List<ValueId>,
   errors: List<ValueId>,  // the results that are errors
 
-  // These are nil or empty unless logs are read.
+  // These are only set if logs are read.
   uses: ValueId,           // its logging calls, its other calls and its literals
   callers: List<ValueId>,  // the calls that may run it
-  outside_call: ValueId,   // one that passes it blanks, if a library may call it or nothing does
+  outside_call: ValueId,   // one that passes it blanks
+  is_lent: Bool,           // whether a library may call it
 }
 
 pub data Site { function: Text, file: Text, line: Int, column: Int = 0 }

@@ -188,3 +188,14 @@ for line, origin in [
     report = subprocess.run([os.environ['PROGRAM'], 'logging', '--log', '--top', '1'], input=line,
                             timeout=60, check=True, stdout=subprocess.PIPE, encoding='utf-8').stdout
     assert f'Likely origin: {origin}' in report and 'p9.F5' in report, (line[:100], report[-2000:])
+
+# Twelve functions that all call each other with a longer path, and log it through one helper.
+code = ['package p', 'import "log"', 'func logf(format string, args ...any) { log.Printf(format, args...) }']
+for i in range(12):
+    calls = '; '.join(f'v{j}(path + ".{j}")' for j in range(12))
+    code.append(f'func v{i}(path string) {{ logf("%s is bad for rule {i}", path); {calls} }}')
+Path('paths').mkdir()
+Path('paths/p.go').write_text('\n'.join(code))
+report = subprocess.run([os.environ['PROGRAM'], 'paths', '--log', 'top.1.2.3.4.5.7 is bad for rule 7'],
+                        timeout=60, check=True, stdout=subprocess.PIPE, encoding='utf-8').stdout
+assert 'Likely origin: p.logf ' in report, report[:2000]

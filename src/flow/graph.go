@@ -25,6 +25,7 @@ type Function struct {
 	Uses        ID
 	Callers     []ID
 	OutsideCall ID
+	IsLent      bool
 }
 
 type Site struct {

@@ -134,11 +134,10 @@ func (b *body) message(call *ast.CallExpr, style style, at int, values []ID) ID 
 func (r *reader) declareUses(f *function) {
 	f.uses = r.newCell()
 	r.lastly = append(r.lastly, func() {
-		if declared := &r.graph.Functions[f.id]; len(declared.Callers) == 0 || r.isLent[f.id] {
-			b := r.newBody(f)
-			blanks := mapped(variablesOf(f.signature.Params()), b.unknownVariable)
-			declared.OutsideCall = b.add(Call{Site: b.site(f.syntax.Pos()), Target: b.add(FunctionValue(f.id)), Arguments: blanks})
-		}
+		b, declared := r.newBody(f), &r.graph.Functions[f.id]
+		blanks := mapped(variablesOf(f.signature.Params()), b.unknownVariable)
+		declared.OutsideCall = b.add(Call{Site: b.site(f.syntax.Pos()), Target: b.add(FunctionValue(f.id)), Arguments: blanks})
+		declared.IsLent = r.isLent[f.id]
 	})
 }
 

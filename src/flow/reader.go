@@ -111,7 +111,9 @@ func (r *reader) declare(name string, signature *types.Signature, syntax ast.Nod
 	if r.readsLogs {
 		r.declareUses(f)
 	}
-	r.graph.Functions = append(r.graph.Functions, Function{name, f.receiver, f.parameters, f.results, errors, f.uses, nil, none})
+	r.graph.Functions = append(r.graph.Functions, Function{
+		Name: name, Receiver: f.receiver, Parameters: f.parameters, Results: f.results, Errors: errors, Uses: f.uses,
+	})
 	return f
 }
 
