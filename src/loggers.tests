@@ -102,6 +102,7 @@ test "some loggers print their arguments into the message" {
   (logger, body) = each(
     ("*logrus.Entry", `l.Error("no: ", err)`),
     ("*logrus.Logger", `l.Errorln("no:", err)`),
+    ("struct\{ *logrus.Entry }", `l.Entry.Error("no: ", err)`),
     ("*zap.SugaredLogger", `l.Warn("no: ", err)`),
     ("*zap.SugaredLogger", `l.Errorf("no: %v", err)`),
     ("*zap.Logger", `zap.NewStdLog(l).Fatal("no: ", err)`),
@@ -189,6 +190,33 @@ test "the log package's calls are known on a logger" {
     `log.Default().Fatal("no: ", err)`,
   )
   expect log_chains(using("*log.Logger", body), "no: a") == ["F# F>a a!"]
+}
+
+test "a call with too few arguments, or with odd ones, is read without harm" {
+  call = each(
+    "Print",
+    "Printf",
+    "Error",
+    "Errorw",
+    "Log",
+    "LogAttrs",
+    "Output",
+    "With",
+    "WithField",
+    "Err",
+    "Msg",
+  )
+  calls = ["", "s", "nil, nil", "two()", "all...", "s, all...", "func() \{}"].flat_map(
+    arguments => {
+      ["log", "slog", "zap.S()", "logrus", "zlog.Error()", "l"].map(
+        logger => "if s == s \{ {logger}.{call}({arguments}) }"
+      )
+    }
+  )
+
+  declarations =
+    `var all []any; func two() (string, error); type Logger interface{ Error(string, error) }`
+  expect log_chains(using("Logger", calls.join("; "), declarations), "msg=no err=a") == ["a!"]
 }
 
 test "other calls with such names don't log" {

@@ -1,6 +1,7 @@
 package flow
 
 import (
+	"cmp"
 	"go/ast"
 	"go/types"
 	"regexp"
@@ -76,6 +77,9 @@ func (r *reader) findLoggers() {
 			case *ast.Field:
 				r.declarations[r.info.Implicits[node]] = node.Type
 				r.declareAs(node.Names, node.Type)
+				if selector, ok := cmp.Or(innerPart(node.Type), node.Type).(*ast.SelectorExpr); ok && node.Names == nil {
+					r.declareAs([]*ast.Ident{selector.Sel}, node.Type) // It's embedded.
+				}
 			case *ast.ArrayType, *ast.Ellipsis:
 				lists = append(lists, node.(ast.Expr))
 			case *ast.TypeSpec:
