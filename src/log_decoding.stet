@@ -3,6 +3,7 @@ import ./decoding { Top }
 import ./explanation { Explanation }
 import ./grammar { Grammar }
 import ./log_line { Logged }
+import ./pattern
 import ./search
 
 // A service's messages. `logging` is made for one line, and has a boundary if that has an error.
@@ -20,8 +21,29 @@ pub fn Grammars.of(self, chain: Listed) -> read Grammar {
 }
 
 pub fn decode(grammars: Grammars, logged: Logged, top: Top) -> LogDecoding {
+  claim every chain in result.chains { chain.explains(grammars, logged) }
+  claim every i in 1..result.chains.size {
+    result.chains[i - 1].found.fixed_size() >= result.chains[i].found.fixed_size()
+  }
+
+  // A chain is only said to be left out if there's no room, and it's no better than any that's
+  // shown.
+  claim result.chains.size <= top
+  claim if result.left_out is some(fixed_size) {
+    result.chains.size == top
+      and every chain in result.chains { chain.found.fixed_size() >= fixed_size }
+  }
+
+  claim if result.better_end is some(end) {
+    logged.error is none and logged.message.ends_with(end.line)
+  }
+
   var chains = List<Listed>()
   for found in decoding.candidates(grammars.logging, logged.joined(), top) {
+    if logged.error is some(error) and not is_cut_between(found, logged.message, error.text) {
+      panic("a logging call's chain has a boundary where the message ends")
+    }
+
     chains.push(Listed { found, is_from_call: true })
   }
 
@@ -36,6 +58,28 @@ pub fn decode(grammars: Grammars, logged: Logged, top: Top) -> LogDecoding {
   chains.truncate(top)
   to_beat = chains.first()?.found.fixed_size() else 0
   LogDecoding { chains, left_out, better_end: best_end(grammars, logged, to_beat) }
+}
+
+// The pieces join into exactly the message and the error, or into the one that's explained.
+spec fn Listed.explains(self, grammars: Grammars, logged: Logged) -> Bool {
+  whole = pattern.joined(@found.pieces)
+  is_exact = match logged.error {
+    none => whole == logged.message.bytes
+    some(error) if not @is_from_call => whole == error.text.bytes
+    some(error) => @found.boundary() is some(at)
+      and pattern.joined(@found.pieces[..at]) == logged.message.bytes
+      and pattern.joined(@found.pieces[at..]) == error.text.bytes
+  }
+
+  is_exact
+    and @found.fixed_size() > 0
+    and @found.is_allowed_by(if @is_from_call { grammars.logging } else { grammars.returned })
+}
+
+fn is_cut_between(found: Explanation, message: Str, error: Str) -> Bool {
+  at = found.boundary() else return false
+  found.pieces[..at].flat_map(piece => piece.bytes) == message.bytes
+    and found.pieces[at..].flat_map(piece => piece.bytes) == error.bytes
 }
 
 // The most fixed text that any chain from a logging call matches within the error. That chain may
