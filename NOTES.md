@@ -126,10 +126,13 @@
   error, the call must log one that fits, under the same key and outside any group. If it has none, the call's is ignored.
 - A message's own fixed text may be in its format, a string, a caller's constant, or an error that's made on the spot.
   Newlines at its end are left out, unless the line's message ends with one. Levels aren't compared.
-- A key that can't be followed may be the line's, if its value is an error.
+- A key that can't be followed may be the line's, if its value is an error. A value under the key that isn't an error
+  is matched as `%v` prints it.
 - A function that logs what it's passed is a helper. Its chain starts at the outermost caller that supplies an error,
   a list of arguments or fields, or known text for the message or the error. Those that only pass the error up to
-  the call are listed.
+  the call are listed. Its strings are still blanks in the errors that it returns. One that's built on by more than three
+  nested calls is a blank in the log too. The limit of eight nested helpers applies here as well.
+- A deferred call logs the error that it's passed at the `defer`. Nothing comes after a logger's `Fatal` or `Panic`.
 - A chain for the error by itself is listed too, unless some chain from a logging call matches at least as much fixed
   text within the error. If the line has only a message, all the chains that it has without `--log` are listed.
 - Fixed text is counted, and chains are ranked, over the message and the error together.
