@@ -171,6 +171,7 @@ test "a logger is known by how it's declared, or else by its name or its fields"
     ("int", `global.Error(`),
     ("int", `Fail(`),
     ("int", `get().Error(`),
+    ("int", `e := get(); errOut := e; errOut.Error(`),
     ("int", `slog.Default().Error(`),
     ("int", `_, x := open(); x.Error(`),
     ("int", `x := ctx.Value(s).(*slog.Logger); x.Error(`),

@@ -130,7 +130,7 @@ func (r *reader) declareAs(names []*ast.Ident, syntax ast.Expr) {
 func (r *reader) declareWith(targets, values []ast.Expr) {
 	for i, target := range targets {
 		name, isName := target.(*ast.Ident)
-		if !isName || len(values) == 0 || errorName.MatchString(name.Name) {
+		if !isName || len(values) == 0 {
 			continue
 		}
 		if call, ok := ast.Unparen(values[0]).(*ast.CallExpr); i < len(values) {
