@@ -1,11 +1,9 @@
 # Notes
 
 ## Open questions
-1. With `--log`, is `log.Print(err)` a call whose "message has some fixed text"? I took it that it isn't, if the
-   error comes from a call, since a chain starts at the outermost function that adds text. The error's own chain is
-   listed, once. Otherwise every `log.Fatal(err)` that it can reach would add a chain that ties with it.
-2. Should a line such as `INFO started port=80` be cut into a message and pairs? It isn't, since the ticket's third
-   form needs an error. So it's all message, and doesn't fit `slog.Info("started", "port", 80)`.
+1. Should a chain that was logged at the line's caller come before one that matches more fixed text? The ticket puts
+   marked chains first, but doesn't name rule 4 below, and all of its cases are ties. I kept the rule, so a marked
+   chain only goes ahead of those that match as much as it does. If `--top` others match more, it isn't shown.
 
 ## Rules that must always hold
 1. Joining the fragments and values of any explanation gives back exactly the line that I pasted. With `--log`,
@@ -19,6 +17,8 @@
 6. The service's code is only read. It's never run or changed.
 7. With `--log`, some chain that fits matches as much of the error as the best for that error pasted alone.
 8. I'm never sent to a logging call that the error couldn't have reached.
+9. A chain is marked if and only if it was logged at the line's caller.
+10. A caller never changes which chains fit, or their steps and values.
 
 ## Other rules
 - A chain starts at the outermost function that adds text. Callers above it, which only pass the error
@@ -32,7 +32,8 @@
 - Fixed text is counted in bytes. The text that fmt prints for a nil error counts. So does a constant that
   fills a blank, if it's a string, an integer or a boolean under a plain `%s`, `%v`, `%d` or `%t`, or printable
   ASCII under `%q`.
-- Chains with the same amount of fixed text are ranked by their number of steps, fewest first.
+- Chains with the same amount of fixed text are ranked by their number of steps, fewest first. With `--log`, those
+  of them that were logged at the line's caller come before the rest.
 - Recursive functions that pass an error on unchanged could have gone round any number of times. That
   counts as one chain, which is shown by its shortest route.
 - Chains with the same steps, at the same places in the source and with the same text, count as one. Both may
@@ -125,6 +126,7 @@
 - A chain may start at a logging call, if its message has some fixed text and fits the line's. If the line has an
   error, the call must log one that fits, under the same key and outside any group. If it has none, the call's is ignored.
 - A message's own fixed text may be in its format, a string, a caller's constant, or an error that's made on the spot.
+  So `log.Print(err)` has none if the error comes from a call, and only the error's own chain is listed.
   Newlines at its end are left out, unless the line's message ends with one. Levels aren't compared.
 - A key that can't be followed may be the line's, if its value is an error. A value under the key that isn't an error
   is matched as `%v` prints it.
@@ -137,3 +139,10 @@
   text within the error. If the line has only a message, all the chains that it has without `--log` are listed.
 - Fixed text is counted, and chains are ranked, over the message and the error together.
 - The report only points to an end of the line if there's no separate error. That end may fit a logging call.
+- The line's caller is the first value under `caller` or `source` that's a path, a colon and a line number, or in JSON
+  a `source` object with a string `file` and an integer `line`. A path is any text that isn't empty, and a line number
+  is digits alone. A later value isn't tried if the first has no chain. A line that's all message has no caller.
+- A chain was logged there if its `logs` step, or one that's numbered before it, has that line, and one of the two
+  paths is the other or its end after a `/`. Its title then ends with ` (at the line's caller)`.
+- The marked chains keep their order among themselves, as do the others, and `--top` counts from the new order.
+- A chain that goes through recursive helpers is marked by the route that's shown, which is its shortest.
