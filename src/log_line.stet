@@ -1,4 +1,4 @@
-// Reads the message and the error out of a whole log line.
+// Reads the message, the error and the caller out of a whole log line.
 import json
 import scan
 
@@ -7,8 +7,11 @@ pub type Key = err | error
 
 pub data LoggedError { key: Key, text: Text }
 
+// The place in the source that a line says it was logged from.
+pub data Caller { path: Text, line: Int }
+
 // The message is empty if the line has none.
-pub data Logged { message: Text, error: LoggedError? }
+pub data Logged { message: Text, error: LoggedError?, caller: Caller? = none }
 
 // The message and then the error, with nothing between them.
 pub fn Logged.joined(self) -> Text { @message + (@error?.text else "") }
@@ -55,16 +58,29 @@ fn from_pairs(pairs: [Pair]) -> Logged {
   message = filled.first_where(pair => pair.key is "msg" | "message")?.value else ""
   errors =
     filled.filter_map(pair => LoggedError { key: try Key.from_name(pair.key), text: pair.value })
-  Logged { message, error: errors.first() }
+  Logged { message, error: errors.first(), caller: filled.filter_map(caller_in).first() }
 }
 
-// The strings at the top of an object. Loggers repeat a key if they're given it twice.
+fn caller_in(pair: Pair) -> Caller? {
+  if pair.key is not "caller" | "source" { return none }
+  (path, digits) = pair.value.cut_last(':')
+  if path == "" { return none }
+  Caller { path, line: try (try digits).parse_digits(10) }
+}
+
+// The strings at the top of an object. Loggers repeat a key if they're given it twice. slog's
+// object for a source counts as the string that its text handler would write.
 fn json_strings(text: Str) -> List<Pair> {
   {
     object = json.parse_with(text, json.Options { allow_duplicates: true, keep_deeper_raw: true })
     var pairs = List<Pair>()
     for member in object.root().entries() {
       if member.value.as_text() is some(value) { pairs.push(Pair { key: member.name, value }) }
+      if member.name == "source"
+          and member.value.at("file").as_text() is some(file)
+          and member.value.at("line").as_int() is some(line) {
+        pairs.push(Pair { key: member.name, value: "{file}:{line}" })
+      }
     }
 
     pairs
@@ -79,7 +95,9 @@ fn after_level(line: Str) -> Logged? {
   if level is not "DEBUG" | "INFO" | "WARN" | "ERROR" { return none }
   rest = try after
   (start, pairs) = try last_pairs(rest)
-  Logged { message: rest[..start].trim_suffix(" "), error: try from_pairs(pairs).error }
+  logged = from_pairs(pairs)
+  if logged.error is none { return none }
+  Logged { ..logged, message: rest[..start].trim_suffix(" ") }
 }
 
 // The longest run of pairs that ends a text, and where it starts.

@@ -37,7 +37,14 @@ test "a line that begins with a brace must be JSON" {
 }
 
 test "a line with neither a message nor an error is refused" {
-  line = each(`{}`, `{"msg":"","err":null}`, `a=1 b=2`, `err=""`, "2027/01/09 14:03:07 ")
+  line = each(
+    `{}`,
+    `{"msg":"","err":null}`,
+    `a=1 b=2`,
+    `err=""`,
+    `caller=p.go:1`,
+    "2027/01/09 14:03:07 ",
+  )
   expect read(line) fails Refusal.nothing_to_decode
 }
 
@@ -77,6 +84,61 @@ test "a line with a level is all message, unless its pairs include an error" {
   )
 
   expect parts(line) == line
+}
+
+test "the caller is read from each form that has keys" {
+  key = each("caller", "source")
+  line = each(
+    `{"KEY":"C:/my api/p.go:42","msg":"a"}`,
+    `{"source":{"function":"m.F","file":"C:/my api/p.go","line":42},"msg":"a"}`,
+    `KEY="C:/my api/p.go:42" msg=a`,
+    `2027/01/09 14:03:07 ERROR a KEY="C:/my api/p.go:42" err=b`,
+  )
+
+  logged = read(line.replace("KEY", key))
+  expect logged.message == "a" and logged.caller == Caller { path: "C:/my api/p.go", line: 42 }
+}
+
+test "the first caller in the line counts, under either key" {
+  line = each(
+    `msg=a source=p.go:1 caller=q.go:2 source=q.go:3`,
+    `msg=a caller=p.go:1 source=q.go:2 caller=q.go:3`,
+    `{"msg":"a","source":{"line":1,"file":"p.go"},"caller":"q.go:2"}`,
+    `{"msg":"a","caller":"p.go:1","source":{"file":"q.go","line":2}}`,
+  )
+
+  expect read(line).caller == Caller { path: "p.go", line: 1 }
+}
+
+test "a value that isn't a path, a colon and a line number is passed over" {
+  value =
+    each("", "billing", "q.go", "2", "q.go:", ":2", "q.go:-2", "q.go:+2", "q.go:2x", "q.go:2.0")
+  expect read("msg=a source={value}").caller is none
+  expect read("msg=a caller={value} source=p.go:1").caller == Caller { path: "p.go", line: 1 }
+}
+
+test "so is any other JSON value, or one under another key" {
+  member = each(
+    `"caller":2`,
+    `"caller":{"file":"q.go","line":2}`,
+    `"source":null`,
+    `"source":["q.go:2"]`,
+    `"source":{"file":"q.go"}`,
+    `"source":{"file":"q.go","line":"2"}`,
+    `"source":{"file":"q.go","line":2.5}`,
+    `"source":{"file":7,"line":2}`,
+    `"source":{"file":"","line":0}`,
+    `"request":{"caller":"q.go:2"}`,
+    `"file":"q.go:2"`,
+  )
+
+  expect read(`{"msg":"a",` + member + `,"caller":"p.go:1"}`).caller
+    == Caller { path: "p.go", line: 1 }
+}
+
+test "a line that's all message has no caller" {
+  line = each("ERROR save failed caller=p.go:1", "save failed caller=p.go:1 err=a", "p.go:1: a")
+  expect read(line) == Logged { message: line, error: none, caller: none }
 }
 
 // Quotes a text as Go may, with an escape for each byte that isn't plain.
