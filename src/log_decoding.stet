@@ -1,4 +1,5 @@
 // Everything that the report says about a whole log line.
+import ./callers
 import ./decoding { Top }
 import ./explanation { Explanation }
 import ./grammar { Grammar }
@@ -11,7 +12,7 @@ pub data Grammars { returned: Grammar, logging: Grammar }
 
 // A chain that starts at a logging call explains the whole line. Any other only explains its error,
 // or its message if that's all it has.
-pub data Listed { found: Explanation, is_from_call: Bool }
+pub data Listed { found: Explanation, is_from_call: Bool, is_at_caller: Bool = false }
 
 // The fields are as in a Decoding.
 pub data LogDecoding { chains: List<Listed>, left_out: Int?, better_end: Explanation? }
@@ -44,7 +45,9 @@ pub fn decode(grammars: Grammars, logged: Logged, top: Top) -> LogDecoding {
       panic("a logging call's chain has a boundary where the message ends")
     }
 
-    chains.push(Listed { found, is_from_call: true })
+    is_at_caller =
+      logged.caller is some(caller) and callers.was_logged_at(caller, grammars.logging, found)
+    chains.push(Listed { found, is_from_call: true, is_at_caller })
   }
 
   // A library may have logged the line, or handed the error to the call.
@@ -53,7 +56,11 @@ pub fn decode(grammars: Grammars, logged: Logged, top: Top) -> LogDecoding {
     if found.fixed_size() > matched { chains.push(Listed { found, is_from_call: false }) }
   }
 
-  chains.sort_by(chain => (-chain.found.fixed_size(), step_count(grammars.of(chain), chain.found)))
+  // The caller only settles ties, since a chain is never ranked below one with less fixed text.
+  chains.sort_by(chain => {
+    (-chain.found.fixed_size(), not chain.is_at_caller, step_count(grammars.of(chain), chain.found))
+  })
+
   left_out = chains.get(top)?.found.fixed_size()
   chains.truncate(top)
   to_beat = chains.first()?.found.fixed_size() else 0

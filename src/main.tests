@@ -102,3 +102,212 @@ test "a chain may only start at a logging call with --log" with scenarios {
     expect run_command("shop up --log").stdout.contains(`#1  a.go:1  a.A logs "up"`)
   })
 }
+
+const handlers = `
+  package api
+  import ("fmt"; "go.uber.org/zap")
+  func find(id int) error { return fmt.Errorf("account %d is locked", id) }
+  func load(id int) error { return find(id) }
+  func route(id int) error { return load(id) }
+  func Get(l *zap.Logger, id int) { l.Error("request failed", zap.Error(find(id))) }
+  func Bill(l *zap.Logger, id int) { l.Error("request failed", zap.Error(load(id))) }
+  func Cancel(l *zap.Logger, id int) { l.Error("request failed", zap.Error(route(id))) }
+  `
+
+const slog_handlers = `
+  package api
+  import ("fmt"; "log/slog")
+  func find(id int) error { return fmt.Errorf("account %d is locked", id) }
+  func load(id int) error { return find(id) }
+  func route(id int) error { return load(id) }
+  func Get(l *slog.Logger, id int) { l.Error("request failed", "error", find(id)) }
+  func Bill(l *slog.Logger, id int) { l.Error("request failed", "error", load(id)) }
+  func Cancel(l *slog.Logger, id int) { l.Error("request failed", "error", route(id)) }
+  `
+
+const from_get = `
+  Fixed text: 32 of 33 bytes
+    #1  internal/api/p.go:6  api.Get logs "request failed" with {#2}
+    #2  internal/api/p.go:6  api.Get calls api.find
+    #3  internal/api/p.go:3  api.find writes "account {id} is locked"
+                               id = "7"
+  Likely origin: api.find at internal/api/p.go:3
+  `
+
+const from_bill = `
+  Fixed text: 32 of 33 bytes
+    #1  internal/api/p.go:7  api.Bill logs "request failed" with {#2}
+    #2  internal/api/p.go:7  api.Bill calls api.load
+    #3  internal/api/p.go:4  api.load calls api.find
+    #4  internal/api/p.go:3  api.find writes "account {id} is locked"
+                               id = "7"
+  Likely origin: api.find at internal/api/p.go:3
+  `
+
+const from_cancel = `
+  Fixed text: 32 of 33 bytes
+    #1  internal/api/p.go:8  api.Cancel logs "request failed" with {#2}
+    #2  internal/api/p.go:8  api.Cancel calls api.route
+    #3  internal/api/p.go:5  api.route calls api.load
+    #4  internal/api/p.go:4  api.load calls api.find
+    #5  internal/api/p.go:3  api.find writes "account {id} is locked"
+                               id = "7"
+  Likely origin: api.find at internal/api/p.go:3
+  `
+
+const request_failed = "Message: \"request failed\"\nError: \"account 7 is locked\"\n"
+
+const three_tie = `
+  3 chains fit this line.
+  Those that match more fixed text come first. The first 3 match equally much.
+  `
+
+fn zap_line(caller: Str) -> Text {
+  `{"level":"error","ts":1799503387.5,"caller":"CALLER","msg":"request failed","error":"account 7 is locked"}`.replace(
+    "CALLER",
+    caller,
+  )
+}
+
+fn expect_report(file: Str, arguments: Str, report: Str) {
+  scenarios.run(main, autostart: false, () => {
+    scenarios.write_file("svc/go.mod", "module m\n\ngo 1.23\n")
+    scenarios.write_file("svc/internal/api/p.go", file)
+    expect run_command("svc {arguments}") == CommandResult { stdout: "{report}\n" }
+  })
+}
+
+test "the chain that was logged at the line's caller is marked, and comes first" with scenarios {
+  expect_report(
+    handlers,
+    "--log '{zap_line("api/p.go:8")}'",
+    """
+      {request_failed}
+      {three_tie}
+
+      Chain 1: api.Cancel → api.route → api.load → api.find (at the line's caller)
+      {from_cancel}
+
+      Chain 2: api.Get → api.find
+      {from_get}
+
+      Chain 3: api.Bill → api.load → api.find
+      {from_bill}
+      """,
+  )
+}
+
+test "the caller may be slog's object" with scenarios {
+  line = `{"time":"2027-01-09T14:03:07Z","level":"ERROR","source":{"function":"m/internal/api.Bill","file":"m/internal/api/p.go","line":7},"msg":"request failed","error":"account 7 is locked"}`
+  expect_report(
+    slog_handlers,
+    "--log '{line}'",
+    """
+      {request_failed}
+      {three_tie}
+
+      Chain 1: api.Bill → api.load → api.find (at the line's caller)
+      {from_bill}
+
+      Chain 2: api.Get → api.find
+      {from_get}
+
+      Chain 3: api.Cancel → api.route → api.load → api.find
+      {from_cancel}
+      """,
+  )
+}
+
+test "a caller in another file, or one that only hands up the error, changes nothing"
+    with scenarios {
+  expect_report(
+    handlers,
+    "--log '{zap_line(each("pi/p.go:8", "api/p.go:5"))}'",
+    """
+      {request_failed}
+      {three_tie}
+
+      Chain 1: api.Get → api.find
+      {from_get}
+
+      Chain 2: api.Bill → api.load → api.find
+      {from_bill}
+
+      Chain 3: api.Cancel → api.route → api.load → api.find
+      {from_cancel}
+      """,
+  )
+}
+
+test "the line's caller may be a helper's" with scenarios {
+  file = `
+    package api
+    import ("fmt"; "go.uber.org/zap")
+    func find(id int) error { return fmt.Errorf("account %d is locked", id) }
+    func load(id int) error { return find(id) }
+    func complain(l *zap.Logger, err error) { l.Error("request failed", zap.Error(err)) }
+    func Get(l *zap.Logger, id int) { complain(l, find(id)) }
+    func Bill(l *zap.Logger, id int) { complain(l, load(id)) }
+    `
+
+  expect_report(
+    file,
+    "--log '{zap_line("api/p.go:7")}'",
+    `
+      Message: "request failed"
+      Error: "account 7 is locked"
+
+      2 chains fit this line.
+      Those that match more fixed text come first. The first 2 match equally much.
+
+      Chain 1: api.Bill → api.load → api.find (at the line's caller)
+      Fixed text: 32 of 33 bytes
+        #1  internal/api/p.go:7  api.Bill calls api.complain
+        #2  internal/api/p.go:5  api.complain logs "request failed" with {#3}
+        #3  internal/api/p.go:7  api.Bill calls api.load
+        #4  internal/api/p.go:4  api.load calls api.find
+        #5  internal/api/p.go:3  api.find writes "account {id} is locked"
+                                   id = "7"
+      Likely origin: api.find at internal/api/p.go:3
+
+      Chain 2: api.Get → api.find
+      Fixed text: 32 of 33 bytes
+        #1  internal/api/p.go:6  api.Get calls api.complain
+        #2  internal/api/p.go:5  api.complain logs "request failed" with {#3}
+        #3  internal/api/p.go:6  api.Get calls api.find
+        #4  internal/api/p.go:3  api.find writes "account {id} is locked"
+                                   id = "7"
+      Likely origin: api.find at internal/api/p.go:3
+      `,
+  )
+}
+
+test "a line with no error may name its caller too" with scenarios {
+  file = `
+    package api
+    import "log/slog"
+    func Open(l *slog.Logger) { l.Warn("pool is empty") }
+    func Drain(l *slog.Logger) { l.Warn("pool is empty") }
+    `
+
+  expect_report(
+    file,
+    `--log 'level=WARN source=billing caller=p.go:4 msg="pool is empty"'`,
+    `
+      Message: "pool is empty"
+
+      2 chains fit this line.
+      Those that match more fixed text come first. The first 2 match equally much.
+
+      Chain 1: api.Drain (at the line's caller)
+      Fixed text: 13 of 13 bytes
+        #1  internal/api/p.go:4  api.Drain logs "pool is empty"
+      Likely origin: api.Drain at internal/api/p.go:4
+
+      Chain 2: api.Open
+      Fixed text: 13 of 13 bytes
+        #1  internal/api/p.go:3  api.Open logs "pool is empty"
+      Likely origin: api.Open at internal/api/p.go:3
+      `,
+  )
+}

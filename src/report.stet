@@ -8,7 +8,7 @@ import ./source { Site }
 import ./trace { Entry, Part, Trace }
 
 // One chain, as the report shows it.
-type Traced { trace: Trace, found: read Explanation }
+type Traced { trace: Trace, found: read Explanation, is_at_caller: Bool = false }
 
 pub fn report(grammar: Grammar, line: Str, decoding: Decoding) -> Text {
   all = decoding.explanations.map(found => Traced { trace: Trace.of(grammar, found), found })
@@ -23,6 +23,7 @@ pub fn log_report(grammars: Grammars, logged: Logged, decoding: LogDecoding) -> 
   all = decoding.chains.map(chain => Traced {
     trace: Trace.of(grammars.of(chain), chain.found),
     found: chain.found,
+    is_at_caller: chain.is_at_caller,
   })
 
   "{text}\n{worded(all, decoding.left_out, decoding.better_end, logged.joined().size)}"
@@ -39,9 +40,10 @@ fn worded(all: [Traced], left_out: Int?, better_end: Explanation?, line_size: Si
   }
 
   for index, traced in all {
-    Traced { trace, found } = traced
+    Traced { trace, found, is_at_caller } = traced
+    mark = if is_at_caller { " (at the line's caller)" } else { "" }
     lines.push("")
-    lines.push("Chain {index + 1}: {trace.functions().join(" → ")}")
+    lines.push("Chain {index + 1}: {trace.functions().join(" → ")}{mark}")
     lines.push("Fixed text: {found.fixed_size()} of {line_size} bytes")
     lines.append(step_lines(trace, found))
     lines.push("Likely origin: {origin(trace)}")

@@ -1,5 +1,5 @@
 // Small Go services for tests, and a short form of what they decode to.
-import ./decoding
+import ./decoding { Top }
 import ./explanation { Explanation }
 import ./grammar { Grammar }
 import ./log_decoding { Grammars }
@@ -47,12 +47,14 @@ fn log_grammars(file: Str, logged: Logged) -> Grammars {
   Grammars { returned: messages.grammar_of(source), logging }
 }
 
-// As `chains`, for a whole log line and a service that has just this file. "#" is a logging call.
-pub fn log_chains(file: Str, line: Str) -> List<Text> {
+// As `chains`, for a whole log line and a service that has just this file. "#" is a logging call,
+// and a chain that's marked as at the line's caller begins with "*".
+pub fn log_chains(file: Str, line: Str, top: Top = 20) -> List<Text> {
   logged = log_line.read(line)
   grammars = log_grammars(file, logged)
-  log_decoding.decode(grammars, logged, 20).chains
-    .map(chain => outline(grammars.of(chain), chain.found))
+  log_decoding.decode(grammars, logged, top).chains.map(chain => {
+    (if chain.is_at_caller { "*" } else { "" }) + outline(grammars.of(chain), chain.found)
+  })
 }
 
 pub fn log_report_of(file: Str, line: Str) -> Text {
