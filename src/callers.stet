@@ -1,6 +1,6 @@
 // Tells which chains were logged at the place that a log line names as its caller.
 import ./explanation { Explanation }
-import ./grammar { Grammar }
+import ./grammar { Grammar, ProductionId, RuleId }
 import ./log_line { Caller }
 import ./source { Site }
 
@@ -15,6 +15,26 @@ pub fn was_logged_at(caller: Caller, grammar: Grammar, found: Explanation) -> Bo
   }
 
   false
+}
+
+// The productions that make a chain one that was logged there. Each call to a helper passes on a
+// rule that has only such calls and logging calls, and that nothing else uses.
+pub fn productions_at(caller: Caller, logging: Grammar) -> Set<ProductionId> {
+  var productions = Set<ProductionId>(), seen = Set<RuleId>()
+  var pending: List<RuleId> = [logging.start]
+  while pending.pop() is some(rule) {
+    if not seen.add(rule) { continue }
+    for id in logging.rules[rule] {
+      production = logging.productions[id]
+      step = production.step else panic("each call is a step")
+      if is_at(caller, step.site) { _ = productions.add(id) }
+      if step.action is not :logs {
+        pending.push(production.passed_rule() else panic("a helper's caller adds no text"))
+      }
+    }
+  }
+
+  productions
 }
 
 // A logger may shorten a path, or give the whole of it on the machine that built the service.

@@ -21,10 +21,10 @@ test "one path has to be the other, or its end after a slash" {
 }
 
 // The chains for "failed" with the error "a", as logged at the line that has a comment of "here".
-fn logged_here(declarations: Str) -> List<Text> {
+fn logged_here(declarations: Str, top: Int = 20) -> List<Text> {
   file = logging_file(declarations)
   index = file.lines().find_where(line => line.ends_with("// here")) else panic("there's a place")
-  log_chains(file, "caller=p.go:{index + 1} msg=failed err=a")
+  log_chains(file, "caller=p.go:{index + 1} msg=failed err=a", top)
 }
 
 test "each call on the way to a helper's logging call counts, and so does that call" {
@@ -68,4 +68,34 @@ test "a marked chain doesn't go ahead of one that matches more fixed text" {
 
   expect logged_here(declarations)
     == ["H# H>a a!", "*G# G>load load>a a! | s=ed", "F# F>a a! | s=ed"]
+  expect logged_here(declarations, top: 1) == ["H# H>a a!"]
+}
+
+test "a helper's other logging calls don't crowd out the one that's the caller" {
+  calls = `slog.Error("failed", "err", err); `.repeat(9)
+  declarations = """
+    func inner(err error) \{ {calls}
+      slog.Error("failed", "err", fmt.Errorf("%w", err)) // here
+    }
+    func outer(err error) \{ inner(err) }
+    func F() \{ outer(a()) }
+    """
+
+  expect logged_here(declarations, top: 1) == ["*F>outer outer>inner inner# inner! F>a a!"]
+}
+
+test "a call between recursive helpers counts if it's on the chain's shortest route" {
+  declarations = `
+    func f(err error) { g(err); slog.Error("failed", "err", err); slog.Error("failed", "err", err)
+      h(err) // 1
+    }
+    func g(err error) { slog.Error("failed", "err", err); slog.Error("failed", "err", err); f(err) }
+    func h(err error) { slog.Error("failed", "err", fmt.Errorf("%w", err))
+      g(err) // 2
+    }
+    func F() { f(a()) }
+    `
+
+  expect logged_here(declarations.replace("1", "here"), top: 1) == ["*F>f f>h h# h! F>a a!"]
+  expect logged_here(declarations.replace("2", "here"), top: 1) == ["F>f f# F>a a!"]
 }

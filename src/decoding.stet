@@ -1,6 +1,6 @@
 // Everything that the report says about one line.
 import ./explanation { Explanation }
-import ./grammar { Grammar }
+import ./grammar { Grammar, ProductionId }
 import ./search
 
 pub type Top = Int where it >= 1
@@ -45,13 +45,18 @@ pub fn decode(grammar: Grammar, line: Str, top: Top) -> Decoding {
 }
 
 // The best explanations that have some fixed text. One more than `top` is asked for, to learn
-// whether any are left out.
-pub fn candidates(grammar: Grammar, line: Str, top: Top) -> List<Explanation> {
+// whether any are left out. The best with a `favored` production are added, up to as many.
+pub fn candidates(
+  grammar: Grammar,
+  line: Str,
+  top: Top,
+  favored: Set<ProductionId> = Set(),
+) -> List<Explanation> {
   claim every found in result { found.line == line and found.fixed_size() > 0 }
   claim every found in result { found.is_allowed_by(grammar) }
 
   var explanations = List<Explanation>()
-  for chain in search.best_chains(grammar, line, [0], top.saturating_add(1))[0] {
+  for chain in search.best_chains(grammar, line, [0], top.saturating_add(1), favored: favored)[0] {
     found = explanation.explain(grammar, chain, line) else panic("the search's chains fit the line")
     if found.fixed_size() > 0 { explanations.push(found) }
   }

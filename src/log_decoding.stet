@@ -40,7 +40,8 @@ pub fn decode(grammars: Grammars, logged: Logged, top: Top) -> LogDecoding {
   }
 
   var chains = List<Listed>()
-  for found in decoding.candidates(grammars.logging, logged.joined(), top) {
+  favored = logged.caller.map(caller => callers.productions_at(caller, grammars.logging)) else Set()
+  for found in decoding.candidates(grammars.logging, logged.joined(), top, favored) {
     if logged.error is some(error) and not is_cut_between(found, logged.message, error.text) {
       panic("a logging call's chain has a boundary where the message ends")
     }

@@ -197,6 +197,22 @@ test "the chain that was logged at the line's caller is marked, and comes first"
   )
 }
 
+test "--top counts from the new order" with scenarios {
+  line = `time=2027-01-09T14:03:07.000Z level=ERROR source=/build/svc/internal/api/p.go:8 msg="request failed" error="account 7 is locked"`
+  expect_report(
+    slog_handlers,
+    "--log --top 1 '{line}'",
+    """
+      {request_failed}
+      More than 1 chain fits this line, and --top shows more.
+      Those that match more fixed text come first. Some that aren't shown match as much as the first.
+
+      Chain 1: api.Cancel → api.route → api.load → api.find (at the line's caller)
+      {from_cancel}
+      """,
+  )
+}
+
 test "the caller may be slog's object" with scenarios {
   line = `{"time":"2027-01-09T14:03:07Z","level":"ERROR","source":{"function":"m/internal/api.Bill","file":"m/internal/api/p.go","line":7},"msg":"request failed","error":"account 7 is locked"}`
   expect_report(

@@ -11,12 +11,16 @@ import ./grammar { Chain, Grammar, Look, Production, ProductionId }
 // productions look the same are one chain, and so are those that differ only in `varied_text`.
 //
 // Fixed text only counts after `boundary`, which is 0 or the offset of a boundary in every chain.
+//
+// After those come the next chains that have a `favored` production, until `limit` of the list have
+// one. The productions that lead to a favored one must only pass a message on.
 pub fn best_chains(
   grammar: Grammar,
   line: Str,
   offsets: [Size],
   limit: Int,
   boundary: Size = 0,
+  favored: Set<ProductionId> = Set(),
 ) -> List<List<Chain>> {
   var parsed = forest.parse(grammar, line, offsets)
   for edit way in parsed.ways {
@@ -24,7 +28,9 @@ pub fn best_chains(
   }
 
   var search = Search.new(grammar, parsed, limit)
+  search.favor(parsed, favored)
   search.run(grammar)
+  if not search.favored_loops.is_empty() { search.shorten_routes(grammar) }
   parsed.roots.map(root => search.settled[root].map(found => search.chain_of(found.tree)))
 }
 
@@ -41,7 +47,7 @@ type Cost { blank_bytes: Int, steps: Int }
 //
 // A way must turn different outlines into different outlines. Otherwise the few that a goal keeps
 // could count as one further up, and a chain that they crowded out would be lost.
-type Found { tree: TreeId, outline: TreeId, cost: Cost }
+type Found { tree: TreeId, outline: TreeId, cost: Cost, is_favored: Bool = false }
 type Candidate { goal: GoalId, found: Found }
 
 fn is_cheaper(a: Candidate, b: Candidate) -> Bool {
@@ -56,6 +62,9 @@ type Search {
   varied_text: SideTable<ProductionId, Bool>,
   is_in_varied_text: SideTable<GoalId, Bool>,
   settled: SideTable<GoalId, List<Found>>,
+  favored: Set<ProductionId> = Set(),
+  favored_loops: Set<Int> = Set(),  // the loops that have a favored production in them
+  only: Set<TreeId>? = none,        // the outlines that may be kept
   queue: Heap<Candidate> = Heap(),
   trees: List<Tree> = [],
   tree_ids: Map<Tree, TreeId> = Map(),
@@ -84,6 +93,17 @@ fn Search.new(grammar: Grammar, parsed: Forest, limit: Int) -> Search {
   Search { limit, users, loops, varied_text, is_in_varied_text, settled }
 }
 
+fn Search.favor(edit self, parsed: Forest, favored: Set<ProductionId>) {
+  @favored = favored
+  for way in parsed.ways {
+    if @is_favored(way) and @loops[way.goal] is some(number) and @loops[way.rest] == number {
+      _ = @favored_loops.add(number)
+    }
+  }
+}
+
+fn Search.is_favored(self, way: Way) -> Bool { way.first is :choose(id) and @favored.has(id) }
+
 fn Search.run(edit self, grammar: Grammar) {
   empty = @id_of(:empty)
   nothing = Found { tree: empty, outline: empty, cost: Cost { blank_bytes: 0, steps: 0 } }
@@ -95,13 +115,44 @@ fn Search.run(edit self, grammar: Grammar) {
   }
 }
 
+// A chain that's favored for its route through a loop may have a shorter one, which ends in
+// productions that look the same, and was crowded out there. So this searches again, for just the
+// outlines that were kept, and with room for them all.
+fn Search.shorten_routes(edit self, grammar: Grammar) {
+  var kept = Set<TreeId>()
+  for edit all in @settled.items {
+    for found in all { _ = kept.add(found.outline) }
+    all.clear()
+  }
+
+  @only = kept
+  @limit = Int.max_value()
+  @run(grammar)
+}
+
 fn Search.has_room(self, goal: GoalId, found: Found) -> Bool {
-  @settled[goal].size < @limit and @settled[goal].all(other => other.outline != found.outline)
+  not @is_full(goal, found.is_favored)
+    and (@only is not some(outlines) or outlines.has(found.outline))
+    and @settled[goal].all(other => other.outline != found.outline)
+}
+
+// In a favored loop, it's the route that decides whether a tree is favored. Such a goal keeps every
+// outline, or one that was crowded out could come back by a longer route.
+fn Search.is_full(self, goal: GoalId, for_favored: Bool) -> Bool {
+  if @loops[goal] is some(number) and @favored_loops.has(number) { return false }
+  kept = if for_favored {
+    @settled[goal].count(found => found.is_favored)
+  } else {
+    @settled[goal].size
+  }
+
+  kept >= @limit
 }
 
 // Offers whatever a way can make of `found`, which has just met one of the goals that it needs.
 fn Search.extend(edit self, grammar: Grammar, way: Way, met: GoalId, found: Found) {
-  if @settled[way.goal].size == @limit { return }
+  is_favored = found.is_favored or @is_favored(way)
+  if @is_full(way.goal, is_favored) { return }
   match way.first {
     :choose(id) => {
       production = grammar.productions[id]
@@ -121,7 +172,7 @@ fn Search.extend(edit self, grammar: Grammar, way: Way, met: GoalId, found: Foun
         @id_of(:chosen(lookalike, found.outline))
       }
 
-      @offer(way, Found { tree, outline, cost: Cost { ..found.cost, steps } })
+      @offer(way, Found { tree, outline, cost: Cost { ..found.cost, steps }, is_favored })
     }
     :fill_blank => @offer(way, found)
     :meet(first) => {

@@ -57,6 +57,25 @@ test "each offset has its own chains" {
     == [[], [chain_of([0])], [chain_of([1])]]
 }
 
+fn favoring(favored: Size, productions: [Str], line: Str) -> List<Chain> {
+  best_chains(grammar_of(productions), line, [0], 1, favored: Set.of([ProductionId(favored)]))[0]
+}
+
+test "the best favored chain is found too, behind any number of others" {
+  expect favoring(1, ["0=1", "0=2", "1=_:1", "1=a:1", "1=b", "2=_"], "a:".repeat(60) + "b")
+    == [chain_of([Size(0)] + List.filled(60, Size(3)) + [4]), chain_of([1, 5])]
+}
+
+test "a favored production in a loop doesn't bring back a chain by a longer route" {
+  loop_of_three: List<Str> = ["0=1", "1=2", "1=3", "3=2", "2=1", "2=a", "2=_"]
+  expect favoring(2, loop_of_three, "a") == [chain_of([0, 1, 5])]
+
+  // Here the shorter route leaves the loop by another production that looks the same.
+  ways_out: List<Str> = ["0=1", "1=2", "1=3", "3=4", "2=1", "4=1", "2@a5", "4@a6"]
+  expect favoring(2, ways_out + ["5=a", "5@_", "6@_"], "aa")
+    .all(chain => not chain.has(ProductionId(2)))
+}
+
 // Random grammars have three rules, each of which only uses the next, so a model can list
 // every chain.
 type Letter = a | b
