@@ -27,6 +27,15 @@ pub fn decode(grammars: Grammars, logged: Logged, top: Top) -> LogDecoding {
     result.chains[i - 1].found.fixed_size() >= result.chains[i].found.fixed_size()
   }
 
+  // A chain is marked just if it was logged at the line's caller, and then no unmarked chain that
+  // ties with it comes first.
+  claim every chain in result.chains { chain.is_marked_rightly(grammars, logged) }
+  claim every i in 1..result.chains.size {
+    if result.chains[i].is_at_caller and not result.chains[i - 1].is_at_caller {
+      result.chains[i - 1].found.fixed_size() > result.chains[i].found.fixed_size()
+    }
+  }
+
   // A chain is only said to be left out if there's no room, and it's no better than any that's
   // shown.
   claim result.chains.size <= top
@@ -82,6 +91,13 @@ spec fn Listed.explains(self, grammars: Grammars, logged: Logged) -> Bool {
   is_exact
     and @found.fixed_size() > 0
     and @found.is_allowed_by(if @is_from_call { grammars.logging } else { grammars.returned })
+}
+
+spec fn Listed.is_marked_rightly(self, grammars: Grammars, logged: Logged) -> Bool {
+  @is_at_caller
+    == (@is_from_call
+      and logged.caller is some(caller)
+      and callers.is_logged_there(caller, grammars.logging, @found.links))
 }
 
 fn is_cut_between(found: Explanation, message: Str, error: Str) -> Bool {
