@@ -189,6 +189,20 @@ for line, origin in [
                             timeout=60, check=True, stdout=subprocess.PIPE, encoding='utf-8').stdout
     assert f'Likely origin: {origin}' in report and 'p9.F5' in report, (line[:100], report[-2000:])
 
+# 2,000 handlers that log the same words through two recursive helpers, with billions of chains that tie for each.
+# The caller is the last of them, or a call between the helpers, which may be on no chain's shortest route.
+code = ['package p', 'import ("errors"; "log/slog")', 'func e40() error { return errors.New("locked") }',
+        'func complain(err error) { retry(err)', 'again(err) }', 'func retry(err error) { slog.Error("failed", "err", err)',
+        'complain(err) }', 'func again(err error) { slog.Error("failed", "err", errors.Join(err)); complain(err) }']
+code += [f'func e{i}() error {{ if busy {{ return e{i + 1}() }}; return e{i + 1}() }}' for i in range(40)]
+code += [f'func H{i}() {{ complain(e0()) }}' for i in range(2000)]
+Path('ties').mkdir()
+Path('ties/p.go').write_text('\n'.join(code))
+for place, marks in [(len(code), 5), (5, 5), (7, 0)]:
+    report = subprocess.run([os.environ['PROGRAM'], 'ties', '--log', f'caller=p.go:{place} msg=failed err=locked'],
+                            timeout=60, check=True, stdout=subprocess.PIPE, encoding='utf-8').stdout
+    assert report.count("(at the line's caller)") == marks and report.count('\nChain ') == 5, report[:2000]
+
 # Twelve functions that all call each other with a longer path, and log it through one helper.
 code = ['package p', 'import "log"', 'func logf(format string, args ...any) { log.Printf(format, args...) }']
 for i in range(12):

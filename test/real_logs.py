@@ -3,7 +3,8 @@
 
 This writes random services, and runs each with Go so that every logging call gets every error that it
 can. Each line is decoded with --log, and the chains are compared with the calls and the origins that
-really wrote it. The services use few words, so that many calls share a line.
+really wrote it. The services use few words, so that many calls share a line. Two of the loggers name
+their caller, and just the chains that Go gives the same one must be marked.
 """
 import json
 import os
@@ -21,7 +22,11 @@ var logger *slog.Logger
 func main() {
 	log.SetOutput(os.Stdout)
 	log.SetFlags(log.LstdFlags | log.Lmicroseconds)
-	for _, logger = range []*slog.Logger{slog.Default(), slog.New(slog.NewJSONHandler(os.Stdout, nil)), slog.New(slog.NewTextHandler(os.Stdout, nil))} {
+	loggers := []*slog.Logger{slog.Default()}
+	for _, options := range []*slog.HandlerOptions{nil, {AddSource: true}} {
+		loggers = append(loggers, slog.New(slog.NewJSONHandler(os.Stdout, options)), slog.New(slog.NewTextHandler(os.Stdout, options)))
+	}
+	for _, logger = range loggers {
 		for i, caller := range callers {
 			for choice = range 2 { fmt.Println("caller", i); caller() }
 		}
@@ -42,6 +47,7 @@ CALLS = [
     'logger.Info("WORD failed", slog.Any("error", CALL), slog.Group("g", "err", OTHER))',
     'logger.With("error", CALL.Error()).WithGroup("g").Warn("WORD failed", "error", OTHER)',
     'err := OTHER; err = CALL; defer logger.Error("WORD failed", "err", err); err = OTHER',
+    'logger.\nWith("n", 1).\nError(\n"WORD failed",\n"err", CALL,\n)',
     'complain("WORD failed", CALL)',
     'note("WORD failed", "id", 7, "err", CALL)',
     'log.Printf("WORD failed: %v", CALL)',
@@ -73,26 +79,27 @@ def write_service(folder, rng):
 
 
 def real_lines(folder, sources):
-    """Yields each line, its caller and the line of its error's origin. The same call's lines from the three
-    loggers have the same message and error, so each comes with what the JSON one has."""
+    """Yields each line, its caller and the line of its error's origin, and the source that it names. The same call's
+    lines from all the loggers have the same message and error, so each comes with what a JSON one has."""
     env = dict(os.environ, GOCACHE=str(Path('go-cache').resolve()), GOTOOLCHAIN='local')
     output = subprocess.run(['go', 'run', '.'], cwd=folder, env=env, check=True, stdout=subprocess.PIPE, encoding='utf-8')
     lines = [text.split('\n')[1] for text in output.stdout.split('caller ')[1:]]
     for at, line in enumerate(lines):
         caller, choice = divmod(at % (2 * CALLERS), 2)
-        written = lines[2 * CALLERS + at % (2 * CALLERS)]
+        written, source = lines[6 * CALLERS + at % (2 * CALLERS)], None
         if written.startswith('{'):
             fields = json.loads(written)
             parts = tuple((key, fields[key]) for key in ['msg', 'err', 'error'] if key in fields)
+            source = fields['source']['line'] if at >= 6 * CALLERS else None
         else:
             parts = (('msg', written.split(' ', 2)[2]),)
-        yield line, parts, (caller, 4 + 2 * sources[caller] + choice)
+        yield line, parts, (caller, 4 + 2 * sources[caller] + choice), source
 
 
 def check_service(seed):
     folder = Path(f'service{seed}')
     real = list(real_lines(folder, write_service(folder, random.Random(seed))))
-    for line, parts, _ in real:
+    for line, parts, _, source in real:
         report = subprocess.run([os.environ['PROGRAM'], folder, '--log', '--top', '1000'], input=line + '\n',
                                 check=True, stdout=subprocess.PIPE, encoding='utf-8').stdout
         heading, _, *chains = report.split('\n\n')
@@ -103,7 +110,12 @@ def check_service(seed):
 
         # Every call gets every error of its source, so the chains are just those that wrote the same.
         found = [(int(re.match(r'Chain \d+: main\.c(\d+) ', chain)[1]), int(chain.rsplit(':', 1)[1])) for chain in chains]
-        assert sorted(found) == sorted({route for _, other, route in real if other == parts}), f'wrong chains, with {context}'
+        assert sorted(found) == sorted({route for _, other, route, _ in real if other == parts}), f'wrong chains, with {context}'
+
+        # These chains all tie, so the marked ones come first.
+        there = {route for _, other, route, place in real if source and (other, place) == (parts, source)}
+        marks = [chain.split('\n')[0].endswith(" (at the line's caller)") for chain in chains]
+        assert marks == [route in there for route in found] == sorted(marks, reverse=True), f'wrong marks, with {context}'
     return len(real)
 
 
