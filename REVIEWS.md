@@ -125,3 +125,120 @@ I tried these, and they could mislead someone in an incident. All but the last t
   For `defer logErr(&err)` with a local err, the logging call is listed, but isn't joined to the error's chain.
 - **One chain is counted many times** if `v.errs = append(v.errs, err)` feeds `errors.Join`. Three joined errors give
   "8 chains fit", which differ only by extra "reads v.errs" steps, and fill `--top`.
+
+## 2027-01-09, a second review, at 26b33af
+The code is as it was for the review above, so its bugs still stand and aren't repeated here. I ran about 200 more small
+Go programs and decoded what they really wrote, looking most at error types, generics, and places where a library's type
+meets the service's. I also tried lines that can't happen, about 500 messages taken from the source of net/http, pprof,
+x/mod and four other packages, 29 large or awkward inputs, `replace`, build tags, cgo and odd file names. Nothing panicked.
+
+### Bugs, worst first
+Sources, rules and "no chain" are as above.
+
+**1. One assignment to an error's text field, anywhere, erases the text of every error of that type.**
+```go
+type E struct{ Msg string }
+func (e *E) Error() string { return e.Msg }
+func find() error { return &E{Msg: "no such user"} }
+func charge() error { return &E{Msg: "quota exceeded"} }
+func hide(e *E) { e.Msg = "internal error" } // never called
+func order() error { if err := find(); len(os.Args) > 5 { return err }; return charge() }
+func Run() error { return fmt.Errorf("order: %w", order()) }
+```
+- Line: `order: quota exceeded`, which Run returns.
+- Right: charge comes first, with all 21 bytes fixed, as it does without `hide` (rules 2 and 4). Even a text that a
+  library may overwrite "still counts as fixed".
+- Got: the first chain has "Likely origin: main.find", which is said to write "quota exceeded". It ties with charge at
+  7 bytes. The line `quota exceeded`, which charge returns, gets no chain. Nor is there one for the text of a constructor
+  that's written as `e := new(E); e.Msg = m`.
+
+**2. An error that's converted from a library's value loses its `Error` method.** That includes `fmt.Sprintf`'s result.
+```go
+type FormatError string
+func (e FormatError) Error() string { return "bad format: " + string(e) }
+func parse(n int) error { return FormatError(fmt.Sprintf("length %d", n)) }
+func Run() error { return fmt.Errorf("load: %w", parse(7)) }
+```
+- Line: `load: bad format: length 7`, which Run returns.
+- Right: Run → parse, with parse as the origin (rule 5).
+- Got: no chain. `load: length 7`, which can't happen, gets "One chain fits". That report has no step that writes
+  "length", so it doesn't join into the line (rule 1), and it gives Run as the origin.
+- It's the same for `png: invalid format: Bad chunk length: 7` in Go's own image/png. An integer type's text gets no chain
+  either, if it's made by `StatusError(resp.StatusCode)` or `const ErrGone = StatusError(http.StatusGone)`.
+
+**3. A call through a generic interface goes to types that don't implement it.**
+```go
+type Store[T any] interface{ Get(id int) (T, error) }
+type User struct{}; type Order struct{}; type orders struct{}; type users struct{}
+var ErrNotFound = errors.New("not found")
+func (orders) Get(int) (Order, error) { return Order{}, ErrNotFound }
+func (users) Get(int) (User, error) { return User{}, ErrNotFound }
+func load(s Store[User]) error { _, err := s.Get(1); return fmt.Errorf("load user: %w", err) }
+```
+- Line: `load user: not found`, which `load(users{})` returns.
+- Right: one chain, into users.Get. `orders` isn't a `Store[User]` (rule 2). Unlike bug 6 above, no library is involved.
+- Got: two chains, and the first has orders.Get as its origin. A call to a plain interface's `Get(int) (int, error)` is
+  also sent to `func (Cache[T]) Get(string) (T, error)`. And with `interface{ io.Reader; Close() error }`, `Close` is sent
+  to a type that has no other method.
+
+**4. If two folders have the same module name, the calls go to the wrong copy, with no warning.**
+- Input: the folder above app/, lib/ and backup/. The last two are both `module ex.com/lib`, and app/go.mod has
+  `replace ex.com/lib => ../lib`. app.Top wraps `store.Get()` as `"top: %w"`. Get returns `boom` in lib/, and `old boom` in backup/.
+- Right: `top: boom` goes into lib/, which is the one that `go list -deps` names (rules 2 and 5).
+- Got: no chain. `top: old boom` gets "One chain fits", into backup/. If backup/ is renamed old/, both answers are right.
+  A `replace` to a fork in the folder that has another module name isn't followed either, and the chain stops there.
+
+**5. Two common slips in a format make the real line get no chain, and a false one fit** (rules 2 and 5).
+
+| Source | Go's line, which gets no chain | A line that can't happen, and fits |
+|-|-|-|
+| `errors.New(fmt.Sprintf("get: %w", get()))`, where get returns `errors.New("boom")` | `get: %!w(*errors.errorString=&{boom})` | `get: boom` |
+| `fmt.Errorf("api: %v", e)`, where e is an `E{Code: 4}`, and only `*E` has the `Error` method, which prints `"code %d"` | `api: {4}` | `api: code 4` |
+
+The real line gets no chain for `%w` in `log.Printf` either, nor in gRPC's `status.Errorf` (tried as source only).
+Other slips, such as a nil error or a missing argument, are decoded.
+
+**6. A type with a library's type in it isn't followed, though it's the service's own** (rule 5). README.md's gap is
+for a value that comes from a library or from a generic function, and these come from neither.
+
+| Source | Line | Got |
+|-|-|-|
+| A field `r *Repo[netip.Addr]`, and `fmt.Errorf("do: %w", s.r.Get(k))`, where Get returns `errors.New("no such row")`. `Repo[uuid.UUID]` would be the everyday case. | `do: no such row` | The chain stops at the caller. With `Repo[User]`, it goes into Get. |
+| `return NotFound[netip.Addr]{}`, whose `Error` prints `"no entry for %v"` | `no entry for invalid IP` | No chain |
+| `func f() Coded { return to{} }`, with `type Coded interface{ net.Error; Code() int }` and `to`'s text `"i/o too slow"` | `i/o too slow` | No chain |
+
+**7. With `--log`, two more logging calls are missed.** For `ERROR save failed … err=boom`, the chain should start at the
+call. Only the error's own is listed, and README.md names neither gap.
+- `slog.Error("save failed", slog.SourceKey, name, "err", get())`. It takes an earlier key that comes from a library, as
+  a company's shared constants do, with a string as its value.
+- `l.WithErr(get()).Error("save failed")`, with `type Logger struct{ *slog.Logger }`, where WithErr returns
+  `&Logger{l.With("err", err)}`. A wrapper with a named field and its own `Error` method is found.
+
+**8. A string that's built in a loop takes gigabytes.** This may be bug 3 above, but it has no `Error` method.
+- Input: `s := "missing:"; for _, x := range xs { s += " " + x }; return errors.New(s)`, and the line
+  `missing: user0 user1 … user999`, of 7.9 KB.
+- Right: an answer at once. Got: the right chain, after 24 s and 6.2 GB. 500 names take 4 s and 1.5 GB.
+
+### For the owner to decide
+I tried each of these. They follow from a rule in NOTES.md or are rarer, but could mislead someone in an incident.
+- **Text that's plainly in the source gets no chain, if it isn't written at the error.** The chain is all blanks, so it
+  isn't listed, and README.md doesn't warn of that for errors. It's so for `require(ok, "name is required")`,
+  `errors.New(strings.Join(problems, "; "))`, `errors.New(msg(id))`, a text or a format that's in a package variable or a
+  field, and an `Error` method that returns `messages[code]`. With `var loadFmt = "load %s: %w"`, the cause is lost too.
+- **So does an error that no function returns.** It's so for one that's passed to `panic` and returned by `r.(error)`, to
+  `WithCancelCause`'s function, to `atomic.Value`, or to a proxy's error handler, and for `&fs.PathError{…, Err: err}`.
+  README.md says that a chain through `any` "stops early", but if nothing wraps it, there's none at all.
+- **A call through a library's interface never enters the service.** With `var c io.Closer = file{}`, `c.Close()` is a
+  blank. So is `ctx.Value(key).(*Session).Do()`. The report then suggests that the real wrapping is "a logger's text".
+- **A deferred literal is taken to change a result that isn't named.** If it wraps a local `err` as `"run: %w"`, then
+  `run: boom` fits, though Go returns just `boom`.
+- **A sentinel that's set in `init`, or kept in a struct such as `Errs.Denied`,** has `init` or `Errs` as its likely
+  origin, and not the function that chose it.
+- **A count with a name like `errCount`** becomes the likely origin, as "gets an error from strings.Count(…)", if it's
+  printed with `%v`.
+- **Text that only looks like pairs hides its logging call.** `log.Printf("ERROR save failed id=%d err=%v", …)` is found
+  if the error is `disk full`, but not if it's `boom`. Nor is `slog.Error(fmt.Sprintf("failed for id=%d", 7), "err", err)`.
+- **slog's own lines get no chain** if the level is `ERROR+4`, or if the `log` flags are `Ltime` alone or include
+  `Lshortfile`. Nor does JSON with a space in front of it.
+- **Some files that Go compiles are left out with no warning.** `--tags 'a b'` is read as one tag, and `amd64.v1` and
+  the default `goexperiment` tags are never set.
