@@ -1,9 +1,7 @@
 # Notes
 
 ## Open questions
-1. Should a chain that was logged at the line's caller come before one that matches more fixed text? The ticket puts
-   marked chains first, but doesn't name rule 4 below, and all of its cases are ties. I kept the rule, so a marked
-   chain only goes ahead of those that match as much as it does. If `--top` others match more, it isn't shown.
+None.
 
 ## Rules that must always hold
 1. Joining the fragments and values of any explanation gives back exactly the line that I pasted. With `--log`,
@@ -100,6 +98,10 @@
   whole of an error that's a string. Its first text still counts as fixed, in the same chain. The errors in its
   exported fields are treated alike. Unexported fields only count if the service replaces such an error whole,
   as in `*e = E{…}`, which is also taken to overwrite that one. A field of an interface type gets no new blank.
+- If the service assigns to an error's string field anywhere, that field may also be a blank in every error of the type, in
+  the same chain. The text that the error was made with still counts as fixed. So does known text that's assigned to that
+  error by the function that makes it, at any time, as in `e := new(E); e.Msg = m` or `e.Msg += "!"`. Text that's assigned
+  to an error from a call, a parameter or another function's variable is only a blank.
 - A library that prints, logs, wraps or compares an error doesn't change it. Those are told by the name of the
   package or of the function, such as `log`, `zap`, `errors`, `Printf`, `WithError` and `Marshal`.
 - A value of the plain type `error` isn't overwritten by a library that it's handed to, unless that function's name

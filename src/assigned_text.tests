@@ -92,10 +92,15 @@ fn expect_own_text_or_blank(grammar: Grammar, printed: Str = "TEXT") {
     line = "F: {printed.replace("TEXT", name)}"
     expect reported(grammar, line, "Fixed text: ") == "{line.size} of {line.size} bytes"
     expect reported(grammar, line, "Chain 1: ") == "p.F → p.{name}"
-    expect chains(grammar, line).size == 2
+    expect count_through_f(grammar, line) == 2
   }
 
-  expect chains(grammar, "F: {printed.replace("TEXT", "third")}").size == 2
+  expect count_through_f(grammar, "F: {printed.replace("TEXT", "third")}") == 2
+}
+
+// A maker's own chain may fit too, with F's text in its blank.
+fn count_through_f(grammar: Grammar, line: Str) -> Int {
+  chains(grammar, line).count(chain => chain.starts_with("F! "))
 }
 
 test "an error keeps its first text, however its field is assigned and printed" {

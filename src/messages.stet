@@ -70,6 +70,7 @@ fn Builder.add_if_new(edit self, value: ValueId) {
 fn Builder.fill_rules(edit self) {
   while @unfilled.pop() is some((rule, sought)) {
     for leaf in @find(sought) {
+      if @resolver.is_open([leaf.term]) { @grammar.open_strings.push(rule) }
       productions = @productions_of(leaf)
       @grammar.rules[rule].append(productions)
     }
@@ -166,6 +167,7 @@ fn Builder.productions_of(edit self, leaf: Sought) -> List<ProductionId> {
     :text(_) | :joined(_) | :format(_) | :operands(_) => {
       [Production { step: none, symbols: @symbols_of(value, frame) }]
     }
+    :decoded => [Production { step: none, symbols: [:slot(Slot.blank("text"))] }]
     :one_of(_) | :named(_) | :parameter(_) | :arguments(_) | :appended(_) | :typed(_) => []
     :function(_)
       | :method(_)
@@ -174,8 +176,7 @@ fn Builder.productions_of(edit self, leaf: Sought) -> List<ProductionId> {
       | :contents(_)
       | :overwritten(_)
       | :logging_call(_)
-      | :fields(_)
-      | :decoded => []
+      | :fields(_) => []
   }
 
   ids = productions.map(production => @grammar.add_production(production))

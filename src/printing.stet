@@ -75,7 +75,10 @@ const max_formats = 16
 fn Builder.format_symbols(edit self, format: Format, frame: FrameId) -> List<Symbol> {
   arguments = @arguments_of(format.arguments, frame)
   options = @formats_in(format.format, frame, []).map(parts => @symbols_of_parts(parts, arguments))
-  if options is [only] { only } else { [:rule(@choice_of(options))] }
+  if options is [only] { return only }
+  rule = @choice_of(options)
+  if @resolver.is_open(@resolver.leaves(format.format, frame)) { @grammar.open_strings.push(rule) }
+  [:rule(rule)]
 }
 
 fn Builder.symbols_of_parts(
@@ -158,8 +161,17 @@ fn Builder.formats_in(
           and leaves.all(leaf => @source.values[leaf.value] is :text(_))
       }
 
-      if not is_known { return [[:other(named.name, Term { value, frame })]] }
-      leaves.flat_map(leaf => @formats_in(leaf.value, leaf.frame, outer + [leaf]))
+      if is_known {
+        return leaves.flat_map(leaf => @formats_in(leaf.value, leaf.frame, outer + [leaf]))
+      }
+
+      var formats: List<List<FormatPart>> = [[:other(named.name, Term { value, frame })]]
+      for leaf in leaves {
+        :text(text) = @source.values[leaf.value] else continue
+        if @resolver.is_open(leaves) { formats.push([:constant(text)]) }
+      }
+
+      formats
     }
     else => [[:other("format", Term { value, frame })]]
   }
@@ -206,18 +218,27 @@ fn Builder.verb_symbol(
   }
 }
 
-// A constant that a library may have overwritten is spelled out beside the blank.
+// Constants that may have been overwritten are spelled out beside the blank.
 fn Builder.value_symbol(edit self, verb: Verb, argument: Argument, frame: FrameId) -> Symbol {
-  blank = Symbol.slot(Slot { name: argument.name, shape: verb.shape(argument.kind, none) })
+  if @constant_in(argument.value, frame) is some(text) { return printed_by(verb, argument, text) }
+  blank = printed_by(verb, argument, none)
   leaves = @resolver.leaves(argument.value, frame)
-  [only] = @resolver.undecoded(leaves) else return blank
-  :text(text) = @source.values[only.value] else return blank
-  known = Symbol.slot(Slot { name: argument.name, shape: verb.shape(argument.kind, text) })
-  if leaves.size == 1 or known == blank { return known }
+  if not @resolver.is_open(leaves) { return blank }
 
-  rule = @choice_of([[blank], [known]])
+  var options: List<List<Symbol>> = [[blank]]
+  for leaf in leaves {
+    :text(text) = @source.values[leaf.value] else continue
+    options.push_unique([printed_by(verb, argument, text)])
+  }
+
+  if options.size == 1 { return blank }
+  rule = @choice_of(options)
   @grammar.open_strings.push(rule)
   :rule(rule)
+}
+
+fn printed_by(verb: Verb, argument: Argument, constant: Str?) -> Symbol {
+  :slot(Slot { name: argument.name, shape: verb.shape(argument.kind, constant) })
 }
 
 // Wrapping an error that wasn't checked is a common bug, and fmt then prints that it's nil.

@@ -184,9 +184,9 @@ pub fn Resolver.are_strings(self, leaves: [Term]) -> Bool {
     )
 }
 
-// What a string holds if no library has stored another there.
-pub fn Resolver.undecoded(self, leaves: [Term]) -> List<Term> {
-  leaves.filter(leaf => @source.values[leaf.value] is not :decoded)
+// Whether any other string may have been stored over these.
+pub fn Resolver.is_open(self, leaves: [Term]) -> Bool {
+  leaves.any(leaf => @source.values[leaf.value] is :decoded)
 }
 
 // The service's function that a call's target is.
@@ -223,8 +223,12 @@ pub fn Resolver.enter(edit self, call: Call, frame: FrameId, target: Term, value
       continue
     }
 
-    if not declared.is_string or @are_strings(@undecoded(leaves)) {
+    if not declared.is_string or @are_strings(leaves) {
       @bind(edit bindings, parameter, leaves)
+    } else if @is_open(leaves) and leaves.any(leaf => @are_strings([leaf])) {
+      // The one blank stands for whatever else can't be followed.
+      known = leaves.filter(leaf => @are_strings([leaf]) or @is_open([leaf]))
+      @bind(edit bindings, parameter, known)
     }
   }
 

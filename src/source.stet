@@ -50,7 +50,7 @@ pub type Value =
   | appended(List<ValueId>)  // lists of arguments, one after another
   | made(Made)
   | overwritten(Overwritten)
-  | decoded  // any string that a library may store in a field
+  | decoded  // any string that a library, or an assignment, may store in a field
   | stored(Stored)
   | call(Call)
   | function(FunctionId)

@@ -76,7 +76,7 @@ func (p *program) receiverField(method *function, expr ast.Expr) int {
 }
 
 // newError returns an error of type t, which has these values for its Error method's parameters.
-// With none, they aren't known. It returns false if t isn't one of the service's error types.
+// It returns false if t isn't one of the service's error types.
 func (b *body) newError(expr ast.Expr, t types.Type, arguments []ID) (ID, bool) {
 	if _, embedded := findMethod(t, nil, "Error"); isError(t) && len(embedded) > 0 && embedded[0] < len(arguments) {
 		return b.typed(expr, t, arguments[embedded[0]], arguments), true
@@ -88,13 +88,22 @@ func (b *body) newError(expr ast.Expr, t types.Type, arguments []ID) (ID, bool) 
 	return none, false
 }
 
-// errorText returns a call of t's Error method, or none if the service doesn't have one.
-func (b *body) errorText(expr ast.Expr, t types.Type, arguments []ID) ID {
+// errorMethod returns t's Error method, or nil if the service doesn't have one.
+func (r *reader) errorMethod(t types.Type) *function {
+	if !isError(t) {
+		return nil
+	}
 	method, _ := findMethod(t, nil, "Error")
-	if !isError(t) || b.functions[method.Origin()] == nil {
+	return r.functions[method.Origin()]
+}
+
+// errorText returns a call of that method, or else none.
+func (b *body) errorText(expr ast.Expr, t types.Type, arguments []ID) ID {
+	method := b.errorMethod(t)
+	if method == nil {
 		return none
 	}
-	target := b.add(FunctionValue(b.functions[method.Origin()].id))
+	target := b.add(FunctionValue(method.id))
 	return b.add(Call{Site: b.site(expr.Pos()), Name: code(expr), Target: target, Arguments: arguments, IsImplicit: true})
 }
 
@@ -129,8 +138,10 @@ func (b *body) errorLiteral(literal *ast.CompositeLit, t types.Type, set map[*ty
 	if !isError(t) {
 		return none, false
 	}
-	return b.newError(literal, t, mapped(fieldsOf(t), func(field *types.Var) ID {
+	cells := map[*types.Var]ID{}
+	made, ok := b.newError(literal, t, mapped(fieldsOf(t), func(field *types.Var) ID {
 		cell := b.newCell()
+		cells[field] = cell
 		if value, isSet := set[field]; isSet {
 			b.include(cell, b.asStored(value, field))
 		} else if isErrorByValue(field.Type()) && b.isList(field.Type()) {
@@ -141,13 +152,17 @@ func (b *body) errorLiteral(literal *ast.CompositeLit, t types.Type, set map[*ty
 		b.lastly = append(b.lastly, func() {
 			later, isReassigned := b.reassignments[field]
 			if isReassigned && isString(field.Type()) {
-				b.include(cell, b.blank(literal.Pos(), field.Name()))
+				b.include(cell, b.add(Decoded{}))
 			} else if isReassigned {
 				b.include(cell, b.add(Stored{Site: b.site(literal.Pos()), Name: field.Name(), Value: later}))
 			}
 		})
 		return cell
 	}))
+	if ok {
+		b.makings[made] = making{b.topLevel, cells}
+	}
+	return made, ok
 }
 
 // isErrorByValue reports whether a variable of type t holds an error even if it's never set.

@@ -30,7 +30,7 @@ func (b *body) value(expr ast.Expr) ID {
 	}
 	if v := b.storageOf(expr); v != nil {
 		b.visitParts(expr)
-		return b.load(expr, v, b.typeOf(expr))
+		return b.oneOf(b.load(expr, v, b.typeOf(expr)), b.earlierText[expr])
 	}
 	if text, ok := librarySentinels[b.libraryName(expr)]; ok {
 		return b.librarySentinel(expr, text)

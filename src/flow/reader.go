@@ -8,6 +8,7 @@ import (
 // A reader builds the Graph of one program.
 type reader struct {
 	*program
+	assignments
 	channels
 	closures
 	dispatch
@@ -54,6 +55,7 @@ func Read(files []File, tags []string, readsLogs bool) Graph {
 	r.carriers, r.isErrorValue = map[types.Type]bool{}, map[ID]bool{}
 	r.isLibraryArgument = map[*ast.UnaryExpr]bool{}
 	r.aliases = r.findAliases()
+	r.assignments = assignments{map[ID]making{}, map[ast.Expr]ID{}}
 	r.numbering = newNumbering()
 	r.sharing = newSharing()
 	r.lists = newLists()

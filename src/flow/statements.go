@@ -108,6 +108,7 @@ func (b *body) assignment(stmt *ast.AssignStmt) {
 	case stmt.Tok == token.ASSIGN || stmt.Tok == token.DEFINE:
 		b.assignAll(stmt.Lhs, stmt.Rhs)
 	case stmt.Tok == token.ADD_ASSIGN && b.isConcatenation(sum):
+		b.noteEarlierText(sum.X, sum)
 		b.assign(sum.X, b.value(sum))
 	default:
 		b.visit(sum.Y)
@@ -116,6 +117,9 @@ func (b *body) assignment(stmt *ast.AssignStmt) {
 }
 
 func (b *body) assignAll(targets, exprs []ast.Expr) {
+	for i, expr := range exprs[:min(len(targets), len(exprs))] {
+		b.noteEarlierText(targets[i], expr)
+	}
 	for i, value := range b.values(exprs, mapped(targets, b.typeOf)) {
 		b.assign(targets[i], value)
 		if b.readsLogs && i < len(exprs) {
@@ -130,6 +134,7 @@ func (b *body) assign(target ast.Expr, value ID) {
 		b.set(v, value)
 	} else if v := b.storageOf(target); v != nil {
 		b.reassign(v, value)
+		b.assignText(target, value)
 	} else if index, ok := ast.Unparen(target).(*ast.IndexExpr); ok && b.isCollection(b.typeOf(index.X).Underlying()) {
 		b.mutate(b.inside(index.X), value)
 	} else if ok && b.fateOf[index.X]&edited != 0 {

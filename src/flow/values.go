@@ -90,7 +90,7 @@ func (b *body) fresh(expr ast.Expr, t types.Type) ID {
 	if b.isList(t) {
 		return b.newList(expr, t, none, none)
 	}
-	if value, ok := b.newError(expr, t, nil); ok {
+	if value, ok := b.emptyError(expr, t); ok {
 		return value
 	}
 	return b.unknownOf(expr, t)
