@@ -94,6 +94,8 @@ None.
   So may a handler or an iterator that's wrapped again in each of more than eight nested calls.
 - The text of the service's own error type is shown at the place that makes the error, and not at its
   `Error` method. One that builds its text another way, as with a `strings.Builder`, is a blank.
+- A library's value that's converted to such a type, as in `StatusError(r.StatusCode)`, makes an error there. So does a
+  library's constant that's assigned or passed as one. A constant that's declared so is made wherever it's used.
 - Once a library has been handed such an error's address, each exported string in it is also a blank, as is the
   whole of an error that's a string. Its first text still counts as fixed, in the same chain. The errors in its
   exported fields are treated alike. Unexported fields only count if the service replaces such an error whole,

@@ -17,7 +17,11 @@ func (b *body) call(call *ast.CallExpr, n int) []ID {
 	}
 	if b.info.Types[call.Fun].IsType() && len(call.Args) == 1 {
 		b.share(call.Args[0])
-		results[0] = b.asType(call.Args[0], b.value(call.Args[0]), b.typeOf(call.Fun))
+		if x, t := call.Args[0], b.typeOf(call.Fun); isUnknown(b.typeOf(x)) && isConcreteError(t) {
+			results[0] = b.fromLibrary(x, b.value(x), t)
+		} else {
+			results[0] = b.asType(x, b.value(x), t)
+		}
 		return results
 	}
 	if selector, ok := ast.Unparen(call.Fun).(*ast.SelectorExpr); ok && b.isErrorText(call) && !b.startsEvent(call) {

@@ -107,6 +107,9 @@ func (b *body) appendedList(call *ast.CallExpr, t types.Type, list, elements ID)
 // reshaped returns a value that changes its type, if that makes an error or takes out its contents.
 func (b *body) reshaped(expr ast.Expr, value ID, from, to types.Type) ID {
 	isConcrete := func(t types.Type) bool { return !types.IsInterface(t) && !isUnknown(t) }
+	if from == types.Typ[types.Invalid] && b.mayBeLibraryConstant(expr) && isErrorByValue(to) {
+		return b.fromLibrary(expr, value, to)
+	}
 	if !isConcrete(from) || isString(from) || b.isNil(expr) || namedOf(from) != nil && namedOf(from) == namedOf(to) {
 		return value
 	}

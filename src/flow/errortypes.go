@@ -88,6 +88,24 @@ func (b *body) newError(expr ast.Expr, t types.Type, arguments []ID) (ID, bool) 
 	return none, false
 }
 
+// fromLibrary returns an error of type t that's converted from a value with a library's type.
+func (b *body) fromLibrary(expr ast.Expr, value ID, t types.Type) ID {
+	switch {
+	case hasInfo(t, types.IsString):
+		return b.fromString(expr, value, t)
+	case b.isList(t):
+		return b.newList(expr, t, none, value)
+	}
+	return b.fresh(expr, t)
+}
+
+// mayBeLibraryConstant reports whether an expression names a constant, or a member of a library. If that's
+// assigned to one of the service's own types, it's converted too.
+func (p *program) mayBeLibraryConstant(expr ast.Expr) bool {
+	_, isConstant := p.objectOf(expr).(*types.Const)
+	return isConstant || p.objectOf(expr) == nil && p.libraryName(expr) != ""
+}
+
 // errorMethod returns t's Error method, or nil if the service doesn't have one.
 func (r *reader) errorMethod(t types.Type) *function {
 	if !isError(t) {
@@ -165,5 +183,7 @@ func (b *body) errorLiteral(literal *ast.CompositeLit, t types.Type, set map[*ty
 	return made, ok
 }
 
+func isConcreteError(t types.Type) bool { return isError(t) && !types.IsInterface(t) }
+
 // isErrorByValue reports whether a variable of type t holds an error even if it's never set.
-func isErrorByValue(t types.Type) bool { return isError(t) && !types.IsInterface(t) && pointee(t) == t }
+func isErrorByValue(t types.Type) bool { return isConcreteError(t) && pointee(t) == t }

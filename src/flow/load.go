@@ -2,6 +2,7 @@ package flow
 
 import (
 	"bytes"
+	"cmp"
 	"errors"
 	"fmt"
 	"go/ast"
@@ -143,37 +144,77 @@ func (p *program) check(pkg *goPackage) {
 		FakeImportC: true,
 		Error:       func(error) {}, // With the libraries missing, type errors are expected.
 	}
-	// go/types skips the arguments when it calls a value of an unknown type, though not when the callee
-	// itself is unknown. So each such f(x) is checked again as f._(x).
-	var disguised []*ast.CallExpr
+	// Where go/types gives up too much for a library's value, the code is checked again in disguise.
+	var restorers []func()
 	for {
 		pkg.types, _ = config.Check(pkg.importPath, p.fset, pkg.files, p.info)
-		skipped := p.skippedCalls(pkg)
-		if len(skipped) == 0 {
+		more := p.disguise(pkg)
+		if len(more) == 0 {
 			break
 		}
-		for _, call := range skipped {
-			call.Fun = &ast.SelectorExpr{X: call.Fun, Sel: ast.NewIdent("_")}
-		}
-		disguised = append(disguised, skipped...)
+		restorers = append(restorers, more...)
 	}
-	for _, call := range disguised {
-		call.Fun = call.Fun.(*ast.SelectorExpr).X
+	for _, restore := range restorers {
+		restore()
 	}
 }
 
-func (p *program) skippedCalls(pkg *goPackage) (calls []*ast.CallExpr) {
+// disguise returns a function to undo each of its changes.
+func (p *program) disguise(pkg *goPackage) (restorers []func()) {
+	replace := func(place *ast.Expr, with ast.Expr) {
+		original := *place
+		*place, restorers = with, append(restorers, func() { *place = original })
+	}
 	for _, file := range pkg.files {
 		ast.Inspect(file, func(node ast.Node) bool {
-			if call, ok := node.(*ast.CallExpr); ok && len(call.Args) > 0 {
-				if callee := p.info.Types[call.Fun]; callee.IsValue() && isUnknown(callee.Type) {
-					calls = append(calls, call)
+			switch node := node.(type) {
+			case *ast.CallExpr:
+				// The arguments are skipped in a call of a value of an unknown type, though not if the callee
+				// itself is unknown. So f(x) becomes f._(x).
+				if callee := p.info.Types[node.Fun]; len(node.Args) > 0 && callee.IsValue() && isUnknown(callee.Type) {
+					replace(&node.Fun, &ast.SelectorExpr{X: node.Fun, Sel: ast.NewIdent("_")})
 				}
+				// A call has its result's type whatever it's passed, so E(x) becomes func(any) E {}(x).
+				if t := p.lostErrorType(node); t != nil {
+					signature := functionType(t.Pos(), []ast.Expr{&ast.InterfaceType{Methods: &ast.FieldList{}}}, t)
+					replace(&node.Fun, &ast.FuncLit{Type: signature, Body: &ast.BlockStmt{}})
+				}
+			case *ast.GenDecl:
+				if node.Tok != token.CONST {
+					break
+				}
+				// That wouldn't be a constant, so `const C = E(x)` becomes `const C E = E(x)`.
+				for _, spec := range node.Specs {
+					if spec := spec.(*ast.ValueSpec); spec.Type == nil && p.lostErrorType(spec.Values...) != nil {
+						replace(&spec.Type, p.lostErrorType(spec.Values...))
+					}
+				}
+				return false
 			}
 			return true
 		})
 	}
-	return calls
+	return restorers
+}
+
+// lostErrorType returns E if each expression is E(x), for one of the service's error types, and one of them
+// has no type because x is from a library. Otherwise it returns nil.
+func (p *program) lostErrorType(exprs ...ast.Expr) (lost ast.Expr) {
+	var first types.Type
+	for _, expr := range exprs {
+		call, ok := ast.Unparen(expr).(*ast.CallExpr)
+		if !ok || len(call.Args) != 1 || !p.info.Types[call.Fun].IsType() {
+			return nil
+		}
+		t := p.typeOf(call.Fun)
+		if first = cmp.Or(first, t); !types.Identical(first, t) {
+			return nil
+		}
+		if p.typeOf(call) == types.Typ[types.Invalid] && isConcreteError(t) {
+			lost = call.Fun
+		}
+	}
+	return lost
 }
 
 func (p *program) imported(from *goPackage, importPath string) (*types.Package, error) {

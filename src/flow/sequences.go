@@ -67,7 +67,7 @@ func sequenceArguments(t ast.Expr, iter string) []ast.Expr {
 	return nil
 }
 
-func functionType(pos token.Pos, params []ast.Expr, results ...ast.Expr) ast.Expr {
+func functionType(pos token.Pos, params []ast.Expr, results ...ast.Expr) *ast.FuncType {
 	fields := func(list []ast.Expr) *ast.FieldList {
 		return &ast.FieldList{List: mapped(list, func(t ast.Expr) *ast.Field { return &ast.Field{Type: t} })}
 	}
