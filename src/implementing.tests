@@ -1,5 +1,5 @@
 // Which types implement an interface, when its methods have a library's types or type parameters.
-import ./service { report_of }
+import ./service { chains, package, report_of }
 
 test "a method that takes another of a library's types isn't called" {
   file = `
@@ -49,4 +49,68 @@ test "a method that's for another type argument isn't called" {
     Likely origin: p.ErrNotFound, in p.users.Get at p.go:7
 
     `
+}
+
+const stores = `
+  type Store[T any] interface{ Get() (T, error); Close() error }
+  type User struct{}; type Order struct{}; type users struct{}; type orders struct{}
+  func (users) Get() (User, error) { return User{}, nil }
+  func (users) Close() error { return errors.New("x") }
+  func (orders) Get() (Order, error) { return Order{}, nil }
+  func (orders) Close() error { return errors.New("x") }
+
+  `
+
+// The types whose Close is called, if F has this signature and calls that of s.
+fn closed_by(signature: Str, declarations: Str = "") -> List<Text> {
+  caller = "func {signature} error \{ return fmt.Errorf(`F: %w`, s.Close()) }"
+  chains(package("{stores}{declarations}\n{caller}"), "F: x")
+    .filter_map(chain => { chain.cut('>').1.map(callee => "{callee.cut('.').0}") })
+}
+
+test "a type parameter may be any one type that its constraint allows" {
+  expect closed_by("F[T any](s Store[T])") == ["users", "orders"]
+  expect closed_by("F[T any, S Store[T]](s S)") == ["users", "orders"]
+  expect closed_by("F[S Store[User]](s S)") == ["users"]
+  expect closed_by("F[T any](s interface\{ Get() (T, error); Close() error })")
+    == ["users", "orders"]
+  expect closed_by("F[T any](s Store[[]T])") == []
+  expect closed_by("F[T User | int](s Store[T])") == ["users"]
+  expect closed_by("F[T os.Some | os.Other](s Store[T])") == ["users", "orders"]
+  expect closed_by("F[T interface\{ ID() }](s Store[T])", "func (Order) ID() \{}") == ["orders"]
+}
+
+test "a generic type's parameters aren't those of the method that makes the call" {
+  lists = `
+    type lists[T any] struct{}
+    func (lists[T]) Get() ([]T, error) { return nil, nil }
+    func (lists[T]) Close() error { return errors.New("x") }
+    `
+
+  expect closed_by("(lists[T]) F(s Store[T])", lists) == ["users", "orders", "lists"]
+  expect closed_by("(lists[T]) F(s Store[[][]T])", lists) == ["lists"]
+}
+
+test "a wrapper that embeds the interface only passes on to the same type argument" {
+  wrapper = each("type logged[T any] struct\{ Store[T] }", "type logged struct\{ Store[Order] }")
+  expect closed_by("F(s Store[User])", wrapper) == ["users"]
+}
+
+test "types that are declared in terms of themselves are compared without harm" {
+  (declarations, parameter) = each(
+    ("type A = []A", "A"),
+    ("type A = os.List[A]", "A"),
+    ("type A interface\{ M() interface\{ A } }", "interface\{ A }"),
+    ("type A interface\{ B }; type B interface\{ A }", "A"),
+  )
+
+  odd = """
+    {declarations}
+    type odd[T A] struct\{}
+    func (odd[T]) Put({parameter}, T, []T) \{}
+    func (odd[T]) Close() error \{ return errors.New("x") }
+    """
+
+  expect closed_by("F[T any](s interface\{ Put({parameter}, T, T); Close() error })", odd) == []
+  expect closed_by("F(s interface\{ Put({parameter}, int, int); Close() error })", odd) == []
 }
