@@ -51,6 +51,11 @@ None.
   may also run a library's, if none does, or if a value from outside gets into an interface with a
   method of that name, or if the interface has the method from a library, as from `io.Closer`. A struct that
   embeds a library's type gets from that whichever methods it needs for the interfaces that it's stored in.
+- In telling that, two library types are the same just if their names and their type arguments are, whatever their
+  packages, and neither is the same as one of Go's own or the service's. Methods that the interface embeds from a library
+  aren't checked. A type parameter, of the type or of the calling function, may be any one type that its constraint allows.
+  That goes by the names of the constraint's methods and by the types that it lists, and a library's type may have any
+  method and be anything underneath.
 - If the type is a function or a collection, its method runs on the values of that type that can reach the
   call. Where those can't be followed, it runs on any that the service puts in an interface. A caller that
   only supplies a receiver, an interface or an iterator isn't where a chain starts.

@@ -76,6 +76,8 @@ test "a type parameter may be any one type that its constraint allows" {
     == ["users", "orders"]
   expect closed_by("F[T any](s Store[[]T])") == []
   expect closed_by("F[T User | int](s Store[T])") == ["users"]
+  expect closed_by("F[T ~struct\{}](s Store[T])") == ["users", "orders"]
+  expect closed_by("F[T ~int](s Store[T])") == []
   expect closed_by("F[T os.Some | os.Other](s Store[T])") == ["users", "orders"]
   expect closed_by("F[T interface\{ ID() }](s Store[T])", "func (Order) ID() \{}") == ["orders"]
 }

@@ -41,7 +41,7 @@ TYPES = [
     'type NAME struct{}; func (*NAME) Do(x FORM[ANY]) error BODY; func (NAME) Put(OWN) {}',
     'type NAME[T any] struct{}; func (NAME[U]) Do(FORM[U]) error BODY; func (NAME[V]) Put(V) {}',
     'type NAME[T any] struct{}; func (NAME[_]) Do(FORM[ANY]) error BODY',
-    'type NAME[T ~int | ~uint8] struct{}; func (NAME[T]) Do(FORM[T]) error BODY',
+    'type NAME[T User | byte] struct{}; func (NAME[T]) Do(FORM[T]) error BODY',
 ]
 
 
@@ -62,7 +62,7 @@ def write_service(folder, rng):
     for t in range(24):
         template = rng.choice(TYPES)
         lines.append(fill(template, f'T{t}'))
-        arguments = ['int', 'byte'] if '~' in template else sorted(candidates)
+        arguments = ['User', 'byte'] if '|' in template else sorted(candidates)
         values += [f'{{{t}, new(T{t}[{argument}])}}' for argument in arguments] if '[T ' in template else [f'{{{t}, new(T{t})}}']
     for i in range(8):
         lines.append(fill(rng.choice(INTERFACES), f'I{i}'))

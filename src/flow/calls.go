@@ -255,8 +255,8 @@ func (r *reader) callees(expr ast.Expr) (callees []callee, isDynamic bool) {
 	}
 	// A method that an interface embeds from a library, such as io.Closer's, has no object.
 	receiver := r.typeOf(selector.X)
-	if isFunc && !types.IsInterface(receiver) && object.Signature().Recv() != nil {
-		receiver = object.Signature().Recv().Type()
+	if selection := r.info.Selections[selector]; isFunc && selection != nil && len(selection.Index()) > 1 {
+		receiver = embeddedField(selection.Recv(), selection.Index()[:len(selection.Index())-1]).Type()
 	}
 	if !types.IsInterface(receiver) {
 		return nil, false

@@ -4,6 +4,7 @@ import (
 	"cmp"
 	"go/ast"
 	"go/types"
+	"maps"
 	"slices"
 )
 
@@ -76,14 +77,14 @@ func (r *reader) implementations(receiver types.Type, name string) []callee {
 			found = append(found, c)
 		}
 	}
-	r.eachMethod(receiver, name, func(outer callee) {
+	r.eachMethod(receiver, name, match{}, 0, func(outer callee, m match) {
 		switch field := outer.embedded; {
 		case outer.function != nil && field == nil:
 			add(outer)
 		case outer.function != nil:
 			add(callee{outer.function, nil, field, outer.assumed})
 		case field != nil && types.IsInterface(field.Type()):
-			r.eachMethod(field.Type(), name, func(inner callee) {
+			r.eachMethod(field.Type(), name, m, 1, func(inner callee, _ match) {
 				if inner.function != nil && inner.embedded == nil {
 					add(callee{inner.function, inner.boxed, field, cmp.Or(inner.assumed, outer.assumed)})
 				}
@@ -94,12 +95,13 @@ func (r *reader) implementations(receiver types.Type, name string) []callee {
 	return found
 }
 
-// eachMethod visits the method of this name of each type that may implement an interface. Its function
-// is nil unless the service has the body.
-func (r *reader) eachMethod(iface types.Type, name string, visit func(callee)) {
+// eachMethod visits the method of this name of each type that may implement an interface, which is on this
+// side of a match so far. Its function is nil unless the service has the body.
+func (r *reader) eachMethod(iface types.Type, name string, soFar match, side int, visit func(callee, match)) {
 	for _, named := range r.typesByMethod[name] {
 		method, path := findMethod(named, named.Obj().Pkg(), name)
-		missing, mayImplement := missingMethods(named, iface)
+		m := maps.Clone(soFar)
+		missing, mayImplement := r.matchMethods(named, iface, m, side)
 		if method == nil || !mayImplement {
 			continue
 		}
@@ -107,26 +109,28 @@ func (r *reader) eachMethod(iface types.Type, name string, visit func(callee)) {
 		if len(missing) > 0 {
 			found.assumed = assumption{named, iface}
 		}
-		visit(found)
+		visit(found, m)
 	}
 }
 
 // holds can only tell once every body has been read.
 func (r *reader) holds(assumed assumption) bool {
-	missing, _ := missingMethods(assumed.named, assumed.iface)
+	missing, _ := r.missingMethods(assumed.named, assumed.iface)
 	return !slices.ContainsFunc(missing, func(name string) bool { return !r.borrowed[borrowing{assumed.named, name}] })
 }
 
-func implements(t, iface types.Type) bool {
-	missing, mayImplement := missingMethods(t, iface)
+func (r *reader) implements(t, iface types.Type) bool {
+	missing, mayImplement := r.missingMethods(t, iface)
 	return mayImplement && len(missing) == 0
 }
 
-// missingMethods returns those of an interface's methods that a type could only get from a library. It
-// only counts the parameters and results of a method that may have type parameters.
-func missingMethods(t, ifaceType types.Type) (missing []string, mayImplement bool) {
+// missingMethods returns those of an interface's methods that a type could only get from a library.
+func (r *reader) missingMethods(t, iface types.Type) (missing []string, mayImplement bool) {
+	return r.matchMethods(t, iface, match{}, 0)
+}
+
+func (r *reader) matchMethods(t, ifaceType types.Type, m match, side int) (missing []string, mayImplement bool) {
 	iface := ifaceType.Underlying().(*types.Interface)
-	isExact := !isGeneric(t) && !isGeneric(ifaceType)
 	for i := range iface.NumMethods() {
 		wanted := iface.Method(i)
 		method, _ := findMethod(t, wanted.Pkg(), wanted.Name())
@@ -136,13 +140,11 @@ func missingMethods(t, ifaceType types.Type) (missing []string, mayImplement boo
 		} else if method == nil {
 			return nil, false
 		}
-		have, want := method.Signature(), wanted.Signature()
-		if have.Params().Len() != want.Params().Len() || have.Results().Len() != want.Results().Len() ||
-			isExact && !types.Identical(have, want) {
+		if !m.unify(sided{r.methodShape(method), side + 1}, sided{r.methodShape(wanted), side}) {
 			return nil, false
 		}
 	}
-	return missing, true
+	return missing, r.isWithinConstraints(m)
 }
 
 func isGeneric(t types.Type) bool {
@@ -196,7 +198,7 @@ func (r *reader) noteStore(from, to types.Type) {
 	if types.Identical(from, to) {
 		return
 	}
-	if missing, mayImplement := missingMethods(from, to); mayImplement && !isUnknown(from) {
+	if missing, mayImplement := r.missingMethods(from, to); mayImplement && !isUnknown(from) {
 		for _, name := range missing {
 			r.openMethods[name], r.borrowed[borrowing{namedOf(from), name}] = true, true
 		}

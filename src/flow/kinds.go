@@ -137,7 +137,7 @@ func (r *reader) leadsToError(t types.Type, seen map[types.Type]bool) bool {
 		if shape.NumMethods() > 0 && pointee(t) == t {
 			return slices.ContainsFunc(r.typesByMethod[shape.Method(0).Name()], func(named *types.Named) bool {
 				_, isStruct := named.Underlying().(*types.Struct)
-				return !isStruct && implements(named, t) && r.leadsToError(named.Underlying(), seen)
+				return !isStruct && r.implements(named, t) && r.leadsToError(named.Underlying(), seen)
 			})
 		}
 	case *types.Slice, *types.Array, *types.Map, *types.Chan:

@@ -93,12 +93,12 @@ func (r *reader) findLoggers() {
 				r.declareWith([]ast.Expr{node.Value}, []ast.Expr{node.X})
 			case *ast.TypeAssertExpr:
 				if node.Type != nil && isUnknown(r.typeOf(node.X)) {
-					r.checkSkipped(pkg, node.Type, &types.Info{Uses: r.info.Uses})
+					r.checkSkipped(pkg.types, node.Type, &types.Info{Uses: r.info.Uses})
 				}
 			case *ast.CompositeLit:
 				for _, element := range node.Elts {
 					if pair, ok := element.(*ast.KeyValueExpr); ok && r.isFieldMap(node) {
-						r.checkSkipped(pkg, pair.Key, r.info)
+						r.checkSkipped(pkg.types, pair.Key, r.info)
 					}
 				}
 			}
@@ -114,8 +114,8 @@ func (r *reader) findLoggers() {
 }
 
 // checkSkipped checks an expression that go/types skips, because the one around it has a library's type.
-func (p *program) checkSkipped(pkg *goPackage, expr ast.Expr, info *types.Info) {
-	_ = types.CheckExpr(p.fset, pkg.types, expr.Pos(), expr, info) // With the libraries missing, it may fail.
+func (p *program) checkSkipped(pkg *types.Package, expr ast.Expr, info *types.Info) {
+	_ = types.CheckExpr(p.fset, pkg, expr.Pos(), expr, info) // With the libraries missing, it may fail.
 }
 
 func (r *reader) declareAs(names []*ast.Ident, syntax ast.Expr) {

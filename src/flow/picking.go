@@ -118,7 +118,7 @@ func (r *reader) match(id int, named *types.Named, target types.Type, isPointer 
 	case named == nil:
 		may = id == libraryType || !hasRareMethod(iface)
 	default:
-		may = implements(named, target)
+		may = r.implements(named, target)
 	}
 	return may, may && !isGeneric(target) && (named != nil || types.Identical(iface, errorInterface))
 }

@@ -19,6 +19,7 @@ type reader struct {
 	loggers
 	numbering
 	picking
+	shapes
 	sharing
 	storage
 	readsLogs         bool
@@ -57,6 +58,7 @@ func Read(files []File, tags []string, readsLogs bool) Graph {
 	r.aliases = r.findAliases()
 	r.assignments = assignments{map[ID]making{}, map[ast.Expr]ID{}}
 	r.numbering = newNumbering()
+	r.shapes = r.newShapes()
 	r.sharing = newSharing()
 	r.lists = newLists()
 	r.channels = channels{map[ID]bool{}}
