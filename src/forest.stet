@@ -1,7 +1,10 @@
 // Finds all the ways that a grammar can print a line. There can be exponentially many, so they're
 // kept as a parse forest, in which they share their parts.
-import ./grammar { Grammar, ProductionId, RuleId, Symbol }
-import ./pattern
+import ./edges { Edges, Side }
+import ./grammar { Grammar, Production, ProductionId, RuleId, Symbol }
+import ./pattern { Shape }
+
+part tails
 
 pub type GoalId = index of Forest.goals
 
@@ -14,6 +17,8 @@ pub type Part =
   | nothing
   | rule(RuleId)
   | rest(ProductionId, position: Size)  // a production's symbols from this one on
+  | front(TailId, count: Size)  // a tail's head, and this many of its shapes
+  | spelled(ProductionId)  // no text, but some of the choices that a tail makes for this production
 
 // One way to meet a goal, which is to take the first move and then meet `rest`. `blank_bytes` are
 // those that neither `rest` nor the move's own goal covers.
@@ -24,8 +29,20 @@ pub type Move = choose(ProductionId) | fill_blank | meet(GoalId)
 // The goal that's left at the end of a production. It's the only one that needs no way.
 pub const done = GoalId(0)
 
+// Chains that tie come in the order that they're found. The shortcuts for long lines, which are
+// tails and edges, would shuffle those. So they're only taken if the forest has more ways than
+// this.
+pub const max_plain_ways = 100_000
+
 // The forest has a root for each offset, which is to print the line from there on.
-pub fn parse(grammar: Grammar, line: Str, offsets: [Size]) -> Forest {
+pub fn parse(grammar: Grammar, line: Str, offsets: [Size], max_plain: Int) -> Forest {
+  parse_within(grammar, line, offsets, max_plain)
+    else parse_within(grammar, line, offsets, none)
+    else panic("there's no limit")
+}
+
+// With no limit on the ways, this takes the shortcuts.
+fn parse_within(grammar: Grammar, line: Str, offsets: [Size], max_ways: Int?) -> Forest? {
   var parser = Parser {
     line,
     is_usable: SideTable.filled_by(grammar.productions, production => {
@@ -37,6 +54,7 @@ pub fn parse(grammar: Grammar, line: Str, offsets: [Size]) -> Forest {
         }
       })
     }),
+    edges: if max_ways is none { Edges.new(grammar) } else { none },
     forest: Forest { goals: [Goal { part: :nothing, from: 0, to: 0 }], ways: [], roots: [] },
   }
 
@@ -47,6 +65,7 @@ pub fn parse(grammar: Grammar, line: Str, offsets: [Size]) -> Forest {
   var next = 0
   while next < parser.forest.goals.size {
     parser.find_ways(grammar, GoalId(next))
+    if max_ways is some(limit) and parser.forest.ways.size > limit { return none }
     next += 1
   }
 
@@ -56,9 +75,13 @@ pub fn parse(grammar: Grammar, line: Str, offsets: [Size]) -> Forest {
 type Parser {
   line: Str,
   is_usable: SideTable<ProductionId, Bool>,  // whether the line has all of its fixed text somewhere
+  edges: Edges?,                             // none unless shortcuts are taken
   forest: Forest,
   ids: Map<Goal, GoalId> = Map(),
   occurrences: Map<Text, List<Size>> = Map(),
+  first_ends: Map<(ProductionId, Size), Size> = Map(),  // the `to` of each rest's first goal
+  tails: List<Tail> = [],
+  tail_ids: Map<(ProductionId, Size), List<TailId>?> = Map(),
 }
 
 fn Parser.id_of(edit self, goal: Goal) -> GoalId {
@@ -72,14 +95,34 @@ fn Parser.id_of(edit self, goal: Goal) -> GoalId {
 fn Parser.find_ways(edit self, grammar: Grammar, goal: GoalId) {
   Goal { part, from, to } = @forest.goals[goal]
   match part {
-    :nothing => {}
+    :nothing | :spelled(_) => {}
     :rule(rule) => for production in grammar.rules[rule] {
       if not @is_usable[production] { continue }
       rest = @rest_of(grammar, production, 0, from, to) else continue
       @add_way(goal, :choose(production), rest)
     }
-    :rest(production, position) => @find_ways_past(grammar, goal, production, position)
+    :rest(production, position) => {
+      if not @may_print(grammar, production, position, :start, from, to) { return }
+      if @edges is not none and @find_ways_by_tail(grammar, goal, production, position) { return }
+      @find_ways_past(grammar, goal, production, position)
+    }
+    :front(tail, count) => @find_ways_back(goal, tail, count)
   }
+}
+
+// Only a string's edges are looked at. An error's are mostly blanks, and take long to find.
+fn Parser.may_print(
+  edit self,
+  grammar: Grammar,
+  production: ProductionId,
+  position: Size,
+  side: Side,
+  from: Size,
+  to: Size,
+) -> Bool {
+  edit known = @edges else return true
+  grammar.productions[production].step is not none
+    or known.allow(grammar, production, position, side, @line.bytes[from..to])
 }
 
 fn Parser.add_way(edit self, goal: GoalId, first: Move, rest: Rest, blank_bytes: Int = 0) {
@@ -123,12 +166,14 @@ fn Parser.find_ways_past(
   }
 
   var next = if position + 1 == symbols.size { to } else { first }
-  while @next_start(symbols[position + 1..], next, to) is some(end) and end <= last {
+  while @next_start(grammar, production, position + 1, next, to) is some(end) and end <= last {
     next = end + 1
-    if symbols[position] is :slot(slot) and not pattern.fits(slot.shape, @line, from, end) {
-      continue
+    may_fit = match symbols[position] {
+      :slot(slot) => pattern.fits(slot.shape, @line, from, end)
+      :rule(_) => @may_print(grammar, production, position, :end, from, end)
     }
 
+    if not may_fit { continue }
     rest = @rest_of(grammar, production, position + 1, end, to) else continue
     match symbols[position] {
       :slot(_) => @add_way(goal, :fill_blank, rest, end - from)
@@ -162,10 +207,11 @@ fn Parser.rest_of(
       }
       :slot(slot) if slot.shape is :anything => {
         if is_last { return Rest { goal: done, blank_bytes: to - at } }
-        end = try @next_start(symbols[index + 1..], at, to)
+        end = try @next_start(grammar, production, index + 1, at, to)
         goal = @id_of(Goal { part: :rest(production, index), from: end, to })
         return Rest { goal, blank_bytes: end - at }
       }
+      :rule(_) if not @may_print(grammar, production, index, :start, at, to) => return none
       :rule(rule) if is_last => return Rest {
         goal: @id_of(Goal { part: :rule(rule), from: at, to }),
       }
@@ -176,8 +222,16 @@ fn Parser.rest_of(
   if at == to { Rest { goal: done } } else { none }
 }
 
-// The first offset in `from..=to` at which the symbols could begin, judging by the first of them.
-fn Parser.next_start(edit self, symbols: [Symbol], from: Size, to: Size) -> Size? {
+// The first offset in `from..=to` at which a production's symbols from `position` on could begin.
+fn Parser.next_start(
+  edit self,
+  grammar: Grammar,
+  production: ProductionId,
+  position: Size,
+  from: Size,
+  to: Size,
+) -> Size? {
+  symbols = grammar.productions[production].symbols[position..]
   if symbols.first() is some(:slot(slot)) and slot.shape is :exactly(text) and not text.is_empty() {
     offsets = @occurrences.get_or_insert_by(text, () => find_all(@line, text))
     at = try offsets.get(offsets.partition_point(offset => offset < from))
@@ -189,7 +243,9 @@ fn Parser.next_start(edit self, symbols: [Symbol], from: Size, to: Size) -> Size
   }
 
   for at in from..=to {
-    if @line.is_boundary(at) { return at }
+    if @line.is_boundary(at) and @may_print(grammar, production, position, :start, at, to) {
+      return at
+    }
   }
 
   none

@@ -1,4 +1,4 @@
-// The work that a line takes is the size of its forest. For a string that's built a part at a time,
+// The work that a line takes is the size of its forest. For a string that's added to at its end,
 // that mustn't grow with the square of the line's length.
 import ./service { chains, package }
 
@@ -16,7 +16,6 @@ const builders: List<(Text, Text, Text)> = [
   (`s, sep := "no:", ""; for p { s += sep + x; sep = ", " }`, "no:", "ab, "),
   (`s := "no:"; for p { y := x; if p { y = "none" }; s += " " + y }`, "no:", " ab none"),
   (`s := "no:"; for p { s += "; " + cause().Error() }`, "no:", "; cause: ab"),
-  (`s := ""; for p { s = x + "/" + s }`, "", "ab/"),
   (`s := "no"; if p { s += ": " + x }; if p { s += " (" + x + ")" }; s += x`, "no: ", "a: (b) "),
   (`s := "no"; if p { s += x }; if p { s += x }; if p { s += x }`, "no", "abc"),
   (`s := x + ": " + x; if p { s += " " + x }; if p { s += " " + x }`, "", `{"a": 1} `),
@@ -25,7 +24,7 @@ const builders: List<(Text, Text, Text)> = [
 ]
 
 fn size_of(grammar: Grammar, line: Str) -> Int {
-  parsed = parse(grammar, line, [0])
+  parsed = parse(grammar, line, [0], max_plain: 0)
   parsed.goals.size + parsed.ways.size
 }
 

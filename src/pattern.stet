@@ -63,6 +63,29 @@ pub fn Shape.reach(self, line: Str, from: Int) -> (Int, Int)? {
   }
 }
 
+// The most bytes that a piece at the end of a text might have.
+pub fn Shape.longest_at_end(self, text: [u8]) -> Int {
+  before: Int? = match self {
+    :exactly(fixed) => return min(fixed.size, text.size)
+    :anything => none
+    :integer => text.find_last_where(byte => not byte.is_digit())
+    :boolean => return min("false".size, text.size)
+    :quoted if text.ends_with("\"") => last_bare_quote(text[..text.size - 1])
+    :quoted | :boundary(_) => return 0
+  }
+
+  text.size - (before else 0)
+}
+
+// One with no backslash in front of it can't be inside a quoted string.
+fn last_bare_quote(text: [u8]) -> Int? {
+  for at in reverse 0..text.size {
+    if text[at] == '"' and not text[..at].ends_with("\\") { return at }
+  }
+
+  none
+}
+
 // How many of a piece's bytes count as fixed text.
 pub fn Shape.fixed_size(self) -> Size {
   if self is :exactly(text) { text.size } else { 0 }

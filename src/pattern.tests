@@ -78,6 +78,7 @@ test "whatever a blank accepts is within its reach" {
     for end in 1..=line.size {
       if not fits(shape, line, 1, end) { continue }
       expect shape.reach(line, 1) is some((first, last)) and first <= end <= last
+      expect shape.longest_at_end(line.bytes[..end]) >= end - 1
     }
   }
 }

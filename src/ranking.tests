@@ -4,6 +4,7 @@
 import random
 import ./decoding
 import ./explanation
+import ./forest
 import ./grammar { Chain, Grammar, Production, ProductionId, RuleId, Symbol }
 import ./pattern { Slot }
 import ./report
@@ -146,9 +147,15 @@ fn fault_in(listed: [Summary], fits: [Summary], has_more: Bool) -> Text? {
 }
 
 // The search is asked about each end of the line at once, as it is after a logger's text.
-fn fault_in_search(grammar: Grammar, line: Str, limit: Int) -> Text? {
+fn fault_in_search(grammar: Grammar, line: Str, limit: Int, max_plain_ways: Int) -> Text? {
   offsets = List.filled_by(line.size + 1, at => Size(at)).filter(at => line.is_boundary(at))
-  for index, chains in search.best_chains(grammar, line, offsets, limit) {
+  for index, chains in search.best_chains(
+    grammar,
+    line,
+    offsets,
+    limit,
+    max_plain_ways: max_plain_ways,
+  ) {
     end = line[offsets[index]..]
     if chains.size > limit { return "there are too many chains for {end}" }
     if chains.any(chain => explanation.explain(grammar, chain, end) is none) {
@@ -227,7 +234,9 @@ test "no chain is left out unannounced or for a worse one, and none is listed tw
   if rng.below(3) == 0 { grammar.open_strings.push(RuleId(1 + rng.below(3))) }
   for limit in 1..=5 {
     line = draw_line(edit rng)
-    fault = fault_in_search(grammar, line, limit) else fault_in_report(grammar, line, limit)
+    fault = fault_in_search(grammar, line, limit, forest.max_plain_ways)
+      else fault_in_search(grammar, line, limit, 0)
+      else fault_in_report(grammar, line, limit)
     expect fault.map(
       what => "{sketches}, {grammar.open_strings.map(rule => Int(rule))} open, with {line} and a limit of {limit}: {what}"
     ) == none

@@ -21,8 +21,9 @@ pub fn best_chains(
   limit: Int,
   boundary: Size = 0,
   favored: Set<ProductionId> = Set(),
+  max_plain_ways: Int = forest.max_plain_ways,
 ) -> List<List<Chain>> {
-  var parsed = forest.parse(grammar, line, offsets)
+  var parsed = forest.parse(grammar, line, offsets, max_plain_ways)
   for edit way in parsed.ways {
     if parsed.goals[way.goal].from < boundary { way.blank_bytes = 0 }
   }
@@ -86,7 +87,7 @@ fn Search.new(grammar: Grammar, parsed: Forest, limit: Int) -> Search {
 
   varied_text = grammar.varied_text()
   is_in_varied_text = SideTable<GoalId, Bool>.filled_by(parsed.goals, goal => {
-    goal.part is :rest(production, _) and varied_text[production]
+    goal.part is :rest(production, _) | :spelled(production) and varied_text[production]
   })
 
   settled = SideTable<GoalId, List<Found>>.filled(parsed.goals, [])
@@ -196,6 +197,11 @@ fn Search.lookalike(edit self, id: ProductionId, production: Production) -> Prod
 }
 
 fn Search.pair(edit self, goal: GoalId, left: Found, right: Found) -> Found {
+  blank_bytes = left.cost.blank_bytes + right.cost.blank_bytes
+  cost = Cost { blank_bytes, steps: left.cost.steps + right.cost.steps }
+
+  // A tail with no head has only text on its left.
+  if @trees[left.tree] is :empty { return Found { ..right, cost } }
   tree = @id_of(:pair(left.tree, right.tree))
   is_own_outline = left.outline == left.tree and right.outline == right.tree
   outline = if @is_in_varied_text[goal] {
@@ -206,8 +212,7 @@ fn Search.pair(edit self, goal: GoalId, left: Found, right: Found) -> Found {
     @id_of(:pair(left.outline, right.outline))
   }
 
-  blank_bytes = left.cost.blank_bytes + right.cost.blank_bytes
-  Found { tree, outline, cost: Cost { blank_bytes, steps: left.cost.steps + right.cost.steps } }
+  Found { tree, outline, cost }
 }
 
 // The outline of varied text is a list of the errors that are printed in it, however they're

@@ -146,7 +146,7 @@ test "the chains are the best of all those that fit" (
     .filter(each => pattern.cut(each.slots, line, :later_blanks) is not none)
     .sorted_by(each => each.cost())
 
-  chains = best_chains(grammar, line, [0], limit)[0]
+  chains = best_chains(grammar, line, [0], limit, max_plain_ways: each(0, forest.max_plain_ways))[0]
   expect chains.size == min(limit, fitting.size) and Set.of(chains).size == chains.size
   for rank, chain in chains {
     expect fitting.first_where(each => each.chain == chain)?.cost() == fitting[rank].cost()
