@@ -1,5 +1,5 @@
 // The calls of each logging library, and the ways to get hold of a logger.
-import ./service { log_chains, logging_file }
+import ./service { log_chains, log_report_of, logging_file }
 
 // A file whose function F has this body, and a logger l of this type.
 fn using(logger: Str, body: Str, declarations: Str = "") -> Text {
@@ -232,4 +232,29 @@ test "other calls with such names don't log" {
 
   own = `; type OwnLog interface{ Info(string) }; type Own struct{}; func (Own) Info(string) {}`
   expect log_chains(using(logger, body, holders + own), "no") == []
+}
+
+test "a helper may write out its slog.Attr" {
+  file = `
+    package p
+    import ("errors"; "log/slog")
+    func Err(err error) slog.Attr { return slog.Attr{Key: "error", Value: slog.StringValue(err.Error())} }
+    func write() error { return errors.New("disk is full") }
+    func Save(l *slog.Logger) { l.Error("save failed", Err(write())) }
+    `
+
+  expect log_report_of(file, `level=ERROR msg="save failed" error="disk is full"`) == `
+    Message: "save failed"
+    Error: "disk is full"
+
+    One chain fits this line.
+
+    Chain 1: p.Save → p.write
+    Fixed text: 23 of 23 bytes
+      #1  p.go:5  p.Save logs "save failed" with {#2}
+      #2  p.go:5  p.Save calls p.write
+      #3  p.go:4  p.write writes "disk is full"
+    Likely origin: p.write at p.go:4
+
+    `
 }
