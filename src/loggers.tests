@@ -258,3 +258,58 @@ test "a helper may write out its slog.Attr" {
 
     `
 }
+
+test "an Attr that's written out is the field that slog's function would make" {
+  attr = each(
+    `slog.Attr{Key: "error", Value: VALUE}`,
+    `slog.Attr{Value: VALUE, Key: key}`,
+    `slog.Attr{"error", VALUE}`,
+    `Attr{Key: "error", Value: (VALUE)}`,
+    `slog.Any("error", VALUE)`,
+  )
+
+  value = each(`slog.StringValue(err.Error())`, `slog.AnyValue(err)`, `slog.AnyValue(err.Error())`)
+  call = each(
+    `l.Error("no", ATTR)`,
+    `l.Error("no", attr(err)); l.Error("other", attr(b()))`,
+    `l.With(attr(err)).Error("no", slog.Attr{Key: "undo", Value: slog.AnyValue(b())})`,
+    `l.LogAttrs(ctx, slog.LevelError, "no", []slog.Attr{ATTR}...)`,
+  )
+
+  file = using("*slog.Logger", call, `
+    const key = "error"
+    type Attr = slog.Attr
+    func attr(err error) slog.Attr { if err == nil { return slog.Attr{} }; return ATTR }
+    `)
+
+  expect_logged(file.replace("ATTR", attr).replace("VALUE", value))
+}
+
+test "a slog.Value may be kept in a variable, follow a key, or be in a list's literal" {
+  body = each(
+    `v := slog.AnyValue(err); l.Error("no", slog.Attr{Key: "error", Value: v})`,
+    `l.Error("no", "error", slog.StringValue(err.Error()))`,
+    `l.LogAttrs(ctx, slog.LevelError, "no", []slog.Attr{{Key: "error", Value: slog.AnyValue(err)}}...)`,
+  )
+
+  expect_logged(using("*slog.Logger", body))
+}
+
+test "a written Attr's string has just the chains that it has with slog.String" {
+  (text, line) = (each(`"x"`, `s`, `"x " + s`), "msg=no error={each("x", `"x y"`, "y")}")
+  written = `slog.Error("no", slog.Attr{Key: "error", Value: slog.StringValue(TEXT)})`
+  called = `slog.Error("no", slog.String("error", TEXT))`
+  expect log_chains(using("int", written.replace("TEXT", text)), line)
+    == log_chains(using("int", called.replace("TEXT", text)), line)
+}
+
+test "a group's error isn't the line's, and nor is one in another library's pair" {
+  field = each(
+    `slog.Attr{Key: "error", Value: slog.GroupValue(slog.Any("error", err))}`,
+    `slog.Group("g", slog.Attr{Key: "error", Value: slog.AnyValue(err)})`,
+    `lib.Attr{Key: "error", Value: slog.AnyValue(err)}`,
+    `slog.Attr{Key: "error"}`,
+  )
+
+  expect log_chains(using("int", "slog.Error(`no`, {field})"), "msg=no error=a") == ["a!"]
+}

@@ -38,6 +38,7 @@ func main() {
 HELPERS = {
     'complain': 'func complain(msg string, err error) { logger.Error(msg, "err", err) }',
     'note': 'func note(msg string, args ...any) { logger.With("n", 1).Warn(msg, args...) }',
+    'attr': 'func attr(err error) slog.Attr { return slog.Attr{Key: "error", Value: slog.StringValue(err.Error())} }',
     'logf': r'func logf(format string, args ...any) { log.Printf(format+"\n", args...) }',
     'say': 'func say(args ...any) { log.Println(args...) }',
 }
@@ -48,6 +49,8 @@ CALLS = [
     'logger.With("error", CALL.Error()).WithGroup("g").Warn("WORD failed", "error", OTHER)',
     'err := OTHER; err = CALL; defer logger.Error("WORD failed", "err", err); err = OTHER',
     'logger.\nWith("n", 1).\nError(\n"WORD failed",\n"err", CALL,\n)',
+    'logger.Error("WORD failed", attr(CALL))',
+    'logger.Error("WORD failed", slog.Attr{"err", slog.AnyValue(CALL)}, slog.Attr{"g", slog.GroupValue(slog.Any("err", OTHER))})',
     'complain("WORD failed", CALL)',
     'note("WORD failed", "id", 7, "err", CALL)',
     'log.Printf("WORD failed: %v", CALL)',
