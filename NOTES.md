@@ -139,6 +139,8 @@ None.
   Newlines at its end are left out, unless the line's message ends with one. Levels aren't compared.
 - A key that can't be followed may be the line's, if its value is an error. A value under the key that isn't an error
   is matched as `%v` prints it.
+- A `slog.Attr` literal is a key and its value. `slog.AnyValue(x)` and `slog.StringValue(x)` stand for x, and a literal with
+  one of slog's other kinds of value, such as a group, logs no error.
 - A function that logs what it's passed is a helper. Its chain starts at the outermost caller that supplies an error,
   a list of arguments or fields, or known text for the message or the error. Those that only pass the error up to
   the call are listed. Its strings are still blanks in the errors that it returns. One that's built on by more than three

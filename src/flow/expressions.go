@@ -111,6 +111,11 @@ func (b *body) compositeLiteral(literal *ast.CompositeLit, as types.Type) ID {
 	if b.readsLogs && b.isFieldMap(literal) {
 		return b.oneOf(b.unknown(literal), b.fieldMap(literal))
 	}
+	if b.readsLogs {
+		if field, ok := b.attr(literal); ok {
+			return b.oneOf(b.unknown(literal), field)
+		}
+	}
 	elements, fields := none, map[*types.Var]ID{}
 	for i, element := range literal.Elts {
 		field := b.fieldOf(t, element, i)

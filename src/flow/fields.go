@@ -1,6 +1,7 @@
 package flow
 
 import (
+	"cmp"
 	"go/ast"
 	"go/constant"
 	"go/types"
@@ -25,6 +26,10 @@ func (b *body) withFields(call *ast.CallExpr, library logger, name string, recei
 		fields.Added = b.lastArguments(call, values)
 	case "Namespace", "WithGroup":
 		fields.OpensGroup = true
+	case "AnyValue", "StringValue":
+		if b.heldBy(call) != nil && values[0] != none {
+			return values[0]
+		}
 	}
 	if fields.Added == none && !fields.OpensGroup {
 		return b.oneOf(result, b.add(fields)) // It may be an error, as from Sync.
@@ -37,6 +42,7 @@ func (b *body) pair(library logger, key, value ast.Expr, keyID, valueID ID) ID {
 	if b.libraryName(key) == "github.com/sirupsen/logrus.ErrorKey" {
 		keyID = b.text("error")
 	}
+	value = cmp.Or(b.heldBy(value), value)
 	id := b.arguments([]ast.Expr{key, value}, []ID{keyID, valueID})
 	list := b.graph.Values[id].(Arguments)
 	list[0].Kind = KindText
@@ -50,6 +56,46 @@ func (p *program) constantText(text string) ast.Expr {
 	name := ast.NewIdent(text)
 	p.info.Types[name] = types.TypeAndValue{Type: types.Typ[types.String], Value: constant.MakeString(text)}
 	return name
+}
+
+// valueMaker returns the name in a call such as slog.IntValue(n), or else "".
+func (r *reader) valueMaker(expr ast.Expr) string {
+	call, ok := ast.Unparen(expr).(*ast.CallExpr)
+	if !ok || r.loggerCalled(call) != slogLogger || r.libraryName(r.unaliased(call.Fun)) == "" {
+		return ""
+	}
+	return lastName(r.unaliased(call.Fun))
+}
+
+// heldBy returns x if an expression is slog.AnyValue(x) or slog.StringValue(x), which are logged as x is.
+func (r *reader) heldBy(expr ast.Expr) ast.Expr {
+	if name := r.valueMaker(expr); name == "AnyValue" || name == "StringValue" {
+		if args := ast.Unparen(expr).(*ast.CallExpr).Args; len(args) == 1 {
+			return args[0]
+		}
+	}
+	return nil
+}
+
+// attr returns the field that a slog.Attr literal makes. In a list's literal, its type may be left out.
+func (b *body) attr(literal *ast.CompositeLit) (ID, bool) {
+	if len(literal.Elts) != 2 || !isUnknown(b.typeOf(literal)) || literal.Type != nil && b.loggerOf(literal.Type) != slogLogger {
+		return none, false
+	}
+	parts := map[string]ast.Expr{}
+	for i, element := range literal.Elts {
+		if entry, ok := element.(*ast.KeyValueExpr); ok {
+			parts[lastName(entry.Key)] = entry.Value
+		} else {
+			parts[[]string{"Key", "Value"}[i]] = element
+		}
+	}
+	// Any other kind of value, such as a group, isn't an error.
+	key, value := parts["Key"], parts["Value"]
+	if key == nil || value == nil || b.valueMaker(value) != "" && b.heldBy(value) == nil {
+		return none, false
+	}
+	return b.add(Fields{Added: b.pair(slogLogger, key, value, b.value(key), b.value(value))}), true
 }
 
 // isFieldMap reports whether a literal may be a logrus.Fields, or a map[string]any.
