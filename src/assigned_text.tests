@@ -129,7 +129,7 @@ test "an error keeps its first text, however its field is assigned and printed" 
 test "a format keeps its text, though the field that it's in is assigned" {
   grammar = two_makers(
     `return &E{Msg: "TEXT %v"}`,
-    `return fmt.Sprintf(e.Msg, "!")`,
+    each(`return fmt.Sprintf(e.Msg, "!")`, `return fmt.Sprintf("" + e.Msg, "!")`),
     `func set(e *E, s string) { e.Msg = s }`,
   )
 

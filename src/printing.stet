@@ -74,10 +74,17 @@ const max_formats = 16
 
 fn Builder.format_symbols(edit self, format: Format, frame: FrameId) -> List<Symbol> {
   arguments = @arguments_of(format.arguments, frame)
-  options = @formats_in(format.format, frame, []).map(parts => @symbols_of_parts(parts, arguments))
+  all = @formats_in(format.format, frame, [])
+  options = all.map(parts => @symbols_of_parts(parts, arguments))
   if options is [only] { return only }
   rule = @choice_of(options)
-  if @resolver.is_open(@resolver.leaves(format.format, frame)) { @grammar.open_strings.push(rule) }
+
+  // An open string is there as a blank, and again as each of its constants.
+  is_open = all[0].any(part => {
+    part is :other(_, term) and @resolver.is_open(@resolver.leaves(term.value, term.frame))
+  })
+
+  if is_open { @grammar.open_strings.push(rule) }
   [:rule(rule)]
 }
 
