@@ -242,3 +242,7 @@ I tried each of these. They follow from a rule in NOTES.md or are rarer, but cou
   `Lshortfile`. Nor does JSON with a space in front of it.
 - **Some files that Go compiles are left out with no warning.** `--tags 'a b'` is read as one tag, and `amd64.v1` and
   the default `goexperiment` tags are never set.
+
+## Fixed since
+- From the first review: bugs 3 and 6, and the `slog.Attr` literal. The line's caller stays as it is, and only breaks ties.
+- From the second: bugs 1, 2 and 8, and bug 3 apart from an embedded library interface, which README.md gives as a limit.
