@@ -169,12 +169,17 @@ fn zap_line(caller: Str) -> Text {
   )
 }
 
-fn expect_report(file: Str, arguments: Str, report: Str) {
+// Runs the command on the folder svc, which has a go.mod and these files.
+fn expect_result(files: [(Str, Str)], arguments: Str, expected: CommandResult, input: Str = "") {
   scenarios.run(main, autostart: false, () => {
     scenarios.write_file("svc/go.mod", "module m\n\ngo 1.23\n")
-    scenarios.write_file("svc/internal/api/p.go", file)
-    expect run_command("svc {arguments}") == CommandResult { stdout: "{report}\n" }
+    for (path, text) in files { scenarios.write_file("svc/{path}", text) }
+    expect run_command("svc {arguments}", input: input) == expected
   })
+}
+
+fn expect_report(file: Str, arguments: Str, report: Str) {
+  expect_result([("internal/api/p.go", file)], arguments, CommandResult { stdout: "{report}\n" })
 }
 
 test "the chain that was logged at the line's caller is marked, and comes first" with scenarios {
@@ -325,5 +330,202 @@ test "a line with no error may name its caller too" with scenarios {
         #1  internal/api/p.go:3  api.Open logs "pool is empty"
       Likely origin: api.Open at internal/api/p.go:3
       `,
+  )
+}
+
+test "a chain with more fixed text comes before one at the line's caller" with scenarios {
+  file = `
+    package p
+    import ("fmt"; "github.com/gin-gonic/gin"; "go.uber.org/zap")
+    func find(id string) error { return fmt.Errorf("account %q is locked", id) }
+    func Get(c *gin.Context) { c.Error(find(c.Param("id"))) }
+    func After(l *zap.Logger, c *gin.Context) { err := c.Errors.Last(); l.Error("request failed", zap.Error(err)) }
+    `
+
+  line =
+    `{"level":"error","caller":"p.go:5","msg":"request failed","error":"account \"7\" is locked"}`
+  stdout = """
+    Message: "request failed"
+    Error: `account "7" is locked`
+
+    2 chains fit this line.
+    Those that match more fixed text come first.
+
+    Chain 1: p.find
+    Fixed text: 18 of 35 bytes
+      #1  p.go:3  p.find writes "account \{id} is locked"
+                    id = `"7"`
+    Likely origin: p.find at p.go:3
+
+    Chain 2: p.After (at the line's caller)
+    Fixed text: 14 of 35 bytes
+      #1  p.go:5  p.After logs "request failed" with \{#2}
+      #2  p.go:5  p.After gets an error from c.Errors.Last()
+                    error = `account "7" is locked`
+    Likely origin: c.Errors.Last(), in p.After at p.go:5
+
+    """
+
+  expect_result([("p.go", file)], "--log '{line}'", CommandResult { stdout })
+}
+
+const copying = `
+  package p
+  import ("errors"; "fmt")
+  var ErrFull = errors.New("disk is full")
+  func write() error { return ErrFull }
+  func Copy(from, to string) error { return fmt.Errorf("copy %s to %s: %w", from, to, write()) }
+  `
+
+test "a line that two blanks could share in another way is one chain" with scenarios {
+  stdout = `
+    One chain fits this line.
+
+    Chain 1: p.Copy → p.write
+    Fixed text: 23 of 30 bytes
+      #1  p.go:5  p.Copy writes "copy {from} to {to}: {#2}"
+                    from = "a"
+                      or perhaps "a to b"
+                    to = "b to c"
+                      or perhaps "c"
+      #2  p.go:5  p.Copy calls p.write
+      #3  p.go:4  p.write uses p.ErrFull
+      #4  p.go:3  p.ErrFull writes "disk is full"
+    Likely origin: p.ErrFull, in p.write at p.go:4
+
+    `
+
+  expect_result([("p.go", copying)], "'copy a to b to c: disk is full'", CommandResult { stdout })
+}
+
+test "after a logger's label, the report points to the error" with scenarios {
+  stdout = `
+    No chain fits this line.
+    The line may begin with a logger's text. Try again with just this end of it, of which 23 bytes are fixed text:
+      copy a to b: disk is full
+
+    `
+
+  input = "14:03:07 [worker] copy a to b: disk is full\n"
+  expect_result([("p.go", copying)], "", CommandResult { exit_code: 1, stdout }, input)
+}
+
+test "a line that's only its ending is refused" with scenarios {
+  expect_result([("p.go", copying)], "", refusal("the line is empty"), "\n")
+}
+
+test "with --log, the end that's pointed to may be a logging call's" with scenarios {
+  file = `
+    package p
+    import ("errors"; "log")
+    func write() error { return errors.New("disk is full") }
+    func Sync(n int) { if err := write(); err != nil { log.Printf("sync %d failed: %v", n, err) } }
+    `
+
+  stdout = `
+    Message: "worker-3 | sync 7 failed: disk is full"
+
+    No chain fits this line.
+    The line may begin with a logger's text. Try again with just this end of it, of which 26 bytes are fixed text:
+      sync 7 failed: disk is full
+
+    `
+
+  arguments = "--log 'worker-3 | sync 7 failed: disk is full'"
+  expect_result([("p.go", file)], arguments, CommandResult { exit_code: 1, stdout })
+}
+
+test "a deferred helper wraps the error of an errgroup's task" with scenarios {
+  file = `
+    package p
+    import ("fmt"; "golang.org/x/sync/errgroup")
+    func annotate(err *error, op string) { if *err != nil { *err = fmt.Errorf("%s: %w", op, *err) } }
+    func check(n int) error { if n > 9 { return fmt.Errorf("row %d is bad", n) }; return nil }
+    func Sync(n int) (err error) {
+      defer annotate(&err, "sync")
+      var g errgroup.Group
+      g.Go(func() error { return check(n) })
+      return g.Wait()
+    }
+    `
+
+  stdout = `
+    One chain fits this line.
+
+    Chain 1: p.Sync → p.Sync.func1 → p.check
+    Fixed text: 17 of 19 bytes
+      #1  p.go:6  p.Sync calls p.annotate
+      #2  p.go:3  p.annotate writes "{op}: {#3}"
+                    op = "sync"
+      #3  p.go:8  p.Sync calls p.Sync.func1
+      #4  p.go:8  p.Sync.func1 calls p.check
+      #5  p.go:4  p.check writes "row {n} is bad"
+                    n = "12"
+    Likely origin: p.check at p.go:4
+
+    `
+
+  expect_result([("p.go", file)], "'sync: row 12 is bad'", CommandResult { stdout })
+}
+
+test "a quoted field that's assigned elsewhere keeps its text, in one chain" with scenarios {
+  file = `
+    package p
+    import "fmt"
+    type E struct{ Msg string }
+    func (e *E) Error() string { return fmt.Sprintf("api says %q", e.Msg) }
+    func Charge() error { return &E{Msg: "quota exceeded"} }
+    func Translate(e *E, s string) { e.Msg = s }
+    `
+
+  stdout = """
+    One chain fits this line.
+
+    Chain 1: p.Charge
+    Fixed text: 25 of 25 bytes
+      #1  p.go:5  p.Charge writes "api says \{e.Msg}"
+                    e.Msg = `"quota exceeded"`
+    Likely origin: p.Charge at p.go:5
+
+    """
+
+  expect_result([("p.go", file)], `'api says "quota exceeded"'`, CommandResult { stdout })
+}
+
+test "a call goes to the file that the build tags choose" with scenarios {
+  dial = `
+    package p
+    import "errors"
+    func dial() error { return errors.New("not allowed") }
+    `
+
+  open = `
+    package p
+    import "fmt"
+    func Open() error { return fmt.Errorf("open: %w", dial()) }
+    `
+
+  stdout = `
+    One chain fits this line.
+
+    Chain 1: p.Open → p.dial
+    Fixed text: 17 of 17 bytes
+      #1  p.go:3     p.Open writes "open: {#2}"
+      #2  p.go:3     p.Open calls p.dial
+      #3  fips.go:5  p.dial writes "not allowed"
+    Likely origin: p.dial at fips.go:5
+
+    `
+
+  expect_result(
+    [
+      ("p.go", open),
+      ("fips.go", "//go:build fips\n\n{dial}"),
+      ("plain.go", "//go:build !fips\n\n{dial}"),
+      ("p_test.go", making("open: not allowed")),
+      ("vendor/x/x.go", making("open: not allowed")),
+    ],
+    "--tags audit,fips 'open: not allowed'",
+    CommandResult { stdout },
   )
 }
