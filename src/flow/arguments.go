@@ -60,7 +60,7 @@ func (b *body) arguments(exprs []ast.Expr, values []ID) ID {
 			value = b.text(known.ExactString())
 		}
 		arguments[i] = Argument{code(expr), kind, value, !b.state.notNil[b.local(expr)] && !isErrorByValue(b.typeOf(expr))}
-		b.finally = append(b.finally, func() {
+		b.onceComplete.do(func() {
 			if kind == KindUnknown && b.holdsError(value) {
 				arguments[i].Kind = KindError
 			}

@@ -75,7 +75,7 @@ func (b *body) eachTextCell(target ast.Expr, visit func(cell ID)) {
 	if b.isErrorsText(target) {
 		root, path := b.pathTo(target)
 		maker := b.topLevel
-		b.finally = append(b.finally, func() { b.eachCellAt(maker, root, path, visit) })
+		b.onceComplete.do(func() { b.eachCellAt(maker, root, path, visit) })
 	}
 }
 

@@ -211,7 +211,7 @@ func (b *body) functionsNamed(expr ast.Expr, args []ast.Expr) (ID, bool) {
 			b.include(functions, value)
 			continue
 		}
-		b.beforeLinking = append(b.beforeLinking, func() {
+		b.onceRead.do(func() {
 			if b.holds(callee.assumed) {
 				b.include(functions, value)
 			}
@@ -220,7 +220,7 @@ func (b *body) functionsNamed(expr ast.Expr, args []ast.Expr) (ID, bool) {
 	if isDynamic {
 		selector := withoutTypeArguments(ast.Unparen(expr)).(*ast.SelectorExpr)
 		method, isDeclared := selector.Sel.Name, b.objectOf(selector) != nil
-		b.lastly = append(b.lastly, func() {
+		b.onceLinked.do(func() {
 			// What's stored in an interface isn't known to have the methods that it embeds from a library.
 			if b.openMethods[method] || b.isEmpty(functions) || !isDeclared {
 				b.include(functions, b.blank(expr.Pos(), code(expr)))

@@ -167,7 +167,7 @@ func (b *body) errorLiteral(literal *ast.CompositeLit, t types.Type, set map[*ty
 		} else if isErrorByValue(field.Type()) {
 			b.include(cell, b.fresh(literal, field.Type()))
 		}
-		b.lastly = append(b.lastly, func() {
+		b.onceLinked.do(func() {
 			later, isReassigned := b.reassignments[field]
 			if isReassigned && isString(field.Type()) {
 				b.include(cell, b.add(Decoded{}))

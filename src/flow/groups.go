@@ -35,7 +35,7 @@ func (b *body) groupWait(call *ast.CallExpr) (ID, bool) {
 		return none, false
 	}
 	cell, declaration := b.newCell(), b.topLevel
-	b.lastly = append(b.lastly, func() {
+	b.onceLinked.do(func() {
 		for _, task := range b.tasks[group] {
 			b.include(cell, task)
 		}

@@ -42,7 +42,7 @@ func (b *body) loggerCall(call *ast.CallExpr, target ID, values []ID, result ID)
 	}
 	id, isInterface := b.use(b.newCell()), types.IsInterface(b.typeOf(b.receiverOf(call.Fun)))
 	callees, _ := b.callees(call.Fun)
-	b.beforeLinking = append(b.beforeLinking, func() {
+	b.onceRead.do(func() {
 		// The service's own interface only runs a library's method if it may hold a library's value.
 		if !isInterface || len(callees) == 0 || b.openMethods[name] {
 			b.graph.Values[id] = logged
@@ -133,7 +133,7 @@ func (b *body) message(call *ast.CallExpr, style style, at int, values []ID) ID 
 // declareUses lets the calls of a function be followed to what it logs.
 func (r *reader) declareUses(f *function) {
 	f.uses = r.newCell()
-	r.lastly = append(r.lastly, func() {
+	r.onceLinked.do(func() {
 		b, declared := r.newBody(f), &r.graph.Functions[f.id]
 		blanks := mapped(variablesOf(f.signature.Params()), b.unknownVariable)
 		declared.OutsideCall = b.add(Call{Site: b.site(f.syntax.Pos()), Target: b.add(FunctionValue(f.id)), Arguments: blanks})

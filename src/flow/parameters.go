@@ -25,7 +25,7 @@ func (r *reader) declareParameters(f *function) {
 
 func (r *reader) newParameter(f *function, v *types.Var, isWording, isForLogs bool) ID {
 	fallback := r.newCell()
-	r.lastly = append(r.lastly, func() {
+	r.onceLinked.do(func() {
 		if r.isEmpty(fallback) || r.isLent[f.id] && v != f.signature.Recv() {
 			r.include(fallback, r.newBody(f).unknownVariable(v))
 		}

@@ -64,7 +64,7 @@ func (b *body) exposeTarget(place ast.Expr, isKept bool) {
 	if v := b.local(place); v != nil {
 		before, rest := b.get(v), b.newCell()
 		b.set(v, rest)
-		b.beforeLinking = append(b.beforeLinking, func() {
+		b.onceRead.do(func() {
 			for _, choice := range b.choices(before) {
 				if !b.isPlaceholder[choice] {
 					b.include(rest, choice)
@@ -90,7 +90,7 @@ func (b *body) errorsAsType(call *ast.CallExpr, typeName ast.Expr) ID {
 func (b *body) picked(call *ast.CallExpr, t types.Type, isPointer bool) ID {
 	value := b.value(call.Args[0])
 	id := b.add(Picked{Value: value})
-	b.finally = append(b.finally, func() {
+	b.onceComplete.do(func() {
 		picked := Picked{Value: value}
 		for i, candidate := range b.numbered {
 			if mayMatch, matches := b.match(i, candidate.named, t, isPointer); matches {

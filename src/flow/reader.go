@@ -21,6 +21,7 @@ type reader struct {
 	picking
 	shapes
 	sharing
+	stages
 	storage
 	readsLogs         bool
 	graph             Graph
@@ -31,9 +32,6 @@ type reader struct {
 	isLibraryArgument map[*ast.UnaryExpr]bool // A library is taken to be done with an address when it returns.
 	tasks             map[*types.Var][]ID     // the errors of the functions that each errgroup.Group runs
 	topLevel          ast.Decl                // the declaration that's being read
-	beforeLinking     []func()                // work that has to wait until every body has been read
-	lastly            []func()                // work that has to wait until calls have been linked too
-	finally           []func()                // and work that has to wait for that
 }
 
 // A function is one that the service declares.
@@ -73,26 +71,32 @@ func Read(files []File, tags []string, readsLogs bool) Graph {
 		r.findLoggers()
 	}
 
-	// Every function is declared first, so that a body can call those that come after it.
+	r.declareFunctions() // so that a body can call those that come after it
+	r.findFates()        // so that a body knows what will become of a reference that it hands on
+	r.readBodies()
+	r.onceRead.run()
+	r.link()
+	r.onceLinked.run()
+	r.onceComplete.run()
+	return r.graph
+}
+
+func (r *reader) declareFunctions() {
 	r.eachFunction(func(pkg *goPackage, decl *ast.FuncDecl, object *types.Func) {
 		r.functions[object] = r.declare(functionName(pkg, decl), object.Signature(), decl)
 	})
-	r.findFates()
+}
+
+// readBodies reads the functions, and then the values that package variables are declared with.
+func (r *reader) readBodies() {
 	r.eachFunction(func(_ *goPackage, decl *ast.FuncDecl, object *types.Func) {
+		r.topLevel = decl
 		r.readBody(r.functions[object], decl.Body)
 	})
-	r.eachDeclaration(r.readGlobals)
-	for _, work := range r.beforeLinking {
-		work()
-	}
-	r.link()
-	for i := 0; i < len(r.lastly); i++ {
-		r.lastly[i]()
-	}
-	for _, work := range r.finally {
-		work()
-	}
-	return r.graph
+	r.eachDeclaration(func(pkg *goPackage, decl ast.Decl) {
+		r.topLevel = decl
+		r.readGlobals(pkg, decl)
+	})
 }
 
 func (r *reader) declare(name string, signature *types.Signature, syntax ast.Node) *function {
@@ -122,21 +126,20 @@ func (r *reader) declare(name string, signature *types.Signature, syntax ast.Nod
 }
 
 // eachFunction leaves out those with no body, which are treated like a library's.
-func (r *reader) eachFunction(visit func(*goPackage, *ast.FuncDecl, *types.Func)) {
-	r.eachDeclaration(func(pkg *goPackage, decl ast.Decl) {
+func (p *program) eachFunction(visit func(*goPackage, *ast.FuncDecl, *types.Func)) {
+	p.eachDeclaration(func(pkg *goPackage, decl ast.Decl) {
 		if decl, ok := decl.(*ast.FuncDecl); ok && decl.Body != nil {
-			if object, ok := r.info.Defs[decl.Name].(*types.Func); ok {
+			if object, ok := p.info.Defs[decl.Name].(*types.Func); ok {
 				visit(pkg, decl, object)
 			}
 		}
 	})
 }
 
-func (r *reader) eachDeclaration(visit func(*goPackage, ast.Decl)) {
-	for _, pkg := range r.packages {
+func (p *program) eachDeclaration(visit func(*goPackage, ast.Decl)) {
+	for _, pkg := range p.packages {
 		for _, file := range pkg.files {
 			for _, decl := range file.Decls {
-				r.topLevel = decl
 				visit(pkg, decl)
 			}
 		}

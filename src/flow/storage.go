@@ -72,7 +72,7 @@ func (b *body) load(expr ast.Expr, v *types.Var, t types.Type) ID {
 	if b.isCarrier(v.Type()) || b.isList(v.Type()) {
 		b.storedIn[id] = v
 	}
-	b.lastly = append(b.lastly, func() {
+	b.onceLinked.do(func() {
 		_, isReassigned := b.reassignments[v]
 		stored.IsSentinel = isGlobal(v) && !isReassigned && b.isEmpty(b.addedTo[v]) && !isChannel(v.Type())
 		b.graph.Values[id] = stored

@@ -23,10 +23,10 @@ func (r *reader) include(cell, value ID) {
 	}
 }
 
-// orElse returns what a cell holds once every body has been read, or another value if that's nothing.
+// orElse returns what a cell holds once calls have been linked, or another value if that's nothing.
 func (r *reader) orElse(cell ID, otherwise func() ID) ID {
 	either := r.add(OneOf{cell})
-	r.lastly = append(r.lastly, func() {
+	r.onceLinked.do(func() {
 		if r.isEmpty(cell) {
 			r.include(either, otherwise())
 		}
