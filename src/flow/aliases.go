@@ -8,25 +8,25 @@ import (
 
 // findAliases returns what each package variable is declared with, if that's just another name and
 // it's never changed, as with `var New = errors.New`.
-func (r *reader) findAliases() map[types.Object]ast.Expr {
+func (p *program) findAliases() map[types.Object]ast.Expr {
 	aliases := map[types.Object]ast.Expr{}
-	r.eachDeclaration(func(_ *goPackage, decl ast.Decl) {
+	p.eachDeclaration(func(_ *goPackage, decl ast.Decl) {
 		for _, spec := range varSpecs(decl) {
 			for i, value := range spec.Values[:min(len(spec.Names), len(spec.Values))] {
-				if r.libraryName(value) != "" || r.storageOf(value) != nil {
-					aliases[r.objectOf(spec.Names[i])] = value
+				if p.libraryName(value) != "" || p.storageOf(value) != nil {
+					aliases[p.objectOf(spec.Names[i])] = value
 				}
 			}
 		}
 	})
-	r.eachDeclaration(func(_ *goPackage, decl ast.Decl) {
+	p.eachDeclaration(func(_ *goPackage, decl ast.Decl) {
 		ast.Inspect(decl, func(node ast.Node) bool {
 			if assignment, ok := node.(*ast.AssignStmt); ok {
 				for _, target := range assignment.Lhs {
-					delete(aliases, r.objectOf(target))
+					delete(aliases, p.objectOf(target))
 				}
 			} else if address, ok := node.(*ast.UnaryExpr); ok && address.Op == token.AND {
-				delete(aliases, r.objectOf(address.X))
+				delete(aliases, p.objectOf(address.X))
 			}
 			return true
 		})

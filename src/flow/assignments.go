@@ -13,6 +13,13 @@ type assignments struct {
 	earlierText map[ast.Expr]ID // what each e.Msg had before the statement that both reads and assigns it
 }
 
+func newAssignments() assignments {
+	return assignments{
+		makings:     map[ID]making{},
+		earlierText: map[ast.Expr]ID{},
+	}
+}
+
 // A making is one place that makes an error. It has a cell for each field that's followed from there.
 type making struct {
 	maker  ast.Decl

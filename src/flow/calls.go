@@ -45,7 +45,7 @@ func (b *body) call(call *ast.CallExpr, n int) []ID {
 	}
 	for i := range results {
 		if t := b.resultType(call, i); isInService && b.isFollowed(t) {
-			result := b.result(call, t, Call{b.site(call.Lparen), code(call), target, arguments, i, false})
+			result := b.result(call, t, b.callStep(call, target, arguments, i))
 			results[i] = b.obtain(call, t, result, b.handedBackLists(call, target, values))
 		} else {
 			results[i] = b.unknownOf(call, t)
@@ -60,6 +60,11 @@ func (b *body) call(call *ast.CallExpr, n int) []ID {
 		results[0] = b.loggerCall(call, target, values, results[0])
 	}
 	return results
+}
+
+// callStep returns one result of a call, which a chain shows as a step.
+func (b *body) callStep(call *ast.CallExpr, target ID, arguments []ID, result int) Call {
+	return Call{Site: b.site(call.Lparen), Name: code(call), Target: target, Arguments: arguments, Result: result}
 }
 
 // result returns one result of a call, which has type t. A string isn't followed out of its function.

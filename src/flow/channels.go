@@ -11,6 +11,8 @@ type channels struct {
 	isMadeChannel map[ID]bool // whether a container is the channel itself, and not one of its names
 }
 
+func newChannels() channels { return channels{isMadeChannel: map[ID]bool{}} }
+
 func (b *body) makeChannel(t types.Type) ID {
 	container := b.newCell()
 	b.containers[container], b.isMadeChannel[container] = b.depthOf(t), true

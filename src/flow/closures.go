@@ -15,6 +15,15 @@ type closures struct {
 	isOverwritten map[*types.Var]bool // whether a literal hands its errors to a library
 }
 
+func newClosures() closures {
+	return closures{
+		literals:      map[*ast.FuncLit]*function{},
+		writes:        map[*types.Var]ID{},
+		isShared:      map[*types.Var]bool{},
+		isOverwritten: map[*types.Var]bool{},
+	}
+}
+
 // literal reads a function literal. Unless it's kept, it's done when the call that it's passed to is.
 func (b *body) literal(literal *ast.FuncLit, isKept bool) ID {
 	signature, ok := b.typeOf(literal).(*types.Signature)

@@ -18,6 +18,18 @@ type lists struct {
 	otherNames map[ID]ID // what each of those was before it was remade
 }
 
+func newLists() lists {
+	return lists{
+		insides:    map[ast.Expr]ID{},
+		contentsBy: map[listOfType]ID{},
+		addedTo:    map[*types.Var]ID{},
+		listsIn:    map[*types.Var]ID{},
+		backing:    map[ID]ID{},
+		obtained:   map[ID]obtainedList{},
+		otherNames: map[ID]ID{},
+	}
+}
+
 type listOfType struct {
 	list  ID
 	named *types.Named
@@ -29,10 +41,6 @@ type obtainedList struct {
 	expr     ast.Expr
 	declared types.Type // If that isn't the list's, it may be any other error too.
 	sameAs   ID         // the lists that the call was passed, and may have returned
-}
-
-func newLists() lists {
-	return lists{map[ast.Expr]ID{}, map[listOfType]ID{}, map[*types.Var]ID{}, map[*types.Var]ID{}, map[ID]ID{}, map[ID]obtainedList{}, map[ID]ID{}}
 }
 
 func (r *reader) isList(t types.Type) bool {

@@ -24,21 +24,24 @@ func fieldsOf(t types.Type) []*types.Var {
 	return fields
 }
 
+// declareFields gives an Error method its parameters. Whoever makes the error supplies them, and so has a share
+// in its wording.
 func (r *reader) declareFields(f *function) {
 	b, receiver := r.newBody(f), f.signature.Recv()
+	blank := func(v *types.Var) ID { return b.blank(f.syntax.Pos(), v.Name()) }
 	if hasInfo(receiver.Type(), types.IsString) {
-		f.parameters = []ID{r.add(Parameter{b.blank(f.syntax.Pos(), receiver.Name()), true, true, false})}
+		f.parameters = []ID{r.add(Parameter{Fallback: blank(receiver), IsString: true, IsWording: true})}
 	}
 	if r.isList(receiver.Type()) {
-		f.parameters = []ID{r.add(Parameter{b.blank(f.syntax.Pos(), receiver.Name()), false, true, false})}
+		f.parameters = []ID{r.add(Parameter{Fallback: blank(receiver), IsWording: true})}
 	}
 	for _, field := range fieldsOf(receiver.Type()) {
 		parameter := none
 		if isString(field.Type()) {
-			parameter = r.add(Parameter{b.blank(f.syntax.Pos(), field.Name()), true, true, false})
+			parameter = r.add(Parameter{Fallback: blank(field), IsString: true, IsWording: true})
 		} else if isError(field.Type()) {
 			name := &ast.Ident{NamePos: f.syntax.Pos(), Name: field.Name()}
-			parameter = r.add(Parameter{b.contents(name, field, field.Type()), false, true, false})
+			parameter = r.add(Parameter{Fallback: b.contents(name, field, field.Type()), IsWording: true})
 		}
 		f.parameters = append(f.parameters, parameter)
 	}
@@ -128,7 +131,7 @@ func (b *body) errorText(expr ast.Expr, t types.Type, arguments []ID) ID {
 // typed returns an error with its type, for errors.As. It has these fields, if they're known.
 func (b *body) typed(expr ast.Expr, t types.Type, value ID, fields []ID) ID {
 	isPointer := pointee(t) != t || !types.Implements(t, errorInterface.(*types.Interface))
-	typed := Typed{b.typeID(t), value, b.unwrapped(expr, t, fields), none, isPointer}
+	typed := Typed{TypeID: b.typeID(t), Value: value, Wrapped: b.unwrapped(expr, t, fields), IsPointer: isPointer}
 	if len(fields) == 1 && b.isList(t) {
 		typed.Contents = fields[0]
 	}

@@ -132,7 +132,7 @@ func (b *body) takeOutputs(call *ast.CallExpr, target ID, arguments []ID) {
 	output := signature.Results().Len()
 	for i := range call.Args {
 		if v := b.pointedTo(call, i); v != nil {
-			b.set(v, b.add(Call{b.site(call.Lparen), code(call), target, arguments, output, false}))
+			b.set(v, b.add(b.callStep(call, target, arguments, output)))
 		}
 		if isErrorPointer(b.parameterType(call, i)) {
 			output++

@@ -15,6 +15,14 @@ type fates struct {
 	isReplaced map[*types.Named]bool // whether a statement sets all of an error's fields at once
 }
 
+func newFates() fates {
+	return fates{
+		fateOf:     map[holder]fate{},
+		sources:    map[holder][]holder{},
+		isReplaced: map[*types.Named]bool{},
+	}
+}
+
 // A holder is an expression, a variable, a type, an argument, a slot or a libraryMethod.
 type holder any
 

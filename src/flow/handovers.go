@@ -28,7 +28,6 @@ type slot struct {
 type libraryMethod string
 
 func (r *reader) findFates() {
-	r.fates = fates{map[holder]fate{}, map[holder][]holder{}, map[*types.Named]bool{}}
 	h := &handovers{
 		reader: r, isDeclared: map[string]bool{}, isParameter: map[*types.Var]bool{},
 		hasFunction: map[*types.Signature]bool{}, signatures: map[int][]*types.Signature{},
@@ -254,7 +253,7 @@ func (h *handovers) call(call *ast.CallExpr) {
 		if !h.refers(expr) {
 			continue
 		}
-		passed := argument{call, expr, h.isElementOf(call, i)}
+		passed := argument{call: call, expr: expr, isElement: h.isElementOf(call, i)}
 		h.noteLibraryValue(h.parameterType(call, i), expr)
 		for _, function := range functions {
 			h.pass(passed, i, function)
@@ -291,7 +290,7 @@ func (h *handovers) passReceiver(call *ast.CallExpr, method ast.Expr) {
 	if receiver := h.receiverOf(method); receiver != nil {
 		for _, callee := range h.signaturesOf(method) {
 			if isReference(callee.Recv().Type()) {
-				h.connect(callee.Recv(), argument{call, receiver, false})
+				h.connect(callee.Recv(), argument{call: call, expr: receiver})
 			}
 		}
 	}

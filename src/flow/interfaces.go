@@ -40,7 +40,7 @@ type selection struct {
 	method string
 }
 
-func (p *program) newDispatch() dispatch {
+func newDispatch(p *program) dispatch {
 	var all []*types.Named
 	for _, object := range p.info.Defs {
 		if name, ok := object.(*types.TypeName); ok && !name.IsAlias() {
@@ -51,7 +51,13 @@ func (p *program) newDispatch() dispatch {
 	}
 	slices.SortFunc(all, func(a, b *types.Named) int { return cmp.Compare(a.Obj().Pos(), b.Obj().Pos()) })
 
-	d := dispatch{map[string][]*types.Named{}, map[selection][]callee{}, map[string]bool{}, map[borrowing]bool{}, map[*types.Named]ID{}}
+	d := dispatch{
+		typesByMethod: map[string][]*types.Named{},
+		found:         map[selection][]callee{},
+		openMethods:   map[string]bool{},
+		borrowed:      map[borrowing]bool{},
+		boxes:         map[*types.Named]ID{},
+	}
 	for _, named := range all {
 		methods := types.NewMethodSet(types.NewPointer(named))
 		for i := range methods.Len() {
@@ -163,7 +169,7 @@ func isGeneric(t types.Type) bool {
 // that's put in an interface keeps its type, so that it's only the receiver of its own methods.
 func (b *body) converted(expr ast.Expr, value ID, from, to types.Type) ID {
 	b.noteStore(from, to)
-	b.tieFields(twin{from, to, false})
+	b.tieFields(twin{from: from, to: to})
 	value = b.reshaped(expr, value, from, to)
 	if value != none && isUnknown(to) && isError(from) {
 		b.isErrorValue[value] = true

@@ -12,6 +12,8 @@ type iterators struct {
 	yielded []yielding
 }
 
+func newIterators() iterators { return iterators{yields: map[ID][]ID{}} }
+
 // A yielding passes values to whichever parameter `to` holds.
 type yielding struct {
 	to     ID
@@ -85,7 +87,7 @@ func (b *body) noteYields(call *ast.CallExpr, target ID, arguments []ID) {
 	for i, parameter := range params[:min(len(params), len(arguments))] {
 		var values []ID
 		for _, t := range yieldedBy(parameter.Type()) {
-			values = append(values, b.result(call, t, Call{b.site(call.Lparen), code(call), target, arguments, result, false}))
+			values = append(values, b.result(call, t, b.callStep(call, target, arguments, result)))
 			result++
 		}
 		if len(values) > 0 {

@@ -19,6 +19,16 @@ type links struct {
 	isChanged bool
 }
 
+func newLinks() links {
+	return links{
+		isLent:    map[int]bool{},
+		calleesOf: map[ID][]ID{},
+		isFresh:   map[ID]bool{},
+		passings:  map[ID][]*passing{},
+		isOpening: map[ID]bool{},
+	}
+}
+
 type link struct {
 	site      int
 	target    ID
@@ -49,8 +59,6 @@ func (b *body) noteCall(pos token.Pos, target ID, arguments []ID) {
 
 // link goes round until nothing changes, since a function that's passed may be called in its turn.
 func (r *reader) link() {
-	r.calleesOf, r.isLent, r.passings = map[ID][]ID{}, map[int]bool{}, map[ID][]*passing{}
-	r.isOpening = map[ID]bool{}
 	for r.isChanged = true; r.isChanged; {
 		r.isChanged, r.isFresh = false, map[ID]bool{}
 		for _, call := range r.calls {

@@ -16,6 +16,14 @@ type loggers struct {
 	isFieldList  map[types.Type]bool // whether each slice type was written as one of zap's or slog's values
 }
 
+func newLoggers() loggers {
+	return loggers{
+		declarations: map[types.Object]ast.Expr{},
+		loggersOf:    map[types.Object]logger{},
+		isFieldList:  map[types.Type]bool{},
+	}
+}
+
 // A logger says which library a package, a type or a value is from.
 type logger int
 
@@ -69,7 +77,6 @@ var (
 )
 
 func (r *reader) findLoggers() {
-	r.loggers = loggers{map[types.Object]ast.Expr{}, map[types.Object]logger{}, map[types.Type]bool{}}
 	var lists []ast.Expr
 	r.eachDeclaration(func(pkg *goPackage, decl ast.Decl) {
 		ast.Inspect(decl, func(node ast.Node) bool {

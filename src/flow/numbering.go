@@ -8,6 +8,13 @@ type numbering struct {
 	numbers  map[dynamicType]int
 }
 
+func newNumbering() numbering {
+	return numbering{
+		numbered: make([]dynamicType, libraryType+1),
+		numbers:  map[dynamicType]int{},
+	}
+}
+
 // A dynamicType is one of the service's types, or else one of the two below.
 type dynamicType struct {
 	named     *types.Named
@@ -18,10 +25,6 @@ const (
 	plainType   = iota // that of errors.New, fmt.Errorf or errors.Join
 	libraryType        // any other library's error, which may have more methods
 )
-
-func newNumbering() numbering {
-	return numbering{make([]dynamicType, libraryType+1), map[dynamicType]int{}}
-}
 
 func (n *numbering) typeNumbered(id int) types.Type {
 	if n.numbered[id].isPointer {

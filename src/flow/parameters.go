@@ -9,28 +9,30 @@ import (
 // declareParameters gives f a value for each parameter, which is none unless calls are followed into it.
 func (r *reader) declareParameters(f *function) {
 	if v := f.signature.Recv(); v != nil && r.hasFollowedReceiver(v.Type()) {
-		f.receiver = r.newParameter(f, v, false, false)
+		f.receiver = r.newParameter(f, v, Parameter{})
 	}
 	followsStrings := r.isHelper(f)
 	for _, v := range variablesOf(f.signature.Params()) {
 		t, parameter := v.Type(), none
 		if isString(t) && followsStrings || r.isFollowed(t) && !isString(t) && !isUnknown(t) {
-			parameter = r.newParameter(f, v, isWording(t) || r.isFieldList[t], false)
+			parameter = r.newParameter(f, v, Parameter{IsWording: isWording(t) || r.isFieldList[t]})
 		} else if r.readsLogs && (isString(t) || isUnknown(t) && r.declaredLogger(v) > noLogger) {
-			parameter = r.newParameter(f, v, isString(t), true)
+			parameter = r.newParameter(f, v, Parameter{IsWording: isString(t), IsForLogs: true})
 		}
 		f.parameters = append(f.parameters, parameter)
 	}
 }
 
-func (r *reader) newParameter(f *function, v *types.Var, isWording, isForLogs bool) ID {
+// newParameter is given a Parameter that says what v is for, and fills in the rest.
+func (r *reader) newParameter(f *function, v *types.Var, parameter Parameter) ID {
 	fallback := r.newCell()
 	r.onceLinked.do(func() {
 		if r.isEmpty(fallback) || r.isLent[f.id] && v != f.signature.Recv() {
 			r.include(fallback, r.newBody(f).unknownVariable(v))
 		}
 	})
-	return r.add(Parameter{fallback, isString(v.Type()), isWording, isForLogs})
+	parameter.Fallback, parameter.IsString = fallback, isString(v.Type())
+	return r.add(parameter)
 }
 
 // isWording reports whether a caller that passes this type has a share in its callee's messages.

@@ -14,6 +14,14 @@ type picking struct {
 	isPlaceholder    map[ID]bool // whether an error is empty, as a target is at first
 }
 
+func newPicking() picking {
+	return picking{
+		picks:            map[any]pick{},
+		isLibraryPointer: map[*types.Var]bool{},
+		isPlaceholder:    map[ID]bool{},
+	}
+}
+
 // A pick is what errors.As did to a local variable.
 type pick struct {
 	target               *types.Var

@@ -5,7 +5,8 @@ import (
 	"go/types"
 )
 
-// A reader builds the Graph of one program.
+// A reader builds the Graph of one program. Each of its parts is described in the file that declares it, beside
+// its constructor.
 type reader struct {
 	*program
 	assignments
@@ -34,6 +35,35 @@ type reader struct {
 	topLevel          ast.Decl                // the declaration that's being read
 }
 
+func newReader(p *program, readsLogs bool) *reader {
+	return &reader{
+		program:     p,
+		assignments: newAssignments(),
+		channels:    newChannels(),
+		closures:    newClosures(),
+		dispatch:    newDispatch(p),
+		fates:       newFates(),
+		iterators:   newIterators(),
+		links:       newLinks(),
+		lists:       newLists(),
+		loggers:     newLoggers(),
+		numbering:   newNumbering(),
+		picking:     newPicking(),
+		shapes:      newShapes(p),
+		sharing:     newSharing(),
+		storage:     newStorage(),
+
+		readsLogs:         readsLogs,
+		graph:             Graph{Values: []Value{none: OneOf{}}, Warnings: p.warnings},
+		functions:         map[*types.Func]*function{},
+		aliases:           p.findAliases(),
+		carriers:          map[types.Type]bool{},
+		isErrorValue:      map[ID]bool{},
+		isLibraryArgument: map[*ast.UnaryExpr]bool{},
+		tasks:             map[*types.Var][]ID{},
+	}
+}
+
 // A function is one that the service declares.
 type function struct {
 	id            int
@@ -50,27 +80,10 @@ type function struct {
 
 // Read returns the graph of the service that has these files.
 func Read(files []File, tags []string, readsLogs bool) Graph {
-	r := &reader{program: load(files, tags), readsLogs: readsLogs, functions: map[*types.Func]*function{}, tasks: map[*types.Var][]ID{}}
-	r.carriers, r.isErrorValue = map[types.Type]bool{}, map[ID]bool{}
-	r.isLibraryArgument = map[*ast.UnaryExpr]bool{}
-	r.aliases = r.findAliases()
-	r.assignments = assignments{map[ID]making{}, map[ast.Expr]ID{}}
-	r.numbering = newNumbering()
-	r.shapes = r.newShapes()
-	r.sharing = newSharing()
-	r.lists = newLists()
-	r.channels = channels{map[ID]bool{}}
-	r.yields = map[ID][]ID{}
-	r.picking = picking{map[any]pick{}, map[*types.Var]bool{}, map[ID]bool{}}
-	r.dispatch = r.newDispatch()
-	r.storage = storage{map[*types.Var]ID{}, map[*types.Var]ID{}, map[twin]bool{}}
-	r.closures = closures{map[*ast.FuncLit]*function{}, map[*types.Var]ID{}, map[*types.Var]bool{}, map[*types.Var]bool{}}
-	r.graph.Warnings = r.warnings
-	r.graph.Values = []Value{none: OneOf{}}
+	r := newReader(load(files, tags), readsLogs)
 	if readsLogs {
 		r.findLoggers()
 	}
-
 	r.declareFunctions() // so that a body can call those that come after it
 	r.findFates()        // so that a body knows what will become of a reference that it hands on
 	r.readBodies()

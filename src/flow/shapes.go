@@ -30,25 +30,25 @@ type functionHead struct {
 	isVariadic bool
 }
 
-func (r *reader) newShapes() shapes {
+func newShapes(p *program) shapes {
 	syntax := map[types.Object]ast.Expr{}
-	r.eachDeclaration(func(_ *goPackage, decl ast.Decl) {
+	p.eachDeclaration(func(_ *goPackage, decl ast.Decl) {
 		ast.Inspect(decl, func(node ast.Node) bool {
 			if field, ok := node.(*ast.Field); ok {
-				syntax[r.info.Implicits[field]] = field.Type
+				syntax[p.info.Implicits[field]] = field.Type
 				for _, name := range field.Names {
-					if v, ok := r.info.Defs[name].(*types.Var); ok {
+					if v, ok := p.info.Defs[name].(*types.Var); ok {
 						syntax[v] = field.Type
 					}
 				}
 			} else if spec, ok := node.(*ast.TypeSpec); ok && spec.Assign.IsValid() {
-				syntax[r.info.Defs[spec.Name]] = spec.Type
+				syntax[p.info.Defs[spec.Name]] = spec.Type
 			}
 			return true
 		})
 	})
 	delete(syntax, nil)
-	return shapes{syntax, map[*types.Func]shape{}, map[any]bool{}}
+	return shapes{typeSyntax: syntax, shapeOfFunc: map[*types.Func]shape{}, isOpen: map[any]bool{}}
 }
 
 // methodShape returns a method's signature, in terms of the type parameters of the type that it was found in.

@@ -21,6 +21,18 @@ type sharing struct {
 	callsBehind map[ID]int // how many calls each of those values has been traced back through
 }
 
+func newSharing() sharing {
+	return sharing{
+		containers:  map[ID]int{},
+		isElement:   map[ID]bool{},
+		storedIn:    map[ID]*types.Var{},
+		detached:    map[ID]ID{},
+		isAdded:     map[[2]ID]bool{},
+		added:       map[addition]ID{},
+		callsBehind: map[ID]int{},
+	}
+}
+
 type insertion struct {
 	into, value ID
 	depth       int  // that of the collection, so that a table's row isn't taken for the table
@@ -38,13 +50,6 @@ type addition struct {
 
 // Beyond this many calls, what's added may be made from any caller's arguments.
 const maxCallsBehind = 3
-
-func newSharing() sharing {
-	return sharing{
-		containers: map[ID]int{}, isElement: map[ID]bool{}, storedIn: map[ID]*types.Var{}, detached: map[ID]ID{},
-		isAdded: map[[2]ID]bool{}, added: map[addition]ID{}, callsBehind: map[ID]int{},
-	}
-}
 
 // depthOf returns how many collections a carrier has, one inside another.
 func (r *reader) depthOf(t types.Type) (depth int) {

@@ -13,6 +13,14 @@ type storage struct {
 	isTied        map[twin]bool
 }
 
+func newStorage() storage {
+	return storage{
+		stores:        map[*types.Var]ID{},
+		reassignments: map[*types.Var]ID{},
+		isTied:        map[twin]bool{},
+	}
+}
+
 func isGlobal(v *types.Var) bool { return v.Pkg() != nil && v.Parent() == v.Pkg().Scope() }
 
 func isStorage(v *types.Var) bool { return v.IsField() || isGlobal(v) }

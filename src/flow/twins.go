@@ -26,7 +26,7 @@ func (r *reader) tieFields(t twin) {
 	case interface{ Elem() types.Type }:
 		if to, ok := to.(interface{ Elem() types.Type }); ok {
 			r.isTied[t] = true
-			r.tieFields(twin{from.Elem(), to.Elem(), true})
+			r.tieFields(twin{from: from.Elem(), to: to.Elem(), isShared: true})
 		}
 	case *types.Signature:
 		if to, ok := to.(*types.Signature); ok {
@@ -45,11 +45,11 @@ func (r *reader) tieField(from, to *types.Var, isShared bool) {
 	if isShared {
 		r.store(from, r.cellOf(to.Origin()))
 	}
-	r.tieFields(twin{from.Type(), to.Type(), isShared})
+	r.tieFields(twin{from: from.Type(), to: to.Type(), isShared: isShared})
 }
 
 func (r *reader) tieTuples(from, to *types.Tuple) {
 	for i := range min(from.Len(), to.Len()) {
-		r.tieFields(twin{from.At(i).Type(), to.At(i).Type(), false})
+		r.tieFields(twin{from: from.At(i).Type(), to: to.At(i).Type()})
 	}
 }
