@@ -7,6 +7,36 @@ import (
 	"slices"
 )
 
+// address returns the value of &x, and changes x as whoever gets that address may.
+func (b *body) address(expr *ast.UnaryExpr) ID {
+	x, f := expr.X, b.fateOf[expr]
+	if literal, ok := ast.Unparen(x).(*ast.CompositeLit); ok {
+		return b.compositeLiteral(literal, types.NewPointer(b.typeOf(literal)))
+	}
+	switch {
+	case b.addressedCarrier(expr) != nil:
+		// The pointer is a second name for x, and what's stored through it is traced back there.
+		b.shareVariable(x)
+		return b.value(x)
+	case f.isOnlyOverwritten() && b.pointsToError(x):
+		// A decoder fills in the error that's there, and x still points to that.
+	case !isErrorByValue(b.typeOf(x)):
+		// The pointer isn't an error itself, and isn't followed.
+		b.expose(x, !b.isLibraryArgument[expr])
+	case f.has(target):
+		// errors.As may replace the error.
+		b.exposeTarget(x, f.isShared())
+		return b.placeholder(b.retyped(expr, x))
+	default:
+		// It's a pointer to the same error, which may be filled through it.
+		b.mayFill(x)
+		if f.has(overwritten) && b.isList(b.typeOf(expr)) {
+			b.fillByLibrary(x, b.value(x))
+		}
+	}
+	return b.retyped(expr, x)
+}
+
 // expose is told of a place whose address is taken, and isn't followed from there. Whoever has it may
 // store anything, and if they keep it, they may do that at any time.
 func (b *body) expose(place ast.Expr, isKept bool) {

@@ -8,58 +8,79 @@ import (
 // call returns the n results of a call.
 func (b *body) call(call *ast.CallExpr, n int) []ID {
 	results := make([]ID, n)
-	if value, ok := b.libraryCall(call); ok {
+	if value, ok := b.knownCall(call); ok {
 		results[0] = value
-		return results
-	}
-	if results[0] = b.receiverPart(call); results[0] != none {
-		return results
-	}
-	if b.info.Types[call.Fun].IsType() && len(call.Args) == 1 {
-		b.share(call.Args[0])
-		if x, t := call.Args[0], b.typeOf(call.Fun); isUnknown(b.typeOf(x)) && isConcreteError(t) {
-			results[0] = b.fromLibrary(x, b.value(x), t)
-		} else {
-			results[0] = b.asType(x, b.value(x), t)
-		}
-		return results
-	}
-	if selector, ok := ast.Unparen(call.Fun).(*ast.SelectorExpr); ok && b.isErrorText(call) && !b.startsEvent(call) {
-		results[0] = b.add(Joined{b.value(selector.X)})
-		return results
-	}
-	if builtin, ok := b.objectOf(call.Fun).(*types.Builtin); ok {
-		results[0] = b.builtinCall(builtin.Name(), call)
 		return results
 	}
 	target, isInService := b.target(call)
 	values := b.argumentValues(call, isInService)
-	var arguments []ID
 	if isInService {
-		arguments = b.passArguments(call, values)
-		b.noteCall(call.Lparen, target, arguments)
-		b.noteYields(call, target, arguments)
-		b.takeOutputs(call, target, arguments)
+		b.serviceCall(call, target, values, results)
 	} else {
-		b.lend(call, values)
-	}
-	for i := range results {
-		if t := b.resultType(call, i); isInService && b.isFollowed(t) {
-			result := b.result(call, t, b.callStep(call, target, arguments, i))
-			results[i] = b.obtain(call, t, result, b.handedBackLists(call, target, values))
-		} else {
-			results[i] = b.unknownOf(call, t)
-		}
-	}
-	if t := b.resultType(call, n-1); !isInService && (isError(t) || isUnknown(t)) {
-		for i, argument := range call.Args {
-			results[n-1] = b.oneOf(results[n-1], b.callbackError(call, argument, values[i]))
-		}
+		b.unknownCall(call, values, results)
 	}
 	if b.readsLogs {
 		results[0] = b.loggerCall(call, target, values, results[0])
 	}
 	return results
+}
+
+// knownCall returns the first result of a call that has a rule of its own, and so needs no function to be followed.
+func (b *body) knownCall(call *ast.CallExpr) (ID, bool) {
+	if value, ok := b.libraryCall(call); ok {
+		return value, true
+	}
+	if parameter := b.receiverPart(call); parameter != none {
+		return parameter, true
+	}
+	if b.info.Types[call.Fun].IsType() && len(call.Args) == 1 {
+		return b.conversion(call.Args[0], b.typeOf(call.Fun)), true
+	}
+	if selector, ok := ast.Unparen(call.Fun).(*ast.SelectorExpr); ok && b.isErrorText(call) && !b.startsEvent(call) {
+		return b.add(Joined{b.value(selector.X)}), true
+	}
+	if builtin, ok := b.objectOf(call.Fun).(*types.Builtin); ok {
+		return b.builtinCall(builtin.Name(), call), true
+	}
+	return none, false
+}
+
+// conversion returns the value of T(x).
+func (b *body) conversion(x ast.Expr, t types.Type) ID {
+	b.share(x)
+	if isUnknown(b.typeOf(x)) && isConcreteError(t) {
+		return b.fromLibrary(x, b.value(x), t)
+	}
+	return b.asType(x, b.value(x), t)
+}
+
+// serviceCall fills in the results of a call that may run the service's own functions.
+func (b *body) serviceCall(call *ast.CallExpr, target ID, values, results []ID) {
+	arguments := b.passArguments(call, values)
+	b.noteCall(call.Lparen, target, arguments)
+	b.noteYields(call, target, arguments)
+	b.takeOutputs(call, target, arguments)
+	for i := range results {
+		if t := b.resultType(call, i); b.isFollowed(t) {
+			result := b.result(call, t, b.callStep(call, target, arguments, i))
+			results[i] = b.obtain(call, t, result, b.handedBackLists(call, target, values))
+		}
+	}
+}
+
+// unknownCall fills in the results of a call that isn't followed, such as most of a library's. They're blanks, and
+// the last may also be the error of a function that it's passed.
+func (b *body) unknownCall(call *ast.CallExpr, values, results []ID) {
+	b.lend(call, values)
+	for i := range results {
+		results[i] = b.unknownOf(call, b.resultType(call, i))
+	}
+	last := len(results) - 1
+	if t := b.resultType(call, last); isError(t) || isUnknown(t) {
+		for i, argument := range call.Args {
+			results[last] = b.oneOf(results[last], b.callbackError(call, argument, values[i]))
+		}
+	}
 }
 
 // callStep returns one result of a call, which a chain shows as a step.
@@ -90,7 +111,7 @@ func (b *body) argumentValues(call *ast.CallExpr, isInService bool) []ID {
 			b.isLibraryArgument[address] = !isInService
 		}
 		if literal, ok := ast.Unparen(argument).(*ast.FuncLit); ok {
-			values[i] = b.literal(literal, b.fateOf[argument]&(kept|handedBack) != 0)
+			values[i] = b.literal(literal, b.fateOf[argument].has(kept|handedBack))
 		} else if v := b.pointedTo(call, i); v != nil && isInService {
 			values[i] = b.get(v)
 			if !b.isDeferred && b.keeps(call, i, map[*types.Var]bool{}) {

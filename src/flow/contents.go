@@ -177,7 +177,7 @@ func (b *body) obtain(expr ast.Expr, t types.Type, value, sameAs ID) ID {
 
 // handedBackLists returns those of a call's receiver and arguments that are lists, and that it may return.
 func (b *body) handedBackLists(call *ast.CallExpr, target ID, values []ID) (lists ID) {
-	isHandedBack := func(expr ast.Expr) bool { return b.fateOf[expr]&handedBack != 0 && b.isList(b.typeOf(expr)) }
+	isHandedBack := func(expr ast.Expr) bool { return b.fateOf[expr].has(handedBack) && b.isList(b.typeOf(expr)) }
 	if targets, ok := b.graph.Values[target].(OneOf); ok && isHandedBack(b.receiverOf(call.Fun)) {
 		for _, id := range targets {
 			if method, ok := b.graph.Values[id].(Method); ok {

@@ -11,95 +11,97 @@ import (
 // value returns what an expression can hold.
 func (b *body) value(expr ast.Expr) ID {
 	expr = ast.Unparen(expr)
+	if value, ok := b.constantValue(expr); ok {
+		return value
+	}
+	if value, ok := b.nameValue(expr); ok {
+		return value
+	}
+	if value, ok := b.operationValue(expr); ok {
+		return value
+	}
+	b.visitParts(expr)
+	return b.unknown(expr)
+}
+
+// constantValue is value for nil or a constant.
+func (b *body) constantValue(expr ast.Expr) (ID, bool) {
 	if b.isNil(expr) {
-		return none
+		return none, true
 	}
-	if known := b.info.Types[expr].Value; known != nil && known.Kind() == constant.String {
-		return b.fromString(expr, b.text(constant.StringVal(known)), b.typeOf(expr))
-	} else if known != nil {
-		return b.fresh(expr, b.typeOf(expr))
+	switch known := b.info.Types[expr].Value; {
+	case known == nil:
+		return none, false
+	case known.Kind() == constant.String:
+		return b.fromString(expr, b.text(constant.StringVal(known)), b.typeOf(expr)), true
 	}
+	return b.fresh(expr, b.typeOf(expr)), true
+}
+
+// nameValue is value for a variable, a field, a library's sentinel or a function.
+func (b *body) nameValue(expr ast.Expr) (ID, bool) {
 	if contents, ok := b.insides[expr]; ok {
-		return contents
+		return contents, true
 	}
 	if parameter := b.receiverPart(expr); parameter != none {
-		return parameter
+		return parameter, true
 	}
 	if v := b.local(expr); v != nil {
-		return b.handOver(expr, v)
+		return b.handOver(expr, v), true
 	}
 	if v := b.storageOf(expr); v != nil {
 		b.visitParts(expr)
-		return b.oneOf(b.load(expr, v, b.typeOf(expr)), b.earlierText[expr])
+		return b.oneOf(b.load(expr, v, b.typeOf(expr)), b.earlierText[expr]), true
 	}
 	if text, ok := librarySentinels[b.libraryName(expr)]; ok {
-		return b.librarySentinel(expr, text)
+		return b.librarySentinel(expr, text), true
 	}
 	if literal, ok := expr.(*ast.FuncLit); ok {
-		return b.literal(literal, true)
+		return b.literal(literal, true), true
 	}
-	if functions, ok := b.functionsNamed(expr, nil); ok {
-		return functions
-	}
+	return b.functionsNamed(expr, nil)
+}
+
+// operationValue is value for an expression that's worked out from others. If it isn't one that's followed, its
+// parts are still to be visited.
+func (b *body) operationValue(expr ast.Expr) (ID, bool) {
 	switch expr := expr.(type) {
 	case *ast.IndexExpr:
 		if x := b.inside(expr.X); b.isCollection(b.typeOf(x)) {
 			b.visit(expr.Index)
-			return b.elementOf(b.value(x), b.typeOf(x))
+			return b.elementOf(b.value(x), b.typeOf(x)), true
 		}
 	case *ast.SliceExpr:
 		if isError(b.typeOf(expr)) && !hasInfo(b.typeOf(expr), types.IsString) {
-			return b.value(expr.X)
+			return b.value(expr.X), true
 		}
 		if x := b.inside(expr.X); b.isCollection(b.typeOf(x)) {
-			return b.value(x)
+			return b.value(x), true
 		}
 	case *ast.StarExpr:
 		if b.isCarrier(b.typeOf(expr.X)) || isError(b.typeOf(expr.X)) {
-			return b.retyped(expr, expr.X)
+			return b.retyped(expr, expr.X), true
 		}
 	case *ast.CallExpr:
-		return b.call(expr, 1)[0]
+		return b.call(expr, 1)[0], true
 	case *ast.BinaryExpr:
 		if b.isConcatenation(expr) {
-			return b.add(Joined{b.printed(expr.X), b.printed(expr.Y)})
+			return b.add(Joined{b.printed(expr.X), b.printed(expr.Y)}), true
 		}
 	case *ast.CompositeLit:
-		return b.compositeLiteral(expr, b.typeOf(expr))
+		return b.compositeLiteral(expr, b.typeOf(expr)), true
 	case *ast.TypeAssertExpr:
 		if expr.Type != nil {
-			return b.asType(expr.X, b.value(expr.X), b.typeOf(expr.Type))
+			return b.asType(expr.X, b.value(expr.X), b.typeOf(expr.Type)), true
 		}
 	case *ast.UnaryExpr:
-		switch expr.Op {
-		case token.ARROW:
-			return b.element(expr.X, elementType(b.typeOf(expr.X)))
-		case token.AND:
-			if literal, ok := ast.Unparen(expr.X).(*ast.CompositeLit); ok {
-				return b.compositeLiteral(literal, types.NewPointer(b.typeOf(literal)))
-			}
-			if b.addressedCarrier(expr) != nil {
-				b.shareVariable(expr.X)
-				return b.value(expr.X)
-			}
-			switch f := b.fateOf[expr]; {
-			case f&^decodedInto == overwritten && b.pointsToError(expr.X):
-				// A decoder fills in the error that's there.
-			case !isErrorByValue(b.typeOf(expr.X)):
-				b.expose(expr.X, !b.isLibraryArgument[expr])
-			case f&target != 0:
-				b.exposeTarget(expr.X, f.isShared())
-				return b.placeholder(b.retyped(expr, expr.X))
-			default:
-				if b.mayFill(expr.X); f&overwritten != 0 && b.isList(b.typeOf(expr)) {
-					b.fillByLibrary(expr.X, b.value(expr.X))
-				}
-			}
-			return b.retyped(expr, expr.X)
+		if expr.Op == token.ARROW {
+			return b.element(expr.X, elementType(b.typeOf(expr.X))), true
+		} else if expr.Op == token.AND {
+			return b.address(expr), true
 		}
 	}
-	b.visitParts(expr)
-	return b.unknown(expr)
+	return none, false
 }
 
 // compositeLiteral returns a literal as its own type, or as a pointer to that.

@@ -51,12 +51,18 @@ const (
 	shallow = edited | appendedTo
 )
 
+// has reports whether f has any of these things.
+func (f fate) has(things fate) bool { return f&things != 0 }
+
+// isOnlyOverwritten reports whether a library may store through a reference, and nothing else is done with it.
+func (f fate) isOnlyOverwritten() bool { return f == overwritten || f == overwritten|decodedInto }
+
 // isShared reports whether an expression's reference has another name from then on.
-func (f fate) isShared() bool { return f&(renamed|kept) != 0 }
+func (f fate) isShared() bool { return f.has(renamed | kept) }
 
 // despitePlainError is the fate of x, if it's &x or x.(T) that's handed over. That isn't a plain error, even if x is.
 func (f fate) despitePlainError() fate {
-	if f&overwritten != 0 {
+	if f.has(overwritten) {
 		return f | decodedInto
 	}
 	return f
@@ -96,7 +102,7 @@ func (r *reader) befall(h holder, f fate) {
 			f &^= returned // The function that returns it isn't the one that stored it.
 		}
 	}
-	if expr, ok := h.(ast.Expr); ok && f&(overwritten|decodedInto) == overwritten && r.isPlainError(r.typeOf(expr)) {
+	if expr, ok := h.(ast.Expr); ok && f.has(overwritten) && !f.has(decodedInto) && r.isPlainError(r.typeOf(expr)) {
 		f &^= overwritten
 	}
 	if f == 0 || f&^r.fateOf[h] == 0 {
@@ -108,7 +114,7 @@ func (r *reader) befall(h holder, f fate) {
 	}
 	switch h := h.(type) {
 	case argument:
-		if f&returned != 0 {
+		if f.has(returned) {
 			f = f&^returned | handedBack | r.fateOf[h.call]
 		}
 		if h.isElement {
@@ -116,7 +122,7 @@ func (r *reader) befall(h holder, f fate) {
 		}
 		r.befall(h.expr, f)
 	case ast.Expr:
-		if f&overwritten != 0 {
+		if f.has(overwritten) {
 			t := r.typeOf(h)
 			if _, isFunction := t.Underlying().(*types.Signature); isFunction {
 				f &^= overwritten
@@ -153,7 +159,7 @@ func (r *reader) befallParts(expr ast.Expr, f fate) {
 	case *ast.TypeAssertExpr:
 		r.befall(expr.X, f.despitePlainError())
 	case *ast.SliceExpr:
-		if f&appendedTo != 0 && expr.High != nil && !expr.Slice3 {
+		if f.has(appendedTo) && expr.High != nil && !expr.Slice3 {
 			f |= edited
 		} else if expr.Slice3 {
 			f &^= appendedTo
@@ -201,7 +207,7 @@ func (r *reader) befallArguments(call *ast.CallExpr, f fate) {
 		return
 	}
 	for _, expr := range append([]ast.Expr{r.receiverOf(call.Fun)}, call.Args...) {
-		if r.fateOf[expr]&handedBack != 0 {
+		if r.fateOf[expr].has(handedBack) {
 			r.befall(expr, f)
 		}
 	}
@@ -214,17 +220,17 @@ func (b *body) handOver(expr ast.Expr, v *types.Var) ID {
 		f |= b.fateOf[v] // The new name sees what's done under this one.
 	}
 	switch {
-	case f&target != 0 && isErrorByValue(pointee(v.Type())):
+	case f.has(target) && isErrorByValue(pointee(v.Type())):
 		b.exposeTarget(expr, false)
-	case f&edited != 0 && isArgumentList(v.Type()):
+	case f.has(edited) && isArgumentList(v.Type()):
 		if b.set(v, b.oneOf(before, b.unknown(expr))); !f.isShared() {
 			return before // A callee may print them before it replaces any.
 		}
-	case f&overwritten != 0 && b.heldError(v.Type()) != nil:
+	case f.has(overwritten) && b.heldError(v.Type()) != nil:
 		if pointee(v.Type()) != v.Type() {
 			b.fillByLibrary(expr, before)
 		}
-		if b.overwrite(v); !f.isShared() && f&handedBack == 0 {
+		if b.overwrite(v); !f.isShared() && !f.has(handedBack) {
 			return before
 		}
 	default:

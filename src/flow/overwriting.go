@@ -70,7 +70,7 @@ func (r *reader) overwritten(value ID, t types.Type) ID {
 
 // asStored returns a value as it may be once it's in a field or a package variable.
 func (r *reader) asStored(value ID, v *types.Var) ID {
-	if r.fateOf[v]&overwritten == 0 {
+	if !r.fateOf[v].has(overwritten) {
 		return value
 	}
 	return r.overwritten(value, v.Type())

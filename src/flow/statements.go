@@ -137,7 +137,7 @@ func (b *body) assign(target ast.Expr, value ID) {
 		b.assignText(target, value)
 	} else if index, ok := ast.Unparen(target).(*ast.IndexExpr); ok && b.isCollection(b.typeOf(index.X).Underlying()) {
 		b.mutate(b.inside(index.X), value)
-	} else if ok && b.fateOf[index.X]&edited != 0 {
+	} else if ok && b.fateOf[index.X].has(edited) {
 		b.visit(index.X)
 	} else if star, ok := ast.Unparen(target).(*ast.StarExpr); ok && b.isCarrier(b.typeOf(star.X)) {
 		b.mutate(star.X, value)
