@@ -42,6 +42,25 @@ type insertion struct {
 	isWhole     bool // whether a list is replaced through a pointer, so that none of its elements is set
 }
 
+func (in insertion) isBoxed() bool { return in.boxedAs != 0 }
+
+func (in insertion) fits(depth int) bool { return !in.isBoxed() && depth >= in.depth }
+
+// at returns the same insertion, into another value.
+func (in insertion) at(into ID) insertion {
+	in.into = into
+	return in
+}
+
+// inBox returns the same insertion, into whatever has this type in an interface or a list.
+func (in insertion) inBox(box ID, typeID int) insertion {
+	in.into, in.boxedAs = box, typeID
+	return in
+}
+
+// unboxed returns the same insertion, into the collection that was found in its box.
+func (in insertion) unboxed(collection ID) insertion { return in.inBox(collection, 0) }
+
 // An addition is a value that one call puts in a collection that it's passed.
 type addition struct {
 	call  *passing
@@ -110,18 +129,14 @@ func (r *reader) noteInsertion(into, value ID, t types.Type) {
 	}
 }
 
-// traceInsertions goes as far as the calls that have been linked.
+// A tracer takes insertions back to where their collections come from, as far as the calls that have been linked.
+type tracer struct {
+	*reader
+	seen map[insertion]bool
+}
+
 func (r *reader) traceInsertions() {
-	seen := map[insertion]bool{}
-	var trace func(insertion)
-	trace = func(in insertion) {
-		for _, leaf := range r.insertedBy(in.value) {
-			if in.value = leaf; !seen[in] {
-				seen[in] = true
-				r.walk(in.into, func(id ID) bool { return r.traceStep(in, id, trace) })
-			}
-		}
-	}
+	t := tracer{r, map[insertion]bool{}}
 	for _, in := range r.insertions {
 		// A list isn't given its own contents, as in `*l = append(*l, err)`, since its other names may differ.
 		var own []ID
@@ -130,8 +145,17 @@ func (r *reader) traceInsertions() {
 		}
 		for _, in.value = range r.insertedBy(in.value) {
 			if _, isContents := r.graph.Values[in.value].(Contents); !isContents || !slices.Contains(own, in.value) {
-				trace(in)
+				t.trace(in)
 			}
+		}
+	}
+}
+
+func (t tracer) trace(in insertion) {
+	for _, leaf := range t.insertedBy(in.value) {
+		if in.value = leaf; !t.seen[in] {
+			t.seen[in] = true
+			t.walk(in.into, func(id ID) bool { return t.traceStep(in, id) })
 		}
 	}
 }
@@ -172,77 +196,106 @@ func (r *reader) partsOf(id ID) (parts []ID, ok bool) {
 
 // traceStep makes an insertion at one value that its collection may come from. It returns true if the
 // value is a choice among others in the same function.
-func (r *reader) traceStep(in insertion, id ID, trace func(insertion)) bool {
-	next, isList := in, in.boxedAs != 0 && r.isList(r.typeNumbered(in.boxedAs))
-	if isList {
-		next.into = r.remake(id, in)
-	} else if next.into = none; in.boxedAs == 0 && !in.isWhole {
-		next.into = r.backing[id]
+func (t tracer) traceStep(in insertion, id ID) bool {
+	isList := in.isBoxed() && t.isList(t.typeNumbered(in.boxedAs))
+	if other := t.otherName(in, id, isList); other != none {
+		t.trace(in.at(other))
 	}
-	if next.into != none {
-		trace(next)
-	}
-	switch value := r.graph.Values[id].(type) {
+	switch value := t.graph.Values[id].(type) {
 	case OneOf:
-		depth, isContainer := r.containers[id]
-		// The function that made a channel may still be receiving from it.
-		if isContainer && (!in.isReturned || r.isMadeChannel[id]) && in.fits(depth) && r.isNew(id, in.value) {
-			r.include(id, in.value)
-		}
-		mayHoldChannel := in.isSend && depth > in.depth
-		return in.boxedAs != 0 || mayHoldChannel || !isContainer && !r.isElement[id]
+		return t.insertInChoice(in, id)
 	case Overwritten, Picked:
 		return true
 	case Contents:
-		if in.boxedAs != 0 {
+		if in.isBoxed() {
 			return true
 		}
-		next.into, next.boxedAs = value.List, value.Types[0]
-		trace(next)
-	case Stored:
-		next.into, next.value, next.isReturned = value.Value, r.detach(in.value), false
-		if v := r.storedIn[id]; v != nil && r.isList(v.Type()) {
-			if isList && namedOf(v.Type()) == r.numbered[in.boxedAs].named && r.isNew(r.startingContents(v), next.value) {
-				r.include(r.startingContents(v), next.value)
-			}
-		} else if v != nil && in.fits(r.depthOf(v.Type())) && r.isNew(r.cellOf(v), next.value) {
-			r.reassign(v, next.value)
-		}
-		trace(next)
-	case Call:
-		for _, result := range r.sourcesOf(id) {
-			next.into, next.value, next.isReturned = result, r.detach(in.value), true
-			trace(next)
-		}
-	case Parameter:
-		if isList && in.isReturned {
-			break // Just the call that returned it passed that list, as its obtainedList says.
-		}
-		if in.isSend && r.detached[id] == id {
-			next.into, next.value = value.Fallback, r.detach(in.value)
-			trace(next)
-		}
-		// If what's added is a parameter too, then each caller only gets its own.
-		for _, passed := range r.passings[id] {
-			argument, isPassed := r.argumentFor(passed, in.value)
-			if next.into, next.value = passed.values[id], argument; !isPassed {
-				next.value = r.addedBy(passed, in.value)
-			}
-			trace(next)
-		}
+		t.trace(in.inBox(value.List, value.Types[0]))
 	case Unboxed:
-		next.into, next.boxedAs = value.Interface, value.TypeID
-		trace(next)
+		t.trace(in.inBox(value.Interface, value.TypeID))
 	case Typed:
-		next.into, next.boxedAs = value.Value, 0
-		if contents, ok := r.contentsIn(id, in.boxedAs); ok {
-			next.into = contents
-			trace(next)
+		if contents, ok := t.contentsIn(id, in.boxedAs); ok {
+			t.trace(in.unboxed(contents))
 		} else if value.TypeID == in.boxedAs {
-			trace(next)
+			t.trace(in.unboxed(value.Value))
+		}
+	case Stored:
+		in.value, in.isReturned = t.detach(in.value), false
+		t.insertInStorage(in, t.storedIn[id], isList)
+		t.trace(in.at(value.Value))
+	case Call:
+		t.traceIntoCallees(in, id)
+	case Parameter:
+		// If a call returned the list, then just that call passed it, as its obtainedList says.
+		if !isList || !in.isReturned {
+			t.traceToCallers(in, id, value)
 		}
 	}
 	return false
+}
+
+// otherName returns a value that shares its elements with this one, or else none.
+func (t tracer) otherName(in insertion, id ID, isList bool) ID {
+	switch {
+	case isList:
+		return t.remake(id, in)
+	case in.isBoxed() || in.isWhole:
+		return none
+	}
+	return t.backing[id]
+}
+
+// insertInChoice adds to a choice if it's a container. It returns whether the collection may be one of its options.
+func (t tracer) insertInChoice(in insertion, id ID) bool {
+	depth, isContainer := t.containers[id]
+	// The function that made a channel may still be receiving from it.
+	isInUse := !in.isReturned || t.isMadeChannel[id]
+	if isContainer && isInUse && in.fits(depth) && t.isNew(id, in.value) {
+		t.include(id, in.value)
+	}
+	mayHoldChannel := in.isSend && depth > in.depth
+	return in.isBoxed() || mayHoldChannel || !isContainer && !t.isElement[id]
+}
+
+// insertInStorage adds to the field or package variable v, which is nil if it can't hold a collection.
+func (t tracer) insertInStorage(in insertion, v *types.Var, isList bool) {
+	switch {
+	case v == nil:
+	case t.isList(v.Type()):
+		isSameType := isList && namedOf(v.Type()) == t.numbered[in.boxedAs].named
+		if isSameType && t.isNew(t.startingContents(v), in.value) {
+			t.include(t.startingContents(v), in.value)
+		}
+	case in.fits(t.depthOf(v.Type())) && t.isNew(t.cellOf(v), in.value):
+		t.reassign(v, in.value)
+	}
+}
+
+func (t tracer) traceIntoCallees(in insertion, call ID) {
+	for _, result := range t.sourcesOf(call) {
+		next := in.at(result)
+		next.value, next.isReturned = t.detach(in.value), true
+		t.trace(next)
+	}
+}
+
+func (t tracer) traceToCallers(in insertion, id ID, parameter Parameter) {
+	// No call supplies a detached parameter, but a send still has to get to the channel that it stands for.
+	if in.isSend && t.detached[id] == id {
+		next := in.at(parameter.Fallback)
+		next.value = t.detach(in.value)
+		t.trace(next)
+	}
+	// If what's added is a parameter too, then each caller only gets its own.
+	for _, passed := range t.passings[id] {
+		argument, isPassed := t.argumentFor(passed, in.value)
+		if !isPassed {
+			argument = t.addedBy(passed, in.value)
+		}
+		next := in.at(passed.values[id])
+		next.value = argument
+		t.trace(next)
+	}
 }
 
 // argumentFor returns what a call passes for a value, if that's a parameter or a parameter's contents.
@@ -273,8 +326,6 @@ func (r *reader) addedBy(call *passing, value ID) ID {
 	}
 	return r.added[key]
 }
-
-func (in insertion) fits(depth int) bool { return in.boxedAs == 0 && depth >= in.depth }
 
 func (r *reader) isNew(cell, value ID) bool {
 	if r.isAdded[[2]ID{cell, value}] {
