@@ -19,9 +19,7 @@ func (b *body) call(call *ast.CallExpr, n int) []ID {
 	} else {
 		b.unknownCall(call, values, results)
 	}
-	if b.readsLogs {
-		results[0] = b.loggerCall(call, target, values, results[0])
-	}
+	results[0] = b.loggerCall(call, target, values, results[0])
 	return results
 }
 
@@ -216,7 +214,7 @@ func (b *body) target(call *ast.CallExpr) (ID, bool) {
 	if !isMethod && (isVariable || b.isCarrier(b.typeOf(call.Fun).Underlying())) {
 		return b.value(b.inside(call.Fun)), true
 	}
-	if selector, ok := ast.Unparen(call.Fun).(*ast.SelectorExpr); ok && b.readsLogs && b.loggerCalled(call) != noLogger {
+	if selector, ok := ast.Unparen(call.Fun).(*ast.SelectorExpr); ok && b.loggerCalled(call) != noLogger {
 		return b.value(selector.X), false
 	}
 	b.visit(call.Fun)

@@ -56,7 +56,9 @@ func (b *body) leave() {
 // deferStatement reads a deferred call once, with outputs that the returns after it will fill in.
 func (b *body) deferStatement(call *ast.CallExpr) {
 	outputs := outputsOf(b.signature)
-	if !b.mentions(call, outputs) || b.readsLogs && b.onlyCopies(call) {
+	// Nothing has to wait for the returns if the call can't see what they return. If it did wait, then a logging call
+	// would be listed with errors that are only made after it has got its arguments.
+	if !b.mentions(call, outputs) || b.isReadAtDefer(call) {
 		b.visit(call)
 		return
 	}

@@ -110,13 +110,8 @@ func (b *body) compositeLiteral(literal *ast.CompositeLit, as types.Type) ID {
 	if isArgumentList(as) && !slices.ContainsFunc(literal.Elts, isKeyed) {
 		return b.argumentList(literal.Elts)
 	}
-	if b.readsLogs && b.isFieldMap(literal) {
-		return b.oneOf(b.unknown(literal), b.fieldMap(literal))
-	}
-	if b.readsLogs {
-		if field, ok := b.attr(literal); ok {
-			return b.oneOf(b.unknown(literal), field)
-		}
+	if value, ok := b.logFieldsLiteral(literal); ok {
+		return value
 	}
 	elements, fields := none, map[*types.Var]ID{}
 	for i, element := range literal.Elts {

@@ -117,11 +117,3 @@ func (b *body) fieldMap(literal *ast.CompositeLit) ID {
 func (b *body) withEntry(fields ID, key, value ast.Expr, valueID ID) ID {
 	return b.add(Fields{Earlier: fields, Added: b.pair(logrusLogger, key, value, b.value(key), valueID)})
 }
-
-// noteEntry is told of each assignment, since it may be `fields["error"] = err`.
-func (b *body) noteEntry(target, value ast.Expr, valueID ID) {
-	if index, ok := target.(*ast.IndexExpr); ok && b.local(index.X) != nil && b.loggerOf(index.X) == logrusLogger {
-		v := b.local(index.X)
-		b.set(v, b.withEntry(b.get(v), index.Index, value, valueID))
-	}
-}

@@ -129,7 +129,7 @@ func (r *reader) leadsToError(t types.Type, seen map[types.Type]bool) bool {
 	var next []types.Type
 	switch shape := pointee(t).Underlying().(type) {
 	case *types.Signature:
-		if takesErrorPointer(shape) || r.readsLogs && takesMessage(shape) {
+		if takesErrorPointer(shape) || r.mayLogForCaller(shape) {
 			return true
 		}
 		next = mapped(append(variablesOf(shape.Results()), variablesOf(shape.Params())...), (*types.Var).Type)
@@ -144,12 +144,6 @@ func (r *reader) leadsToError(t types.Type, seen map[types.Type]bool) bool {
 		next = []types.Type{elementType(t)}
 	}
 	return slices.ContainsFunc(next, func(t types.Type) bool { return isError(t) || r.leadsToError(t, seen) })
-}
-
-func takesMessage(signature *types.Signature) bool {
-	return signature.Results().Len() == 0 && slices.ContainsFunc(variablesOf(signature.Params()), func(v *types.Var) bool {
-		return isString(v.Type()) || isArgumentList(v.Type())
-	})
 }
 
 func isTypeParameter(t types.Type) bool {

@@ -89,9 +89,8 @@ func (b *body) libraryCall(call *ast.CallExpr) (ID, bool) {
 	case "fmt.Sprint", "fmt.Sprintln":
 		if !call.Ellipsis.IsValid() {
 			return b.sprinted(args, b.value, name == "fmt.Sprintln"), true
-		} else if b.readsLogs {
-			return b.add(Operands{b.value(args[0]), name == "fmt.Sprintln"}), true
 		}
+		return b.spreadOperands(args[0], name == "fmt.Sprintln")
 	case "errors.Join":
 		return b.join(call), true
 	case pkgErrors + "WithStack":

@@ -51,9 +51,8 @@ func (b *body) noteCall(pos token.Pos, target ID, arguments []ID) {
 	targets, _ := b.graph.Values[target].(OneOf)
 	if slices.ContainsFunc(targets, isMethod) || slices.ContainsFunc(arguments, func(id ID) bool { return id != none }) {
 		call := &link{site: b.site(pos), target: target, arguments: arguments}
-		if b.calls = append(b.calls, call); b.readsLogs {
-			call.value = b.use(b.add(Call{Site: call.site, Target: target, Arguments: arguments}))
-		}
+		call.value = b.useCall(call)
+		b.calls = append(b.calls, call)
 	}
 }
 
@@ -79,7 +78,7 @@ func (r *reader) link() {
 
 func (r *reader) linkCall(call *link, callee ID) {
 	f, passed := &r.graph.Functions[r.functionID(callee)], &passing{call.site, callee, call.arguments, map[ID]ID{}}
-	if r.readsLogs {
+	if call.value != none {
 		f.Callers = append(f.Callers, call.value)
 	}
 	for i, parameter := range f.Parameters[:min(len(call.arguments), len(f.Parameters))] {

@@ -156,8 +156,8 @@ func (p *program) resultVariable(call *ast.CallExpr, i int) *types.Var {
 	return nil
 }
 
-// loggerCalled returns the logger or the package whose method or function a call may run.
-func (r *reader) loggerCalled(call *ast.CallExpr) logger {
+// loggerBehind works out the answer for loggerCalled.
+func (r *reader) loggerBehind(call *ast.CallExpr) logger {
 	function := r.unaliased(call.Fun)
 	selector, ok := ast.Unparen(function).(*ast.SelectorExpr)
 	if !ok || !r.isLibraryMember(function) && !types.IsInterface(r.typeOf(selector.X)) {

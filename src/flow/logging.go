@@ -84,7 +84,7 @@ func (b *body) styleOf(call *ast.CallExpr, library logger, name string) (_ style
 
 // startsEvent tells zerolog's logger.Error() from err.Error().
 func (b *body) startsEvent(call *ast.CallExpr) bool {
-	return b.readsLogs && b.loggerCalled(call) == zerologLogger
+	return b.loggerCalled(call) == zerologLogger
 }
 
 var fatalName = regexp.MustCompile(`^(Fatal|Panic)(f|ln|w)?$`)
@@ -128,17 +128,6 @@ func (b *body) message(call *ast.CallExpr, style style, at int, values []ID) ID 
 	}
 	valueOf := func(operand ast.Expr) ID { return values[slices.Index(call.Args, operand)] }
 	return b.sprinted(call.Args[at:], valueOf, style == likePrintln)
-}
-
-// declareUses lets the calls of a function be followed to what it logs.
-func (r *reader) declareUses(f *function) {
-	f.uses = r.newCell()
-	r.onceLinked.do(func() {
-		b, declared := r.newBody(f), &r.graph.Functions[f.id]
-		blanks := mapped(variablesOf(f.signature.Params()), b.unknownVariable)
-		declared.OutsideCall = b.add(Call{Site: b.site(f.syntax.Pos()), Target: b.add(FunctionValue(f.id)), Arguments: blanks})
-		declared.IsLent = r.isLent[f.id]
-	})
 }
 
 // use is told of a value that may log the function's parameters, or hand them on, and returns it.

@@ -16,7 +16,7 @@ func (r *reader) declareParameters(f *function) {
 		t, parameter := v.Type(), none
 		if isString(t) && followsStrings || r.isFollowed(t) && !isString(t) && !isUnknown(t) {
 			parameter = r.newParameter(f, v, Parameter{IsWording: isWording(t) || r.isFieldList[t]})
-		} else if r.readsLogs && (isString(t) || isUnknown(t) && r.declaredLogger(v) > noLogger) {
+		} else if r.isFollowedForLogs(v) {
 			parameter = r.newParameter(f, v, Parameter{IsWording: isString(t), IsForLogs: true})
 		}
 		f.parameters = append(f.parameters, parameter)

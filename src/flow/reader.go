@@ -24,7 +24,7 @@ type reader struct {
 	sharing
 	stages
 	storage
-	readsLogs         bool
+	readsLogs         bool // withlogs.go has all that this changes.
 	graph             Graph
 	functions         map[*types.Func]*function
 	aliases           map[types.Object]ast.Expr
@@ -81,9 +81,7 @@ type function struct {
 // Read returns the graph of the service that has these files.
 func Read(files []File, tags []string, readsLogs bool) Graph {
 	r := newReader(load(files, tags), readsLogs)
-	if readsLogs {
-		r.findLoggers()
-	}
+	r.prepareForLogs()
 	r.declareFunctions() // so that a body can call those that come after it
 	r.findFates()        // so that a body knows what will become of a reference that it hands on
 	r.readBodies()
@@ -129,9 +127,7 @@ func (r *reader) declare(name string, signature *types.Signature, syntax ast.Nod
 	if !f.isErrorMethod {
 		errors = append(errors, r.declareYields(f)...)
 	}
-	if r.readsLogs {
-		r.declareUses(f)
-	}
+	r.declareUses(f)
 	r.graph.Functions = append(r.graph.Functions, Function{
 		Name: name, Receiver: f.receiver, Parameters: f.parameters, Results: f.results, Errors: errors, Uses: f.uses,
 	})

@@ -122,7 +122,7 @@ func (b *body) assignAll(targets, exprs []ast.Expr) {
 	}
 	for i, value := range b.values(exprs, mapped(targets, b.typeOf)) {
 		b.assign(targets[i], value)
-		if b.readsLogs && i < len(exprs) {
+		if i < len(exprs) {
 			b.noteEntry(targets[i], exprs[i], value)
 		}
 	}
@@ -204,5 +204,7 @@ func (b *body) neverReturns(expr ast.Expr) bool {
 	case "os.Exit", "log.Fatal", "log.Fatalf", "log.Fatalln":
 		return true
 	}
-	return b.objectOf(call.Fun) == types.Universe.Lookup("panic") || b.readsLogs && b.isFatal(call)
+	// An error that a logger's Fatal has stopped at mustn't get to a later logging call. Loggers are only told apart
+	// if logs are read, so in the first reading, an error does go on past one.
+	return b.objectOf(call.Fun) == types.Universe.Lookup("panic") || b.isFatal(call)
 }
