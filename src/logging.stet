@@ -24,7 +24,7 @@ pub fn logging_grammar(source: Source, logged: Logged) -> Grammar {
   }
 
   builder.fill_rules()
-  var grammar = take builder.grammar, rewriter = wording.Rewriter.new()
+  var grammar = take builder.grammar, rewriter = log_message.Rewriter.new()
   for draft in drafts {
     for message in rewriter.as_message(edit grammar, draft.message, logged.message) {
       grammar.add_to(draft.rule, Production { step: draft.step, symbols: message + draft.error })

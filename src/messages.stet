@@ -10,7 +10,7 @@ import ./source {
   Argument, Call, Format, FunctionId, LoggingCall, Named, Operands, Overwritten, SiteId, Source,
   TypeId, ValueId, nil_value, plain_type,
 }
-import ./wording
+import ./log_message
 
 part log_helpers, logging, overwriting, picking, printing
 

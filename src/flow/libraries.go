@@ -38,7 +38,7 @@ func (r *reader) libraryFate(function ast.Expr, i int) fate {
 		return target
 	case r.onlyReads(function):
 		return 0
-	case decoderName.MatchString(lastName(function)):
+	case plainErrorDecoderName.MatchString(lastName(function)):
 		return overwritten | decodedInto
 	}
 	return overwritten

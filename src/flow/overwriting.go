@@ -14,8 +14,12 @@ var (
 	readingName    = regexp.MustCompile(`^(?i:([fs]?print|log|msg|trace|debug|info|warn(ing)?|err(or)?|fatal|panic|wrap)(f|ln|w|s|attrs|context)?)$|` +
 		`^(Is|Encode|Marshal)([A-Z]|$)|^With(Cause|Error|Fields?|Messagef?|Stack)?$|Equals?$|` +
 		`^(AnErr|Any|CaptureException|Cause|Compare|Diff|Dump|Interface|RecordError|TypeOf|Unwrap)$`)
-	decodingName = regexp.MustCompile(`^([FS]?[sS]can|Decode|Unmarshal)`) // These store, even in such a package.
-	decoderName  = regexp.MustCompile(`^(Decode|Scan|Unmarshal)`)         // Only these store in a plain error.
+
+	// A function with such a name stores through its arguments even in a readingPackage, as fmt.Sscan does.
+	storingName = regexp.MustCompile(`^([FS]?[sS]can|Decode|Unmarshal)`)
+
+	// Only a function with such a name is taken to overwrite a value of the plain type error.
+	plainErrorDecoderName = regexp.MustCompile(`^(Decode|Scan|Unmarshal)`)
 )
 
 // onlyReads reports whether a library's function leaves its arguments as they are.
@@ -27,7 +31,7 @@ func (p *program) onlyReads(function ast.Expr) bool {
 		name := function.Sel.Name
 		imported, ok := p.objectOf(function.X).(*types.PkgName)
 		return readingName.MatchString(name) ||
-			ok && readingPackage.MatchString(imported.Imported().Name()) && !decodingName.MatchString(name)
+			ok && readingPackage.MatchString(imported.Imported().Name()) && !storingName.MatchString(name)
 	}
 	return false
 }

@@ -101,9 +101,9 @@ func (b *body) picked(call *ast.CallExpr, t types.Type, isPointer bool) ID {
 	b.onceComplete.do(func() {
 		picked := Picked{Value: value}
 		for i, candidate := range b.numbered {
-			if mayMatch, matches := b.match(i, candidate.named, t, isPointer); matches {
+			if may, must := b.isTakenFor(i, candidate.named, t, isPointer); must {
 				picked.Types = append(picked.Types, i)
-			} else if mayMatch {
+			} else if may {
 				picked.PossibleTypes = append(picked.PossibleTypes, i)
 			}
 		}
@@ -115,8 +115,8 @@ func (b *body) picked(call *ast.CallExpr, t types.Type, isPointer bool) ID {
 	return id
 }
 
-// match reports whether errors.As may take an error of this type for a target, and whether it must.
-func (r *reader) match(id int, named *types.Named, target types.Type, isPointer bool) (may, must bool) {
+// isTakenFor reports whether errors.As may take an error of this type for a target, and whether it must.
+func (r *reader) isTakenFor(id int, named *types.Named, target types.Type, isPointer bool) (may, must bool) {
 	iface, isInterface := target.Underlying().(*types.Interface)
 	switch {
 	case isUnknown(target):

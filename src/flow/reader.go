@@ -9,10 +9,10 @@ import (
 // its constructor.
 type reader struct {
 	*program
-	assignments
 	channels
 	closures
 	dispatch
+	errorFields
 	fates
 	iterators
 	links
@@ -38,10 +38,10 @@ type reader struct {
 func newReader(p *program, readsLogs bool) *reader {
 	return &reader{
 		program:     p,
-		assignments: newAssignments(),
 		channels:    newChannels(),
 		closures:    newClosures(),
 		dispatch:    newDispatch(p),
+		errorFields: newErrorFields(),
 		fates:       newFates(),
 		iterators:   newIterators(),
 		links:       newLinks(),

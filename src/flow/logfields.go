@@ -7,6 +7,8 @@ import (
 	"go/types"
 )
 
+// The fields of a log line, such as slog.Any("err", err), are followed from where they're made to the logging call.
+
 const zapError = "go.uber.org/zap.Error"
 
 // withFields is loggerCall for a call that writes no line.

@@ -6,15 +6,15 @@ import (
 	"slices"
 )
 
-// assignments follows the text that a function assigns to a field of an error that it has made itself, as
+// errorFields follows the text that a function assigns to a field of an error that it has made itself, as
 // in `e := new(E); e.Msg = m`. What's assigned anywhere else is only a blank.
-type assignments struct {
+type errorFields struct {
 	makings     map[ID]making
 	earlierText map[ast.Expr]ID // what each e.Msg had before the statement that both reads and assigns it
 }
 
-func newAssignments() assignments {
-	return assignments{
+func newErrorFields() errorFields {
+	return errorFields{
 		makings:     map[ID]making{},
 		earlierText: map[ast.Expr]ID{},
 	}
