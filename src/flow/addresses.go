@@ -59,13 +59,6 @@ func (b *body) expose(place ast.Expr, isKept bool) {
 	}
 }
 
-// standIn returns a name for a variable, which is shown as this expression.
-func (p *program) standIn(expr ast.Expr, v *types.Var) ast.Expr {
-	name := &ast.Ident{NamePos: expr.Pos(), Name: code(expr)}
-	p.info.Uses[name] = v
-	return name
-}
-
 // keeps reports whether a call may store through argument i, an *error, after it has returned.
 func (b *body) keeps(call *ast.CallExpr, i int, seen map[*types.Var]bool) bool {
 	callees, _ := b.callees(call.Fun)

@@ -83,11 +83,6 @@ func (b *body) argumentList(exprs []ast.Expr) ID {
 	return b.arguments(exprs, mapped(exprs, func(expr ast.Expr) ID { return b.valueAs(expr, anyType) }))
 }
 
-func isKeyed(element ast.Expr) bool {
-	_, ok := element.(*ast.KeyValueExpr)
-	return ok
-}
-
 // A library's types aren't known, so the errors that it makes are told from its other values by their names.
 var errorName = regexp.MustCompile(`(^|\.)(e|cause|[eE]rr([A-Z0-9]\w*|\(\))?|\w+Err|EOF)$`)
 
@@ -110,11 +105,6 @@ func (b *body) kindOf(expr ast.Expr) Kind {
 		return KindBoolean
 	}
 	return KindOther
-}
-
-func hasMethod(t types.Type, name string) bool {
-	method, _ := findMethod(t, nil, name)
-	return method != nil
 }
 
 // holdsError reports whether a value with a library's type is known to be an error, by where it's from.

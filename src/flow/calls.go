@@ -303,14 +303,3 @@ func (p *program) parameterType(call *ast.CallExpr, i int) types.Type {
 	}
 	return params.At(i).Type()
 }
-
-// objectOf returns what x or x.y refers to, or else nil.
-func (p *program) objectOf(expr ast.Expr) types.Object {
-	switch expr := ast.Unparen(expr).(type) {
-	case *ast.Ident:
-		return p.info.ObjectOf(expr)
-	case *ast.SelectorExpr:
-		return p.info.Uses[expr.Sel]
-	}
-	return nil
-}

@@ -48,10 +48,6 @@ func (b *body) isCaptured(v *types.Var) bool {
 	return isLiteral && isOutside(v, b.syntax)
 }
 
-func isOutside(v *types.Var, syntax ast.Node) bool {
-	return v.Pos() < syntax.Pos() || v.Pos() >= syntax.End()
-}
-
 func (b *body) noteWrite(v *types.Var, value ID) {
 	if _, ok := b.writes[v]; !ok {
 		b.writes[v] = b.newCell()

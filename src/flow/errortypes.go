@@ -14,16 +14,6 @@ func isErrorMethod(f *function) bool {
 	return ok && decl.Name.Name == "Error" && f.signature.Recv() != nil && isError(f.signature.Recv().Type())
 }
 
-func fieldsOf(t types.Type) []*types.Var {
-	var fields []*types.Var
-	if record, ok := pointee(t).Underlying().(*types.Struct); ok {
-		for i := range record.NumFields() {
-			fields = append(fields, record.Field(i).Origin())
-		}
-	}
-	return fields
-}
-
 // declareFields gives an Error method its parameters. Whoever makes the error supplies them, and so has a share
 // in its wording.
 func (r *reader) declareFields(f *function) {
@@ -185,8 +175,3 @@ func (b *body) errorLiteral(literal *ast.CompositeLit, t types.Type, set map[*ty
 	}
 	return made, ok
 }
-
-func isConcreteError(t types.Type) bool { return isError(t) && !types.IsInterface(t) }
-
-// isErrorByValue reports whether a variable of type t holds an error even if it's never set.
-func isErrorByValue(t types.Type) bool { return isConcreteError(t) && pointee(t) == t }

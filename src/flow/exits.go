@@ -103,17 +103,6 @@ func (p *program) onlyCopies(call *ast.CallExpr) bool {
 	return !isLater
 }
 
-func (p *program) mentions(syntax ast.Node, vars []*types.Var) (found bool) {
-	ast.Inspect(syntax, func(node ast.Node) bool {
-		if ident, ok := node.(*ast.Ident); ok {
-			v, _ := p.info.Uses[ident].(*types.Var)
-			found = found || slices.Contains(vars, v)
-		}
-		return !found
-	})
-	return found
-}
-
 // pointedTo returns the local variable that's passed as an *error, as in wrap(&err), or else nil.
 func (b *body) pointedTo(call *ast.CallExpr, i int) *types.Var {
 	if !isErrorPointer(b.parameterType(call, i)) {

@@ -321,18 +321,6 @@ func (h *handovers) functionsHeldBy(expr ast.Expr) (functions []ast.Expr) {
 	return functions
 }
 
-func (p *program) isFunction(expr ast.Expr) bool {
-	_, isLiteral := ast.Unparen(expr).(*ast.FuncLit)
-	_, isNamed := p.objectOf(withoutTypeArguments(ast.Unparen(expr))).(*types.Func)
-	return isLiteral || isNamed || p.isLibraryMember(expr)
-}
-
-// isLibraryMember reports whether an expression is x.Name, for a name that a library declares.
-func (p *program) isLibraryMember(expr ast.Expr) bool {
-	selector, ok := withoutTypeArguments(ast.Unparen(expr)).(*ast.SelectorExpr)
-	return ok && p.info.Uses[selector.Sel] == nil
-}
-
 // signaturesOf returns those of the service's functions that a name or a literal may run.
 func (h *handovers) signaturesOf(function ast.Expr) []*types.Signature {
 	if literal, ok := ast.Unparen(function).(*ast.FuncLit); ok {
@@ -350,20 +338,4 @@ func (p *program) parametersOf(function ast.Expr, callee *types.Signature) []*ty
 		return append([]*types.Var{callee.Recv()}, variablesOf(callee.Params())...)
 	}
 	return variablesOf(callee.Params())
-}
-
-// receiverOf returns x if an expression is x.Method, and otherwise nil.
-func (p *program) receiverOf(expr ast.Expr) ast.Expr {
-	selector, _ := ast.Unparen(expr).(*ast.SelectorExpr)
-	if selection := p.info.Selections[selector]; selection != nil && selection.Kind() == types.MethodVal {
-		return selector.X
-	}
-	return nil
-}
-
-func (p *program) builtinName(call *ast.CallExpr) string {
-	if builtin, ok := p.objectOf(call.Fun).(*types.Builtin); ok {
-		return builtin.Name()
-	}
-	return ""
 }

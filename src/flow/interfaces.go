@@ -153,18 +153,6 @@ func (r *reader) matchMethods(t, ifaceType types.Type, m match, side int) (missi
 	return missing, r.isWithinConstraints(m)
 }
 
-func isGeneric(t types.Type) bool {
-	switch t := types.Unalias(t).(type) {
-	case *types.Pointer:
-		return isGeneric(t.Elem())
-	case *types.Named:
-		return t.TypeParams().Len() > 0
-	case *types.TypeParam:
-		return true
-	}
-	return false
-}
-
 // converted returns a value once it has been assigned, passed or returned as another type. A carrier
 // that's put in an interface keeps its type, so that it's only the receiver of its own methods.
 func (b *body) converted(expr ast.Expr, value ID, from, to types.Type) ID {

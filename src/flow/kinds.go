@@ -6,6 +6,8 @@ import (
 	"slices"
 )
 
+// General questions about the service's types. Those about its syntax are in syntax.go.
+
 func (p *program) typeOf(expr ast.Expr) types.Type {
 	switch t := p.info.TypeOf(expr).(type) {
 	case nil:
@@ -89,6 +91,8 @@ func isArgumentList(t types.Type) bool {
 
 var anyType = types.NewInterfaceType(nil, nil).Complete()
 
+var errorInterface = types.Universe.Lookup("error").Type().Underlying()
+
 // returnsError reports whether t is a function that returns an error, or returns one that does.
 func returnsError(t types.Type) bool {
 	return hasResult(t, func(result types.Type) bool { return isError(result) || hasResult(result, isError) })
@@ -164,3 +168,52 @@ func elementType(t types.Type) types.Type {
 	}
 	return types.Typ[types.Invalid]
 }
+
+func variablesOf(tuple *types.Tuple) []*types.Var {
+	vars := make([]*types.Var, tuple.Len())
+	for i := range vars {
+		vars[i] = tuple.At(i)
+	}
+	return vars
+}
+
+func fieldsOf(t types.Type) []*types.Var {
+	var fields []*types.Var
+	if record, ok := pointee(t).Underlying().(*types.Struct); ok {
+		for i := range record.NumFields() {
+			fields = append(fields, record.Field(i).Origin())
+		}
+	}
+	return fields
+}
+
+// embeddedField returns the field that a path of embedded fields leads to, or nil if it's empty.
+func embeddedField(t types.Type, path []int) (field *types.Var) {
+	for _, i := range path {
+		field = pointee(t).Underlying().(*types.Struct).Field(i)
+		t = field.Type()
+	}
+	return field
+}
+
+func hasMethod(t types.Type, name string) bool {
+	method, _ := findMethod(t, nil, name)
+	return method != nil
+}
+
+func isGeneric(t types.Type) bool {
+	switch t := types.Unalias(t).(type) {
+	case *types.Pointer:
+		return isGeneric(t.Elem())
+	case *types.Named:
+		return t.TypeParams().Len() > 0
+	case *types.TypeParam:
+		return true
+	}
+	return false
+}
+
+func isConcreteError(t types.Type) bool { return isError(t) && !types.IsInterface(t) }
+
+// isErrorByValue reports whether a variable of type t holds an error even if it's never set.
+func isErrorByValue(t types.Type) bool { return isConcreteError(t) && pointee(t) == t }

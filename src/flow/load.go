@@ -73,9 +73,6 @@ func load(files []File, tags []string) *program {
 
 func hasNoModule(pkg *goPackage) bool { return pkg.moduleDir == "" }
 
-// validText makes a string fit to cross to Stet, whose text is always UTF-8.
-func validText(s string) string { return strings.ToValidUTF8(s, "\uFFFD") }
-
 var moduleLine = regexp.MustCompile(`(?m)^\s*module\s+"?([^\s"]+)`)
 
 // findModules returns the module path for each folder that has a go.mod.
@@ -157,6 +154,11 @@ func (p *program) check(pkg *goPackage) {
 	for _, restore := range restorers {
 		restore()
 	}
+}
+
+// checkSkipped checks an expression that go/types skips, because the one around it has a library's type.
+func (p *program) checkSkipped(pkg *types.Package, expr ast.Expr, info *types.Info) {
+	_ = types.CheckExpr(p.fset, pkg, expr.Pos(), expr, info) // With the libraries missing, it may fail.
 }
 
 // disguise returns a function to undo each of its changes.

@@ -120,11 +120,6 @@ func (r *reader) findLoggers() {
 	}
 }
 
-// checkSkipped checks an expression that go/types skips, because the one around it has a library's type.
-func (p *program) checkSkipped(pkg *types.Package, expr ast.Expr, info *types.Info) {
-	_ = types.CheckExpr(p.fset, pkg, expr.Pos(), expr, info) // With the libraries missing, it may fail.
-}
-
 func (r *reader) declareAs(names []*ast.Ident, syntax ast.Expr) {
 	for _, name := range names {
 		if syntax != nil {

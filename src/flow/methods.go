@@ -41,15 +41,6 @@ func (b *body) operand(expr ast.Expr, args []ast.Expr) ID {
 	return b.value(x)
 }
 
-// embeddedField returns the field that a path of embedded fields leads to, or nil if it's empty.
-func embeddedField(t types.Type, path []int) (field *types.Var) {
-	for _, i := range path {
-		field = pointee(t).Underlying().(*types.Struct).Field(i)
-		t = field.Type()
-	}
-	return field
-}
-
 // withReceiver returns a callee as a value, along with its receiver if that's followed.
 func (b *body) withReceiver(callee callee, expr ast.Expr, operand ID) ID {
 	function := b.add(FunctionValue(callee.id))

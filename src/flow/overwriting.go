@@ -36,17 +36,6 @@ func (p *program) onlyReads(function ast.Expr) bool {
 	return false
 }
 
-// lastName returns the name in f or x.f, or else "".
-func lastName(expr ast.Expr) string {
-	switch expr := withoutTypeArguments(ast.Unparen(expr)).(type) {
-	case *ast.Ident:
-		return expr.Name
-	case *ast.SelectorExpr:
-		return expr.Sel.Name
-	}
-	return ""
-}
-
 // isPlainError reports whether t is Go's own type error, or a collection of those.
 func (r *reader) isPlainError(t types.Type) bool {
 	return pointee(t) == t && types.Unalias(r.heldError(t)) == types.Universe.Lookup("error").Type()

@@ -131,8 +131,6 @@ func (r *reader) isTakenFor(id int, named *types.Named, target types.Type, isPoi
 	return may, may && !isGeneric(target) && (named != nil || types.Identical(iface, errorInterface))
 }
 
-var errorInterface = types.Universe.Lookup("error").Type().Underlying()
-
 // hasRareMethod reports whether a type has more methods than the errors of fmt.Errorf do.
 func hasRareMethod(t types.Type) bool {
 	methods := types.NewMethodSet(t)

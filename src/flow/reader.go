@@ -134,27 +134,6 @@ func (r *reader) declare(name string, signature *types.Signature, syntax ast.Nod
 	return f
 }
 
-// eachFunction leaves out those with no body, which are treated like a library's.
-func (p *program) eachFunction(visit func(*goPackage, *ast.FuncDecl, *types.Func)) {
-	p.eachDeclaration(func(pkg *goPackage, decl ast.Decl) {
-		if decl, ok := decl.(*ast.FuncDecl); ok && decl.Body != nil {
-			if object, ok := p.info.Defs[decl.Name].(*types.Func); ok {
-				visit(pkg, decl, object)
-			}
-		}
-	})
-}
-
-func (p *program) eachDeclaration(visit func(*goPackage, ast.Decl)) {
-	for _, pkg := range p.packages {
-		for _, file := range pkg.files {
-			for _, decl := range file.Decls {
-				visit(pkg, decl)
-			}
-		}
-	}
-}
-
 // functionName returns a name such as store.Open or store.DB.Get.
 func functionName(pkg *goPackage, decl *ast.FuncDecl) string {
 	if decl.Recv == nil || len(decl.Recv.List) == 0 {
@@ -165,14 +144,4 @@ func functionName(pkg *goPackage, decl *ast.FuncDecl) string {
 		receiver = pointer.X
 	}
 	return pkg.name + "." + types.ExprString(withoutTypeArguments(receiver)) + "." + decl.Name.Name
-}
-
-func withoutTypeArguments(expr ast.Expr) ast.Expr {
-	switch expr := expr.(type) {
-	case *ast.IndexExpr:
-		return expr.X
-	case *ast.IndexListExpr:
-		return expr.X
-	}
-	return expr
 }

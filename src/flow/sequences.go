@@ -2,7 +2,6 @@ package flow
 
 import (
 	"go/ast"
-	"go/token"
 	"go/types"
 	"slices"
 )
@@ -65,11 +64,4 @@ func sequenceArguments(t ast.Expr, iter string) []ast.Expr {
 		}
 	}
 	return nil
-}
-
-func functionType(pos token.Pos, params []ast.Expr, results ...ast.Expr) *ast.FuncType {
-	fields := func(list []ast.Expr) *ast.FieldList {
-		return &ast.FieldList{List: mapped(list, func(t ast.Expr) *ast.Field { return &ast.Field{Type: t} })}
-	}
-	return &ast.FuncType{Func: pos, Params: fields(params), Results: fields(results)}
 }

@@ -159,8 +159,3 @@ func (b *body) compare(x, y ast.Expr) (equal, unequal *state) {
 	}
 	return equal, unequal
 }
-
-func (p *program) isNil(expr ast.Expr) bool {
-	_, isNil := p.objectOf(expr).(*types.Nil)
-	return isNil
-}

@@ -50,22 +50,6 @@ func (r *reader) readBody(f *function, block *ast.BlockStmt) *body {
 	return b
 }
 
-func variablesOf(tuple *types.Tuple) []*types.Var {
-	vars := make([]*types.Var, tuple.Len())
-	for i := range vars {
-		vars[i] = tuple.At(i)
-	}
-	return vars
-}
-
-func mapped[From, To any](items []From, f func(From) To) []To {
-	results := make([]To, len(items))
-	for i, item := range items {
-		results[i] = f(item)
-	}
-	return results
-}
-
 func (b *body) statements(list []ast.Stmt) {
 	for _, stmt := range list {
 		b.statement(stmt)
@@ -145,14 +129,6 @@ func (b *body) assign(target ast.Expr, value ID) {
 		t := b.typeOf(star.X)
 		b.fillList(star.X, b.value(star.X), t, b.contentsOf(target, value, t))
 	}
-}
-
-func varSpecs(decl ast.Decl) []*ast.ValueSpec {
-	general, ok := decl.(*ast.GenDecl)
-	if !ok || general.Tok != token.VAR {
-		return nil
-	}
-	return mapped(general.Specs, func(spec ast.Spec) *ast.ValueSpec { return spec.(*ast.ValueSpec) })
 }
 
 func (b *body) declaration(decl ast.Decl) {

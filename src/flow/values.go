@@ -97,15 +97,3 @@ func (b *body) fresh(expr ast.Expr, t types.Type) ID {
 }
 
 func (b *body) unknownVariable(v *types.Var) ID { return b.unknownOf(identOf(v), v.Type()) }
-
-func identOf(v *types.Var) ast.Expr { return &ast.Ident{NamePos: v.Pos(), Name: v.Name()} }
-
-// code returns an expression as a report shows it, with the arguments of a call left out.
-func code(expr ast.Expr) string {
-	if call, ok := ast.Unparen(expr).(*ast.CallExpr); ok && len(call.Args) > 0 {
-		if _, isIdent := call.Args[0].(*ast.Ident); len(call.Args) > 1 || !isIdent {
-			return code(call.Fun) + "(…)"
-		}
-	}
-	return validText(types.ExprString(expr))
-}
