@@ -36,13 +36,46 @@ pub const max_plain_ways = 100_000
 
 // The forest has a root for each offset, which is to print the line from there on.
 pub fn parse(grammar: Grammar, line: Str, offsets: [Size], max_plain: Int) -> Forest {
-  parse_within(grammar, line, offsets, max_plain)
-    else parse_within(grammar, line, offsets, none)
-    else panic("there's no limit")
+  parse_plainly(grammar, line, offsets, max_plain) else parse_with_shortcuts(grammar, line, offsets)
 }
 
-// With no limit on the ways, this takes the shortcuts.
-fn parse_within(grammar: Grammar, line: Str, offsets: [Size], max_ways: Int?) -> Forest? {
+// Gives up once the forest has more than `max_ways`.
+fn parse_plainly(grammar: Grammar, line: Str, offsets: [Size], max_ways: Int) -> Forest? {
+  var parser = Parser.new(grammar, line, offsets)
+  while parser.expand_next_goal(grammar) {
+    if parser.forest.ways.size > max_ways { return none }
+  }
+
+  take parser.forest
+}
+
+fn parse_with_shortcuts(grammar: Grammar, line: Str, offsets: [Size]) -> Forest {
+  var parser = Parser.new(grammar, line, offsets)
+  parser.edges = Edges.new(grammar)
+  parser.uses_tails = true
+  while parser.expand_next_goal(grammar) {}
+  take parser.forest
+}
+
+type Parser {
+  line: Str,
+  is_usable: SideTable<ProductionId, Bool>,  // whether the line has all of its fixed text somewhere
+  forest: Forest,
+  next_goal: Size = 0,  // the first whose ways are still to be found
+  ids: Map<Goal, GoalId> = Map(),
+  occurrences: Map<Text, List<Size>> = Map(),
+
+  // The shortcut in edges.stet, if it's taken.
+  edges: Edges? = none,
+
+  // The shortcut in tails.stet.
+  uses_tails: Bool = false,
+  first_ends: Map<(ProductionId, Size), Size> = Map(),  // the `to` of each rest's first goal
+  tails: List<Tail> = [],
+  tail_ids: Map<(ProductionId, Size), List<TailId>?> = Map(),
+}
+
+fn Parser.new(grammar: Grammar, line: Str, offsets: [Size]) -> Parser {
   var parser = Parser {
     line,
     is_usable: SideTable.filled_by(grammar.productions, production => {
@@ -54,34 +87,24 @@ fn parse_within(grammar: Grammar, line: Str, offsets: [Size], max_ways: Int?) ->
         }
       })
     }),
-    edges: if max_ways is none { Edges.new(grammar) } else { none },
     forest: Forest { goals: [Goal { part: :nothing, from: 0, to: 0 }], ways: [], roots: [] },
   }
 
-  roots =
-    offsets.map(from => parser.id_of(Goal { part: :rule(grammar.start), from, to: line.size }))
-
-  // Finding a goal's ways adds the goals that they need to the end of the list.
-  var next = 0
-  while next < parser.forest.goals.size {
-    parser.find_ways(grammar, GoalId(next))
-    if max_ways is some(limit) and parser.forest.ways.size > limit { return none }
-    next += 1
+  for from in offsets {
+    root = parser.id_of(Goal { part: :rule(grammar.start), from, to: line.size })
+    parser.forest.roots.push(root)
   }
 
-  Forest { ..take parser.forest, roots }
+  parser
 }
 
-type Parser {
-  line: Str,
-  is_usable: SideTable<ProductionId, Bool>,  // whether the line has all of its fixed text somewhere
-  edges: Edges?,                             // none unless shortcuts are taken
-  forest: Forest,
-  ids: Map<Goal, GoalId> = Map(),
-  occurrences: Map<Text, List<Size>> = Map(),
-  first_ends: Map<(ProductionId, Size), Size> = Map(),  // the `to` of each rest's first goal
-  tails: List<Tail> = [],
-  tail_ids: Map<(ProductionId, Size), List<TailId>?> = Map(),
+// Finding a goal's ways adds the goals that they need to the end of the list. Returns false if no
+// goal was left.
+fn Parser.expand_next_goal(edit self, grammar: Grammar) -> Bool {
+  if @next_goal == @forest.goals.size { return false }
+  @find_ways(grammar, GoalId(@next_goal))
+  @next_goal += 1
+  true
 }
 
 fn Parser.id_of(edit self, goal: Goal) -> GoalId {
@@ -103,7 +126,7 @@ fn Parser.find_ways(edit self, grammar: Grammar, goal: GoalId) {
     }
     :rest(production, position) => {
       if not @may_print(grammar, production, position, :start, from, to) { return }
-      if @edges is not none and @find_ways_by_tail(grammar, goal, production, position) { return }
+      if @uses_tails and @find_ways_by_tail(grammar, goal, production, position) { return }
       @find_ways_past(grammar, goal, production, position)
     }
     :front(tail, count) => @find_ways_back(goal, tail, count)
