@@ -13,8 +13,8 @@ pub data Grammar {
   productions: List<Production>,
   start: RuleId,  // the messages that a whole line can be
 
-  // The strings that are either a blank, or known text which that blank fits too.
-  open_strings: List<RuleId> = [],
+  // The strings that may print one text in several ways, which all count as one chain.
+  varied_strings: List<RuleId> = [],
 }
 
 // A production that only builds a string has no step.
@@ -57,6 +57,9 @@ pub fn Grammar.add_to(edit self, rule: RuleId, take production: Production) {
   @rules[rule].push(id)
 }
 
+// From now on, chains that only differ in how they put this string together are the same chain.
+pub fn Grammar.count_as_one_chain(edit self, string: RuleId) { @varied_strings.push(string) }
+
 // The rule whose message a production passes on unchanged, as `return load()` does.
 pub fn Production.passed_rule(self) -> RuleId? {
   if @symbols is [:rule(rule)] { rule } else { none }
@@ -90,14 +93,14 @@ fn Production.string_parts(self) -> List<RuleId> {
 }
 
 // A string that's built in a loop, as by `text += separator + name`, may have gone round any number
-// of times, and an open string may be read in more than one way. Marks the productions that build
-// such a string, or any string that goes into it.
+// of times, and each of `varied_strings` may be read in more than one way. Marks the productions
+// that build such a string, or any string that goes into it.
 pub fn Grammar.varied_text(self) -> SideTable<ProductionId, Bool> {
   parts = Graph.of_lists(@rules.map(productions => {
     productions.flat_map(id => @productions[id].string_parts().map(rule => Int(rule)))
   }))
 
-  var pending = copy @open_strings
+  var pending = copy @varied_strings
   for rule, cycle in parts.cycles() {
     if cycle is not none { pending.push(RuleId(rule)) }
   }

@@ -64,8 +64,8 @@ fn Rewriter.changed_rule(edit self, edit grammar: Grammar, rule: RuleId, change:
   changed = grammar.add_rule()
   @changed[(rule, change)] = changed
 
-  // However its strings are put together, that's one chain.
-  grammar.open_strings.push(changed)
+  // It may get several productions for one of the old rule's, and those mustn't be more chains.
+  grammar.count_as_one_chain(changed)
   for id in copy grammar.rules[rule] {
     production = grammar.productions[id]
     options: List<List<Symbol>> = match change {

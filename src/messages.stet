@@ -12,7 +12,7 @@ import ./source {
 }
 import ./log_message
 
-part log_helpers, logging, overwriting, picking, printing
+part known_or_blank, log_helpers, logging, overwriting, picking, printing
 
 pub fn grammar_of(source: Source) -> Grammar {
   var builder = Builder { source, resolver: Resolver.new(source) }
@@ -48,7 +48,7 @@ type Builder {
   resolver: Resolver,
   grammar: Grammar = Grammar.new(),
   rules: Map<Sought, RuleId> = Map(),
-  open_strings: Map<(Text, List<Term>), RuleId> = Map(),
+  partly_known_rules: Map<(Text, List<Term>), RuleId> = Map(),
   productions: Map<Sought, List<ProductionId>> = Map(),
   starts: List<(Sought, ProductionId)> = [],
   reached: Set<ValueId> = Set(),  // the calls and results that are in the grammar
@@ -70,7 +70,9 @@ fn Builder.add_if_new(edit self, value: ValueId) {
 fn Builder.fill_rules(edit self) {
   while @unfilled.pop() is some((rule, sought)) {
     for leaf in @find(sought) {
-      if @resolver.is_open([leaf.term]) { @grammar.open_strings.push(rule) }
+      // This leaf is the blank of a string like those of `known_or_blank`, and the others are its
+      // known text.
+      if @source.values[leaf.term.value] is :any_text { @grammar.count_as_one_chain(rule) }
       productions = @productions_of(leaf)
       @grammar.rules[rule].append(productions)
     }
@@ -167,7 +169,7 @@ fn Builder.productions_of(edit self, leaf: Sought) -> List<ProductionId> {
     :text(_) | :joined(_) | :format(_) | :operands(_) => {
       [Production { step: none, symbols: @symbols_of(value, frame) }]
     }
-    :decoded => [Production { step: none, symbols: [:slot(Slot.blank("text"))] }]
+    :any_text => [Production { step: none, symbols: [:slot(Slot.blank("text"))] }]
     :one_of(_) | :named(_) | :parameter(_) | :arguments(_) | :appended(_) | :typed(_) => []
     :function(_)
       | :method(_)

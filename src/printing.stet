@@ -15,7 +15,7 @@ fn Builder.symbols_of(edit self, value: ValueId, frame: FrameId) -> List<Symbol>
 
 fn Builder.string_symbol(edit self, named: Named, frame: FrameId) -> Symbol {
   leaves = @resolver.leaves(named.value, frame)
-  if not @resolver.are_strings(leaves) { return @open_string(named.name, leaves) }
+  if not @resolver.are_strings(leaves) { return @partly_known(named.name, leaves) }
   if @constant_in(named.value, frame) is some(text) {
     return :slot(Slot { name: named.name, shape: :exactly(text) })
   }
@@ -27,29 +27,6 @@ fn Builder.string_symbol(edit self, named: Named, frame: FrameId) -> Symbol {
 fn Builder.constant_in(edit self, value: ValueId, frame: FrameId) -> Text? {
   [only] = @resolver.leaves(value, frame) else return none
   if @source.values[only.value] is :text(text) { text } else { none }
-}
-
-// A string that may hold anything is a blank. Whatever else it's known to hold is spelled out
-// beside that.
-fn Builder.open_string(edit self, name: Text, leaves: [Term]) -> Symbol {
-  blank = Symbol.slot(Slot.blank(name))
-  known = leaves.filter(leaf => @resolver.are_strings([leaf]))
-  if known.is_empty() { return blank }
-  if @open_strings.get((name, known)) is some(rule) { return :rule(rule) }
-
-  var options: List<List<Symbol>> = [[blank]], built = List<Term>()
-  for term in known {
-    match @source.values[term.value] {
-      :text(text) => options.push([:slot(Slot { name, shape: :exactly(text) })])
-      else => built.push(term)
-    }
-  }
-
-  rule = @choice_of(options)
-  @open_strings[(name, known)] = rule
-  @grammar.open_strings.push(rule)
-  for term in built { @unfilled.push((rule, Sought { term })) }
-  :rule(rule)
 }
 
 // A rule that prints any one of these, with no step of its own.
@@ -77,15 +54,13 @@ fn Builder.format_symbols(edit self, format: Format, frame: FrameId) -> List<Sym
   all = @formats_in(format.format, frame, [])
   options = all.map(parts => @symbols_of_parts(parts, arguments))
   if options is [only] { return only }
-  rule = @choice_of(options)
 
-  // An open string is there as a blank, and again as each of its constants.
-  is_open = all[0].any(part => {
-    part is :other(_, term) and @resolver.is_open(@resolver.leaves(term.value, term.frame))
+  // A part that may have been overwritten is there as a blank, and again as each of its constants.
+  has_both = all[0].any(part => {
+    part is :other(_, term) and @resolver.may_be_any_text(@resolver.leaves(term.value, term.frame))
   })
 
-  if is_open { @grammar.open_strings.push(rule) }
-  [:rule(rule)]
+  [:rule(if has_both { @known_or_blank(options) } else { @choice_of(options) })]
 }
 
 fn Builder.symbols_of_parts(
@@ -173,11 +148,7 @@ fn Builder.formats_in(
       }
 
       var formats: List<List<FormatPart>> = [[:other(named.name, Term { value, frame })]]
-      for leaf in leaves {
-        :text(text) = @source.values[leaf.value] else continue
-        if @resolver.is_open(leaves) { formats.push([:constant(text)]) }
-      }
-
+      for text in @overwritten_constants(leaves) { formats.push([:constant(text)]) }
       formats
     }
     else => [[:other("format", Term { value, frame })]]
@@ -225,23 +196,16 @@ fn Builder.verb_symbol(
   }
 }
 
-// Constants that may have been overwritten are spelled out beside the blank.
+// A value under a verb that doesn't print it as it is.
 fn Builder.value_symbol(edit self, verb: Verb, argument: Argument, frame: FrameId) -> Symbol {
   if @constant_in(argument.value, frame) is some(text) { return printed_by(verb, argument, text) }
   blank = printed_by(verb, argument, none)
-  leaves = @resolver.leaves(argument.value, frame)
-  if not @resolver.is_open(leaves) { return blank }
-
-  var options: List<List<Symbol>> = [[blank]]
-  for leaf in leaves {
-    :text(text) = @source.values[leaf.value] else continue
-    options.push_unique([printed_by(verb, argument, text)])
+  var readings: List<List<Symbol>> = [[blank]]
+  for text in @overwritten_constants(@resolver.leaves(argument.value, frame)) {
+    readings.push_unique([printed_by(verb, argument, text)])
   }
 
-  if options.size == 1 { return blank }
-  rule = @choice_of(options)
-  @grammar.open_strings.push(rule)
-  :rule(rule)
+  if readings.size == 1 { blank } else { :rule(@known_or_blank(readings)) }
 }
 
 fn printed_by(verb: Verb, argument: Argument, constant: Str?) -> Symbol {

@@ -33,7 +33,7 @@ fn summary_of(grammar: Grammar, chain: Chain) -> Summary {
 }
 
 // A chain's steps and text, without the steps that pass an error on round a loop, and without the
-// text that's built in one or goes into an open string.
+// text that's built in one or goes into one of `varied_strings`.
 fn identity_of(grammar: Grammar, rule: RuleId, edit rest: Chain) -> Text {
   production = grammar.productions[rest.pop() else panic("the chain is whole")]
   is_varied_text = production.step is none and goes_into_varied_string(grammar, rule)
@@ -69,7 +69,7 @@ fn goes_into_varied_string(grammar: Grammar, rule: RuleId) -> Bool {
   for index in 0..grammar.rules.size {
     parts = string_parts(grammar, RuleId(index))
     if parts.has(RuleId(index)) and parts.has(rule) { return true }
-    if grammar.open_strings.has(RuleId(index)) and (RuleId(index) == rule or parts.has(rule)) {
+    if grammar.varied_strings.has(RuleId(index)) and (RuleId(index) == rule or parts.has(rule)) {
       return true
     }
   }
@@ -231,14 +231,14 @@ test "no chain is left out unannounced or for a worse one, and none is listed tw
   var rng = random.new(seed)
   sketches = draw_sketches(edit rng)
   var grammar = grammar_of(sketches.map(sketch => sketch[..]))
-  if rng.below(3) == 0 { grammar.open_strings.push(RuleId(1 + rng.below(3))) }
+  if rng.below(3) == 0 { grammar.count_as_one_chain(RuleId(1 + rng.below(3))) }
   for limit in 1..=5 {
     line = draw_line(edit rng)
     fault = fault_in_search(grammar, line, limit, forest.max_plain_ways)
       else fault_in_search(grammar, line, limit, 0)
       else fault_in_report(grammar, line, limit)
     expect fault.map(
-      what => "{sketches}, {grammar.open_strings.map(rule => Int(rule))} open, with {line} and a limit of {limit}: {what}"
+      what => "{sketches}, {grammar.varied_strings.map(rule => Int(rule))} varied, with {line} and a limit of {limit}: {what}"
     ) == none
   }
 }

@@ -66,7 +66,7 @@ pub fn inputs_of(source: Source, value: Value) -> List<ValueId> {
     :operands(operands) => [operands.arguments]
     :logging_call(call) => [call.message, call.fields]
     :fields(fields) => [fields.earlier, fields.added]
-    :text(_) | :decoded | :parameter(_) => []
+    :text(_) | :any_text | :parameter(_) => []
   }
 }
 
@@ -185,8 +185,8 @@ pub fn Resolver.are_strings(self, leaves: [Term]) -> Bool {
 }
 
 // Whether any other string may have been stored over these.
-pub fn Resolver.is_open(self, leaves: [Term]) -> Bool {
-  leaves.any(leaf => @source.values[leaf.value] is :decoded)
+pub fn Resolver.may_be_any_text(self, leaves: [Term]) -> Bool {
+  leaves.any(leaf => @source.values[leaf.value] is :any_text)
 }
 
 // The service's function that a call's target is.
@@ -225,9 +225,9 @@ pub fn Resolver.enter(edit self, call: Call, frame: FrameId, target: Term, value
 
     if not declared.is_string or @are_strings(leaves) {
       @bind(edit bindings, parameter, leaves)
-    } else if @is_open(leaves) and leaves.any(leaf => @are_strings([leaf])) {
+    } else if @may_be_any_text(leaves) and leaves.any(leaf => @are_strings([leaf])) {
       // The one blank stands for whatever else can't be followed.
-      known = leaves.filter(leaf => @are_strings([leaf]) or @is_open([leaf]))
+      known = leaves.filter(leaf => @are_strings([leaf]) or @may_be_any_text([leaf]))
       @bind(edit bindings, parameter, known)
     }
   }

@@ -42,8 +42,8 @@ func convertValue(value flow.Value) Value {
 		return ValueMade{Made(value)}
 	case flow.Overwritten:
 		return ValueOverwritten{Overwritten(value)}
-	case flow.Decoded:
-		return ValueDecoded{}
+	case flow.AnyText:
+		return ValueAnyText{}
 	case flow.Stored:
 		return ValueStored{Stored(value)}
 	case flow.Call:

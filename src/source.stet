@@ -50,7 +50,7 @@ pub type Value =
   | appended(List<ValueId>)  // lists of arguments, one after another
   | made(Made)
   | overwritten(Overwritten)
-  | decoded  // any string that a library, or an assignment, may store in a field
+  | any_text  // whatever a library, or an assignment, may store over an error's text
   | stored(Stored)
   | call(Call)
   | function(FunctionId)

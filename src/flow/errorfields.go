@@ -50,7 +50,7 @@ func (b *body) emptyError(expr ast.Expr, t types.Type) (ID, bool) {
 func (b *body) assignText(target ast.Expr, value ID) {
 	b.eachTextCell(target, func(cell ID) {
 		b.include(cell, value)
-		b.include(cell, b.add(Decoded{}))
+		b.include(cell, b.add(AnyText{}))
 	})
 }
 

@@ -163,7 +163,7 @@ func (b *body) errorLiteral(literal *ast.CompositeLit, t types.Type, set map[*ty
 		b.onceLinked.do(func() {
 			later, isReassigned := b.reassignments[field]
 			if isReassigned && isString(field.Type()) {
-				b.include(cell, b.add(Decoded{}))
+				b.include(cell, b.add(AnyText{}))
 			} else if isReassigned {
 				b.include(cell, b.add(Stored{Site: b.site(literal.Pos()), Name: field.Name(), Value: later}))
 			}

@@ -96,7 +96,7 @@ type Overwritten struct {
 	IsInInterface bool
 }
 
-type Decoded struct{}
+type AnyText struct{}
 
 type Stored struct {
 	Site       int

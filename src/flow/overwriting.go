@@ -90,10 +90,10 @@ func (b *body) overwrittenText(expr ast.Expr, t types.Type, arguments []ID) ID {
 	for i, value := range arguments {
 		switch {
 		case fields == nil:
-			changed[i] = b.oneOf(value, b.add(Decoded{}))
+			changed[i] = b.oneOf(value, b.add(AnyText{}))
 		case !fields[i].Exported() && !b.isReplaced[namedOf(t)]:
 		case isString(fields[i].Type()):
-			changed[i] = b.oneOf(value, b.add(Decoded{}))
+			changed[i] = b.oneOf(value, b.add(AnyText{}))
 		case isError(fields[i].Type()) && !types.IsInterface(fields[i].Type()) && b.isEmpty(value):
 			made := b.unknownOf(&ast.Ident{NamePos: expr.Pos(), Name: fields[i].Name()}, fields[i].Type())
 			changed[i] = b.oneOf(b.overwritten(value, fields[i].Type()), made)
