@@ -2,12 +2,12 @@
 // random grammars whose helpers call each other, and whose calls share their places and their
 // errors.
 import random
+import ./decoding { Decoding, Listed }
 import ./grammar { Step }
-import ./log_decoding { Grammars, Listed, LogDecoding }
+import ./log_decoding { Grammars }
 import ./log_line { Caller, Logged, LoggedError }
 import ./sketch { grammar_of }
 import ./source { Site }
-import ./trace { Trace }
 
 const places = 4
 
@@ -48,7 +48,7 @@ fn draw_grammars(edit rng: random.Rng, has_lookalikes: Bool) -> Grammars {
   Grammars { returned: grammar_of(["0=ab", "0=a_"]), logging: grammar }
 }
 
-fn decoded(grammars: Grammars, line: Int?, top: Int) -> LogDecoding {
+fn decoded(grammars: Grammars, line: Int?, top: Int) -> Decoding {
   caller = line.map(number => Caller { path: "f.go", line: number })
   logged = Logged { message: "mm", error: LoggedError { key: :err, text: "ab" }, caller }
   log_decoding.decode(grammars, logged, top)
@@ -57,17 +57,17 @@ fn decoded(grammars: Grammars, line: Int?, top: Int) -> LogDecoding {
 // All that a reader sees of a chain.
 data Shown { fixed_size: Int, steps: List<Step>, pieces: List<Text>, is_marked: Bool }
 
-fn shown(grammars: Grammars, chain: Listed) -> Shown {
+fn shown(chain: Listed) -> Shown {
   Shown {
     fixed_size: chain.found.fixed_size(),
-    steps: Trace.of(grammars.of(chain), chain.found).entries.map(entry => entry.step),
+    steps: chain.trace.entries.map(entry => entry.step),
     pieces: chain.found.pieces,
     is_marked: chain.is_at_caller,
   }
 }
 
 fn listed(grammars: Grammars, line: Int?, top: Int) -> List<Shown> {
-  decoded(grammars, line, top).chains.map(chain => shown(grammars, chain))
+  decoded(grammars, line, top).chains.map(chain => shown(chain))
 }
 
 // Marks and moves the chains as a person would by hand.

@@ -1,35 +1,27 @@
 // Everything that the report says about a whole log line.
 import ./callers
-import ./decoding { Top }
+import ./decoding { Decoding, Listed, Top }
 import ./explanation { Explanation }
 import ./grammar { Grammar }
 import ./log_line { Logged }
 import ./pattern
 import ./search
+import ./trace { Trace }
 
 // A service's messages. `logging` is made for one line, and has a boundary if that has an error.
 pub data Grammars { returned: Grammar, logging: Grammar }
 
 // A chain that starts at a logging call explains the whole line. Any other only explains its error,
 // or its message if that's all it has.
-pub data Listed { found: Explanation, is_from_call: Bool, is_at_caller: Bool = false }
-
-// The fields are as in a Decoding.
-pub data LogDecoding { chains: List<Listed>, left_out: Int?, better_end: Explanation? }
-
-pub fn Grammars.of(self, chain: Listed) -> read Grammar {
-  if chain.is_from_call { @logging } else { @returned }
-}
-
-pub fn decode(grammars: Grammars, logged: Logged, top: Top) -> LogDecoding {
-  claim every chain in result.chains { chain.explains(grammars, logged) }
+pub fn decode(grammars: Grammars, logged: Logged, top: Top) -> Decoding {
+  claim every chain in result.chains { explains(chain, grammars, logged) }
   claim every i in 1..result.chains.size {
     result.chains[i - 1].found.fixed_size() >= result.chains[i].found.fixed_size()
   }
 
   // A chain is marked just if it was logged at the line's caller, and then no unmarked chain that
   // ties with it comes first.
-  claim every chain in result.chains { chain.is_marked_rightly(grammars, logged) }
+  claim every chain in result.chains { is_marked_rightly(chain, grammars, logged) }
   claim every i in 1..result.chains.size {
     if result.chains[i].is_at_caller and not result.chains[i - 1].is_at_caller {
       result.chains[i - 1].found.fixed_size() > result.chains[i].found.fixed_size()
@@ -51,53 +43,62 @@ pub fn decode(grammars: Grammars, logged: Logged, top: Top) -> LogDecoding {
   var chains = List<Listed>()
   favored = logged.caller.map(caller => callers.productions_at(caller, grammars.logging)) else Set()
   for found in decoding.candidates(grammars.logging, logged.joined(), top, favored) {
+    invariant every chain in chains { explains(chain, grammars, logged) }
+    invariant every chain in chains { is_marked_rightly(chain, grammars, logged) }
+
     if logged.error is some(error) and not is_cut_between(found, logged.message, error.text) {
       panic("a logging call's chain has a boundary where the message ends")
     }
 
     is_at_caller =
       logged.caller is some(caller) and callers.was_logged_at(caller, grammars.logging, found)
-    chains.push(Listed { found, is_from_call: true, is_at_caller })
+    trace = Trace.of(grammars.logging, found)
+    chains.push(Listed { found, trace, is_from_call: true, is_at_caller })
   }
 
   // A library may have logged the line, or handed the error to the call.
   matched = if chains.is_empty() { 0 } else { most_of_error(grammars.logging, logged) }
   for found in decoding.candidates(grammars.returned, logged.by_itself(), top) {
-    if found.fixed_size() > matched { chains.push(Listed { found, is_from_call: false }) }
+    invariant every chain in chains { explains(chain, grammars, logged) }
+    invariant every chain in chains { is_marked_rightly(chain, grammars, logged) }
+
+    if found.fixed_size() > matched {
+      chains.push(Listed { found, trace: Trace.of(grammars.returned, found) })
+    }
   }
 
-  // The caller only settles ties, since a chain is never ranked below one with less fixed text.
-  chains.sort_by(chain => {
-    (-chain.found.fixed_size(), not chain.is_at_caller, step_count(grammars.of(chain), chain.found))
-  })
+  var decoded = decoding.ranked(chains, top, logged.joined().size)
+  if logged.error is none {
+    decoded.look_for_better_end(grammars.returned, logged.message)
+    decoded.look_for_better_end(grammars.logging, logged.message)
+  }
 
-  left_out = chains.get(top)?.found.fixed_size()
-  chains.truncate(top)
-  to_beat = chains.first()?.found.fixed_size() else 0
-  LogDecoding { chains, left_out, better_end: best_end(grammars, logged, to_beat) }
+  decoded
 }
 
 // The pieces join into exactly the message and the error, or into the one that's explained.
-spec fn Listed.explains(self, grammars: Grammars, logged: Logged) -> Bool {
-  whole = pattern.joined(@found.pieces)
+spec fn explains(chain: Listed, grammars: Grammars, logged: Logged) -> Bool {
+  whole = pattern.joined(chain.found.pieces)
   is_exact = match logged.error {
     none => whole == logged.message.bytes
-    some(error) if not @is_from_call => whole == error.text.bytes
-    some(error) => @found.boundary() is some(at)
-      and pattern.joined(@found.pieces[..at]) == logged.message.bytes
-      and pattern.joined(@found.pieces[at..]) == error.text.bytes
+    some(error) if not chain.is_from_call => whole == error.text.bytes
+    some(error) => chain.found.boundary() is some(at)
+      and pattern.joined(chain.found.pieces[..at]) == logged.message.bytes
+      and pattern.joined(chain.found.pieces[at..]) == error.text.bytes
   }
 
   is_exact
-    and @found.fixed_size() > 0
-    and @found.is_allowed_by(if @is_from_call { grammars.logging } else { grammars.returned })
+    and chain.found.fixed_size() > 0
+    and chain.found.is_allowed_by(
+      if chain.is_from_call { grammars.logging } else { grammars.returned }
+    )
 }
 
-spec fn Listed.is_marked_rightly(self, grammars: Grammars, logged: Logged) -> Bool {
-  @is_at_caller
-    == (@is_from_call
+spec fn is_marked_rightly(chain: Listed, grammars: Grammars, logged: Logged) -> Bool {
+  chain.is_at_caller
+    == (chain.is_from_call
       and logged.caller is some(caller)
-      and callers.is_logged_there(caller, grammars.logging, @found.links))
+      and callers.is_logged_there(caller, grammars.logging, chain.found.links))
 }
 
 fn is_cut_between(found: Explanation, message: Str, error: Str) -> Bool {
@@ -115,15 +116,4 @@ fn most_of_error(logging: Grammar, logged: Logged) -> Int {
   found = explanation.explain(logging, chain, line) else panic("the search's chains fit the line")
   boundary = found.boundary() else panic("a logging call's chain has a boundary")
   found.slots[boundary..].sum(slot => slot.shape.fixed_size())
-}
-
-fn step_count(grammar: Grammar, found: Explanation) -> Int {
-  found.links.count(link => grammar.productions[link.production].step is not none)
-}
-
-fn best_end(grammars: Grammars, logged: Logged, to_beat: Int) -> Explanation? {
-  if logged.error is not none { return none }
-  returned = decoding.best_end(grammars.returned, logged.message, to_beat)
-  decoding.best_end(grammars.logging, logged.message, returned?.fixed_size() else to_beat)
-    else returned
 }

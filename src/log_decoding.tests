@@ -56,7 +56,7 @@ test "the call's step shows its message, and then its error" {
   (error, shown) = each(("1", "\{#2}"), ("_", "\{x}"), ("a_", `"a{x}"`), ("ab", `"ab"`))
   logged = logged_as("m n", "ab")
   grammars = grammars_of([], ["0>m _|{error}", "1=ab"], logged)
-  expect report.log_report(grammars, logged, decode(grammars, logged, 5))
+  expect report.report(decode(grammars, logged, 5), logged)
     .contains("log logs \"m \{x}\" with {shown}\n")
 }
 
@@ -71,9 +71,9 @@ fn spelled(word: Word) -> Text {
 
 // The fixed text of a pattern, if it fits.
 fn score(pattern: Word, text: Word) -> Int? {
-  decoding.decode(grammar_of(["0=x{spelled(pattern)}"]), "x{spelled(text)}", 1).explanations
+  decoding.decode(grammar_of(["0=x{spelled(pattern)}"]), "x{spelled(text)}", 1).chains
     .first()
-    .map(found => found.fixed_size() - 1)
+    .map(chain => chain.found.fixed_size() - 1)
 }
 
 test "the chains are those of a model that tries the message and the error apart" (

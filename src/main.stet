@@ -86,17 +86,15 @@ fn run(options: Options) -> Bool {
   for warning in found.warnings { warn(warning) }
 
   grammar = messages.grammar_of(found)
-  if logged is some(whole) {
+  decoded = if logged is some(whole) {
     logging = messages.logging_grammar(GoReader.read_logs(files, tags), whole)
-    grammars = Grammars { returned: grammar, logging }
-    listing = log_decoding.decode(grammars, whole, options.top)
-    io.write_stdout(report.log_report(grammars, whole, listing))
-    return not listing.chains.is_empty()
+    log_decoding.decode(Grammars { returned: grammar, logging }, whole, options.top)
+  } else {
+    decoding.decode(grammar, line, options.top)
   }
 
-  decoded = decoding.decode(grammar, line, options.top)
-  io.write_stdout(report.report(grammar, line, decoded))
-  not decoded.explanations.is_empty()
+  io.write_stdout(report.report(decoded, logged))
+  not decoded.chains.is_empty()
 }
 
 fn main() -> u8 {

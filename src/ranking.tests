@@ -173,7 +173,7 @@ fn fault_in_search(grammar: Grammar, line: Str, limit: Int, max_plain_ways: Int)
 fn fault_in_report(grammar: Grammar, line: Str, top: decoding.Top) -> Text? {
   decoded = decoding.decode(grammar, line, top)
   listed = listed_in(grammar, decoded)
-  text = report.report(grammar, line, decoded)
+  text = report.report(decoded)
   if text.count("\nChain ") != listed.size { return "a chain isn't printed" }
 
   // The report only says that there are more if --top does show another.
@@ -192,7 +192,7 @@ fn fault_in_report(grammar: Grammar, line: Str, top: decoding.Top) -> Text? {
 }
 
 fn listed_in(grammar: Grammar, decoded: decoding.Decoding) -> List<Summary> {
-  decoded.explanations.map(found => summary_of(grammar, found.links.map(link => link.production)))
+  decoded.chains.map(chain => summary_of(grammar, chain.found.links.map(link => link.production)))
 }
 
 fn pick(edit rng: random.Rng, choices: Str) -> Char {

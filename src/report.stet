@@ -1,37 +1,15 @@
 // Words a Decoding for the person who pasted the line.
-import ./decoding { Decoding }
+import ./decoding { Decoding, Listed }
 import ./explanation { Explanation }
-import ./grammar { Grammar }
-import ./log_decoding { Grammars, LogDecoding }
 import ./log_line { Logged }
 import ./source { Site }
 import ./trace { Entry, Part, Trace }
 
-// One chain, as the report shows it.
-type Traced { trace: Trace, found: read Explanation, is_at_caller: Bool = false }
-
-pub fn report(grammar: Grammar, line: Str, decoding: Decoding) -> Text {
-  all = decoding.explanations.map(found => Traced { trace: Trace.of(grammar, found), found })
-  worded(all, decoding.left_out, decoding.better_end, line.size)
-}
-
-pub fn log_report(grammars: Grammars, logged: Logged, decoding: LogDecoding) -> Text {
-  var text = ""
-  if logged.message != "" { text.add("Message: {quoted(logged.message)}\n") }
-  if logged.error is some(error) { text.add("Error: {quoted(error.text)}\n") }
-
-  all = decoding.chains.map(chain => Traced {
-    trace: Trace.of(grammars.of(chain), chain.found),
-    found: chain.found,
-    is_at_caller: chain.is_at_caller,
-  })
-
-  "{text}\n{worded(all, decoding.left_out, decoding.better_end, logged.joined().size)}"
-}
-
-fn worded(all: [Traced], left_out: Int?, better_end: Explanation?, line_size: Size) -> Text {
-  var lines: List<Text> = [summary(all.map(chain => chain.found.fixed_size()), left_out)]
-  if better_end is some(end) {
+// With --log, the report begins with what was read from the line.
+pub fn report(decoding: Decoding, logged: Logged? = none) -> Text {
+  var lines = logged.map(whole => heading(whole)) else []
+  lines.push(summary(decoding.chains.map(chain => chain.found.fixed_size()), decoding.left_out))
+  if decoding.better_end is some(end) {
     lines.push(
       "The line may begin with a logger's text. Try again with just this end of it, of "
         + "which {end.fixed_size().with_noun("byte is", "bytes are")} fixed text:"
@@ -39,17 +17,25 @@ fn worded(all: [Traced], left_out: Int?, better_end: Explanation?, line_size: Si
     lines.push("  {escaped(end.line, "")}")
   }
 
-  for index, traced in all {
-    Traced { trace, found, is_at_caller } = traced
+  for index, chain in decoding.chains {
+    Listed { found, trace, is_at_caller, .. } = chain
     mark = if is_at_caller { " (at the line's caller)" } else { "" }
     lines.push("")
     lines.push("Chain {index + 1}: {trace.functions().join(" → ")}{mark}")
-    lines.push("Fixed text: {found.fixed_size()} of {line_size} bytes")
+    lines.push("Fixed text: {found.fixed_size()} of {decoding.line_size} bytes")
     lines.append(step_lines(trace, found))
     lines.push("Likely origin: {origin(trace)}")
   }
 
   lines.join("\n") + "\n"
+}
+
+fn heading(logged: Logged) -> List<Text> {
+  var lines = List<Text>()
+  if logged.message != "" { lines.push("Message: {quoted(logged.message)}") }
+  if logged.error is some(error) { lines.push("Error: {quoted(error.text)}") }
+  lines.push("")
+  lines
 }
 
 // `all` has the fixed text of each chain that's shown.

@@ -1,8 +1,7 @@
 import ./sketch { grammar_of }
 
 fn report_for(productions: [Str], line: Str, top: decoding.Top = 5) -> Text {
-  grammar = grammar_of(productions)
-  report(grammar, line, decoding.decode(grammar, line, top))
+  report(decoding.decode(grammar_of(productions), line, top))
 }
 
 test "a chain is shown with its steps, values and origin" {

@@ -1,6 +1,5 @@
 // Small Go services for tests, and a short form of what they decode to.
-import ./decoding { Top }
-import ./explanation { Explanation }
+import ./decoding { Listed, Top }
 import ./grammar { Grammar }
 import ./log_decoding { Grammars }
 import ./log_line { Logged }
@@ -24,19 +23,19 @@ pub fn package(declarations: Str) -> Grammar {
 // "Load! Load>open open<os.Open(path) | path=a error=denied". There Load makes an error, and calls
 // open, which gets an error that can't be followed. "=" uses a sentinel, and "~" reads a field.
 pub fn chains(grammar: Grammar, line: Str) -> List<Text> {
-  decoding.decode(grammar, line, 20).explanations.map(found => outline(grammar, found))
+  decoding.decode(grammar, line, 20).chains.map(chain => outline(chain))
 }
 
 // The report's line that begins with `label`, for the best chain.
 pub fn reported(grammar: Grammar, line: Str, label: Str) -> Text {
-  text = report.report(grammar, line, decoding.decode(grammar, line, 1))
+  text = report.report(decoding.decode(grammar, line, 1))
   text.lines().first_where(each => each.starts_with(label))?.trim_prefix(label) else text
 }
 
 // The whole report, for a service that has just this file.
 pub fn report_of(file: Str, line: Str) -> Text {
   grammar = grammar_of_files([("go.mod", "module m\n\ngo 1.23\n"), ("p.go", file)])
-  report.report(grammar, line, decoding.decode(grammar, line, 5))
+  report.report(decoding.decode(grammar, line, 5))
 }
 
 fn log_grammars(file: Str, logged: Logged) -> Grammars {
@@ -53,14 +52,14 @@ pub fn log_chains(file: Str, line: Str, top: Top = 20) -> List<Text> {
   logged = log_line.read(line)
   grammars = log_grammars(file, logged)
   log_decoding.decode(grammars, logged, top).chains.map(chain => {
-    (if chain.is_at_caller { "*" } else { "" }) + outline(grammars.of(chain), chain.found)
+    (if chain.is_at_caller { "*" } else { "" }) + outline(chain)
   })
 }
 
 pub fn log_report_of(file: Str, line: Str) -> Text {
   logged = log_line.read(line)
   grammars = log_grammars(file, logged)
-  report.log_report(grammars, logged, log_decoding.decode(grammars, logged, 5))
+  report.report(log_decoding.decode(grammars, logged, 5), logged)
 }
 
 // A file in which a() and b() return their names, and that has these declarations too.
@@ -76,10 +75,10 @@ pub fn logging_file(declarations: Str) -> Text {
     + declarations
 }
 
-fn outline(grammar: Grammar, found: Explanation) -> Text {
+fn outline(chain: Listed) -> Text {
+  Listed { found, trace, .. } = chain
   var words = List<Text>()
-  for link in found.links {
-    step = grammar.productions[link.production].step else continue
+  for step in trace.entries.map(entry => entry.step) {
     action = match step.action {
       :writes => "!"
       :logs => "#"
