@@ -5,11 +5,9 @@ Each case is a function whose error has its own label. Go runs them all, and eac
 then get a chain from that function. Some cases also say how much of it is fixed, or where it ends.
 """
 import json
-import os
-import re
-import subprocess
 from concurrent.futures import ThreadPoolExecutor
-from pathlib import Path
+
+from harness import decode, run_go, write_module
 
 CASES_PER_PACKAGE = 30
 
@@ -29,6 +27,9 @@ func (j *Job) fail() { j.never, j.kept, Never = cause(), cause(), cause() }
 func init() { Kept = cause() }
 var _, _ = io.EOF, os.Getwd
 '''
+
+# Likely origins.
+CAUSE, GONE, EOF = ('function', 'svc.cause'), ('value', 'svc.Gone'), ('value', 'io.EOF')
 
 cases = []
 
@@ -53,11 +54,11 @@ for verb in ['%d', '%v', '%t', '%s', '%q', '%x', '%+d', '%04d', '%#q', '%.1s', '
 
 # Each place that an error may be printed from, under names that don't say what it is.
 for setup, error, origin in [
-    ('', 'cause()', 'svc.cause '), ('', 'Gone', 'svc.Gone,'), ('', 'Kept', 'svc.cause '), ('', 'io.EOF', 'io.EOF,'),
-    ('', 'errors.New("new")', None), ('x := errors.New("new")', 'x', None), ('x := Gone', 'x', 'svc.Gone,'),
-    ('x := io.EOF', 'x', 'io.EOF,'), ('x := fmt.Errorf("in: %w", cause())', 'x', 'svc.cause '),
-    ('x := errors.Join(cause(), nil)', 'x', 'svc.cause '), ('_, x := os.Getwd(); x = cause()', 'x', 'svc.cause '),
-    ('j := Job{kept: cause()}; x := j.kept', 'x', 'svc.cause '),
+    ('', 'cause()', CAUSE), ('', 'Gone', GONE), ('', 'Kept', CAUSE), ('', 'io.EOF', EOF),
+    ('', 'errors.New("new")', None), ('x := errors.New("new")', 'x', None), ('x := Gone', 'x', GONE),
+    ('x := io.EOF', 'x', EOF), ('x := fmt.Errorf("in: %w", cause())', 'x', CAUSE),
+    ('x := errors.Join(cause(), nil)', 'x', CAUSE), ('_, x := os.Getwd(); x = cause()', 'x', CAUSE),
+    ('j := Job{kept: cause()}; x := j.kept', 'x', CAUSE),
 
     # These are nil.
     ('', 'nothing()', None), ('', 'Never', None), ('', 'Job{}.never', None), ('x := Never', 'x', None),
@@ -81,7 +82,7 @@ for change, verbs, is_followed in [
     ('var all []any; for _, a := range args { all = append(all, a) }; args = all', '%d %s', False),
 ]:
     helper = f'func(err error, format string, args ...any) error {{ {change}; return fmt.Errorf(format, args...) }}'
-    case(f'return {helper}(cause(), "LABEL {verbs}.", count, name)', is_followed, is_followed and 'svc.cause ')
+    case(f'return {helper}(cause(), "LABEL {verbs}.", count, name)', is_followed, is_followed and CAUSE)
 
 # Each way to put a message together, other than from one constant format.
 for body in [
@@ -95,7 +96,7 @@ for body in [
     'return errors.New(fmt.Sprint("LABEL ", count, count, name, true, cause(), "."))',
     'return errors.New(fmt.Sprintln("LABEL 100%", count, cause()))',
 ]:
-    case(body, True, 'svc.cause ')
+    case(body, True, CAUSE)
 
 # A % in such text is read as a verb, which the line must still fit.
 case('return fmt.Errorf("LABEL: " + errors.New("100% full").Error())')
@@ -107,17 +108,18 @@ case('return errors.New("LABEL" + fmt.Sprint(os.Getpid(), os.Args[0], os.Getpid(
 def check(number, line):
     body, is_fixed, origin = cases[number]
     folder = f'service/p{number // CASES_PER_PACKAGE}'
-    report = subprocess.run([os.environ['PROGRAM'], folder, '--top', '1'], input=f'{line}\n'.encode(),
-                            stdout=subprocess.PIPE).stdout.decode()
-    context = f'{body}\n{line}\n{report}'
-    assert re.search(rf'^  #1 .* svc\.F{number} ', report, re.M), f'the real chain is not first, for {context}'
-    fixed, size = re.search(r'Fixed text: (\d+) of (\d+)', report).groups()
-    assert fixed == size or not is_fixed, f'known text is taken for a blank, for {context}'
-    assert not origin or f'Likely origin: {origin}' in report, f'the origin is wrong, for {context}'
+    report = decode(folder, line, '--top', '1', as_input=True)
+    context = f'{body}\n{line}\n{report.text}'
+    assert report.chains, f'no chain fits, for {context}'
+    chain = report.chains[0]
+    assert chain.steps[0].place.function == f'svc.F{number}', f'the real chain is not first, for {context}'
+    assert chain.fixed_size == chain.line_size or not is_fixed, f'known text is taken for a blank, for {context}'
+    found = ('value', chain.origin.value) if chain.origin.value else ('function', chain.origin.places[0].function)
+    assert not origin or found == origin, f'the origin is wrong, for {context}'
 
 
 # The cases are split among small packages, since the program reads a whole one for each line.
-files, imports, errors = {'go.mod': 'module m\ngo 1.23\n'}, set(), []
+files, imports, errors = {}, set(), []
 for number, (body, *_) in enumerate(cases):
     package = f'p{number // CASES_PER_PACKAGE}'
     files.setdefault(f'{package}/svc.go', SUPPORT)
@@ -128,10 +130,7 @@ files['main.go'] = f'''package main
 import ("encoding/json"; "os"; {'; '.join(sorted(imports))})
 func main() {{ json.NewEncoder(os.Stdout).Encode([]string{{{', '.join(errors)}}}) }}
 '''
-for path, text in files.items():
-    Path('service', path).parent.mkdir(parents=True, exist_ok=True)
-    Path('service', path).write_text(text, encoding='utf-8')
-env = dict(os.environ, GOCACHE=str(Path('go-cache').resolve()), GOTOOLCHAIN='local')
-output = subprocess.run(['go', 'run', '.'], cwd='service', env=env, check=True, stdout=subprocess.PIPE).stdout
+write_module('service', files)
+output = run_go('service')
 with ThreadPoolExecutor(4) as pool:
     print(len(list(pool.map(check, range(len(cases)), json.loads(output)))), 'real errors were decoded')

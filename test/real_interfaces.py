@@ -4,11 +4,10 @@
 This writes random services whose interfaces and types all have a method of one name, with signatures that are
 nearly alike. Go asserts every type to every interface, and a call through each must get just those chains.
 """
-import os
 import random
 import re
-import subprocess
-from pathlib import Path
+
+from harness import decode, run_go, write_module
 
 HEADER = '''package main
 import ("bytes"; "errors"; "fmt"; "io/fs"; "net/url"; "os"; "sync/atomic")
@@ -71,21 +70,18 @@ def write_service(folder, rng):
     tests = '; '.join(f'if _, ok := v.value.(I{i}); ok {{ fmt.Println({i}, v.t) }}' for i in range(8))
     lines.append('func zero[T any](func(T) error) (t T) { return }')
     lines.append(f'func main() {{ for _, v := range []struct{{ t int; value any }}{{{", ".join(values)}}} {{ {tests} }} }}')
-    folder.mkdir()
-    (folder / 'go.mod').write_text('module m\ngo 1.23\n')
-    (folder / 'main.go').write_text('\n'.join(lines) + '\n')
+    write_module(folder, {'main.go': '\n'.join(lines) + '\n'})
 
 
 def check_service(seed):
-    folder = Path(f'service{seed}')
+    folder = f'service{seed}'
     write_service(folder, random.Random(seed))
-    env = dict(os.environ, GOCACHE=str(Path('go-cache').resolve()), GOTOOLCHAIN='local')
-    output = subprocess.run(['go', 'run', '.'], cwd=folder, env=env, check=True, stdout=subprocess.PIPE, encoding='utf-8').stdout
-    real = {tuple(map(int, row.split())) for row in output.splitlines()}
+    real = {tuple(map(int, row.split())) for row in run_go(folder).splitlines()}
     for i in range(8):
-        report = subprocess.run([os.environ['PROGRAM'], folder, '--top', '1000', f'f{i}: no'],
-                                check=True, stdout=subprocess.PIPE, encoding='utf-8').stdout
-        found = {int(t) for t in re.findall(r'calls main\.T(\d+)\.Do', report)}
+        chains = decode(folder, f'f{i}: no', '--top', '1000').chains
+        assert chains, f'seed {seed}: no chain fits for I{i}'
+        callees = [step.subject for chain in chains for step in chain.steps if step.action == 'calls']
+        found = {int(match[1]) for callee in callees if (match := re.match(r'main\.T(\d+)\.Do', callee))}
         expected = {t for interface, t in real if interface == i}
         assert found == expected, f'seed {seed}: I{i} is implemented by {sorted(expected)}, and goes to {sorted(found)}'
     return len(real)

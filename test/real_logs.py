@@ -7,11 +7,9 @@ really wrote it. The services use few words, so that many calls share a line. Tw
 their caller, and just the chains that Go gives the same one must be marked.
 """
 import json
-import os
 import random
-import re
-import subprocess
-from pathlib import Path
+
+from harness import decode, run_go, write_module
 
 SOURCES, CALLERS = 4, 12
 
@@ -75,18 +73,14 @@ def write_service(folder, rng):
         lines.append(f'func c{c}() {{ ' + code.replace('CALL', f's{s}()').replace('OTHER', f's{(s + 1) % SOURCES}()') + ' }')
     lines += [code for name, code in HELPERS.items() if any(f'{name}(' in line for line in lines)]
     lines.append('var callers = []func(){' + ', '.join(f'c{c}' for c in range(CALLERS)) + '}')
-    folder.mkdir()
-    for path, text in {'go.mod': 'module m\ngo 1.23\n', 'main.go': SUPPORT, 'svc.go': '\n'.join(lines) + '\n'}.items():
-        (folder / path).write_text(text, encoding='utf-8')
+    write_module(folder, {'main.go': SUPPORT, 'svc.go': '\n'.join(lines) + '\n'})
     return sources
 
 
 def real_lines(folder, sources):
     """Yields each line, its caller and the line of its error's origin, and the source that it names. The same call's
     lines from all the loggers have the same message and error, so each comes with what a JSON one has."""
-    env = dict(os.environ, GOCACHE=str(Path('go-cache').resolve()), GOTOOLCHAIN='local')
-    output = subprocess.run(['go', 'run', '.'], cwd=folder, env=env, check=True, stdout=subprocess.PIPE, encoding='utf-8')
-    lines = [text.split('\n')[1] for text in output.stdout.split('caller ')[1:]]
+    lines = [text.split('\n')[1] for text in run_go(folder).split('caller ')[1:]]
     for at, line in enumerate(lines):
         caller, choice = divmod(at % (2 * CALLERS), 2)
         written, source = lines[6 * CALLERS + at % (2 * CALLERS)], None
@@ -100,24 +94,20 @@ def real_lines(folder, sources):
 
 
 def check_service(seed):
-    folder = Path(f'service{seed}')
+    folder = f'service{seed}'
     real = list(real_lines(folder, write_service(folder, random.Random(seed))))
     for line, parts, _, source in real:
-        report = subprocess.run([os.environ['PROGRAM'], folder, '--log', '--top', '1000'], input=line + '\n',
-                                check=True, stdout=subprocess.PIPE, encoding='utf-8').stdout
-        heading, _, *chains = report.split('\n\n')
-        context = f'seed {seed}: {line}\n{report}'
-        values = [row.split(': ', 1)[1] for row in heading.split('\n')]
-        shown = [value[1:-1] if value.startswith('`') else json.loads(value) for value in values]
-        assert shown == [text for _, text in parts], f'the line is misread, with {context}'
+        report = decode(folder, line, '--log', '--top', '1000', as_input=True)
+        context = f'seed {seed}: {line}\n{report.text}'
+        assert report.logged == [text for _, text in parts], f'the line is misread, with {context}'
 
         # Every call gets every error of its source, so the chains are just those that wrote the same.
-        found = [(int(re.match(r'Chain \d+: main\.c(\d+) ', chain)[1]), int(chain.rsplit(':', 1)[1])) for chain in chains]
+        found = [(int(chain.functions[0].removeprefix('main.c')), chain.origin.places[-1].line) for chain in report.chains]
         assert sorted(found) == sorted({route for _, other, route, _ in real if other == parts}), f'wrong chains, with {context}'
 
         # These chains all tie, so the marked ones come first.
         there = {route for _, other, route, place in real if source and (other, place) == (parts, source)}
-        marks = [chain.split('\n')[0].endswith(" (at the line's caller)") for chain in chains]
+        marks = [chain.is_marked for chain in report.chains]
         assert marks == [route in there for route in found] == sorted(marks, reverse=True), f'wrong marks, with {context}'
     return len(real)
 

@@ -7,12 +7,10 @@ stack. The entry points share types and helpers, and no chain may fit a line tha
 or that has a decoy, which is an error that errors.As can't reach.
 """
 import itertools
-import json
-import os
 import random
 import re
-import subprocess
-from pathlib import Path
+
+from harness import PROBE, decode, run_probed, write_module
 
 SERVICES, ENTRY_POINTS, DEPTH = 4, 40, 7
 
@@ -146,24 +144,6 @@ FORMS = {
     ],
 }
 
-PROBE = '''package probe
-import ("encoding/json"; "os"; "runtime"; "strings")
-var lines []int
-func Mark() {
-	pcs := make([]uintptr, 200)
-	for frames, more := runtime.CallersFrames(pcs[:runtime.Callers(2, pcs)]), true; more; {
-		var frame runtime.Frame
-		if frame, more = frames.Next(); strings.HasSuffix(frame.File, "svc.go") {
-			lines = append([]int{frame.Line}, lines...)
-		}
-	}
-}
-func Run(f func() error) {
-	lines = nil
-	json.NewEncoder(os.Stdout).Encode([]any{f().Error(), lines})
-}
-'''
-
 
 def write_service(folder, rng):
     """Returns the text of each origin."""
@@ -182,38 +162,32 @@ def write_service(folder, rng):
         declarations.append(f'func Top{i}() error {{ return fmt.Errorf("top {i}: %w", {error}) }}')
     code = '\n'.join(declarations).replace('{ return', '{\nreturn')
     runs = '; '.join(f'probe.Run(svc.Top{i})' for i in range(ENTRY_POINTS))
-    for path, text in {
-        'go.mod': 'module m\ngo 1.23\n', 'probe/probe.go': PROBE, 'svc/svc.go': code + '\n',
+    write_module(folder, {
+        'probe/probe.go': PROBE, 'svc/svc.go': code + '\n',
         'main.go': f'package main\nimport ("m/probe"; "m/svc")\nfunc main() {{ {runs} }}\n',
-    }.items():
-        (folder / path).parent.mkdir(parents=True, exist_ok=True)
-        (folder / path).write_text(text)
+    })
     return re.findall(r'origin \d+', code)
 
 
-def decode(folder, line):
-    return subprocess.run([os.environ['PROGRAM'], folder, line], timeout=30,
-                          stdout=subprocess.PIPE, encoding='utf-8').stdout
+def route_of(chain):
+    return [line for line, _ in chain.calls()] + [chain.origin.places[-1].line]
 
 
 def check_service(seed):
     """Yields a description of each wrong report."""
-    folder, rng = Path(f'service{seed}'), random.Random(seed)
+    folder, rng = f'service{seed}', random.Random(seed)
     origins = write_service(folder, rng)
-    env = dict(os.environ, GOCACHE=str(Path('go-cache').resolve()), GOTOOLCHAIN='local')
-    output = subprocess.run(['go', 'run', '.'], cwd=folder, env=env, check=True, stdout=subprocess.PIPE)
-    for line, stack in map(json.loads, output.stdout.splitlines()):
-        report = decode(folder, line)
-        route = re.findall(r'svc\.go:(\d+) +\S+ calls ', report) + re.findall(r'origin: .*:(\d+)', report)
-        if not report.startswith('One chain fits this line.\n\n') or list(map(int, route)) != stack:
-            yield f'seed {seed}: {line}\nshould have one chain, through the lines {stack}\n{report}'
+    for line, _, [frames] in run_probed(folder):
+        stack, report = [frame['Line'] for frame in frames], decode(folder, line, timeout=30)
+        if report.count != 1 or report.offers_end or [route_of(chain) for chain in report.chains] != [stack]:
+            yield f'seed {seed}: {line}\nshould have one chain, through the lines {stack}\n{report.text}'
 
         wrapping, origin = line.rsplit(': ', 1)
         mixed = f'{wrapping}: {rng.choice([other for other in origins if other != origin])}'
         decoys = [line[:match.end()] + 'decoy' for match in re.finditer('(fault|flaw): ', line)]
         for unreal in [mixed, *decoys]:
-            if not (report := decode(folder, unreal)).startswith('No chain fits'):
-                yield f'seed {seed}: {unreal}\nshould have no chain\n{report}'
+            if (report := decode(folder, unreal, timeout=30)).count != 0:
+                yield f'seed {seed}: {unreal}\nshould have no chain\n{report.text}'
 
 
 wrong = [report for seed in range(SERVICES) for report in check_service(seed)]

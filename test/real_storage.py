@@ -8,12 +8,10 @@ it, ending in a blank. So no chain may lead to another entry point's origin, or 
 error that's kept close by.
 """
 import itertools
-import json
-import os
 import random
 import re
-import subprocess
-from pathlib import Path
+
+from harness import PROBE, decode, run_probed, write_module
 
 SERVICES, ENTRY_POINTS, DEPTH = 3, 50, 4
 
@@ -180,30 +178,6 @@ BUSY_GROUPS = [
 
 FORMS = CALLS + FIELDS + TWINS + CHANNELS + SHARED_CHANNELS + GROUPS + BUSY_GROUPS
 
-# Each stack is recorded as the error leaves it, so they're in order from the innermost.
-PROBE = '''package probe
-import ("encoding/json"; "os"; "runtime"; "strings")
-type Frame struct { Function string; Line int }
-var stacks [][]Frame
-func Mark() {
-	var stack []Frame
-	pcs := make([]uintptr, 200)
-	for frames, more := runtime.CallersFrames(pcs[:runtime.Callers(1, pcs)]), true; more; {
-		var frame runtime.Frame
-		if frame, more = frames.Next(); strings.HasSuffix(frame.File, "svc.go") {
-			stack = append([]Frame{{frame.Function, frame.Line}}, stack...)
-		}
-	}
-	stacks = append(stacks, stack)
-}
-func Stop() { stacks = nil; Mark() }
-func Task(line int) { stacks = append(stacks, []Frame{{"", line}, {}}) }
-func Run(f func() error) {
-	stacks = nil
-	json.NewEncoder(os.Stdout).Encode([]any{f().Error(), stacks})
-}
-'''
-
 # This stands in for the library, outside the service's folder. It tells the probe where a task began.
 ERRGROUP = '''package errgroup
 import ("context"; "runtime"; "sync")
@@ -225,12 +199,6 @@ func (g *Group) start(f func() error) {
 '''
 
 
-def write_files(folder, files):
-    for path, text in files.items():
-        (folder / path).parent.mkdir(parents=True, exist_ok=True)
-        (folder / path).write_text(text)
-
-
 def write_service(folder, rng, outermost):
     """Returns the service's code. Each entry point begins with the next form of `outermost`."""
     declarations, numbers = [SHARED], itertools.count()
@@ -249,21 +217,19 @@ def write_service(folder, rng, outermost):
         declarations.append(f'func Top{i}() error {{ return fmt.Errorf("top {i}: %w", {name}()) }}')
     code = '\n'.join(declarations).replace('READ', 'defer probe.Mark()').replace('STOP', 'defer probe.Stop()')
     runs = '; '.join(f'probe.Run(svc.Top{i})' for i in range(ENTRY_POINTS))
-    write_files(folder, {
-        'go.mod': 'module m\ngo 1.23\nrequire golang.org/x/sync v0.0.0\nreplace golang.org/x/sync => ../sync\n',
+    write_module(folder, {
         'probe/probe.go': PROBE, 'svc/svc.go': code + '\n',
         'main.go': 'package main\nimport ("golang.org/x/sync/errgroup"; "m/probe"; "m/svc")\n'
                    f'func main() {{ errgroup.OnError = probe.Task; {runs} }}\n',
-    })
+    }, directives='require golang.org/x/sync v0.0.0\nreplace golang.org/x/sync => ../sync\n')
     return code
 
 
 def real_errors(folder, code):
     """Yields each error's text, the lines of the calls that it came up through, and its origin."""
     kept = {number for number, line in enumerate(code.split('\n'), 1) if '/*kept*/' in line}
-    env = dict(os.environ, GOCACHE=str(Path('go-cache').resolve()), GOTOOLCHAIN='local')
-    output = subprocess.run(['go', 'run', '.'], cwd=folder, env=env, check=True, stdout=subprocess.PIPE)
-    for text, stacks in map(json.loads, output.stdout.splitlines()):
+    for text, _, stacks in run_probed(folder):
+        # Each stack is recorded as the error leaves it, so they're in order from the innermost.
         calls = []
         for stack in reversed(stacks):
             # An error only comes up a stack as far as the function that stores it.
@@ -272,29 +238,26 @@ def real_errors(folder, code):
         yield text, calls, stacks[0][-1]['Function'].removeprefix('m/').replace('(*', '').replace(')', '')
 
 
-def decode(folder, line):
-    """Returns the report, and each chain's calls, its origin, and whether that's a blank."""
-    run = subprocess.run([os.environ['PROGRAM'], folder, '--top', '1000', line], timeout=60,
-                         stdout=subprocess.PIPE, encoding='utf-8')
-    assert run.returncode in (0, 1), line
-    chains = []
-    for text in run.stdout.split('\n\n')[1:]:
-        calls = [int(at) for at, callee in re.findall(r'svc\.go:(\d+) +\S+ calls (\S+)', text) if '.open' not in callee]
-        origin = re.search(r'Likely origin: (?:.*, in )?(\S+) at ', text)[1]
-        chains.append((calls, origin, ' gets an error from ' in text))
-    return run.stdout, chains
+def decode_routes(folder, line):
+    """Returns the report's text, and each chain's calls, its origin, and whether that's a blank."""
+    report = decode(folder, line, '--top', '1000')
+    return report.text, [
+        ([at for at, callee in chain.calls() if '.open' not in callee], chain.origin.places[0].function,
+         any(step.action == 'gets an error from' for step in chain.steps))
+        for chain in report.chains
+    ]
 
 
 def check_service(seed, outermost):
     """Yields a description of each wrong report."""
-    folder, rng = Path(f'service{seed}'), random.Random(seed)
+    folder, rng = f'service{seed}', random.Random(seed)
     code = write_service(folder, rng, outermost)
     for line, calls, origin in real_errors(folder, code):
         wrapping, own = line.rsplit(': ', 1)
         other = rng.choice([text for text in re.findall(r'origin \d+', code) if text != own])
         real = (calls, origin, origin != f'svc.f{own.split()[1]}')
         for each in [line, f'{wrapping}: {other}', f'{wrapping}: decoy']:
-            report, chains = decode(folder, each)
+            report, chains = decode_routes(folder, each)
             if each == line and real not in chains:
                 yield f'seed {seed}: {each}\nshould have the chain {real}\n{report}'
             if any(not chain[2] and (each != line or chain != real) for chain in chains):
@@ -303,7 +266,7 @@ def check_service(seed, outermost):
                 yield f'seed {seed}: {each}\nshould only have chains through the lines {calls}\n{report}'
 
 
-write_files(Path('sync'), {'go.mod': 'module golang.org/x/sync\ngo 1.23\n', 'errgroup/errgroup.go': ERRGROUP})
+write_module('sync', {'errgroup/errgroup.go': ERRGROUP}, name='golang.org/x/sync')
 every_form = itertools.cycle(FORMS)
 wrong = [report for seed in range(SERVICES) for report in check_service(seed, every_form)]
 assert not wrong, f'{len(wrong)} reports are wrong, such as\n{min(wrong, key=len)}'
